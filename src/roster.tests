@@ -1,0 +1,24 @@
+import server/scenarios
+import ./scenes { is_refused, log_in, sign_up, with_server }
+
+with scenarios
+
+test "a dispatcher enrolls an account, once" {
+  with_server(() => {
+    (hall, ann) = (log_in("hall"), sign_up("ann"))
+    body = `{"login":"ann","name":"Ann Ruiz","skills":["welding"]}`
+    expect ann.post("/members", body).status() == 403
+    expect hall.post("/members", body).text_at("name") == "Ann Ruiz"
+    expect is_refused(hall.post("/members", body), 409, "already_enrolled")
+    expect is_refused(hall.post("/members", `{"login":"bo","name":"Bo"}`), 422, "no_such_account")
+  })
+}
+
+test "a skill has one spelling" {
+  with_server(() => {
+    (hall, _) = (log_in("hall"), sign_up("ann"))
+    skill = each("Welding", "welding ", "")
+    body = `{"login":"ann","name":"Ann","skills":["SKILL"]}`.replace("SKILL", skill)
+    expect hall.post("/members", body).status() == 400
+  })
+}

@@ -1,0 +1,12 @@
+// The small values that the whole service is written in.
+
+pub type Name = Text where 1 <= it.size <= 200 and not it.is_blank()
+
+const skill_characters = ascii_set("abcdefghijklmnopqrstuvwxyz0123456789-")
+
+// A skill has one spelling, so that nobody misses a call over a capital letter or a space.
+pub type Skill = Text
+  where 1 <= it.size <= 40 and it.bytes.all(byte => skill_characters.has(byte)),
+    "must be 1 to 40 lower-case letters, digits and hyphens"
+
+pub type Skills = List<Skill> where it.size <= 50
