@@ -1,14 +1,38 @@
 // The routes for the hall's members and what it has on record about each.
 import error
 import json { Json }
-import server/http { Created, Reply, Request, Response, Staff }
+import server/http { Created, Reply, Request, Response, SignedIn, Staff }
+import server/saved_state { Tx }
 import server/verbs { Verbs }
-import ./state { database, Member }
-import ./terms { Name, Skills }
+import ./access
+import ./history { Entry, RecordChanged }
+import ./paging { Page, Wanted }
+import ./state { database, Member, State }
+import ./terms { Name, Skills, Standing }
 
-pub fn add_routes(edit router: http.Router<Text>) { router.write("POST /members", enroll) }
+pub fn add_routes(edit router: http.Router<Text>) {
+  router.write("POST /members", enroll)
+  router.read("GET /members/:id", show)
+  router.write("PATCH /members/:id", change)
+  router.read("GET /members/:id/history", show_history)
+}
 
-data MemberView is Json { id: Text, name: Text, skills: Skills }
+data PlaceView { position: Int, number: Int, since: Moment }
+
+pub data MemberView { id: Text, name: Text, skills: Skills, standing: Standing, place: PlaceView? }
+
+pub MemberView is Json { writes_null = true }
+
+pub fn view(state: State, id: Str) -> MemberView {
+  member = state.member(id)
+  place = member.place().map(place => PlaceView {
+    position: state.position(place),
+    number: place.number,
+    since: place.since,
+  })
+
+  MemberView { id, name: member.name, skills: member.skills, standing: member.standing, place }
+}
 
 // `login` is the name that they signed up with.
 data NewMember is Json { login: Text, name: Name, skills: Skills = [] }
@@ -21,7 +45,36 @@ fn enroll(caller: Staff<Text>, request: Request, new: NewMember) -> Response {
       fail error.conflict("that account is already enrolled", code: "already_enrolled")
     }
 
-    state.members.insert(account.id, Member { name: new.name, skills: new.skills })
-    Created(MemberView { id: account.id, name: new.name, skills: new.skills }).respond()
+    save_record(edit state, edit tx, account.id, Member { name: new.name, skills: new.skills })
+    Created(view(state, account.id)).respond()
+  })
+}
+
+fn save_record(edit state: State, edit tx: Tx, id: Str, take member: Member) {
+  changed = RecordChanged { skills: member.skills, standing: member.standing }
+  state.record(edit tx, id, member, :record_changed(changed))
+}
+
+fn show(caller: SignedIn<Text>, request: Request, id: Str) -> MemberView {
+  database.read(request, state => view(state, access.member(state, caller, id).0))
+}
+
+data Record is Json { name: Name, skills: Skills, standing: Standing }
+
+fn change(caller: Staff<Text>, request: Request, id: Str, patch: http.Patch<Record>) -> Response {
+  database.write(request, caller, (state, tx) => {
+    member = error.found(state.members.get(id))
+    current = Record { name: member.name, skills: member.skills, standing: member.standing }
+    Record { name, skills, standing } = patch.applied_to(current)
+    save_record(edit state, edit tx, id, Member { ..member, name, skills, standing })
+    http.json_of(200, view(state, id))
+  })
+}
+
+fn show_history(caller: SignedIn<Text>, request: Request, id: Str, wanted: Wanted) -> Page<Entry> {
+  database.read(request, state => {
+    (member_id, _) = access.member(state, caller, id)
+    entries = state.history.all().under(member_id).reversed()
+    paging.reply(entries.page(wanted.from, wanted.limit, (_, entry) => copy entry))
   })
 }

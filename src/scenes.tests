@@ -28,3 +28,17 @@ pub fn new_member(hall: TestClient, name: Str, skills: List<Text> = []) -> Perso
   body = json.object().put("login", name).put("name", name).put("skills", skills).finish()
   Person { id: hall.post("/members", body).text_at("id"), client }
 }
+
+// Enrolls a member, who then signs the list.
+pub fn listed(hall: TestClient, name: Str, skills: List<Text> = []) -> Person {
+  member = new_member(hall, name, skills)
+  expect member.client.post("/members/me/place", "").status() == 201
+  member
+}
+
+// One field of each item of a list in a reply.
+pub fn column(reply: Reply, field: Str, list: Str = "items") -> List<Text> {
+  List.filled_by(reply.int_at("{list}.size"), i => reply.text_at("{list}.{i}.{field}"))
+}
+
+pub fn list_order(hall: TestClient) -> List<Text> { column(hall.get("/list"), "name") }

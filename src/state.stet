@@ -1,29 +1,68 @@
-// The stored data, and the rules that every change to it has to pass.
+// The stored data. state_rules.stet has the rules that every change to it has to pass.
+part state_rules
+
 import server/saved_state { Tx }
 import server/store
-import ./terms { Name, Skills }
+import ./history { Entry, Event }
+import ./places { Place }
+import ./terms { Name, Skills, Standing }
 
 // The lowest role of an account that works for the hall.
 pub const dispatcher_role = 1
 
-pub data Member { name: Name, skills: Skills }
+pub type Status = off_list | waiting(Place)
 
+pub data Member {
+  name: Name,
+  skills: Skills,
+  standing: Standing = :good,
+  status: Status = :off_list,
+}
+
+// Returns none unless they're on the list.
+pub fn Member.place(self) -> Place? {
+  if @status is :waiting(place) { place } else { none }
+}
+
+// This index is the out-of-work list.
+pub data MemberIndexes { list: store.Index<Int> }
+
+pub MemberIndexes is store.Indexes<Text, Member> {
+  fn add_keys(edit self, _id: Text, member: Member) {
+    if member.place() is some(place) { @list.add_unique(place.number) }
+  }
+}
+
+// A member's id is that of their account.
 pub type State {
-  pub members: store.Table<Text, Member> = store.Table(),  // by the id of their account
+  pub members: store.Table<Text, Member, store.InMemory, MemberIndexes> = store.Table(),
+  pub history: store.Table<(Text, Text), Entry, store.OnDisk> = store.Table(),  // by member and id
+  last_place_number: Int = 0,
 }
 
 pub State is store.Tables
 
 pub const database = saved_state.Database<State>.new()
 
-pub State is saved_state.Stored {
-  keeps_members = true
+// For an id that came from the store.
+pub fn State.member(self, id: Str) -> Member {
+  @members.get(id) else panic("members are never removed")
+}
 
-  fn rules(before: State, after: State, edit tx: Tx) {
-    // A new table won't compile until it's listed here.
-    State { members } = after
+// The top of the list is position 1.
+pub fn State.position(self, place: Place) -> Int {
+  @members.all_by(it => it.list).before(place.number).count() + 1
+}
 
-    by_dispatcher = members.all_changes(before.members, (_, _, _) => tx.role >= dispatcher_role)
-    tx.guard_rule("only a dispatcher keeps the roster", by_dispatcher)
-  }
+// Returns a place behind every one that was given out before.
+pub fn State.new_place(edit self, now: Moment) -> Place {
+  @last_place_number += 1
+  Place { number: @last_place_number, since: now }
+}
+
+// Saves a member's row, and adds the cause of the change to their history.
+pub fn State.record(edit self, edit tx: Tx, id: Str, take member: Member, take event: Event) {
+  by: Text? = if tx.user_id.is_empty() { none } else { tx.user_id }
+  @members.put(id, member)
+  @history.insert((id, tx.new_id()), Entry { at: tx.now, by, event })
 }

@@ -1,4 +1,5 @@
 // The small values that the whole service is written in.
+import json { Json }
 
 pub type Name = Text where 1 <= it.size <= 200 and not it.is_blank()
 
@@ -10,3 +11,8 @@ pub type Skill = Text
     "must be 1 to 40 lower-case letters, digits and hyphens"
 
 pub type Skills = List<Skill> where it.size <= 50
+
+// A member who is excused, as for illness or jury duty, or suspended, as for unpaid dues, keeps
+// their place but isn't sent to work.
+pub type Standing = good | excused | suspended
+pub Standing is Json

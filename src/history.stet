@@ -1,0 +1,13 @@
+// What a member's history records.
+import json { Json }
+import ./terms { Skills, Standing }
+
+pub type Event = record_changed(RecordChanged) | signed_list(SignedList) | left_list
+
+pub Event is Json { tag = :member("type") }
+
+pub data RecordChanged { skills: Skills, standing: Standing }
+pub data SignedList { place_number: Int }
+
+// `by` is the account that did it, or none if the service did.
+pub data Entry is Json { at: Moment, by: Text?, event: Event }

@@ -1,0 +1,59 @@
+// These break each rule on purpose. The routes never do, so nothing else would notice if a rule
+// were weakened or removed.
+
+// Returns the name of the first rule that this edit breaks, or "" if it breaks none.
+fn broken_rule(before: State, user: Str, make_edit: fn(edit State, edit Tx)) -> Text {
+  role = if user == "hall" { dispatcher_role } else { 0 }
+  var after = copy before, tx = saved_state.fake_tx(user, Moment.epoch(), role)
+  make_edit(edit after, edit tx)
+  saved_state.run_rules(before, after, edit tx)
+  if tx.broken_rule is some(rule) { "{rule.text()}" } else { "" }
+}
+
+// Ann is at the top of the list, and Bo is behind her.
+fn small_hall() -> State {
+  var state = State {}
+  for name in ["ann", "bo"] {
+    place = state.new_place(Moment.epoch())
+    state.members.put(name, Member { name, skills: [], status: :waiting(place) })
+  }
+
+  state
+}
+
+fn set_status(edit state: State, edit tx: Tx, id: Str, take status: Status) {
+  state.record(edit tx, id, Member { ..state.member(id), status }, :left_list)
+}
+
+test "only a dispatcher keeps the roster, and nobody is removed" {
+  hall = small_hall()
+  skilled = Member { ..hall.member("ann"), skills: ["welding"] }
+  expect broken_rule(hall, "hall", (state, tx) => state.record(edit tx, "ann", skilled, :left_list))
+    == ""
+  expect broken_rule(hall, "ann", (state, tx) => state.record(edit tx, "ann", skilled, :left_list))
+    .contains("keeps the roster")
+  expect broken_rule(hall, "hall", (state, _) => state.members.remove("ann"))
+    .contains("nobody is removed")
+}
+
+test "a new place is at the bottom of the list" {
+  expect broken_rule(small_hall(), "bo", (state, tx) => {
+    place = state.new_place(tx.now)
+    set_status(edit state, edit tx, "bo", :waiting(place))
+  }) == ""
+
+  expect broken_rule(small_hall(), "hall", (state, tx) => {
+    set_status(edit state, edit tx, "bo", :waiting(Place { number: 0, since: tx.now }))
+  }).contains("at the bottom")
+}
+
+test "every change to a member is in their history, which is never rewritten" {
+  var hall = small_hall()
+  gone = Member { ..hall.member("ann"), status: :off_list }
+  expect broken_rule(hall, "ann", (state, _) => state.members.put("ann", gone))
+    .contains("in their history")
+
+  hall.history.put(("ann", "1"), Entry { at: Moment.epoch(), by: none, event: :left_list })
+  expect broken_rule(hall, "hall", (state, _) => state.history.remove(("ann", "1")))
+    .contains("never rewritten")
+}

@@ -1,0 +1,40 @@
+// These run after every change, whichever route or job made it, and nothing is saved if one is
+// broken. They don't call the code that makes the decisions, or they would share its mistakes.
+part of state
+
+pub State is saved_state.Stored {
+  keeps_members = true
+
+  fn rules(before: State, after: State, edit tx: Tx) {
+    // A new table won't compile until it's listed here.
+    State { members: _, history: _, last_place_number: _ } = after
+
+    guard_members(before, after, edit tx)
+  }
+}
+
+fn guard_members(before: State, after: State, edit tx: Tx) {
+  by_dispatcher = after.members.all_changes(before.members, (_, was, now) => {
+    is_same = was?.skills == now?.skills and was?.standing == now?.standing
+    now is not none and (is_same or tx.role >= dispatcher_role)
+  })
+
+  tx.guard_rule("only a dispatcher keeps the roster, and nobody is removed", by_dispatcher)
+
+  in_order = after.members.all_changes(before.members, (_, was, now) => {
+    number = now?.place()?.number else return true
+    was?.place()?.number == number or before.last_place_number < number <= after.last_place_number
+  })
+
+  tx.guard_rule("a new place is at the bottom of the list", in_order)
+
+  is_recorded = after.members.all_changes(before.members, (id, _, _) => {
+    after.history.count_under(id) > before.history.count_under(id)
+  })
+
+  tx.guard_rule("every change to a member is in their history", is_recorded)
+  tx.guard_rule(
+    "history is never rewritten",
+    after.history.all_old_rows(before.history, _ => false),
+  )
+}
