@@ -10,6 +10,7 @@ import server/members
 import server/saved_state
 import server/saved_state_disk
 import ./accounts
+import ./hall_rules
 import ./roster
 import ./state { database, dispatcher_role }
 import ./work_list
@@ -18,6 +19,7 @@ fn add_routes(edit router: http.Router<Text>) {
   accounts.add_routes(edit router)
   roster.add_routes(edit router)
   work_list.add_routes(edit router)
+  hall_rules.add_routes(edit router)
   router.health("/healthz", () => true)
 }
 

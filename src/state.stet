@@ -5,6 +5,7 @@ import server/saved_state { Tx }
 import server/store
 import ./history { Entry, Event }
 import ./places { Place }
+import ./policy { Adopted, Policy }
 import ./terms { Name, Skills, Standing }
 
 // The lowest role of an account that works for the hall.
@@ -35,6 +36,7 @@ pub MemberIndexes is store.Indexes<Text, Member> {
 
 // A member's id is that of their account.
 pub type State {
+  pub policies: store.Table<Int, Adopted> = store.Table(),  // by version, from 1
   pub members: store.Table<Text, Member, store.InMemory, MemberIndexes> = store.Table(),
   pub history: store.Table<(Text, Text), Entry, store.OnDisk> = store.Table(),  // by member and id
   last_place_number: Int = 0,
@@ -43,6 +45,11 @@ pub type State {
 pub State is store.Tables
 
 pub const database = saved_state.Database<State>.new()
+
+pub fn State.policy_version(self) -> Int { @policies.size() }
+
+// The rules that are in force.
+pub fn State.policy(self) -> Policy { @policies.get(@policy_version())?.policy else Policy {} }
 
 // For an id that came from the store.
 pub fn State.member(self, id: Str) -> Member {

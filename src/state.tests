@@ -57,3 +57,12 @@ test "every change to a member is in their history, which is never rewritten" {
   expect broken_rule(hall, "hall", (state, _) => state.history.remove(("ann", "1")))
     .contains("never rewritten")
 }
+
+test "a dispatcher amends the rules, and old versions stay" {
+  var hall = small_hall()
+  adopted = Adopted { policy: Policy {}, at: Moment.epoch(), by: "hall" }
+  hall.policies.put(1, adopted)
+  expect broken_rule(hall, "hall", (state, _) => state.policies.put(2, adopted)) == ""
+  expect broken_rule(hall, "ann", (state, _) => state.policies.put(2, adopted)).contains("amends")
+  expect broken_rule(hall, "hall", (state, _) => state.policies.remove(1)).contains("amends")
+}

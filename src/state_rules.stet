@@ -7,8 +7,13 @@ pub State is saved_state.Stored {
 
   fn rules(before: State, after: State, edit tx: Tx) {
     // A new table won't compile until it's listed here.
-    State { members: _, history: _, last_place_number: _ } = after
+    State { policies, members: _, history: _, last_place_number: _ } = after
 
+    only_amended = policies.all_changes(before.policies, (version, was, _) => {
+      was is none and version == before.policies.size() + 1 and tx.role >= dispatcher_role
+    })
+
+    tx.guard_rule("a dispatcher amends the rules, and old versions stay", only_amended)
     guard_members(before, after, edit tx)
   }
 }

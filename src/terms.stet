@@ -16,3 +16,6 @@ pub type Skills = List<Skill> where it.size <= 50
 // their place but isn't sent to work.
 pub type Standing = good | excused | suspended
 pub Standing is Json
+
+pub type Hours = Decimal(2)
+pub type WorkedHours = Hours where 0 <= it

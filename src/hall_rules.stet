@@ -1,0 +1,49 @@
+// The routes for the hall's rules.
+import error
+import json { Json }
+import server/http { Request, Response, SignedIn, Staff }
+import server/verbs { Verbs }
+import ./access
+import ./policy { Adopted, Policy }
+import ./state { database, State }
+
+pub fn add_routes(edit router: http.Router<Text>) {
+  router.read("GET /rules", show_current)
+  router.read("GET /rules/:version", show)
+  router.write("PATCH /rules", amend)
+}
+
+data RulesView { version: Int, adopted_at: Moment?, adopted_by: Text?, rules: Policy }
+RulesView is Json { writes_null = true }
+
+fn view(state: State, version: Int) -> RulesView {
+  if version == 0 {
+    return RulesView { version, adopted_at: none, adopted_by: none, rules: Policy {} }
+  }
+
+  adopted = error.found(state.policies.get(version))
+  RulesView { version, adopted_at: adopted.at, adopted_by: adopted.by, rules: adopted.policy }
+}
+
+fn show_current(caller: SignedIn<Text>, request: Request) -> RulesView {
+  database.read(request, state => {
+    access.permit_hall(state, caller)
+    view(state, state.policy_version())
+  })
+}
+
+fn show(caller: SignedIn<Text>, request: Request, version: Int) -> RulesView {
+  database.read(request, state => {
+    access.permit_hall(state, caller)
+    view(state, version)
+  })
+}
+
+fn amend(caller: Staff<Text>, request: Request, patch: http.Patch<Policy>) -> Response {
+  database.write(request, caller, (state, tx) => {
+    adopted = Adopted { policy: patch.applied_to(state.policy()), at: tx.now, by: tx.user_id }
+    version = state.policy_version() + 1
+    state.policies.insert(version, adopted)
+    http.json_of(200, view(state, version))
+  })
+}

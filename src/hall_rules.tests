@@ -1,0 +1,27 @@
+import server/scenarios
+import ./scenes { log_in, new_member, with_server }
+
+with scenarios
+
+test "an amendment keeps the rest of the rules, and the old version can still be read" {
+  with_server(() => {
+    hall = log_in("hall")
+    ann = new_member(hall, "ann").client
+    expect ann.patch("/rules", `{"refusals_allowed":9}`).status() == 403
+    expect hall.patch("/rules", `{"short_job_hours":37.5}`).int_at("version") == 1
+    expect hall.patch("/rules", `{"refusals_allowed":0}`).int_at("version") == 2
+
+    expect ann.get("/rules").json_at("rules.short_job_hours") == "37.50"
+    expect ann.get("/rules").int_at("rules.refusals_allowed") == 0
+    expect ann.get("/rules/1").int_at("rules.refusals_allowed") == 2
+    expect ann.get("/rules/0").json_at("rules.short_job_hours") == "80.00"
+    expect ann.get("/rules/3").status() == 404
+  })
+}
+
+test "a rule that's out of range or misspelled is refused" {
+  with_server(() => {
+    body = each(`{"short_job_hours":-1}`, `{"bidding_seconds":0}`, `{"refusals":1}`)
+    expect log_in("hall").patch("/rules", body).status() == 400
+  })
+}
