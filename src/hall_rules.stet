@@ -27,14 +27,14 @@ fn view(state: State, version: Int) -> RulesView {
 
 fn show_current(caller: SignedIn<Text>, request: Request) -> RulesView {
   database.read(request, state => {
-    access.permit_hall(state, caller)
+    access.permit_enrolled(state, caller)
     view(state, state.policy_version())
   })
 }
 
 fn show(caller: SignedIn<Text>, request: Request, version: Int) -> RulesView {
   database.read(request, state => {
-    access.permit_hall(state, caller)
+    access.permit_enrolled(state, caller)
     view(state, version)
   })
 }

@@ -10,6 +10,7 @@ import server/members
 import server/saved_state
 import server/saved_state_disk
 import ./accounts
+import ./contractors
 import ./hall_rules
 import ./roster
 import ./state { database, dispatcher_role }
@@ -20,6 +21,7 @@ fn add_routes(edit router: http.Router<Text>) {
   roster.add_routes(edit router)
   work_list.add_routes(edit router)
   hall_rules.add_routes(edit router)
+  contractors.add_routes(edit router)
   router.health("/healthz", () => true)
 }
 

@@ -12,6 +12,7 @@ import ./terms { Name, Skills, Standing }
 
 pub fn add_routes(edit router: http.Router<Text>) {
   router.write("POST /members", enroll)
+  router.read("GET /members", directory)
   router.read("GET /members/:id", show)
   router.write("PATCH /members/:id", change)
   router.read("GET /members/:id/history", show_history)
@@ -35,24 +36,42 @@ pub fn view(state: State, id: Str) -> MemberView {
 }
 
 // `login` is the name that they signed up with.
+pub fn account_to_enroll(state: State, tx: Tx, login: Str) -> Text {
+  account = tx.members.any_by_name(login)
+    else fail error.new(422, "nobody has signed up with that login", code: "no_such_account")
+  if state.is_enrolled(account.id) {
+    fail error.conflict("that account is already enrolled", code: "already_enrolled")
+  }
+
+  account.id
+}
+
 data NewMember is Json { login: Text, name: Name, skills: Skills = [] }
 
 fn enroll(caller: Staff<Text>, request: Request, new: NewMember) -> Response {
   database.write(request, caller, (state, tx) => {
-    account = tx.members.any_by_name(new.login)
-      else fail error.new(422, "nobody has signed up with that login", code: "no_such_account")
-    if state.members.has(account.id) {
-      fail error.conflict("that account is already enrolled", code: "already_enrolled")
-    }
-
-    save_record(edit state, edit tx, account.id, Member { name: new.name, skills: new.skills })
-    Created(view(state, account.id)).respond()
+    id = account_to_enroll(state, tx, new.login)
+    save_record(edit state, edit tx, id, Member { name: new.name, skills: new.skills })
+    Created(view(state, id)).respond()
   })
 }
 
 fn save_record(edit state: State, edit tx: Tx, id: Str, take member: Member) {
   changed = RecordChanged { skills: member.skills, standing: member.standing }
   state.record(edit tx, id, member, :record_changed(changed))
+}
+
+data DirectoryLine is Json { id: Text, name: Text, skills: Skills }
+
+// Contractors use this to find someone's id for a request by name. It doesn't show who is where on
+// the list, or they could time their calls to get the people that they want.
+fn directory(caller: SignedIn<Text>, request: Request, wanted: Wanted) -> Page<DirectoryLine> {
+  database.read(request, state => {
+    access.permit_enrolled(state, caller)
+    paging.reply(state.members.all().page(wanted.from, wanted.limit, (id, member) => {
+      DirectoryLine { id, name: member.name, skills: member.skills }
+    }))
+  })
 }
 
 fn show(caller: SignedIn<Text>, request: Request, id: Str) -> MemberView {

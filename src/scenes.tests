@@ -42,3 +42,10 @@ pub fn column(reply: Reply, field: Str, list: Str = "items") -> List<Text> {
 }
 
 pub fn list_order(hall: TestClient) -> List<Text> { column(hall.get("/list"), "name") }
+
+pub fn new_contractor(hall: TestClient, name: Str, share: Int = 25) -> Person {
+  client = sign_up(name)
+  body =
+    json.object().put("login", name).put("name", name).put("name_share_percent", share).finish()
+  Person { id: hall.post("/contractors", body).text_at("id"), client }
+}

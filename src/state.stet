@@ -6,6 +6,7 @@ import server/store
 import ./history { Entry, Event }
 import ./places { Place }
 import ./policy { Adopted, Policy }
+import ./share { Tally }
 import ./terms { Name, Skills, Standing }
 
 // The lowest role of an account that works for the hall.
@@ -34,11 +35,14 @@ pub MemberIndexes is store.Indexes<Text, Member> {
   }
 }
 
-// A member's id is that of their account.
+pub data Contractor { name: Name, tally: Tally }
+
+// A member's or a contractor's id is that of their account.
 pub type State {
   pub policies: store.Table<Int, Adopted> = store.Table(),  // by version, from 1
   pub members: store.Table<Text, Member, store.InMemory, MemberIndexes> = store.Table(),
   pub history: store.Table<(Text, Text), Entry, store.OnDisk> = store.Table(),  // by member and id
+  pub contractors: store.Table<Text, Contractor> = store.Table(),
   last_place_number: Int = 0,
 }
 
@@ -50,6 +54,8 @@ pub fn State.policy_version(self) -> Int { @policies.size() }
 
 // The rules that are in force.
 pub fn State.policy(self) -> Policy { @policies.get(@policy_version())?.policy else Policy {} }
+
+pub fn State.is_enrolled(self, id: Str) -> Bool { @members.has(id) or @contractors.has(id) }
 
 // For an id that came from the store.
 pub fn State.member(self, id: Str) -> Member {

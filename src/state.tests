@@ -18,6 +18,7 @@ fn small_hall() -> State {
     state.members.put(name, Member { name, skills: [], status: :waiting(place) })
   }
 
+  state.contractors.put("acme", Contractor { name: "Acme", tally: Tally(50) })
   state
 }
 
@@ -65,4 +66,11 @@ test "a dispatcher amends the rules, and old versions stay" {
   expect broken_rule(hall, "hall", (state, _) => state.policies.put(2, adopted)) == ""
   expect broken_rule(hall, "ann", (state, _) => state.policies.put(2, adopted)).contains("amends")
   expect broken_rule(hall, "hall", (state, _) => state.policies.remove(1)).contains("amends")
+}
+
+test "only a dispatcher sets a share" {
+  acme = Contractor { name: "Acme", tally: Tally(100) }
+  expect broken_rule(small_hall(), "hall", (state, _) => state.contractors.put("acme", acme)) == ""
+  expect broken_rule(small_hall(), "acme", (state, _) => state.contractors.put("acme", acme))
+    .contains("sets a share")
 }

@@ -7,7 +7,7 @@ pub State is saved_state.Stored {
 
   fn rules(before: State, after: State, edit tx: Tx) {
     // A new table won't compile until it's listed here.
-    State { policies, members: _, history: _, last_place_number: _ } = after
+    State { policies, members: _, history: _, contractors: _, last_place_number: _ } = after
 
     only_amended = policies.all_changes(before.policies, (version, was, _) => {
       was is none and version == before.policies.size() + 1 and tx.role >= dispatcher_role
@@ -15,6 +15,7 @@ pub State is saved_state.Stored {
 
     tx.guard_rule("a dispatcher amends the rules, and old versions stay", only_amended)
     guard_members(before, after, edit tx)
+    guard_contractors(before, after, edit tx)
   }
 }
 
@@ -42,4 +43,13 @@ fn guard_members(before: State, after: State, edit tx: Tx) {
     "history is never rewritten",
     after.history.all_old_rows(before.history, _ => false),
   )
+}
+
+fn guard_contractors(before: State, after: State, edit tx: Tx) {
+  by_dispatcher = after.contractors.all_changes(before.contractors, (_, was, now) => {
+    is_same = was?.tally.percent == now?.tally.percent and was?.tally.period == now?.tally.period
+    now is not none and (is_same or tx.role >= dispatcher_role)
+  })
+
+  tx.guard_rule("only a dispatcher sets a share, and no contractor is removed", by_dispatcher)
 }
