@@ -2,15 +2,20 @@
 // the caller is here.
 import error
 import server/http { SignedIn }
-import ./state { Contractor, dispatcher_role, Member, State }
+import ./state { Call, Contractor, dispatcher_role, Member, State }
 
 fn is_dispatcher(caller: SignedIn<Text>) -> Bool { caller.role >= dispatcher_role }
+
+// Whether the caller is that account's owner, or a dispatcher.
+pub fn acts_for(caller: SignedIn<Text>, id: Str) -> Bool {
+  caller.id == id or is_dispatcher(caller)
+}
 
 // Returns the account that a path names, where "me" is the caller. Anyone but its owner and the
 // dispatchers gets 404.
 fn own_id(caller: SignedIn<Text>, path_id: Str) -> Text {
   id: Text = if path_id == "me" { caller.id } else { path_id }
-  if id != caller.id and not is_dispatcher(caller) { fail error.not_found() }
+  if not acts_for(caller, id) { fail error.not_found() }
   id
 }
 
@@ -26,6 +31,37 @@ pub fn contractor(state: State, caller: SignedIn<Text>, path_id: Str) -> (Text, 
 
   id = own_id(caller, path_id)
   (id, error.found(state.contractors.get(id)))
+}
+
+// Any member may see a call, but a contractor may see only their own.
+pub fn visible_call(state: State, caller: SignedIn<Text>, id: Str) -> Call {
+  if state.members.has(caller.id) {
+    error.found(state.calls.get(id))
+  } else {
+    own_call(state, caller, id)
+  }
+}
+
+pub fn own_call(state: State, caller: SignedIn<Text>, id: Str) -> Call {
+  claim if succeeds {
+    result.contractor == caller.id or caller.role >= dispatcher_role
+  }
+
+  call = error.found(state.calls.get(id))
+  if not acts_for(caller, call.contractor) { fail error.not_found() }
+  call
+}
+
+pub fn permit_member(state: State, caller: SignedIn<Text>) {
+  if not state.members.has(caller.id) {
+    fail error.forbidden("only a member may do this", code: "not_allowed")
+  }
+}
+
+pub fn permit_contractor(state: State, caller: SignedIn<Text>) {
+  if not state.contractors.has(caller.id) {
+    fail error.forbidden("only a contractor may do this", code: "not_allowed")
+  }
 }
 
 // For what would be pinned up in the hall, such as the list.

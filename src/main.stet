@@ -10,6 +10,7 @@ import server/members
 import server/saved_state
 import server/saved_state_disk
 import ./accounts
+import ./calls
 import ./contractors
 import ./hall_rules
 import ./roster
@@ -22,6 +23,7 @@ fn add_routes(edit router: http.Router<Text>) {
   work_list.add_routes(edit router)
   hall_rules.add_routes(edit router)
   contractors.add_routes(edit router)
+  calls.add_routes(edit router)
   router.health("/healthz", () => true)
 }
 

@@ -49,3 +49,25 @@ pub fn new_contractor(hall: TestClient, name: Str, share: Int = 25) -> Person {
     json.object().put("login", name).put("name", name).put("name_share_percent", share).finish()
   Person { id: hall.post("/contractors", body).text_at("id"), client }
 }
+
+// Returns the call's id.
+pub fn post_call(
+  contractor: Person,
+  headcount: Int,
+  skills: List<Text> = [],
+  by_name: List<Person> = [],
+) -> Text {
+  body = json.object()
+    .put("description", "Deck work for {contractor.client.name}")
+    .put("headcount", headcount)
+    .put("skills", skills)
+    .put("by_name", by_name.map(member => copy member.id))
+    .finish()
+  contractor.client.post("/calls", body).text_at("id")
+}
+
+pub fn bid(call: Str, members: [Person]) {
+  for member in members {
+    expect member.client.put("/calls/{call}/bid", "").status() == 204
+  }
+}

@@ -7,7 +7,7 @@ import ./history { Entry, Event }
 import ./places { Place }
 import ./policy { Adopted, Policy }
 import ./share { Tally }
-import ./terms { Name, Skills, Standing }
+import ./terms { Description, Headcount, Name, Skills, Standing }
 
 // The lowest role of an account that works for the hall.
 pub const dispatcher_role = 1
@@ -37,12 +37,48 @@ pub MemberIndexes is store.Indexes<Text, Member> {
 
 pub data Contractor { name: Name, tally: Tally }
 
+pub type Stage = open(closes_at: Moment) | closed | canceled
+
+// `by_name` is the members that the contractor has asked for.
+pub data Call {
+  contractor: Text,
+  description: Description,
+  skills: Skills,
+  headcount: Headcount,
+  by_name: List<Text>,
+  posted_at: Moment,
+  stage: Stage,
+}
+
+// Returns none unless it's open.
+pub fn Call.closes_at(self) -> Moment? {
+  if @stage is :open(closes_at) { closes_at } else { none }
+}
+
+pub data CallIndexes {
+  contractor: store.Index<Text>,
+  open_by_contractor: store.Index<Text>,
+  closes: store.Index<Moment>,
+}
+
+pub CallIndexes is store.Indexes<Text, Call> {
+  fn add_keys(edit self, _id: Text, call: Call) {
+    @contractor.add(call.contractor)
+    if call.closes_at() is some(closes_at) {
+      @open_by_contractor.add(call.contractor)
+      @closes.add(closes_at)
+    }
+  }
+}
+
 // A member's or a contractor's id is that of their account.
 pub type State {
   pub policies: store.Table<Int, Adopted> = store.Table(),  // by version, from 1
   pub members: store.Table<Text, Member, store.InMemory, MemberIndexes> = store.Table(),
   pub history: store.Table<(Text, Text), Entry, store.OnDisk> = store.Table(),  // by member and id
   pub contractors: store.Table<Text, Contractor> = store.Table(),
+  pub calls: store.Table<Text, Call, store.InMemory, CallIndexes> = store.Table(),
+  pub bids: store.Table<(Text, Text), Moment, store.OnDisk> = store.Table(),  // by call and member
   last_place_number: Int = 0,
 }
 
@@ -60,6 +96,15 @@ pub fn State.is_enrolled(self, id: Str) -> Bool { @members.has(id) or @contracto
 // For an id that came from the store.
 pub fn State.member(self, id: Str) -> Member {
   @members.get(id) else panic("members are never removed")
+}
+
+pub fn State.contractor(self, id: Str) -> Contractor {
+  @contractors.get(id) else panic("contractors are never removed")
+}
+
+// The hall's rules say how long bidding lasts, so that nobody can close a call early for a friend.
+pub fn State.new_bidding(self, now: Moment) -> Stage {
+  :open(now + Duration.from_seconds(@policy().bidding_seconds))
 }
 
 // The top of the list is position 1.

@@ -10,6 +10,18 @@ fn broken_rule(before: State, user: Str, make_edit: fn(edit State, edit Tx)) -> 
   if tx.broken_rule is some(rule) { "{rule.text()}" } else { "" }
 }
 
+fn one_opening() -> Call {
+  Call {
+    contractor: "acme",
+    description: "Deck",
+    skills: [],
+    headcount: 1,
+    by_name: [],
+    posted_at: Moment.epoch(),
+    stage: :open(Moment.epoch()),
+  }
+}
+
 // Ann is at the top of the list, and Bo is behind her.
 fn small_hall() -> State {
   var state = State {}
@@ -19,6 +31,7 @@ fn small_hall() -> State {
   }
 
   state.contractors.put("acme", Contractor { name: "Acme", tally: Tally(50) })
+  state.calls.put("call", one_opening())
   state
 }
 
@@ -73,4 +86,21 @@ test "only a dispatcher sets a share" {
   expect broken_rule(small_hall(), "hall", (state, _) => state.contractors.put("acme", acme)) == ""
   expect broken_rule(small_hall(), "acme", (state, _) => state.contractors.put("acme", acme))
     .contains("sets a share")
+}
+
+test "a contractor posts their own calls, whose terms never change" {
+  (hall, call) = (small_hall(), one_opening())
+  expect broken_rule(hall, "acme", (state, _) => state.calls.put("new", call)) == ""
+  expect broken_rule(hall, "ann", (state, _) => state.calls.put("new", call)).contains("own calls")
+  larger = Call { ..call, headcount: 2 }
+  expect broken_rule(hall, "acme", (state, _) => state.calls.put("call", larger))
+    .contains("never change")
+}
+
+test "a member makes and withdraws their own bids" {
+  var hall = small_hall()
+  hall.bids.put(("call", "ann"), Moment.epoch())
+  expect broken_rule(hall, "ann", (state, _) => state.bids.remove(("call", "ann"))) == ""
+  expect broken_rule(hall, "hall", (state, _) => state.bids.remove(("call", "ann")))
+    .contains("own bids")
 }

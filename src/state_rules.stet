@@ -7,7 +7,15 @@ pub State is saved_state.Stored {
 
   fn rules(before: State, after: State, edit tx: Tx) {
     // A new table won't compile until it's listed here.
-    State { policies, members: _, history: _, contractors: _, last_place_number: _ } = after
+    State {
+      policies,
+      members: _,
+      history: _,
+      contractors: _,
+      calls: _,
+      bids: _,
+      last_place_number: _,
+    } = after
 
     only_amended = policies.all_changes(before.policies, (version, was, _) => {
       was is none and version == before.policies.size() + 1 and tx.role >= dispatcher_role
@@ -16,6 +24,7 @@ pub State is saved_state.Stored {
     tx.guard_rule("a dispatcher amends the rules, and old versions stay", only_amended)
     guard_members(before, after, edit tx)
     guard_contractors(before, after, edit tx)
+    guard_calls(before, after, edit tx)
   }
 }
 
@@ -52,4 +61,17 @@ fn guard_contractors(before: State, after: State, edit tx: Tx) {
   })
 
   tx.guard_rule("only a dispatcher sets a share, and no contractor is removed", by_dispatcher)
+}
+
+fn guard_calls(before: State, after: State, edit tx: Tx) {
+  terms_fixed = after.calls.all_changes(before.calls, (_, was, now) => {
+    call = now else return false
+    posted = was else return call.contractor == tx.user_id
+    call == Call { ..posted, stage: call.stage }
+  })
+
+  tx.guard_rule("a contractor posts their own calls, whose terms never change", terms_fixed)
+
+  own_bids = after.bids.all_changes(before.bids, ((_, member), _, _) => member == tx.user_id)
+  tx.guard_rule("a member makes and withdraws their own bids", own_bids)
 }

@@ -2,6 +2,8 @@
 import json { Json }
 
 pub type Name = Text where 1 <= it.size <= 200 and not it.is_blank()
+pub type Description = Text where 1 <= it.size <= 2_000 and not it.is_blank()
+pub type Headcount = Int where 1 <= it <= 500
 
 const skill_characters = ascii_set("abcdefghijklmnopqrstuvwxyz0123456789-")
 

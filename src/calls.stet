@@ -1,0 +1,156 @@
+// The routes for contractors' calls and members' bids on them.
+import error
+import json { Json }
+import server/http { Created, Reply, Request, Response, SignedIn }
+import server/verbs { Verbs }
+import ./access
+import ./paging { Page, Wanted }
+import ./state { Call, database, State }
+import ./terms { Description, Headcount, Skills }
+
+pub fn add_routes(edit router: http.Router<Text>) {
+  router.write("POST /calls", post)
+  router.read("GET /calls", list_open)
+  router.read("GET /contractors/:id/calls", list_own)
+  router.read("GET /calls/:id", show)
+  router.write("POST /calls/:id/cancel", cancel)
+  router.write("PUT /calls/:id/bid", place_bid)
+  router.write("DELETE /calls/:id/bid", withdraw_bid)
+}
+
+const max_open_calls = 200  // for each contractor
+
+// Only a member is sent `has_bid`, and only the contractor and dispatchers are sent `by_name`.
+data CallView is Json {
+  id: Text,
+  contractor: Text,
+  contractor_name: Text,
+  description: Text,
+  skills: Skills,
+  headcount: Int,
+  posted_at: Moment,
+  status: Text,
+  closes_at: Moment?,
+  by_name: List<Text>?,
+  has_bid: Bool?,
+}
+
+fn view(state: State, caller: SignedIn<Text>, id: Str, call: Call) -> CallView {
+  CallView {
+    id,
+    contractor: call.contractor,
+    contractor_name: state.contractor(call.contractor).name,
+    description: call.description,
+    skills: call.skills,
+    headcount: call.headcount,
+    posted_at: call.posted_at,
+    status: match call.stage {
+      :open(_) => "open"
+      :closed => "closed"
+      :canceled => "canceled"
+    },
+    closes_at: call.closes_at(),
+    by_name: if access.acts_for(caller, call.contractor) { call.by_name } else { none },
+    has_bid: if state.members.has(caller.id) { state.bids.has((id, caller.id)) } else { none },
+  }
+}
+
+data NewCall is Json {
+  description: Description,
+  skills: Skills = [],
+  headcount: Headcount,
+  by_name: List<Text> = [],
+}
+
+fn post(caller: SignedIn<Text>, request: Request, new: NewCall) -> Response {
+  database.write(request, caller, (state, tx) => {
+    access.permit_contractor(state, caller)
+    NewCall { description, skills, headcount, by_name } = new
+    if by_name.size > headcount or Set.of(by_name).size != by_name.size {
+      fail error.bad_request(
+        "name each member once, and no more than the headcount",
+        code: "bad_names",
+      )
+    }
+
+    if not by_name.all(member => state.members.has(member)) {
+      fail error.new(422, "one of those ids isn't a member's", code: "no_such_member")
+    }
+
+    if state.calls.count_by(it => it.open_by_contractor, caller.id) >= max_open_calls {
+      fail error.conflict("you have too many open calls", code: "too_many_calls")
+    }
+
+    stage = state.new_bidding(tx.now)
+    call = Call {
+      contractor: caller.id,
+      description,
+      skills,
+      headcount,
+      by_name,
+      posted_at: tx.now,
+      stage,
+    }
+
+    id = tx.new_id()
+    state.calls.insert(id, call)
+    Created(view(state, caller, id, call)).respond()
+  })
+}
+
+// These are in the order that they'll be filled.
+fn list_open(caller: SignedIn<Text>, request: Request, wanted: Wanted) -> Page<CallView> {
+  database.read(request, state => {
+    access.permit_hall(state, caller)
+    open = state.calls.all_by(it => it.closes)
+    paging.reply(open.page(wanted.from, wanted.limit, (id, call) => view(state, caller, id, call)))
+  })
+}
+
+fn list_own(caller: SignedIn<Text>, request: Request, id: Str, wanted: Wanted) -> Page<CallView> {
+  database.read(request, state => {
+    (contractor_id, _) = access.contractor(state, caller, id)
+    own = state.calls.all_with_key(it => it.contractor, contractor_id).reversed()
+    paging.reply(
+      own.page(wanted.from, wanted.limit, (call_id, call) => view(state, caller, call_id, call))
+    )
+  })
+}
+
+fn show(caller: SignedIn<Text>, request: Request, id: Str) -> CallView {
+  database.read(request, state => view(state, caller, id, access.visible_call(state, caller, id)))
+}
+
+// Nobody else is sent after this. Those who have already been sent keep their jobs.
+fn cancel(caller: SignedIn<Text>, request: Request, id: Str) -> Response {
+  database.write(request, caller, (state, _) => {
+    call = Call { ..access.own_call(state, caller, id), stage: :canceled }
+    state.calls.put(id, call)
+    http.json_of(200, view(state, caller, id, call))
+  })
+}
+
+// Any member may bid. Whether they can be sent is judged when the call is filled.
+fn place_bid(caller: SignedIn<Text>, request: Request, id: Str) -> Response {
+  database.write(request, caller, (state, tx) => {
+    check_bidding(state, caller, id, tx.now)
+    state.bids.put((id, caller.id), tx.now)
+    http.empty(204)
+  })
+}
+
+fn withdraw_bid(caller: SignedIn<Text>, request: Request, id: Str) -> Response {
+  database.write(request, caller, (state, tx) => {
+    check_bidding(state, caller, id, tx.now)
+    state.bids.remove((id, caller.id))
+    http.empty(204)
+  })
+}
+
+fn check_bidding(state: State, caller: SignedIn<Text>, id: Str, now: Moment) {
+  access.permit_member(state, caller)
+  is_open = error.found(state.calls.get(id)).closes_at() is some(closes_at) and now < closes_at
+  if not is_open {
+    fail error.conflict("bidding on that call is over", code: "bidding_closed")
+  }
+}
