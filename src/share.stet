@@ -35,7 +35,8 @@ pub fn Tally.room_for(self, wanted: Size) -> Size {
 // Counts as many of `wanted` hires by name as there's room for, and returns how many that was.
 pub fn Tally.grant(edit self, wanted: Size) -> Size {
   claim result == (old self).room_for(wanted)
-  claim @by_name == old @by_name + result and @from_list == old @from_list
+  claim @by_name == old @by_name + result
+  claim @from_list == old @from_list and @percent == old @percent
 
   granted = @room_for(wanted)
   @by_name += granted
