@@ -28,6 +28,7 @@ data CallView is Json {
   description: Text,
   skills: Skills,
   headcount: Int,
+  hired: Int,
   posted_at: Moment,
   status: Text,
   closes_at: Moment?,
@@ -43,6 +44,7 @@ fn view(state: State, caller: SignedIn<Text>, id: Str, call: Call) -> CallView {
     description: call.description,
     skills: call.skills,
     headcount: call.headcount,
+    hired: state.hired(id),
     posted_at: call.posted_at,
     status: match call.stage {
       :open(_) => "open"

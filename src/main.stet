@@ -12,6 +12,7 @@ import server/saved_state_disk
 import ./accounts
 import ./calls
 import ./contractors
+import ./dispatch
 import ./hall_rules
 import ./roster
 import ./state { database, dispatcher_role }
@@ -24,6 +25,7 @@ fn add_routes(edit router: http.Router<Text>) {
   hall_rules.add_routes(edit router)
   contractors.add_routes(edit router)
   calls.add_routes(edit router)
+  dispatch.add_routes(edit router)
   router.health("/healthz", () => true)
 }
 

@@ -20,7 +20,14 @@ pub fn add_routes(edit router: http.Router<Text>) {
 
 data PlaceView { position: Int, number: Int, since: Moment }
 
-pub data MemberView { id: Text, name: Text, skills: Skills, standing: Standing, place: PlaceView? }
+pub data MemberView {
+  id: Text,
+  name: Text,
+  skills: Skills,
+  standing: Standing,
+  place: PlaceView?,
+  job: Text?,
+}
 
 pub MemberView is Json { writes_null = true }
 
@@ -32,7 +39,8 @@ pub fn view(state: State, id: Str) -> MemberView {
     since: place.since,
   })
 
-  MemberView { id, name: member.name, skills: member.skills, standing: member.standing, place }
+  job: Text? = if member.status is :on_job(job_id) { job_id } else { none }
+  MemberView { id, name: member.name, skills: member.skills, standing: member.standing, place, job }
 }
 
 // `login` is the name that they signed up with.

@@ -1,7 +1,7 @@
 // Steps that the scenario tests share. They run the real server on a simulated network, disk and
 // clock, which starts on Monday 2027-03-01 just after 09:00 UTC.
 import json
-import server/scenarios { Reply, TestClient, anonymous, as_user }
+import server/scenarios { Reply, TestClient, anonymous, as_user, move_clock, wait }
 import ./main
 
 pub fn with_server(scene: fn()) {
@@ -70,4 +70,10 @@ pub fn bid(call: Str, members: [Person]) {
   for member in members {
     expect member.client.put("/calls/{call}/bid", "").status() == 204
   }
+}
+
+// Lets a day pass, so that every open call is filled.
+pub fn close_bidding() {
+  move_clock(24h)
+  wait(3s)
 }

@@ -6,13 +6,14 @@ import server/store
 import ./history { Entry, Event }
 import ./places { Place }
 import ./policy { Adopted, Policy }
+import ./selection { Reason, Route }
 import ./share { Tally }
 import ./terms { Description, Headcount, Name, Skills, Standing }
 
 // The lowest role of an account that works for the hall.
 pub const dispatcher_role = 1
 
-pub type Status = off_list | waiting(Place)
+pub type Status = off_list | waiting(Place) | on_job(Text)
 
 pub data Member {
   name: Name,
@@ -37,7 +38,10 @@ pub MemberIndexes is store.Indexes<Text, Member> {
 
 pub data Contractor { name: Name, tally: Tally }
 
-pub type Stage = open(closes_at: Moment) | closed | canceled
+// `wakes_at` is when the dispatch job next looks at the call, which starts as `closes_at`.
+pub data Bidding { closes_at: Moment, wakes_at: Moment }
+
+pub type Stage = open(Bidding) | closed | canceled
 
 // `by_name` is the members that the contractor has asked for.
 pub data Call {
@@ -52,22 +56,52 @@ pub data Call {
 
 // Returns none unless it's open.
 pub fn Call.closes_at(self) -> Moment? {
-  if @stage is :open(closes_at) { closes_at } else { none }
+  if @stage is :open(bidding) { bidding.closes_at } else { none }
 }
 
 pub data CallIndexes {
   contractor: store.Index<Text>,
   open_by_contractor: store.Index<Text>,
   closes: store.Index<Moment>,
+  wakes: store.Due,
 }
 
 pub CallIndexes is store.Indexes<Text, Call> {
   fn add_keys(edit self, _id: Text, call: Call) {
     @contractor.add(call.contractor)
-    if call.closes_at() is some(closes_at) {
+    if call.stage is :open(bidding) {
       @open_by_contractor.add(call.contractor)
-      @closes.add(closes_at)
+      @closes.add(bidding.closes_at)
+      @wakes.add(bidding.wakes_at)
     }
+  }
+}
+
+// One run down the list for a call.
+pub data Dispatch { call: Text, at: Moment, openings: Int, rules_version: Int }
+
+// Why a member wasn't sent in a dispatch that sent someone behind them.
+pub data Pass { position: Int, reason: Reason }
+
+// `position` and `held` are where the member stood when they were sent.
+pub data Job {
+  call: Text,
+  dispatch: Text,
+  contractor: Text,
+  member: Text,
+  route: Route,
+  share_period: Int,
+  position: Int,
+  held: Place,
+  sent_at: Moment,
+}
+
+pub data JobIndexes { dispatch: store.Index<Text>, filling: store.Index<Text> }
+
+pub JobIndexes is store.Indexes<Text, Job> {
+  fn add_keys(edit self, _id: Text, job: Job) {
+    @dispatch.add(job.dispatch)
+    @filling.add(job.call)
   }
 }
 
@@ -79,7 +113,11 @@ pub type State {
   pub contractors: store.Table<Text, Contractor> = store.Table(),
   pub calls: store.Table<Text, Call, store.InMemory, CallIndexes> = store.Table(),
   pub bids: store.Table<(Text, Text), Moment, store.OnDisk> = store.Table(),  // by call and member
-  last_place_number: Int = 0,
+  pub dispatches: store.Table<Text, Dispatch> = store.Table(),
+  // by member and dispatch
+  pub passes: store.Table<(Text, Text), Pass, store.OnDisk> = store.Table(),
+  pub jobs: store.Table<Text, Job, store.InMemory, JobIndexes> = store.Table(),
+  pub last_place_number: Int = 0,
 }
 
 pub State is store.Tables
@@ -102,9 +140,15 @@ pub fn State.contractor(self, id: Str) -> Contractor {
   @contractors.get(id) else panic("contractors are never removed")
 }
 
+pub fn State.call(self, id: Str) -> Call { @calls.get(id) else panic("calls are never removed") }
+
+// How many of a call's openings are filled.
+pub fn State.hired(self, call: Str) -> Int { @jobs.count_by(it => it.filling, call) }
+
 // The hall's rules say how long bidding lasts, so that nobody can close a call early for a friend.
 pub fn State.new_bidding(self, now: Moment) -> Stage {
-  :open(now + Duration.from_seconds(@policy().bidding_seconds))
+  closes_at = now + Duration.from_seconds(@policy().bidding_seconds)
+  :open(Bidding { closes_at, wakes_at: closes_at })
 }
 
 // The top of the list is position 1.

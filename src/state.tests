@@ -18,7 +18,7 @@ fn one_opening() -> Call {
     headcount: 1,
     by_name: [],
     posted_at: Moment.epoch(),
-    stage: :open(Moment.epoch()),
+    stage: :open(Bidding { closes_at: Moment.epoch(), wakes_at: Moment.epoch() }),
   }
 }
 
@@ -59,6 +59,9 @@ test "a new place is at the bottom of the list" {
   expect broken_rule(small_hall(), "hall", (state, tx) => {
     set_status(edit state, edit tx, "bo", :waiting(Place { number: 0, since: tx.now }))
   }).contains("at the bottom")
+
+  expect broken_rule(small_hall(), "hall", (state, _) => state.last_place_number = 0)
+    .contains("at the bottom")
 }
 
 test "every change to a member is in their history, which is never rewritten" {

@@ -14,6 +14,9 @@ pub State is saved_state.Stored {
       contractors: _,
       calls: _,
       bids: _,
+      dispatches: _,
+      passes: _,
+      jobs: _,
       last_place_number: _,
     } = after
 
@@ -41,7 +44,8 @@ fn guard_members(before: State, after: State, edit tx: Tx) {
     was?.place()?.number == number or before.last_place_number < number <= after.last_place_number
   })
 
-  tx.guard_rule("a new place is at the bottom of the list", in_order)
+  numbers_rise = after.last_place_number >= before.last_place_number
+  tx.guard_rule("a new place is at the bottom of the list", in_order and numbers_rise)
 
   is_recorded = after.members.all_changes(before.members, (id, _, _) => {
     after.history.count_under(id) > before.history.count_under(id)
@@ -72,6 +76,9 @@ fn guard_calls(before: State, after: State, edit tx: Tx) {
 
   tx.guard_rule("a contractor posts their own calls, whose terms never change", terms_fixed)
 
-  own_bids = after.bids.all_changes(before.bids, ((_, member), _, _) => member == tx.user_id)
-  tx.guard_rule("a member makes and withdraws their own bids", own_bids)
+  own_bids = after.bids.all_changes(before.bids, ((_, member), _, now) => {
+    member == tx.user_id or (now is none and after.members.get(member)?.status is some(:on_job(_)))
+  })
+
+  tx.guard_rule("a member makes and withdraws their own bids, until they're sent", own_bids)
 }

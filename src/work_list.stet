@@ -34,6 +34,7 @@ fn sign(caller: SignedIn<Text>, request: Request, id: Str) -> Response {
     match member.status {
       :off_list => {}
       :waiting(_) => fail error.conflict("already on the list", code: "already_listed")
+      :on_job(_) => fail error.conflict("their job has to end first", code: "on_job")
     }
 
     place = state.new_place(tx.now)

@@ -1,0 +1,91 @@
+// Fills each call when its bidding closes.
+import server/http
+import server/jobs
+import server/saved_state { Tx }
+import ./history { Sent }
+import ./selection { Candidate, Reason, Route }
+import ./state { Bidding, Call, database, Dispatch, Job, Member, Pass, Stage, State }
+
+pub fn add_routes(edit router: http.Router<Text>) {
+  router.background(
+    () => jobs.when_due(database, state => state.calls.times(it => it.wakes), fill_next)
+  )
+}
+
+// The order of two calls decides who gets which job, and `when_due` doesn't promise one. So this
+// fills whichever call closed first, and if that's not the one that woke it, wakes again.
+fn fill_next(edit state: State, edit tx: Tx, woken: Str) {
+  [first] = state.calls.all_by(it => it.closes).limit(1).keys() else panic("a call is due")
+  fill(edit state, edit tx, first)
+  if first == woken { return }
+
+  call = state.call(woken)
+  :open(bidding) = call.stage else panic("only an open call is due")
+  stage = Stage.open(Bidding { ..bidding, wakes_at: bidding.wakes_at + 1ms })
+  state.calls.put(woken, Call { ..call, stage })
+}
+
+fn fill(edit state: State, edit tx: Tx, call_id: Str) {
+  call = state.call(call_id)
+  openings = call.headcount - state.hired(call_id)
+  list = state.members.all_by(it => it.list).keys()
+  bidders = Set.of(state.bids.all().under(call_id).keys().map(((_, member)) => copy member))
+  named = Set.of(call.by_name)
+  candidates = list.map(id => {
+    member = state.member(id)
+    Candidate {
+      standing: member.standing,
+      has_skills: call.skills.all(skill => member.skills.has(skill)),
+      has_bid: bidders.has(id),
+      is_named: named.has(id),
+    }
+  })
+
+  var contractor = state.contractor(call.contractor)
+  outcomes = selection.choose(candidates, openings, edit contractor.tally)
+  state.contractors.put(call.contractor, contractor)
+  state.calls.put(call_id, Call { ..call, stage: :closed })
+
+  dispatch = tx.new_id()
+  rules_version = state.policy_version()
+  state.dispatches.insert(dispatch, Dispatch { call: call_id, at: tx.now, openings, rules_version })
+  for index, outcome in outcomes {
+    turn = Turn { call: call_id, dispatch, member: list[index], position: index + 1 }
+    match outcome {
+      :sent(route) => send(edit state, edit tx, turn, route)
+      :passed_over(reason) => pass_over(edit state, turn, reason)
+      :not_reached => {}
+    }
+  }
+}
+
+// One member's turn in a dispatch.
+data Turn { call: Text, dispatch: Text, member: Text, position: Int }
+
+fn send(edit state: State, edit tx: Tx, turn: Turn, route: Route) {
+  member = state.member(turn.member)
+  contractor = state.call(turn.call).contractor
+  job = Job {
+    call: turn.call,
+    dispatch: turn.dispatch,
+    contractor,
+    member: turn.member,
+    route,
+    share_period: state.contractor(contractor).tally.period,
+    position: turn.position,
+    held: member.place() else panic("only members on the list are sent"),
+    sent_at: tx.now,
+  }
+
+  id = tx.new_id()
+  state.jobs.insert(id, job)
+  state.bids.remove((turn.call, turn.member))
+  state.record(edit tx, turn.member, Member { ..member, status: :on_job(id) }, :sent(Sent {
+    job: id,
+    route,
+  }))
+}
+
+fn pass_over(edit state: State, turn: Turn, reason: Reason) {
+  state.passes.insert((turn.member, turn.dispatch), Pass { position: turn.position, reason })
+}

@@ -1,0 +1,83 @@
+import server/saved_state
+import server/scenarios { kill, move_clock, start, wait }
+import ./scenes {
+  bid, close_bidding, column, is_refused, list_order, listed, log_in, new_contractor, post_call,
+  with_server,
+}
+import ./share { Tally }
+import ./state { Contractor }
+
+test "a call is filled from the top when its bidding closes" with scenarios {
+  with_server(() => {
+    hall = log_in("hall")
+    ann = listed(hall, "ann")
+    (bo, cy, di) = (
+      listed(hall, "bo", ["welding"]),
+      listed(hall, "cy", ["welding"]),
+      listed(hall, "di", ["welding"]),
+    )
+    acme = new_contractor(hall, "acme")
+    call = post_call(acme, 2, ["welding"])
+    bid(call, [di, cy, bo, ann])
+    move_clock(23h)
+    wait(3s)
+    expect list_order(hall).size == 4
+
+    close_bidding()
+    expect list_order(hall) == ["ann", "di"]
+    expect acme.client.get("/calls/{call}").int_at("hired") == 2
+    expect bo.client.get("/members/me").text_at("job")
+      == bo.client.get("/members/me/history").text_at("items.0.event.job")
+    expect is_refused(bo.client.post("/members/me/place", ""), 409, "on_job")
+  })
+}
+
+test "calls that closed while the server was down are filled, and nobody gets two" with scenarios {
+  with_server(() => {
+    hall = log_in("hall")
+    (ann, acme) = (listed(hall, "ann"), new_contractor(hall, "acme"))
+    for _ in 0..3 { bid(post_call(acme, 1), [ann]) }
+    kill()
+    move_clock(48h)
+    start([])
+    wait(3s)
+
+    newest_first = acme.client.get("/contractors/me/calls")
+    expect column(newest_first, "status") == ["closed", "closed", "closed"]
+    expect column(newest_first, "hired") == ["0", "0", "1"]
+  })
+}
+
+test "a canceled call sends nobody" with scenarios {
+  with_server(() => {
+    hall = log_in("hall")
+    (ann, acme) = (listed(hall, "ann"), new_contractor(hall, "acme"))
+    call = post_call(acme, 1)
+    bid(call, [ann])
+    _ = acme.client.post("/calls/{call}/cancel", "")
+    close_bidding()
+    expect list_order(hall) == ["ann"]
+  })
+}
+
+test "the call that closed first is filled first, whichever one wakes" {
+  now = Moment.epoch()
+  var state = State {}, tx = saved_state.fake_tx("", now + 48h)
+  state.contractors.put("acme", Contractor { name: "Acme", tally: Tally(0) })
+  for (id, posted_at) in [("late", now + 1h), ("early", now)] {
+    stage = state.new_bidding(posted_at)
+    state.calls.put(id, Call {
+      contractor: "acme",
+      description: "Deck",
+      skills: [],
+      headcount: 1,
+      by_name: [],
+      posted_at,
+      stage,
+    })
+  }
+
+  fill_next(edit state, edit tx, "late")
+  expect state.call("early").stage is :closed
+  expect state.call("late").stage is :open(bidding) and bidding.wakes_at > bidding.closes_at
+}
