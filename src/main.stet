@@ -13,6 +13,7 @@ import ./accounts
 import ./calls
 import ./contractors
 import ./dispatch
+import ./explanations
 import ./hall_rules
 import ./roster
 import ./state { database, dispatcher_role }
@@ -26,6 +27,7 @@ fn add_routes(edit router: http.Router<Text>) {
   contractors.add_routes(edit router)
   calls.add_routes(edit router)
   dispatch.add_routes(edit router)
+  explanations.add_routes(edit router)
   router.health("/healthz", () => true)
 }
 

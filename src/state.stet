@@ -80,8 +80,20 @@ pub CallIndexes is store.Indexes<Text, Call> {
 // One run down the list for a call.
 pub data Dispatch { call: Text, at: Moment, openings: Int, rules_version: Int }
 
+pub data DispatchIndexes { call: store.Index<Text> }
+
+pub DispatchIndexes is store.Indexes<Text, Dispatch> {
+  fn add_keys(edit self, _id: Text, dispatch: Dispatch) { @call.add(dispatch.call) }
+}
+
 // Why a member wasn't sent in a dispatch that sent someone behind them.
 pub data Pass { position: Int, reason: Reason }
+
+pub data PassIndexes { dispatch: store.Index<(Text, Int)> }
+
+pub PassIndexes is store.Indexes<(Text, Text), Pass> {
+  fn add_keys(edit self, key: (Text, Text), pass: Pass) { @dispatch.add((key.1, pass.position)) }
+}
 
 // `position` and `held` are where the member stood when they were sent.
 pub data Job {
@@ -113,9 +125,9 @@ pub type State {
   pub contractors: store.Table<Text, Contractor> = store.Table(),
   pub calls: store.Table<Text, Call, store.InMemory, CallIndexes> = store.Table(),
   pub bids: store.Table<(Text, Text), Moment, store.OnDisk> = store.Table(),  // by call and member
-  pub dispatches: store.Table<Text, Dispatch> = store.Table(),
+  pub dispatches: store.Table<Text, Dispatch, store.InMemory, DispatchIndexes> = store.Table(),
   // by member and dispatch
-  pub passes: store.Table<(Text, Text), Pass, store.OnDisk> = store.Table(),
+  pub passes: store.Table<(Text, Text), Pass, store.OnDisk, PassIndexes> = store.Table(),
   pub jobs: store.Table<Text, Job, store.InMemory, JobIndexes> = store.Table(),
   pub last_place_number: Int = 0,
 }
