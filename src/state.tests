@@ -107,3 +107,79 @@ test "a member makes and withdraws their own bids" {
   expect broken_rule(hall, "hall", (state, _) => state.bids.remove(("call", "ann")))
     .contains("own bids")
 }
+
+fn hall_with_bids(bidders: [Str]) -> State {
+  var hall = small_hall()
+  for id in bidders { hall.bids.put(("call", id), Moment.epoch()) }
+  hall
+}
+
+// Sends a member to the call, and asks no questions. The job has the member's id.
+fn send(edit state: State, edit tx: Tx, id: Str, route: Route = :in_turn) {
+  state.dispatches.put("run", Dispatch { call: "call", at: tx.now, openings: 1, rules_version: 0 })
+  state.jobs.put(id, Job {
+    call: "call",
+    dispatch: "run",
+    contractor: "acme",
+    member: id,
+    route,
+    share_period: 1,
+    position: 1,
+    held: state.member(id).place() else panic("they're on the list"),
+    sent_at: tx.now,
+  })
+
+  set_status(edit state, edit tx, id, :on_job(id))
+}
+
+test "a member is only sent to an opening that they can fill and bid on" {
+  var hall = hall_with_bids(["ann", "bo"])
+  expect broken_rule(hall, "", (state, tx) => send(edit state, edit tx, "ann")) == ""
+  expect broken_rule(
+    hall,
+    "",
+    (state, tx) => for id in ["ann", "bo"] { send(edit state, edit tx, id) },
+  ).contains("only sent")
+  expect broken_rule(hall, "", (state, tx) => send(edit state, edit tx, "ann", :by_name))
+    .contains("only sent")
+
+  match each(0..4) {
+    0 => hall.bids.remove(("call", "ann"))
+    1 => hall.members.put("ann", Member { ..hall.member("ann"), standing: :excused })
+    2 => hall.calls.put("call", Call { ..one_opening(), skills: ["welding"] })
+    else => hall.calls.put("call", Call { ..one_opening(), stage: :canceled })
+  }
+
+  expect broken_rule(hall, "", (state, tx) => send(edit state, edit tx, "ann"))
+    .contains("only sent")
+}
+
+test "nobody is passed over without a true reason" {
+  hall = hall_with_bids(["bo"])
+  expect broken_rule(hall, "", (state, tx) => send(edit state, edit tx, "bo"))
+    .contains("true reason")
+
+  reason = each(Reason.all)
+  ann_has_bid = each(false, true)
+  broken = broken_rule(
+    if ann_has_bid { hall_with_bids(["ann", "bo"]) } else { hall },
+    "",
+    (state, tx) => {
+      send(edit state, edit tx, "bo")
+      state.passes.put(("ann", "run"), Pass { position: 1, reason })
+    },
+  )
+
+  expect if reason is :no_bid and not ann_has_bid {
+    broken == ""
+  } else {
+    broken.contains("true reason")
+  }
+}
+
+test "a reason is never rewritten" {
+  var hall = small_hall()
+  hall.passes.put(("ann", "run"), Pass { position: 1, reason: :no_bid })
+  expect broken_rule(hall, "hall", (state, _) => state.passes.remove(("ann", "run")))
+    .contains("never rewritten")
+}

@@ -28,6 +28,7 @@ pub State is saved_state.Stored {
     guard_members(before, after, edit tx)
     guard_contractors(before, after, edit tx)
     guard_calls(before, after, edit tx)
+    guard_dispatches(before, after, edit tx)
   }
 }
 
@@ -81,4 +82,62 @@ fn guard_calls(before: State, after: State, edit tx: Tx) {
   })
 
   tx.guard_rule("a member makes and withdraws their own bids, until they're sent", own_bids)
+}
+
+fn guard_dispatches(before: State, after: State, edit tx: Tx) {
+  is_kept = after.dispatches.all_old_rows(before.dispatches, _ => false)
+    and after.passes.all_old_rows(before.passes, _ => false)
+  tx.guard_rule("a dispatch and its reasons are never rewritten", is_kept)
+
+  // Every new job has to be part of a new dispatch, so that the next rule sees it.
+  properly_sent = after.jobs.all_changes(before.jobs, (id, was, now) => {
+    job = now else return false
+    was is not none or is_properly_sent(before, after, id, job)
+  })
+
+  tx.guard_rule("a member is only sent to an opening that they can fill and bid on", properly_sent)
+
+  explained = after.dispatches.all_changes(before.dispatches, (id, _, now) => {
+    now is some(dispatch) and is_explained(before, after, id, dispatch)
+  })
+
+  tx.guard_rule("nobody is passed over without a true reason", explained)
+}
+
+fn is_properly_sent(before: State, after: State, id: Str, job: Job) -> Bool {
+  (member, call) = (before.member(job.member), before.call(job.call))
+  not before.dispatches.has(job.dispatch)
+    and after.dispatches.get(job.dispatch)?.call == job.call
+    and member.place() == job.held
+    and after.member(job.member).status == :on_job(id)
+    and member.standing is :good
+    and call.skills.all(skill => member.skills.has(skill))
+    and before.bids.has((job.call, job.member))
+    and (job.route is :in_turn or call.by_name.has(job.member))
+    and call.stage is :open(_)
+    and after.hired(job.call) <= call.headcount
+}
+
+fn is_explained(before: State, after: State, id: Str, dispatch: Dispatch) -> Bool {
+  call = before.call(dispatch.call)
+  sent = after.jobs.all_with_key(it => it.dispatch, id).values()
+  last_sent = sent.map(job => job.held.number).max() else return true
+  last_in_turn = sent.filter(job => job.route is :in_turn).map(job => job.held.number).max() else 0
+  hired = Set.of(sent.map(job => copy job.member))
+  for row in before.members.all_by(it => it.list).before(last_sent) {
+    (member_id, member) = (row.key(), row.value())
+    if hired.has(member_id) { continue }
+    pass = after.passes.get((member_id, id)) else return false
+    is_true = match pass.reason {
+      :suspended => member.standing is :suspended
+      :excused => member.standing is :excused
+      :lacks_skill => call.skills.any(skill => not member.skills.has(skill))
+      :no_bid => not before.bids.has((dispatch.call, member_id))
+      :requested_by_name => member.place() is some(place) and place.number > last_in_turn
+    }
+
+    if not is_true { return false }
+  }
+
+  true
 }
