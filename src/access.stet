@@ -2,7 +2,7 @@
 // the caller is here.
 import error
 import server/http { SignedIn }
-import ./state { Call, Contractor, dispatcher_role, Member, State }
+import ./state { Call, Contractor, dispatcher_role, Job, Member, State }
 
 fn is_dispatcher(caller: SignedIn<Text>) -> Bool { caller.role >= dispatcher_role }
 
@@ -50,6 +50,26 @@ pub fn own_call(state: State, caller: SignedIn<Text>, id: Str) -> Call {
   call = error.found(state.calls.get(id))
   if not acts_for(caller, call.contractor) { fail error.not_found() }
   call
+}
+
+// Which side of a job may do something. A dispatcher may act for either.
+pub type Side = worker | employer | either
+
+pub fn job(state: State, caller: SignedIn<Text>, id: Str, side: Side) -> Job {
+  claim if succeeds {
+    caller.role >= dispatcher_role
+      or (result.member == caller.id and side is not :employer)
+      or (result.contractor == caller.id and side is not :worker)
+  }
+
+  job = error.found(state.jobs.get(id))
+  (is_worker, is_employer) = (acts_for(caller, job.member), acts_for(caller, job.contractor))
+  if not is_worker and not is_employer { fail error.not_found() }
+  if (side is :worker and not is_worker) or (side is :employer and not is_employer) {
+    fail error.forbidden("that's for the other side of the job to do", code: "not_allowed")
+  }
+
+  job
 }
 
 pub fn permit_member(state: State, caller: SignedIn<Text>) {

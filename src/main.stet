@@ -15,8 +15,10 @@ import ./contractors
 import ./dispatch
 import ./explanations
 import ./hall_rules
+import ./job_routes
 import ./roster
 import ./state { database, dispatcher_role }
+import ./timesheets
 import ./work_list
 
 fn add_routes(edit router: http.Router<Text>) {
@@ -28,6 +30,8 @@ fn add_routes(edit router: http.Router<Text>) {
   calls.add_routes(edit router)
   dispatch.add_routes(edit router)
   explanations.add_routes(edit router)
+  job_routes.add_routes(edit router)
+  timesheets.add_routes(edit router)
   router.health("/healthz", () => true)
 }
 

@@ -77,3 +77,16 @@ pub fn close_bidding() {
   move_clock(24h)
   wait(3s)
 }
+
+pub fn job_of(member: Person) -> Text { member.client.get("/members/me").text_at("job") }
+
+// Posts a call that only this member bids on, lets a day pass, and returns their job.
+pub fn hire(contractor: Person, member: Person) -> Text {
+  bid(post_call(contractor, 1), [member])
+  close_bidding()
+  job_of(member)
+}
+
+pub fn report_hours(by: Person, job: Str, date: Str, hours: Str) -> Reply {
+  by.client.put("/jobs/{job}/hours/{date}", "\{\"hours\":{hours}}")
+}

@@ -1,6 +1,7 @@
 // The stored data. state_rules.stet has the rules that every change to it has to pass.
 part state_rules
 
+import time
 import server/saved_state { Tx }
 import server/store
 import ./history { Entry, Event }
@@ -8,7 +9,7 @@ import ./places { Place }
 import ./policy { Adopted, Policy }
 import ./selection { Reason, Route }
 import ./share { Tally }
-import ./terms { Description, Headcount, Name, Skills, Standing }
+import ./terms { DayHours, Description, Headcount, Name, Skills, Standing, WorkedHours }
 
 // The lowest role of an account that works for the hall.
 pub const dispatcher_role = 1
@@ -95,7 +96,8 @@ pub PassIndexes is store.Indexes<(Text, Text), Pass> {
   fn add_keys(edit self, key: (Text, Text), pass: Pass) { @dispatch.add((key.1, pass.position)) }
 }
 
-// `position` and `held` are where the member stood when they were sent.
+// `position` and `held` are where the member stood when they were sent. `has_worked` stays true
+// once any hours have been reported, even if they're corrected to 0.
 pub data Job {
   call: Text,
   dispatch: Text,
@@ -106,15 +108,39 @@ pub data Job {
   position: Int,
   held: Place,
   sent_at: Moment,
+  has_worked: Bool = false,
+  hours: WorkedHours = 0,
 }
 
-pub data JobIndexes { dispatch: store.Index<Text>, filling: store.Index<Text> }
+pub data JobIndexes {
+  dispatch: store.Index<Text>,
+  filling: store.Index<Text>,
+  member: store.Index<Text>,
+  contractor: store.Index<Text>,
+  hires: store.Index<(Text, Int, Text)>,  // by contractor, share period and route
+}
 
 pub JobIndexes is store.Indexes<Text, Job> {
   fn add_keys(edit self, _id: Text, job: Job) {
     @dispatch.add(job.dispatch)
     @filling.add(job.call)
+    @member.add(job.member)
+    @contractor.add(job.contractor)
+    if job.route is :by_name or job.has_worked {
+      @hires.add((job.contractor, job.share_period, job.route.name))
+    }
   }
+}
+
+// One day's work on a job.
+pub data Shift { job: Text, hours: DayHours }
+
+pub type ShiftKey = (Text, time.Date, Text)  // member, date and job
+
+pub data ShiftIndexes { job: store.Index<Text> }
+
+pub ShiftIndexes is store.Indexes<ShiftKey, Shift> {
+  fn add_keys(edit self, _key: ShiftKey, shift: Shift) { @job.add(shift.job) }
 }
 
 // A member's or a contractor's id is that of their account.
@@ -129,6 +155,7 @@ pub type State {
   // by member and dispatch
   pub passes: store.Table<(Text, Text), Pass, store.OnDisk, PassIndexes> = store.Table(),
   pub jobs: store.Table<Text, Job, store.InMemory, JobIndexes> = store.Table(),
+  pub shifts: store.Table<ShiftKey, Shift, store.OnDisk, ShiftIndexes> = store.Table(),
   pub last_place_number: Int = 0,
 }
 

@@ -183,3 +183,38 @@ test "a reason is never rewritten" {
   expect broken_rule(hall, "hall", (state, _) => state.passes.remove(("ann", "run")))
     .contains("never rewritten")
 }
+
+test "a contractor's tally counts their hires" {
+  var hall = hall_with_bids(["ann"])
+  hall.calls.put("call", Call { ..one_opening(), by_name: ["ann"] })
+  expect broken_rule(hall, "", (state, tx) => send(edit state, edit tx, "ann", :by_name))
+    .contains("tally")
+  expect broken_rule(hall, "acme", (state, _) => {
+    _ = state.contractors.update("acme", acme => acme.tally.count_from_list(1))
+  }).contains("tally")
+}
+
+// Ann is on a job, which has her id.
+fn busy_hall() -> State {
+  var hall = small_hall(), tx = saved_state.fake_tx("", Moment.epoch())
+  send(edit hall, edit tx, "ann")
+  hall
+}
+
+fn work(edit state: State, member: Str, shift_hours: DayHours, job_hours: WorkedHours) {
+  state.shifts.put((member, time.date(Moment.epoch()), "ann"), Shift {
+    job: "ann",
+    hours: shift_hours,
+  })
+
+  _ = state.jobs.update("ann", job => { job.hours = job_hours })
+}
+
+test "hours add up, and are reported for the job's member by its contractor" {
+  hall = busy_hall()
+  expect broken_rule(hall, "acme", (state, _) => work(edit state, "ann", 8, 8)) == ""
+  expect broken_rule(hall, "acme", (state, _) => work(edit state, "ann", 8, 9))
+    .contains("its shifts")
+  expect broken_rule(hall, "ann", (state, _) => work(edit state, "ann", 8, 8)).contains("reports")
+  expect broken_rule(hall, "acme", (state, _) => work(edit state, "bo", 8, 8)).contains("reports")
+}

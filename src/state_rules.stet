@@ -17,6 +17,7 @@ pub State is saved_state.Stored {
       dispatches: _,
       passes: _,
       jobs: _,
+      shifts: _,
       last_place_number: _,
     } = after
 
@@ -29,6 +30,7 @@ pub State is saved_state.Stored {
     guard_contractors(before, after, edit tx)
     guard_calls(before, after, edit tx)
     guard_dispatches(before, after, edit tx)
+    guard_jobs(before, after, edit tx)
   }
 }
 
@@ -115,6 +117,8 @@ fn is_properly_sent(before: State, after: State, id: Str, job: Job) -> Bool {
     and before.bids.has((job.call, job.member))
     and (job.route is :in_turn or call.by_name.has(job.member))
     and call.stage is :open(_)
+    and job.contractor == call.contractor
+    and job.share_period == after.contractor(call.contractor).tally.period
     and after.hired(job.call) <= call.headcount
 }
 
@@ -140,4 +144,44 @@ fn is_explained(before: State, after: State, id: Str, dispatch: Dispatch) -> Boo
   }
 
   true
+}
+
+fn guard_jobs(before: State, after: State, edit tx: Tx) {
+  // Tally's claim keeps its numbers within the share, and this keeps them true.
+  tallies_match = after.contractors.all_changes(
+    before.contractors,
+    (id, _, _) => is_tally_true(after, id),
+  )
+    and after.jobs.all_changes(
+      before.jobs,
+      (_, _, now) => now is some(job) and is_tally_true(after, job.contractor),
+    )
+  tx.guard_rule("a contractor's tally counts their hires", tallies_match)
+
+  hours_add_up = after.shifts.totals_match(
+    before.shifts,
+    key: shift => shift.job,
+    amount: shift => shift.hours.units,
+    totals: after.jobs,
+    totals_before: before.jobs,
+    total: job => job.hours.units,
+  )
+
+  tx.guard_rule("a job's hours are those of its shifts", hours_add_up)
+
+  by_employer = after.shifts.all_changes(before.shifts, ((member, _, id), _, now) => {
+    job = after.jobs.get(id) else return false
+    now?.job == id
+      and job.member == member
+      and (job.contractor == tx.user_id or tx.role >= dispatcher_role)
+  })
+
+  tx.guard_rule("a job's contractor or a dispatcher reports its member's hours", by_employer)
+}
+
+fn is_tally_true(state: State, id: Str) -> Bool {
+  tally = state.contractor(id).tally
+  tally.by_name == state.jobs.count_by(it => it.hires, (id, tally.period, Route.by_name.name))
+    and tally.from_list
+      == state.jobs.count_by(it => it.hires, (id, tally.period, Route.in_turn.name))
 }

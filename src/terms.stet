@@ -21,3 +21,4 @@ pub Standing is Json
 
 pub type Hours = Decimal(2)
 pub type WorkedHours = Hours where 0 <= it
+pub type DayHours = Hours where 0 <= it <= 24

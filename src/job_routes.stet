@@ -1,0 +1,74 @@
+// The routes for jobs, from when a member is sent until they're back on the list.
+import json { Json }
+import server/http { Request, SignedIn }
+import server/verbs { Verbs }
+import ./access
+import ./paging { Page, Wanted }
+import ./selection { Route }
+import ./state { database, Job, State }
+import ./terms { Hours }
+
+pub fn add_routes(edit router: http.Router<Text>) {
+  router.read("GET /jobs/:id", show)
+  router.read("GET /members/:id/jobs", list_for_member)
+  router.read("GET /contractors/:id/jobs", list_for_contractor)
+}
+
+// The contractor sees this too, so it has nothing about the member's place.
+pub data JobView is Json {
+  id: Text,
+  call: Text,
+  contractor: Text,
+  contractor_name: Text,
+  member: Text,
+  member_name: Text,
+  route: Route,
+  sent_at: Moment,
+  status: Text,
+  hours: Hours,
+}
+
+pub fn view(state: State, id: Str, job: Job) -> JobView {
+  JobView {
+    id,
+    call: job.call,
+    contractor: job.contractor,
+    contractor_name: state.contractor(job.contractor).name,
+    member: job.member,
+    member_name: state.member(job.member).name,
+    route: job.route,
+    sent_at: job.sent_at,
+    status: if job.has_worked { "working" } else { "sent" },
+    hours: job.hours,
+  }
+}
+
+fn show(caller: SignedIn<Text>, request: Request, id: Str) -> JobView {
+  database.read(request, state => view(state, id, access.job(state, caller, id, :either)))
+}
+
+fn list_for_member(
+  caller: SignedIn<Text>,
+  request: Request,
+  id: Str,
+  wanted: Wanted,
+) -> Page<JobView> {
+  database.read(request, state => {
+    (member_id, _) = access.member(state, caller, id)
+    jobs = state.jobs.all_with_key(it => it.member, member_id).reversed()
+    paging.reply(jobs.page(wanted.from, wanted.limit, (job_id, job) => view(state, job_id, job)))
+  })
+}
+
+fn list_for_contractor(
+  caller: SignedIn<Text>,
+  request: Request,
+  id: Str,
+  wanted: Wanted,
+) -> Page<JobView> {
+  database.read(request, state => {
+    (contractor_id, _) = access.contractor(state, caller, id)
+    jobs = state.jobs.all_with_key(it => it.contractor, contractor_id).reversed()
+    paging.reply(jobs.page(wanted.from, wanted.limit, (job_id, job) => view(state, job_id, job)))
+  })
+}

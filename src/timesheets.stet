@@ -1,0 +1,71 @@
+// The routes for the hours that are worked on each job.
+import error
+import json { Json }
+import time
+import server/http { Request, Response, SignedIn }
+import server/verbs { Verbs }
+import ./access
+import ./job_routes
+import ./paging { Page, Wanted }
+import ./state { database, Job, Shift, State }
+import ./terms { DayHours }
+
+pub fn add_routes(edit router: http.Router<Text>) {
+  router.write("PUT /jobs/:id/hours/:date", report)
+  router.read("GET /jobs/:id/hours", list)
+}
+
+data Report is Json { hours: DayHours }
+
+// A second report for a day replaces the first.
+fn report(
+  caller: SignedIn<Text>,
+  request: Request,
+  id: Str,
+  date: time.Date,
+  new: Report,
+) -> Response {
+  database.write(request, caller, (state, tx) => {
+    var job = access.job(state, caller, id, :employer)
+    if not is_during(job, date, tx.now) {
+      fail error.new(422, "that day is before the job or after it", code: "date_outside_job")
+    }
+
+    key = (job.member, date, id)
+    job.hours = job.hours - (state.shifts.get(key)?.hours else 0) + new.hours
+    if new.hours > 0 and not job.has_worked {
+      job.has_worked = true
+      count_hire(edit state, job)
+    }
+
+    state.shifts.put(key, Shift { job: id, hours: new.hours })
+    state.jobs.put(id, job)
+    http.json_of(200, job_routes.view(state, id, job))
+  })
+}
+
+// The date is the job site's, which may be a day either side of the one in UTC.
+fn is_during(job: Job, date: time.Date, now: Moment) -> Bool {
+  time.date(job.sent_at - 24h) <= date <= time.date(now + 24h)
+}
+
+// A hire by name was counted when they were sent.
+fn count_hire(edit state: State, job: Job) {
+  if job.route is :by_name { return }
+  var contractor = state.contractor(job.contractor)
+  contractor.tally.count_from_list(job.share_period)
+  state.contractors.put(job.contractor, contractor)
+}
+
+data Day is Json { date: time.Date, hours: DayHours }
+
+fn list(caller: SignedIn<Text>, request: Request, id: Str, wanted: Wanted) -> Page<Day> {
+  database.read(request, state => {
+    _ = access.job(state, caller, id, :either)
+    shifts = state.shifts.all_with_key(it => it.job, id)
+    paging.reply(shifts.page(wanted.from, wanted.limit, ((_, date, _), shift) => Day {
+      date,
+      hours: shift.hours,
+    }))
+  })
+}

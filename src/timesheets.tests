@@ -1,0 +1,79 @@
+import tasks
+import server/scenarios
+import ./scenes {
+  bid, close_bidding, column, hire, is_refused, job_of, list_order, listed, log_in, new_contractor,
+  post_call, report_hours, with_server,
+}
+
+with scenarios
+
+test "a job's hours add up, and a second report for a day replaces the first" {
+  with_server(() => {
+    hall = log_in("hall")
+    (ann, acme) = (listed(hall, "ann"), new_contractor(hall, "acme"))
+    job = hire(acme, ann)
+    expect report_hours(acme, job, "2027-03-02", "0").text_at("status") == "sent"
+    expect report_hours(acme, job, "2027-03-02", "10").text_at("status") == "working"
+    _ = report_hours(acme, job, "2027-03-03", "7.25")
+    expect report_hours(acme, job, "2027-03-02", "8").json_at("hours") == "15.25"
+    expect column(ann.client.get("/jobs/{job}/hours"), "date") == ["2027-03-02", "2027-03-03"]
+    expect column(ann.client.get("/members/me/jobs"), "id") == [job]
+    expect column(acme.client.get("/contractors/me/jobs"), "id") == [job]
+  })
+}
+
+test "hours come from the job's contractor, and have to be possible" {
+  with_server(() => {
+    hall = log_in("hall")
+    (ann, acme, rival) =
+      (listed(hall, "ann"), new_contractor(hall, "acme"), new_contractor(hall, "rival"))
+    job = hire(acme, ann)
+    expect report_hours(ann, job, "2027-03-02", "8").status() == 403
+    expect report_hours(rival, job, "2027-03-02", "8").status() == 404
+    for hours in ["24.01", "-1", "1.001"] {
+      expect report_hours(acme, job, "2027-03-02", hours).status() == 400
+    }
+
+    for date in ["2027-02-28", "2027-03-04", "9999-12-31"] {
+      expect is_refused(report_hours(acme, job, date, "8"), 422, "date_outside_job")
+    }
+  })
+}
+
+test "a request by name is earned by a hire from the list who has worked" {
+  with_server(() => {
+    hall = log_in("hall")
+    (ann, bo, cy, di) =
+      (listed(hall, "ann"), listed(hall, "bo"), listed(hall, "cy"), listed(hall, "di"))
+    acme = new_contractor(hall, "acme", share: 50)
+    job = hire(acme, ann)
+
+    bid(post_call(acme, 1, by_name: [di]), [bo, cy, di])
+    close_bidding()
+    expect list_order(hall) == ["cy", "di"]
+
+    // Ann's two days are still one hire.
+    for date in ["2027-03-02", "2027-03-03"] { _ = report_hours(acme, job, date, "8") }
+    bid(post_call(acme, 1, by_name: [di]), [cy, di])
+    close_bidding()
+    expect di.client.get("/jobs/{job_of(di)}").text_at("route") == "by_name"
+
+    _ = report_hours(acme, job_of(di), "2027-03-04", "8")
+    tally = acme.client.get("/contractors/me")
+    expect tally.int_at("hires_from_list") == 1 and tally.int_at("hires_by_name") == 1
+  })
+}
+
+test "reports that arrive together are all counted" {
+  with_server(() => {
+    hall = log_in("hall")
+    (ann, acme) = (listed(hall, "ann"), new_contractor(hall, "acme"))
+    job = hire(acme, ann)
+    _ = simulate(
+      only: [],
+      () => tasks.map_index(3, i => report_hours(acme, job, "2027-03-0{i + 1}", "8")),
+    )
+    expect hall.get("/jobs/{job}").json_at("hours") == "24.00"
+    expect acme.client.get("/contractors/me").int_at("hires_from_list") == 1
+  })
+}
