@@ -75,6 +75,7 @@ fn send(edit state: State, edit tx: Tx, turn: Turn, route: Route) {
     position: turn.position,
     held: member.place() else panic("only members on the list are sent"),
     sent_at: tx.now,
+    hour_limit: state.policy().short_job_hours,
   }
 
   id = tx.new_id()

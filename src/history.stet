@@ -1,15 +1,29 @@
 // What a member's history records.
 import json { Json }
 import ./selection { Route }
-import ./terms { Skills, Standing }
+import ./terms { Hours, Skills, Standing }
 
-pub type Event = record_changed(RecordChanged) | signed_list(SignedList) | left_list | sent(Sent)
+pub type Event =
+  | record_changed(RecordChanged)
+  | signed_list(SignedList)
+  | left_list
+  | sent(Sent)
+  | job_ended(Settled)
 
 pub Event is Json { tag = :member("type") }
 
 pub data RecordChanged { skills: Skills, standing: Standing }
 pub data SignedList { place_number: Int }
 pub data Sent { job: Text, route: Route }
+
+// `total_hours` is that of all their jobs from the place that they were sent from.
+pub data Settled {
+  job: Text,
+  total_hours: Hours,
+  hour_limit: Hours,
+  is_restored: Bool,
+  place_number: Int,
+}
 
 // `by` is the account that did it, or none if the service did.
 pub data Entry is Json { at: Moment, by: Text?, event: Event }

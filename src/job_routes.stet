@@ -1,4 +1,4 @@
-// The routes for jobs, from when a member is sent until they're back on the list.
+// The routes that show jobs.
 import json { Json }
 import server/http { Request, SignedIn }
 import server/verbs { Verbs }
@@ -26,6 +26,7 @@ pub data JobView is Json {
   sent_at: Moment,
   status: Text,
   hours: Hours,
+  hour_limit: Hours,
 }
 
 pub fn view(state: State, id: Str, job: Job) -> JobView {
@@ -38,8 +39,12 @@ pub fn view(state: State, id: Str, job: Job) -> JobView {
     member_name: state.member(job.member).name,
     route: job.route,
     sent_at: job.sent_at,
-    status: if job.has_worked { "working" } else { "sent" },
+    status: match job.stage {
+      :active => if job.has_worked { "working" } else { "sent" }
+      :ended(_) => "ended"
+    },
     hours: job.hours,
+    hour_limit: job.hour_limit,
   }
 }
 

@@ -16,6 +16,7 @@ import ./dispatch
 import ./explanations
 import ./hall_rules
 import ./job_routes
+import ./returns
 import ./roster
 import ./state { database, dispatcher_role }
 import ./timesheets
@@ -32,6 +33,7 @@ fn add_routes(edit router: http.Router<Text>) {
   explanations.add_routes(edit router)
   job_routes.add_routes(edit router)
   timesheets.add_routes(edit router)
+  returns.add_routes(edit router)
   router.health("/healthz", () => true)
 }
 

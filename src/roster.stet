@@ -8,7 +8,7 @@ import ./access
 import ./history { Entry, RecordChanged }
 import ./paging { Page, Wanted }
 import ./state { database, Member, State }
-import ./terms { Name, Skills, Standing }
+import ./terms { Hours, Name, Skills, Standing }
 
 pub fn add_routes(edit router: http.Router<Text>) {
   router.write("POST /members", enroll)
@@ -18,7 +18,7 @@ pub fn add_routes(edit router: http.Router<Text>) {
   router.read("GET /members/:id/history", show_history)
 }
 
-data PlaceView { position: Int, number: Int, since: Moment }
+data PlaceView { position: Int, number: Int, since: Moment, short_job_hours: Hours }
 
 pub data MemberView {
   id: Text,
@@ -37,6 +37,7 @@ pub fn view(state: State, id: Str) -> MemberView {
     position: state.position(place),
     number: place.number,
     since: place.since,
+    short_job_hours: state.hours_from(place),
   })
 
   job: Text? = if member.status is :on_job(job_id) { job_id } else { none }

@@ -1,7 +1,8 @@
 // Steps that the scenario tests share. They run the real server on a simulated network, disk and
 // clock, which starts on Monday 2027-03-01 just after 09:00 UTC.
 import json
-import server/scenarios { Reply, TestClient, anonymous, as_user, move_clock, wait }
+import time
+import server/scenarios { Reply, TestClient, anonymous, as_user, checkpoint, move_clock, wait }
 import ./main
 
 pub fn with_server(scene: fn()) {
@@ -90,3 +91,13 @@ pub fn hire(contractor: Person, member: Person) -> Text {
 pub fn report_hours(by: Person, job: Str, date: Str, hours: Str) -> Reply {
   by.client.put("/jobs/{job}/hours/{date}", "\{\"hours\":{hours}}")
 }
+
+// Hires a member, reports one day's hours and ends the job, which it returns.
+pub fn work_a_day(contractor: Person, member: Person, hours: Str) -> Text {
+  job = hire(contractor, member)
+  expect report_hours(contractor, job, today(), hours).status() == 200
+  expect contractor.client.post("/jobs/{job}/end", "").status() == 200
+  job
+}
+
+pub fn today() -> Text { "{time.date(Moment.from_ms(checkpoint().at))}" }

@@ -9,7 +9,7 @@ import ./places { Place }
 import ./policy { Adopted, Policy }
 import ./selection { Reason, Route }
 import ./share { Tally }
-import ./terms { DayHours, Description, Headcount, Name, Skills, Standing, WorkedHours }
+import ./terms { DayHours, Description, Headcount, Hours, Name, Skills, Standing, WorkedHours }
 
 // The lowest role of an account that works for the hall.
 pub const dispatcher_role = 1
@@ -96,8 +96,14 @@ pub PassIndexes is store.Indexes<(Text, Text), Pass> {
   fn add_keys(edit self, key: (Text, Text), pass: Pass) { @dispatch.add((key.1, pass.position)) }
 }
 
+// `bottom` is the place that the member got, or would have got, if the job reached the hour limit.
+pub data Ending { at: Moment, bottom: Place }
+
+pub type JobStage = active | ended(Ending)
+
 // `position` and `held` are where the member stood when they were sent. `has_worked` stays true
-// once any hours have been reported, even if they're corrected to 0.
+// once any hours have been reported, even if they're corrected to 0. `hour_limit` is the hall's
+// limit when they were sent, since that's the one that they took the job under.
 pub data Job {
   call: Text,
   dispatch: Text,
@@ -108,6 +114,8 @@ pub data Job {
   position: Int,
   held: Place,
   sent_at: Moment,
+  hour_limit: Hours,
+  stage: JobStage = :active,
   has_worked: Bool = false,
   hours: WorkedHours = 0,
 }
@@ -117,6 +125,7 @@ pub data JobIndexes {
   filling: store.Index<Text>,
   member: store.Index<Text>,
   contractor: store.Index<Text>,
+  place: store.Index<Int>,
   hires: store.Index<(Text, Int, Text)>,  // by contractor, share period and route
 }
 
@@ -125,6 +134,7 @@ pub JobIndexes is store.Indexes<Text, Job> {
     @dispatch.add(job.dispatch)
     @filling.add(job.call)
     @member.add(job.member)
+    @place.add(job.held.number)
     @contractor.add(job.contractor)
     if job.route is :by_name or job.has_worked {
       @hires.add((job.contractor, job.share_period, job.route.name))
@@ -193,6 +203,11 @@ pub fn State.new_bidding(self, now: Moment) -> Stage {
 // The top of the list is position 1.
 pub fn State.position(self, place: Place) -> Int {
   @members.all_by(it => it.list).before(place.number).count() + 1
+}
+
+// The hours of all the jobs that were taken from this place, which count toward the hour limit.
+pub fn State.hours_from(self, place: Place) -> Hours {
+  @jobs.all_with_key(it => it.place, place.number).values().sum(job => job.hours)
 }
 
 // Returns a place behind every one that was given out before.

@@ -51,17 +51,19 @@ test "only a dispatcher keeps the roster, and nobody is removed" {
 }
 
 test "a new place is at the bottom of the list" {
-  expect broken_rule(small_hall(), "bo", (state, tx) => {
+  var hall = small_hall()
+  hall.members.put("bo", Member { name: "bo", skills: [] })
+  expect broken_rule(hall, "bo", (state, tx) => {
     place = state.new_place(tx.now)
     set_status(edit state, edit tx, "bo", :waiting(place))
   }) == ""
 
-  expect broken_rule(small_hall(), "hall", (state, tx) => {
+  expect broken_rule(hall, "hall", (state, tx) => {
     set_status(edit state, edit tx, "bo", :waiting(Place { number: 0, since: tx.now }))
-  }).contains("at the bottom")
+  }).contains("only moves")
 
   expect broken_rule(small_hall(), "hall", (state, _) => state.last_place_number = 0)
-    .contains("at the bottom")
+    .contains("only moves")
 }
 
 test "every change to a member is in their history, which is never rewritten" {
@@ -127,6 +129,7 @@ fn send(edit state: State, edit tx: Tx, id: Str, route: Route = :in_turn) {
     position: 1,
     held: state.member(id).place() else panic("they're on the list"),
     sent_at: tx.now,
+    hour_limit: 20,
   })
 
   set_status(edit state, edit tx, id, :on_job(id))
@@ -198,6 +201,7 @@ test "a contractor's tally counts their hires" {
 fn busy_hall() -> State {
   var hall = small_hall(), tx = saved_state.fake_tx("", Moment.epoch())
   send(edit hall, edit tx, "ann")
+  hall.history = store.Table()  // Another fake Tx gives out the same ids again.
   hall
 }
 
@@ -217,4 +221,40 @@ test "hours add up, and are reported for the job's member by its contractor" {
     .contains("its shifts")
   expect broken_rule(hall, "ann", (state, _) => work(edit state, "ann", 8, 8)).contains("reports")
   expect broken_rule(hall, "acme", (state, _) => work(edit state, "bo", 8, 8)).contains("reports")
+}
+
+fn end_job(edit state: State, now: Moment) -> Place {
+  bottom = state.new_place(now)
+  _ = state.jobs.update("ann", job => { job.stage = :ended(Ending { at: now, bottom }) })
+  bottom
+}
+
+test "a member gets their place back exactly when their jobs were short" {
+  var hall = busy_hall()
+  hours: DayHours = each(19.99, 20)
+  work(edit hall, "ann", hours, hours)
+  is_restored = each(false, true)
+  broken = broken_rule(hall, "acme", (state, tx) => {
+    bottom = end_job(edit state, tx.now)
+    place = if is_restored { Place { number: 1, since: tx.now } } else { bottom }
+    set_status(edit state, edit tx, "ann", :waiting(place))
+  })
+
+  expect if is_restored == (hours < 20) { broken == "" } else { broken.contains("only moves") }
+}
+
+test "a job's terms are fixed, and its member is back once it's over" {
+  hall = busy_hall()
+  expect broken_rule(hall, "acme", (state, tx) => { _ = end_job(edit state, tx.now) })
+    .contains("once it's over")
+  expect broken_rule(hall, "acme", (state, _) => {
+    _ = state.jobs.update("ann", job => { job.hour_limit = 0 })
+  }).contains("terms are fixed")
+}
+
+test "nobody is sent to the bottom for no reason" {
+  expect broken_rule(small_hall(), "hall", (state, tx) => {
+    place = state.new_place(tx.now)
+    set_status(edit state, edit tx, "ann", :waiting(place))
+  }).contains("only moves")
 }

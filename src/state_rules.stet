@@ -42,13 +42,13 @@ fn guard_members(before: State, after: State, edit tx: Tx) {
 
   tx.guard_rule("only a dispatcher keeps the roster, and nobody is removed", by_dispatcher)
 
-  in_order = after.members.all_changes(before.members, (_, was, now) => {
-    number = now?.place()?.number else return true
-    was?.place()?.number == number or before.last_place_number < number <= after.last_place_number
+  fairly_moved = after.members.all_changes(before.members, (id, was, now) => {
+    now is some(member)
+      and is_fair_move(before, after, id, was?.status else :off_list, member.status)
   })
 
   numbers_rise = after.last_place_number >= before.last_place_number
-  tx.guard_rule("a new place is at the bottom of the list", in_order and numbers_rise)
+  tx.guard_rule("a place only moves as the hall's rules say", fairly_moved and numbers_rise)
 
   is_recorded = after.members.all_changes(before.members, (id, _, _) => {
     after.history.count_under(id) > before.history.count_under(id)
@@ -59,6 +59,41 @@ fn guard_members(before: State, after: State, edit tx: Tx) {
     "history is never rewritten",
     after.history.all_old_rows(before.history, _ => false),
   )
+}
+
+fn is_fair_move(before: State, after: State, member: Str, was: Status, now: Status) -> Bool {
+  match (was, now) {
+    (:off_list, :off_list) | (:waiting(_), :off_list) => true
+    (:off_list, :waiting(place)) => is_at_bottom(before, after, place)
+    (:waiting(old_place), :waiting(place)) => place == old_place
+    (:waiting(_), :on_job(id)) => not before.jobs.has(id) and after.jobs.get(id)?.member == member
+    (:on_job(old_id), :on_job(id)) => id == old_id
+    (:on_job(id), :waiting(place)) =>
+      after.jobs.get(id) is some(job) and is_fair_return(before, after, job, place)
+    (:off_list, :on_job(_)) | (:on_job(_), :off_list) => false
+  }
+}
+
+fn is_at_bottom(before: State, after: State, place: Place) -> Bool {
+  before.last_place_number < place.number <= after.last_place_number
+}
+
+fn is_fair_return(before: State, after: State, job: Job, place: Place) -> Bool {
+  match job.stage {
+    :active => false
+    :ended(_) => if is_short(after, job) {
+      place == job.held
+    } else {
+      is_at_bottom(before, after, place)
+    }
+  }
+}
+
+// Whether its member's jobs from the same place total less than its hour limit.
+fn is_short(state: State, job: Job) -> Bool {
+  jobs = state.jobs.all_with_key(it => it.member, job.member).values()
+  jobs.filter(each_job => each_job.held.number == job.held.number).sum(short => short.hours)
+    < job.hour_limit
 }
 
 fn guard_contractors(before: State, after: State, edit tx: Tx) {
@@ -147,6 +182,16 @@ fn is_explained(before: State, after: State, id: Str, dispatch: Dispatch) -> Boo
 }
 
 fn guard_jobs(before: State, after: State, edit tx: Tx) {
+  steps_forward = after.jobs.all_changes(before.jobs, (id, was, now) => {
+    job = now else return false
+    old_job = was else return true
+    job == Job { ..old_job, stage: job.stage, has_worked: job.has_worked, hours: job.hours }
+      and (old_job.stage is :active or job.stage == old_job.stage)
+      and (job.stage is :active) == (after.member(job.member).status == :on_job(id))
+  })
+
+  tx.guard_rule("a job's terms are fixed, and its member is back once it's over", steps_forward)
+
   // Tally's claim keeps its numbers within the share, and this keeps them true.
   tallies_match = after.contractors.all_changes(
     before.contractors,

@@ -46,7 +46,8 @@ fn report(
 
 // The date is the job site's, which may be a day either side of the one in UTC.
 fn is_during(job: Job, date: time.Date, now: Moment) -> Bool {
-  time.date(job.sent_at - 24h) <= date <= time.date(now + 24h)
+  end = if job.stage is :ended(ending) { ending.at } else { now }
+  time.date(job.sent_at - 24h) <= date <= time.date(end + 24h)
 }
 
 // A hire by name was counted when they were sent.

@@ -1,0 +1,44 @@
+// How a member gets back on the list after a job.
+import error
+import server/http { Request, Response, SignedIn }
+import server/verbs { Verbs }
+import ./access
+import ./history { Settled }
+import ./job_routes
+import ./places { Place }
+import ./state { database, Ending, Job, Member, State }
+
+pub fn add_routes(edit router: http.Router<Text>) { router.write("POST /jobs/:id/end", end) }
+
+fn end(caller: SignedIn<Text>, request: Request, id: Str) -> Response {
+  database.write(request, caller, (state, tx) => {
+    var job = access.job(state, caller, id, :employer)
+    if job.stage is not :active { fail error.conflict("that job is over", code: "job_over") }
+
+    bottom = state.new_place(tx.now)
+    job.stage = :ended(Ending { at: tx.now, bottom })
+    state.jobs.put(id, job)
+
+    (place, settled) = settle(state, id, job, bottom)
+    member = Member { ..state.member(job.member), status: :waiting(place) }
+    state.record(edit tx, job.member, member, :job_ended(settled))
+    http.json_of(200, job_routes.view(state, id, job))
+  })
+}
+
+// Returns the place that a job's member is due, and how it was worked out.
+fn settle(state: State, id: Str, job: Job, bottom: Place) -> (Place, Settled) {
+  total_hours = state.hours_from(job.held)
+  place = places.after_job(job.held, total_hours, job.hour_limit, bottom)
+  is_restored = place.number == job.held.number
+  (
+    place,
+    Settled {
+      job: id,
+      total_hours,
+      hour_limit: job.hour_limit,
+      is_restored,
+      place_number: place.number,
+    },
+  )
+}

@@ -1,0 +1,59 @@
+import server/scenarios
+import ./scenes {
+  hire, is_refused, list_order, listed, log_in, new_contractor, report_hours, today, with_server,
+  work_a_day,
+}
+
+with scenarios
+
+test "short jobs add up, and the place is kept until they reach the limit" {
+  with_server(() => {
+    hall = log_in("hall")
+    _ = hall.patch("/rules", `{"short_job_hours":20}`)
+    (_, bo, _) = (listed(hall, "ann"), listed(hall, "bo"), listed(hall, "cy"))
+    (acme, rival) = (new_contractor(hall, "acme"), new_contractor(hall, "rival"))
+    since = bo.client.get("/members/me").text_at("place.since")
+
+    _ = work_a_day(acme, bo, "12")
+    _ = work_a_day(rival, bo, "7.99")
+    expect list_order(hall) == ["ann", "bo", "cy"]
+    expect bo.client.get("/members/me").text_at("place.since") == since
+    expect bo.client.get("/members/me").json_at("place.short_job_hours") == "19.99"
+
+    _ = work_a_day(acme, bo, "0.01")
+    expect list_order(hall) == ["ann", "cy", "bo"]
+    expect bo.client.get("/members/me/history").json_at("items.0.event.total_hours") == "20.00"
+
+    // The count starts again at the new place.
+    _ = listed(hall, "di")
+    _ = work_a_day(acme, bo, "19")
+    expect list_order(hall) == ["ann", "cy", "bo", "di"]
+  })
+}
+
+test "two members return to their own places, in whichever order their jobs end" {
+  with_server(() => {
+    hall = log_in("hall")
+    (ann, bo, _) = (listed(hall, "ann"), listed(hall, "bo"), listed(hall, "cy"))
+    acme = new_contractor(hall, "acme")
+    var jobs: List<Text> = [hire(acme, ann), hire(acme, bo)]
+    _ = listed(hall, "di")
+    if each(false, true) { jobs.reverse() }
+    for job in jobs { _ = acme.client.post("/jobs/{job}/end", "") }
+    expect list_order(hall) == ["ann", "bo", "cy", "di"]
+  })
+}
+
+test "a job is judged by the limit that it was taken under, and ends once" {
+  with_server(() => {
+    hall = log_in("hall")
+    (ann, _, acme) = (listed(hall, "ann"), listed(hall, "bo"), new_contractor(hall, "acme"))
+    job = hire(acme, ann)
+    _ = hall.patch("/rules", `{"short_job_hours":5}`)
+    _ = report_hours(acme, job, today(), "8")
+    expect ann.client.post("/jobs/{job}/end", "").status() == 403
+    expect hall.post("/jobs/{job}/end", "").text_at("status") == "ended"
+    expect list_order(hall) == ["ann", "bo"]
+    expect is_refused(acme.client.post("/jobs/{job}/end", ""), 409, "job_over")
+  })
+}
