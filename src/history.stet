@@ -9,6 +9,7 @@ pub type Event =
   | left_list
   | sent(Sent)
   | job_ended(Settled)
+  | hours_corrected(Settled)
 
 pub Event is Json { tag = :member("type") }
 

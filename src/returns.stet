@@ -1,6 +1,7 @@
 // How a member gets back on the list after a job.
 import error
 import server/http { Request, Response, SignedIn }
+import server/saved_state { Tx }
 import server/verbs { Verbs }
 import ./access
 import ./history { Settled }
@@ -24,6 +25,25 @@ fn end(caller: SignedIn<Text>, request: Request, id: Str) -> Response {
     state.record(edit tx, job.member, member, :job_ended(settled))
     http.json_of(200, job_routes.view(state, id, job))
   })
+}
+
+// Payroll often comes after a layoff. So when hours change, a member who still has the place that
+// their last job gave them is moved to the one that it would have given them with the right hours.
+pub fn settle_again(edit state: State, edit tx: Tx, member_id: Str) {
+  member = state.member(member_id)
+  current = member.place() else return
+  (id, job) = state.latest_job(member_id) else return
+  :ended(ending) = job.stage else return
+  if current.number != job.held.number and current.number != ending.bottom.number { return }
+
+  (place, settled) = settle(state, id, job, ending.bottom)
+  if place.number == current.number { return }
+  state.record(
+    edit tx,
+    member_id,
+    Member { ..member, status: :waiting(place) },
+    :hours_corrected(settled),
+  )
 }
 
 // Returns the place that a job's member is due, and how it was worked out.

@@ -57,3 +57,34 @@ test "a job is judged by the limit that it was taken under, and ends once" {
     expect is_refused(acme.client.post("/jobs/{job}/end", ""), 409, "job_over")
   })
 }
+
+test "hours that arrive late, or are corrected, put the member where they should have been" {
+  with_server(() => {
+    hall = log_in("hall")
+    _ = hall.patch("/rules", `{"short_job_hours":20}`)
+    (ann, _, acme) = (listed(hall, "ann"), listed(hall, "bo"), new_contractor(hall, "acme"))
+    first = work_a_day(acme, ann, "0")
+    _ = work_a_day(acme, ann, "10")
+    _ = listed(hall, "cy")
+
+    // Cy signed after the second job ended, and so stays behind her.
+    _ = report_hours(acme, first, "2027-03-02", "18")
+    expect list_order(hall) == ["bo", "ann", "cy"]
+    _ = report_hours(acme, first, "2027-03-02", "8")
+    expect list_order(hall) == ["ann", "bo", "cy"]
+    expect ann.client.get("/members/me/history").text_at("items.0.event.type") == "hours_corrected"
+
+    expect is_refused(report_hours(acme, first, "2027-03-04", "8"), 422, "date_outside_job")
+  })
+}
+
+test "a correction doesn't bring back a place that was given up" {
+  with_server(() => {
+    hall = log_in("hall")
+    (ann, _, acme) = (listed(hall, "ann"), listed(hall, "bo"), new_contractor(hall, "acme"))
+    job = work_a_day(acme, ann, "8")
+    _ = (ann.client.delete("/members/me/place"), ann.client.post("/members/me/place", ""))
+    expect report_hours(acme, job, today(), "7").status() == 200
+    expect list_order(hall) == ["bo", "ann"]
+  })
+}

@@ -205,6 +205,11 @@ pub fn State.position(self, place: Place) -> Int {
   @members.all_by(it => it.list).before(place.number).count() + 1
 }
 
+// The last job that a member took, with its id.
+pub fn State.latest_job(self, member: Str) -> (Text, Job)? {
+  @jobs.all_with_key(it => it.member, member).reversed().limit(1).to_list().pop()
+}
+
 // The hours of all the jobs that were taken from this place, which count toward the hour limit.
 pub fn State.hours_from(self, place: Place) -> Hours {
   @jobs.all_with_key(it => it.place, place.number).values().sum(job => job.hours)

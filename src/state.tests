@@ -258,3 +258,21 @@ test "nobody is sent to the bottom for no reason" {
     set_status(edit state, edit tx, "ann", :waiting(place))
   }).contains("only moves")
 }
+
+test "a correction only moves someone whose hours have crossed the limit" {
+  var hall = busy_hall()
+  bottom = end_job(edit hall, Moment.epoch())
+  hall.members.put("ann", Member {
+    name: "ann",
+    skills: [],
+    status: :waiting(Place { number: 1, since: Moment.epoch() }),
+  })
+
+  hours: DayHours = each(19.99, 20)
+  broken = broken_rule(hall, "acme", (state, tx) => {
+    work(edit state, "ann", hours, hours)
+    set_status(edit state, edit tx, "ann", :waiting(bottom))
+  })
+
+  expect if hours == 20 { broken == "" } else { broken.contains("only moves") }
+}

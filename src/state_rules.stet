@@ -65,7 +65,8 @@ fn is_fair_move(before: State, after: State, member: Str, was: Status, now: Stat
   match (was, now) {
     (:off_list, :off_list) | (:waiting(_), :off_list) => true
     (:off_list, :waiting(place)) => is_at_bottom(before, after, place)
-    (:waiting(old_place), :waiting(place)) => place == old_place
+    (:waiting(old_place), :waiting(place)) =>
+      place == old_place or is_fair_correction(after, member, old_place, place)
     (:waiting(_), :on_job(id)) => not before.jobs.has(id) and after.jobs.get(id)?.member == member
     (:on_job(old_id), :on_job(id)) => id == old_id
     (:on_job(id), :waiting(place)) =>
@@ -87,6 +88,18 @@ fn is_fair_return(before: State, after: State, job: Job, place: Place) -> Bool {
       is_at_bottom(before, after, place)
     }
   }
+}
+
+fn is_fair_correction(after: State, member: Str, was: Place, now: Place) -> Bool {
+  (_, job) = after.latest_job(member) else return false
+  :ended(ending) = job.stage else return false
+  (from, to) = if is_short(after, job) {
+    (ending.bottom, job.held)
+  } else {
+    (job.held, ending.bottom)
+  }
+
+  was.number == from.number and now == to
 }
 
 // Whether its member's jobs from the same place total less than its hour limit.

@@ -7,6 +7,7 @@ import server/verbs { Verbs }
 import ./access
 import ./job_routes
 import ./paging { Page, Wanted }
+import ./returns
 import ./state { database, Job, Shift, State }
 import ./terms { DayHours }
 
@@ -40,6 +41,7 @@ fn report(
 
     state.shifts.put(key, Shift { job: id, hours: new.hours })
     state.jobs.put(id, job)
+    returns.settle_again(edit state, edit tx, job.member)
     http.json_of(200, job_routes.view(state, id, job))
   })
 }
