@@ -10,6 +10,7 @@ pub type Event =
   | sent(Sent)
   | job_ended(Settled)
   | hours_corrected(Settled)
+  | refused_job(Refusal)
 
 pub Event is Json { tag = :member("type") }
 
@@ -23,6 +24,15 @@ pub data Settled {
   total_hours: Hours,
   hour_limit: Hours,
   is_restored: Bool,
+  place_number: Int,
+}
+
+// `count` is their refusals from that place, including this one.
+pub data Refusal {
+  call: Text,
+  count: Int,
+  allowed: Int,
+  is_sent_to_bottom: Bool,
   place_number: Int,
 }
 

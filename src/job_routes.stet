@@ -42,6 +42,7 @@ pub fn view(state: State, id: Str, job: Job) -> JobView {
     status: match job.stage {
       :active => if job.has_worked { "working" } else { "sent" }
       :ended(_) => "ended"
+      :refused => "refused"
     },
     hours: job.hours,
     hour_limit: job.hour_limit,

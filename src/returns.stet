@@ -6,10 +6,14 @@ import server/verbs { Verbs }
 import ./access
 import ./history { Settled }
 import ./job_routes
+import ./penalties
 import ./places { Place }
-import ./state { database, Ending, Job, Member, State }
+import ./state { Call, database, Ending, Job, Member, State }
 
-pub fn add_routes(edit router: http.Router<Text>) { router.write("POST /jobs/:id/end", end) }
+pub fn add_routes(edit router: http.Router<Text>) {
+  router.write("POST /jobs/:id/end", end)
+  router.write("POST /jobs/:id/refuse", refuse)
+}
 
 fn end(caller: SignedIn<Text>, request: Request, id: Str) -> Response {
   database.write(request, caller, (state, tx) => {
@@ -25,6 +29,40 @@ fn end(caller: SignedIn<Text>, request: Request, id: Str) -> Response {
     state.record(edit tx, job.member, member, :job_ended(settled))
     http.json_of(200, job_routes.view(state, id, job))
   })
+}
+
+// A dispatcher does this for a member who didn't turn up.
+fn refuse(caller: SignedIn<Text>, request: Request, id: Str) -> Response {
+  database.write(request, caller, (state, tx) => {
+    var job = access.job(state, caller, id, :worker)
+    if job.stage is not :active { fail error.conflict("that job is over", code: "job_over") }
+    if job.has_worked {
+      fail error.conflict("work on that job has begun", code: "job_begun")
+    }
+
+    job.stage = :refused
+    state.jobs.put(id, job)
+    give_back_opening(edit state, job, tx.now)
+
+    (place, refusal) = penalties.charge(edit state, tx.now, job.call, job.held)
+    member = Member { ..state.member(job.member), status: :waiting(place) }
+    state.record(edit tx, job.member, member, :refused_job(refusal))
+    http.json_of(200, job_routes.view(state, id, job))
+  })
+}
+
+// The call opens for bids again, since those that it has may be days old.
+fn give_back_opening(edit state: State, job: Job, now: Moment) {
+  if job.route is :by_name {
+    var contractor = state.contractor(job.contractor)
+    contractor.tally.release(job.share_period)
+    state.contractors.put(job.contractor, contractor)
+  }
+
+  call = state.call(job.call)
+  if call.stage is :closed {
+    state.calls.put(job.call, Call { ..call, stage: state.new_bidding(now) })
+  }
 }
 
 // Payroll often comes after a layoff. So when hours change, a member who still has the place that

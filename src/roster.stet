@@ -18,7 +18,7 @@ pub fn add_routes(edit router: http.Router<Text>) {
   router.read("GET /members/:id/history", show_history)
 }
 
-data PlaceView { position: Int, number: Int, since: Moment, short_job_hours: Hours }
+data PlaceView { position: Int, number: Int, since: Moment, short_job_hours: Hours, refusals: Int }
 
 pub data MemberView {
   id: Text,
@@ -38,6 +38,7 @@ pub fn view(state: State, id: Str) -> MemberView {
     number: place.number,
     since: place.since,
     short_job_hours: state.hours_from(place),
+    refusals: place.refusals,
   })
 
   job: Text? = if member.status is :on_job(job_id) { job_id } else { none }

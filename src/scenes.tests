@@ -101,3 +101,7 @@ pub fn work_a_day(contractor: Person, member: Person, hours: Str) -> Text {
 }
 
 pub fn today() -> Text { "{time.date(Moment.from_ms(checkpoint().at))}" }
+
+pub fn refuse_job(member: Person) -> Reply {
+  member.client.post("/jobs/{job_of(member)}/refuse", "")
+}

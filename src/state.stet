@@ -99,7 +99,7 @@ pub PassIndexes is store.Indexes<(Text, Text), Pass> {
 // `bottom` is the place that the member got, or would have got, if the job reached the hour limit.
 pub data Ending { at: Moment, bottom: Place }
 
-pub type JobStage = active | ended(Ending)
+pub type JobStage = active | ended(Ending) | refused
 
 // `position` and `held` are where the member stood when they were sent. `has_worked` stays true
 // once any hours have been reported, even if they're corrected to 0. `hour_limit` is the hall's
@@ -122,9 +122,12 @@ pub data Job {
 
 pub data JobIndexes {
   dispatch: store.Index<Text>,
-  filling: store.Index<Text>,
   member: store.Index<Text>,
   contractor: store.Index<Text>,
+
+  // These leave out the jobs that were refused.
+  filling: store.Index<Text>,  // by call
+  taken_by: store.Index<Text>,
   place: store.Index<Int>,
   hires: store.Index<(Text, Int, Text)>,  // by contractor, share period and route
 }
@@ -132,10 +135,13 @@ pub data JobIndexes {
 pub JobIndexes is store.Indexes<Text, Job> {
   fn add_keys(edit self, _id: Text, job: Job) {
     @dispatch.add(job.dispatch)
-    @filling.add(job.call)
     @member.add(job.member)
-    @place.add(job.held.number)
     @contractor.add(job.contractor)
+    if job.stage is :refused { return }
+
+    @filling.add(job.call)
+    @taken_by.add(job.member)
+    @place.add(job.held.number)
     if job.route is :by_name or job.has_worked {
       @hires.add((job.contractor, job.share_period, job.route.name))
     }
@@ -207,7 +213,7 @@ pub fn State.position(self, place: Place) -> Int {
 
 // The last job that a member took, with its id.
 pub fn State.latest_job(self, member: Str) -> (Text, Job)? {
-  @jobs.all_with_key(it => it.member, member).reversed().limit(1).to_list().pop()
+  @jobs.all_with_key(it => it.taken_by, member).reversed().limit(1).to_list().pop()
 }
 
 // The hours of all the jobs that were taken from this place, which count toward the hour limit.

@@ -276,3 +276,19 @@ test "a correction only moves someone whose hours have crossed the limit" {
 
   expect if hours == 20 { broken == "" } else { broken.contains("only moves") }
 }
+
+test "a first refusal doesn't cost a place" {
+  is_sent_to_bottom = each(false, true)
+  broken = broken_rule(busy_hall(), "ann", (state, tx) => {
+    _ = state.jobs.update("ann", job => { job.stage = :refused })
+    place = if is_sent_to_bottom {
+      state.new_place(tx.now)
+    } else {
+      Place { number: 1, since: tx.now, refusals: 1 }
+    }
+
+    set_status(edit state, edit tx, "ann", :waiting(place))
+  })
+
+  expect if is_sent_to_bottom { broken.contains("only moves") } else { broken == "" }
+}

@@ -82,11 +82,20 @@ fn is_at_bottom(before: State, after: State, place: Place) -> Bool {
 fn is_fair_return(before: State, after: State, job: Job, place: Place) -> Bool {
   match job.stage {
     :active => false
+    :refused => not job.has_worked and is_fair_penalty(before, after, job.held, place)
     :ended(_) => if is_short(after, job) {
       place == job.held
     } else {
       is_at_bottom(before, after, place)
     }
+  }
+}
+
+fn is_fair_penalty(before: State, after: State, was: Place, now: Place) -> Bool {
+  if was.refusals < before.policy().refusals_allowed {
+    now == Place { ..was, refusals: was.refusals + 1 }
+  } else {
+    is_at_bottom(before, after, now)
   }
 }
 

@@ -28,6 +28,10 @@ fn report(
 ) -> Response {
   database.write(request, caller, (state, tx) => {
     var job = access.job(state, caller, id, :employer)
+    if job.stage is :refused {
+      fail error.conflict("that job was refused", code: "job_refused")
+    }
+
     if not is_during(job, date, tx.now) {
       fail error.new(422, "that day is before the job or after it", code: "date_outside_job")
     }

@@ -1,0 +1,83 @@
+import tasks
+import server/scenarios
+import ./scenes {
+  bid, close_bidding, hire, is_refused, job_of, list_order, listed, log_in, new_contractor,
+  post_call, refuse_job, report_hours, today, with_server, work_a_day,
+}
+
+with scenarios
+
+test "the third refusal sends a member to the bottom, even with a short job in between" {
+  with_server(() => {
+    hall = log_in("hall")
+    (ann, _, acme) = (listed(hall, "ann"), listed(hall, "bo"), new_contractor(hall, "acme"))
+    for count in 1..=2 {
+      _ = hire(acme, ann)
+      expect refuse_job(ann).text_at("status") == "refused"
+      _ = work_a_day(acme, ann, "8")
+      expect ann.client.get("/members/me").int_at("place.refusals") == count
+      expect list_order(hall) == ["ann", "bo"]
+    }
+
+    expect hall.post("/jobs/{hire(acme, ann)}/refuse", "").status() == 200
+    expect list_order(hall) == ["bo", "ann"]
+    expect ann.client.get("/members/me").int_at("place.refusals") == 0
+    expect ann.client.get("/members/me/history").json_at("items.0.event.is_sent_to_bottom")
+      == "true"
+  })
+}
+
+test "a refused opening goes to the next bidder, unless the call was canceled" {
+  with_server(() => {
+    hall = log_in("hall")
+    (ann, bo, cy, di) =
+      (listed(hall, "ann"), listed(hall, "bo"), listed(hall, "cy"), listed(hall, "di"))
+    acme = new_contractor(hall, "acme")
+    call = post_call(acme, 2)
+    bid(call, [ann, bo, cy, di])
+    close_bidding()
+    _ = refuse_job(ann)
+    close_bidding()
+    expect list_order(hall) == ["ann", "di"]
+    expect ann.client.get("/members/me").int_at("place.refusals") == 1
+
+    _ = acme.client.post("/calls/{call}/cancel", "")
+    _ = refuse_job(cy)
+    close_bidding()
+    expect list_order(hall) == ["ann", "cy", "di"]
+  })
+}
+
+test "a contractor gets back a request that was refused" {
+  with_server(() => {
+    hall = log_in("hall")
+    (ann, acme) = (listed(hall, "ann"), new_contractor(hall, "acme", share: 100))
+    bid(post_call(acme, 1, by_name: [ann]), [ann])
+    close_bidding()
+    expect acme.client.get("/contractors/me").int_at("hires_by_name") == 1
+    expect acme.client.post("/jobs/{job_of(ann)}/refuse", "").status() == 403
+    _ = refuse_job(ann)
+    expect acme.client.get("/contractors/me").int_at("hires_by_name") == 0
+  })
+}
+
+test "a job is either refused or worked, when both are tried at once" {
+  with_server(() => {
+    hall = log_in("hall")
+    (ann, acme) = (listed(hall, "ann"), new_contractor(hall, "acme"))
+    job = hire(acme, ann)
+    (refused, worked) = simulate(
+      only: [],
+      () => tasks.all(
+        () => ann.client.post("/jobs/{job}/refuse", ""),
+        () => report_hours(acme, job, "2027-03-02", "8"),
+      ),
+    )
+
+    expect if refused.status() == 200 {
+      is_refused(worked, 409, "job_refused")
+    } else {
+      is_refused(refused, 409, "job_begun") and worked.status() == 200
+    }
+  })
+}
