@@ -3,7 +3,8 @@ import server/http
 import server/jobs
 import server/saved_state { Tx }
 import ./history { Sent }
-import ./selection { Candidate, Reason, Route }
+import ./penalties
+import ./selection { Candidate, Route }
 import ./state { Bidding, Call, database, Dispatch, Job, Member, Pass, Stage, State }
 
 pub fn add_routes(edit router: http.Router<Text>) {
@@ -47,13 +48,19 @@ fn fill(edit state: State, edit tx: Tx, call_id: Str) {
   state.calls.put(call_id, Call { ..call, stage: :closed })
 
   dispatch = tx.new_id()
-  rules_version = state.policy_version()
+  (policy, rules_version) = (state.policy(), state.policy_version())
   state.dispatches.insert(dispatch, Dispatch { call: call_id, at: tx.now, openings, rules_version })
+  last_in_turn = outcomes.find_last_where(outcome => outcome is :sent(:in_turn))
   for index, outcome in outcomes {
     turn = Turn { call: call_id, dispatch, member: list[index], position: index + 1 }
     match outcome {
       :sent(route) => send(edit state, edit tx, turn, route)
-      :passed_over(reason) => pass_over(edit state, turn, reason)
+      :passed_over(reason) => {
+        would_have_won = reason is :no_bid and last_in_turn is some(last) and index < last
+        is_refusal = would_have_won
+          and penalties.is_missed_bid_a_refusal(policy, state.member(turn.member), call)
+        pass_over(edit state, edit tx, turn, Pass { position: turn.position, reason, is_refusal })
+      }
       :not_reached => {}
     }
   }
@@ -87,6 +94,17 @@ fn send(edit state: State, edit tx: Tx, turn: Turn, route: Route) {
   }))
 }
 
-fn pass_over(edit state: State, turn: Turn, reason: Reason) {
-  state.passes.insert((turn.member, turn.dispatch), Pass { position: turn.position, reason })
+fn pass_over(edit state: State, edit tx: Tx, turn: Turn, pass: Pass) {
+  state.passes.insert((turn.member, turn.dispatch), pass)
+  if not pass.is_refusal { return }
+
+  member = state.member(turn.member)
+  was = member.place() else panic("only members on the list are passed over")
+  (place, refusal) = penalties.charge(edit state, tx.now, turn.call, was)
+  state.record(
+    edit tx,
+    turn.member,
+    Member { ..member, status: :waiting(place) },
+    :missed_bid(refusal),
+  )
 }

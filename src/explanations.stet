@@ -35,6 +35,7 @@ data PassView is Json {
   position: Int,
   reason: Reason,
   explanation: Text,
+  is_refusal: Bool,
   rules_version: Int,
   sent_behind: List<Hire>,
 }
@@ -51,6 +52,7 @@ fn view(state: State, dispatch_id: Str, pass: Pass) -> PassView {
     position: pass.position,
     reason: pass.reason,
     explanation: pass.reason.explanation,
+    is_refusal: pass.is_refusal,
     rules_version: dispatch.rules_version,
     sent_behind: hires(state, dispatch_id).filter(hire => hire.position > pass.position),
   }

@@ -11,6 +11,7 @@ pub type Event =
   | job_ended(Settled)
   | hours_corrected(Settled)
   | refused_job(Refusal)
+  | missed_bid(Refusal)
 
 pub Event is Json { tag = :member("type") }
 

@@ -1,7 +1,15 @@
-// What a refusal costs.
+// What counts as a refusal, and what one costs.
 import ./history { Refusal }
 import ./places { Place }
-import ./state { State }
+import ./policy { Policy }
+import ./state { Call, Member, State }
+
+// Whether it's a refusal that a member didn't bid on a call which a bid would have won. It isn't if
+// anything happened to them after the call was posted, as they may not have been free to bid all
+// that time. That includes another refusal, so calls that are open together cost one at most.
+pub fn is_missed_bid_a_refusal(policy: Policy, member: Member, call: Call) -> Bool {
+  policy.missed_bid_is_refusal and member.changed_at <= call.posted_at
+}
 
 // Returns the place that a member has after refusing a call, and how it was worked out.
 pub fn charge(edit state: State, now: Moment, call: Str, was: Place) -> (Place, Refusal) {

@@ -1,8 +1,8 @@
 import tasks
-import server/scenarios
+import server/scenarios { move_clock }
 import ./scenes {
-  bid, close_bidding, hire, is_refused, job_of, list_order, listed, log_in, new_contractor,
-  post_call, refuse_job, report_hours, today, with_server, work_a_day,
+  Person, bid, close_bidding, column, hire, is_refused, job_of, list_order, listed, log_in,
+  new_contractor, post_call, refuse_job, report_hours, today, with_server, work_a_day,
 }
 
 with scenarios
@@ -79,5 +79,52 @@ test "a job is either refused or worked, when both are tried at once" {
     } else {
       is_refused(refused, 409, "job_begun") and worked.status() == 200
     }
+  })
+}
+
+fn refusals(member: Person) -> Int { member.client.get("/members/me").int_at("place.refusals") }
+
+test "not bidding is one refusal, however many calls were open, and those sent down keep their order" {
+  with_server(() => {
+    hall = log_in("hall")
+    _ = hall.patch("/rules", `{"refusals_allowed":1}`)
+    (ann, _, cy, di) =
+      (listed(hall, "ann"), listed(hall, "bo"), listed(hall, "cy"), listed(hall, "di"))
+    (ed, _, acme) = (listed(hall, "ed"), listed(hall, "flo"), new_contractor(hall, "acme"))
+    for member in [cy, di] { bid(post_call(acme, 1), [member]) }
+    close_bidding()
+    expect refusals(ann) == 1
+    expect column(ann.client.get("/members/me/passes"), "is_refusal") == ["false", "true"]
+
+    _ = hire(acme, ed)
+    expect list_order(hall) == ["flo", "ann", "bo"]
+  })
+}
+
+type Excuse = rule_is_off | was_excused | lacks_skill | went_by_name | went_unfilled
+
+test "not bidding is no refusal if a bid couldn't have won, or the hall doesn't count it" {
+  with_server(() => {
+    excuse = each(Excuse.all)
+    hall = log_in("hall")
+    (ann, bo) = (listed(hall, "ann"), listed(hall, "bo", ["rigging"]))
+    if excuse is :rule_is_off { _ = hall.patch("/rules", `{"missed_bid_is_refusal":false}`) }
+    if excuse is :was_excused {
+      _ = hall.patch("/members/{ann.id}", `{"standing":"excused"}`)
+    }
+
+    call = post_call(
+      new_contractor(hall, "acme", share: 100),
+      1,
+      skills: if excuse is :lacks_skill { ["rigging"] } else { [] },
+      by_name: if excuse is :went_by_name { [bo] } else { [] },
+    )
+
+    if excuse is not :went_unfilled { bid(call, [bo]) }
+    move_clock(23h)
+    if excuse is :was_excused { _ = hall.patch("/members/{ann.id}", `{"standing":"good"}`) }
+    close_bidding()
+    expect refusals(ann) == 0
+    expect list_order(hall).has("bo") == (excuse is :went_unfilled)
   })
 }

@@ -9,7 +9,9 @@ with scenarios
 test "short jobs add up, and the place is kept until they reach the limit" {
   with_server(() => {
     hall = log_in("hall")
-    _ = hall.patch("/rules", `{"short_job_hours":20}`)
+
+    // Ann never bids, which would otherwise send her to the bottom.
+    _ = hall.patch("/rules", `{"short_job_hours":20,"missed_bid_is_refusal":false}`)
     (_, bo, _) = (listed(hall, "ann"), listed(hall, "bo"), listed(hall, "cy"))
     (acme, rival) = (new_contractor(hall, "acme"), new_contractor(hall, "rival"))
     since = bo.client.get("/members/me").text_at("place.since")

@@ -16,11 +16,13 @@ pub const dispatcher_role = 1
 
 pub type Status = off_list | waiting(Place) | on_job(Text)
 
+// `changed_at` is the time of the latest entry in their history.
 pub data Member {
   name: Name,
   skills: Skills,
   standing: Standing = :good,
   status: Status = :off_list,
+  changed_at: Moment = Moment.epoch(),
 }
 
 // Returns none unless they're on the list.
@@ -88,7 +90,7 @@ pub DispatchIndexes is store.Indexes<Text, Dispatch> {
 }
 
 // Why a member wasn't sent in a dispatch that sent someone behind them.
-pub data Pass { position: Int, reason: Reason }
+pub data Pass { position: Int, reason: Reason, is_refusal: Bool = false }
 
 pub data PassIndexes { dispatch: store.Index<(Text, Int)> }
 
@@ -230,6 +232,6 @@ pub fn State.new_place(edit self, now: Moment) -> Place {
 // Saves a member's row, and adds the cause of the change to their history.
 pub fn State.record(edit self, edit tx: Tx, id: Str, take member: Member, take event: Event) {
   by: Text? = if tx.user_id.is_empty() { none } else { tx.user_id }
-  @members.put(id, member)
+  @members.put(id, Member { ..member, changed_at: tx.now })
   @history.insert((id, tx.new_id()), Entry { at: tx.now, by, event })
 }

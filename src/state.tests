@@ -292,3 +292,18 @@ test "a first refusal doesn't cost a place" {
 
   expect if is_sent_to_bottom { broken.contains("only moves") } else { broken == "" }
 }
+
+test "a missed bid is only charged when its pass says so" {
+  is_refusal = each(false, true)
+  broken = broken_rule(hall_with_bids(["bo"]), "", (state, tx) => {
+    send(edit state, edit tx, "bo")
+    state.passes.put(("ann", "run"), Pass { position: 1, reason: :no_bid, is_refusal })
+    set_status(edit state, edit tx, "ann", :waiting(Place {
+      number: 1,
+      since: tx.now,
+      refusals: 1,
+    }))
+  })
+
+  expect if is_refusal { broken == "" } else { broken.contains("only moves") }
+}

@@ -65,8 +65,10 @@ fn is_fair_move(before: State, after: State, member: Str, was: Status, now: Stat
   match (was, now) {
     (:off_list, :off_list) | (:waiting(_), :off_list) => true
     (:off_list, :waiting(place)) => is_at_bottom(before, after, place)
-    (:waiting(old_place), :waiting(place)) =>
-      place == old_place or is_fair_correction(after, member, old_place, place)
+    (:waiting(old_place), :waiting(place)) => place == old_place
+      or is_fair_correction(after, member, old_place, place)
+      or (has_missed_bid(before, after, member)
+        and is_fair_penalty(before, after, old_place, place))
     (:waiting(_), :on_job(id)) => not before.jobs.has(id) and after.jobs.get(id)?.member == member
     (:on_job(old_id), :on_job(id)) => id == old_id
     (:on_job(id), :waiting(place)) =>
@@ -89,6 +91,16 @@ fn is_fair_return(before: State, after: State, job: Job, place: Place) -> Bool {
       is_at_bottom(before, after, place)
     }
   }
+}
+
+// Whether this change made a dispatch in which the member's missing bid counts against them.
+fn has_missed_bid(before: State, after: State, member: Str) -> Bool {
+  [dispatch] = after.dispatches.all().reversed().limit(1).keys() else return false
+  before.policy().missed_bid_is_refusal
+    and not before.dispatches.has(dispatch)
+    and after.passes.get((member, dispatch)) is some(pass)
+    and pass.reason is :no_bid
+    and pass.is_refusal
 }
 
 fn is_fair_penalty(before: State, after: State, was: Place, now: Place) -> Bool {
