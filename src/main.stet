@@ -12,6 +12,7 @@ import server/saved_state_disk
 import ./accounts
 import ./calls
 import ./contractors
+import ./coverage
 import ./dispatch
 import ./explanations
 import ./hall_rules
@@ -34,6 +35,7 @@ fn add_routes(edit router: http.Router<Text>) {
   job_routes.add_routes(edit router)
   timesheets.add_routes(edit router)
   returns.add_routes(edit router)
+  coverage.add_routes(edit router)
   router.health("/healthz", () => true)
 }
 
