@@ -36,6 +36,7 @@ fn fill(edit state: State, edit tx: Tx, call_id: Str) {
     member = state.member(id)
     Candidate {
       standing: member.standing,
+      is_barred: state.bars.has((call.contractor, id)),
       has_skills: call.skills.all(skill => member.skills.has(skill)),
       has_bid: bidders.has(id),
       is_named: named.has(id),

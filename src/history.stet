@@ -12,12 +12,16 @@ pub type Event =
   | hours_corrected(Settled)
   | refused_job(Refusal)
   | missed_bid(Refusal)
+  | barred(Barred)
+  | bar_lifted(BarLifted)
 
 pub Event is Json { tag = :member("type") }
 
 pub data RecordChanged { skills: Skills, standing: Standing }
 pub data SignedList { place_number: Int }
 pub data Sent { job: Text, route: Route }
+pub data Barred { contractor: Text, grounds: Text }
+pub data BarLifted { contractor: Text }
 
 // `total_hours` is that of all their jobs from the place that they were sent from.
 pub data Settled {

@@ -10,6 +10,7 @@ import server/members
 import server/saved_state
 import server/saved_state_disk
 import ./accounts
+import ./bars
 import ./calls
 import ./contractors
 import ./coverage
@@ -36,6 +37,7 @@ fn add_routes(edit router: http.Router<Text>) {
   timesheets.add_routes(edit router)
   returns.add_routes(edit router)
   coverage.add_routes(edit router)
+  bars.add_routes(edit router)
   router.health("/healthz", () => true)
 }
 

@@ -4,7 +4,13 @@ import ./share { Tally }
 import ./terms { Standing }
 
 // What matters about one member on the list, for one call.
-pub data Candidate { standing: Standing, has_skills: Bool, has_bid: Bool, is_named: Bool }
+pub data Candidate {
+  standing: Standing,
+  is_barred: Bool,
+  has_skills: Bool,
+  has_bid: Bool,
+  is_named: Bool,
+}
 
 pub type Route = in_turn | by_name
 pub Route is Json
@@ -12,6 +18,7 @@ pub Route is Json
 pub table Reason    | explanation: Str {
   suspended         | "You were suspended from dispatch."
   excused           | "You were excused from dispatch."
+  barred            | "The hall had this contractor's letter on file, asking that you not be sent."
   lacks_skill       | "The call needed a skill that the hall didn't have on record for you."
   no_bid            | "You hadn't said that you would take this call."
   requested_by_name | "The remaining openings went to members whom the contractor asked for by name, within its share."
@@ -26,6 +33,7 @@ pub type Outcome = sent(Route) | passed_over(Reason) | not_reached
 fn Candidate.obstacle(self) -> Reason? {
   if @standing is :suspended { return :suspended }
   if @standing is :excused { return :excused }
+  if @is_barred { return :barred }
   if not @has_skills { return :lacks_skill }
   if not @has_bid { return :no_bid }
   none
@@ -33,13 +41,14 @@ fn Candidate.obstacle(self) -> Reason? {
 
 // The claims use these two in place of `obstacle`, so that a slip in it isn't in them too.
 spec fn can_go(member: Candidate) -> Bool {
-  member.standing is :good and member.has_skills and member.has_bid
+  member.standing is :good and not member.is_barred and member.has_skills and member.has_bid
 }
 
 spec fn is_true_of(member: Candidate, reason: Reason) -> Bool {
   match reason {
     :suspended => member.standing is :suspended
     :excused => member.standing is :excused
+    :barred => member.is_barred
     :lacks_skill => not member.has_skills
     :no_bid => not member.has_bid
     :requested_by_name => can_go(member)

@@ -1,4 +1,11 @@
-const willing = Candidate { standing: :good, has_skills: true, has_bid: true, is_named: false }
+const willing = Candidate {
+  standing: :good,
+  is_barred: false,
+  has_skills: true,
+  has_bid: true,
+  is_named: false,
+}
+
 const named = Candidate { ..willing, is_named: true }
 
 // At 50%, each hire from the list earns one request.

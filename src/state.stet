@@ -167,6 +167,7 @@ pub type State {
   pub members: store.Table<Text, Member, store.InMemory, MemberIndexes> = store.Table(),
   pub history: store.Table<(Text, Text), Entry, store.OnDisk> = store.Table(),  // by member and id
   pub contractors: store.Table<Text, Contractor> = store.Table(),
+  pub bars: store.Table<(Text, Text), Description> = store.Table(),  // by contractor and member
   pub calls: store.Table<Text, Call, store.InMemory, CallIndexes> = store.Table(),
   pub bids: store.Table<(Text, Text), Moment, store.OnDisk> = store.Table(),  // by call and member
   pub dispatches: store.Table<Text, Dispatch, store.InMemory, DispatchIndexes> = store.Table(),

@@ -146,10 +146,11 @@ test "a member is only sent to an opening that they can fill and bid on" {
   expect broken_rule(hall, "", (state, tx) => send(edit state, edit tx, "ann", :by_name))
     .contains("only sent")
 
-  match each(0..4) {
+  match each(0..5) {
     0 => hall.bids.remove(("call", "ann"))
     1 => hall.members.put("ann", Member { ..hall.member("ann"), standing: :excused })
     2 => hall.calls.put("call", Call { ..one_opening(), skills: ["welding"] })
+    3 => hall.bars.put(("acme", "ann"), "No harness")
     else => hall.calls.put("call", Call { ..one_opening(), stage: :canceled })
   }
 
@@ -306,4 +307,16 @@ test "a missed bid is only charged when its pass says so" {
   })
 
   expect if is_refusal { broken == "" } else { broken.contains("only moves") }
+}
+
+test "only a dispatcher bars a member, who is told" {
+  (user, is_told) = (each("hall", "acme"), each(false, true))
+  broken = broken_rule(small_hall(), user, (state, tx) => {
+    state.bars.put(("acme", "ann"), "No harness")
+    if is_told {
+      state.record(edit tx, "ann", state.member("ann"), :left_list)
+    }
+  })
+
+  expect if user == "hall" and is_told { broken == "" } else { broken.contains("bars a member") }
 }

@@ -12,6 +12,7 @@ pub State is saved_state.Stored {
       members: _,
       history: _,
       contractors: _,
+      bars: _,
       calls: _,
       bids: _,
       dispatches: _,
@@ -137,6 +138,13 @@ fn guard_contractors(before: State, after: State, edit tx: Tx) {
   })
 
   tx.guard_rule("only a dispatcher sets a share, and no contractor is removed", by_dispatcher)
+
+  openly_barred = after.bars.all_changes(before.bars, ((_, member), _, _) => {
+    tx.role >= dispatcher_role
+      and after.history.count_under(member) > before.history.count_under(member)
+  })
+
+  tx.guard_rule("only a dispatcher bars a member, who is told", openly_barred)
 }
 
 fn guard_calls(before: State, after: State, edit tx: Tx) {
@@ -182,6 +190,7 @@ fn is_properly_sent(before: State, after: State, id: Str, job: Job) -> Bool {
     and member.place() == job.held
     and after.member(job.member).status == :on_job(id)
     and member.standing is :good
+    and not before.bars.has((call.contractor, job.member))
     and call.skills.all(skill => member.skills.has(skill))
     and before.bids.has((job.call, job.member))
     and (job.route is :in_turn or call.by_name.has(job.member))
@@ -204,6 +213,7 @@ fn is_explained(before: State, after: State, id: Str, dispatch: Dispatch) -> Boo
     is_true = match pass.reason {
       :suspended => member.standing is :suspended
       :excused => member.standing is :excused
+      :barred => before.bars.has((call.contractor, member_id))
       :lacks_skill => call.skills.any(skill => not member.skills.has(skill))
       :no_bid => not before.bids.has((dispatch.call, member_id))
       :requested_by_name => member.place() is some(place) and place.number > last_in_turn

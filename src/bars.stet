@@ -1,0 +1,54 @@
+// The routes for not-for-rehire letters, which keep one member from one contractor's calls. Only a
+// dispatcher files one, or a contractor could bar everyone ahead of the member that they want.
+import error
+import json { Json }
+import server/http { Request, Response, SignedIn, Staff }
+import server/verbs { Verbs }
+import ./access
+import ./history { Barred, BarLifted }
+import ./paging { Page, Wanted }
+import ./state { database }
+import ./terms { Description }
+
+pub fn add_routes(edit router: http.Router<Text>) {
+  router.read("GET /contractors/:id/bars", list)
+  router.write("PUT /contractors/:id/bars/:member", file)
+  router.write("DELETE /contractors/:id/bars/:member", lift)
+}
+
+data BarView is Json { member: Text, name: Text, grounds: Text }
+
+fn list(caller: SignedIn<Text>, request: Request, id: Str, wanted: Wanted) -> Page<BarView> {
+  database.read(request, state => {
+    (contractor_id, _) = access.contractor(state, caller, id)
+    bars = state.bars.all().under(contractor_id)
+    paging.reply(bars.page(wanted.from, wanted.limit, ((_, member), grounds) => {
+      BarView { member, name: state.member(member).name, grounds }
+    }))
+  })
+}
+
+data NewBar is Json { grounds: Description }
+
+fn file(caller: Staff<Text>, request: Request, id: Str, member: Str, new: NewBar) -> Response {
+  database.write(request, caller, (state, tx) => {
+    if not state.contractors.has(id) or not state.members.has(member) { fail error.not_found() }
+    state.bars.put((id, member), new.grounds)
+    state.record(
+      edit tx,
+      member,
+      state.member(member),
+      :barred(Barred { contractor: id, grounds: new.grounds }),
+    )
+    http.empty(204)
+  })
+}
+
+fn lift(caller: Staff<Text>, request: Request, id: Str, member: Str) -> Response {
+  database.write(request, caller, (state, tx) => {
+    if not state.bars.has((id, member)) { fail error.not_found() }
+    state.bars.remove((id, member))
+    state.record(edit tx, member, state.member(member), :bar_lifted(BarLifted { contractor: id }))
+    http.empty(204)
+  })
+}
