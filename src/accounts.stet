@@ -1,16 +1,22 @@
-// Signing up and logging in. An account can do nothing until a dispatcher enrolls it.
-import server/http { Anyone, NoLimit, Request, Response, SignedIn }
+// Signing up, logging in and looking after accounts. An account can do nothing until a dispatcher
+// enrolls it.
+import json { Json }
+import server/account { Password }
+import server/http { Anyone, NoLimit, Request, Response, SignedIn, Staff }
 import server/members
 import server/verbs { Verbs }
-import ./state { database }
+import ./state { database, dispatcher_role }
 
 pub fn add_routes(edit router: http.Router<Text>) {
   router.write("POST /logout", log_out)
+  router.write("PUT /accounts/:id/access", set_access)
 
   // These hash a password, so they get a longer time limit.
   router.with(members.slow, group => {
     group.write("POST /join", join)
     group.write("POST /login", log_in)
+    group.write("PUT /password", change_password)
+    group.write("PUT /accounts/:id/password", reset_password)
   })
 }
 
@@ -25,4 +31,54 @@ fn log_in(_: Anyone<NoLimit>, request: Request) -> Response {
 
 fn log_out(caller: SignedIn<Text>, request: Request) -> Response {
   members.log_out(request, caller, database)
+}
+
+data NewPassword is Json { old_password: Password, password: Password }
+
+fn change_password(caller: SignedIn<Text>, request: Request, new: NewPassword) -> Response {
+  members.new_password(request, caller, new.old_password, new.password, database, (_, member) => {
+    member.to_response()
+  })
+}
+
+data Reset is Json { password: Text }
+
+// For a forgotten password. A dispatcher could use this to bid as a member, so it's in their
+// history.
+fn reset_password(caller: Staff<Text>, request: Request, id: Str, reset: Reset) -> Response {
+  hash = members.hash_password(reset.password, database)
+  database.write(request, caller, (state, tx) => {
+    members.set_password(edit tx, id, hash, members.as_staff(caller), database)
+    if state.members.get(id) is some(member) { state.record(edit tx, id, member, :password_reset) }
+    http.empty(204)
+  })
+}
+
+type Access = disabled | ordinary | dispatcher
+data NewAccess is Json { access: Access }
+
+// The library only lets a caller do this to someone whose role is lower than their own.
+fn set_access(caller: Staff<Text>, request: Request, id: Str, new: NewAccess) -> Response {
+  database.write(request, caller, (state, tx) => {
+    permission = members.as_staff(caller)
+    if new.access is :disabled {
+      members.disable(edit tx, id, permission, database)
+    } else {
+      members.enable(edit tx, id, permission, database)
+    }
+
+    role = if new.access is :dispatcher { dispatcher_role } else { 0 }
+    members.set_role(edit tx, id, role, permission, database)
+    tx.withhold_stored_responses(id)
+    if state.members.get(id) is some(member) {
+      state.record(
+        edit tx,
+        id,
+        member,
+        if new.access is :disabled { :account_disabled } else { :account_enabled },
+      )
+    }
+
+    http.empty(204)
+  })
 }

@@ -14,6 +14,9 @@ pub type Event =
   | missed_bid(Refusal)
   | barred(Barred)
   | bar_lifted(BarLifted)
+  | password_reset
+  | account_disabled
+  | account_enabled
 
 pub Event is Json { tag = :member("type") }
 

@@ -24,6 +24,9 @@ import ./state { database, dispatcher_role }
 import ./timesheets
 import ./work_list
 
+// The first account outranks the dispatchers, so that it can dismiss one.
+const admin_role = dispatcher_role + 1
+
 fn add_routes(edit router: http.Router<Text>) {
   accounts.add_routes(edit router)
   roster.add_routes(edit router)
@@ -54,7 +57,7 @@ fn main() {
   // Check the settings first, since opening the data may upgrade it, and that can't be undone.
   http_config.validate(host)
   with saved_state.Store = saved_state_disk.open(database) {
-    members.add_admin_from_env("ADMIN_NAME", "ADMIN_PASSWORD", database, role: dispatcher_role)
+    members.add_admin_from_env("ADMIN_NAME", "ADMIN_PASSWORD", database, role: admin_role)
     cores.each(config.core_count(port), _ => {
       http.serve(
         host,

@@ -47,7 +47,7 @@ pub fn view(state: State, id: Str) -> MemberView {
 
 // `login` is the name that they signed up with.
 pub fn account_to_enroll(state: State, tx: Tx, login: Str) -> Text {
-  account = tx.members.any_by_name(login)
+  account = tx.members.by_name(login)
     else fail error.new(422, "nobody has signed up with that login", code: "no_such_account")
   if state.is_enrolled(account.id) {
     fail error.conflict("that account is already enrolled", code: "already_enrolled")

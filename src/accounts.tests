@@ -1,0 +1,41 @@
+import server/scenarios { anonymous, as_user }
+import ./scenes { column, listed, with_server }
+
+with scenarios
+
+test "the admin appoints and dismisses a dispatcher, who can't turn on them" {
+  with_server(() => {
+    joined = anonymous().post("/join", `{"name":"dee","password":"dee password"}`)
+    admin = anonymous().post("/login", `{"name":"hall","password":"hall password"}`)
+    (dee, hall) = (as_user("dee").with_login(joined), as_user("hall").with_login(admin))
+    path: Text = "/accounts/{joined.text_at("id")}/access"
+    expect dee.put(path, `{"access":"dispatcher"}`).status() == 403
+    expect hall.put(path, `{"access":"dispatcher"}`).status() == 204
+    expect dee.get("/contractors").status() == 200
+    expect dee.put("/accounts/{admin.text_at("id")}/access", `{"access":"disabled"}`).status()
+      == 403
+
+    expect hall.put(path, `{"access":"ordinary"}`).status() == 204
+    expect dee.get("/contractors").status() == 403
+  })
+}
+
+test "a member who is locked out keeps their place, and sees what was done to their account" {
+  with_server(() => {
+    hall = scenes.log_in("hall")
+    ann = listed(hall, "ann")
+    expect hall.put("/accounts/{ann.id}/access", `{"access":"disabled"}`).status() == 204
+    expect ann.client.get("/members/me").status() == 401
+    expect hall.put("/accounts/{ann.id}/access", `{"access":"ordinary"}`).status() == 204
+    expect hall.put("/accounts/{ann.id}/password", `{"password":"only for today"}`).status() == 204
+
+    back = as_user("ann")
+      .with_login(anonymous().post("/login", `{"name":"ann","password":"only for today"}`))
+    expect back.put("/password", `{"old_password":"only for today","password":"ann password"}`)
+        .status()
+      == 200
+    expect scenes.log_in("ann").get("/members/me").int_at("place.position") == 1
+    expect column(scenes.log_in("ann").get("/members/me/history?limit=3"), "event.type")
+      == ["password_reset", "account_enabled", "account_disabled"]
+  })
+}
