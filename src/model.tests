@@ -1,0 +1,205 @@
+// Runs a hall for hundreds of random steps, beside a plain model of its rules that calls none of
+// the server's code. The model has no place numbers. It's one queue, which people stay in while
+// they work.
+import json
+import random
+import server/scenarios { kill, move_clock, start, TestClient, wait }
+import ./scenes {
+  column, job_of, list_order, listed, log_in, new_contractor, Person, post_call, refuse_job,
+  report_hours, today, with_server,
+}
+
+const hour_limit = 20
+const refusals_allowed = 1
+const share = 40
+const names: List<Text> = ["ann", "bo", "cy", "di", "ed", "flo"]
+
+data Work { call: Size, is_by_name: Bool, hours: Int = 0 }
+
+data Worker {
+  is_welder: Bool,
+  is_excused: Bool = false,
+  work: Work? = none,
+  short_hours: Int = 0,
+  all_hours: Int = 0,
+  refusals: Int = 0,
+  reasons: List<Text> = [],
+  knows_from_call: Size = 0,  // Missing an earlier call than this isn't held against them.
+}
+
+data Opening { needs_welder: Bool, places: Int, bidders: List<Size>, named: List<Size> }
+
+data Model {
+  workers: List<Worker>,
+  queue: List<Size>,
+  calls: List<Opening> = [],
+  open: List<Size> = [],
+  by_name: Int = 0,
+  from_list: Int = 0,
+}
+
+fn Model.waiting(self) -> List<Size> { @queue.filter(who => @workers[who].work is none) }
+
+fn Model.touch(edit self, who: Size) { @workers[who].knows_from_call = @calls.size }
+
+fn Model.send_to_bottom(edit self, who: Size) {
+  @queue.retain(other => other != who)
+  @queue.push(who)
+  @workers[who].short_hours = 0
+  @workers[who].refusals = 0
+}
+
+fn Model.refuse(edit self, who: Size) {
+  @workers[who].refusals += 1
+  if @workers[who].refusals > refusals_allowed { @send_to_bottom(who) }
+  @touch(who)
+}
+
+fn Model.excuse_for(self, who: Size, call: Opening) -> Text {
+  if @workers[who].is_excused { return "excused" }
+  if call.needs_welder and not @workers[who].is_welder { return "lacks_skill" }
+  if call.bidders.has(who) { "requested_by_name" } else { "no_bid" }
+}
+
+fn Model.fill(edit self, number: Size) {
+  (call, waiting) = (copy @calls[number], @waiting())
+  able = waiting.filter(who => @excuse_for(who, call) == "requested_by_name")
+  var named = List<Size>()
+  for who in able {
+    has_room = 100 * (@by_name + 1) <= share * (@by_name + 1 + @from_list)
+    if call.named.has(who) and has_room and named.size < call.places {
+      named.push(who)
+      @by_name += 1
+    }
+  }
+
+  others = able.filter(who => not named.has(who))
+  in_turn = others.first_items(call.places - named.size)
+  for at, who in waiting {
+    behind = waiting[at + 1..]
+    if named.has(who) or in_turn.has(who) {
+      @workers[who].work = Work { call: number, is_by_name: named.has(who) }
+      @calls[number].places -= 1
+      @calls[number].bidders.retain(other => other != who)
+    } else if behind.any(other => named.has(other) or in_turn.has(other)) {
+      reason = @excuse_for(who, call)
+      @workers[who].reasons.insert(0, copy reason)
+      could_have_had_it = reason == "no_bid" and behind.any(other => in_turn.has(other))
+      if could_have_had_it and number >= @workers[who].knows_from_call { @refuse(who) }
+    }
+  }
+}
+
+data Hall { dispatcher: TestClient, firm: Person, members: List<Person> }
+
+fn some_of(edit rng: random.Rng, in_ten: Int) -> List<Size> {
+  var chosen = List<Size>()
+  for who in 0..names.size {
+    if rng.below(10) < in_ten { chosen.push(who) }
+  }
+
+  chosen
+}
+
+fn post_and_bid(hall: Hall, edit model: Model, edit rng: random.Rng) {
+  (places, needs_welder) = (1 + rng.below(3), rng.below(4) == 0)
+  (bidders, wanted) = (some_of(edit rng, 7), some_of(edit rng, 4))
+  named = copy wanted.last_items(places)
+  skills: List<Text> = if needs_welder { ["welding"] } else { [] }
+  call = post_call(hall.firm, places, skills, named.map(who => copy hall.members[who]))
+  scenes.bid(call, bidders.map(who => copy hall.members[who]))
+  model.open.push(model.calls.size)
+  model.calls.push(Opening { needs_welder, places, bidders, named })
+}
+
+// Someone who is on a job either turns it down or works a day, after which it may end.
+fn go_on_with_job(hall: Hall, edit model: Model, edit rng: random.Rng, who: Size, work: Work) {
+  if work.hours == 0 and rng.below(4) == 0 {
+    expect refuse_job(hall.members[who]).status() == 200
+    model.workers[who].work = none
+    model.refuse(who)
+    if work.is_by_name { model.by_name -= 1 }
+    model.calls[work.call].places += 1
+    model.open.push_unique(work.call)
+    return
+  }
+
+  (job, hours) = (job_of(hall.members[who]), 5 * (1 + rng.below(3)))
+  expect report_hours(hall.firm, job, today(), "{hours}").status() == 200
+  if work.hours == 0 and not work.is_by_name { model.from_list += 1 }
+  model.workers[who].all_hours += hours - work.hours
+  model.workers[who].work = Work { ..work, hours }
+  if rng.below(4) == 0 { return }
+
+  expect hall.firm.client.post("/jobs/{job}/end", "").status() == 200
+  model.workers[who].work = none
+  model.workers[who].short_hours += hours
+  if model.workers[who].short_hours >= hour_limit { model.send_to_bottom(who) }
+  model.touch(who)
+}
+
+fn take_step(hall: Hall, edit model: Model, edit rng: random.Rng) {
+  (who, roll) = (rng.below(names.size), rng.below(100))
+  member = hall.members[who]
+  if model.workers[who].work is some(work) and roll < 80 {
+    go_on_with_job(hall, edit model, edit rng, who, work)
+  } else if roll < 45 {
+    post_and_bid(hall, edit model, edit rng)
+  } else if roll < 88 {
+    move_clock(5m)
+    wait(3s)
+    for call in replace(edit model.open, []) { model.fill(call) }
+  } else if roll < 95 {
+    is_excused = rng.below(3) == 0
+    body = json.object().put("standing", if is_excused { "excused" } else { "good" }).finish()
+    expect hall.dispatcher.patch("/members/{member.id}", body).status() == 200
+    model.workers[who].is_excused = is_excused
+    model.touch(who)
+  } else if roll < 98 and model.workers[who].work is none {
+    _ = (member.client.delete("/members/me/place"), member.client.post("/members/me/place", ""))
+    model.send_to_bottom(who)
+    model.touch(who)
+  } else {
+    kill()
+    start([])
+  }
+}
+
+test "the server agrees with a plain queue" with scenarios {
+  set_time_limit(5m)
+  var rng = random.new(each(1, 2, 3, 4))
+  with_server(() => {
+    dispatcher = log_in("hall")
+    _ = dispatcher.patch(
+      "/rules",
+      `{"short_job_hours":20,"refusals_allowed":1,"bidding_seconds":300}`,
+    )
+    members = List.filled_by(
+      names.size,
+      who => listed(dispatcher, names[who], if who % 2 == 0 { ["welding"] } else { [] }),
+    )
+    hall = Hall { dispatcher, firm: new_contractor(dispatcher, "acme", share), members }
+    var model = Model {
+      workers: List.filled_by(names.size, who => Worker { is_welder: who % 2 == 0 }),
+      queue: [0, 1, 2, 3, 4, 5],
+    }
+
+    for _ in 0..250 {
+      wait(10ms)  // so that no two steps have the same time
+      take_step(hall, edit model, edit rng)
+      expect list_order(dispatcher) == model.waiting().map(who => copy names[who])
+      tally = hall.firm.client.get("/contractors/me")
+      expect tally.int_at("hires_by_name") == model.by_name
+        and tally.int_at("hires_from_list") == model.from_list
+    }
+
+    for who, worker in model.workers {
+      client = members[who].client
+      expect column(client.get("/members/me/passes?limit=200"), "reason") == worker.reasons
+      expect client.get("/members/me/coverage").json_at("hours") == "{worker.all_hours}.00"
+    }
+
+    expect model.by_name > 0
+      and model.workers.any(worker => worker.reasons.has("requested_by_name"))
+  })
+}
