@@ -1,11 +1,12 @@
 // Tests of the whole server: who may see what, random requests, and crashes.
+import json
 import tasks
 import server/access_test { Customer }
 import server/request_search
 import server/scenarios { Reply, TestClient, wait }
 import ./scenes {
   bid, column, job_of, list_order, listed, log_in, new_contractor, post_call, refuse_job,
-  report_hours, today, with_server,
+  report_hours, sign_up, today, with_server,
 }
 
 with scenarios
@@ -31,9 +32,13 @@ fn set_up_customer(name: Str) -> Customer {
   _ = hall.put("/contractors/{firm.id}/bars/{first.id}", `{"grounds":"No harness"}`)
   _ = hall.patch("/rules", `{"bidding_seconds":600}`)
   bid(post_call(firm, 1), [first])
+  _ = second.client.get("/members/{second.id}/coverage?through=2027-03")
+  _ = second.client.get("/members/{second.id}/jobs")
+  passwords = json.object().put("old_password", "{name}-c password").put("password", "{name} anew")
+  _ = sign_up("{name}-c").put("/password", passwords.finish())
   spare = log_in("{name}-a")
   Customer {
-    people: [firm.client, first.client, second.client],
+    people: [firm.client, second.client, first.client],
     staff: [hall],
     staff_only: [
       "POST /members",

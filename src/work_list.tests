@@ -46,7 +46,10 @@ test "nobody else can see a member's record or take them off the list" {
     hall = log_in("hall")
     (ann, bo) = (listed(hall, "ann"), listed(hall, "bo"))
     expect bo.client.get("/members/{ann.id}").status() == 404
-    expect bo.client.get("/members/{ann.id}/history").status() == 404
+    for part in ["history", "passes", "jobs", "coverage"] {
+      expect bo.client.get("/members/{ann.id}/{part}").status() == 404
+    }
+
     expect bo.client.delete("/members/{ann.id}/place").status() == 404
     expect sign_up("stranger").get("/list").status() == 403
   })
