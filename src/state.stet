@@ -30,11 +30,12 @@ pub fn Member.place(self) -> Place? {
   if @status is :waiting(place) { place } else { none }
 }
 
-// This index is the out-of-work list.
-pub data MemberIndexes { list: store.Index<Int> }
+// `list` is the out-of-work list, and `signed` has everyone who is on it or will return to it.
+pub data MemberIndexes { list: store.Index<Int>, signed: store.Index<Text> }
 
 pub MemberIndexes is store.Indexes<Text, Member> {
-  fn add_keys(edit self, _id: Text, member: Member) {
+  fn add_keys(edit self, id: Text, member: Member) {
+    if member.status is not :off_list { @signed.add(id) }
     if member.place() is some(place) { @list.add_unique(place.number) }
   }
 }

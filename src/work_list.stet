@@ -15,6 +15,10 @@ pub fn add_routes(edit router: http.Router<Text>) {
   router.write("DELETE /members/:id/place", leave)
 }
 
+// A dispatch is one change, which may write to everyone on the list, and a change has a size limit.
+// Those on jobs count too, so that there's always room for them to return.
+const max_signed = 10_000
+
 data Line is Json { position: Int, member: Text, name: Text, since: Moment }
 
 fn show(caller: SignedIn<Text>, request: Request, wanted: Wanted) -> Page<Line> {
@@ -35,6 +39,10 @@ fn sign(caller: SignedIn<Text>, request: Request, id: Str) -> Response {
       :off_list => {}
       :waiting(_) => fail error.conflict("already on the list", code: "already_listed")
       :on_job(_) => fail error.conflict("their job has to end first", code: "on_job")
+    }
+
+    if state.members.all_by(it => it.signed).count() >= max_signed {
+      fail error.conflict("the list is full", code: "list_full")
     }
 
     place = state.new_place(tx.now)

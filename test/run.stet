@@ -7,6 +7,7 @@ import web
 data Login is Json { name: Text, password: Text }
 data Session is Json { token: Text }
 data Row is Json { id: Text }
+data Rows is Json { items: List<Row> }
 
 const password = "a long password"
 
@@ -39,12 +40,22 @@ fn signed_in(path: Url, name: Str) -> web.Client {
 fn main() {
   var server = start()
   hall = signed_in("/login", "hall")
-  _ = signed_in("/join", "ann")
+  (ann, acme) = (signed_in("/join", "ann"), signed_in("/join", "acme"))
+  _ = hall.post_json<Row>("/members", `{"login":"ann","name":"Ann"}`)
+  _ = hall.post_json<Row>("/contractors", `{"login":"acme","name":"Acme"}`)
+  _ = hall.request("/rules", web.Request { method: "PATCH", body: :json(`{"bidding_seconds":10}`) })
+  _ = ann.request("/members/me/place", web.Request { method: "POST" })
+  call = acme.post_json<Row>("/calls", `{"description":"Deck","headcount":1}`).id
+  _ = ann.request("/calls/{call}/bid", web.Request { method: "PUT" })
 
-  // The account and the dispatcher's session are really on the disk.
+  // The call and the bid are really on the disk, and the next process fills the call.
   _ = exec.stop(server, :kill, 0s)
   server = start()
-  _ = hall.post_json<Row>("/members", `{"login":"ann","name":"Ann"}`)
+  deadline = Clock.monotonic() + 60s
+  while ann.get_json<Rows>("/members/me/jobs").items.is_empty() {
+    if Clock.monotonic() > deadline { panic("Ann wasn't sent") }
+    _ = Timer.sleep(200ms)
+  }
 
   if exec.stop(server, :term, 10s) is not :exited(0) { panic("the server didn't stop cleanly") }
 }

@@ -1,0 +1,102 @@
+#!/usr/bin/env python3
+"""Fills the largest call from the longest list, on the built server, and says how long that took.
+
+Only the last 500 members bid, so all the others are passed over and sent to the bottom, which is the
+most that one dispatch can write.
+"""
+import datetime
+import http.client
+import json
+import os
+import subprocess
+import threading
+import time
+from concurrent.futures import ThreadPoolExecutor
+
+MEMBERS = 10_000
+HEADCOUNT = 500
+SKILLS = [f"{n:040}" for n in range(50)]
+PASSWORD = "a long password"
+local = threading.local()
+
+
+def send(method, path, token=None, body=None, address="192.0.2.1", expect=(200, 201, 204)):
+    if not hasattr(local, "connection"):
+        local.connection = http.client.HTTPConnection("127.0.0.1", int(os.environ["PORT"]), timeout=120)
+    headers = {"content-type": "application/json", "x-forwarded-for": address}
+    if token:
+        headers["authorization"] = f"Bearer {token}"
+    local.connection.request(method, path, None if body is None else json.dumps(body), headers)
+    reply = local.connection.getresponse()
+    text = reply.read()
+    assert reply.status in expect, (method, path, reply.status, text)
+    return json.loads(text) if text else None
+
+
+def join(login, number=0):
+    # Sign-ups are limited by address.
+    return send("POST", "/join", body={"name": login, "password": PASSWORD}, address=f"198.51.100.{number % 250}")
+
+
+def enroll(hall, member):
+    login = member["name"]
+    send("POST", "/members", hall, {"login": login, "name": login.ljust(200, "x"), "skills": SKILLS})
+
+
+def timed(what, path, token):
+    start = time.monotonic()
+    reply = send("GET", path, token)
+    print(f"{what}: {time.monotonic() - start:.3f} s")
+    return reply
+
+
+def run(pool):
+    hall = send("POST", "/login", body={"name": "hall", "password": PASSWORD})["token"]
+    firm = join("acme")["token"]
+    send("POST", "/contractors", hall, {"login": "acme", "name": "Acme", "name_share_percent": 100})
+    members = list(pool.map(lambda n: join(f"member{n}", n), range(MEMBERS)))
+    latecomer = join("latecomer")
+    list(pool.map(lambda member: enroll(hall, member), members + [latecomer]))
+    for member in members:
+        send("POST", "/members/me/place", member["token"])
+
+    send("PATCH", "/rules", hall, {"bidding_seconds": 20, "refusals_allowed": 0})
+    bidders = members[-HEADCOUNT:]
+    named = [member["id"] for member in bidders[:-1]]
+    terms = {"description": "x" * 2000, "skills": SKILLS, "headcount": HEADCOUNT, "by_name": named}
+    call = send("POST", "/calls", firm, terms)
+    list(pool.map(lambda member: send("PUT", f"/calls/{call['id']}/bid", member["token"]), bidders))
+
+    closes_at = datetime.datetime.fromisoformat(call["closes_at"].replace("Z", "+00:00")).timestamp()
+    while send("GET", f"/calls/{call['id']}", firm)["status"] == "open":
+        assert time.time() < closes_at + 60, "the call wasn't filled"
+        time.sleep(0.05)
+    print(f"dispatch among {MEMBERS} members: {time.time() - closes_at:.2f} s")
+
+    dispatch = timed("dispatches", f"/calls/{call['id']}/dispatches", hall)["items"][0]
+    assert [hire["member"] for hire in dispatch["sent"]] == [member["id"] for member in bidders]
+    passed = timed("passes", "/members/me/passes", members[0]["token"])["items"][0]
+    assert passed["is_refusal"] and len(passed["sent_behind"]) == HEADCOUNT
+    last = timed("position", "/members/me", members[-HEADCOUNT - 1]["token"])
+    assert last["place"]["position"] == MEMBERS - HEADCOUNT
+    for path in ["/list", "/members", f"/dispatches/{dispatch['id']}/passes"]:
+        assert timed(path.split("/")[1], f"{path}?limit=200", hall)["items"]
+
+    # The list is full, but someone on a job can still get back on it.
+    refused = send("POST", "/members/me/place", latecomer["token"], expect=(409,))
+    assert refused["error"] == "list_full"
+    job = timed("jobs", "/contractors/me/jobs?limit=200", firm)["items"][0]
+    send("POST", f"/jobs/{job['id']}/end", firm)
+    assert send("GET", f"/members/{job['member']}", hall)["place"]["position"] == 1
+
+
+settings = dict(os.environ, ADMIN_NAME="hall", ADMIN_PASSWORD=PASSWORD, STET_BEHIND_PROXY="http")
+with open("server.log", "w") as log:
+    server = subprocess.Popen([os.environ["PROGRAM"]], env=settings, stdout=subprocess.PIPE, stderr=log)
+try:
+    assert server.stdout.readline(), "the server didn't start"
+    with ThreadPoolExecutor(4) as pool:
+        run(pool)
+finally:
+    server.terminate()
+    server.wait(60)
