@@ -1,19 +1,22 @@
 #!/usr/bin/env python3
-"""Fills the largest call from the longest list, on the built server, and says how long that took.
+"""Fills the largest call from a long list, on the built server, and says how long that took.
 
 Only the last 500 members bid, so all the others are passed over and sent to the bottom, which is the
-most that one dispatch can write.
+most that one dispatch can write. The argument is the number of members, and slow/longest_list.sh
+passes the most that the list holds.
 """
 import datetime
 import http.client
 import json
 import os
 import subprocess
+import sys
 import threading
 import time
 from concurrent.futures import ThreadPoolExecutor
 
-MEMBERS = 10_000
+MAX_LIST = 10_000
+MEMBERS = int(sys.argv[1]) if len(sys.argv) > 1 else 700
 HEADCOUNT = 500
 SKILLS = [f"{n:040}" for n in range(50)]
 PASSWORD = "a long password"
@@ -82,9 +85,11 @@ def run(pool):
     for path in ["/list", "/members", f"/dispatches/{dispatch['id']}/passes"]:
         assert timed(path.split("/")[1], f"{path}?limit=200", hall)["items"]
 
-    # The list is full, but someone on a job can still get back on it.
-    refused = send("POST", "/members/me/place", latecomer["token"], expect=(409,))
-    assert refused["error"] == "list_full"
+    if MEMBERS == MAX_LIST:
+        refused = send("POST", "/members/me/place", latecomer["token"], expect=(409,))
+        assert refused["error"] == "list_full"
+
+    # Even if the list is full, someone on a job can get back on it.
     job = timed("jobs", "/contractors/me/jobs?limit=200", firm)["items"][0]
     send("POST", f"/jobs/{job['id']}/end", firm)
     assert send("GET", f"/members/{job['member']}", hall)["place"]["position"] == 1
