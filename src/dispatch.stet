@@ -58,7 +58,9 @@ fn fill(edit state: State, edit tx: Tx, call_id: Str) {
       :sent(route) => send(edit state, edit tx, turn, route)
       :passed_over(reason) => {
         would_have_won = reason is :no_bid and last_in_turn is some(last) and index < last
+        is_locked_out = tx.members.get(turn.member) is some(account) and account.disabled
         is_refusal = would_have_won
+          and not is_locked_out
           and penalties.is_missed_bid_a_refusal(policy, state.member(turn.member), call)
         pass_over(edit state, edit tx, turn, Pass { position: turn.position, reason, is_refusal })
       }

@@ -101,7 +101,7 @@ test "not bidding is one refusal, however many calls were open, and those sent d
   })
 }
 
-type Excuse = rule_is_off | was_excused | lacks_skill | went_by_name | went_unfilled
+type Excuse = rule_is_off | was_excused | locked_out | lacks_skill | went_by_name | went_unfilled
 
 test "not bidding is no refusal if a bid couldn't have won, or the hall doesn't count it" {
   with_server(() => {
@@ -111,6 +111,10 @@ test "not bidding is no refusal if a bid couldn't have won, or the hall doesn't 
     if excuse is :rule_is_off { _ = hall.patch("/rules", `{"missed_bid_is_refusal":false}`) }
     if excuse is :was_excused {
       _ = hall.patch("/members/{ann.id}", `{"standing":"excused"}`)
+    }
+
+    if excuse is :locked_out {
+      _ = hall.put("/accounts/{ann.id}/access", `{"access":"disabled"}`)
     }
 
     call = post_call(
@@ -124,7 +128,7 @@ test "not bidding is no refusal if a bid couldn't have won, or the hall doesn't 
     move_clock(23h)
     if excuse is :was_excused { _ = hall.patch("/members/{ann.id}", `{"standing":"good"}`) }
     close_bidding()
-    expect refusals(ann) == 0
+    expect hall.get("/members/{ann.id}").int_at("place.refusals") == 0
     expect list_order(hall).has("bo") == (excuse is :went_unfilled)
   })
 }
