@@ -20,6 +20,7 @@ fn own_id(caller: SignedIn<Text>, path_id: Str) -> Text {
 }
 
 pub fn member(state: State, caller: SignedIn<Text>, path_id: Str) -> (Text, Member) {
+  claim if succeeds { state.members.row(result.0) == result.1 }
   claim if succeeds { result.0 == caller.id or caller.role >= dispatcher_role }
 
   id = own_id(caller, path_id)
@@ -27,6 +28,7 @@ pub fn member(state: State, caller: SignedIn<Text>, path_id: Str) -> (Text, Memb
 }
 
 pub fn contractor(state: State, caller: SignedIn<Text>, path_id: Str) -> (Text, Contractor) {
+  claim if succeeds { state.contractors.row(result.0) == result.1 }
   claim if succeeds { result.0 == caller.id or caller.role >= dispatcher_role }
 
   id = own_id(caller, path_id)
