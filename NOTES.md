@@ -10,6 +10,10 @@
   it's all of a contractor's hires since their share was last changed. So that it's never exceeded,
   even for a moment, a request has to be earned first, by hires from the list who have really
   worked. A new contractor's first call therefore can't have one, unless their share is 100%.
+- **How far back does a correction of hours reach?** It always counts toward coverage. It moves a
+  member's place only while they're waiting at the place that their last job gave them. So someone
+  who was wrongly sent to the bottom, and has taken another job since, doesn't get the old place back.
+- **Is there one list?** Here there is. Many halls keep several books, such as one for travelers.
 - **The spec gives no numbers.** The defaults are guesses, and the hall can change them all.
 
 ## Rules that must always hold
@@ -21,4 +25,51 @@
 5. I'm only sent to the bottom of the list for reaching the hour limit or for too many refusals, and
    every change to my place is in my history.
 6. My hours toward health coverage are exactly those reported for my jobs.
-7. Only I and the dispatchers can see my hours, my history and why I was passed over.
+7. Only I and the dispatchers can see my history, my coverage and why I was passed over. A contractor
+   sees only the hours that I worked for them.
+
+## Other rules
+The list
+- A place dates from signing the list, or from the end of the job that reached the hour limit.
+- Exactly the hour limit isn't short. The limit is the one in force when the member was sent.
+- Short-job hours and refusals belong to a place, and both start again from 0 at a new one.
+- Leaving the list gives up the place. Being excused, suspended, barred or locked out doesn't.
+- Members see everyone's name and position on the list. Contractors see neither positions nor bids.
+
+Calls
+- Calls are filled in the order that they close, so a member who bid on several gets the first that
+  reaches them. Nobody can close one early.
+- A member is judged as they are when the call is filled, and needs every skill that it lists.
+- If several reasons apply, the one recorded is the first of: suspended, excused, barred, lacks a
+  skill, didn't bid.
+- A member who is asked for by name still has to be on the list, qualify and bid. Requests are
+  granted in the list's order, and count even if that member's turn had come anyway. One that isn't
+  granted leaves its opening to the list, and the member their ordinary turn.
+- A call that too few bid on closes short, and the contractor posts another.
+- A refusal reopens a closed call for a full period of bidding, in which the other bids still stand.
+  A job that ends doesn't reopen it, even with no hours.
+- Canceling a call doesn't end the jobs of those already sent.
+
+Refusals
+- Not bidding only counts if someone behind the member was sent in turn, and nothing was added to
+  the member's history after the call was posted. So calls that are open together cost one at most.
+- Nor does it count while the member's account is disabled.
+- Members who go to the bottom in the same dispatch keep their order.
+- A dispatcher can refuse a job for a member who didn't turn up. A contractor can't.
+
+Requests by name
+- A hire from the list counts toward the share once any hours are reported for it. A hire by name
+  counts from when they're sent, unless they refuse.
+- Changing a contractor's share starts both counts again from 0.
+
+Hours
+- Hours have up to two decimal places, and are at most 24 a day on one job. Their date can be up to a
+  day outside the job in UTC, to allow for time zones.
+- Hours can be reported or corrected after a job has ended, and a later report replaces that day's.
+- Coverage is worked out under the hall's current rules, and spare hours aren't banked.
+
+Accounts
+- An account is a member or a contractor, and never both. Neither is ever deleted.
+- A dispatcher can appoint another, but only the first account can dismiss one or reset their
+  password.
+- A dispatcher who resets a password could sign in as that person, so a member's history shows it.
