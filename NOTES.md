@@ -66,6 +66,9 @@ Hours
 - Hours have up to two decimal places, and are at most 24 a day on one job. Their date can be up to a
   day outside the job in UTC, to allow for time zones.
 - Hours can be reported or corrected after a job has ended, and a later report replaces that day's.
+- If that happens while the member is sent to a job that they then refuse, their place is corrected
+  just after the refusal.
+- A correction gives a place as it was when the job ended, so refusals made since then don't follow.
 - Coverage is worked out under the hall's current rules, and spare hours aren't banked.
 
 Accounts

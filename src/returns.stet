@@ -47,6 +47,9 @@ fn refuse(caller: SignedIn<Text>, request: Request, id: Str) -> Response {
     (place, refusal) = penalties.charge(edit state, tx.now, job.call, job.held)
     member = Member { ..state.member(job.member), status: :waiting(place) }
     state.record(edit tx, job.member, member, :refused_job(refusal))
+
+    // An earlier job's hours may have changed while they were off the list for this one.
+    settle_again(edit state, edit tx, job.member)
     http.json_of(200, job_routes.view(state, id, job))
   })
 }

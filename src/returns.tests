@@ -1,7 +1,7 @@
 import server/scenarios
 import ./scenes {
-  hire, is_refused, list_order, listed, log_in, new_contractor, report_hours, today, with_server,
-  work_a_day,
+  column, hire, is_refused, list_order, listed, log_in, new_contractor, refuse_job, report_hours,
+  today, with_server, work_a_day,
 }
 
 with scenarios
@@ -88,5 +88,22 @@ test "a correction doesn't bring back a place that was given up" {
     _ = (ann.client.delete("/members/me/place"), ann.client.post("/members/me/place", ""))
     expect report_hours(acme, job, today(), "7").status() == 200
     expect list_order(hall) == ["bo", "ann"]
+  })
+}
+
+test "hours that were corrected while the member was away still count if they refuse that job" {
+  with_server(() => {
+    (reported, corrected, order) = each(("8", "20", "bo ann"), ("20", "8", "ann bo"))
+    hall = log_in("hall")
+    _ = hall.patch("/rules", `{"short_job_hours":20,"missed_bid_is_refusal":false}`)
+    (ann, _, acme) = (listed(hall, "ann"), listed(hall, "bo"), new_contractor(hall, "acme"))
+    first = work_a_day(acme, ann, reported)
+    _ = hire(acme, ann)
+    expect report_hours(acme, first, "2027-03-02", corrected).status() == 200
+
+    expect refuse_job(ann).status() == 200
+    expect list_order(hall).join(" ") == order
+    expect column(ann.client.get("/members/me/history?limit=2"), "event.type")
+      == ["hours_corrected", "refused_job"]
   })
 }

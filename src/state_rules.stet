@@ -85,7 +85,11 @@ fn is_at_bottom(before: State, after: State, place: Place) -> Bool {
 fn is_fair_return(before: State, after: State, job: Job, place: Place) -> Bool {
   match job.stage {
     :active => false
-    :refused => not job.has_worked and is_fair_penalty(before, after, job.held, place)
+    :refused => {
+      keeps_place = job.held.refusals < before.policy().refusals_allowed
+      is_corrected = keeps_place and is_fair_correction(after, job.member, job.held, place)
+      not job.has_worked and (is_corrected or is_fair_penalty(before, after, job.held, place))
+    }
     :ended(_) => if is_short(after, job) {
       place == job.held
     } else {
