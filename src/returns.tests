@@ -107,3 +107,19 @@ test "hours that were corrected while the member was away still count if they re
       == ["hours_corrected", "refused_job"]
   })
 }
+
+test "a correction gives a place as it was when the job ended, without the refusals since" {
+  with_server(() => {
+    hall = log_in("hall")
+    _ = hall.patch("/rules", `{"short_job_hours":20,"missed_bid_is_refusal":false}`)
+    (ann, _, acme) = (listed(hall, "ann"), listed(hall, "bo"), new_contractor(hall, "acme"))
+    first = work_a_day(acme, ann, "20")
+    _ = hire(acme, ann)
+    expect refuse_job(ann).status() == 200
+    expect ann.client.get("/members/me").int_at("place.refusals") == 1
+
+    expect report_hours(acme, first, "2027-03-02", "8").status() == 200
+    expect list_order(hall) == ["ann", "bo"]
+    expect ann.client.get("/members/me").int_at("place.refusals") == 0
+  })
+}

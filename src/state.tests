@@ -260,15 +260,18 @@ test "nobody is sent to the bottom for no reason" {
   }).contains("only moves")
 }
 
-test "a correction only moves someone whose hours have crossed the limit" {
+// Ann's job has ended, and she has the place that those hours gave her. Returns the bottom one too.
+fn hall_after_job(hours: DayHours) -> (State, Place) {
   var hall = busy_hall()
+  work(edit hall, "ann", hours, hours)
   bottom = end_job(edit hall, Moment.epoch())
-  hall.members.put("ann", Member {
-    name: "ann",
-    skills: [],
-    status: :waiting(Place { number: 1, since: Moment.epoch() }),
-  })
+  place = if hours < 20 { Place { number: 1, since: Moment.epoch() } } else { bottom }
+  hall.members.put("ann", Member { name: "ann", skills: [], status: :waiting(place) })
+  (hall, bottom)
+}
 
+test "a correction only moves someone whose hours have crossed the limit" {
+  (hall, bottom) = hall_after_job(0)
   hours: DayHours = each(19.99, 20)
   broken = broken_rule(hall, "acme", (state, tx) => {
     work(edit state, "ann", hours, hours)
@@ -276,6 +279,26 @@ test "a correction only moves someone whose hours have crossed the limit" {
   })
 
   expect if hours == 20 { broken == "" } else { broken.contains("only moves") }
+}
+
+test "a correction that crosses the limit, either way, has to move its member" {
+  reported: DayHours = each(8, 24)
+  corrected: DayHours = each(19.99, 20)
+  (hall, _) = hall_after_job(reported)
+  broken = broken_rule(hall, "acme", (state, _) => work(edit state, "ann", corrected, corrected))
+  expect if (reported < 20) == (corrected < 20) { broken == "" } else { broken.contains("is left") }
+}
+
+test "a refusal can't put someone back at a place that they've used up" {
+  var hall = hall_after_job(8).0
+  first = hall.jobs.get("ann") else panic("she has had a job")
+  hall.jobs.put("next", Job { ..first, stage: :active, hours: 0 })
+  hall.members.put("ann", Member { ..hall.member("ann"), status: :on_job("next") })
+  work(edit hall, "ann", 20, 20)
+  expect broken_rule(hall, "ann", (state, tx) => {
+    _ = state.jobs.update("next", job => { job.stage = :refused })
+    set_status(edit state, edit tx, "ann", :waiting(Place { ..first.held, refusals: 1 }))
+  }).contains("is left")
 }
 
 test "a first refusal doesn't cost a place" {

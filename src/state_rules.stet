@@ -51,6 +51,14 @@ fn guard_members(before: State, after: State, edit tx: Tx) {
   numbers_rise = after.last_place_number >= before.last_place_number
   tx.guard_rule("a place only moves as the hall's rules say", fairly_moved and numbers_rise)
 
+  // The last rule only looks at those who moved. This one starts from the jobs, since a change to
+  // one of those is what can make a move due.
+  all_settled = after.jobs.all_changes(before.jobs, (_, _, now) => {
+    now is some(job) and not is_due_a_move(after, job.member)
+  })
+
+  tx.guard_rule("nobody is left at a place that their hours don't give them", all_settled)
+
   is_recorded = after.members.all_changes(before.members, (id, _, _) => {
     after.history.count_under(id) > before.history.count_under(id)
   })
@@ -117,7 +125,7 @@ fn is_fair_penalty(before: State, after: State, was: Place, now: Place) -> Bool 
 }
 
 fn is_fair_correction(after: State, member: Str, was: Place, now: Place) -> Bool {
-  (_, job) = after.latest_job(member) else return false
+  job = last_taken(after, member) else return false
   :ended(ending) = job.stage else return false
   (from, to) = if is_short(after, job) {
     (ending.bottom, job.held)
@@ -126,6 +134,23 @@ fn is_fair_correction(after: State, member: Str, was: Place, now: Place) -> Bool
   }
 
   was.number == from.number and now == to
+}
+
+// Whether they're at the bottom after jobs that were short, or at their old place after jobs that
+// weren't.
+fn is_due_a_move(state: State, member: Str) -> Bool {
+  place = state.member(member).place() else return false
+  job = last_taken(state, member) else return false
+  :ended(ending) = job.stage else return false
+  place.number == if is_short(state, job) { ending.bottom.number } else { job.held.number }
+}
+
+fn last_taken(state: State, member: Str) -> Job? {
+  for row in state.jobs.all_with_key(it => it.member, member).reversed() {
+    if row.value().stage is not :refused { return row.value() }
+  }
+
+  none
 }
 
 // Whether its member's jobs from the same place total less than its hour limit.
