@@ -22,9 +22,12 @@ fn one_opening() -> Call {
   }
 }
 
+const adopted = Adopted { policy: Policy { short_job_hours: 20 }, at: Moment.epoch(), by: "hall" }
+
 // Ann is at the top of the list, and Bo is behind her.
 fn small_hall() -> State {
   var state = State {}
+  state.policies.put(1, adopted)
   for name in ["ann", "bo"] {
     place = state.new_place(Moment.epoch())
     state.members.put(name, Member { name, skills: [], status: :waiting(place) })
@@ -62,6 +65,16 @@ test "a new place is at the bottom of the list" {
     set_status(edit state, edit tx, "bo", :waiting(Place { number: 0, since: tx.now }))
   }).contains("only moves")
 
+  expect broken_rule(hall, "bo", (state, tx) => {
+    place = state.new_place(tx.now)
+    set_status(
+      edit state,
+      edit tx,
+      "bo",
+      :waiting(each(Place { ..place, refusals: 1 }, Place { ..place, since: tx.now - 1h })),
+    )
+  }).contains("only moves")
+
   expect broken_rule(small_hall(), "hall", (state, _) => state.last_place_number = 0)
     .contains("only moves")
 }
@@ -78,9 +91,7 @@ test "every change to a member is in their history, which is never rewritten" {
 }
 
 test "a dispatcher amends the rules, and old versions stay" {
-  var hall = small_hall()
-  adopted = Adopted { policy: Policy {}, at: Moment.epoch(), by: "hall" }
-  hall.policies.put(1, adopted)
+  hall = small_hall()
   expect broken_rule(hall, "hall", (state, _) => state.policies.put(2, adopted)) == ""
   expect broken_rule(hall, "ann", (state, _) => state.policies.put(2, adopted)).contains("amends")
   expect broken_rule(hall, "hall", (state, _) => state.policies.remove(1)).contains("amends")
@@ -118,7 +129,7 @@ fn hall_with_bids(bidders: [Str]) -> State {
 
 // Sends a member to the call, and asks no questions. The job has the member's id.
 fn send(edit state: State, edit tx: Tx, id: Str, route: Route = :in_turn) {
-  state.dispatches.put("run", Dispatch { call: "call", at: tx.now, openings: 1, rules_version: 0 })
+  state.dispatches.put("run", Dispatch { call: "call", at: tx.now, openings: 1, rules_version: 1 })
   state.jobs.put(id, Job {
     call: "call",
     dispatch: "run",
@@ -156,6 +167,27 @@ test "a member is only sent to an opening that they can fill and bid on" {
 
   expect broken_rule(hall, "", (state, tx) => send(edit state, edit tx, "ann"))
     .contains("only sent")
+}
+
+test "a job starts with no hours, under the hall's limit at that time" {
+  slip = each(0..5)
+  expect broken_rule(hall_with_bids(["ann"]), "", (state, tx) => {
+    send(edit state, edit tx, "ann")
+    _ = state.jobs.update("ann", job => match slip {
+      0 => job.hour_limit = 19.99
+      1 => job.hour_limit = Policy {}.short_job_hours
+      2 => job.sent_at = tx.now - 24h
+      3 => job.has_worked = true
+      else => job.hours = 8
+    })
+  }).contains("hall's limit")
+}
+
+test "a dispatch cites the rules that are in force" {
+  expect broken_rule(hall_with_bids(["ann"]), "", (state, tx) => {
+    send(edit state, edit tx, "ann")
+    _ = state.dispatches.update("run", dispatch => { dispatch.rules_version = 0 })
+  }).contains("cites")
 }
 
 test "nobody is passed over without a true reason" {
@@ -242,6 +274,19 @@ test "a member gets their place back exactly when their jobs were short" {
   })
 
   expect if is_restored == (hours < 20) { broken == "" } else { broken.contains("only moves") }
+}
+
+test "a job's ending notes the bottom of the list at that time" {
+  held = Place { number: 1, since: Moment.epoch() }
+  expect broken_rule(busy_hall(), "acme", (state, tx) => {
+    bottom = state.new_place(tx.now)
+    ending = each(
+      Ending { at: tx.now, bottom: Place { ..bottom, number: 0 } },
+      Ending { at: tx.now + 1h, bottom },
+    )
+    _ = state.jobs.update("ann", job => { job.stage = :ended(ending) })
+    set_status(edit state, edit tx, "ann", :waiting(held))
+  }).contains("ending notes")
 }
 
 test "a job's terms are fixed, and its member is back once it's over" {

@@ -45,7 +45,7 @@ fn guard_members(before: State, after: State, edit tx: Tx) {
 
   fairly_moved = after.members.all_changes(before.members, (id, was, now) => {
     now is some(member)
-      and is_fair_move(before, after, id, was?.status else :off_list, member.status)
+      and is_fair_move(before, after, tx.now, id, was?.status else :off_list, member.status)
   })
 
   numbers_rise = after.last_place_number >= before.last_place_number
@@ -70,39 +70,45 @@ fn guard_members(before: State, after: State, edit tx: Tx) {
   )
 }
 
-fn is_fair_move(before: State, after: State, member: Str, was: Status, now: Status) -> Bool {
+fn is_fair_move(
+  before: State,
+  after: State,
+  at: Moment,
+  member: Str,
+  was: Status,
+  now: Status,
+) -> Bool {
   match (was, now) {
     (:off_list, :off_list) | (:waiting(_), :off_list) => true
-    (:off_list, :waiting(place)) => is_at_bottom(before, after, place)
+    (:off_list, :waiting(place)) => is_at_bottom(before, after, at, place)
     (:waiting(old_place), :waiting(place)) => place == old_place
       or is_fair_correction(after, member, old_place, place)
       or (has_missed_bid(before, after, member)
-        and is_fair_penalty(before, after, old_place, place))
+        and is_fair_penalty(before, after, at, old_place, place))
     (:waiting(_), :on_job(id)) => not before.jobs.has(id) and after.jobs.get(id)?.member == member
     (:on_job(old_id), :on_job(id)) => id == old_id
     (:on_job(id), :waiting(place)) =>
-      after.jobs.get(id) is some(job) and is_fair_return(before, after, job, place)
+      after.jobs.get(id) is some(job) and is_fair_return(before, after, at, job, place)
     (:off_list, :on_job(_)) | (:on_job(_), :off_list) => false
   }
 }
 
-fn is_at_bottom(before: State, after: State, place: Place) -> Bool {
+// Whether this change gave out the place, which starts with no refusals.
+fn is_at_bottom(before: State, after: State, at: Moment, place: Place) -> Bool {
   before.last_place_number < place.number <= after.last_place_number
+    and place.since == at
+    and place.refusals == 0
 }
 
-fn is_fair_return(before: State, after: State, job: Job, place: Place) -> Bool {
+fn is_fair_return(before: State, after: State, at: Moment, job: Job, place: Place) -> Bool {
   match job.stage {
     :active => false
     :refused => {
       keeps_place = job.held.refusals < before.policy().refusals_allowed
       is_corrected = keeps_place and is_fair_correction(after, job.member, job.held, place)
-      not job.has_worked and (is_corrected or is_fair_penalty(before, after, job.held, place))
+      not job.has_worked and (is_corrected or is_fair_penalty(before, after, at, job.held, place))
     }
-    :ended(_) => if is_short(after, job) {
-      place == job.held
-    } else {
-      is_at_bottom(before, after, place)
-    }
+    :ended(ending) => place == if is_short(after, job) { job.held } else { ending.bottom }
   }
 }
 
@@ -116,11 +122,11 @@ fn has_missed_bid(before: State, after: State, member: Str) -> Bool {
     and pass.is_refusal
 }
 
-fn is_fair_penalty(before: State, after: State, was: Place, now: Place) -> Bool {
+fn is_fair_penalty(before: State, after: State, at: Moment, was: Place, now: Place) -> Bool {
   if was.refusals < before.policy().refusals_allowed {
     now == Place { ..was, refusals: was.refusals + 1 }
   } else {
-    is_at_bottom(before, after, now)
+    is_at_bottom(before, after, at, now)
   }
 }
 
@@ -205,6 +211,14 @@ fn guard_dispatches(before: State, after: State, edit tx: Tx) {
 
   tx.guard_rule("a member is only sent to an opening that they can fill and bid on", properly_sent)
 
+  cites_rules = after.dispatches.all_changes(before.dispatches, (_, _, now) => {
+    now is some(dispatch)
+      and dispatch.at == tx.now
+      and dispatch.rules_version == before.policies.size()
+  })
+
+  tx.guard_rule("a dispatch cites the rules that are in force", cites_rules)
+
   explained = after.dispatches.all_changes(before.dispatches, (id, _, now) => {
     now is some(dispatch) and is_explained(before, after, id, dispatch)
   })
@@ -264,6 +278,27 @@ fn guard_jobs(before: State, after: State, edit tx: Tx) {
   })
 
   tx.guard_rule("a job's terms are fixed, and its member is back once it's over", steps_forward)
+
+  // The rules about places rely on the limit and the ending in a job's row. These keep them true.
+  starts_true = after.jobs.all_changes(before.jobs, (_, was, now) => {
+    job = now else return false
+    was is not none
+      or (job.hour_limit == before.policy().short_job_hours
+        and job.sent_at == tx.now
+        and job.stage is :active
+        and not job.has_worked
+        and job.hours == 0)
+  })
+
+  tx.guard_rule("a job starts with no hours, under the hall's limit at that time", starts_true)
+
+  ends_true = after.jobs.all_changes(before.jobs, (_, was, now) => {
+    some(:ended(ending)) = now?.stage else return true
+    was?.stage == now?.stage
+      or (ending.at == tx.now and is_at_bottom(before, after, tx.now, ending.bottom))
+  })
+
+  tx.guard_rule("a job's ending notes the bottom of the list at that time", ends_true)
 
   // Tally's claim keeps its numbers within the share, and this keeps them true.
   tallies_match = after.contractors.all_changes(
