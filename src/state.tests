@@ -24,7 +24,7 @@ fn one_opening() -> Call {
 
 const adopted = Adopted { policy: Policy { short_job_hours: 20 }, at: Moment.epoch(), by: "hall" }
 
-// Ann is at the top of the list, and Bo is behind her.
+// Ann has the first place on the list, and Bo has the second.
 fn small_hall() -> State {
   var state = State {}
   state.policies.put(1, adopted)
@@ -129,6 +129,7 @@ fn hall_with_bids(bidders: [Str]) -> State {
 
 // Sends a member to the call, and asks no questions. The job has the member's id.
 fn send(edit state: State, edit tx: Tx, id: Str, route: Route = :in_turn) {
+  held = state.member(id).place() else panic("they're on the list")
   state.dispatches.put("run", Dispatch { call: "call", at: tx.now, openings: 1, rules_version: 1 })
   state.jobs.put(id, Job {
     call: "call",
@@ -137,8 +138,8 @@ fn send(edit state: State, edit tx: Tx, id: Str, route: Route = :in_turn) {
     member: id,
     route,
     share_period: 1,
-    position: 1,
-    held: state.member(id).place() else panic("they're on the list"),
+    position: held.number,
+    held,
     sent_at: tx.now,
     hour_limit: 20,
   })
@@ -190,6 +191,17 @@ test "a dispatch cites the rules that are in force" {
   }).contains("cites")
 }
 
+fn pass_over_ann(edit state: State, edit tx: Tx, reason: Reason, is_refusal: Bool, is_moved: Bool) {
+  state.passes.put(("ann", "run"), Pass { position: 1, reason, is_refusal })
+  if is_moved {
+    set_status(edit state, edit tx, "ann", :waiting(Place {
+      number: 1,
+      since: tx.now,
+      refusals: 1,
+    }))
+  }
+}
+
 test "nobody is passed over without a true reason" {
   hall = hall_with_bids(["bo"])
   expect broken_rule(hall, "", (state, tx) => send(edit state, edit tx, "bo"))
@@ -202,7 +214,8 @@ test "nobody is passed over without a true reason" {
     "",
     (state, tx) => {
       send(edit state, edit tx, "bo")
-      state.passes.put(("ann", "run"), Pass { position: 1, reason })
+      is_missed = reason is :no_bid
+      pass_over_ann(edit state, edit tx, reason, is_refusal: is_missed, is_moved: is_missed)
     },
   )
 
@@ -211,6 +224,20 @@ test "nobody is passed over without a true reason" {
   } else {
     broken.contains("true reason")
   }
+}
+
+test "a pass is only for someone who was passed over, and says where they stood" {
+  hall = hall_with_bids(["ann"])
+  expect broken_rule(hall, "", (state, tx) => {
+    send(edit state, edit tx, "ann")
+    state.passes.put(("bo", each("run", "no run")), Pass { position: 2, reason: :no_bid })
+  }).contains("true reason")
+
+  expect broken_rule(hall_with_bids(["bo"]), "", (state, tx) => {
+    send(edit state, edit tx, "bo")
+    pass_over_ann(edit state, edit tx, :no_bid, is_refusal: true, is_moved: true)
+    _ = state.passes.update(("ann", "run"), pass => { pass.position = 2 })
+  }).contains("true reason")
 }
 
 test "a reason is never rewritten" {
@@ -362,19 +389,54 @@ test "a first refusal doesn't cost a place" {
   expect if is_sent_to_bottom { broken.contains("only moves") } else { broken == "" }
 }
 
-test "a missed bid is only charged when its pass says so" {
-  is_refusal = each(false, true)
+test "a missed bid that would have won is marked on its pass, and charged" {
+  (is_refusal, is_moved) = (each(false, true), each(false, true))
   broken = broken_rule(hall_with_bids(["bo"]), "", (state, tx) => {
     send(edit state, edit tx, "bo")
-    state.passes.put(("ann", "run"), Pass { position: 1, reason: :no_bid, is_refusal })
-    set_status(edit state, edit tx, "ann", :waiting(Place {
-      number: 1,
-      since: tx.now,
-      refusals: 1,
-    }))
+    pass_over_ann(edit state, edit tx, :no_bid, is_refusal, is_moved)
   })
 
-  expect if is_refusal { broken == "" } else { broken.contains("only moves") }
+  expect match (is_refusal, is_moved) {
+    (true, true) => broken == ""
+    (false, true) => broken.contains("only moves")
+    (_, false) => broken.contains("a missed bid")
+  }
+}
+
+type Excuse = rule_is_off | excused | barred | lacks_skill | changed_since | went_by_name
+
+test "a missed bid isn't charged to someone who has an excuse, whatever its pass says" {
+  var hall = hall_with_bids(["bo"])
+  (excuse, ann) = (each(Excuse.all), hall.member("ann"))
+  match excuse {
+    :rule_is_off => {
+      _ = hall.policies.update(1, it => { it.policy.missed_bid_is_refusal = false })
+    }
+    :excused => hall.members.put("ann", Member { ..ann, standing: :excused })
+    :barred => hall.bars.put(("acme", "ann"), "No harness")
+    :lacks_skill => {
+      hall.members.put("bo", Member { ..hall.member("bo"), skills: ["welding"] })
+      hall.calls.put("call", Call { ..one_opening(), skills: ["welding"] })
+    }
+    :changed_since => hall.members.put("ann", Member { ..ann, changed_at: Moment.epoch() + 1ms })
+    :went_by_name => {
+      hall.calls.put("call", Call { ..one_opening(), by_name: ["bo"] })
+      hall.contractors.put("acme", Contractor { name: "Acme", tally: Tally(100) })
+    }
+  }
+
+  is_charged = each(false, true)
+  broken = broken_rule(hall, "", (state, tx) => {
+    if excuse is :went_by_name {
+      _ = state.contractors.update("acme", acme => { _ = acme.tally.grant(1) })
+    }
+
+    send(edit state, edit tx, "bo", if excuse is :went_by_name { :by_name } else { :in_turn })
+    pass_over_ann(edit state, edit tx, :no_bid, is_refusal: is_charged, is_moved: is_charged)
+  })
+
+  rule: Str = if excuse is :rule_is_off { "only moves" } else { "a missed bid" }
+  expect if is_charged { broken.contains(rule) } else { broken == "" }
 }
 
 test "only a dispatcher bars a member, who is told" {

@@ -113,6 +113,7 @@ fn is_fair_return(before: State, after: State, at: Moment, job: Job, place: Plac
 }
 
 // Whether this change made a dispatch in which the member's missing bid counts against them.
+// `is_fairly_charged` checks that it should.
 fn has_missed_bid(before: State, after: State, member: Str) -> Bool {
   [dispatch] = after.dispatches.all().reversed().limit(1).keys() else return false
   before.policy().missed_bid_is_refusal
@@ -219,11 +220,25 @@ fn guard_dispatches(before: State, after: State, edit tx: Tx) {
 
   tx.guard_rule("a dispatch cites the rules that are in force", cites_rules)
 
+  // Every new pass has to be part of a new dispatch, so that the next two rules see it.
+  in_new_dispatch = after.passes.all_changes(before.passes, ((_, dispatch), _, _) => {
+    after.dispatches.has(dispatch) and not before.dispatches.has(dispatch)
+  })
+
   explained = after.dispatches.all_changes(before.dispatches, (id, _, now) => {
     now is some(dispatch) and is_explained(before, after, id, dispatch)
   })
 
-  tx.guard_rule("nobody is passed over without a true reason", explained)
+  tx.guard_rule("nobody is passed over without a true reason", in_new_dispatch and explained)
+
+  fairly_charged = after.dispatches.all_changes(before.dispatches, (id, _, now) => {
+    now is some(dispatch) and is_fairly_charged(before, after, tx, id, before.call(dispatch.call))
+  })
+
+  tx.guard_rule(
+    "a missed bid counts exactly when its member was free to bid and would have won",
+    fairly_charged,
+  )
 }
 
 fn is_properly_sent(before: State, after: State, id: Str, job: Job) -> Bool {
@@ -231,10 +246,9 @@ fn is_properly_sent(before: State, after: State, id: Str, job: Job) -> Bool {
   not before.dispatches.has(job.dispatch)
     and after.dispatches.get(job.dispatch)?.call == job.call
     and member.place() == job.held
+    and job.position == before.position(job.held)
     and after.member(job.member).status == :on_job(id)
-    and member.standing is :good
-    and not before.bars.has((call.contractor, job.member))
-    and call.skills.all(skill => member.skills.has(skill))
+    and qualifies(before, job.member, member, call)
     and before.bids.has((job.call, job.member))
     and (job.route is :in_turn or call.by_name.has(job.member))
     and call.stage is :open(_)
@@ -243,14 +257,28 @@ fn is_properly_sent(before: State, after: State, id: Str, job: Job) -> Bool {
     and after.hired(job.call) <= call.headcount
 }
 
+fn qualifies(state: State, id: Str, member: Member, call: Call) -> Bool {
+  member.standing is :good
+    and not state.bars.has((call.contractor, id))
+    and call.skills.all(skill => member.skills.has(skill))
+}
+
+// The number of the lowest place that a dispatch sent anyone from in turn, or 0 if there's none.
+fn last_in_turn(state: State, dispatch: Str) -> Int {
+  sent = state.jobs.all_with_key(it => it.dispatch, dispatch).values()
+  sent.filter(job => job.route is :in_turn).map(job => job.held.number).max() else 0
+}
+
+// Whether those who were passed over, and nobody else, have a pass that's true.
 fn is_explained(before: State, after: State, id: Str, dispatch: Dispatch) -> Bool {
-  call = before.call(dispatch.call)
+  (call, last_turn) = (before.call(dispatch.call), last_in_turn(after, id))
   sent = after.jobs.all_with_key(it => it.dispatch, id).values()
-  last_sent = sent.map(job => job.held.number).max() else return true
-  last_in_turn = sent.filter(job => job.route is :in_turn).map(job => job.held.number).max() else 0
+  last_sent = sent.map(job => job.held.number).max() else 0
   hired = Set.of(sent.map(job => copy job.member))
+  var position = 0, passed = 0
   for row in before.members.all_by(it => it.list).before(last_sent) {
     (member_id, member) = (row.key(), row.value())
+    position += 1
     if hired.has(member_id) { continue }
     pass = after.passes.get((member_id, id)) else return false
     is_true = match pass.reason {
@@ -259,10 +287,33 @@ fn is_explained(before: State, after: State, id: Str, dispatch: Dispatch) -> Boo
       :barred => before.bars.has((call.contractor, member_id))
       :lacks_skill => call.skills.any(skill => not member.skills.has(skill))
       :no_bid => not before.bids.has((dispatch.call, member_id))
-      :requested_by_name => member.place() is some(place) and place.number > last_in_turn
+      :requested_by_name => member.place() is some(place)
+        and place.number > last_turn
+        and qualifies(before, member_id, member, call)
+        and before.bids.has((dispatch.call, member_id))
     }
 
-    if not is_true { return false }
+    if not is_true or pass.position != position { return false }
+    passed += 1
+  }
+
+  after.passes.all_by(it => it.dispatch).under(id).count() == passed
+}
+
+// Whether each pass says it's a refusal, and its member was moved for it, just when they should be.
+fn is_fairly_charged(before: State, after: State, tx: Tx, id: Str, call: Call) -> Bool {
+  (counts, last_turn) = (before.policy().missed_bid_is_refusal, last_in_turn(after, id))
+  for row in after.passes.all_by(it => it.dispatch).under(id) {
+    (member_id, pass) = (row.key().0, row.value())
+    member = before.member(member_id)
+    place = member.place() else return false
+
+    // Someone who qualified, and was ahead of a member who went in turn, has no other true reason.
+    would_have_won = place.number < last_turn and qualifies(before, member_id, member, call)
+    was_free = member.changed_at <= call.posted_at and tx.members.get(member_id)?.disabled != true
+    is_due = counts and would_have_won and was_free
+    is_moved = after.member(member_id).status != member.status
+    if pass.is_refusal != is_due or is_moved != is_due { return false }
   }
 
   true
