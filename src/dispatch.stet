@@ -51,15 +51,14 @@ fn fill(edit state: State, edit tx: Tx, call_id: Str) {
   dispatch = tx.new_id()
   (policy, rules_version) = (state.policy(), state.policy_version())
   state.dispatches.insert(dispatch, Dispatch { call: call_id, at: tx.now, openings, rules_version })
-  last_in_turn = outcomes.find_last_where(outcome => outcome is :sent(:in_turn))
+  missed_turns = selection.missed_turns(outcomes)
   for index, outcome in outcomes {
     turn = Turn { call: call_id, dispatch, member: list[index], position: index + 1 }
     match outcome {
       :sent(route) => send(edit state, edit tx, turn, route)
       :passed_over(reason) => {
-        would_have_won = reason is :no_bid and last_in_turn is some(last) and index < last
         is_locked_out = tx.members.get(turn.member) is some(account) and account.disabled
-        is_refusal = would_have_won
+        is_refusal = missed_turns[index]
           and not is_locked_out
           and penalties.is_missed_bid_a_refusal(policy, state.member(turn.member), call)
         pass_over(edit state, edit tx, turn, Pass { position: turn.position, reason, is_refusal })

@@ -50,9 +50,20 @@ spec fn is_true_of(member: Candidate, reason: Reason) -> Bool {
     :excused => member.standing is :excused
     :barred => member.is_barred
     :lacks_skill => not member.has_skills
-    :no_bid => not member.has_bid
+    :no_bid => not member.has_bid and can_go(Candidate { ..member, has_bid: true })
     :requested_by_name => can_go(member)
   }
+}
+
+spec fn able(list: [Candidate]) -> Int { list.count(member => can_go(member)) }
+
+spec fn requested(list: [Candidate]) -> Int {
+  list.count(member => can_go(member) and member.is_named)
+}
+
+// How many of these members would have to go in turn, if that many requests are granted.
+spec fn in_line(list: [Candidate], granted: Int) -> Int {
+  able(list) - min(requested(list), granted)
 }
 
 // Returns an outcome for each candidate, who are in the order of the list. Requests by name are
@@ -95,6 +106,15 @@ pub fn choose(list: [Candidate], openings: Size, edit tally: Tally) -> List<Outc
   claim tally.by_name == old tally.by_name + result.count(outcome => outcome is :sent(:by_name))
   claim tally.from_list == old tally.from_list and tally.percent == old tally.percent
 
+  // Exactly who goes: the first of those who were asked for, and then the first of the rest.
+  claim every i in 0..list.size {
+    granted = tally.by_name - old tally.by_name
+    is_granted = can_go(list[i]) and list[i].is_named and requested(list[..i]) < granted
+    has_turn = in_line(list[..i], granted) < min(openings, able(list)) - granted
+    (result[i] is :sent(:by_name)) == is_granted
+      and (result[i] is :sent(:in_turn)) == (can_go(list[i]) and not is_granted and has_turn)
+  }
+
   to_send = min(openings, list.count(member => member.obstacle() is none))
   requests = list.count(member => member.obstacle() is none and member.is_named)
   granted = tally.grant(min(to_send, requests))
@@ -103,6 +123,15 @@ pub fn choose(list: [Candidate], openings: Size, edit tally: Tally) -> List<Outc
     invariant outcomes.size == at and names_left >= 0 and turns_left >= 0
     invariant outcomes.count(outcome => outcome is :sent(_)) == to_send - names_left - turns_left
     invariant outcomes.count(outcome => outcome is :sent(:by_name)) == granted - names_left
+
+    invariant names_left == granted - min(requested(list[..at]), granted)
+    invariant turns_left == max(to_send - granted - in_line(list[..at], granted), 0)
+    invariant every i in 0..at {
+      is_granted = can_go(list[i]) and list[i].is_named and requested(list[..i]) < granted
+      has_turn = in_line(list[..i], granted) < to_send - granted
+      (outcomes[i] is :sent(:by_name)) == is_granted
+        and (outcomes[i] is :sent(:in_turn)) == (can_go(list[i]) and not is_granted and has_turn)
+    }
 
     // There are enough members further down for what's left.
     invariant names_left <= list[at..].count(later => can_go(later) and later.is_named)
@@ -146,4 +175,57 @@ pub fn choose(list: [Candidate], openings: Size, edit tally: Tally) -> List<Outc
   }
 
   outcomes
+}
+
+// Returns, for each outcome, whether that member lost their turn by not bidding.
+pub fn missed_turns(outcomes: [Outcome]) -> List<Bool> {
+  claim result.size == outcomes.size
+  claim every i in 0..outcomes.size {
+    result[i]
+      == (outcomes[i] is :passed_over(:no_bid)
+        and any j in i + 1..outcomes.size { outcomes[j] is :sent(:in_turn) })
+  }
+
+  last_in_turn = outcomes.find_last_where(outcome => outcome is :sent(:in_turn)) else 0
+  List.filled_by(outcomes.size, i => i < last_in_turn and outcomes[i] is :passed_over(:no_bid))
+}
+
+// Whoever is said to have missed their turn would really have been sent, had they bid and nothing
+// else been different. Nothing calls this, which is here to be proved.
+pub fn a_bid_would_have_won(list: [Candidate], openings: Size, tally: Tally, at: Size) -> Bool {
+  claim result
+
+  var real_tally = copy tally, other_tally = copy tally
+  outcomes = choose(list, openings, edit real_tally)
+  if at >= list.size or not missed_turns(outcomes)[at] { return true }
+
+  var with_bid = copy list
+  with_bid[at].has_bid = true
+  other_outcomes = choose(with_bid, openings, edit other_tally)
+
+  // There was a turn left when the list reached them, and their bid changes nothing ahead of them.
+  spec granted = real_tally.by_name - tally.by_name
+  prove every j in at..list.size {
+    in_line(list[..at], granted) <= in_line(list[..j], granted)
+  } by {
+    line_grows(list, at, j, granted)
+  }
+
+  prove in_line(list[..at], granted) < min(openings, able(list)) - granted
+  prove with_bid[..at] == list[..at]
+  prove able(with_bid) == able(list) + 1
+  prove requested(with_bid) == requested(list) + if list[at].is_named { 1 } else { 0 }
+  prove requested(list[..at]) <= requested(list)
+
+  // If it wins the contractor another request, then all of them are granted, including theirs.
+  spec other_granted = other_tally.by_name - tally.by_name
+  prove other_granted == granted or (list[at].is_named and other_granted > requested(list))
+  other_outcomes[at] is :sent(_)
+}
+
+proof fn line_grows(list: [Candidate], at: Int, later: Int, granted: Int) {
+  require 0 <= at <= later <= list.size
+  claim in_line(list[..at], granted) <= in_line(list[..later], granted)
+
+  if later > at { line_grows(list, at, later - 1, granted) }
 }

@@ -50,3 +50,10 @@ test "a call that nobody takes passes nobody over" {
   expect outcomes([Candidate { ..named, has_bid: false }], 3, requests_earned: 1) == [:not_reached]
   expect outcomes([], 3).is_empty()
 }
+
+test "a turn is only missed by someone who could have gone, ahead of someone who went in turn" {
+  idle = Candidate { ..willing, has_bid: false }
+  list = [idle, Candidate { ..idle, has_skills: false }, willing, idle, named, idle]
+  expect missed_turns(outcomes(list, 2, requests_earned: 1))
+    == [true, false, false, false, false, false]
+}
