@@ -1,10 +1,10 @@
-// The stored data. state_rules.stet has the rules that every change to it has to pass.
-part state_rules
+// The stored data. Its two parts have the rules that every change to it has to pass.
+part state_rules, history_rules
 
 import time
 import server/saved_state { Tx }
 import server/store
-import ./history { Entry, Event }
+import ./history { Entry, Event, Refusal, Settled }
 import ./places { Place }
 import ./policy { Adopted, Policy }
 import ./selection { Reason, Route }

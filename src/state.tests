@@ -1,5 +1,6 @@
 // These break each rule on purpose. The routes never do, so nothing else would notice if a rule
 // were weakened or removed.
+import ./history { Barred, BarLifted, RecordChanged, Sent, SignedList }
 
 // Returns the name of the first rule that this edit breaks, or "" if it breaks none.
 fn broken_rule(before: State, user: Str, make_edit: fn(edit State, edit Tx)) -> Text {
@@ -38,16 +39,24 @@ fn small_hall() -> State {
   state
 }
 
-fn set_status(edit state: State, edit tx: Tx, id: Str, take status: Status) {
-  state.record(edit tx, id, Member { ..state.member(id), status }, :left_list)
+// The rule about true history comes last, so a test of any other that breaks needs no true event.
+fn set_status(
+  edit state: State,
+  edit tx: Tx,
+  id: Str,
+  take status: Status,
+  take event: Event = :left_list,
+) {
+  state.record(edit tx, id, Member { ..state.member(id), status }, event)
 }
 
 test "only a dispatcher keeps the roster, and nobody is removed" {
   hall = small_hall()
   skilled = Member { ..hall.member("ann"), skills: ["welding"] }
-  expect broken_rule(hall, "hall", (state, tx) => state.record(edit tx, "ann", skilled, :left_list))
+  event = Event.record_changed(RecordChanged { skills: ["welding"], standing: :good })
+  expect broken_rule(hall, "hall", (state, tx) => state.record(edit tx, "ann", skilled, event))
     == ""
-  expect broken_rule(hall, "ann", (state, tx) => state.record(edit tx, "ann", skilled, :left_list))
+  expect broken_rule(hall, "ann", (state, tx) => state.record(edit tx, "ann", skilled, event))
     .contains("keeps the roster")
   expect broken_rule(hall, "hall", (state, _) => state.members.remove("ann"))
     .contains("nobody is removed")
@@ -58,7 +67,8 @@ test "a new place is at the bottom of the list" {
   hall.members.put("bo", Member { name: "bo", skills: [] })
   expect broken_rule(hall, "bo", (state, tx) => {
     place = state.new_place(tx.now)
-    set_status(edit state, edit tx, "bo", :waiting(place))
+    signed = SignedList { place_number: place.number }
+    set_status(edit state, edit tx, "bo", :waiting(place), :signed_list(signed))
   }) == ""
 
   expect broken_rule(hall, "hall", (state, tx) => {
@@ -144,7 +154,7 @@ fn send(edit state: State, edit tx: Tx, id: Str, route: Route = :in_turn) {
     hour_limit: 20,
   })
 
-  set_status(edit state, edit tx, id, :on_job(id))
+  set_status(edit state, edit tx, id, :on_job(id), :sent(Sent { job: id, route }))
 }
 
 test "a member is only sent to an opening that they can fill and bid on" {
@@ -191,14 +201,26 @@ test "a dispatch cites the rules that are in force" {
   }).contains("cites")
 }
 
+const top = Place { number: 1, since: Moment.epoch() }
+
+const first_refusal = Refusal {
+  call: "call",
+  count: 1,
+  allowed: 2,
+  is_sent_to_bottom: false,
+  place_number: 1,
+}
+
 fn pass_over_ann(edit state: State, edit tx: Tx, reason: Reason, is_refusal: Bool, is_moved: Bool) {
   state.passes.put(("ann", "run"), Pass { position: 1, reason, is_refusal })
   if is_moved {
-    set_status(edit state, edit tx, "ann", :waiting(Place {
-      number: 1,
-      since: tx.now,
-      refusals: 1,
-    }))
+    set_status(
+      edit state,
+      edit tx,
+      "ann",
+      :waiting(Place { ..top, refusals: 1 }),
+      :missed_bid(first_refusal),
+    )
   }
 }
 
@@ -289,6 +311,16 @@ fn end_job(edit state: State, now: Moment) -> Place {
   bottom
 }
 
+fn settled_at(place: Place, total_hours: Hours) -> Settled {
+  Settled {
+    job: "ann",
+    total_hours,
+    hour_limit: 20,
+    is_restored: place == top,
+    place_number: place.number,
+  }
+}
+
 test "a member gets their place back exactly when their jobs were short" {
   var hall = busy_hall()
   hours: DayHours = each(19.99, 20)
@@ -296,15 +328,14 @@ test "a member gets their place back exactly when their jobs were short" {
   is_restored = each(false, true)
   broken = broken_rule(hall, "acme", (state, tx) => {
     bottom = end_job(edit state, tx.now)
-    place = if is_restored { Place { number: 1, since: tx.now } } else { bottom }
-    set_status(edit state, edit tx, "ann", :waiting(place))
+    place = if is_restored { top } else { bottom }
+    set_status(edit state, edit tx, "ann", :waiting(place), :job_ended(settled_at(place, hours)))
   })
 
   expect if is_restored == (hours < 20) { broken == "" } else { broken.contains("only moves") }
 }
 
 test "a job's ending notes the bottom of the list at that time" {
-  held = Place { number: 1, since: Moment.epoch() }
   expect broken_rule(busy_hall(), "acme", (state, tx) => {
     bottom = state.new_place(tx.now)
     ending = each(
@@ -312,7 +343,7 @@ test "a job's ending notes the bottom of the list at that time" {
       Ending { at: tx.now + 1h, bottom },
     )
     _ = state.jobs.update("ann", job => { job.stage = :ended(ending) })
-    set_status(edit state, edit tx, "ann", :waiting(held))
+    set_status(edit state, edit tx, "ann", :waiting(top))
   }).contains("ending notes")
 }
 
@@ -337,7 +368,7 @@ fn hall_after_job(hours: DayHours) -> (State, Place) {
   var hall = busy_hall()
   work(edit hall, "ann", hours, hours)
   bottom = end_job(edit hall, Moment.epoch())
-  place = if hours < 20 { Place { number: 1, since: Moment.epoch() } } else { bottom }
+  place = if hours < 20 { top } else { bottom }
   hall.members.put("ann", Member { name: "ann", skills: [], status: :waiting(place) })
   (hall, bottom)
 }
@@ -347,7 +378,13 @@ test "a correction only moves someone whose hours have crossed the limit" {
   hours: DayHours = each(19.99, 20)
   broken = broken_rule(hall, "acme", (state, tx) => {
     work(edit state, "ann", hours, hours)
-    set_status(edit state, edit tx, "ann", :waiting(bottom))
+    set_status(
+      edit state,
+      edit tx,
+      "ann",
+      :waiting(bottom),
+      :hours_corrected(settled_at(bottom, hours)),
+    )
   })
 
   expect if hours == 20 { broken == "" } else { broken.contains("only moves") }
@@ -377,13 +414,9 @@ test "a first refusal doesn't cost a place" {
   is_sent_to_bottom = each(false, true)
   broken = broken_rule(busy_hall(), "ann", (state, tx) => {
     _ = state.jobs.update("ann", job => { job.stage = :refused })
-    place = if is_sent_to_bottom {
-      state.new_place(tx.now)
-    } else {
-      Place { number: 1, since: tx.now, refusals: 1 }
-    }
+    place = if is_sent_to_bottom { state.new_place(tx.now) } else { Place { ..top, refusals: 1 } }
 
-    set_status(edit state, edit tx, "ann", :waiting(place))
+    set_status(edit state, edit tx, "ann", :waiting(place), :refused_job(first_refusal))
   })
 
   expect if is_sent_to_bottom { broken.contains("only moves") } else { broken == "" }
@@ -444,9 +477,125 @@ test "only a dispatcher bars a member, who is told" {
   broken = broken_rule(small_hall(), user, (state, tx) => {
     state.bars.put(("acme", "ann"), "No harness")
     if is_told {
-      state.record(edit tx, "ann", state.member("ann"), :left_list)
+      state.record(
+        edit tx,
+        "ann",
+        state.member("ann"),
+        :barred(Barred { contractor: "acme", grounds: "No harness" }),
+      )
     }
   })
 
   expect if user == "hall" and is_told { broken == "" } else { broken.contains("bars a member") }
+}
+
+// Makes a fair change, but with this event in the entry that it adds to Ann's history.
+fn is_caught_telling(
+  before: State,
+  user: Str,
+  event: Event,
+  make_edit: fn(edit State, edit Tx),
+) -> Bool {
+  expect broken_rule(before, user, make_edit) == ""
+  broken_rule(before, user, (state, tx) => {
+    make_edit(edit state, edit tx)
+    for key in state.history.all().under("ann").keys() {
+      _ = state.history.update(key, entry => { entry.event = event })
+    }
+  }).contains("really happened")
+}
+
+test "history can't tell of the wrong kind of change" {
+  event = each(
+    Event.password_reset,
+    Event.signed_list(SignedList { place_number: 1 }),
+    Event.record_changed(RecordChanged { skills: [], standing: :good }),
+    Event.missed_bid(first_refusal),
+  )
+
+  expect is_caught_telling(small_hall(), "hall", event, (state, tx) => {
+    set_status(edit state, edit tx, "ann", :off_list, :left_list)
+  })
+}
+
+test "history can't tell of a change that didn't happen" {
+  event = each(
+    Event.left_list,
+    Event.account_disabled,
+    Event.record_changed(RecordChanged { skills: [], standing: :suspended }),
+    Event.barred(Barred { contractor: "acme", grounds: "No harness" }),
+    Event.bar_lifted(BarLifted { contractor: "acme" }),
+  )
+
+  expect is_caught_telling(small_hall(), "hall", event, (state, tx) => {
+    state.record(edit tx, "ann", state.member("ann"), :password_reset)
+  })
+}
+
+test "history can't give the wrong numbers for a job that ended" {
+  var hall = busy_hall()
+  work(edit hall, "ann", 8, 8)
+  truth = settled_at(top, 8)
+  told = each(
+    Settled { ..truth, total_hours: 7 },
+    Settled { ..truth, hour_limit: 80 },
+    Settled { ..truth, place_number: 2 },
+    Settled { ..truth, is_restored: false, place_number: 3 },
+    Settled { ..truth, job: "another" },
+  )
+
+  expect is_caught_telling(hall, "acme", :job_ended(told), (state, tx) => {
+    _ = end_job(edit state, tx.now)
+    set_status(edit state, edit tx, "ann", :waiting(top), :job_ended(truth))
+  })
+}
+
+test "history can't give the wrong numbers for a refusal" {
+  told = each(
+    Refusal { ..first_refusal, count: 2 },
+    Refusal { ..first_refusal, allowed: 3 },
+    Refusal { ..first_refusal, is_sent_to_bottom: true },
+    Refusal { ..first_refusal, place_number: 2 },
+    Refusal { ..first_refusal, call: "another" },
+  )
+
+  expect is_caught_telling(busy_hall(), "ann", :refused_job(told), (state, tx) => {
+    _ = state.jobs.update("ann", job => { job.stage = :refused })
+    set_status(
+      edit state,
+      edit tx,
+      "ann",
+      :waiting(Place { ..top, refusals: 1 }),
+      :refused_job(first_refusal),
+    )
+  })
+
+  expect is_caught_telling(hall_with_bids(["bo"]), "", :missed_bid(told), (state, tx) => {
+    send(edit state, edit tx, "bo")
+    pass_over_ann(edit state, edit tx, :no_bid, is_refusal: true, is_moved: true)
+  })
+}
+
+test "history can't hide how a member was sent, or a bar" {
+  by_name = Event.sent(Sent { job: "ann", route: :by_name })
+  expect is_caught_telling(
+    hall_with_bids(["ann"]),
+    "",
+    by_name,
+    (state, tx) => send(edit state, edit tx, "ann"),
+  )
+
+  expect is_caught_telling(small_hall(), "hall", :password_reset, (state, tx) => {
+    state.bars.put(("acme", "ann"), "No harness")
+    barred = Barred { contractor: "acme", grounds: "No harness" }
+    state.record(edit tx, "ann", state.member("ann"), :barred(barred))
+  })
+}
+
+test "an entry says who made the change and when, and so does its member's row" {
+  (by, entry_delay, row_delay) = each(("bo", 0s, 0s), ("ann", 1h, 1h), ("ann", 0s, 1h))
+  expect broken_rule(small_hall(), "ann", (state, tx) => {
+    state.members.put("ann", Member { name: "ann", skills: [], changed_at: tx.now + row_delay })
+    state.history.put(("ann", "1"), Entry { at: tx.now + entry_delay, by, event: :left_list })
+  }).contains("really happened")
 }

@@ -32,6 +32,7 @@ pub State is saved_state.Stored {
     guard_calls(before, after, edit tx)
     guard_dispatches(before, after, edit tx)
     guard_jobs(before, after, edit tx)
+    guard_history(before, after, edit tx)
   }
 }
 
@@ -83,7 +84,7 @@ fn is_fair_move(
     (:off_list, :waiting(place)) => is_at_bottom(before, after, at, place)
     (:waiting(old_place), :waiting(place)) => place == old_place
       or is_fair_correction(after, member, old_place, place)
-      or (has_missed_bid(before, after, member)
+      or (missed_call(before, after, member) is not none
         and is_fair_penalty(before, after, at, old_place, place))
     (:waiting(_), :on_job(id)) => not before.jobs.has(id) and after.jobs.get(id)?.member == member
     (:on_job(old_id), :on_job(id)) => id == old_id
@@ -112,15 +113,16 @@ fn is_fair_return(before: State, after: State, at: Moment, job: Job, place: Plac
   }
 }
 
-// Whether this change made a dispatch in which the member's missing bid counts against them.
+// The call, if this change filled one and the member's missing bid on it counts against them.
 // `is_fairly_charged` checks that it should.
-fn has_missed_bid(before: State, after: State, member: Str) -> Bool {
-  [dispatch] = after.dispatches.all().reversed().limit(1).keys() else return false
-  before.policy().missed_bid_is_refusal
-    and not before.dispatches.has(dispatch)
-    and after.passes.get((member, dispatch)) is some(pass)
+fn missed_call(before: State, after: State, member: Str) -> Text? {
+  [(id, dispatch)] = after.dispatches.all().reversed().limit(1).to_list() else return none
+  is_charged = before.policy().missed_bid_is_refusal
+    and not before.dispatches.has(id)
+    and after.passes.get((member, id)) is some(pass)
     and pass.reason is :no_bid
     and pass.is_refusal
+  if is_charged { dispatch.call } else { none }
 }
 
 fn is_fair_penalty(before: State, after: State, at: Moment, was: Place, now: Place) -> Bool {
@@ -160,11 +162,12 @@ fn last_taken(state: State, member: Str) -> Job? {
   none
 }
 
-// Whether its member's jobs from the same place total less than its hour limit.
-fn is_short(state: State, job: Job) -> Bool {
+fn is_short(state: State, job: Job) -> Bool { hours_from_same_place(state, job) < job.hour_limit }
+
+// The hours of all the jobs that its member took from the same place, including this one.
+fn hours_from_same_place(state: State, job: Job) -> Hours {
   jobs = state.jobs.all_with_key(it => it.member, job.member).values()
   jobs.filter(each_job => each_job.held.number == job.held.number).sum(short => short.hours)
-    < job.hour_limit
 }
 
 fn guard_contractors(before: State, after: State, edit tx: Tx) {
