@@ -38,3 +38,24 @@ test "a period at either end of the calendar gets an answer" {
     expect is_refused(ann.get("/members/me/coverage?through=0000-01"), 400, "bad_month")
   })
 }
+
+test "a month has its first and last days, a leap day, and two jobs on one day" {
+  var state = State {}
+  shifts = [
+    ("ann", "2028-01-31", "a"),
+    ("ann", "2028-02-01", "a"),
+    ("ann", "2028-02-29", "a"),
+    ("ann", "2028-02-29", "b"),
+    ("ann", "2028-03-01", "b"),
+    ("anne", "2028-02-10", "c"),
+  ]
+  for (member, text, job) in shifts {
+    date = time.Date.parse(text) else panic("it's a date")
+    state.shifts.put((member, date, job), Shift { job, hours: 8 })
+  }
+
+  expect view(state, "ann", YearMonth { year: 2028, month: 3 }).months
+      .map(line => "{line.hours}")
+      .join(" ")
+    == "8.00 24.00 8.00"
+}

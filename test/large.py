@@ -94,6 +94,10 @@ def run(pool):
     send("POST", f"/jobs/{job['id']}/end", firm)
     assert send("GET", f"/members/{job['member']}", hall)["place"]["position"] == 1
 
+    send("PUT", f"/jobs/{job['id']}/hours/{job['sent_at'][:10]}", firm, {"hours": 7.5})
+    send("PATCH", "/rules", hall, {"coverage_months": 24})
+    assert timed("coverage", f"/members/{job['member']}/coverage", hall)["hours"] == 7.5
+
 
 settings = dict(os.environ, ADMIN_NAME="hall", ADMIN_PASSWORD=PASSWORD, STET_BEHIND_PROXY="http")
 with open("server.log", "w") as log:
