@@ -215,14 +215,39 @@ pub fn State.position(self, place: Place) -> Int {
   @members.all_by(it => it.list).before(place.number).count() + 1
 }
 
+// Whether that's the id of the last job that a member took. Later jobs have later ids.
+pub spec fn State.is_latest_job(self, member: Str, id: Text) -> Bool {
+  @has_taken(member, id) and every other: Text {
+    if @has_taken(member, other) { other <= id }
+  }
+}
+
+pub spec fn State.has_taken(self, member: Str, id: Text) -> Bool {
+  @jobs.row(id) is some(job) and job.member == member and job.stage is not :refused
+}
+
 // The last job that a member took, with its id.
 pub fn State.latest_job(self, member: Str) -> (Text, Job)? {
+  claim if result is some((id, job)) { @is_latest_job(member, id) and @jobs.row(id) == job }
+  claim if result is none {
+    every id: Text { not @has_taken(member, id) }
+  }
+
   @jobs.all_with_key(it => it.taken_by, member).reversed().limit(1).to_list().pop()
+}
+
+pub spec fn State.jobs_from(self, place: Place) -> [(Text, Job)] {
+  @jobs.entries()
+    .filter(((_, job)) => job.held.number == place.number and job.stage is not :refused)
 }
 
 // The hours of all the jobs that were taken from this place, which count toward the hour limit.
 pub fn State.hours_from(self, place: Place) -> Hours {
-  @jobs.all_with_key(it => it.place, place.number).values().sum(job => job.hours)
+  claim result.units == @jobs_from(place).sum(((_, job)) => job.hours.units)
+
+  jobs = @jobs.all_with_key(it => it.place, place.number).to_list()
+  proof same_members_sorted(jobs, @jobs_from(place), (a, b) => a.0 < b.0)
+  jobs.sum(((_, job)) => job.hours)
 }
 
 // Returns a place behind every one that was given out before.

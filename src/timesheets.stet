@@ -3,6 +3,7 @@ import error
 import json { Json }
 import time
 import server/http { Request, Response, SignedIn }
+import server/saved_state { Tx }
 import server/verbs { Verbs }
 import ./access
 import ./job_routes
@@ -27,7 +28,7 @@ fn report(
   new: Report,
 ) -> Response {
   database.write(request, caller, (state, tx) => {
-    var job = access.job(state, caller, id, :employer)
+    job = access.job(state, caller, id, :employer)
     if job.stage is :refused {
       fail error.conflict("that job was refused", code: "job_refused")
     }
@@ -36,18 +37,39 @@ fn report(
       fail error.new(422, "that day is before the job or after it", code: "date_outside_job")
     }
 
-    key = (job.member, date, id)
-    job.hours = job.hours - (state.shifts.get(key)?.hours else 0) + new.hours
-    if new.hours > 0 and not job.has_worked {
-      job.has_worked = true
-      count_hire(edit state, job)
-    }
-
-    state.shifts.put(key, Shift { job: id, hours: new.hours })
-    state.jobs.put(id, job)
-    returns.settle_again(edit state, edit tx, job.member)
-    http.json_of(200, job_routes.view(state, id, job))
+    worked = save_hours(edit state, edit tx, id, job, date, new.hours)
+    http.json_of(200, job_routes.view(state, id, worked))
   })
+}
+
+// Returns the job as it now is.
+fn save_hours(
+  edit state: State,
+  edit tx: Tx,
+  id: Str,
+  job: Job,
+  date: time.Date,
+  hours: DayHours,
+) -> Job {
+  // The report replaces that day's on that job, and no other.
+  claim state.shifts.row((job.member, date, id))?.hours == hours
+  claim state.shifts.differs_only_at(old state.shifts, (job.member, date, id))
+
+  // However late it comes, its member ends up where their hours put them, and nobody else moves.
+  claim returns.is_where_due(state, job.member)
+  claim state.members.differs_only_at(old state.members, job.member)
+
+  key = (job.member, date, id)
+  var worked = Job { ..job, hours: job.hours - (state.shifts.get(key)?.hours else 0) + hours }
+  if hours > 0 and not job.has_worked {
+    worked.has_worked = true
+    count_hire(edit state, job)
+  }
+
+  state.shifts.put(key, Shift { job: id, hours })
+  state.jobs.put(id, worked)
+  returns.settle_again(edit state, edit tx, job.member)
+  worked
 }
 
 // The date is the job site's, which may be a day either side of the one in UTC.
