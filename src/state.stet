@@ -14,6 +14,10 @@ import ./terms { DayHours, Description, Headcount, Hours, Name, Skills, Standing
 // The lowest role of an account that works for the hall.
 pub const dispatcher_role = 1
 
+// A dispatch is one change, which may write to everyone on the list, and a change has a size limit.
+// Those on jobs count too, so that there's always room for them to return.
+pub const max_signed = 10_000
+
 pub type Status = off_list | waiting(Place) | on_job(Text)
 
 // `changed_at` is the time of the latest entry in their history.
@@ -209,6 +213,9 @@ pub fn State.new_bidding(self, now: Moment) -> Stage {
   closes_at = now + Duration.from_seconds(@policy().bidding_seconds)
   :open(Bidding { closes_at, wakes_at: closes_at })
 }
+
+// How many members are on the list, or will return to it.
+pub fn State.signed_count(self) -> Int { @members.all_by(it => it.signed).count() }
 
 // The top of the list is position 1.
 pub fn State.position(self, place: Place) -> Int {

@@ -89,6 +89,24 @@ test "a new place is at the bottom of the list" {
     .contains("only moves")
 }
 
+test "nobody joins a list that's full" {
+  var hall = small_hall()
+  away = each(9_998, 9_999)
+  for n in 0..away {
+    hall.members.put("member {n}", Member { name: "away", skills: [], status: :on_job("job {n}") })
+  }
+
+  hall.members.put("bo", Member { name: "bo", skills: [] })
+  broken = broken_rule(hall, "bo", (state, tx) => {
+    place = state.new_place(tx.now)
+    signed = SignedList { place_number: place.number }
+    set_status(edit state, edit tx, "bo", :waiting(place), :signed_list(signed))
+  })
+
+  // Ann is on the list too.
+  expect if away == 9_998 { broken == "" } else { broken.contains("that's full") }
+}
+
 test "every change to a member is in their history, which is never rewritten" {
   var hall = small_hall()
   gone = Member { ..hall.member("ann"), status: :off_list }

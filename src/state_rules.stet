@@ -60,6 +60,13 @@ fn guard_members(before: State, after: State, edit tx: Tx) {
 
   tx.guard_rule("nobody is left at a place that their hours don't give them", all_settled)
 
+  has_room = after.members.all_changes(before.members, (_, was, now) => {
+    is_newcomer = (was?.status else :off_list) is :off_list and now?.status != :off_list
+    not is_newcomer or after.signed_count() <= max_signed
+  })
+
+  tx.guard_rule("nobody joins a list that's full", has_room)
+
   is_recorded = after.members.all_changes(before.members, (id, _, _) => {
     after.history.count_under(id) > before.history.count_under(id)
   })

@@ -2,22 +2,19 @@
 import error
 import json { Json }
 import server/http { Created, Reply, Request, Response, SignedIn }
+import server/saved_state { Tx }
 import server/verbs { Verbs }
 import ./access
 import ./history { SignedList }
 import ./paging { Page, Wanted }
 import ./roster
-import ./state { database, Member }
+import ./state { database, max_signed, Member, State }
 
 pub fn add_routes(edit router: http.Router<Text>) {
   router.read("GET /list", show)
   router.write("POST /members/:id/place", sign)
   router.write("DELETE /members/:id/place", leave)
 }
-
-// A dispatch is one change, which may write to everyone on the list, and a change has a size limit.
-// Those on jobs count too, so that there's always room for them to return.
-const max_signed = 10_000
 
 data Line is Json { position: Int, member: Text, name: Text, since: Moment }
 
@@ -35,26 +32,25 @@ fn show(caller: SignedIn<Text>, request: Request, wanted: Wanted) -> Page<Line> 
 fn sign(caller: SignedIn<Text>, request: Request, id: Str) -> Response {
   database.write(request, caller, (state, tx) => {
     (member_id, member) = access.member(state, caller, id)
-    match member.status {
-      :off_list => {}
-      :waiting(_) => fail error.conflict("already on the list", code: "already_listed")
-      :on_job(_) => fail error.conflict("their job has to end first", code: "on_job")
-    }
-
-    if state.members.all_by(it => it.signed).count() >= max_signed {
-      fail error.conflict("the list is full", code: "list_full")
-    }
-
-    place = state.new_place(tx.now)
-    signed = SignedList { place_number: place.number }
-    state.record(
-      edit tx,
-      member_id,
-      Member { ..member, status: :waiting(place) },
-      :signed_list(signed),
-    )
+    add_to_list(edit state, edit tx, member_id, member)
     Created(roster.view(state, member_id)).respond()
   })
+}
+
+fn add_to_list(edit state: State, edit tx: Tx, id: Str, member: Member) {
+  match member.status {
+    :off_list => {}
+    :waiting(_) => fail error.conflict("already on the list", code: "already_listed")
+    :on_job(_) => fail error.conflict("their job has to end first", code: "on_job")
+  }
+
+  if state.signed_count() >= max_signed {
+    fail error.conflict("the list is full", code: "list_full")
+  }
+
+  place = state.new_place(tx.now)
+  signed = SignedList { place_number: place.number }
+  state.record(edit tx, id, Member { ..member, status: :waiting(place) }, :signed_list(signed))
 }
 
 fn leave(caller: SignedIn<Text>, request: Request, id: Str) -> Response {

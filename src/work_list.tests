@@ -1,5 +1,6 @@
 import tasks
 import server/scenarios { move_clock }
+import ./state { Status }
 import ./scenes { column, is_refused, list_order, listed, log_in, new_member, sign_up, with_server }
 
 with scenarios
@@ -62,4 +63,34 @@ test "signing twice at once gives one place" {
       simulate(only: [], () => tasks.map_index(2, _ => ann.client.post("/members/me/place", "")))
     expect replies.map(reply => reply.status()).sorted() == [201, 409]
   })
+}
+
+// One in ten of those who have signed is out on a job. Ann and Bo haven't signed.
+fn hall_of(signed: Int) -> State {
+  var hall = State {}
+  for n in 0..signed {
+    place = hall.new_place(Moment.epoch())
+    status: Status = if n % 10 == 0 { :on_job("job {n}") } else { :waiting(place) }
+    hall.members.put("member {n}", Member { name: "member {n}", skills: [], status })
+  }
+
+  for name in ["ann", "bo"] { hall.members.put(name, Member { name, skills: [] }) }
+  hall
+}
+
+test "the list takes 10,000, counting those on jobs, and has room again when someone leaves" {
+  var hall = hall_of(9_999), tx = saved_state.fake_tx("hall", Moment.epoch())
+  (ann, bo) = (hall.member("ann"), hall.member("bo"))
+  add_to_list(edit hall, edit tx, "ann", ann)
+  expect add_to_list(edit hall, edit tx, "bo", bo) fails error.Error {
+    status: 409,
+    code: "list_full",
+    ..,
+  }
+
+  expect hall.member("bo").status is :off_list
+
+  hall.members.put("ann", ann)
+  add_to_list(edit hall, edit tx, "bo", bo)
+  expect hall.member("bo").status is :waiting(_)
 }
