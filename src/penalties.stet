@@ -14,12 +14,16 @@ pub fn is_missed_bid_a_refusal(policy: Policy, member: Member, call: Call) -> Bo
 // Returns the place that a member has after refusing a call, and how it was worked out.
 pub fn charge(edit state: State, now: Moment, call: Str, was: Place) -> (Place, Refusal) {
   allowed = state.policy().refusals_allowed
-  place = places.after_refusal(was, allowed, state.new_place(now))
+  place = places.after_refusal(was, allowed, state.next_place(now))
+
+  // A number is only used up if it's taken, or the gap would tell others of the refusal.
+  is_sent_to_bottom = place.number != was.number
+  if is_sent_to_bottom { _ = state.new_place(now) }
   refusal = Refusal {
     call,
     count: was.refusals + 1,
     allowed,
-    is_sent_to_bottom: place.number != was.number,
+    is_sent_to_bottom,
     place_number: place.number,
   }
 

@@ -170,7 +170,8 @@ pub ShiftIndexes is store.Indexes<ShiftKey, Shift> {
 pub type State {
   pub policies: store.Table<Int, Adopted> = store.Table(),  // by version, from 1
   pub members: store.Table<Text, Member, store.InMemory, MemberIndexes> = store.Table(),
-  pub history: store.Table<(Text, Text), Entry, store.OnDisk> = store.Table(),  // by member and id
+  // by member, in order
+  pub history: store.Table<(Text, Text), Entry, store.OnDisk> = store.Table(),
   pub contractors: store.Table<Text, Contractor> = store.Table(),
   pub bars: store.Table<(Text, Text), Description> = store.Table(),  // by contractor and member
   pub calls: store.Table<Text, Call, store.InMemory, CallIndexes> = store.Table(),
@@ -257,15 +258,25 @@ pub fn State.hours_from(self, place: Place) -> Hours {
   jobs.sum(((_, job)) => job.hours)
 }
 
-// Returns a place behind every one that was given out before.
+// The place that's behind every one that has been given out.
+pub fn State.next_place(self, now: Moment) -> Place {
+  Place { number: @last_place_number + 1, since: now }
+}
+
+// Gives that place out.
 pub fn State.new_place(edit self, now: Moment) -> Place {
-  @last_place_number += 1
-  Place { number: @last_place_number, since: now }
+  place = @next_place(now)
+  @last_place_number = place.number
+  place
 }
 
 // Saves a member's row, and adds the cause of the change to their history.
 pub fn State.record(edit self, edit tx: Tx, id: Str, take member: Member, take event: Event) {
   by: Text? = if tx.user_id.is_empty() { none } else { tx.user_id }
   @members.put(id, Member { ..member, changed_at: tx.now })
-  @history.insert((id, tx.new_id()), Entry { at: tx.now, by, event })
+
+  // Entries are numbered for each member, since a gap in ids that count up would tell others of
+  // one. Older entries have such ids, which are in hex and so sort before an "n".
+  number = @history.count_under(id) + 1
+  @history.insert((id, "n{number.zero_pad(16)}"), Entry { at: tx.now, by, event })
 }

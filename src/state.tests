@@ -301,7 +301,7 @@ test "a contractor's tally counts their hires" {
 fn busy_hall() -> State {
   var hall = small_hall(), tx = saved_state.fake_tx("", Moment.epoch())
   send(edit hall, edit tx, "ann")
-  hall.history = store.Table()  // Another fake Tx gives out the same ids again.
+  hall.history = store.Table()  // so that it only has what a test adds
   hall
 }
 
@@ -616,4 +616,16 @@ test "an entry says who made the change and when, and so does its member's row" 
     state.members.put("ann", Member { name: "ann", skills: [], changed_at: tx.now + row_delay })
     state.history.put(("ann", "1"), Entry { at: tx.now + entry_delay, by, event: :left_list })
   }).contains("really happened")
+}
+
+test "a new entry comes after those that were saved with ids" {
+  var hall = small_hall(), tx = saved_state.fake_tx("ann", Moment.epoch())
+  hall.history.put(("ann", "f".repeat(32)), Entry { at: tx.now, by: none, event: :password_reset })
+  for _ in 0..10 {
+    hall.record(edit tx, "ann", hall.member("ann"), :account_enabled)
+  }
+
+  set_status(edit hall, edit tx, "ann", :off_list, :left_list)
+  events = hall.history.all().under("ann").values().map(entry => copy entry.event)
+  expect events.size == 12 and events[0] is :password_reset and events[11] is :left_list
 }

@@ -1,0 +1,87 @@
+// Each test plays a scene twice, with one of Ann's secrets changed. Then everyone else calls every
+// route, and has to be sent the same bytes both times.
+import server/scenarios { anonymous, Reply, TestClient, wait }
+import server/two_worlds { Worlds }
+import ./scenes {
+  bid, job_of, listed, log_in, new_contractor, Person, post_call, report_hours, today, with_server,
+}
+
+with scenarios
+
+data Hall { dispatcher: TestClient, ann: Person, bo: Person, acme: Person, rival: Person }
+
+// Ann is ahead of Bo on the list.
+fn open_hall(edit worlds: Worlds) -> Hall {
+  dispatcher = log_in("hall")
+  _ = dispatcher.patch("/rules", `{"bidding_seconds":2}`)
+  (ann, bo) = (listed(dispatcher, "ann", ["welding"]), listed(dispatcher, "bo", ["welding"]))
+  worlds.also_get([
+    "/list?limit=1",
+    "/members/me/history?limit=1",
+    "/members/{ann.id}/coverage?through=2027-03",
+  ])
+  Hall {
+    dispatcher,
+    ann,
+    bo,
+    acme: new_contractor(dispatcher, "acme"),
+    rival: new_contractor(dispatcher, "rival"),
+  }
+}
+
+fn send(contractor: Person, member: Person) -> Text {
+  bid(post_call(contractor, 1, ["welding"]), [member])
+  wait(5s)
+  job_of(member)
+}
+
+test "nobody else can tell how many hours I worked, not even my other contractors" {
+  set_time_limit(5m)
+  two_worlds.run(with_server, worlds => {
+    Hall { ann, bo, acme, rival, .. } = open_hall(edit worlds)
+    earlier = send(rival, ann)
+    _ = report_hours(rival, earlier, today(), "3")
+    _ = rival.client.post("/jobs/{earlier}/end", "")
+
+    job = send(acme, ann)
+    _ = worlds.secretly(
+      owner: ann.client,
+      outsiders: [bo.client, rival.client, anonymous()],
+      () => report_hours(acme, job, today(), "8"),
+    )
+
+    // Her own refusal would be answered "job_begun", which tells of the hours.
+    for outsider in [bo, rival] { _ = outsider.client.post("/jobs/{job}/refuse", "") }
+    _ = acme.client.post("/jobs/{job}/end", "")
+  })
+}
+
+test "nobody else can tell why I was passed over, or that it was a refusal" {
+  set_time_limit(5m)
+  two_worlds.run(with_server, worlds => {
+    Hall { dispatcher, ann, bo, acme, .. } = open_hall(edit worlds)
+    cy = listed(dispatcher, "cy", ["welding"])
+    _ = worlds.secretly(
+      owner: ann.client,
+      outsiders: [bo.client, cy.client, acme.client],
+      () => dispatcher.patch("/members/{ann.id}", `{"standing":"suspended"}`),
+    )
+
+    // The ids of Cy's job and of Bo's missed bid, and Bo's next place, mustn't count her refusal.
+    _ = send(acme, cy)
+    _ = (bo.client.delete("/members/me/place"), bo.client.post("/members/me/place", ""))
+  })
+}
+
+test "no other member or contractor can tell what's in my history" {
+  set_time_limit(5m)
+  two_worlds.run(with_server, worlds => {
+    Hall { dispatcher, ann, bo, acme, rival } = open_hall(edit worlds)
+    _ = worlds.secretly(
+      owner: ann.client,
+      outsiders: [bo.client, rival.client],
+      () => dispatcher.put("/contractors/{acme.id}/bars/{ann.id}", `{"grounds":"No harness"}`),
+    )
+    _ = send(acme, bo)
+  })
+}
