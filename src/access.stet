@@ -2,7 +2,9 @@
 // the caller is here.
 import error
 import server/http { SignedIn }
-import ./state { Call, Contractor, dispatcher_role, Job, Member, State }
+import server/store
+import ./history { Entry }
+import ./state { Call, Contractor, dispatcher_role, Job, Member, Pass, State }
 
 fn is_dispatcher(caller: SignedIn<Text>) -> Bool { caller.role >= dispatcher_role }
 
@@ -35,6 +37,51 @@ pub fn contractor(state: State, caller: SignedIn<Text>, path_id: Str) -> (Text, 
   (id, error.found(state.contractors.get(id)))
 }
 
+// These four return the rows that a list may be made from. For anyone but a dispatcher, they're all
+// the caller's own.
+pub type MemberRows<V: Copy + Owned + store.DiskRow> = store.Iter<(Text, Text), V, store.OnDisk>
+pub type JobRows = store.Iter<Text, Job, store.InMemory, store.ByIndex<Text>>
+
+pub fn entries(state: State, caller: SignedIn<Text>, path_id: Str) -> MemberRows<Entry> {
+  claim if succeeds and caller.role < dispatcher_role {
+    every key: (Text, Text) {
+      result.plan.rows.get(key) == if key.0 == caller.id { state.history.row(key) } else { none }
+    }
+  }
+
+  state.history.all().under(member(state, caller, path_id).0)
+}
+
+pub fn passes(state: State, caller: SignedIn<Text>, path_id: Str) -> MemberRows<Pass> {
+  claim if succeeds and caller.role < dispatcher_role {
+    every key: (Text, Text) {
+      result.plan.rows.get(key) == if key.0 == caller.id { state.passes.row(key) } else { none }
+    }
+  }
+
+  state.passes.all().under(member(state, caller, path_id).0)
+}
+
+pub fn member_jobs(state: State, caller: SignedIn<Text>, path_id: Str) -> JobRows {
+  claim if succeeds and caller.role < dispatcher_role {
+    every id: Text {
+      result.plan.rows.has(id) == (state.jobs.row(id)?.member == caller.id)
+    }
+  }
+
+  state.jobs.all_with_key(it => it.member, member(state, caller, path_id).0)
+}
+
+pub fn contractor_jobs(state: State, caller: SignedIn<Text>, path_id: Str) -> JobRows {
+  claim if succeeds and caller.role < dispatcher_role {
+    every id: Text {
+      result.plan.rows.has(id) == (state.jobs.row(id)?.contractor == caller.id)
+    }
+  }
+
+  state.jobs.all_with_key(it => it.contractor, contractor(state, caller, path_id).0)
+}
+
 // Any member may see a call, but a contractor may see only their own.
 pub fn visible_call(state: State, caller: SignedIn<Text>, id: Str) -> Call {
   if state.members.has(caller.id) {
@@ -58,6 +105,7 @@ pub fn own_call(state: State, caller: SignedIn<Text>, id: Str) -> Call {
 pub type Side = worker | employer | either
 
 pub fn job(state: State, caller: SignedIn<Text>, id: Str, side: Side) -> Job {
+  claim if succeeds { state.jobs.row(id) == result }
   claim if succeeds {
     caller.role >= dispatcher_role
       or (result.member == caller.id and side is not :employer)

@@ -7,7 +7,7 @@ import server/verbs { Verbs }
 import ./access
 import ./history { Barred, BarLifted }
 import ./paging { Page, Wanted }
-import ./state { database }
+import ./state { database, State }
 import ./terms { Description }
 
 pub fn add_routes(edit router: http.Router<Text>) {
@@ -16,16 +16,18 @@ pub fn add_routes(edit router: http.Router<Text>) {
   router.write("DELETE /contractors/:id/bars/:member", lift)
 }
 
-data BarView is Json { member: Text, name: Text, grounds: Text }
+pub data BarView is Json { member: Text, name: Text, grounds: Text }
 
 fn list(caller: SignedIn<Text>, request: Request, id: Str, wanted: Wanted) -> Page<BarView> {
-  database.read(request, state => {
-    (contractor_id, _) = access.contractor(state, caller, id)
-    bars = state.bars.all().under(contractor_id)
-    paging.reply(bars.page(wanted.from, wanted.limit, ((_, member), grounds) => {
-      BarView { member, name: state.member(member).name, grounds }
-    }))
-  })
+  database.read(request, state => bars_page(state, caller, id, wanted))
+}
+
+pub fn bars_page(state: State, caller: SignedIn<Text>, id: Str, wanted: Wanted) -> Page<BarView> {
+  (contractor_id, _) = access.contractor(state, caller, id)
+  bars = state.bars.all().under(contractor_id)
+  paging.reply(bars.page(wanted.from, wanted.limit, ((_, member), grounds) => {
+    BarView { member, name: state.member(member).name, grounds }
+  }))
 }
 
 data NewBar is Json { grounds: Description }

@@ -21,7 +21,7 @@ pub fn add_routes(edit router: http.Router<Text>) {
 const max_open_calls = 200  // for each contractor
 
 // Only a member is sent `has_bid`, and only the contractor and dispatchers are sent `by_name`.
-data CallView is Json {
+pub data CallView is Json {
   id: Text,
   contractor: Text,
   contractor_name: Text,
@@ -120,7 +120,11 @@ fn list_own(caller: SignedIn<Text>, request: Request, id: Str, wanted: Wanted) -
 }
 
 fn show(caller: SignedIn<Text>, request: Request, id: Str) -> CallView {
-  database.read(request, state => view(state, caller, id, access.visible_call(state, caller, id)))
+  database.read(request, state => one_call(state, caller, id))
+}
+
+pub fn one_call(state: State, caller: SignedIn<Text>, id: Str) -> CallView {
+  view(state, caller, id, access.visible_call(state, caller, id))
 }
 
 // Nobody else is sent after this. Those who have already been sent keep their jobs.

@@ -7,7 +7,7 @@ import ./access
 import ./paging { Page, Wanted }
 import ./roster
 import ./share { Percent, Tally }
-import ./state { Contractor, database }
+import ./state { Contractor, database, State }
 import ./terms { Name }
 
 pub fn add_routes(edit router: http.Router<Text>) {
@@ -17,7 +17,7 @@ pub fn add_routes(edit router: http.Router<Text>) {
   router.write("PATCH /contractors/:id", change)
 }
 
-data ContractorView is Json {
+pub data ContractorView is Json {
   id: Text,
   name: Text,
   name_share_percent: Int,
@@ -55,10 +55,12 @@ fn list(_: Staff<Text>, request: Request, wanted: Wanted) -> Page<ContractorView
 }
 
 fn show(caller: SignedIn<Text>, request: Request, id: Str) -> ContractorView {
-  database.read(request, state => {
-    (contractor_id, contractor) = access.contractor(state, caller, id)
-    view(contractor_id, contractor)
-  })
+  database.read(request, state => one_contractor(state, caller, id))
+}
+
+pub fn one_contractor(state: State, caller: SignedIn<Text>, id: Str) -> ContractorView {
+  (contractor_id, contractor) = access.contractor(state, caller, id)
+  view(contractor_id, contractor)
 }
 
 data Agreement is Json { name: Name, name_share_percent: Percent }

@@ -5,7 +5,7 @@ import time { YearMonth }
 import server/http { Request, SignedIn }
 import server/verbs { Verbs }
 import ./access
-import ./state { database, Shift, ShiftKey, State }
+import ./state { database, dispatcher_role, Shift, ShiftKey, State }
 import ./terms { Hours }
 
 pub fn add_routes(edit router: http.Router<Text>) { router.read("GET /members/:id/coverage", show) }
@@ -13,9 +13,9 @@ pub fn add_routes(edit router: http.Router<Text>) { router.read("GET /members/:i
 // The last month of the period, which is this one unless it's given.
 data Period is http.Query { through: YearMonth? }
 
-data Month is Json { month: YearMonth, hours: Hours }
+pub data Month is Json { month: YearMonth, hours: Hours }
 
-data CoverageView is Json {
+pub data CoverageView is Json {
   months: List<Month>,
   hours: Hours,
   hours_needed: Hours,
@@ -25,7 +25,15 @@ data CoverageView is Json {
 
 fn show(caller: SignedIn<Text>, request: Request, id: Str, period: Period) -> CoverageView {
   last = period.through else time.date(Clock.now()).year_month()
-  database.read(request, state => view(state, access.member(state, caller, id).0, last))
+  database.read(request, state => coverage_of(state, caller, id, last))
+}
+
+pub fn coverage_of(state: State, caller: SignedIn<Text>, id: Str, last: YearMonth) -> CoverageView {
+  claim if succeeds and caller.role < dispatcher_role {
+    every line in result.months { line.hours.units == worked(state, caller.id, line.month) }
+  }
+
+  view(state, access.member(state, caller, id).0, last)
 }
 
 type ShiftRow = (ShiftKey, Shift)

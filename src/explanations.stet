@@ -14,7 +14,7 @@ pub fn add_routes(edit router: http.Router<Text>) {
   router.read("GET /dispatches/:id/passes", list_for_dispatch)
 }
 
-data Hire is Json { position: Int, member: Text, name: Text, route: Route }
+pub data Hire is Json { position: Int, member: Text, name: Text, route: Route }
 
 // Who was sent in a dispatch, in the order of the list.
 fn hires(state: State, dispatch: Str) -> List<Hire> {
@@ -26,7 +26,7 @@ fn hires(state: State, dispatch: Str) -> List<Hire> {
   })
 }
 
-data PassView is Json {
+pub data PassView is Json {
   dispatch: Text,
   at: Moment,
   call: Text,
@@ -64,13 +64,19 @@ fn list_for_member(
   id: Str,
   wanted: Wanted,
 ) -> Page<PassView> {
-  database.read(request, state => {
-    (member_id, _) = access.member(state, caller, id)
-    passes = state.passes.all().under(member_id).reversed()
-    paging.reply(
-      passes.page(wanted.from, wanted.limit, ((_, dispatch), pass) => view(state, dispatch, pass))
-    )
-  })
+  database.read(request, state => passes_page(state, caller, id, wanted))
+}
+
+pub fn passes_page(
+  state: State,
+  caller: SignedIn<Text>,
+  id: Str,
+  wanted: Wanted,
+) -> Page<PassView> {
+  passes = access.passes(state, caller, id).reversed()
+  paging.reply(
+    passes.page(wanted.from, wanted.limit, ((_, dispatch), pass) => view(state, dispatch, pass))
+  )
 }
 
 data DispatchView is Json {

@@ -13,8 +13,8 @@ pub fn add_routes(edit router: http.Router<Text>) {
   router.write("PATCH /rules", amend)
 }
 
-data RulesView { version: Int, adopted_at: Moment?, adopted_by: Text?, rules: Policy }
-RulesView is Json { writes_null = true }
+pub data RulesView { version: Int, adopted_at: Moment?, adopted_by: Text?, rules: Policy }
+pub RulesView is Json { writes_null = true }
 
 fn view(state: State, version: Int) -> RulesView {
   if version == 0 {
@@ -26,17 +26,21 @@ fn view(state: State, version: Int) -> RulesView {
 }
 
 fn show_current(caller: SignedIn<Text>, request: Request) -> RulesView {
-  database.read(request, state => {
-    access.permit_enrolled(state, caller)
-    view(state, state.policy_version())
-  })
+  database.read(request, state => current(state, caller))
+}
+
+pub fn current(state: State, caller: SignedIn<Text>) -> RulesView {
+  access.permit_enrolled(state, caller)
+  view(state, state.policy_version())
 }
 
 fn show(caller: SignedIn<Text>, request: Request, version: Int) -> RulesView {
-  database.read(request, state => {
-    access.permit_enrolled(state, caller)
-    view(state, version)
-  })
+  database.read(request, state => version_of(state, caller, version))
+}
+
+pub fn version_of(state: State, caller: SignedIn<Text>, version: Int) -> RulesView {
+  access.permit_enrolled(state, caller)
+  view(state, version)
 }
 
 fn amend(caller: Staff<Text>, request: Request, patch: http.Patch<Policy>) -> Response {

@@ -50,7 +50,11 @@ pub fn view(state: State, id: Str, job: Job) -> JobView {
 }
 
 fn show(caller: SignedIn<Text>, request: Request, id: Str) -> JobView {
-  database.read(request, state => view(state, id, access.job(state, caller, id, :either)))
+  database.read(request, state => one_job(state, caller, id))
+}
+
+pub fn one_job(state: State, caller: SignedIn<Text>, id: Str) -> JobView {
+  view(state, id, access.job(state, caller, id, :either))
 }
 
 fn list_for_member(
@@ -59,11 +63,12 @@ fn list_for_member(
   id: Str,
   wanted: Wanted,
 ) -> Page<JobView> {
-  database.read(request, state => {
-    (member_id, _) = access.member(state, caller, id)
-    jobs = state.jobs.all_with_key(it => it.member, member_id).reversed()
-    paging.reply(jobs.page(wanted.from, wanted.limit, (job_id, job) => view(state, job_id, job)))
-  })
+  database.read(request, state => member_page(state, caller, id, wanted))
+}
+
+pub fn member_page(state: State, caller: SignedIn<Text>, id: Str, wanted: Wanted) -> Page<JobView> {
+  jobs = access.member_jobs(state, caller, id).reversed()
+  paging.reply(jobs.page(wanted.from, wanted.limit, (job_id, job) => view(state, job_id, job)))
 }
 
 fn list_for_contractor(
@@ -72,9 +77,15 @@ fn list_for_contractor(
   id: Str,
   wanted: Wanted,
 ) -> Page<JobView> {
-  database.read(request, state => {
-    (contractor_id, _) = access.contractor(state, caller, id)
-    jobs = state.jobs.all_with_key(it => it.contractor, contractor_id).reversed()
-    paging.reply(jobs.page(wanted.from, wanted.limit, (job_id, job) => view(state, job_id, job)))
-  })
+  database.read(request, state => contractor_page(state, caller, id, wanted))
+}
+
+pub fn contractor_page(
+  state: State,
+  caller: SignedIn<Text>,
+  id: Str,
+  wanted: Wanted,
+) -> Page<JobView> {
+  jobs = access.contractor_jobs(state, caller, id).reversed()
+  paging.reply(jobs.page(wanted.from, wanted.limit, (job_id, job) => view(state, job_id, job)))
 }

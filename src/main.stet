@@ -18,6 +18,7 @@ import ./dispatch
 import ./explanations
 import ./hall_rules
 import ./job_routes
+import ./privacy
 import ./returns
 import ./roster
 import ./state { database, dispatcher_role }

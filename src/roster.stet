@@ -71,21 +71,27 @@ fn save_record(edit state: State, edit tx: Tx, id: Str, take member: Member) {
   state.record(edit tx, id, member, :record_changed(changed))
 }
 
-data DirectoryLine is Json { id: Text, name: Text, skills: Skills }
+pub data DirectoryLine is Json { id: Text, name: Text, skills: Skills }
 
 // Contractors use this to find someone's id for a request by name. It doesn't show who is where on
 // the list, or they could time their calls to get the people that they want.
 fn directory(caller: SignedIn<Text>, request: Request, wanted: Wanted) -> Page<DirectoryLine> {
-  database.read(request, state => {
-    access.permit_enrolled(state, caller)
-    paging.reply(state.members.all().page(wanted.from, wanted.limit, (id, member) => {
-      DirectoryLine { id, name: member.name, skills: member.skills }
-    }))
-  })
+  database.read(request, state => directory_page(state, caller, wanted))
+}
+
+pub fn directory_page(state: State, caller: SignedIn<Text>, wanted: Wanted) -> Page<DirectoryLine> {
+  access.permit_enrolled(state, caller)
+  paging.reply(state.members.all().page(wanted.from, wanted.limit, (id, member) => {
+    DirectoryLine { id, name: member.name, skills: member.skills }
+  }))
 }
 
 fn show(caller: SignedIn<Text>, request: Request, id: Str) -> MemberView {
-  database.read(request, state => view(state, access.member(state, caller, id).0))
+  database.read(request, state => record_of(state, caller, id))
+}
+
+pub fn record_of(state: State, caller: SignedIn<Text>, id: Str) -> MemberView {
+  view(state, access.member(state, caller, id).0)
 }
 
 data Record is Json { name: Name, skills: Skills, standing: Standing }
@@ -101,9 +107,10 @@ fn change(caller: Staff<Text>, request: Request, id: Str, patch: http.Patch<Reco
 }
 
 fn show_history(caller: SignedIn<Text>, request: Request, id: Str, wanted: Wanted) -> Page<Entry> {
-  database.read(request, state => {
-    (member_id, _) = access.member(state, caller, id)
-    entries = state.history.all().under(member_id).reversed()
-    paging.reply(entries.page(wanted.from, wanted.limit, (_, entry) => copy entry))
-  })
+  database.read(request, state => history_page(state, caller, id, wanted))
+}
+
+pub fn history_page(state: State, caller: SignedIn<Text>, id: Str, wanted: Wanted) -> Page<Entry> {
+  entries = access.entries(state, caller, id).reversed()
+  paging.reply(entries.page(wanted.from, wanted.limit, (_, entry) => copy entry))
 }

@@ -86,15 +86,25 @@ fn count_hire(edit state: State, job: Job) {
   state.contractors.put(job.contractor, contractor)
 }
 
-data Day is Json { date: time.Date, hours: DayHours }
+pub data Day is Json { date: time.Date, hours: DayHours }
 
 fn list(caller: SignedIn<Text>, request: Request, id: Str, wanted: Wanted) -> Page<Day> {
-  database.read(request, state => {
-    _ = access.job(state, caller, id, :either)
-    shifts = state.shifts.all_with_key(it => it.job, id)
-    paging.reply(shifts.page(wanted.from, wanted.limit, ((_, date, _), shift) => Day {
-      date,
-      hours: shift.hours,
-    }))
-  })
+  database.read(request, state => hours_page(state, caller, id, wanted))
+}
+
+pub fn hours_page(state: State, caller: SignedIn<Text>, id: Str, wanted: Wanted) -> Page<Day> {
+  // Each day is one of this job's, so a contractor never sees hours that were worked for another.
+  claim if succeeds {
+    state.jobs.row(id) is some(job) and every day in result.items {
+      state.shifts.row((job.member, day.date, id))?.hours == day.hours
+    }
+  }
+
+  job = access.job(state, caller, id, :either)
+  shifts = state.shifts.all_with_key(it => it.job, id)
+
+  // They're all this job's, but a proof doesn't know what an index on disk holds.
+  paging.reply(shifts.page<Day>(wanted.from, wanted.limit, ((member, date, job_id), shift) => {
+    if member == job.member and job_id == id { Day { date, hours: shift.hours } } else { none }
+  }))
 }

@@ -16,17 +16,19 @@ pub fn add_routes(edit router: http.Router<Text>) {
   router.write("DELETE /members/:id/place", leave)
 }
 
-data Line is Json { position: Int, member: Text, name: Text, since: Moment }
+pub data Line is Json { position: Int, member: Text, name: Text, since: Moment }
 
 fn show(caller: SignedIn<Text>, request: Request, wanted: Wanted) -> Page<Line> {
-  database.read(request, state => {
-    access.permit_hall(state, caller)
-    waiting = state.members.all_by(it => it.list)
-    paging.reply(waiting.page(wanted.from, wanted.limit, (id, member) => {
-      place = member.place() else panic("the list has only members with a place")
-      Line { position: state.position(place), member: id, name: member.name, since: place.since }
-    }))
-  })
+  database.read(request, state => list_page(state, caller, wanted))
+}
+
+pub fn list_page(state: State, caller: SignedIn<Text>, wanted: Wanted) -> Page<Line> {
+  access.permit_hall(state, caller)
+  waiting = state.members.all_by(it => it.list)
+  paging.reply(waiting.page(wanted.from, wanted.limit, (id, member) => {
+    place = member.place() else panic("the list has only members with a place")
+    Line { position: state.position(place), member: id, name: member.name, since: place.since }
+  }))
 }
 
 fn sign(caller: SignedIn<Text>, request: Request, id: Str) -> Response {
