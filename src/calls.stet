@@ -85,7 +85,7 @@ fn post(caller: SignedIn<Text>, request: Request, new: NewCall) -> Response {
 
     stage = state.new_bidding(tx.now)
     call = Call {
-      contractor: caller.id,
+      contractor: tx.user_id,
       description,
       skills,
       headcount,
@@ -140,7 +140,7 @@ fn cancel(caller: SignedIn<Text>, request: Request, id: Str) -> Response {
 fn place_bid(caller: SignedIn<Text>, request: Request, id: Str) -> Response {
   database.write(request, caller, (state, tx) => {
     check_bidding(state, caller, id, tx.now)
-    state.bids.put((id, caller.id), tx.now)
+    state.bids.put((id, tx.user_id), tx.now)
     http.empty(204)
   })
 }
@@ -148,7 +148,7 @@ fn place_bid(caller: SignedIn<Text>, request: Request, id: Str) -> Response {
 fn withdraw_bid(caller: SignedIn<Text>, request: Request, id: Str) -> Response {
   database.write(request, caller, (state, tx) => {
     check_bidding(state, caller, id, tx.now)
-    state.bids.remove((id, caller.id))
+    state.bids.remove((id, tx.user_id))
     http.empty(204)
   })
 }

@@ -53,6 +53,8 @@ fn fill(edit state: State, edit tx: Tx, call_id: Str) {
   state.dispatches.insert(dispatch, Dispatch { call: call_id, at: tx.now, openings, rules_version })
   missed_turns = selection.missed_turns(outcomes)
   for index, outcome in outcomes {
+    invariant is_in_history(old state, state)
+
     turn = Turn { call: call_id, dispatch, member: list[index], position: index + 1 }
     match outcome {
       :sent(route) => send(edit state, edit tx, turn, route)
@@ -71,7 +73,17 @@ fn fill(edit state: State, edit tx: Tx, call_id: Str) {
 // One member's turn in a dispatch.
 data Turn { call: Text, dispatch: Text, member: Text, position: Int }
 
+// Whether each member whose row has changed has more history, and nobody has less.
+spec fn is_in_history(before: State, after: State) -> Bool {
+  every id: Text {
+    added = after.history.count_in(:under(id)) - before.history.count_in(:under(id))
+    added > 0 or (added == 0 and after.members.row(id) == before.members.row(id))
+  }
+}
+
 fn send(edit state: State, edit tx: Tx, turn: Turn, route: Route) {
+  claim if succeeds { is_in_history(old state, state) }
+
   member = state.member(turn.member)
   contractor = state.call(turn.call).contractor
   job = Job {
@@ -97,6 +109,8 @@ fn send(edit state: State, edit tx: Tx, turn: Turn, route: Route) {
 }
 
 fn pass_over(edit state: State, edit tx: Tx, turn: Turn, pass: Pass) {
+  claim if succeeds { is_in_history(old state, state) }
+
   state.passes.insert((turn.member, turn.dispatch), pass)
   if not pass.is_refusal { return }
 

@@ -26,7 +26,9 @@ pub State is saved_state.Stored {
       was is none and version == before.policies.size() + 1 and tx.role >= dispatcher_role
     })
 
-    tx.guard_rule("a dispatcher amends the rules, and old versions stay", only_amended)
+    kept_only_amended =
+      tx.keeps_rule("a dispatcher amends the rules, and old versions stay", only_amended)
+    proved require kept_only_amended
     guard_members(before, after, edit tx)
     guard_contractors(before, after, edit tx)
     guard_calls(before, after, edit tx)
@@ -42,7 +44,9 @@ fn guard_members(before: State, after: State, edit tx: Tx) {
     now is not none and (is_same or tx.role >= dispatcher_role)
   })
 
-  tx.guard_rule("only a dispatcher keeps the roster, and nobody is removed", by_dispatcher)
+  kept_by_dispatcher =
+    tx.keeps_rule("only a dispatcher keeps the roster, and nobody is removed", by_dispatcher)
+  proved require kept_by_dispatcher
 
   fairly_moved = after.members.all_changes(before.members, (id, was, now) => {
     now is some(member)
@@ -71,11 +75,12 @@ fn guard_members(before: State, after: State, edit tx: Tx) {
     after.history.count_under(id) > before.history.count_under(id)
   })
 
-  tx.guard_rule("every change to a member is in their history", is_recorded)
-  tx.guard_rule(
-    "history is never rewritten",
-    after.history.all_old_rows(before.history, _ => false),
-  )
+  kept_is_recorded = tx.keeps_rule("every change to a member is in their history", is_recorded)
+  proved require kept_is_recorded
+
+  history_fixed = after.history.all_old_rows(before.history, _ => false)
+  kept_history_fixed = tx.keeps_rule("history is never rewritten", history_fixed)
+  proved require kept_history_fixed
 }
 
 fn is_fair_move(
@@ -183,14 +188,17 @@ fn guard_contractors(before: State, after: State, edit tx: Tx) {
     now is not none and (is_same or tx.role >= dispatcher_role)
   })
 
-  tx.guard_rule("only a dispatcher sets a share, and no contractor is removed", by_dispatcher)
+  kept_6 =
+    tx.keeps_rule("only a dispatcher sets a share, and no contractor is removed", by_dispatcher)
+  proved require kept_6
 
   openly_barred = after.bars.all_changes(before.bars, ((_, member), _, _) => {
     tx.role >= dispatcher_role
       and after.history.count_under(member) > before.history.count_under(member)
   })
 
-  tx.guard_rule("only a dispatcher bars a member, who is told", openly_barred)
+  kept_openly_barred = tx.keeps_rule("only a dispatcher bars a member, who is told", openly_barred)
+  proved require kept_openly_barred
 }
 
 fn guard_calls(before: State, after: State, edit tx: Tx) {
@@ -200,19 +208,25 @@ fn guard_calls(before: State, after: State, edit tx: Tx) {
     call == Call { ..posted, stage: call.stage }
   })
 
-  tx.guard_rule("a contractor posts their own calls, whose terms never change", terms_fixed)
+  kept_terms_fixed =
+    tx.keeps_rule("a contractor posts their own calls, whose terms never change", terms_fixed)
+  proved require kept_terms_fixed
 
   own_bids = after.bids.all_changes(before.bids, ((_, member), _, now) => {
     member == tx.user_id or (now is none and after.members.get(member)?.status is some(:on_job(_)))
   })
 
-  tx.guard_rule("a member makes and withdraws their own bids, until they're sent", own_bids)
+  kept_own_bids =
+    tx.keeps_rule("a member makes and withdraws their own bids, until they're sent", own_bids)
+  proved require kept_own_bids
 }
 
 fn guard_dispatches(before: State, after: State, edit tx: Tx) {
-  is_kept = after.dispatches.all_old_rows(before.dispatches, _ => false)
+  reasons_fixed = after.dispatches.all_old_rows(before.dispatches, _ => false)
     and after.passes.all_old_rows(before.passes, _ => false)
-  tx.guard_rule("a dispatch and its reasons are never rewritten", is_kept)
+  kept_reasons_fixed =
+    tx.keeps_rule("a dispatch and its reasons are never rewritten", reasons_fixed)
+  proved require kept_reasons_fixed
 
   // Every new job has to be part of a new dispatch, so that the next rule sees it.
   properly_sent = after.jobs.all_changes(before.jobs, (id, was, now) => {
@@ -228,7 +242,8 @@ fn guard_dispatches(before: State, after: State, edit tx: Tx) {
       and dispatch.rules_version == before.policies.size()
   })
 
-  tx.guard_rule("a dispatch cites the rules that are in force", cites_rules)
+  kept_cites_rules = tx.keeps_rule("a dispatch cites the rules that are in force", cites_rules)
+  proved require kept_cites_rules
 
   // Every new pass has to be part of a new dispatch, so that the next two rules see it.
   in_new_dispatch = after.passes.all_changes(before.passes, ((_, dispatch), _, _) => {
@@ -351,7 +366,9 @@ fn guard_jobs(before: State, after: State, edit tx: Tx) {
         and job.hours == 0)
   })
 
-  tx.guard_rule("a job starts with no hours, under the hall's limit at that time", starts_true)
+  kept_starts_true =
+    tx.keeps_rule("a job starts with no hours, under the hall's limit at that time", starts_true)
+  proved require kept_starts_true
 
   ends_true = after.jobs.all_changes(before.jobs, (_, was, now) => {
     some(:ended(ending)) = now?.stage else return true
@@ -359,7 +376,9 @@ fn guard_jobs(before: State, after: State, edit tx: Tx) {
       or (ending.at == tx.now and is_at_bottom(before, after, tx.now, ending.bottom))
   })
 
-  tx.guard_rule("a job's ending notes the bottom of the list at that time", ends_true)
+  kept_ends_true =
+    tx.keeps_rule("a job's ending notes the bottom of the list at that time", ends_true)
+  proved require kept_ends_true
 
   // Tally's claim keeps its numbers within the share, and this keeps them true.
   tallies_match = after.contractors.all_changes(
@@ -381,7 +400,8 @@ fn guard_jobs(before: State, after: State, edit tx: Tx) {
     total: job => job.hours.units,
   )
 
-  tx.guard_rule("a job's hours are those of its shifts", hours_add_up)
+  kept_hours_add_up = tx.keeps_rule("a job's hours are those of its shifts", hours_add_up)
+  proved require kept_hours_add_up
 
   by_employer = after.shifts.all_changes(before.shifts, ((member, _, id), _, now) => {
     job = after.jobs.get(id) else return false

@@ -60,7 +60,10 @@ fn save_hours(
   claim state.members.differs_only_at(old state.members, job.member)
 
   key = (job.member, date, id)
-  var worked = Job { ..job, hours: job.hours - (state.shifts.get(key)?.hours else 0) + hours }
+  replaced = state.shifts.get(key) else Shift { job: id, hours: 0 }
+  if replaced.job != id { panic("a shift's key has its job") }
+
+  var worked = Job { ..job, hours: job.hours - replaced.hours + hours }
   if hours > 0 and not job.has_worked {
     worked.has_worked = true
     count_hire(edit state, job)
