@@ -1,7 +1,8 @@
-import server/scenarios
+import random
+import server/scenarios { wait }
 import ./scenes {
-  column, hire, is_refused, list_order, listed, log_in, new_contractor, refuse_job, report_hours,
-  today, with_server, work_a_day,
+  bid, job_of, Person, post_call, column, hire, is_refused, list_order, listed, log_in,
+  new_contractor, refuse_job, report_hours, today, with_server, work_a_day,
 }
 
 with scenarios
@@ -122,4 +123,47 @@ test "a correction gives a place as it was when the job ended, without the refus
     expect list_order(hall) == ["ann", "bo"]
     expect ann.client.get("/members/me").int_at("place.refusals") == 0
   })
+}
+
+// A stored rule that was too strict would turn one of these requests into a 500.
+test "any mix of jobs, refusals and late hours is accepted, and nobody keeps a used-up place" {
+  set_time_limit(2m)
+  var rng = random.new(each(1, 2, 3))
+  with_server(() => {
+    hall = log_in("hall")
+    _ = hall.patch("/rules", `{"short_job_hours":20,"bidding_seconds":2,"refusals_allowed":1}`)
+    members = [listed(hall, "ann"), listed(hall, "bo")]
+    acme = new_contractor(hall, "acme")
+    var jobs = List<Text>(), corrections = 0
+    for _ in 0..60 {
+      member = members[rng.below(2)]
+      call = post_call(acme, 1)
+      bid(call, [member])
+      wait(5s)
+      job = job_of(member)
+      is_refused_job = rng.below(3) == 0
+      if not is_refused_job { jobs.push(job) }
+
+      // One report comes while they're away, and another once they're back.
+      report_any_hours(acme, jobs, edit rng)
+      expect hall.post("/jobs/{job}/{if is_refused_job { "refuse" } else { "end" }}", "").status()
+        == 200
+      expect acme.client.post("/calls/{call}/cancel", "").status() == 200
+      report_any_hours(acme, jobs, edit rng)
+
+      for someone in members {
+        hours = someone.client.get("/members/me").json_at("place.short_job_hours").to_float()
+        expect hours is some(total) and total < 20
+        latest = someone.client.get("/members/me/history").text_at("items.0.event.type")
+        if latest == "hours_corrected" { corrections += 1 }
+      }
+    }
+
+    expect corrections > 0
+  })
+}
+
+fn report_any_hours(contractor: Person, jobs: [Text], edit rng: random.Rng) {
+  job = rng.choice(jobs.last_items(3)) else return
+  expect report_hours(contractor, job, today(), "{8 * rng.below(4)}").status() == 200
 }
