@@ -91,7 +91,6 @@ fn hours_in(state: State, member: Str, month: YearMonth) -> Hours {
 
     date = time.Date { year: month.year, month: month.month, day }
     total += hours_on(state, member, date)
-    proof next_day(rows, member, month, date)
   }
 
   total
@@ -134,10 +133,4 @@ spec fn worked_before(rows: [ShiftRow], member: Str, month: YearMonth, day: Int)
       (((who, date, _), _)) => who == member and date.year_month() == month and date.day < day
     )
     .sum(((_, shift)) => shift.hours.units)
-}
-
-proof fn next_day(rows: [ShiftRow], member: Str, month: YearMonth, date: time.Date) {
-  require date.year_month() == month
-  claim worked_before(rows, member, month, date.day + 1)
-    == worked_before(rows, member, month, date.day) + worked_on(rows, member, date)
 }

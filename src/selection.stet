@@ -205,27 +205,11 @@ pub fn a_bid_would_have_won(list: [Candidate], openings: Size, tally: Tally, at:
 
   // There was a turn left when the list reached them, and their bid changes nothing ahead of them.
   spec granted = real_tally.by_name - tally.by_name
-  prove every j in at..list.size {
-    in_line(list[..at], granted) <= in_line(list[..j], granted)
-  } by {
-    line_grows(list, at, j, granted)
-  }
-
+  prove every j in at..list.size { in_line(list[..at], granted) <= in_line(list[..j], granted) }
   prove in_line(list[..at], granted) < min(openings, able(list)) - granted
-  prove with_bid[..at] == list[..at]
-  prove able(with_bid) == able(list) + 1
-  prove requested(with_bid) == requested(list) + if list[at].is_named { 1 } else { 0 }
-  prove requested(list[..at]) <= requested(list)
 
   // If it wins the contractor another request, then all of them are granted, including theirs.
   spec other_granted = other_tally.by_name - tally.by_name
   prove other_granted == granted or (list[at].is_named and other_granted > requested(list))
   other_outcomes[at] is :sent(_)
-}
-
-proof fn line_grows(list: [Candidate], at: Int, later: Int, granted: Int) {
-  require 0 <= at <= later <= list.size
-  claim in_line(list[..at], granted) <= in_line(list[..later], granted)
-
-  if later > at { line_grows(list, at, later - 1, granted) }
 }
