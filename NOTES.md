@@ -13,6 +13,8 @@
 - **How far back does a correction of hours reach?** It always counts toward coverage. It moves a
   member's place only while they're waiting at the place that their last job gave them. So someone
   who was wrongly sent to the bottom, and has taken another job since, doesn't get the old place back.
+- **How much may the list give away?** Members see its order, and everyone's skills. So they can see
+  that someone was sent or went to the bottom, and may guess why, though no reply says.
 - **Is there one list?** Here there is. Many halls keep several books, such as one for travelers.
 - **The spec gives no numbers.** The defaults are guesses, and the hall can change them all.
 

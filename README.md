@@ -93,28 +93,68 @@ post one while it has fewer than 200 open.
 
 ## What's proved, checked and tested
 
+The proofs cover the calls that return, and take the store's library on trust.
+
 **Proved,** for every input:
-- Given each listed member's standing, bar, skills and bid, everyone ahead of someone who is sent is
-  sent too or gets a reason that's true. Only a request by name gets anyone ahead of a member who
-  could go. Nobody is sent who can't go, and a call gets as many as it needs or as could go,
-  whichever is fewer (src/selection.stet).
-- A contractor's count of hires by name never exceeds its share of its counted hires. Every hire by
-  name is added to that count, and requests are granted as far as it has room (src/share.stet).
-- Given a member's total hours, they get back the place that they left if it's under the limit, and
-  otherwise the bottom one. A refusal only costs a place once it's over the number allowed
-  (src/places.stet).
-- The lookups of a member, a contractor, a job or a contractor's own call only succeed for someone
-  it belongs to, or a dispatcher (src/access.stet). That each route uses them is only tested.
+- **Who is sent** (src/selection.stet). Given each listed member's standing, bar, skills and bid,
+  everyone ahead of someone who is sent is sent too or gets a reason that's true. Those who go are
+  exactly the first who were asked for by name, as far as the share has room, and then the first of
+  the rest who can. A member who is said to have missed their turn would have been sent had they bid.
+  The proof stops at those inputs: reading them from the store, and saving the answer, are checked.
+- **Requests by name** (src/share.stet). A contractor's count of hires by name never exceeds its
+  share of its counted hires. Every hire by name is added to that count, and requests are granted as
+  far as it has room. That the counts match its jobs is checked.
+- **Short jobs** (src/returns.stet, src/timesheets.stet). Ending a job gives its member their own
+  place back if the stored jobs from that place total less than the job's limit, and otherwise a new
+  one at the bottom. After a report of hours or a refusal, they aren't left at the wrong one of their
+  last job's two places. None of the three moves anyone else. That's proved of the functions that
+  those routes call, and checked of every change.
+- **Refusals** (src/places.stet). Given a member's count, a refusal only costs a place once it's over
+  the number allowed.
+- **Coverage** (src/coverage.stet, src/timesheets.stet). A report is stored as that day's hours on
+  that job, and changes no other day's. A coverage reply has each month of the hall's period once,
+  with exactly the member's stored hours for it, and its total and verdict follow from those. Every
+  period that ends in the year 2 or later gets an answer.
+- **Privacy** (src/privacy.stet, src/access.stet). For anyone but a dispatcher, no GET's reply or
+  refusal depends on the stored history, passes or daily hours, unless it asks for the caller's own.
+  Those lists, and lists of jobs, are paged from the caller's own rows. A job's daily hours are that
+  job's alone, and only its member and its contractor get them. The lookups of a member, a
+  contractor, a job or a contractor's own call only succeed for someone it belongs to, or a
+  dispatcher.
+  The proof leaves out the two lists of calls, replies to writes, what's added to the caller's own
+  rows to show them, and what other tables hold, such as a job's total hours or a member's standing.
+  Those are only tested, as is that each route passes the real caller. Timing isn't covered at all.
 
-**Checked on every change,** by separate code that reads the stored rows, so that a change which
-fails isn't saved (src/state_rules.stet). This covers what feeds those proofs and saves their answers:
-- Each member who is passed over has a stored, true reason, which is never rewritten.
+**Proved of every route and of the dispatch job,** and checked at each change too (the `keeps_rule`
+lines in src/state_rules.stet):
+- A job starts with no hours, under the hall's hour limit at that time, and its ending notes the
+  bottom of the list at that time. A dispatch cites the rules that are in force.
+- A job's hours change by just as much as its daily reports do.
+- Every change to a member adds to their history. History, dispatches, passes, a call's terms and old
+  versions of the rules are never rewritten, and no member or contractor is removed.
+- Only a dispatcher amends the rules, changes skills or standing, sets a share, or files or lifts a
+  bar. A contractor posts their own calls, and a member makes their own bids.
+
+**Checked at run time,** on every change, by separate code that reads the stored rows, so that a
+change which fails isn't saved (the `guard_rule` lines in src/state_rules.stet and
+src/history_rules.stet). These aren't proved, and don't look at rows that a change leaves alone:
+- Each member who is passed over has a stored, true reason and position, and nobody else has one.
 - A member is only sent from the list, to a call that they bid on and qualify for, and that has room.
-- A member's short jobs are added up again, and their place only moves as the rules say. Each change
-  to it comes with an entry in their history.
-- A contractor's counts match its jobs, and a job's hours match its daily reports.
+- A missed bid is charged exactly when the hall counts them, the member qualified and was free to
+  bid, and someone behind them went in turn.
+- A place only moves as the rules say. Whenever a job changes, its member's short jobs are added up
+  again, and they have to be moved if that's due.
+- Playing back a change's history entries gives the member's new row, and each entry's numbers,
+  author and time are true. For a password reset, only that a dispatcher made the entry is checked.
+- A job's terms are fixed, and only its contractor or a dispatcher reports its hours. A contractor's
+  counts match its jobs. Nobody joins a list that's full.
 
-**Only tested:** which missed bids count as refusals, the order in which calls are filled, that a late
-report of hours moves a place when it should, the coverage totals, what each reply says, and surviving
-crashes and a failing disk. One test runs the server beside a plain model of the hall, and
-slow/longest_list.sh fills the largest call from a full list, which takes about half a second.
+**Only tested:** that valid requests are accepted, the order in which calls are filled, which reason
+is recorded when several are true, what the other replies say, and surviving crashes and a failing
+disk.
+- src/state.tests breaks each stored rule on purpose, and src/model.tests runs the server beside a
+  plain model of the hall.
+- src/privacy.tests plays scenes with and without a member's hours, suspension or bar, and compares
+  every byte that the others are sent.
+- A full list's refusal is tested in the gate on 10,000 rows. slow/longest_list.sh does that over
+  HTTP, and fills the largest call from a full list, which takes under a second.
