@@ -1,3 +1,4 @@
+import json
 import server/scenarios
 import ./scenes { is_refused, log_in, sign_up, with_server }
 
@@ -11,6 +12,17 @@ test "a dispatcher enrolls an account, once" {
     expect hall.post("/members", body).text_at("name") == "Ann Ruiz"
     expect is_refused(hall.post("/members", body), 409, "already_enrolled")
     expect is_refused(hall.post("/members", `{"login":"bo","name":"Bo"}`), 422, "no_such_account")
+  })
+}
+
+test "an account is enrolled by the login that it signed up with, even an email address" {
+  with_server(() => {
+    (login, kind) =
+      (each("ann@example.com", "ann@hall", "Ann Ruiz"), each("members", "contractors"))
+    account = sign_up(login)
+    body = json.object().put("login", login).put("name", "Ann").finish()
+    expect log_in("hall").post("/{kind}", body).status() == 201
+    expect account.get("/{kind}/me").text_at("name") == "Ann"
   })
 }
 
