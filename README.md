@@ -15,7 +15,8 @@ questions.
 
 It listens on `HOST` and `PORT` (127.0.0.1:8080) and keeps its data in `DATA` (data/). `ADMIN_NAME`
 is the first dispatcher, who can appoint others. Anyone can sign up, but an account can do nothing
-until a dispatcher enrolls it. In another shell:
+until a dispatcher enrolls it. Anyone can also choose any login, even someone else's email address,
+so ask the person for theirs. In another shell:
 
 ```sh
 api() { curl -s -X "$2" "127.0.0.1:8080$3" ${1:+-H "Authorization: Bearer $1"} ${4:+--json "$4"}; echo; }

@@ -45,9 +45,10 @@ pub fn view(state: State, id: Str) -> MemberView {
   MemberView { id, name: member.name, skills: member.skills, standing: member.standing, place, job }
 }
 
-// `login` is the name that they signed up with.
+// `login` is the name that they signed up with. The service sends no mail, so one that's an email
+// address is never confirmed, and is only a name like any other.
 pub fn account_to_enroll(state: State, tx: Tx, login: Str) -> Text {
-  account = tx.members.by_name(login)
+  account = tx.members.any_by_name(login)
     else fail error.new(422, "nobody has signed up with that login", code: "no_such_account")
   if state.is_enrolled(account.id) {
     fail error.conflict("that account is already enrolled", code: "already_enrolled")
