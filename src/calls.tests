@@ -81,3 +81,25 @@ test "a contractor has at most 200 open calls" {
     )
   })
 }
+
+test "a contractor posts at most 500 calls in 24 hours, even if they cancel them" {
+  set_time_limit(2m)
+  with_server(() => {
+    hall = log_in("hall")
+    (acme, rival) = (new_contractor(hall, "acme"), new_contractor(hall, "rival"))
+    for posted in 1..=500 {
+      expect acme.client.post("/calls/{post_call(acme, 1)}/cancel", "").status() == 200
+      if posted == 1 { move_clock(1h) }
+    }
+
+    body = `{"description":"x","headcount":1}`
+    move_clock(22h)
+    expect is_refused(acme.client.post("/calls", body), 409, "too_many_calls")
+    expect rival.client.post("/calls", body).status() == 201
+
+    // Only the first is now a day old.
+    move_clock(90m)
+    expect acme.client.post("/calls", body).status() == 201
+    expect is_refused(acme.client.post("/calls", body), 409, "too_many_calls")
+  })
+}
