@@ -18,6 +18,9 @@ pub const dispatcher_role = 1
 // Those on jobs count too, so that there's always room for them to return.
 pub const max_signed = 10_000
 
+// Every call stays in memory, even a canceled one, so a contractor's posts in 24 hours are limited.
+pub const max_daily_calls = 500
+
 pub type Status = off_list | waiting(Place) | on_job(Text)
 
 // `changed_at` is the time of the latest entry in their history.
@@ -69,6 +72,7 @@ pub fn Call.closes_at(self) -> Moment? {
 
 pub data CallIndexes {
   contractor: store.Index<Text>,
+  posted: store.Index<(Text, Moment)>,  // by contractor
   open_by_contractor: store.Index<Text>,
   closes: store.Index<Moment>,
   wakes: store.Due,
@@ -77,6 +81,7 @@ pub data CallIndexes {
 pub CallIndexes is store.Indexes<Text, Call> {
   fn add_keys(edit self, _id: Text, call: Call) {
     @contractor.add(call.contractor)
+    @posted.add((call.contractor, call.posted_at))
     if call.stage is :open(bidding) {
       @open_by_contractor.add(call.contractor)
       @closes.add(bidding.closes_at)
@@ -205,6 +210,11 @@ pub fn State.contractor(self, id: Str) -> Contractor {
 }
 
 pub fn State.call(self, id: Str) -> Call { @calls.get(id) else panic("calls are never removed") }
+
+// How many calls a contractor has posted in the last 24 hours, whatever became of them.
+pub fn State.daily_calls(self, contractor: Str, now: Moment) -> Int {
+  @calls.all_by(it => it.posted).under(contractor).after((contractor, now - 24h)).count()
+}
 
 // How many of a call's openings are filled.
 pub fn State.hired(self, call: Str) -> Int { @jobs.count_by(it => it.filling, call) }

@@ -141,6 +141,28 @@ test "a contractor posts their own calls, whose terms never change" {
     .contains("never change")
 }
 
+test "a call is dated now, and is within its contractor's daily limit" {
+  var hall = small_hall()
+  (earlier, age, owner) = (each(498, 499), each(24h - 1ms, 24h), each("acme", "ace", "acme 2"))
+  for n in 0..earlier {
+    hall.calls.put("call {n}", Call {
+      ..one_opening(),
+      contractor: owner,
+      posted_at: Moment.epoch() - age,
+      stage: if n % 2 == 0 { :canceled } else { :closed },
+    })
+  }
+
+  // Acme has already posted one today.
+  is_over = earlier == 499 and age < 24h and owner == "acme"
+  broken = broken_rule(hall, "acme", (state, _) => state.calls.put("new", one_opening()))
+  expect if is_over { broken.contains("daily limit") } else { broken == "" }
+
+  backdated = Call { ..one_opening(), posted_at: Moment.epoch() - 24h }
+  expect broken_rule(hall, "acme", (state, _) => state.calls.put("new", backdated))
+    .contains("dated now")
+}
+
 test "a member makes and withdraws their own bids" {
   var hall = small_hall()
   hall.bids.put(("call", "ann"), Moment.epoch())

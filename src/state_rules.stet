@@ -212,6 +212,15 @@ fn guard_calls(before: State, after: State, edit tx: Tx) {
     tx.keeps_rule("a contractor posts their own calls, whose terms never change", terms_fixed)
   proved require kept_terms_fixed
 
+  within_quota = after.calls.all_changes(before.calls, (_, was, now) => {
+    call = now else return false
+    was is not none
+      or (call.posted_at == tx.now
+        and after.daily_calls(call.contractor, tx.now) <= max_daily_calls)
+  })
+
+  tx.guard_rule("a call is dated now, and is within its contractor's daily limit", within_quota)
+
   own_bids = after.bids.all_changes(before.bids, ((_, member), _, now) => {
     member == tx.user_id or (now is none and after.members.get(member)?.status is some(:on_job(_)))
   })
