@@ -90,7 +90,7 @@ is `{"error": code, "message": text}`. A write may have an `idempotency-key` hea
 | `coverage_hours`, `coverage_months` | 360, 3 | The hours that coverage takes, in that many calendar months |
 
 The list holds 10,000 members, counting those on jobs. A call is for up to 500, and a contractor may
-post one while it has fewer than 200 open.
+post one while it has fewer than 200 open. It may post 500 in any 24 hours, counting canceled ones.
 
 ## What's proved, checked and tested
 
@@ -148,7 +148,7 @@ src/history_rules.stet). These aren't proved, and don't look at rows that a chan
 - Playing back a change's history entries gives the member's new row, and each entry's numbers,
   author and time are true. For a password reset, only that a dispatcher made the entry is checked.
 - A job's terms are fixed, and only its contractor or a dispatcher reports its hours. A contractor's
-  counts match its jobs. Nobody joins a list that's full.
+  counts match its jobs. Nobody joins a list that's full, or posts more than a day's calls.
 
 **Only tested:** that valid requests are accepted, the order in which calls are filled, which reason
 is recorded when several are true, what the other replies say, and surviving crashes and a failing

@@ -5,7 +5,7 @@ import server/http { Created, Reply, Request, Response, SignedIn }
 import server/verbs { Verbs }
 import ./access
 import ./paging { Page, Wanted }
-import ./state { Call, database, State }
+import ./state { Call, database, max_daily_calls, State }
 import ./terms { Description, Headcount, Skills }
 
 pub fn add_routes(edit router: http.Router<Text>) {
@@ -81,6 +81,10 @@ fn post(caller: SignedIn<Text>, request: Request, new: NewCall) -> Response {
 
     if state.calls.count_by(it => it.open_by_contractor, caller.id) >= max_open_calls {
       fail error.conflict("you have too many open calls", code: "too_many_calls")
+    }
+
+    if state.daily_calls(caller.id, tx.now) >= max_daily_calls {
+      fail error.conflict("you've posted too many calls in 24 hours", code: "too_many_calls")
     }
 
     stage = state.new_bidding(tx.now)
