@@ -1,6 +1,7 @@
 import server/scenarios
 import ./scenes {
-  bid, close_bidding, column, listed, log_in, new_contractor, post_call, with_server,
+  bid, close_bidding, column, listed, log_in, new_contractor, post_call, with_server, job_of,
+  refuse_job,
 }
 
 with scenarios
@@ -53,5 +54,23 @@ test "a reason cites the rules that were in force, whatever changes later" {
     passed = ann.client.get("/members/me/passes")
     expect passed.text_at("items.0.reason") == "lacks_skill"
       and passed.int_at("items.0.rules_version") == 1
+  })
+}
+
+test "a member with no bid isn't told that they never made one" {
+  with_server(() => {
+    hall = log_in("hall")
+    (ann, bo, cy) = (listed(hall, "ann"), listed(hall, "bo"), listed(hall, "cy"))
+    acme = new_contractor(hall, "acme")
+    bid(post_call(acme, 2), [ann, bo, cy])
+    close_bidding()
+    _ = acme.client.post("/jobs/{job_of(ann)}/end", "")
+
+    // Bo's refusal reopens the call, and Cy is sent.
+    _ = refuse_job(bo)
+    close_bidding()
+    passed = ann.client.get("/members/me/passes")
+    expect column(passed, "name", list: "items.0.sent_behind") == ["cy"]
+    expect not passed.text_at("items.0.explanation").contains("hadn't said")
   })
 }
