@@ -1,7 +1,7 @@
 import server/scenarios
 import ./scenes {
-  bid, close_bidding, column, listed, log_in, new_contractor, post_call, with_server, job_of,
-  refuse_job,
+  bid, close_bidding, column, list_order, listed, log_in, new_contractor, post_call, with_server,
+  job_of, refuse_job,
 }
 
 with scenarios
@@ -57,20 +57,35 @@ test "a reason cites the rules that were in force, whatever changes later" {
   })
 }
 
-test "a member with no bid isn't told that they never made one" {
-  with_server(() => {
-    hall = log_in("hall")
-    (ann, bo, cy) = (listed(hall, "ann"), listed(hall, "bo"), listed(hall, "cy"))
-    acme = new_contractor(hall, "acme")
-    bid(post_call(acme, 2), [ann, bo, cy])
-    close_bidding()
-    _ = acme.client.post("/jobs/{job_of(ann)}/end", "")
+const no_bid_explanation = "You had no bid on this call when it was filled. If you were sent to it before, that used up your bid."
 
-    // Bo's refusal reopens the call, and Cy is sent.
-    _ = refuse_job(bo)
+type LostBid = never_made | withdrawn | job_ended | job_refused
+
+test "however a member came to have no bid, they're told just that, and can bid again" {
+  with_server(() => {
+    (way, bids_again) = (each(LostBid.all), each(false, true))
+    hall = log_in("hall")
+    (ann, bo, cy, di) =
+      (listed(hall, "ann"), listed(hall, "bo"), listed(hall, "cy"), listed(hall, "di"))
+    acme = new_contractor(hall, "acme")
+    call = post_call(acme, 2)
+    bid(call, [bo, cy, di])
+    if way is not :never_made { bid(call, [ann]) }
+    if way is :withdrawn { _ = ann.client.delete("/calls/{call}/bid") }
     close_bidding()
-    passed = ann.client.get("/members/me/passes")
-    expect column(passed, "name", list: "items.0.sent_behind") == ["cy"]
-    expect not passed.text_at("items.0.explanation").contains("hadn't said")
+    if way is :job_ended { _ = acme.client.post("/jobs/{job_of(ann)}/end", "") }
+    if way is :job_refused { _ = refuse_job(ann) }
+
+    // Bo's refusal reopens the call.
+    _ = refuse_job(bo)
+    expect ann.client.get("/calls/{call}").json_at("has_bid") == "false"
+    if bids_again { bid(call, [ann]) }
+    close_bidding()
+    expect list_order(hall).has("ann") == not bids_again
+    if not bids_again {
+      passed = ann.client.get("/members/me/passes")
+      expect passed.text_at("items.0.reason") == "no_bid"
+      expect passed.text_at("items.0.explanation") == no_bid_explanation
+    }
   })
 }
