@@ -48,8 +48,10 @@ Calls
   granted in the list's order, and count even if that member's turn had come anyway. One that isn't
   granted leaves its opening to the list, and the member their ordinary turn.
 - A call that too few bid on closes short, and the contractor posts another.
-- A refusal reopens a closed call for a full period of bidding, in which the other bids still stand.
-  A job that ends doesn't reopen it, even with no hours.
+- A refusal reopens a closed call for a full period of bidding. A job that ends doesn't reopen it,
+  even with no hours.
+- Being sent uses up a bid. If the call reopens, those who were sent may bid again, and the other
+  bids still stand.
 - Canceling a call doesn't end the jobs of those already sent.
 
 Refusals

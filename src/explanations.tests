@@ -21,7 +21,7 @@ test "each member who is passed over sees why, and who was sent from behind them
 
     passed = di.client.get("/members/me/passes")
     expect passed.text_at("items.0.call") == call and passed.int_at("items.0.position") == 4
-    expect passed.text_at("items.0.explanation") == "You hadn't said that you would take this call."
+    expect passed.text_at("items.0.explanation") == no_bid_explanation
     expect column(passed, "name", list: "items.0.sent_behind") == ["ed", "gus"]
     expect column(passed, "route", list: "items.0.sent_behind") == ["in_turn", "by_name"]
     expect column(flo.client.get("/members/me/passes"), "name", list: "items.0.sent_behind")

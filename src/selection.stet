@@ -20,7 +20,7 @@ pub table Reason    | explanation: Str {
   excused           | "You were excused from dispatch."
   barred            | "The hall had this contractor's letter on file, asking that you not be sent."
   lacks_skill       | "The call needed a skill that the hall didn't have on record for you."
-  no_bid            | "You hadn't said that you would take this call."
+  no_bid            | "You had no bid on this call when it was filled. If you were sent to it before, that used up your bid."
   requested_by_name | "The remaining openings went to members whom the contractor asked for by name, within its share."
 }
 
