@@ -39,3 +39,13 @@ test "a member who is locked out keeps their place, and sees what was done to th
       == ["password_reset", "account_enabled", "account_disabled"]
   })
 }
+
+test "a member who is made a dispatcher isn't said to have been locked out" {
+  with_server(() => {
+    hall = scenes.log_in("hall")
+    ann = listed(hall, "ann")
+    expect hall.put("/accounts/{ann.id}/access", `{"access":"dispatcher"}`).status() == 204
+    expect column(ann.client.get("/members/me/history"), "event.type")
+      == ["signed_list", "record_changed"]
+  })
+}
