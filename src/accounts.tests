@@ -40,12 +40,18 @@ test "a member who is locked out keeps their place, and sees what was done to th
   })
 }
 
-test "a member who is made a dispatcher isn't said to have been locked out" {
+test "history tells of a lockout's start and end, and of no other change of access" {
   with_server(() => {
+    (first, second) = (each(Access.all), each(Access.all))
     hall = scenes.log_in("hall")
     ann = listed(hall, "ann")
-    expect hall.put("/accounts/{ann.id}/access", `{"access":"dispatcher"}`).status() == 204
-    expect column(ann.client.get("/members/me/history"), "event.type")
-      == ["signed_list", "record_changed"]
+    var told: List<Text> = ["signed_list", "record_changed"]
+    for (was, now) in [(Access.ordinary, first), (first, second)] {
+      body = json.object().put("access", now.name).finish()
+      expect hall.put("/accounts/{ann.id}/access", body).status() == 204
+      if was is not :disabled and now is :disabled { told.insert(0, "account_disabled") }
+      if was is :disabled and now is not :disabled { told.insert(0, "account_enabled") }
+      expect column(hall.get("/members/{ann.id}/history"), "event.type") == told
+    }
   })
 }
