@@ -80,3 +80,4 @@ Accounts
 - A dispatcher can appoint another, but only the first account can dismiss one or reset their
   password.
 - A dispatcher who resets a password could sign in as that person, so a member's history shows it.
+  It also shows when they were locked out and let back in, but not being made a dispatcher.

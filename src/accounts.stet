@@ -60,8 +60,9 @@ data NewAccess is Json { access: Access }
 // The library only lets a caller do this to someone whose role is lower than their own.
 fn set_access(caller: Staff<Text>, request: Request, id: Str, new: NewAccess) -> Response {
   database.write(request, caller, (state, tx) => {
+    (was_disabled, is_disabled) = (tx.members.get(id)?.disabled == true, new.access is :disabled)
     permission = members.as_staff(caller)
-    if new.access is :disabled {
+    if is_disabled {
       members.disable(edit tx, id, permission, database)
     } else {
       members.enable(edit tx, id, permission, database)
@@ -70,12 +71,12 @@ fn set_access(caller: Staff<Text>, request: Request, id: Str, new: NewAccess) ->
     role = if new.access is :dispatcher { dispatcher_role } else { 0 }
     members.set_role(edit tx, id, role, permission, database)
     tx.withhold_stored_responses(id)
-    if state.members.get(id) is some(member) {
+    if is_disabled != was_disabled and state.members.get(id) is some(member) {
       state.record(
         edit tx,
         id,
         member,
-        if new.access is :disabled { :account_disabled } else { :account_enabled },
+        if is_disabled { :account_disabled } else { :account_enabled },
       )
     }
 
