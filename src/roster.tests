@@ -1,6 +1,6 @@
 import json
 import server/scenarios
-import ./scenes { is_refused, log_in, sign_up, with_server }
+import ./scenes { column, is_refused, log_in, new_contractor, new_member, sign_up, with_server }
 
 with scenarios
 
@@ -32,5 +32,26 @@ test "a skill has one spelling" {
     skill = each("Welding", "welding ", "")
     body = `{"login":"ann","name":"Ann","skills":["SKILL"]}`.replace("SKILL", skill)
     expect hall.post("/members", body).status() == 400
+  })
+}
+
+test "a dispatcher who is enrolled can write `me` for their id in the dispatchers' routes" {
+  with_server(() => {
+    hall = log_in("hall")
+    (ann, acme) = (new_member(hall, "ann"), new_contractor(hall, "acme"))
+    for person in [ann, acme] {
+      _ = hall.put("/accounts/{person.id}/access", `{"access":"dispatcher"}`)
+    }
+
+    expect ann.client.patch("/members/me", `{"name":"Ann Ruiz"}`).text_at("id") == ann.id
+    expect acme.client.patch("/contractors/me", `{"name":"Acme Steel"}`).text_at("id") == acme.id
+    for (by, path) in [(ann, "{acme.id}/bars/me"), (acme, "me/bars/{ann.id}")] {
+      expect by.client.put("/contractors/{path}", `{"grounds":"No harness"}`).status() == 204
+      expect column(hall.get("/contractors/{acme.id}/bars"), "member") == [ann.id]
+      expect by.client.delete("/contractors/{path}").status() == 204
+    }
+
+    // The first account is neither a member nor a contractor.
+    for path in ["/members/me", "/contractors/me"] { expect hall.patch(path, `{}`).status() == 404 }
   })
 }
