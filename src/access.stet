@@ -13,10 +13,14 @@ pub fn acts_for(caller: SignedIn<Text>, id: Str) -> Bool {
   caller.id == id or is_dispatcher(caller)
 }
 
-// Returns the account that a path names, where "me" is the caller. Anyone but its owner and the
-// dispatchers gets 404.
+// Returns the account that a path names, where "me" is the caller.
+pub fn id_in_path(caller_id: Str, path_id: Str) -> Text {
+  if path_id == "me" { caller_id } else { path_id }
+}
+
+// The same, but anyone except its owner and the dispatchers gets 404.
 fn own_id(caller: SignedIn<Text>, path_id: Str) -> Text {
-  id: Text = if path_id == "me" { caller.id } else { path_id }
+  id = id_in_path(caller.id, path_id)
   if not acts_for(caller, id) { fail error.not_found() }
   id
 }

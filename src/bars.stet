@@ -34,23 +34,23 @@ data NewBar is Json { grounds: Description }
 
 fn file(caller: Staff<Text>, request: Request, id: Str, member: Str, new: NewBar) -> Response {
   database.write(request, caller, (state, tx) => {
-    if not state.contractors.has(id) or not state.members.has(member) { fail error.not_found() }
-    state.bars.put((id, member), new.grounds)
-    state.record(
-      edit tx,
-      member,
-      state.member(member),
-      :barred(Barred { contractor: id, grounds: new.grounds }),
-    )
+    contractor = access.id_in_path(caller.id, id)
+    member_id = access.id_in_path(caller.id, member)
+    if not state.contractors.has(contractor) { fail error.not_found() }
+    row = error.found(state.members.get(member_id))
+    state.bars.put((contractor, member_id), new.grounds)
+    state.record(edit tx, member_id, row, :barred(Barred { contractor, grounds: new.grounds }))
     http.empty(204)
   })
 }
 
 fn lift(caller: Staff<Text>, request: Request, id: Str, member: Str) -> Response {
   database.write(request, caller, (state, tx) => {
-    if not state.bars.has((id, member)) { fail error.not_found() }
-    state.bars.remove((id, member))
-    state.record(edit tx, member, state.member(member), :bar_lifted(BarLifted { contractor: id }))
+    contractor = access.id_in_path(caller.id, id)
+    member_id = access.id_in_path(caller.id, member)
+    if not state.bars.has((contractor, member_id)) { fail error.not_found() }
+    state.bars.remove((contractor, member_id))
+    state.record(edit tx, member_id, state.member(member_id), :bar_lifted(BarLifted { contractor }))
     http.empty(204)
   })
 }

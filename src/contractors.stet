@@ -72,12 +72,13 @@ fn change(
   patch: http.Patch<Agreement>,
 ) -> Response {
   database.write(request, caller, (state, _) => {
-    var contractor = error.found(state.contractors.get(id))
+    contractor_id = access.id_in_path(caller.id, id)
+    var contractor = error.found(state.contractors.get(contractor_id))
     current = Agreement { name: contractor.name, name_share_percent: contractor.tally.percent }
     agreed = patch.applied_to(current)
     contractor.name = agreed.name
     contractor.tally.set_percent(agreed.name_share_percent)
-    state.contractors.put(id, contractor)
-    http.json_of(200, view(id, contractor))
+    state.contractors.put(contractor_id, contractor)
+    http.json_of(200, view(contractor_id, contractor))
   })
 }

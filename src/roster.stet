@@ -99,11 +99,12 @@ data Record is Json { name: Name, skills: Skills, standing: Standing }
 
 fn change(caller: Staff<Text>, request: Request, id: Str, patch: http.Patch<Record>) -> Response {
   database.write(request, caller, (state, tx) => {
-    member = error.found(state.members.get(id))
+    member_id = access.id_in_path(caller.id, id)
+    member = error.found(state.members.get(member_id))
     current = Record { name: member.name, skills: member.skills, standing: member.standing }
     Record { name, skills, standing } = patch.applied_to(current)
-    save_record(edit state, edit tx, id, Member { ..member, name, skills, standing })
-    http.json_of(200, view(state, id))
+    save_record(edit state, edit tx, member_id, Member { ..member, name, skills, standing })
+    http.json_of(200, view(state, member_id))
   })
 }
 
