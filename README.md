@@ -101,7 +101,9 @@ The proofs cover the calls that return, and take the store's library on trust.
   everyone ahead of someone who is sent is sent too or gets a reason that's true. Those who go are
   exactly the first who were asked for by name, as far as the share has room, and then the first of
   the rest who can. A member who is said to have missed their turn would have been sent had they bid.
-  The proof stops at those inputs: reading them from the store, and saving the answer, are checked.
+  The proof stops at those inputs. The checks below catch a false reason, or someone being sent who
+  couldn't go. They don't catch an opening that's left empty, or a request by name that's ignored,
+  so those are only tested.
 - **Requests by name** (src/share.stet). A contractor's count of hires by name never exceeds its
   share of its counted hires. Every hire by name is added to that count, and requests are granted as
   far as it has room. That the counts match its jobs is checked.
@@ -146,13 +148,16 @@ src/history_rules.stet). These aren't proved, and don't look at rows that a chan
 - A place only moves as the rules say. Whenever a job changes, its member's short jobs are added up
   again, and they have to be moved if that's due.
 - Playing back a change's history entries gives the member's new row, and each entry's numbers,
-  author and time are true. For a password reset, only that a dispatcher made the entry is checked.
+  author and time are true. For a password reset, only that a dispatcher made the entry is checked,
+  and for a lockout's start or end, only that the account is now as the entry says.
 - A job's terms are fixed, and only its contractor or a dispatcher reports its hours. A contractor's
   counts match its jobs. Nobody joins a list that's full, or posts more than a day's calls.
 
-**Only tested:** that valid requests are accepted, the order in which calls are filled, which reason
-is recorded when several are true, what the other replies say, and surviving crashes and a failing
-disk.
+**Only tested:** that valid requests are accepted, that calls are filled in order and not before
+bidding closes, which reason is recorded when several are true, the wording of an explanation, what
+the other replies say, and surviving crashes and a failing disk. No stored rule says who may sign or
+leave the list, cancel a call, or end or refuse a job, so those rest on the lookups above and on
+tests.
 - src/state.tests breaks each stored rule on purpose, and src/model.tests runs the server beside a
   plain model of the hall.
 - src/privacy.tests plays scenes with and without a member's hours, suspension or bar, and compares
