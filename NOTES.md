@@ -12,9 +12,30 @@
   worked. A new contractor's first call therefore can't have one, unless their share is 100%.
 - **How far back does a correction of hours reach?** It always counts toward coverage. It moves a
   member's place only while they're waiting at the place that their last job gave them. So someone
-  who was wrongly sent to the bottom, and has taken another job since, doesn't get the old place back.
+  who was wrongly sent to the bottom, and has taken another job since, doesn't get the old place
+  back, even if all those jobs total less than the limit. That's an exception to rule 2.
+- **Should a dispatcher be able to undo a mistake?** Nobody can. A place that was given up, even by
+  a thief, is gone, and a job that was ended or refused in error stays so.
+- **How long may a member wait to refuse a job?** Here it's until hours are reported. So someone
+  can work, refuse before payroll comes in and keep their place, and those hours can then never be
+  reported.
+- **May a contractor turn away those who are sent?** Here they can end a job with no hours, at no
+  cost. So they can call for three and keep only the third, without using their share, and the other
+  two get their places back but no reason. A hire with 0.01 hours also counts toward the share.
+- **Should disabling an account stop its calls and bids?** Here they stand. A disabled contractor's
+  calls are filled, and cost missed bids, unless a dispatcher cancels them. A disabled member is sent
+  on a bid, unless they're excused or suspended.
+- **May a dispatcher act on their own record?** Here one who is a member can change their own
+  skills and hours, and one who is a contractor their own share.
+- **Should changes to hours leave a trace?** A day's earlier figure and its author aren't kept, and
+  there's no deadline. A member's history only shows a change that moves their place.
+- **Is a missed bid excused by an outage, or by a rule that changed while the call was open?** Here
+  it isn't.
+- **Should one account's history be limited?** It isn't. A script that signs and leaves the list can
+  add tens of GB a day to the disk, until a dispatcher disables its account.
 - **How much may the list give away?** Members see its order, and everyone's skills. So they can see
-  that someone was sent or went to the bottom, and may guess why, though no reply says.
+  that someone was sent or went to the bottom, and may guess why, though no reply says. A call that
+  reopens just as someone returns to the list shows who refused it.
 - **Is there one list?** Here there is. Many halls keep several books, such as one for travelers.
 - **The spec gives no numbers.** The defaults are guesses, and the hall can change them all.
 
