@@ -154,10 +154,9 @@ src/history_rules.stet). These aren't proved, and don't look at rows that a chan
   counts match its jobs. Nobody joins a list that's full, or posts more than a day's calls.
 
 **Only tested:** that valid requests are accepted, that calls are filled in order and not before
-bidding closes, which reason is recorded when several are true, the wording of an explanation, what
-the other replies say, and surviving crashes and a failing disk. No stored rule says who may sign or
-leave the list, cancel a call, or end or refuse a job, so those rest on the lookups above and on
-tests.
+bidding closes, which reason is recorded when several are true, what the other replies say, and
+surviving crashes and a failing disk. No stored rule says who may sign or leave the list, cancel a
+call, or end or refuse a job, so those rest on the lookups above and on tests.
 - src/state.tests breaks each stored rule on purpose, and src/model.tests runs the server beside a
   plain model of the hall.
 - src/privacy.tests plays scenes with and without a member's hours, suspension or bar, and compares
