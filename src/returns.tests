@@ -1,5 +1,5 @@
 import random
-import server/scenarios { wait }
+import server/scenarios { kill, start, TestClient, wait }
 import ./scenes {
   bid, job_of, Person, post_call, column, hire, is_refused, list_order, listed, log_in,
   new_contractor, refuse_job, report_hours, today, with_server, work_a_day,
@@ -122,6 +122,116 @@ test "a correction gives a place as it was when the job ended, without the refus
     expect report_hours(acme, first, "2027-03-02", "8").status() == 200
     expect list_order(hall) == ["ann", "bo"]
     expect ann.client.get("/members/me").int_at("place.refusals") == 0
+  })
+}
+
+// Ann is ahead of Bob, the hour limit is 20, and not bidding costs nothing. Returns the dispatcher,
+// Ann and her contractor.
+fn open_hall() -> (TestClient, Person, Person) {
+  hall = log_in("hall")
+  _ = hall.patch("/rules", `{"short_job_hours":20,"missed_bid_is_refusal":false}`)
+  (ann, _) = (listed(hall, "ann"), listed(hall, "bob"))
+  (hall, ann, new_contractor(hall, "acme"))
+}
+
+// The day that a scene's first job is worked.
+const first_day = "2027-03-02"
+
+// A member's position, short-job hours and refusals.
+fn standing(member: Person) -> (Int, Text, Int) {
+  me = member.client.get("/members/me")
+  (me.int_at("place.position"), me.json_at("place.short_job_hours"), me.int_at("place.refusals"))
+}
+
+fn events(member: Person) -> List<Text> {
+  column(member.client.get("/members/me/history"), "event.type")
+}
+
+test "hours that are corrected during the next job count when it ends" {
+  with_server(() => {
+    (reported, corrected, order, total) =
+      each(("24", "2.4", "ann bob", "6.40"), ("2.4", "24", "bob ann", "4.00"))
+    (hall, ann, acme) = open_hall()
+    first = work_a_day(acme, ann, reported)
+    expect list_order(hall).join(" ") != order
+    second = hire(acme, ann)
+    expect report_hours(acme, first, first_day, corrected).status() == 200
+    expect job_of(ann) == second
+
+    _ = report_hours(acme, second, today(), "4")
+    expect acme.client.post("/jobs/{second}/end", "").status() == 200
+    expect list_order(hall).join(" ") == order
+    expect standing(ann).1 == total
+
+    told = ann.client.get("/members/me/history")
+    expect told.text_at("items.0.event.type") == "job_ended"
+    expect told.json_at("items.0.event.total_hours") == total
+    expect told.json_at("items.0.event.is_restored") == "{order == "ann bob"}"
+  })
+}
+
+test "a correction reaches past later jobs, to the bottom as it was when each ended" {
+  with_server(() => {
+    (hall, ann, acme) = open_hall()
+    first = work_a_day(acme, ann, "24")
+    _ = listed(hall, "cy")
+    _ = work_a_day(acme, ann, "15")
+    _ = listed(hall, "dee")
+    _ = work_a_day(acme, ann, "3")
+    expect list_order(hall) == ["bob", "ann", "cy", "dee"] and standing(ann).1 == "18.00"
+
+    var told = events(ann)
+    for (hours, order, left) in [
+      ("1", "ann bob cy dee", "19.00"),
+      ("10", "bob cy ann dee", "3.00"),
+      ("2", "bob cy dee ann", "0.00"),
+      ("24", "bob ann cy dee", "18.00"),
+    ] {
+      expect report_hours(acme, first, first_day, hours).status() == 200
+      expect list_order(hall).join(" ") == order and standing(ann).1 == left
+      told.insert(0, "hours_corrected")
+      expect events(ann) == told
+    }
+
+    // This one moves nobody.
+    expect report_hours(acme, first, first_day, "23").status() == 200
+    expect events(ann) == told
+  })
+}
+
+test "refusals are still there when a correction returns a member to their place" {
+  with_server(() => {
+    (_, ann, acme) = open_hall()
+    first = work_a_day(acme, ann, "8")
+    _ = hire(acme, ann)
+    _ = refuse_job(ann)
+    expect standing(ann) == (1, "8.00", 1)
+
+    _ = report_hours(acme, first, first_day, "24")
+    expect standing(ann) == (2, "0.00", 0)
+
+    kill()
+    start([])
+    _ = report_hours(acme, first, first_day, "8")
+    expect standing(ann) == (1, "8.00", 1)
+  })
+}
+
+test "jobs from before signing again, or from before too many refusals, only count toward coverage" {
+  with_server(() => {
+    (hall, ann, acme) = open_hall()
+    first = work_a_day(acme, ann, "24")
+    if each(true, false) {
+      _ = (ann.client.delete("/members/me/place"), ann.client.post("/members/me/place", ""))
+    } else {
+      _ = hall.patch("/rules", `{"refusals_allowed":0}`)
+      _ = hire(acme, ann)
+      expect refuse_job(ann).status() == 200
+    }
+
+    expect report_hours(acme, first, first_day, "2").status() == 200
+    expect list_order(hall) == ["bob", "ann"] and standing(ann) == (2, "0.00", 0)
+    expect ann.client.get("/members/me/coverage").json_at("hours") == "2.00"
   })
 }
 
