@@ -68,9 +68,9 @@ fn status_after(
       if job.held == place and job.route == sent.route { :on_job(sent.job) } else { none }
     }
     (:on_job(job_id), :job_ended(settled)) if settled.job == job_id =>
-      :waiting(try settled_place(after, id, settled))
+      :waiting(try settled_place(after, id, (try after.jobs.get(job_id)).held, settled))
     (:waiting(place), :hours_corrected(settled)) if settled.place_number != place.number =>
-      :waiting(try settled_place(after, id, settled))
+      :waiting(try settled_place(after, id, place, settled))
     (:on_job(job_id), :refused_job(refusal)) => {
       job = try after.jobs.get(job_id)
       if job.stage is not :refused or job.call != refusal.call { return none }
@@ -101,16 +101,15 @@ fn is_true_note(before: State, after: State, tx: Tx, id: Str, event: Event) -> B
   }
 }
 
-// Returns the place that the entry tells of, if its numbers are true.
-fn settled_place(state: State, member: Str, settled: Settled) -> Place? {
-  job = try state.jobs.get(settled.job)
-  :ended(ending) = job.stage else return none
-  place = if settled.is_restored { job.held } else { ending.bottom }
-  is_true = job.member == member
-    and settled.total_hours == hours_from_same_place(state, job)
+// Returns the place that the entry tells of, if its numbers are true. `was` is their last place.
+fn settled_place(state: State, member: Str, was: Place, settled: Settled) -> Place? {
+  (job, due) = (try state.jobs.get(settled.job), replay(state, member, was))
+  is_true = due.job == settled.job
+    and settled.total_hours == due.total
     and settled.hour_limit == job.hour_limit
-    and settled.place_number == place.number
-  if is_true { place } else { none }
+    and settled.is_restored == (due.place.number <= job.held.number)
+    and settled.place_number == due.place.number
+  if is_true { due.place } else { none }
 }
 
 // The same, for a refusal that was made from the place `was`.

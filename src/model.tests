@@ -1,6 +1,6 @@
 // Runs a hall for hundreds of random steps, beside a plain model of its rules that calls none of
-// the server's code. The model has no place numbers. It's one queue, which people stay in while
-// they work.
+// the server's code. The model has no place numbers. It's one queue of marks, with a mark for each
+// time that someone came to the bottom, or would have if their job had been long enough.
 import json
 import random
 import server/scenarios { kill, move_clock, start, TestClient, wait }
@@ -16,13 +16,22 @@ const names: List<Text> = ["ann", "bo", "cy", "di", "ed", "flo"]
 
 data Work { call: Size, is_by_name: Bool, hours: Int = 0 }
 
+data Mark { who: Size, refusals: Int = 0 }
+
+// `mark` was the last in the queue when the job ended.
+data PastJob { id: Text, hours: Int, mark: Size }
+
+// `start` is their mark from signing the list or from too many refusals, and `mark` is where they
+// are now.
 data Worker {
   is_welder: Bool,
+  start: Size,
+  mark: Size,
   is_excused: Bool = false,
   work: Work? = none,
+  past_jobs: List<PastJob> = [],
   short_hours: Int = 0,
   all_hours: Int = 0,
-  refusals: Int = 0,
   reasons: List<Text> = [],
   knows_from_call: Size = 0,  // Missing an earlier call than this isn't held against them.
 }
@@ -31,27 +40,50 @@ data Opening { needs_welder: Bool, places: Int, bidders: List<Size>, named: List
 
 data Model {
   workers: List<Worker>,
-  queue: List<Size>,
+  queue: List<Mark>,
   calls: List<Opening> = [],
   open: List<Size> = [],
   by_name: Int = 0,
   from_list: Int = 0,
+  corrections: Int = 0,
 }
 
-fn Model.waiting(self) -> List<Size> { @queue.filter(who => @workers[who].work is none) }
+fn Model.waiting(self) -> List<Size> {
+  var waiting = List<Size>()
+  for at, mark in @queue {
+    if @workers[mark.who].mark == at and @workers[mark.who].work is none { waiting.push(mark.who) }
+  }
+
+  waiting
+}
 
 fn Model.touch(edit self, who: Size) { @workers[who].knows_from_call = @calls.size }
 
 fn Model.send_to_bottom(edit self, who: Size) {
-  @queue.retain(other => other != who)
-  @queue.push(who)
-  @workers[who].short_hours = 0
-  @workers[who].refusals = 0
+  @workers[who].start = @queue.size
+  @queue.push(Mark { who })
+  @add_up_hours(who)
+}
+
+fn Model.add_up_hours(edit self, who: Size) {
+  edit worker = @workers[who]
+  var mark = worker.start, total = 0
+  for job in worker.past_jobs.filter(past => past.mark > worker.start) {
+    total += job.hours
+    if total >= hour_limit {
+      mark = job.mark
+      total = 0
+    }
+  }
+
+  worker.mark = mark
+  worker.short_hours = total
 }
 
 fn Model.refuse(edit self, who: Size) {
-  @workers[who].refusals += 1
-  if @workers[who].refusals > refusals_allowed { @send_to_bottom(who) }
+  mark = @workers[who].mark
+  @queue[mark].refusals += 1
+  if @queue[mark].refusals > refusals_allowed { @send_to_bottom(who) } else { @add_up_hours(who) }
   @touch(who)
 }
 
@@ -133,9 +165,27 @@ fn go_on_with_job(hall: Hall, edit model: Model, edit rng: random.Rng, who: Size
 
   expect hall.firm.client.post("/jobs/{job}/end", "").status() == 200
   model.workers[who].work = none
-  model.workers[who].short_hours += hours
-  if model.workers[who].short_hours >= hour_limit { model.send_to_bottom(who) }
+  model.workers[who].past_jobs.push(PastJob { id: job, hours, mark: model.queue.size })
+  model.queue.push(Mark { who })
+  model.add_up_hours(who)
   model.touch(who)
+}
+
+// Changes the hours of one of their last few jobs, wherever they are now.
+fn correct_past_job(hall: Hall, edit model: Model, edit rng: random.Rng, who: Size) {
+  (count, was) = (model.workers[who].past_jobs.size, model.workers[who].mark)
+  if count == 0 { return }
+
+  edit worker = model.workers[who]
+  (at, hours) = (count - 1 - rng.below(min(count, 4)), 5 * rng.below(5))
+  expect report_hours(hall.firm, worker.past_jobs[at].id, today(), "{hours}").status() == 200
+  worker.all_hours += hours - worker.past_jobs[at].hours
+  worker.past_jobs[at].hours = hours
+  if worker.work is none { model.add_up_hours(who) }
+  if model.workers[who].mark != was {
+    model.touch(who)
+    model.corrections += 1
+  }
 }
 
 fn take_step(hall: Hall, edit model: Model, edit rng: random.Rng) {
@@ -180,14 +230,29 @@ test "the server agrees with a plain queue" with scenarios {
     )
     hall = Hall { dispatcher, firm: new_contractor(dispatcher, "acme", share), members }
     var model = Model {
-      workers: List.filled_by(names.size, who => Worker { is_welder: who % 2 == 0 }),
-      queue: [0, 1, 2, 3, 4, 5],
+      workers: List.filled_by(names.size, who => Worker {
+        is_welder: who % 2 == 0,
+        start: who,
+        mark: who,
+      }),
+      queue: List.filled_by(names.size, who => Mark { who }),
     }
 
     for _ in 0..250 {
       wait(10ms)  // so that no two steps have the same time
       take_step(hall, edit model, edit rng)
+      if rng.below(3) == 0 {
+        wait(10ms)
+        correct_past_job(hall, edit model, edit rng, rng.below(names.size))
+      }
+
       expect list_order(dispatcher) == model.waiting().map(who => copy names[who])
+      for who in model.waiting() {
+        (worker, me) = (model.workers[who], members[who].client.get("/members/me"))
+        expect me.int_at("place.refusals") == model.queue[worker.mark].refusals
+        expect me.json_at("place.short_job_hours") == "{worker.short_hours}.00"
+      }
+
       tally = hall.firm.client.get("/contractors/me")
       expect tally.int_at("hires_by_name") == model.by_name
         and tally.int_at("hires_from_list") == model.from_list
@@ -200,6 +265,7 @@ test "the server agrees with a plain queue" with scenarios {
     }
 
     expect model.by_name > 0
+      and model.corrections > 0
       and model.workers.any(worker => worker.reasons.has("requested_by_name"))
   })
 }

@@ -171,12 +171,24 @@ pub ShiftIndexes is store.Indexes<ShiftKey, Shift> {
   fn add_keys(edit self, _key: ShiftKey, shift: Shift) { @job.add(shift.job) }
 }
 
+// `refusals` is by the number of the place that each was made from. It leaves out one that cost its
+// member the place, since nothing can return them to it.
+pub data HistoryIndexes { refusals: store.Index<Int> }
+
+pub HistoryIndexes is store.Indexes<(Text, Text), Entry> {
+  fn add_keys(edit self, _key: (Text, Text), entry: Entry) {
+    if entry.event is :refused_job(refusal) | :missed_bid(refusal) {
+      if not refusal.is_sent_to_bottom { @refusals.add(refusal.place_number) }
+    }
+  }
+}
+
 // A member's or a contractor's id is that of their account.
 pub type State {
   pub policies: store.Table<Int, Adopted> = store.Table(),  // by version, from 1
   pub members: store.Table<Text, Member, store.InMemory, MemberIndexes> = store.Table(),
   // by member, in order
-  pub history: store.Table<(Text, Text), Entry, store.OnDisk> = store.Table(),
+  pub history: store.Table<(Text, Text), Entry, store.OnDisk, HistoryIndexes> = store.Table(),
   pub contractors: store.Table<Text, Contractor> = store.Table(),
   pub bars: store.Table<(Text, Text), Description> = store.Table(),  // by contractor and member
   pub calls: store.Table<Text, Call, store.InMemory, CallIndexes> = store.Table(),

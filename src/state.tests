@@ -450,6 +450,37 @@ test "a refusal can't put someone back at a place that they've used up" {
   }).contains("is left")
 }
 
+// Ann's first job had 24 hours and her next had none. She's at the bottom as it was after the
+// first, and had made one refusal from the top. Returns that bottom and the next job's.
+fn hall_after_two_jobs() -> (State, Place, Place) {
+  (after_first, held) = hall_after_job(24)
+  var hall = copy after_first
+  first = hall.jobs.get("ann") else panic("she has had a job")
+  ending = Ending { at: Moment.epoch(), bottom: hall.new_place(Moment.epoch()) }
+  hall.jobs.put("next", Job { ..first, held, stage: :ended(ending), hours: 0 })
+  hall.history.put(("ann", "1"), Entry {
+    at: ending.at,
+    by: none,
+    event: :missed_bid(first_refusal),
+  })
+
+  (hall, held, ending.bottom)
+}
+
+test "a correction reaches past a later job, and returns its member to their refusals" {
+  (hall, held, last_bottom) = hall_after_two_jobs()
+  due = Place { ..top, refusals: 1 }
+  place = each(due, top, held, last_bottom)
+  broken = broken_rule(hall, "acme", (state, tx) => {
+    work(edit state, "ann", 8, 8)
+    settled = Settled { ..settled_at(place, 8), job: "next", is_restored: true }
+    set_status(edit state, edit tx, "ann", :waiting(place), :hours_corrected(settled))
+  })
+
+  rule: Str = if place == held { "is left" } else { "only moves" }
+  expect if place == due { broken == "" } else { broken.contains(rule) }
+}
+
 test "a first refusal doesn't cost a place" {
   is_sent_to_bottom = each(false, true)
   broken = broken_rule(busy_hall(), "ann", (state, tx) => {

@@ -56,11 +56,14 @@ fn guard_members(before: State, after: State, edit tx: Tx) {
   numbers_rise = after.last_place_number >= before.last_place_number
   tx.guard_rule("a place only moves as the hall's rules say", fairly_moved and numbers_rise)
 
-  // The last rule only looks at those who moved. This one starts from the jobs, since a change to
-  // one of those is what can make a move due.
+  // The last rule only looks at those who moved. This one starts from the jobs too, since a change
+  // to one of those is what can make a move due.
   all_settled = after.jobs.all_changes(before.jobs, (_, _, now) => {
     now is some(job) and not is_due_a_move(after, job.member)
   })
+    and after.members.all_changes(before.members, (id, was, now) => {
+      now is none or was?.status == now?.status or not is_due_a_move(after, id)
+    })
 
   tx.guard_rule("nobody is left at a place that their hours don't give them", all_settled)
 
@@ -97,7 +100,7 @@ fn is_fair_move(
     (:waiting(old_place), :waiting(place)) => place == old_place
       or is_fair_correction(after, member, old_place, place)
       or (missed_call(before, after, member) is not none
-        and is_fair_penalty(before, after, at, old_place, place))
+        and is_fair_refusal(before, after, at, member, old_place, place))
     (:waiting(_), :on_job(id)) => not before.jobs.has(id) and after.jobs.get(id)?.member == member
     (:on_job(old_id), :on_job(id)) => id == old_id
     (:on_job(id), :waiting(place)) =>
@@ -116,12 +119,9 @@ fn is_at_bottom(before: State, after: State, at: Moment, place: Place) -> Bool {
 fn is_fair_return(before: State, after: State, at: Moment, job: Job, place: Place) -> Bool {
   match job.stage {
     :active => false
-    :refused => {
-      keeps_place = job.held.refusals < before.policy().refusals_allowed
-      is_corrected = keeps_place and is_fair_correction(after, job.member, job.held, place)
-      not job.has_worked and (is_corrected or is_fair_penalty(before, after, at, job.held, place))
-    }
-    :ended(ending) => place == if is_short(after, job) { job.held } else { ending.bottom }
+    :refused =>
+      not job.has_worked and is_fair_refusal(before, after, at, job.member, job.held, place)
+    :ended(_) => place == replay(after, job.member, job.held).place
   }
 }
 
@@ -137,49 +137,62 @@ fn missed_call(before: State, after: State, member: Str) -> Text? {
   if is_charged { dispatch.call } else { none }
 }
 
-fn is_fair_penalty(before: State, after: State, at: Moment, was: Place, now: Place) -> Bool {
+// A refusal that doesn't cost the place `was` may be followed by a correction.
+fn is_fair_refusal(
+  before: State,
+  after: State,
+  at: Moment,
+  member: Str,
+  was: Place,
+  now: Place,
+) -> Bool {
   if was.refusals < before.policy().refusals_allowed {
     now == Place { ..was, refusals: was.refusals + 1 }
+      or is_fair_correction(after, member, was, now)
   } else {
     is_at_bottom(before, after, at, now)
   }
 }
 
 fn is_fair_correction(after: State, member: Str, was: Place, now: Place) -> Bool {
-  job = last_taken(after, member) else return false
-  :ended(ending) = job.stage else return false
-  (from, to) = if is_short(after, job) {
-    (ending.bottom, job.held)
-  } else {
-    (job.held, ending.bottom)
-  }
-
-  was.number == from.number and now == to
+  now.number != was.number and now == replay(after, member, was).place
 }
 
-// Whether they're at the bottom after jobs that were short, or at their old place after jobs that
-// weren't.
 fn is_due_a_move(state: State, member: Str) -> Bool {
-  place = state.member(member).place() else return false
-  job = last_taken(state, member) else return false
-  :ended(ending) = job.stage else return false
-  place.number == if is_short(state, job) { ending.bottom.number } else { job.held.number }
+  state.member(member).place() is some(place) and replay(state, member, place).place != place
 }
 
-fn last_taken(state: State, member: Str) -> Job? {
-  for row in state.jobs.all_with_key(it => it.member, member).reversed() {
-    if row.value().stage is not :refused { return row.value() }
+// `place` is where a member's hours put them. `job` is the last one that counts toward that, and
+// `total` is what it brought the total to.
+data Replay { place: Place, job: Text? = none, total: Hours = 0 }
+
+// `had` is the last place that they've had.
+fn replay(state: State, member: Str, had: Place) -> Replay {
+  jobs = state.jobs.all_with_key(it => it.member, member).to_list()
+  var start = had, ends = Set<Int>()
+  for (_, job) in jobs {
+    if job.stage is :ended(ending) { ends.add(ending.bottom.number) }
   }
 
-  none
-}
+  // Any place that a job's end didn't give was given for signing the list or for refusals.
+  if ends.has(had.number) {
+    starts = jobs.map(((_, job)) => job.held).filter(held => not ends.has(held.number))
+    start = starts.max_by(held => held.number) else panic("they signed before their first job")
+  }
 
-fn is_short(state: State, job: Job) -> Bool { hours_from_same_place(state, job) < job.hour_limit }
+  var due = Replay { place: start }, carried: Hours = 0
+  for (id, job) in jobs {
+    :ended(ending) = job.stage else continue
+    if job.held.number < start.number { continue }
+    due.job = id
+    due.total = carried + job.hours
+    carried = if due.total < job.hour_limit { due.total } else { 0 }
+    if due.total >= job.hour_limit { due.place = ending.bottom }
+  }
 
-// The hours of all the jobs that its member took from the same place, including this one.
-fn hours_from_same_place(state: State, job: Job) -> Hours {
-  jobs = state.jobs.all_with_key(it => it.member, job.member).values()
-  jobs.filter(each_job => each_job.held.number == job.held.number).sum(short => short.hours)
+  refusals = state.history.count_by(it => it.refusals, due.place.number)
+  due.place = if due.place.number == had.number { had } else { Place { ..due.place, refusals } }
+  due
 }
 
 fn guard_contractors(before: State, after: State, edit tx: Tx) {
