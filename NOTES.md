@@ -10,10 +10,6 @@
   it's all of a contractor's hires since their share was last changed. So that it's never exceeded,
   even for a moment, a request has to be earned first, by hires from the list who have really
   worked. A new contractor's first call therefore can't have one, unless their share is 100%.
-- **How far back does a correction of hours reach?** It always counts toward coverage. It moves a
-  member's place only while they're waiting at the place that their last job gave them. So someone
-  who was wrongly sent to the bottom, and has taken another job since, doesn't get the old place
-  back, even if all those jobs total less than the limit. That's an exception to rule 2.
 - **Should a dispatcher be able to undo a mistake?** Nobody can. A place that was given up, even by
   a thief, is gone, and a job that was ended or refused in error stays so.
 - **How long may a member wait to refuse a job?** Here it's until hours are reported. So someone
@@ -50,12 +46,18 @@
 6. My hours toward health coverage are exactly those reported for my jobs.
 7. Only I and the dispatchers can see my history, my coverage and why I was passed over. A contractor
    sees only the hours that I worked for them.
+8. My place is the one that my hours give me, however late they were reported or corrected.
 
 ## Other rules
 The list
-- A place dates from signing the list, or from the end of the job that reached the hour limit.
+- A member starts at the place that they got when they last signed the list, or last went to the
+  bottom for refusals. The jobs that they've ended since are added up in order. Whenever the total
+  reaches that job's limit, their place becomes the bottom as it was when that job ended, and the
+  total restarts at 0. Their short-job hours are what remains. Earlier jobs only count toward coverage.
+- A place dates from that start, or from the end of the job that reached the hour limit.
 - Exactly the hour limit isn't short. The limit is the one in force when the member was sent.
-- Short-job hours and refusals belong to a place, and both start again from 0 at a new one.
+- Refusals stay with the place that they were made from. A new place has none, and a correction that
+  returns a member to an old one brings its refusals back.
 - Leaving the list gives up the place. Being excused, suspended, barred or locked out doesn't.
 - Members see everyone's name and position on the list. Contractors see neither positions nor bids.
 
@@ -91,9 +93,14 @@ Hours
 - Hours have up to two decimal places, and are at most 24 a day on one job. Their date can be up to a
   day outside the job in UTC, to allow for time zones.
 - Hours can be reported or corrected after a job has ended, and a later report replaces that day's.
-- If that happens while the member is sent to a job that they then refuse, their place is corrected
-  just after the refusal.
-- A correction gives a place as it was when the job ended, so refusals made since then don't follow.
+- A waiting member then moves at once, and their history says so. One on a job moves when it ends, or
+  just after refusing it. The refusal counts at the place that they were sent from, so one too many
+  there still sends them to the bottom. No dispatch is redone.
+- History gives the numbers for the member's last ended job, whichever was corrected. `is_restored`
+  says that they're no lower than the place that they were sent to that job from.
+- Someone whom an earlier version left misplaced is put right at their next report of hours, ending
+  or refusal, which may be a missed bid. Refusals that it wiped only come back if a correction returns
+  them to that place again.
 - Coverage is worked out under the hall's current rules, and spare hours aren't banked.
 
 Accounts

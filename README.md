@@ -107,11 +107,13 @@ The proofs cover the calls that return, and take the store's library on trust.
 - **Requests by name** (src/share.stet). A contractor's count of hires by name never exceeds its
   share of its counted hires. Every hire by name is added to that count, and requests are granted as
   far as it has room. That the counts match its jobs is checked.
-- **Short jobs** (src/returns.stet, src/timesheets.stet). Ending a job gives its member their own
-  place back if the stored jobs from that place total less than the job's limit, and otherwise a new
-  one at the bottom. After a report of hours or a refusal, they aren't left at the wrong one of their
-  last job's two places. None of the three moves anyone else. That's proved of the functions that
-  those routes call, and checked of every change.
+- **Short jobs** (src/reckoning.stet, src/returns.stet, src/timesheets.stet). After a job is ended
+  or refused, or hours are reported while they wait, a member has the place that their stored jobs
+  give them, added up as NOTES.md says. Under one limit, that's their original place just when the
+  jobs total less than it. None of the three moves anyone else. That's proved of the functions that
+  those routes call, and checked of every change. The proof finds a member's start by following their
+  jobs back, and that it's where they last signed or went down for refusals is only tested. The count
+  of refusals at a place that they move to is checked.
 - **Refusals** (src/places.stet). Given a member's count, a refusal only costs a place once it's over
   the number allowed.
 - **Coverage** (src/coverage.stet, src/timesheets.stet). A report is stored as that day's hours on
@@ -145,8 +147,8 @@ src/history_rules.stet). These aren't proved, and don't look at rows that a chan
 - A member is only sent from the list, to a call that they bid on and qualify for, and that has room.
 - A missed bid is charged exactly when the hall counts them, the member qualified and was free to
   bid, and someone behind them went in turn.
-- A place only moves as the rules say. Whenever a job changes, its member's short jobs are added up
-  again, and they have to be moved if that's due.
+- A place only moves as the rules say. Whenever a member's job or place changes, their jobs are
+  added up again, and they have to be moved if that's due.
 - Playing back a change's history entries gives the member's new row, and each entry's numbers,
   author and time are true. For a password reset, only that a dispatcher made the entry is checked,
   and for a lockout's start or end, only that the account is now as the entry says.

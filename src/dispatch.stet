@@ -4,6 +4,7 @@ import server/jobs
 import server/saved_state { Tx }
 import ./history { Sent }
 import ./penalties
+import ./returns
 import ./selection { Candidate, Route }
 import ./state { Bidding, Call, database, Dispatch, Job, Member, Pass, Stage, State }
 
@@ -123,4 +124,7 @@ fn pass_over(edit state: State, edit tx: Tx, turn: Turn, pass: Pass) {
     Member { ..member, status: :waiting(place) },
     :missed_bid(refusal),
   )
+
+  // Saved data may have left them at a place that their hours don't give them.
+  returns.settle_again(edit state, edit tx, turn.member)
 }

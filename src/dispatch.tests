@@ -1,5 +1,6 @@
 import server/saved_state
 import server/scenarios { kill, move_clock, start, wait }
+import ./old_hall
 import ./scenes {
   bid, close_bidding, column, is_refused, list_order, listed, log_in, new_contractor, post_call,
   with_server,
@@ -80,4 +81,9 @@ test "the call that closed first is filled first, whichever one wakes" {
   fill_next(edit state, edit tx, "late")
   expect state.call("early").stage is :closed
   expect state.call("late").stage is :open(bidding) and bidding.wakes_at > bidding.closes_at
+}
+
+test "someone whom saved data leaves misplaced is put right by a missed bid that's a refusal" {
+  hall = old_hall.misplaced(is_away: false)
+  expect old_hall.puts_right(hall, "", (state, tx) => fill(edit state, edit tx, "call"))
 }

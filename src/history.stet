@@ -26,7 +26,8 @@ pub data Sent { job: Text, route: Route }
 pub data Barred { contractor: Text, grounds: Text }
 pub data BarLifted { contractor: Text }
 
-// `total_hours` is that of all their jobs from the place that they were sent from.
+// `job` is the last that they've ended, and `total_hours` is what it brought their total to.
+// `is_restored` says that they're no lower than the place that they were sent to it from.
 pub data Settled {
   job: Text,
   total_hours: Hours,

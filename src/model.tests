@@ -136,7 +136,11 @@ fn some_of(edit rng: random.Rng, in_ten: Int) -> List<Size> {
 fn post_and_bid(hall: Hall, edit model: Model, edit rng: random.Rng) {
   (places, needs_welder) = (1 + rng.below(3), rng.below(4) == 0)
   (bidders, wanted) = (some_of(edit rng, 7), some_of(edit rng, 4))
-  named = copy wanted.last_items(places)
+
+  // Those who are lowest on the list are asked for, since they're the likeliest to pass someone.
+  lowest_last = model.waiting().filter(who => wanted.has(who))
+  away = wanted.filter(who => not lowest_last.has(who))
+  named = copy (away + lowest_last).last_items(places)
   skills: List<Text> = if needs_welder { ["welding"] } else { [] }
   call = post_call(hall.firm, places, skills, named.map(who => copy hall.members[who]))
   scenes.bid(call, bidders.map(who => copy hall.members[who]))
@@ -238,7 +242,7 @@ test "the server agrees with a plain queue" with scenarios {
       queue: List.filled_by(names.size, who => Mark { who }),
     }
 
-    for _ in 0..250 {
+    for _ in 0..300 {
       wait(10ms)  // so that no two steps have the same time
       take_step(hall, edit model, edit rng)
       if rng.below(3) == 0 {

@@ -6,8 +6,8 @@ import ./terms { Hours }
 // place.
 pub data Place { number: Int, since: Moment, refusals: Size = 0 }
 
-// Where a member goes when a job ends. `held` is the place that they were sent from, and `total` is
-// the hours of all the jobs that they've had from that place, including this one.
+// Where a member goes when a job ends. `held` is the place that their earlier jobs give them, and
+// `total` is the hours of their jobs since they got it, including this one.
 pub fn after_job(held: Place, total: Hours, limit: Hours, bottom: Place) -> Place {
   claim result == if total < limit { held } else { bottom }
 

@@ -8,6 +8,7 @@ import ./history { Settled }
 import ./job_routes
 import ./penalties
 import ./places { Place }
+import ./reckoning { due_place, Reckoning }
 import ./state { Call, database, Ending, Job, Member, State }
 
 pub fn add_routes(edit router: http.Router<Text>) {
@@ -25,24 +26,16 @@ fn end(caller: SignedIn<Text>, request: Request, id: Str) -> Response {
   })
 }
 
-// Whether the stored jobs from the place that this one was taken from total less than its limit.
-spec fn are_short(state: State, job: Job) -> Bool {
-  state.jobs_from(job.held).sum(((_, short)) => short.hours.units) < job.hour_limit.units
-}
-
-spec fn place_of(state: State, member: Str) -> Place? {
+pub spec fn place_of(state: State, member: Str) -> Place? {
   if state.members.row(member)?.status is some(:waiting(place)) { place } else { none }
 }
 
 // Returns the job as it now is.
 fn end_job(edit state: State, edit tx: Tx, id: Str, job: Job) -> Job {
-  // They get their own place back if their jobs were short, and otherwise a new one at the bottom.
-  claim place_of(state, job.member) is some(place)
-    and if are_short(state, job) {
-      place == job.held
-    } else {
-      place.number > old state.last_place_number and place.refusals == 0
-    }
+  // They get the place that their hours give them, counting this job's.
+  claim is_settled(state, job.member, job.held)
+  claim state.jobs.row(id)?.stage is some(:ended(ending))
+    and ending.bottom.number > old state.last_place_number
 
   // Nobody else moves, and no job's hours change.
   claim state.members.differs_only_at(old state.members, job.member)
@@ -52,7 +45,7 @@ fn end_job(edit state: State, edit tx: Tx, id: Str, job: Job) -> Job {
   ended = Job { ..job, stage: :ended(Ending { at: tx.now, bottom }) }
   state.jobs.put(id, ended)
 
-  (place, settled) = settle(state, id, job, bottom)
+  (place, settled) = settle(state, job.member, job.held) else panic("this job counts")
   member = Member { ..state.member(job.member), status: :waiting(place) }
   state.record(edit tx, job.member, member, :job_ended(settled))
   ended
@@ -74,7 +67,17 @@ fn refuse(caller: SignedIn<Text>, request: Request, id: Str) -> Response {
 
 // Returns the job as it now is.
 fn turn_down(edit state: State, edit tx: Tx, id: Str, job: Job) -> Job {
-  claim place_of(state, job.member) is not none and is_where_due(state, job.member)
+  // The refusal is made from the place that they were sent from, and then their hours apply.
+  claim is_settled(
+    state,
+    job.member,
+    places.after_refusal(
+      job.held,
+      (old state).policy().refusals_allowed,
+      (old state).next_place(tx.now),
+    ),
+  )
+
   claim state.members.differs_only_at(old state.members, job.member)
 
   refused = Job { ..job, stage: :refused }
@@ -104,30 +107,18 @@ fn give_back_opening(edit state: State, job: Job, now: Moment) {
   }
 }
 
-// Payroll often comes after a layoff. So when hours change, a member who still has the place that
-// their last job gave them is moved to the one that it would have given them with the right hours.
+// Payroll often comes after a layoff, or after the next job has begun. So this moves a member who
+// is waiting to the place that their hours now give them.
 pub fn settle_again(edit state: State, edit tx: Tx, member_id: Str) {
-  claim is_where_due(state, member_id)
+  claim is_settled_since(old state, state, member_id)
 
   // That's the only move that it makes.
-  claim every id: Text {
-    if (old state).is_latest_job(member_id, id) { is_settled_by(old state, state, member_id, id) }
-  }
-
-  claim if place_of(state, member_id) != place_of(old state, member_id) {
-    any id: Text { (old state).is_latest_job(member_id, id) }
-  }
-
   claim state.members.differs_only_at(old state.members, member_id)
   claim identical(state.jobs, old state.jobs) and identical(state.shifts, old state.shifts)
 
   member = state.member(member_id)
   current = member.place() else return
-  (id, job) = state.latest_job(member_id) else return
-  :ended(ending) = job.stage else return
-  if current.number != job.held.number and current.number != ending.bottom.number { return }
-
-  (place, settled) = settle(state, id, job, ending.bottom)
+  (place, settled) = settle(state, member_id, current) else return
   if place.number == current.number { return }
   state.record(
     edit tx,
@@ -137,47 +128,45 @@ pub fn settle_again(edit state: State, edit tx: Tx, member_id: Str) {
   )
 }
 
-// The place that a job which has ended is due to give its member, and the one that it isn't.
-spec fn right_and_wrong(state: State, id: Text) -> (Place, Place)? {
-  job = try state.jobs.row(id)
-  :ended(ending) = job.stage else return none
-  if job.held.number == ending.bottom.number { return none }
-  if are_short(state, job) { (job.held, ending.bottom) } else { (ending.bottom, job.held) }
-}
-
-// Whether they're neither at the bottom after jobs that were short, nor at their old place after
-// jobs that weren't.
-pub spec fn is_where_due(state: State, member: Str) -> Bool {
-  every id: Text {
-    if state.is_latest_job(member, id) and right_and_wrong(state, id) is some((_, wrong)) {
-      place_of(state, member)?.number != wrong.number
+// Whether a member who had the place `had` now has the one that their hours give them. If that's
+// the same one, it's just as it was.
+spec fn is_settled(state: State, member: Str, had: Place) -> Bool {
+  due = due_place(state, member, had)
+  place_of(state, member) is some(place)
+    and if due.number == had.number {
+      place == had
+    } else {
+      place.number == due.number and place.since == due.since
     }
-  }
 }
 
-// Whether a member who was at this job's wrong place now has the right one, and any other stayed.
-spec fn is_settled_by(before: State, after: State, member: Str, id: Text) -> Bool {
-  (was, now) = (place_of(before, member), place_of(after, member))
-  if right_and_wrong(before, id) is some((right, wrong)) and was?.number == wrong.number {
-    now == right
+// The same for a member who was waiting, and whether any other is still as they were.
+pub spec fn is_settled_since(before: State, after: State, member: Str) -> Bool {
+  if place_of(before, member) is some(had) {
+    is_settled(after, member, had)
   } else {
-    now == was
+    after.members.row(member) == before.members.row(member)
   }
 }
 
-// Returns the place that a job's member is due, and how it was worked out.
-fn settle(state: State, id: Str, job: Job, bottom: Place) -> (Place, Settled) {
-  total_hours = state.hours_from(job.held)
-  place = places.after_job(job.held, total_hours, job.hour_limit, bottom)
-  is_restored = place.number == job.held.number
-  (
-    place,
-    Settled {
-      job: id,
-      total_hours,
-      hour_limit: job.hour_limit,
-      is_restored,
-      place_number: place.number,
-    },
-  )
+// Returns the place that's due to a member whose last was `had`, and how it was worked out. Returns
+// none if they have no jobs that count.
+fn settle(state: State, member: Str, had: Place) -> (Place, Settled)? {
+  due = reckoning.reckon(state, member, had)
+  last = try due.last
+  place = if due.place.number == had.number {
+    had
+  } else {
+    Place { ..due.place, refusals: state.history.count_by(it => it.refusals, due.place.number) }
+  }
+
+  settled = Settled {
+    job: last.job,
+    total_hours: due.total_hours,
+    hour_limit: last.limit,
+    is_restored: place.number <= last.held.number,
+    place_number: place.number,
+  }
+
+  (place, settled)
 }

@@ -1,5 +1,6 @@
 import random
 import server/scenarios { kill, start, TestClient, wait }
+import ./old_hall
 import ./scenes {
   bid, job_of, Person, post_call, column, hire, is_refused, list_order, listed, log_in,
   new_contractor, refuse_job, report_hours, today, with_server, work_a_day,
@@ -232,6 +233,18 @@ test "jobs from before signing again, or from before too many refusals, only cou
     expect report_hours(acme, first, first_day, "2").status() == 200
     expect list_order(hall) == ["bob", "ann"] and standing(ann) == (2, "0.00", 0)
     expect ann.client.get("/members/me/coverage").json_at("hours") == "2.00"
+  })
+}
+
+test "someone whom saved data leaves misplaced is put right at their next ending or refusal" {
+  hall = old_hall.misplaced(is_away: true)
+  job = hall.jobs.get("c") else panic("she's on it")
+  expect old_hall.puts_right(hall, "acme", (state, tx) => {
+    _ = end_job(edit state, edit tx, "c", job)
+  })
+
+  expect old_hall.puts_right(hall, "ann", (state, tx) => {
+    _ = turn_down(edit state, edit tx, "c", job)
   })
 }
 

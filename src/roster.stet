@@ -7,6 +7,7 @@ import server/verbs { Verbs }
 import ./access
 import ./history { Entry, RecordChanged }
 import ./paging { Page, Wanted }
+import ./reckoning
 import ./state { database, Member, State }
 import ./terms { Hours, Name, Skills, Standing }
 
@@ -37,7 +38,7 @@ pub fn view(state: State, id: Str) -> MemberView {
     position: state.position(place),
     number: place.number,
     since: place.since,
-    short_job_hours: state.hours_from(place),
+    short_job_hours: reckoning.reckon(state, id, place).short_hours,
     refusals: place.refusals,
   })
 

@@ -138,9 +138,7 @@ pub data JobIndexes {
   contractor: store.Index<Text>,
 
   // These leave out the jobs that were refused.
-  filling: store.Index<Text>,  // by call
-  taken_by: store.Index<Text>,
-  place: store.Index<Int>,
+  filling: store.Index<Text>,             // by call
   hires: store.Index<(Text, Int, Text)>,  // by contractor, share period and route
 }
 
@@ -152,8 +150,6 @@ pub JobIndexes is store.Indexes<Text, Job> {
     if job.stage is :refused { return }
 
     @filling.add(job.call)
-    @taken_by.add(job.member)
-    @place.add(job.held.number)
     if job.route is :by_name or job.has_worked {
       @hires.add((job.contractor, job.share_period, job.route.name))
     }
@@ -243,41 +239,6 @@ pub fn State.signed_count(self) -> Int { @members.all_by(it => it.signed).count(
 // The top of the list is position 1.
 pub fn State.position(self, place: Place) -> Int {
   @members.all_by(it => it.list).before(place.number).count() + 1
-}
-
-// Whether that's the id of the last job that a member took. Later jobs have later ids.
-pub spec fn State.is_latest_job(self, member: Str, id: Text) -> Bool {
-  @has_taken(member, id) and every other: Text {
-    if @has_taken(member, other) { other <= id }
-  }
-}
-
-pub spec fn State.has_taken(self, member: Str, id: Text) -> Bool {
-  @jobs.row(id) is some(job) and job.member == member and job.stage is not :refused
-}
-
-// The last job that a member took, with its id.
-pub fn State.latest_job(self, member: Str) -> (Text, Job)? {
-  claim if result is some((id, job)) { @is_latest_job(member, id) and @jobs.row(id) == job }
-  claim if result is none {
-    every id: Text { not @has_taken(member, id) }
-  }
-
-  @jobs.all_with_key(it => it.taken_by, member).reversed().limit(1).to_list().pop()
-}
-
-pub spec fn State.jobs_from(self, place: Place) -> [(Text, Job)] {
-  @jobs.entries()
-    .filter(((_, job)) => job.held.number == place.number and job.stage is not :refused)
-}
-
-// The hours of all the jobs that were taken from this place, which count toward the hour limit.
-pub fn State.hours_from(self, place: Place) -> Hours {
-  claim result.units == @jobs_from(place).sum(((_, job)) => job.hours.units)
-
-  jobs = @jobs.all_with_key(it => it.place, place.number).to_list()
-  proof same_members_sorted(jobs, @jobs_from(place), (a, b) => a.0 < b.0)
-  jobs.sum(((_, job)) => job.hours)
 }
 
 // The place that's behind every one that has been given out.

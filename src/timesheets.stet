@@ -56,7 +56,7 @@ fn save_hours(
   claim state.shifts.differs_only_at(old state.shifts, (job.member, date, id))
 
   // However late it comes, its member ends up where their hours put them, and nobody else moves.
-  claim returns.is_where_due(state, job.member)
+  claim returns.is_settled_since(old state, state, job.member)
   claim state.members.differs_only_at(old state.members, job.member)
 
   key = (job.member, date, id)

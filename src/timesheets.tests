@@ -1,5 +1,6 @@
 import tasks
 import server/scenarios
+import ./old_hall
 import ./scenes {
   bid, close_bidding, column, hire, is_refused, job_of, list_order, listed, log_in, new_contractor,
   post_call, report_hours, with_server,
@@ -75,5 +76,13 @@ test "reports that arrive together are all counted" {
     )
     expect hall.get("/jobs/{job}").json_at("hours") == "24.00"
     expect acme.client.get("/contractors/me").int_at("hires_from_list") == 1
+  })
+}
+
+test "someone whom saved data leaves misplaced is put right by a report, even of the same hours" {
+  hall = old_hall.misplaced(is_away: false)
+  job = hall.jobs.get("b") else panic("she has had it")
+  expect old_hall.puts_right(hall, "acme", (state, tx) => {
+    _ = save_hours(edit state, edit tx, "b", job, time.date(tx.now), 4)
   })
 }

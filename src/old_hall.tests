@@ -1,0 +1,81 @@
+// A hall as an earlier version could have saved it, which no route can lead to now.
+import time
+import server/saved_state { Tx }
+import ./history { Entry, Refusal }
+import ./places { Place }
+import ./policy { Adopted, Policy }
+import ./share { Tally }
+import ./state { Bidding, Call, Contractor, Ending, Job, JobStage, Member, Shift, State }
+import ./terms { DayHours }
+
+fn place(number: Int, refusals: Size = 0) -> Place {
+  Place { number, since: Moment.epoch(), refusals }
+}
+
+// Ann made one refusal from place 1. Job "a" then ended with 24 hours, which sent her to place 3,
+// and was corrected to 2.4 during job "b". She's still at place 3, and Bo is behind her at 5. If
+// `is_away`, she has since been sent to job "c". Bo has bid on Acme's call.
+pub fn misplaced(is_away: Bool) -> State {
+  var hall = State { last_place_number: 5 }
+  at = Moment.epoch()
+  hall.policies.put(1, Adopted { policy: Policy { short_job_hours: 20 }, at, by: "hall" })
+  hall.contractors.put("acme", Contractor { name: "Acme", tally: Tally(0) })
+  hall.calls.put("call", Call {
+    contractor: "acme",
+    description: "Deck",
+    skills: [],
+    headcount: 4,
+    by_name: [],
+    posted_at: at,
+    stage: :open(Bidding { closes_at: at, wakes_at: at }),
+  })
+
+  refusal = Refusal {
+    call: "call",
+    count: 1,
+    allowed: 2,
+    is_sent_to_bottom: false,
+    place_number: 1,
+  }
+
+  hall.history.put(("ann", "1"), Entry { at, by: none, event: :missed_bid(refusal) })
+  add_job(edit hall, "a", place(1, refusals: 1), 2.4, :ended(Ending { at, bottom: place(3) }))
+  add_job(edit hall, "b", place(3), 4, :ended(Ending { at, bottom: place(4) }))
+  if is_away { add_job(edit hall, "c", place(3), 0, :active) }
+  hall.members.put("ann", Member {
+    name: "Ann",
+    skills: [],
+    status: if is_away { :on_job("c") } else { :waiting(place(3)) },
+  })
+
+  hall.members.put("bo", Member { name: "Bo", skills: [], status: :waiting(place(5)) })
+  hall.bids.put(("call", "bo"), at)
+  hall
+}
+
+fn add_job(edit hall: State, id: Str, held: Place, hours: DayHours, take stage: JobStage) {
+  hall.shifts.put(("ann", time.date(Moment.epoch()), id), Shift { job: id, hours })
+  hall.jobs.put(id, Job {
+    call: "call",
+    dispatch: "run {id}",
+    contractor: "acme",
+    member: "ann",
+    route: :in_turn,
+    share_period: 0,
+    position: 1,
+    held,
+    sent_at: Moment.epoch(),
+    hour_limit: 20,
+    stage,
+    has_worked: hours > 0,
+    hours,
+  })
+}
+
+// Whether a change passes the stored rules, and returns Ann to her first place and her refusal.
+pub fn puts_right(before: State, user: Str, change: fn(edit State, edit Tx)) -> Bool {
+  var after = copy before, tx = saved_state.fake_tx(user, Moment.epoch())
+  change(edit after, edit tx)
+  saved_state.run_rules(before, after, edit tx)
+  tx.broken_rule is none and after.member("ann").place() == place(1, refusals: 1)
+}
