@@ -21,7 +21,13 @@ test "an amendment keeps the rest of the rules, and the old version can still be
 
 test "a rule that's out of range or misspelled is refused" {
   with_server(() => {
-    body = each(`{"short_job_hours":-1}`, `{"bidding_seconds":0}`, `{"refusals":1}`)
+    body = each(
+      `{"short_job_hours":-1}`,
+      `{"bidding_seconds":0}`,
+      `{"refusals":1}`,
+      `{"refusal_seconds":0}`,
+      `{"refusal_seconds":2592001}`,
+    )
     expect log_in("hall").patch("/rules", body).status() == 400
   })
 }

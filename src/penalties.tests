@@ -1,5 +1,6 @@
 import tasks
-import server/scenarios { move_clock }
+import time
+import server/scenarios { checkpoint, move_clock }
 import ./scenes {
   Person, bid, close_bidding, column, hire, is_refused, job_of, list_order, listed, log_in,
   new_contractor, post_call, refuse_job, report_hours, today, with_server, work_a_day,
@@ -79,6 +80,58 @@ test "a job is either refused or worked, when both are tried at once" {
     } else {
       is_refused(refused, 409, "job_begun") and worked.status() == 200
     }
+  })
+}
+
+// Sets the clock to that long after a member was sent to their job.
+fn wait_since_sent(member: Person, delay: Duration) {
+  sent_at = member.client.get("/jobs/{job_of(member)}").text_at("sent_at")
+  then = time.parse(sent_at) else panic("it's a time")
+  move_clock(then + delay - Moment.from_ms(checkpoint().at))
+}
+
+test "a member can't refuse a job after a day, so its hours still count" {
+  with_server(() => {
+    (ann, acme) = (listed(log_in("hall"), "ann"), new_contractor(log_in("hall"), "acme"))
+    job = hire(acme, ann)
+    wait_since_sent(ann, 24h)
+    expect is_refused(refuse_job(ann), 409, "too_late")
+    expect report_hours(acme, job, "2027-03-02", "8").status() == 200
+
+    expect is_refused(refuse_job(ann), 409, "job_begun")
+    _ = acme.client.post("/jobs/{job}/end", "")
+    expect is_refused(ann.client.post("/jobs/{job}/refuse", ""), 409, "job_over")
+  })
+}
+
+test "once the hall's time for refusing is up, only a dispatcher can refuse" {
+  with_server(() => {
+    hall = log_in("hall")
+    (ann, acme) = (listed(hall, "ann"), new_contractor(hall, "acme"))
+    expect hall.patch("/rules", `{"refusal_seconds":60}`).status() == 200
+    _ = hire(acme, ann)
+    wait_since_sent(ann, 59s)
+    expect refuse_job(ann).status() == 200
+
+    job = hire(acme, ann)
+    wait_since_sent(ann, 60s)
+    expect is_refused(refuse_job(ann), 409, "too_late")
+    expect job_of(ann) == job
+    expect hall.post("/jobs/{job}/refuse", "").status() == 200
+    expect refusals(ann) == 2
+  })
+}
+
+test "a refusal is judged by the time that the hall allows when it's made" {
+  with_server(() => {
+    (when_sent, later, status) = each((60, 600, 200), (600, 60, 409))
+    hall = log_in("hall")
+    (ann, acme) = (listed(hall, "ann"), new_contractor(hall, "acme"))
+    _ = hall.patch("/rules", "\{\"refusal_seconds\":{when_sent}}")
+    _ = hire(acme, ann)
+    wait_since_sent(ann, 2m)
+    expect hall.patch("/rules", "\{\"refusal_seconds\":{later}}").status() == 200
+    expect refuse_job(ann).status() == status
   })
 }
 
