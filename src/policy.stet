@@ -6,6 +6,7 @@ import ./terms { Hours }
 pub type HourLimit = Hours where 0 <= it <= 100_000
 pub type RefusalLimit = Int where 0 <= it <= 1_000
 pub type BiddingSeconds = Int where 1 <= it <= 2_592_000  // 30 days
+pub type RefusalSeconds = Int where 1 <= it <= 2_592_000
 pub type CoverageMonths = Int where 1 <= it <= 24
 
 // The defaults are version 0, which saved decisions cite. So don't change them.
@@ -14,6 +15,7 @@ pub data Policy is Json {
   refusals_allowed: RefusalLimit = 2,
   missed_bid_is_refusal: Bool = true,
   bidding_seconds: BiddingSeconds = 86_400,
+  refusal_seconds: RefusalSeconds = 86_400,
   coverage_hours: HourLimit = 360,
   coverage_months: CoverageMonths = 3,
 }

@@ -493,6 +493,22 @@ test "a first refusal doesn't cost a place" {
   expect if is_sent_to_bottom { broken.contains("only moves") } else { broken == "" }
 }
 
+fn refuse_job(edit state: State, edit tx: Tx) {
+  _ = state.jobs.update("ann", job => { job.stage = :refused })
+  place = Place { ..top, refusals: 1 }
+  set_status(edit state, edit tx, "ann", :waiting(place), :refused_job(first_refusal))
+}
+
+test "a job is refused by its member in time, or by a dispatcher" {
+  var hall = busy_hall()
+  (user, age) = (each("ann", "hall", "acme", "bo", ""), each(60s - 1ms, 60s))
+  _ = hall.policies.update(1, it => { it.policy.refusal_seconds = 60 })
+  _ = hall.jobs.update("ann", job => { job.sent_at = Moment.epoch() - age })
+  broken = broken_rule(hall, user, refuse_job)
+  is_allowed = user == "hall" or (user == "ann" and age < 60s)
+  expect if is_allowed { broken == "" } else { broken.contains("in time") }
+}
+
 test "a missed bid that would have won is marked on its pass, and charged" {
   (is_refusal, is_moved) = (each(false, true), each(false, true))
   broken = broken_rule(hall_with_bids(["bo"]), "", (state, tx) => {
@@ -630,17 +646,7 @@ test "history can't give the wrong numbers for a refusal" {
     Refusal { ..first_refusal, call: "another" },
   )
 
-  expect is_caught_telling(busy_hall(), "ann", :refused_job(told), (state, tx) => {
-    _ = state.jobs.update("ann", job => { job.stage = :refused })
-    set_status(
-      edit state,
-      edit tx,
-      "ann",
-      :waiting(Place { ..top, refusals: 1 }),
-      :refused_job(first_refusal),
-    )
-  })
-
+  expect is_caught_telling(busy_hall(), "ann", :refused_job(told), refuse_job)
   expect is_caught_telling(hall_with_bids(["bo"]), "", :missed_bid(told), (state, tx) => {
     send(edit state, edit tx, "bo")
     pass_over_ann(edit state, edit tx, :no_bid, is_refusal: true, is_moved: true)

@@ -402,6 +402,17 @@ fn guard_jobs(before: State, after: State, edit tx: Tx) {
     tx.keeps_rule("a job's ending notes the bottom of the list at that time", ends_true)
   proved require kept_ends_true
 
+  refused_in_time = after.jobs.all_changes(before.jobs, (_, was, now) => {
+    job = now else return false
+    deadline = job.sent_at + Duration.from_seconds(before.policy().refusal_seconds)
+    job.stage is not :refused
+      or was?.stage == job.stage
+      or (job.member == tx.user_id and tx.now < deadline)
+      or tx.role >= dispatcher_role
+  })
+
+  tx.guard_rule("a job is refused by its member in time, or by a dispatcher", refused_in_time)
+
   // Tally's claim keeps its numbers within the share, and this keeps them true.
   tallies_match = after.contractors.all_changes(
     before.contractors,
