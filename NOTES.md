@@ -12,9 +12,6 @@
   worked. A new contractor's first call therefore can't have one, unless their share is 100%.
 - **Should a dispatcher be able to undo a mistake?** Nobody can. A place that was given up, even by
   a thief, is gone, and a job that was ended or refused in error stays so.
-- **How long may a member wait to refuse a job?** Here it's until hours are reported. So someone
-  can work, refuse before payroll comes in and keep their place, and those hours can then never be
-  reported.
 - **May a contractor turn away those who are sent?** Here they can end a job with no hours, at no
   cost. So they can call for three and keep only the third, without using their share, and the other
   two get their places back but no reason. A hire with 0.01 hours also counts toward the share.
@@ -82,7 +79,9 @@ Refusals
   the member's history after the call was posted. So calls that are open together cost one at most.
 - Nor does it count while the member's account is disabled.
 - Members who go to the bottom in the same dispatch keep their order.
-- A dispatcher can refuse a job for a member who didn't turn up. A contractor can't.
+- A member can refuse a job until `refusal_seconds` have passed since they were sent. That's the rule
+  in force when they refuse, and not the one when they were sent.
+- A dispatcher can refuse a job for a member who didn't turn up, even after that. A contractor can't.
 
 Requests by name
 - A hire from the list counts toward the share once any hours are reported for it. A hire by name

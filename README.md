@@ -78,7 +78,7 @@ is `{"error": code, "message": text}`. A write may have an `idempotency-key` hea
 | `GET /jobs/:id`, `/hours` | its member or contractor | |
 | `PUT /jobs/:id/hours/:date` | its contractor | That day's `hours`, such as 7.5 |
 | `POST /jobs/:id/end` | its contractor | Puts the member back on the list |
-| `POST /jobs/:id/refuse` | its member | Turns it down, before any hours are reported |
+| `POST /jobs/:id/refuse` | its member | Turns it down, within `refusal_seconds` and before any hours are reported |
 | `GET /healthz` | anyone | |
 
 | The hall's rule | Default | Meaning |
@@ -87,7 +87,11 @@ is `{"error": code, "message": text}`. A write may have an `idempotency-key` hea
 | `refusals_allowed` | 2 | One more than this sends a member to the bottom |
 | `missed_bid_is_refusal` | true | Whether not bidding can be a refusal |
 | `bidding_seconds` | 86400 | How long a call is open |
+| `refusal_seconds` | 86400 | How long after being sent a member may refuse. A dispatcher can still do it for them |
 | `coverage_hours`, `coverage_months` | 360, 3 | The hours that coverage takes, in that many calendar months |
+
+Work that was done before a refusal can't be reported, so it counts toward neither the hour limit nor
+health coverage.
 
 The list holds 10,000 members, counting those on jobs. A call is for up to 500, and a contractor may
 post one while it has fewer than 200 open. It may post 500 in any 24 hours, counting canceled ones.
@@ -152,13 +156,14 @@ src/history_rules.stet). These aren't proved, and don't look at rows that a chan
 - Playing back a change's history entries gives the member's new row, and each entry's numbers,
   author and time are true. For a password reset, only that a dispatcher made the entry is checked,
   and for a lockout's start or end, only that the account is now as the entry says.
+- A job is only refused by its member in time, or by a dispatcher.
 - A job's terms are fixed, and only its contractor or a dispatcher reports its hours. A contractor's
   counts match its jobs. Nobody joins a list that's full, or posts more than a day's calls.
 
 **Only tested:** that valid requests are accepted, that calls are filled in order and not before
 bidding closes, which reason is recorded when several are true, what the other replies say, and
 surviving crashes and a failing disk. No stored rule says who may sign or leave the list, cancel a
-call, or end or refuse a job, so those rest on the lookups above and on tests.
+call, or end a job, so those rest on the lookups above and on tests.
 - src/state.tests breaks each stored rule on purpose, and src/model.tests runs the server beside a
   plain model of the hall.
 - src/privacy.tests plays scenes with and without a member's hours, suspension or bar, and compares

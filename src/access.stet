@@ -126,6 +126,14 @@ pub fn job(state: State, caller: SignedIn<Text>, id: Str, side: Side) -> Job {
   job
 }
 
+// A member has only so long to refuse a job, or they could work first. A dispatcher has no limit.
+pub fn permit_refusal(state: State, caller: SignedIn<Text>, sent_at: Moment, now: Moment) {
+  is_late = now - sent_at >= Duration.from_seconds(state.policy().refusal_seconds)
+  if is_late and not is_dispatcher(caller) {
+    fail error.conflict("the time for refusing that job is over", code: "too_late")
+  }
+}
+
 pub fn permit_member(state: State, caller: SignedIn<Text>) {
   if not state.members.has(caller.id) {
     fail error.forbidden("only a member may do this", code: "not_allowed")

@@ -43,7 +43,7 @@ test "a refused opening goes to the next bidder, unless the call was canceled" {
     expect ann.client.get("/members/me").int_at("place.refusals") == 1
 
     _ = acme.client.post("/calls/{call}/cancel", "")
-    _ = refuse_job(cy)
+    expect refuse_job(cy).status() == 200
     close_bidding()
     expect list_order(hall) == ["ann", "cy", "di"]
   })

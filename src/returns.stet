@@ -60,6 +60,7 @@ fn refuse(caller: SignedIn<Text>, request: Request, id: Str) -> Response {
       fail error.conflict("work on that job has begun", code: "job_begun")
     }
 
+    access.permit_refusal(state, caller, job.sent_at, tx.now)
     refused = turn_down(edit state, edit tx, id, job)
     http.json_of(200, job_routes.view(state, id, refused))
   })
