@@ -236,6 +236,47 @@ test "jobs from before signing again, or from before too many refusals, only cou
   })
 }
 
+test "a job with no hours only ends on grounds, which its member can read" {
+  with_server(() => {
+    (hall, ann, acme) = open_hall()
+    (job, by) = (hire(acme, ann), if each(true, false) { acme.client } else { hall })
+    path: Text = "/jobs/{job}/end"
+    for body in ["", `{}`, `{"grounds":null}`] {
+      expect is_refused(by.post(path, body), 422, "grounds_needed")
+    }
+
+    for hours in ["8", "0"] { _ = report_hours(acme, job, today(), hours) }
+    expect is_refused(by.post(path, ""), 422, "grounds_needed")
+    for grounds in ["", " ", "x".repeat(2_001)] {
+      expect by.post(path, "\{\"grounds\":\"{grounds}\"}").status() == 400
+    }
+
+    expect job_of(ann) == job
+    expect by.post(path, `{"grounds":"No harness"}`).status() == 200
+    expect standing(ann) == (1, "0.00", 0)
+
+    // Neither a second ending nor later hours change them.
+    expect is_refused(by.post(path, `{"grounds":"Late"}`), 409, "job_over")
+    expect is_refused(by.post(path, ""), 409, "job_over")
+    _ = report_hours(acme, job, today(), "1")
+    for reader in [ann.client, acme.client, hall] {
+      expect reader.get("/jobs/{job}").text_at("grounds") == "No harness"
+    }
+
+    expect log_in("bob").get("/jobs/{job}").status() == 404
+  })
+}
+
+test "a job with hours may end with grounds or without" {
+  with_server(() => {
+    (body, shown) = each(("", "null"), (`{"grounds":"Rain"}`, `"Rain"`))
+    (_, ann, acme) = open_hall()
+    job = hire(acme, ann)
+    expect report_hours(acme, job, today(), "4").json_at("grounds") == "null"
+    expect acme.client.post("/jobs/{job}/end", body).json_at("grounds") == shown
+  })
+}
+
 test "someone whom saved data leaves misplaced is put right at their next ending or refusal" {
   hall = old_hall.misplaced(is_away: true)
   job = hall.jobs.get("c") else panic("she's on it")
