@@ -109,7 +109,7 @@ pub PassIndexes is store.Indexes<(Text, Text), Pass> {
 }
 
 // `bottom` is the place that the member got, or would have got, if the job reached the hour limit.
-pub data Ending { at: Moment, bottom: Place }
+pub data Ending { at: Moment, bottom: Place, grounds: Description? = none }
 
 pub type JobStage = active | ended(Ending) | refused
 

@@ -345,9 +345,9 @@ test "hours add up, and are reported for the job's member by its contractor" {
   expect broken_rule(hall, "acme", (state, _) => work(edit state, "bo", 8, 8)).contains("reports")
 }
 
-fn end_job(edit state: State, now: Moment) -> Place {
+fn end_job(edit state: State, now: Moment, grounds: Description? = "Rain") -> Place {
   bottom = state.new_place(now)
-  _ = state.jobs.update("ann", job => { job.stage = :ended(Ending { at: now, bottom }) })
+  _ = state.jobs.update("ann", job => { job.stage = :ended(Ending { at: now, bottom, grounds }) })
   bottom
 }
 
@@ -385,6 +385,26 @@ test "a job's ending notes the bottom of the list at that time" {
     _ = state.jobs.update("ann", job => { job.stage = :ended(ending) })
     set_status(edit state, edit tx, "ann", :waiting(top))
   }).contains("ending notes")
+}
+
+test "a job with no hours only ends on grounds, which never change" {
+  var hall = busy_hall()
+  hours: DayHours = each(0, 0.01)
+  grounds: Description? = if each(true, false) { "No harness" } else { none }
+  work(edit hall, "ann", hours, hours)
+  broken = broken_rule(hall, "acme", (state, tx) => {
+    _ = end_job(edit state, tx.now, grounds)
+    set_status(edit state, edit tx, "ann", :waiting(top), :job_ended(settled_at(top, hours)))
+  })
+
+  expect if hours == 0 and grounds is none { broken.contains("on grounds") } else { broken == "" }
+
+  (ended, bottom) = hall_after_job(hours)
+  expect broken_rule(ended, "acme", (state, tx) => {
+    _ = state.jobs.update("ann", job => {
+      job.stage = :ended(Ending { at: tx.now, bottom, grounds })
+    })
+  }).contains("terms are fixed")
 }
 
 test "a job's terms are fixed, and its member is back once it's over" {

@@ -402,6 +402,15 @@ fn guard_jobs(before: State, after: State, edit tx: Tx) {
     tx.keeps_rule("a job's ending notes the bottom of the list at that time", ends_true)
   proved require kept_ends_true
 
+  has_grounds = after.jobs.all_changes(before.jobs, (_, was, now) => {
+    job = now else return false
+    :ended(ending) = job.stage else return true
+    was?.stage == job.stage or job.hours > 0 or ending.grounds is not none
+  })
+
+  kept_has_grounds = tx.keeps_rule("a job with no hours only ends on grounds", has_grounds)
+  proved require kept_has_grounds
+
   refused_in_time = after.jobs.all_changes(before.jobs, (_, was, now) => {
     job = now else return false
     deadline = job.sent_at + Duration.from_seconds(before.policy().refusal_seconds)
