@@ -12,9 +12,6 @@
   worked. A new contractor's first call therefore can't have one, unless their share is 100%.
 - **Should a dispatcher be able to undo a mistake?** Nobody can. A place that was given up, even by
   a thief, is gone, and a job that was ended or refused in error stays so.
-- **May a contractor turn away those who are sent?** Here they can end a job with no hours, at no
-  cost. So they can call for three and keep only the third, without using their share, and the other
-  two get their places back but no reason. A hire with 0.01 hours also counts toward the share.
 - **Should disabling an account stop its calls and bids?** Here they stand. A disabled contractor's
   calls are filled, and cost missed bids, unless a dispatcher cancels them. A disabled member is sent
   on a bid, unless they're excused or suspended.
@@ -72,6 +69,8 @@ Calls
   even with no hours.
 - Being sent uses up a bid. If the call reopens, those who were sent may bid again, and the other
   bids still stand.
+- A job whose hours total 0 only ends with grounds, whoever ends it. Its member can read them, and
+  they never change. They aren't asked for if its hours are corrected to 0 after it has ended.
 - Canceling a call doesn't end the jobs of those already sent.
 
 Refusals
@@ -85,7 +84,7 @@ Refusals
 
 Requests by name
 - A hire from the list counts toward the share once any hours are reported for it. A hire by name
-  counts from when they're sent, unless they refuse.
+  counts from when they're sent, unless they refuse. Even 0.01 hours counts.
 - Changing a contractor's share starts both counts again from 0.
 
 Hours

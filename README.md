@@ -77,7 +77,7 @@ is `{"error": code, "message": text}`. A write may have an `idempotency-key` hea
 | `GET /calls/:id/dispatches`, `GET /dispatches/:id/passes` | dispatcher | Who was sent, and who was passed over |
 | `GET /jobs/:id`, `/hours` | its member or contractor | |
 | `PUT /jobs/:id/hours/:date` | its contractor | That day's `hours`, such as 7.5 |
-| `POST /jobs/:id/end` | its contractor | Puts the member back on the list |
+| `POST /jobs/:id/end` | its contractor | Puts the member back on the list. Takes `grounds`, which the job then shows, and needs them if its hours total 0 |
 | `POST /jobs/:id/refuse` | its member | Turns it down, within `refusal_seconds` and before any hours are reported |
 | `GET /healthz` | anyone | |
 
@@ -138,6 +138,7 @@ The proofs cover the calls that return, and take the store's library on trust.
 lines in src/state_rules.stet):
 - A job starts with no hours, under the hall's hour limit at that time, and its ending notes the
   bottom of the list at that time. A dispatch cites the rules that are in force.
+- A job with no hours only ends with grounds.
 - A job's hours change by just as much as its daily reports do.
 - Every change to a member adds to their history. History, dispatches, passes, a call's terms and old
   versions of the rules are never rewritten, and no member or contractor is removed.
@@ -157,7 +158,7 @@ src/history_rules.stet). These aren't proved, and don't look at rows that a chan
   author and time are true. For a password reset, only that a dispatcher made the entry is checked,
   and for a lockout's start or end, only that the account is now as the entry says.
 - A job is only refused by its member in time, or by a dispatcher.
-- A job's terms are fixed, and only its contractor or a dispatcher reports its hours. A contractor's
+- A job's terms and grounds are fixed, and only its contractor or a dispatcher reports its hours. A contractor's
   counts match its jobs. Nobody joins a list that's full, or posts more than a day's calls.
 
 **Only tested:** that valid requests are accepted, that calls are filled in order and not before

@@ -73,7 +73,10 @@ test "however a member came to have no bid, they're told just that, and can bid 
     if way is not :never_made { bid(call, [ann]) }
     if way is :withdrawn { _ = ann.client.delete("/calls/{call}/bid") }
     close_bidding()
-    if way is :job_ended { _ = acme.client.post("/jobs/{job_of(ann)}/end", "") }
+    if way is :job_ended {
+      _ = acme.client.post("/jobs/{job_of(ann)}/end", scenes.rained_out)
+    }
+
     if way is :job_refused { _ = refuse_job(ann) }
 
     // Bo's refusal reopens the call.

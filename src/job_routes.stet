@@ -6,7 +6,7 @@ import ./access
 import ./paging { Page, Wanted }
 import ./selection { Route }
 import ./state { database, Job, State }
-import ./terms { Hours }
+import ./terms { Description, Hours }
 
 pub fn add_routes(edit router: http.Router<Text>) {
   router.read("GET /jobs/:id", show)
@@ -15,7 +15,7 @@ pub fn add_routes(edit router: http.Router<Text>) {
 }
 
 // The contractor sees this too, so it has nothing about the member's place.
-pub data JobView is Json {
+pub data JobView {
   id: Text,
   call: Text,
   contractor: Text,
@@ -27,7 +27,10 @@ pub data JobView is Json {
   status: Text,
   hours: Hours,
   hour_limit: Hours,
+  grounds: Description?,
 }
+
+pub JobView is Json { writes_null = true }
 
 pub fn view(state: State, id: Str, job: Job) -> JobView {
   JobView {
@@ -46,6 +49,7 @@ pub fn view(state: State, id: Str, job: Job) -> JobView {
     },
     hours: job.hours,
     hour_limit: job.hour_limit,
+    grounds: if job.stage is :ended(ending) { ending.grounds } else { none },
   }
 }
 

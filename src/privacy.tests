@@ -52,7 +52,7 @@ test "nobody else can tell how many hours I worked, not even my other contractor
 
     // Her own refusal would be answered "job_begun", which tells of the hours.
     for outsider in [bo, rival] { _ = outsider.client.post("/jobs/{job}/refuse", "") }
-    _ = acme.client.post("/jobs/{job}/end", "")
+    _ = acme.client.post("/jobs/{job}/end", scenes.rained_out)
   })
 }
 

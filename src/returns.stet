@@ -1,5 +1,6 @@
 // How a member gets back on the list after a job.
 import error
+import json { Json }
 import server/http { Request, Response, SignedIn }
 import server/saved_state { Tx }
 import server/verbs { Verbs }
@@ -10,18 +11,32 @@ import ./penalties
 import ./places { Place }
 import ./reckoning { due_place, Reckoning }
 import ./state { Call, database, Ending, Job, Member, State }
+import ./terms { Description }
 
 pub fn add_routes(edit router: http.Router<Text>) {
   router.write("POST /jobs/:id/end", end)
   router.write("POST /jobs/:id/refuse", refuse)
 }
 
-fn end(caller: SignedIn<Text>, request: Request, id: Str) -> Response {
+data Layoff is Json { grounds: Description? }
+
+// The body may be left out.
+fn end(
+  caller: SignedIn<Text>,
+  request: Request,
+  id: Str,
+  body: http.Body,
+  layoff: http.Later<Layoff>,
+) -> Response {
+  grounds = if body.bytes.is_empty() { none } else { layoff.read().grounds }
   database.write(request, caller, (state, tx) => {
     job = access.job(state, caller, id, :employer)
     if job.stage is not :active { fail error.conflict("that job is over", code: "job_over") }
+    if job.hours == 0 and grounds is none {
+      fail error.new(422, "say why a job with no hours is ending", code: "grounds_needed")
+    }
 
-    ended = end_job(edit state, edit tx, id, job)
+    ended = end_job(edit state, edit tx, id, job, grounds)
     http.json_of(200, job_routes.view(state, id, ended))
   })
 }
@@ -31,7 +46,7 @@ pub spec fn place_of(state: State, member: Str) -> Place? {
 }
 
 // Returns the job as it now is.
-fn end_job(edit state: State, edit tx: Tx, id: Str, job: Job) -> Job {
+fn end_job(edit state: State, edit tx: Tx, id: Str, job: Job, grounds: Description?) -> Job {
   // They get the place that their hours give them, counting this job's.
   claim is_settled(state, job.member, job.held)
   claim state.jobs.row(id)?.stage is some(:ended(ending))
@@ -42,7 +57,7 @@ fn end_job(edit state: State, edit tx: Tx, id: Str, job: Job) -> Job {
   claim state.jobs.differs_only_at(old state.jobs, id) and state.jobs.row(id)?.hours == job.hours
 
   bottom = state.new_place(tx.now)
-  ended = Job { ..job, stage: :ended(Ending { at: tx.now, bottom }) }
+  ended = Job { ..job, stage: :ended(Ending { at: tx.now, bottom, grounds }) }
   state.jobs.put(id, ended)
 
   (place, settled) = settle(state, job.member, job.held) else panic("this job counts")

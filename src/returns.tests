@@ -3,7 +3,7 @@ import server/scenarios { kill, start, TestClient, wait }
 import ./old_hall
 import ./scenes {
   bid, job_of, Person, post_call, column, hire, is_refused, list_order, listed, log_in,
-  new_contractor, refuse_job, report_hours, today, with_server, work_a_day,
+  new_contractor, rained_out, refuse_job, report_hours, today, with_server, work_a_day,
 }
 
 with scenarios
@@ -43,7 +43,7 @@ test "two members return to their own places, in whichever order their jobs end"
     var jobs: List<Text> = [hire(acme, ann), hire(acme, bo)]
     _ = listed(hall, "di")
     if each(false, true) { jobs.reverse() }
-    for job in jobs { _ = acme.client.post("/jobs/{job}/end", "") }
+    for job in jobs { _ = acme.client.post("/jobs/{job}/end", rained_out) }
     expect list_order(hall) == ["ann", "bo", "cy", "di"]
   })
 }
@@ -281,7 +281,7 @@ test "someone whom saved data leaves misplaced is put right at their next ending
   hall = old_hall.misplaced(is_away: true)
   job = hall.jobs.get("c") else panic("she's on it")
   expect old_hall.puts_right(hall, "acme", (state, tx) => {
-    _ = end_job(edit state, edit tx, "c", job)
+    _ = end_job(edit state, edit tx, "c", job, "Rain")
   })
 
   expect old_hall.puts_right(hall, "ann", (state, tx) => {
@@ -310,8 +310,8 @@ test "any mix of jobs, refusals and late hours is accepted, and nobody keeps a u
 
       // One report comes while they're away, and another once they're back.
       report_any_hours(acme, jobs, edit rng)
-      expect hall.post("/jobs/{job}/{if is_refused_job { "refuse" } else { "end" }}", "").status()
-        == 200
+      (verb, body) = if is_refused_job { ("refuse", "") } else { ("end", rained_out) }
+      expect hall.post("/jobs/{job}/{verb}", body).status() == 200
       expect acme.client.post("/calls/{call}/cancel", "").status() == 200
       report_any_hours(acme, jobs, edit rng)
 

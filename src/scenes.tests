@@ -92,11 +92,16 @@ pub fn report_hours(by: Person, job: Str, date: Str, hours: Str) -> Reply {
   by.client.put("/jobs/{job}/hours/{date}", "\{\"hours\":{hours}}")
 }
 
+// The body that ends a job with no hours.
+pub const rained_out = `{"grounds":"Rained out"}`
+
 // Hires a member, reports one day's hours and ends the job, which it returns.
 pub fn work_a_day(contractor: Person, member: Person, hours: Str) -> Text {
   job = hire(contractor, member)
   expect report_hours(contractor, job, today(), hours).status() == 200
-  expect contractor.client.post("/jobs/{job}/end", "").status() == 200
+  expect contractor.client.post("/jobs/{job}/end", if hours == "0" { rained_out } else { "" })
+      .status()
+    == 200
   job
 }
 

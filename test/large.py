@@ -91,7 +91,7 @@ def run(pool):
 
     # Even if the list is full, someone on a job can get back on it.
     job = timed("jobs", "/contractors/me/jobs?limit=200", firm)["items"][0]
-    send("POST", f"/jobs/{job['id']}/end", firm)
+    send("POST", f"/jobs/{job['id']}/end", firm, {"grounds": "x" * 2000})
     assert send("GET", f"/members/{job['member']}", hall)["place"]["position"] == 1
 
     send("PUT", f"/jobs/{job['id']}/hours/{job['sent_at'][:10]}", firm, {"hours": 7.5})
