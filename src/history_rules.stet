@@ -85,7 +85,7 @@ fn status_after(
 // Whether it's one of the events that move nobody, and is true.
 fn is_true_note(before: State, after: State, tx: Tx, id: Str, event: Event) -> Bool {
   match event {
-    :record_changed(_) | :password_reset => tx.role >= dispatcher_role
+    :record_changed(_) | :password_reset => has_power_over(tx, id)
     :barred(barred) => after.bars.get((barred.contractor, id)) == barred.grounds
     :bar_lifted(lifted) =>
       before.bars.has((lifted.contractor, id)) and not after.bars.has((lifted.contractor, id))

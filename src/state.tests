@@ -4,7 +4,10 @@ import ./history { Barred, BarLifted, RecordChanged, Sent, SignedList }
 
 // Returns the name of the first rule that this edit breaks, or "" if it breaks none.
 fn broken_rule(before: State, user: Str, make_edit: fn(edit State, edit Tx)) -> Text {
-  role = if user == "hall" { dispatcher_role } else { 0 }
+  broken_rule_as(before, user, if user == "hall" { dispatcher_role } else { 0 }, make_edit)
+}
+
+fn broken_rule_as(before: State, user: Str, role: Int, make_edit: fn(edit State, edit Tx)) -> Text {
   var after = copy before, tx = saved_state.fake_tx(user, Moment.epoch(), role)
   make_edit(edit after, edit tx)
   saved_state.run_rules(before, after, edit tx)
@@ -594,6 +597,69 @@ test "only a dispatcher bars a member, who is told" {
   })
 
   expect if user == "hall" and is_told { broken == "" } else { broken.contains("bars a member") }
+}
+
+type Power =
+  | enroll
+  | rename_member
+  | excuse
+  | reset
+  | rename_firm
+  | set_share
+  | bar
+  | end
+  | refuse
+  | report
+
+// Uses a dispatcher's power on Ann or Acme, and returns those who mustn't be the dispatcher.
+fn use_power(edit state: State, edit tx: Tx, power: Power) -> List<Text> {
+  (ann, acme) = (state.member("ann"), state.contractor("acme"))
+  changed = RecordChanged { skills: [], standing: :good }
+  match power {
+    :enroll => {
+      state.record(edit tx, "cy", Member { name: "Cy", skills: [] }, :record_changed(changed))
+      return ["cy"]
+    }
+    :rename_member =>
+      state.record(edit tx, "ann", Member { ..ann, name: "Anne" }, :record_changed(changed))
+    :excuse => {
+      event = Event.record_changed(RecordChanged { ..changed, standing: :excused })
+      state.record(edit tx, "ann", Member { ..ann, standing: :excused }, event)
+    }
+    :reset => state.record(edit tx, "ann", ann, :password_reset)
+    :rename_firm => state.contractors.put("acme", Contractor { ..acme, name: "Apex" })
+    :set_share => state.contractors.put("acme", Contractor { ..acme, tally: Tally(100) })
+    :bar => {
+      state.bars.put(("acme", "ann"), "No harness")
+      state.record(edit tx, "ann", ann, :barred(Barred {
+        contractor: "acme",
+        grounds: "No harness",
+      }))
+    }
+    :end => {
+      _ = end_job(edit state, tx.now)
+      set_status(edit state, edit tx, "ann", :waiting(top), :job_ended(settled_at(top, 0)))
+    }
+    :refuse => refuse_job(edit state, edit tx)
+    :report => work(edit state, "ann", 8, 8)
+  }
+
+  match power {
+    :rename_firm | :set_share => ["acme"]
+    :bar | :refuse => ["ann", "acme"]
+    else => ["ann"]
+  }
+}
+
+test "nobody uses a dispatcher's powers on their own record" {
+  var hall = busy_hall(), parties = List<Text>()
+  _ = hall.jobs.update("ann", job => { job.sent_at = Moment.epoch() - 24h })
+  (power, user) = (each(Power.all), each("ann", "acme", "bo", "cy"))
+  broken = broken_rule_as(hall, user, dispatcher_role, (state, tx) => {
+    parties = use_power(edit state, edit tx, power)
+  })
+
+  expect (broken != "") == parties.has(user)
 }
 
 // Makes a fair change, but with this event in the entry that it adds to Ann's history.

@@ -38,14 +38,18 @@ pub State is saved_state.Stored {
   }
 }
 
+// Whether a dispatcher is making the change, and this account isn't their own.
+fn has_power_over(tx: Tx, id: Str) -> Bool { tx.role >= dispatcher_role and tx.user_id != id }
+
 fn guard_members(before: State, after: State, edit tx: Tx) {
-  by_dispatcher = after.members.all_changes(before.members, (_, was, now) => {
-    is_same = was?.skills == now?.skills and was?.standing == now?.standing
-    now is not none and (is_same or tx.role >= dispatcher_role)
+  by_dispatcher = after.members.all_changes(before.members, (id, was, now) => {
+    is_same =
+      was?.name == now?.name and was?.skills == now?.skills and was?.standing == now?.standing
+    now is not none and (is_same or has_power_over(tx, id))
   })
 
   kept_by_dispatcher =
-    tx.keeps_rule("only a dispatcher keeps the roster, and nobody is removed", by_dispatcher)
+    tx.keeps_rule("a dispatcher keeps the roster for others, and nobody is removed", by_dispatcher)
   proved require kept_by_dispatcher
 
   fairly_moved = after.members.all_changes(before.members, (id, was, now) => {
@@ -196,21 +200,27 @@ fn replay(state: State, member: Str, had: Place) -> Replay {
 }
 
 fn guard_contractors(before: State, after: State, edit tx: Tx) {
-  by_dispatcher = after.contractors.all_changes(before.contractors, (_, was, now) => {
-    is_same = was?.tally.percent == now?.tally.percent and was?.tally.period == now?.tally.period
-    now is not none and (is_same or tx.role >= dispatcher_role)
+  by_dispatcher = after.contractors.all_changes(before.contractors, (id, was, now) => {
+    is_same = was?.name == now?.name
+      and was?.tally.percent == now?.tally.percent
+      and was?.tally.period == now?.tally.period
+    now is not none and (is_same or has_power_over(tx, id))
   })
 
-  kept_6 =
-    tx.keeps_rule("only a dispatcher sets a share, and no contractor is removed", by_dispatcher)
-  proved require kept_6
+  kept_by_dispatcher = tx.keeps_rule(
+    "a dispatcher sets a share for others, and no contractor is removed",
+    by_dispatcher,
+  )
+  proved require kept_by_dispatcher
 
-  openly_barred = after.bars.all_changes(before.bars, ((_, member), _, _) => {
-    tx.role >= dispatcher_role
+  openly_barred = after.bars.all_changes(before.bars, ((contractor, member), _, _) => {
+    has_power_over(tx, contractor)
+      and has_power_over(tx, member)
       and after.history.count_under(member) > before.history.count_under(member)
   })
 
-  kept_openly_barred = tx.keeps_rule("only a dispatcher bars a member, who is told", openly_barred)
+  kept_openly_barred =
+    tx.keeps_rule("a dispatcher who is neither side bars a member, who is told", openly_barred)
   proved require kept_openly_barred
 }
 
@@ -417,10 +427,26 @@ fn guard_jobs(before: State, after: State, edit tx: Tx) {
     job.stage is not :refused
       or was?.stage == job.stage
       or (job.member == tx.user_id and tx.now < deadline)
-      or tx.role >= dispatcher_role
+      or is_neutral(tx, job)
   })
 
-  tx.guard_rule("a job is refused by its member in time, or by a dispatcher", refused_in_time)
+  kept_refused_in_time = tx.keeps_rule(
+    "a job is refused by its member in time, or by a neutral dispatcher",
+    refused_in_time,
+  )
+  proved require kept_refused_in_time
+
+  ended_by_employer = after.jobs.all_changes(before.jobs, (_, was, now) => {
+    job = now else return false
+    job.stage is not :ended(_)
+      or was?.stage == job.stage
+      or job.contractor == tx.user_id
+      or is_neutral(tx, job)
+  })
+
+  kept_ended_by_employer =
+    tx.keeps_rule("a job is ended by its contractor, or by a neutral dispatcher", ended_by_employer)
+  proved require kept_ended_by_employer
 
   // Tally's claim keeps its numbers within the share, and this keeps them true.
   tallies_match = after.contractors.all_changes(
@@ -449,10 +475,17 @@ fn guard_jobs(before: State, after: State, edit tx: Tx) {
     job = after.jobs.get(id) else return false
     now?.job == id
       and job.member == member
-      and (job.contractor == tx.user_id or tx.role >= dispatcher_role)
+      and (job.contractor == tx.user_id or is_neutral(tx, job))
   })
 
-  tx.guard_rule("a job's contractor or a dispatcher reports its member's hours", by_employer)
+  kept_by_employer =
+    tx.keeps_rule("a job's contractor or a neutral dispatcher reports its hours", by_employer)
+  proved require kept_by_employer
+}
+
+// Whether a dispatcher who is neither side of the job is making the change.
+fn is_neutral(tx: Tx, job: Job) -> Bool {
+  has_power_over(tx, job.member) and has_power_over(tx, job.contractor)
 }
 
 fn is_tally_true(state: State, id: Str) -> Bool {
