@@ -15,8 +15,6 @@
 - **Should disabling an account stop its calls and bids?** Here they stand. A disabled contractor's
   calls are filled, and cost missed bids, unless a dispatcher cancels them. A disabled member is sent
   on a bid, unless they're excused or suspended.
-- **May a dispatcher act on their own record?** Here one who is a member can change their own
-  skills and hours, and one who is a contractor their own share.
 - **Should changes to hours leave a trace?** A day's earlier figure and its author aren't kept, and
   there's no deadline. A member's history only shows a change that moves their place.
 - **Is a missed bid excused by an outage, or by a rule that changed while the call was open?** Here
@@ -41,6 +39,7 @@
 7. Only I and the dispatchers can see my history, my coverage and why I was passed over. A contractor
    sees only the hours that I worked for them.
 8. My place is the one that my hours give me, however late they were reported or corrected.
+9. Nobody uses a dispatcher's powers on their own record.
 
 ## Other rules
 The list
@@ -105,5 +104,8 @@ Accounts
 - An account is a member or a contractor, and never both. Neither is ever deleted.
 - A dispatcher can appoint another, but only the first account can dismiss one or reset their
   password.
+- When changing their own member or contractor record, or a job or bar that they're a party to, a
+  dispatcher has only an ordinary account's rights. That goes for the first account too, and none can
+  enroll themselves. They keep their powers over calls and the hall's rules.
 - A dispatcher who resets a password could sign in as that person, so a member's history shows it.
   It also shows when they were locked out and let back in, but not being made a dispatcher.

@@ -45,9 +45,11 @@ api $bo GET /members/me/coverage
 
 ## Routes
 
-`me` stands for the caller's own member or contractor id, and dispatchers may use anyone's. A list
-takes `limit` and `from`, and returns `items` and `next`, which is the next page's `from`. An error
-is `{"error": code, "message": text}`. A write may have an `idempotency-key` header.
+`me` stands for the caller's own member or contractor id, and dispatchers may use anyone's. But a
+dispatcher can't enroll themselves, and has only an ordinary account's rights to change their own
+record, jobs and bars. A list takes `limit` and `from`, and returns `items` and `next`, which is the
+next page's `from`. An error is `{"error": code, "message": text}`. A write may have an
+`idempotency-key` header.
 
 | Route | Who | What |
 |-|-|-|
@@ -142,8 +144,11 @@ lines in src/state_rules.stet):
 - A job's hours change by just as much as its daily reports do.
 - Every change to a member adds to their history. History, dispatches, passes, a call's terms and old
   versions of the rules are never rewritten, and no member or contractor is removed.
-- Only a dispatcher amends the rules, changes skills or standing, sets a share, or files or lifts a
-  bar. A contractor posts their own calls, and a member makes their own bids.
+- Only a dispatcher amends the rules. Only one who isn't a party to it changes a name, skills,
+  standing or a share, enrolls someone, or files or lifts a bar.
+- A job is only ended, and its hours reported, by its contractor. It's only refused by its member, in
+  time. A dispatcher who is neither of them may do all three.
+- A contractor posts their own calls, and a member makes their own bids.
 
 **Checked at run time,** on every change, by separate code that reads the stored rows, so that a
 change which fails isn't saved (the `guard_rule` lines in src/state_rules.stet and
@@ -155,16 +160,15 @@ src/history_rules.stet). These aren't proved, and don't look at rows that a chan
 - A place only moves as the rules say. Whenever a member's job or place changes, their jobs are
   added up again, and they have to be moved if that's due.
 - Playing back a change's history entries gives the member's new row, and each entry's numbers,
-  author and time are true. For a password reset, only that a dispatcher made the entry is checked,
+  author and time are true. For a password reset, only that another dispatcher made the entry is checked,
   and for a lockout's start or end, only that the account is now as the entry says.
-- A job is only refused by its member in time, or by a dispatcher.
-- A job's terms and grounds are fixed, and only its contractor or a dispatcher reports its hours. A contractor's
-  counts match its jobs. Nobody joins a list that's full, or posts more than a day's calls.
+- A job's terms and grounds are fixed. A contractor's counts match its jobs. Nobody joins a list
+  that's full, or posts more than a day's calls.
 
 **Only tested:** that valid requests are accepted, that calls are filled in order and not before
 bidding closes, which reason is recorded when several are true, what the other replies say, and
-surviving crashes and a failing disk. No stored rule says who may sign or leave the list, cancel a
-call, or end a job, so those rest on the lookups above and on tests.
+surviving crashes and a failing disk. No stored rule says who may sign or leave the list, or cancel
+a call, so those rest on the lookups above and on tests.
 - src/state.tests breaks each stored rule on purpose, and src/model.tests runs the server beside a
   plain model of the hall.
 - src/privacy.tests plays scenes with and without a member's hours, suspension or bar, and compares

@@ -1,7 +1,8 @@
 // Who may do what. A route that's only for dispatchers takes `http.Staff`, and every other test of
-// the caller is here.
+// the caller is here. Those that take a `Tx` are for changes, as the stored rules go by its user.
 import error
 import server/http { SignedIn }
+import server/saved_state { Tx }
 import server/store
 import ./history { Entry }
 import ./state { Call, Contractor, dispatcher_role, Job, Member, Pass, State }
@@ -105,32 +106,56 @@ pub fn own_call(state: State, caller: SignedIn<Text>, id: Str) -> Call {
   call
 }
 
-// Which side of a job may do something. A dispatcher may act for either.
-pub type Side = worker | employer | either
-
-pub fn job(state: State, caller: SignedIn<Text>, id: Str, side: Side) -> Job {
+// Either side of a job may see it.
+pub fn job(state: State, caller: SignedIn<Text>, id: Str) -> Job {
   claim if succeeds { state.jobs.row(id) == result }
   claim if succeeds {
-    caller.role >= dispatcher_role
-      or (result.member == caller.id and side is not :employer)
-      or (result.contractor == caller.id and side is not :worker)
+    caller.role >= dispatcher_role or result.member == caller.id or result.contractor == caller.id
   }
 
   job = error.found(state.jobs.get(id))
-  (is_worker, is_employer) = (acts_for(caller, job.member), acts_for(caller, job.contractor))
-  if not is_worker and not is_employer { fail error.not_found() }
-  if (side is :worker and not is_worker) or (side is :employer and not is_employer) {
+  if not acts_for(caller, job.member) and not acts_for(caller, job.contractor) {
+    fail error.not_found()
+  }
+
+  job
+}
+
+// Which side of a job may change it in some way. A dispatcher may act for either, unless they're
+// one of them.
+pub type Side = worker | employer
+
+pub fn job_to_change(state: State, tx: Tx, id: Str, side: Side) -> Job {
+  claim if succeeds { state.jobs.row(id) == result }
+  claim if succeeds {
+    (tx.role >= dispatcher_role and result.member != tx.user_id and result.contractor != tx.user_id)
+      or (result.member == tx.user_id and side is :worker)
+      or (result.contractor == tx.user_id and side is :employer)
+  }
+
+  job = error.found(state.jobs.get(id))
+  (is_worker, is_employer) = (job.member == tx.user_id, job.contractor == tx.user_id)
+  if not is_worker and not is_employer {
+    if tx.role < dispatcher_role { fail error.not_found() }
+  } else if (side is :worker and not is_worker) or (side is :employer and not is_employer) {
     fail error.forbidden("that's for the other side of the job to do", code: "not_allowed")
   }
 
   job
 }
 
-// A member has only so long to refuse a job, or they could work first. A dispatcher has no limit.
-pub fn permit_refusal(state: State, caller: SignedIn<Text>, sent_at: Moment, now: Moment) {
-  is_late = now - sent_at >= Duration.from_seconds(state.policy().refusal_seconds)
-  if is_late and not is_dispatcher(caller) {
+// A member has only so long to refuse their own job, or they could work first.
+pub fn permit_refusal(state: State, tx: Tx, refused: Job) {
+  is_late = tx.now >= refused.sent_at + Duration.from_seconds(state.policy().refusal_seconds)
+  if is_late and refused.member == tx.user_id {
     fail error.conflict("the time for refusing that job is over", code: "too_late")
+  }
+}
+
+// For a change that only dispatchers make, to the record of this account.
+pub fn refuse_own_record(tx: Tx, id: Str) {
+  if id == tx.user_id {
+    fail error.forbidden("another dispatcher has to do that for you")
   }
 }
 

@@ -3,6 +3,7 @@
 import error
 import json { Json }
 import server/http { Request, Response, SignedIn, Staff }
+import server/saved_state { Tx }
 import server/verbs { Verbs }
 import ./access
 import ./history { Barred, BarLifted }
@@ -30,14 +31,25 @@ pub fn bars_page(state: State, caller: SignedIn<Text>, id: Str, wanted: Wanted) 
   }))
 }
 
+// The ids of the contractor and the member that a path names, neither of whom is the dispatcher.
+fn parties(state: State, tx: Tx, id: Str, member: Str) -> (Text, Text) {
+  contractor = access.id_in_path(tx.user_id, id)
+  member_id = access.id_in_path(tx.user_id, member)
+  if not state.contractors.has(contractor) or not state.members.has(member_id) {
+    fail error.not_found()
+  }
+
+  access.refuse_own_record(tx, contractor)
+  access.refuse_own_record(tx, member_id)
+  (contractor, member_id)
+}
+
 data NewBar is Json { grounds: Description }
 
 fn file(caller: Staff<Text>, request: Request, id: Str, member: Str, new: NewBar) -> Response {
   database.write(request, caller, (state, tx) => {
-    contractor = access.id_in_path(caller.id, id)
-    member_id = access.id_in_path(caller.id, member)
-    if not state.contractors.has(contractor) { fail error.not_found() }
-    row = error.found(state.members.get(member_id))
+    (contractor, member_id) = parties(state, tx, id, member)
+    row = state.member(member_id)
     state.bars.put((contractor, member_id), new.grounds)
     state.record(edit tx, member_id, row, :barred(Barred { contractor, grounds: new.grounds }))
     http.empty(204)
@@ -46,8 +58,7 @@ fn file(caller: Staff<Text>, request: Request, id: Str, member: Str, new: NewBar
 
 fn lift(caller: Staff<Text>, request: Request, id: Str, member: Str) -> Response {
   database.write(request, caller, (state, tx) => {
-    contractor = access.id_in_path(caller.id, id)
-    member_id = access.id_in_path(caller.id, member)
+    (contractor, member_id) = parties(state, tx, id, member)
     if not state.bars.has((contractor, member_id)) { fail error.not_found() }
     state.bars.remove((contractor, member_id))
     state.record(edit tx, member_id, state.member(member_id), :bar_lifted(BarLifted { contractor }))

@@ -58,7 +58,7 @@ fn show(caller: SignedIn<Text>, request: Request, id: Str) -> JobView {
 }
 
 pub fn one_job(state: State, caller: SignedIn<Text>, id: Str) -> JobView {
-  view(state, id, access.job(state, caller, id, :either))
+  view(state, id, access.job(state, caller, id))
 }
 
 fn list_for_member(

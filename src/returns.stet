@@ -30,7 +30,7 @@ fn end(
 ) -> Response {
   grounds = if body.bytes.is_empty() { none } else { layoff.read().grounds }
   database.write(request, caller, (state, tx) => {
-    job = access.job(state, caller, id, :employer)
+    job = access.job_to_change(state, tx, id, :employer)
     if job.stage is not :active { fail error.conflict("that job is over", code: "job_over") }
     if job.hours == 0 and grounds is none {
       fail error.new(422, "say why a job with no hours is ending", code: "grounds_needed")
@@ -69,13 +69,13 @@ fn end_job(edit state: State, edit tx: Tx, id: Str, job: Job, grounds: Descripti
 // A dispatcher does this for a member who didn't turn up.
 fn refuse(caller: SignedIn<Text>, request: Request, id: Str) -> Response {
   database.write(request, caller, (state, tx) => {
-    job = access.job(state, caller, id, :worker)
+    job = access.job_to_change(state, tx, id, :worker)
     if job.stage is not :active { fail error.conflict("that job is over", code: "job_over") }
     if job.has_worked {
       fail error.conflict("work on that job has begun", code: "job_begun")
     }
 
-    access.permit_refusal(state, caller, job.sent_at, tx.now)
+    access.permit_refusal(state, tx, job)
     refused = turn_down(edit state, edit tx, id, job)
     http.json_of(200, job_routes.view(state, id, refused))
   })

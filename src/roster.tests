@@ -1,6 +1,6 @@
 import json
 import server/scenarios
-import ./scenes { column, is_refused, log_in, new_contractor, new_member, sign_up, with_server }
+import ./scenes { is_refused, log_in, new_contractor, new_member, sign_up, with_server }
 
 with scenarios
 
@@ -35,7 +35,7 @@ test "a skill has one spelling" {
   })
 }
 
-test "a dispatcher who is enrolled can write `me` for their id in the dispatchers' routes" {
+test "`me` in the dispatchers' routes is their own record, which they can't change" {
   with_server(() => {
     hall = log_in("hall")
     (ann, acme) = (new_member(hall, "ann"), new_contractor(hall, "acme"))
@@ -43,12 +43,12 @@ test "a dispatcher who is enrolled can write `me` for their id in the dispatcher
       _ = hall.put("/accounts/{person.id}/access", `{"access":"dispatcher"}`)
     }
 
-    expect ann.client.patch("/members/me", `{"name":"Ann Ruiz"}`).text_at("id") == ann.id
-    expect acme.client.patch("/contractors/me", `{"name":"Acme Steel"}`).text_at("id") == acme.id
+    expect ann.client.patch("/members/me", `{"name":"Ann Ruiz"}`).status() == 403
+    expect acme.client.patch("/contractors/me", `{"name":"Acme Steel"}`).status() == 403
     for (by, path) in [(ann, "{acme.id}/bars/me"), (acme, "me/bars/{ann.id}")] {
-      expect by.client.put("/contractors/{path}", `{"grounds":"No harness"}`).status() == 204
-      expect column(hall.get("/contractors/{acme.id}/bars"), "member") == [ann.id]
-      expect by.client.delete("/contractors/{path}").status() == 204
+      expect by.client.put("/contractors/{path}", `{"grounds":"No harness"}`).status() == 403
+      expect hall.get("/contractors/{acme.id}/bars").int_at("items.size") == 0
+      expect by.client.delete("/contractors/{path}").status() == 403
     }
 
     // The first account is neither a member nor a contractor.

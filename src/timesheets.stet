@@ -28,7 +28,7 @@ fn report(
   new: Report,
 ) -> Response {
   database.write(request, caller, (state, tx) => {
-    job = access.job(state, caller, id, :employer)
+    job = access.job_to_change(state, tx, id, :employer)
     if job.stage is :refused {
       fail error.conflict("that job was refused", code: "job_refused")
     }
@@ -103,7 +103,7 @@ pub fn hours_page(state: State, caller: SignedIn<Text>, id: Str, wanted: Wanted)
     }
   }
 
-  job = access.job(state, caller, id, :either)
+  job = access.job(state, caller, id)
   shifts = state.shifts.all_with_key(it => it.job, id)
 
   // They're all this job's, but a proof doesn't know what an index on disk holds.
