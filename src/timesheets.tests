@@ -1,9 +1,9 @@
 import tasks
-import server/scenarios
+import server/scenarios { kill, start }
 import ./old_hall
 import ./scenes {
   bid, close_bidding, column, hire, is_refused, job_of, list_order, listed, log_in, new_contractor,
-  post_call, report_hours, with_server,
+  post_call, report_hours, sign_up, today, with_server,
 }
 
 with scenarios
@@ -76,6 +76,79 @@ test "reports that arrive together are all counted" {
     )
     expect hall.get("/jobs/{job}").json_at("hours") == "24.00"
     expect acme.client.get("/contractors/me").int_at("hires_from_list") == 1
+  })
+}
+
+test "a changed figure is on record, for the job's two sides and the dispatchers" {
+  with_server(() => {
+    hall = log_in("hall")
+    (ann, bob, dee) = (listed(hall, "ann"), listed(hall, "bob"), listed(hall, "dee"))
+    (acme, rival) = (new_contractor(hall, "acme"), new_contractor(hall, "rival"))
+    for dispatcher in [ann, dee] {
+      _ = hall.put("/accounts/{dispatcher.id}/access", `{"access":"dispatcher"}`)
+    }
+
+    job = hire(acme, ann)
+    expect report_hours(acme, job, today(), "24").status() == 200
+    expect report_hours(ann, job, today(), "2").status() == 403
+    expect report_hours(dee, job, today(), "2").status() == 200
+    _ = hall.put("/accounts/{ann.id}/access", `{"access":"ordinary"}`)
+    kill()
+    start([])
+
+    for reader in [ann.client, acme.client, hall] {
+      reports = reader.get("/jobs/{job}/reports")
+      expect column(reports, "by") == [dee.id, acme.id]
+      expect column(reports, "date") == ["2027-03-02", "2027-03-02"]
+      expect reports.json_at("items.0.hours") == "2.00"
+        and reports.json_at("items.0.was") == "24.00"
+      expect reports.json_at("items.1.hours") == "24.00"
+        and reports.json_at("items.1.was") == "null"
+      expect reports.text_at("items.0.at").starts_with("2027-03-02T09:00")
+    }
+
+    for other in [bob.client, rival.client, sign_up("stranger")] {
+      expect other.get("/jobs/{job}/reports").status() == 404
+    }
+  })
+}
+
+test "every accepted report is listed with its own job, even one that changes nothing" {
+  with_server(() => {
+    hall = log_in("hall")
+    (ann, bo, acme) = (listed(hall, "ann"), listed(hall, "bo"), new_contractor(hall, "acme"))
+    (other, job) = (hire(acme, bo), hire(acme, ann))
+    history = ann.client.get("/members/me/history").body
+    _ = report_hours(acme, other, today(), "5")
+    for _ in 0..11 { _ = report_hours(acme, job, today(), "0") }
+    _ = report_hours(acme, job, "2027-03-04", "8")
+    expect report_hours(acme, job, "2027-03-09", "8").status() == 422
+
+    first = ann.client.get("/jobs/{job}/reports?limit=10")
+    expect first.text_at("items.0.date") == "2027-03-04" and first.json_at("items.0.was") == "null"
+    rest = ann.client.get("/jobs/{job}/reports?from={first.text_at("next")}")
+    expect rest.int_at("items.size") == 2 and rest.json_at("next") == "null"
+    expect rest.json_at("items.0.was") == "0.00" and rest.json_at("items.1.was") == "null"
+    expect ann.client.get("/members/me/history").body == history
+  })
+}
+
+test "reports for one day that arrive together each note the figure that they replaced" {
+  with_server(() => {
+    hall = log_in("hall")
+    (ann, acme) = (listed(hall, "ann"), new_contractor(hall, "acme"))
+    job = hire(acme, ann)
+    _ = simulate(
+      only: [],
+      () => tasks.map_index(3, i => report_hours(acme, job, "2027-03-02", "{i}")),
+    )
+    reports = hall.get("/jobs/{job}/reports")
+    expect reports.json_at("items.0.hours") == hall.get("/jobs/{job}").json_at("hours")
+    for i in 0..2 {
+      expect reports.json_at("items.{i}.was") == reports.json_at("items.{i + 1}.hours")
+    }
+
+    expect reports.json_at("items.2.was") == "null"
   })
 }
 
