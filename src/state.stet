@@ -1,6 +1,7 @@
 // The stored data. Its two parts have the rules that every change to it has to pass.
 part state_rules, history_rules
 
+import json { Json }
 import time
 import server/saved_state { Tx }
 import server/store
@@ -167,6 +168,10 @@ pub ShiftIndexes is store.Indexes<ShiftKey, Shift> {
   fn add_keys(edit self, _key: ShiftKey, shift: Shift) { @job.add(shift.job) }
 }
 
+// A report of one day's hours. `was` is the figure that it replaced, and `by` is who made it.
+pub data Report { date: time.Date, hours: DayHours, was: DayHours?, by: Text, at: Moment }
+pub Report is Json { writes_null = true }
+
 // `refusals` is by the number of the place that each was made from. It leaves out one that cost its
 // member the place, since nothing can return them to it.
 pub data HistoryIndexes { refusals: store.Index<Int> }
@@ -194,6 +199,8 @@ pub type State {
   pub passes: store.Table<(Text, Text), Pass, store.OnDisk, PassIndexes> = store.Table(),
   pub jobs: store.Table<Text, Job, store.InMemory, JobIndexes> = store.Table(),
   pub shifts: store.Table<ShiftKey, Shift, store.OnDisk, ShiftIndexes> = store.Table(),
+  // by job, and numbered from 1 for each
+  pub reports: store.Table<(Text, Int), Report, store.OnDisk> = store.Table(),
   pub last_place_number: Int = 0,
 }
 

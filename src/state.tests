@@ -330,12 +330,11 @@ fn busy_hall() -> State {
   hall
 }
 
-fn work(edit state: State, member: Str, shift_hours: DayHours, job_hours: WorkedHours) {
-  state.shifts.put((member, time.date(Moment.epoch()), "ann"), Shift {
-    job: "ann",
-    hours: shift_hours,
-  })
-
+fn work(edit state: State, member: Str, hours: DayHours, job_hours: WorkedHours, by: Str = "acme") {
+  (date, number) = (time.date(Moment.epoch()), state.reports.size() + 1)
+  was = state.shifts.get((member, date, "ann"))?.hours
+  state.reports.put(("ann", number), Report { date, hours, was, by, at: Moment.epoch() })
+  state.shifts.put((member, date, "ann"), Shift { job: "ann", hours })
   _ = state.jobs.update("ann", job => { job.hours = job_hours })
 }
 
@@ -346,6 +345,35 @@ test "hours add up, and are reported for the job's member by its contractor" {
     .contains("its shifts")
   expect broken_rule(hall, "ann", (state, _) => work(edit state, "ann", 8, 8)).contains("reports")
   expect broken_rule(hall, "acme", (state, _) => work(edit state, "bo", 8, 8)).contains("reports")
+}
+
+test "every change to a day's hours has a true report, which is never rewritten" {
+  var hall = busy_hall()
+  work(edit hall, "ann", 8, 8)
+  slip = each(0..9)
+  broken = broken_rule(hall, "acme", (state, tx) => {
+    work(edit state, "ann", 2, 2)
+    _ = state.reports.update(("ann", 2), report => match slip {
+      0 => report.date = time.date(tx.now + 24h)
+      1 => report.hours = 8
+      2 => report.was = none
+      3 => report.by = "hall"
+      4 => report.at = tx.now - 1h
+      else => {}
+    })
+
+    if slip == 5 { state.reports.remove(("ann", 2)) }
+    if slip == 6 { state.reports.remove(("ann", 1)) }
+    if slip == 7 {
+      _ = state.reports.update(("ann", 1), report => { report.hours = 2 })
+    }
+  })
+
+  expect if slip == 8 { broken == "" } else { broken.contains("report") }
+
+  // Even one that changes nothing has to come from someone who may report.
+  expect broken_rule(hall, "ann", (state, _) => work(edit state, "ann", 8, 8, by: "ann"))
+    .contains("report is true")
 }
 
 fn end_job(edit state: State, now: Moment, grounds: Description? = "Rain") -> Place {
@@ -641,7 +669,7 @@ fn use_power(edit state: State, edit tx: Tx, power: Power) -> List<Text> {
       set_status(edit state, edit tx, "ann", :waiting(top), :job_ended(settled_at(top, 0)))
     }
     :refuse => refuse_job(edit state, edit tx)
-    :report => work(edit state, "ann", 8, 8)
+    :report => work(edit state, "ann", 8, 8, by: tx.user_id)
   }
 
   match power {

@@ -19,6 +19,7 @@ pub State is saved_state.Stored {
       passes: _,
       jobs: _,
       shifts: _,
+      reports: _,
       last_place_number: _,
     } = after
 
@@ -34,6 +35,7 @@ pub State is saved_state.Stored {
     guard_calls(before, after, edit tx)
     guard_dispatches(before, after, edit tx)
     guard_jobs(before, after, edit tx)
+    guard_reports(before, after, edit tx)
     guard_history(before, after, edit tx)
   }
 }
@@ -486,6 +488,31 @@ fn guard_jobs(before: State, after: State, edit tx: Tx) {
 // Whether a dispatcher who is neither side of the job is making the change.
 fn is_neutral(tx: Tx, job: Job) -> Bool {
   has_power_over(tx, job.member) and has_power_over(tx, job.contractor)
+}
+
+fn guard_reports(before: State, after: State, edit tx: Tx) {
+  on_record = after.shifts.all_changes(before.shifts, ((_, date, job), _, _) => {
+    key = (job, after.reports.count_under(job))
+    not before.reports.has(key) and after.reports.get(key)?.date == date
+  })
+
+  kept_on_record = tx.keeps_rule("every change to a day's hours has a new report", on_record)
+  proved require kept_on_record
+
+  are_true = after.reports.all_changes(before.reports, ((id, _), was, now) => {
+    report = now else return false
+    job = after.jobs.get(id) else return false
+    day = (job.member, report.date, id)
+    was is none
+      and after.shifts.get(day)?.hours == report.hours
+      and before.shifts.get(day)?.hours == report.was
+      and report.by == tx.user_id
+      and report.at == tx.now
+      and (job.contractor == tx.user_id or is_neutral(tx, job))
+  })
+
+  kept_are_true = tx.keeps_rule("a report is true, and is never rewritten", are_true)
+  proved require kept_are_true
 }
 
 fn is_tally_true(state: State, id: Str) -> Bool {
