@@ -15,8 +15,6 @@
 - **Should disabling an account stop its calls and bids?** Here they stand. A disabled contractor's
   calls are filled, and cost missed bids, unless a dispatcher cancels them. A disabled member is sent
   on a bid, unless they're excused or suspended.
-- **Should changes to hours leave a trace?** A day's earlier figure and its author aren't kept, and
-  there's no deadline. A member's history only shows a change that moves their place.
 - **Is a missed bid excused by an outage, or by a rule that changed while the call was open?** Here
   it isn't.
 - **Should one account's history be limited?** It isn't. A script that signs and leaves the list can
@@ -40,6 +38,7 @@
    sees only the hours that I worked for them.
 8. My place is the one that my hours give me, however late they were reported or corrected.
 9. Nobody uses a dispatcher's powers on their own record.
+10. Every change to my hours is on record, with who made it.
 
 ## Other rules
 The list
@@ -89,15 +88,18 @@ Requests by name
 Hours
 - Hours have up to two decimal places, and are at most 24 a day on one job. Their date can be up to a
   day outside the job in UTC, to allow for time zones.
-- Hours can be reported or corrected after a job has ended, and a later report replaces that day's.
-- A waiting member then moves at once, and their history says so. One on a job moves when it ends, or
-  just after refusing it. The refusal counts at the place that they were sent from, so one too many
+- Hours can be reported or corrected after a job has ended, with no deadline, and a later report
+  replaces that day's. A report that moves nobody adds nothing to their history.
+- If a report changes their place, a waiting member moves at once, and their history says so. One on
+  a job moves when it ends, or just after refusing it. The refusal counts at the place that they were sent from, so one too many
   there still sends them to the bottom. No dispatch is redone.
 - History gives the numbers for the member's last ended job, whichever was corrected. `is_restored`
   says that they're no lower than the place that they were sent to that job from.
 - Someone whom an earlier version left misplaced is put right at their next report of hours, ending
   or refusal, which may be a missed bid. Refusals that it wiped only come back if a correction returns
   them to that place again.
+- Every accepted report is kept, even one that repeats the day's figure. Those made before reports
+  were kept aren't listed, but the next one for that day has their figure as `was`.
 - Coverage is worked out under the hall's current rules, and spare hours aren't banked.
 
 Accounts

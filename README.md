@@ -78,6 +78,7 @@ next page's `from`. An error is `{"error": code, "message": text}`. A write may 
 | `PUT`, `DELETE /calls/:id/bid` | member, in person | "I would take this", or not |
 | `GET /calls/:id/dispatches`, `GET /dispatches/:id/passes` | dispatcher | Who was sent, and who was passed over |
 | `GET /jobs/:id`, `/hours` | its member or contractor | |
+| `GET /jobs/:id/reports` | its member or contractor | Every report of hours, newest first: `date`, `hours`, `was`, `by` and `at` |
 | `PUT /jobs/:id/hours/:date` | its contractor | That day's `hours`, such as 7.5 |
 | `POST /jobs/:id/end` | its contractor | Puts the member back on the list. Takes `grounds`, which the job then shows, and needs them if its hours total 0 |
 | `POST /jobs/:id/refuse` | its member | Turns it down, within `refusal_seconds` and before any hours are reported |
@@ -127,11 +128,11 @@ The proofs cover the calls that return, and take the store's library on trust.
   with exactly the member's stored hours for it, and its total and verdict follow from those. Every
   period that ends in the year 2 or later gets an answer.
 - **Privacy** (src/privacy.stet, src/access.stet). For anyone but a dispatcher, no GET's reply or
-  refusal depends on the stored history, passes or daily hours, unless it asks for the caller's own.
-  Those lists, and lists of jobs, are paged from the caller's own rows. A job's daily hours are that
-  job's alone, and only its member and its contractor get them. The lookups of a member, a
-  contractor, a job or a contractor's own call only succeed for someone it belongs to, or a
-  dispatcher.
+  refusal depends on the stored history, passes, daily hours or reports, unless it asks for the
+  caller's own. Those lists, and lists of jobs, are paged from the caller's own rows. A job's daily
+  hours and reports are that job's alone, and only its member and its contractor get them. The
+  lookups of a member, a contractor, a job or a contractor's own call only succeed for someone it
+  belongs to, or a dispatcher.
   The proof leaves out the two lists of calls, replies to writes, what's added to the caller's own
   rows to show them, and what other tables hold, such as a job's total hours or a member's standing.
   Those are only tested, as is that each route passes the real caller. Timing isn't covered at all.
@@ -141,7 +142,8 @@ lines in src/state_rules.stet):
 - A job starts with no hours, under the hall's hour limit at that time, and its ending notes the
   bottom of the list at that time. A dispatch cites the rules that are in force.
 - A job with no hours only ends with grounds.
-- A job's hours change by just as much as its daily reports do.
+- A job's hours change by just as much as its days' hours do. Every change to a day's hours adds a
+  report, with the true figure, earlier figure, author and time, and no report is ever rewritten.
 - Every change to a member adds to their history. History, dispatches, passes, a call's terms and old
   versions of the rules are never rewritten, and no member or contractor is removed.
 - Only a dispatcher amends the rules. Only one who isn't a party to it changes a name, skills,

@@ -5,7 +5,7 @@ import server/http { SignedIn }
 import server/saved_state { Tx }
 import server/store
 import ./history { Entry }
-import ./state { Call, Contractor, dispatcher_role, Job, Member, Pass, State }
+import ./state { Call, Contractor, dispatcher_role, Job, Member, Pass, Report, State }
 
 fn is_dispatcher(caller: SignedIn<Text>) -> Bool { caller.role >= dispatcher_role }
 
@@ -119,6 +119,20 @@ pub fn job(state: State, caller: SignedIn<Text>, id: Str) -> Job {
   }
 
   job
+}
+
+pub type ReportRows = store.Iter<(Text, Int), Report, store.OnDisk>
+
+// The rows are all that job's, so a contractor never sees a report of hours worked for another.
+pub fn reports(state: State, caller: SignedIn<Text>, id: Str) -> ReportRows {
+  claim if succeeds {
+    every key: (Text, Int) {
+      result.plan.rows.get(key) == if key.0 == id { state.reports.row(key) } else { none }
+    }
+  }
+
+  _ = job(state, caller, id)
+  state.reports.all().under(id)
 }
 
 // Which side of a job may change it in some way. A dispatcher may act for either, unless they're

@@ -1,5 +1,5 @@
-// Proves that no GET tells a member or a contractor anything from the tables of history, passes and
-// shifts, apart from the four that show their own rows. Nothing calls this code.
+// Proves that no GET tells a member or a contractor anything from the tables of history, passes,
+// shifts and reports, apart from the five that show their own rows. Nothing calls this code.
 import error
 import time { YearMonth }
 import server/http { SignedIn }
@@ -35,8 +35,9 @@ pub type Get =
   | bars
   | job
   | job_hours
+  | job_reports
 
-// Replacing those three tables with any others changes no reply and no refusal. `id` and `wanted`
+// Replacing those four tables with any others changes no reply and no refusal. `id` and `wanted`
 // are the path's id and the query's page. This doesn't call access.stet, or a mistake there would
 // change the rule along with the code.
 pub fn secrets_change_no_reply(
@@ -51,7 +52,7 @@ pub fn secrets_change_no_reply(
 
   is_own = match get {
     :history | :passes | :coverage(_) => id == "me" or id == caller.id
-    :job_hours =>
+    :job_hours | :job_reports =>
       state.jobs.get(id) is some(job) and (job.member == caller.id or job.contractor == caller.id)
     else => false
   }
@@ -74,6 +75,8 @@ pub fn secrets_change_no_reply(
     :bars => ignores(edit state, other, it => bars.bars_page(it, caller, id, wanted))
     :job => ignores(edit state, other, it => job_routes.one_job(it, caller, id))
     :job_hours => ignores(edit state, other, it => timesheets.hours_page(it, caller, id, wanted))
+    :job_reports =>
+      ignores(edit state, other, it => timesheets.reports_page(it, caller, id, wanted))
   }
 }
 
@@ -92,6 +95,7 @@ fn ignores<T: Owned>(
   state.history = copy other.history
   state.passes = copy other.passes
   state.shifts = copy other.shifts
+  state.reports = copy other.reports
   after = outcome(state, reply)
   proof_only(identical(before, after))
 }

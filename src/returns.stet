@@ -131,6 +131,7 @@ pub fn settle_again(edit state: State, edit tx: Tx, member_id: Str) {
   // That's the only move that it makes.
   claim state.members.differs_only_at(old state.members, member_id)
   claim identical(state.jobs, old state.jobs) and identical(state.shifts, old state.shifts)
+  claim identical(state.reports, old state.reports)
 
   member = state.member(member_id)
   current = member.place() else return

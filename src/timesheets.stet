@@ -9,15 +9,16 @@ import ./access
 import ./job_routes
 import ./paging { Page, Wanted }
 import ./returns
-import ./state { database, Job, Shift, State }
+import ./state { database, Job, Report, Shift, State }
 import ./terms { DayHours }
 
 pub fn add_routes(edit router: http.Router<Text>) {
   router.write("PUT /jobs/:id/hours/:date", report)
   router.read("GET /jobs/:id/hours", list)
+  router.read("GET /jobs/:id/reports", list_reports)
 }
 
-data Report is Json { hours: DayHours }
+data NewReport is Json { hours: DayHours }
 
 // A second report for a day replaces the first.
 fn report(
@@ -25,7 +26,7 @@ fn report(
   request: Request,
   id: Str,
   date: time.Date,
-  new: Report,
+  new: NewReport,
 ) -> Response {
   database.write(request, caller, (state, tx) => {
     job = access.job_to_change(state, tx, id, :employer)
@@ -55,12 +56,16 @@ fn save_hours(
   claim state.shifts.row((job.member, date, id))?.hours == hours
   claim state.shifts.differs_only_at(old state.shifts, (job.member, date, id))
 
+  // It's on record, even if it changes nothing.
+  claim state.reports.count_in(:under(id)) == (old state).reports.count_in(:under(id)) + 1
+
   // However late it comes, its member ends up where their hours put them, and nobody else moves.
   claim returns.is_settled_since(old state, state, job.member)
   claim state.members.differs_only_at(old state.members, job.member)
 
   key = (job.member, date, id)
-  replaced = state.shifts.get(key) else Shift { job: id, hours: 0 }
+  earlier = state.shifts.get(key)
+  replaced = earlier else Shift { job: id, hours: 0 }
   if replaced.job != id { panic("a shift's key has its job") }
 
   var worked = Job { ..job, hours: job.hours - replaced.hours + hours }
@@ -69,6 +74,9 @@ fn save_hours(
     count_hire(edit state, job)
   }
 
+  // Reports are numbered for each job, since a gap in ids that count up would tell others of one.
+  entry = Report { date, hours, was: earlier?.hours, by: tx.user_id, at: tx.now }
+  state.reports.insert((id, state.reports.count_under(id) + 1), entry)
   state.shifts.put(key, Shift { job: id, hours })
   state.jobs.put(id, worked)
   returns.settle_again(edit state, edit tx, job.member)
@@ -110,4 +118,13 @@ pub fn hours_page(state: State, caller: SignedIn<Text>, id: Str, wanted: Wanted)
   paging.reply(shifts.page<Day>(wanted.from, wanted.limit, ((member, date, job_id), shift) => {
     if member == job.member and job_id == id { Day { date, hours: shift.hours } } else { none }
   }))
+}
+
+fn list_reports(caller: SignedIn<Text>, request: Request, id: Str, wanted: Wanted) -> Page<Report> {
+  database.read(request, state => reports_page(state, caller, id, wanted))
+}
+
+pub fn reports_page(state: State, caller: SignedIn<Text>, id: Str, wanted: Wanted) -> Page<Report> {
+  reports = access.reports(state, caller, id).reversed()
+  paging.reply(reports.page(wanted.from, wanted.limit, (_, entry) => copy entry))
 }

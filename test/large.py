@@ -95,6 +95,7 @@ def run(pool):
     assert send("GET", f"/members/{job['member']}", hall)["place"]["position"] == 1
 
     send("PUT", f"/jobs/{job['id']}/hours/{job['sent_at'][:10]}", firm, {"hours": 7.5})
+    assert timed("reports", f"/jobs/{job['id']}/reports?limit=200", firm)["items"][0]["hours"] == 7.5
     send("PATCH", "/rules", hall, {"coverage_months": 24})
     assert timed("coverage", f"/members/{job['member']}/coverage", hall)["hours"] == 7.5
 
