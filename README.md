@@ -150,7 +150,8 @@ lines in src/state_rules.stet):
   standing or a share, enrolls someone, or files or lifts a bar.
 - A job is only ended, and its hours reported, by its contractor. It's only refused by its member, in
   time. A dispatcher who is neither of them may do all three.
-- A contractor posts their own calls, and a member makes their own bids.
+- A contractor posts their own calls, and a member makes their own bids. Only its contractor or a
+  dispatcher cancels a call, and only the member or a dispatcher gives up a place.
 
 **Checked at run time,** on every change, by separate code that reads the stored rows, so that a
 change which fails isn't saved (the `guard_rule` lines in src/state_rules.stet and
@@ -169,8 +170,8 @@ src/history_rules.stet). These aren't proved, and don't look at rows that a chan
 
 **Only tested:** that valid requests are accepted, that calls are filled in order and not before
 bidding closes, which reason is recorded when several are true, what the other replies say, and
-surviving crashes and a failing disk. No stored rule says who may sign or leave the list, or cancel
-a call, so those rest on the lookups above and on tests.
+surviving crashes and a failing disk. No stored rule says who may sign a member onto the list, so that
+rests on the lookups above and on tests.
 - src/state.tests breaks each stored rule on purpose, and src/model.tests runs the server beside a
   plain model of the hall.
 - src/privacy.tests plays scenes with and without a member's hours, suspension or bar, and compares

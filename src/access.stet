@@ -34,6 +34,21 @@ pub fn member(state: State, caller: SignedIn<Text>, path_id: Str) -> (Text, Memb
   (id, error.found(state.members.get(id)))
 }
 
+// A member signs the list or leaves it, or a dispatcher does that for them.
+pub fn member_to_move(state: State, tx: Tx, path_id: Str) -> (Text, Member) {
+  claim if succeeds { state.members.row(result.0) == result.1 }
+  claim if succeeds { result.0 == tx.user_id or tx.role >= dispatcher_role }
+
+  id = id_in_path(tx.user_id, path_id)
+  permit_owner(tx, id)
+  (id, error.found(state.members.get(id)))
+}
+
+// Anyone but that account's owner and the dispatchers gets 404.
+fn permit_owner(tx: Tx, id: Str) {
+  if tx.user_id != id and tx.role < dispatcher_role { fail error.not_found() }
+}
+
 pub fn contractor(state: State, caller: SignedIn<Text>, path_id: Str) -> (Text, Contractor) {
   claim if succeeds { state.contractors.row(result.0) == result.1 }
   claim if succeeds { result.0 == caller.id or caller.role >= dispatcher_role }
@@ -96,13 +111,19 @@ pub fn visible_call(state: State, caller: SignedIn<Text>, id: Str) -> Call {
   }
 }
 
-pub fn own_call(state: State, caller: SignedIn<Text>, id: Str) -> Call {
+fn own_call(state: State, caller: SignedIn<Text>, id: Str) -> Call {
   claim if succeeds {
     result.contractor == caller.id or caller.role >= dispatcher_role
   }
 
   call = error.found(state.calls.get(id))
   if not acts_for(caller, call.contractor) { fail error.not_found() }
+  call
+}
+
+pub fn call_to_cancel(state: State, tx: Tx, id: Str) -> Call {
+  call = error.found(state.calls.get(id))
+  permit_owner(tx, call.contractor)
   call
 }
 

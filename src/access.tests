@@ -1,7 +1,7 @@
 import server/scenarios { move_clock, TestClient }
 import ./scenes {
-  column, hire, is_refused, job_of, listed, log_in, new_contractor, Person, rained_out, refuse_job,
-  report_hours, sign_up, today, with_server,
+  bid, close_bidding, column, hire, is_refused, job_of, listed, log_in, new_contractor, Person,
+  post_call, rained_out, refuse_job, report_hours, sign_up, today, with_server, work_a_day,
 }
 
 with scenarios
@@ -94,5 +94,49 @@ test "a dispatcher can't enroll themselves, or reset their own password or acces
     expect ann.client.put("/accounts/{ann.id}/password", `{"password":"a long one"}`).status()
       == 403
     expect ann.client.put("/accounts/{ann.id}/access", `{"access":"disabled"}`).status() == 403
+  })
+}
+
+test "however they're tied to a call, no member or other contractor can cancel it" {
+  with_server(() => {
+    hall = log_in("hall")
+    (ann, passed, sent, refuser) =
+      (listed(hall, "ann"), listed(hall, "bob"), listed(hall, "cy"), listed(hall, "dee"))
+    (named, acme, rival) =
+      (listed(hall, "ed"), new_contractor(hall, "acme"), new_contractor(hall, "rival"))
+    _ = work_a_day(acme, ann, "8")
+    call = post_call(acme, 2, by_name: [named])
+    bid(call, [sent, refuser])
+    close_bidding()
+    expect refuse_job(refuser).status() == 200
+    bid(call, [ann])
+
+    for other in [ann, passed, sent, refuser, named, rival] {
+      expect other.client.post("/calls/{call}/cancel", "").status() == 404
+      expect hall.get("/calls/{call}").text_at("status") == "open"
+    }
+
+    expect hall.post("/calls/{call}/cancel", "").text_at("status") == "canceled"
+  })
+}
+
+test "however they're tied to a member, no contractor or other member can give up their place" {
+  with_server(() => {
+    hall = log_in("hall")
+    (ann, bob) = (listed(hall, "ann"), listed(hall, "bob"))
+    firms = ["earlier", "acme", "calling", "barring"].map(name => new_contractor(hall, name))
+    for firm in firms[..2] { _ = work_a_day(firm, ann, "8") }
+    bid(post_call(firms[2], 1, by_name: [ann]), [ann, bob])
+    _ = hall.put("/contractors/{firms[3].id}/bars/{ann.id}", `{"grounds":"No harness"}`)
+
+    for other in firms + [bob] {
+      expect other.client.delete("/members/{ann.id}/place").status() == 404
+      expect ann.client.get("/members/me").int_at("place.position") == 1
+    }
+
+    expect hall.delete("/members/{ann.id}/place").status() == 204
+    for other in firms + [bob] {
+      expect other.client.post("/members/{ann.id}/place", "").status() == 404
+    }
   })
 }

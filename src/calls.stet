@@ -133,8 +133,8 @@ pub fn one_call(state: State, caller: SignedIn<Text>, id: Str) -> CallView {
 
 // Nobody else is sent after this. Those who have already been sent keep their jobs.
 fn cancel(caller: SignedIn<Text>, request: Request, id: Str) -> Response {
-  database.write(request, caller, (state, _) => {
-    call = Call { ..access.own_call(state, caller, id), stage: :canceled }
+  database.write(request, caller, (state, tx) => {
+    call = Call { ..access.call_to_cancel(state, tx, id), stage: :canceled }
     state.calls.put(id, call)
     http.json_of(200, view(state, caller, id, call))
   })

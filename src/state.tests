@@ -92,6 +92,15 @@ test "a new place is at the bottom of the list" {
     .contains("only moves")
 }
 
+test "only the member or a dispatcher gives up a place" {
+  user = each("ann", "hall", "acme", "bo", "")
+  broken = broken_rule(hall_after_job(8).0, user, (state, tx) => {
+    set_status(edit state, edit tx, "ann", :off_list)
+  })
+
+  expect if user == "ann" or user == "hall" { broken == "" } else { broken.contains("gives up") }
+}
+
 test "nobody joins a list that's full" {
   var hall = small_hall()
   away = each(9_998, 9_999)
@@ -142,6 +151,14 @@ test "a contractor posts their own calls, whose terms never change" {
   larger = Call { ..call, headcount: 2 }
   expect broken_rule(hall, "acme", (state, _) => state.calls.put("call", larger))
     .contains("never change")
+}
+
+test "only its contractor or a dispatcher cancels a call" {
+  user = each("acme", "hall", "ann", "bo", "rival", "")
+  canceled = Call { ..one_opening(), stage: :canceled }
+  broken =
+    broken_rule(hall_with_bids(["ann"]), user, (state, _) => state.calls.put("call", canceled))
+  expect if user == "acme" or user == "hall" { broken == "" } else { broken.contains("cancels") }
 }
 
 test "a call is dated now, and is within its contractor's daily limit" {

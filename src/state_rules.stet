@@ -54,6 +54,14 @@ fn guard_members(before: State, after: State, edit tx: Tx) {
     tx.keeps_rule("a dispatcher keeps the roster for others, and nobody is removed", by_dispatcher)
   proved require kept_by_dispatcher
 
+  own_choice = after.members.all_changes(before.members, (id, was, now) => {
+    is_leaving = (was?.status else :off_list) is not :off_list and now?.status is some(:off_list)
+    not is_leaving or id == tx.user_id or tx.role >= dispatcher_role
+  })
+
+  kept_own_choice = tx.keeps_rule("only the member or a dispatcher gives up a place", own_choice)
+  proved require kept_own_choice
+
   fairly_moved = after.members.all_changes(before.members, (id, was, now) => {
     now is some(member)
       and is_fair_move(before, after, tx.now, id, was?.status else :off_list, member.status)
@@ -236,6 +244,17 @@ fn guard_calls(before: State, after: State, edit tx: Tx) {
   kept_terms_fixed =
     tx.keeps_rule("a contractor posts their own calls, whose terms never change", terms_fixed)
   proved require kept_terms_fixed
+
+  own_cancel = after.calls.all_changes(before.calls, (_, was, now) => {
+    call = now else return false
+    call.stage is not :canceled
+      or was?.stage == call.stage
+      or call.contractor == tx.user_id
+      or tx.role >= dispatcher_role
+  })
+
+  kept_own_cancel = tx.keeps_rule("only its contractor or a dispatcher cancels a call", own_cancel)
+  proved require kept_own_cancel
 
   within_quota = after.calls.all_changes(before.calls, (_, was, now) => {
     call = now else return false

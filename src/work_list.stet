@@ -33,7 +33,7 @@ pub fn list_page(state: State, caller: SignedIn<Text>, wanted: Wanted) -> Page<L
 
 fn sign(caller: SignedIn<Text>, request: Request, id: Str) -> Response {
   database.write(request, caller, (state, tx) => {
-    (member_id, member) = access.member(state, caller, id)
+    (member_id, member) = access.member_to_move(state, tx, id)
     add_to_list(edit state, edit tx, member_id, member)
     Created(roster.view(state, member_id)).respond()
   })
@@ -57,7 +57,7 @@ fn add_to_list(edit state: State, edit tx: Tx, id: Str, member: Member) {
 
 fn leave(caller: SignedIn<Text>, request: Request, id: Str) -> Response {
   database.write(request, caller, (state, tx) => {
-    (member_id, member) = access.member(state, caller, id)
+    (member_id, member) = access.member_to_move(state, tx, id)
     if member.place() is none { fail error.conflict("not on the list", code: "not_listed") }
     state.record(edit tx, member_id, Member { ..member, status: :off_list }, :left_list)
     http.empty(204)
