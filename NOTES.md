@@ -1,29 +1,11 @@
 # Notes
 
 ## Open questions about the spec
-- **Does someone who quits a short job get their place back?** Many halls say no, but the spec
-  makes no exception, so here they do, however the job ended.
-- **What is a refusal?** Here it's turning down a job that you were sent to. It's also not bidding
-  on a call that you could have had and that then went to someone behind you, which a hall can
-  turn off.
-- **Which hires is the share of requests by name a share of?** The spec gives no period, so here
-  it's all of a contractor's hires since their share was last changed. So that it's never exceeded,
-  even for a moment, a request has to be earned first, by hires from the list who have really
-  worked. A new contractor's first call therefore can't have one, unless their share is 100%.
-- **Should a dispatcher be able to undo a mistake?** Nobody can. A place that was given up, even by
-  a thief, is gone, and a job that was ended or refused in error stays so.
-- **Should disabling an account stop its calls and bids?** Here they stand. A disabled contractor's
-  calls are filled, and cost missed bids, unless a dispatcher cancels them. A disabled member is sent
-  on a bid, unless they're excused or suspended.
-- **Is a missed bid excused by an outage, or by a rule that changed while the call was open?** Here
-  it isn't.
-- **Should one account's history be limited?** It isn't. A script that signs and leaves the list can
-  add tens of GB a day to the disk, until a dispatcher disables its account.
-- **How much may the list give away?** Members see its order, and everyone's skills. So they can see
-  that someone was sent or went to the bottom, and may guess why, though no reply says. A call that
-  reopens just as someone returns to the list shows who refused it.
-- **Is there one list?** Here there is. Many halls keep several books, such as one for travelers.
-- **The spec gives no numbers.** The defaults are guesses, and the hall can change them all.
+- **Should a token figure excuse a contractor from giving grounds?** Here it does. They can report 0.01
+  hours and end the job with none, and even correct it to 0 afterwards. The job's reports show that.
+- **Should a dispatcher be kept from working through another account?** Here they aren't. One who is
+  a member can appoint a second account of their own, or reset their contractor's password and sign
+  in as them. A report then names that account, and a contractor has no history to show the reset.
 
 ## Rules that must always hold
 1. Nobody is passed over without a recorded reason from the hall's rules, and the reason is true.
@@ -42,6 +24,7 @@
 
 ## Other rules
 The list
+- There is one list, with no separate books. The hall can change every default in README.md's table.
 - A member starts at the place that they got when they last signed the list, or last went to the
   bottom for refusals. The jobs that they've ended since are added up in order. Whenever the total
   reaches that job's limit, their place becomes the bottom as it was when that job ended, and the
@@ -50,10 +33,15 @@ The list
 - Exactly the hour limit isn't short. The limit is the one in force when the member was sent.
 - Refusals stay with the place that they were made from. A new place has none, and a correction that
   returns a member to an old one brings its refusals back.
+- A short job keeps its member's place however it ended, even if they quit.
 - Leaving the list gives up the place. Being excused, suspended, barred or locked out doesn't.
 - Members see everyone's name and position on the list. Contractors see neither positions nor bids.
+- So members can see that someone was sent or went to the bottom, and may guess why, though no reply
+  says. A call that reopens just as someone returns to the list shows who refused it.
+- Nobody can undo a place that was given up, or a job that was ended or refused in error.
 
 Calls
+- A contractor may post 500 calls in 24 hours.
 - Calls are filled in the order that they close, so a member who bid on several gets the first that
   reaches them. Nobody can close one early.
 - A member is judged as they are when the call is filled, and needs every skill that it lists.
@@ -72,15 +60,20 @@ Calls
 - Canceling a call doesn't end the jobs of those already sent.
 
 Refusals
+- A refusal is turning down a job that you were sent to. Unless the hall turns that off, it's also not
+  bidding on a call that you could have had.
 - Not bidding only counts if someone behind the member was sent in turn, and nothing was added to
   the member's history after the call was posted. So calls that are open together cost one at most.
-- Nor does it count while the member's account is disabled.
+- Nor does it count while the member's account is disabled. An outage doesn't excuse it, and nor does
+  a rule that changed while the call was open.
 - Members who go to the bottom in the same dispatch keep their order.
 - A member can refuse a job until `refusal_seconds` have passed since they were sent. That's the rule
   in force when they refuse, and not the one when they were sent.
 - A dispatcher can refuse a job for a member who didn't turn up, even after that. A contractor can't.
 
 Requests by name
+- The share is of all a contractor's hires since it was last changed. A request has to be earned
+  first, so a new contractor's first call can't have one unless their share is 100%.
 - A hire from the list counts toward the share once any hours are reported for it. A hire by name
   counts from when they're sent, unless they refuse. Even 0.01 hours counts.
 - Changing a contractor's share starts both counts again from 0.
@@ -104,6 +97,9 @@ Hours
 
 Accounts
 - An account is a member or a contractor, and never both. Neither is ever deleted.
+- A disabled account's calls and bids stand. Its calls are filled, and cost missed bids, and its member
+  is sent on a bid.
+- Nothing limits how much one account adds to history or to the reports of hours.
 - A dispatcher can appoint another, but only the first account can dismiss one or reset their
   password.
 - When changing their own member or contractor record, or a job or bar that they're a party to, a

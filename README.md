@@ -43,6 +43,9 @@ api $bo GET /members/me            # He has his old place.
 api $bo GET /members/me/coverage
 ```
 
+Disabling an account doesn't stop its calls or its bids. So when you disable a contractor, cancel
+their open calls, and when you disable a member, set their standing to `excused`.
+
 ## Routes
 
 `me` stands for the caller's own member or contractor id, and dispatchers may use anyone's. But a
