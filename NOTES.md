@@ -84,8 +84,8 @@ Hours
 - Hours can be reported or corrected after a job has ended, with no deadline, and a later report
   replaces that day's. A report that moves nobody adds nothing to their history.
 - If a report changes their place, a waiting member moves at once, and their history says so. One on
-  a job moves when it ends, or just after refusing it. The refusal counts at the place that they were sent from, so one too many
-  there still sends them to the bottom. No dispatch is redone.
+  a job moves when it ends, or just after refusing it. The refusal counts at the place that they
+  were sent from, so one too many there still sends them to the bottom. No dispatch is redone.
 - History gives the numbers for the member's last ended job, whichever was corrected. `is_restored`
   says that they're no lower than the place that they were sent to that job from.
 - Someone whom an earlier version left misplaced is put right at their next report of hours, ending

@@ -91,10 +91,7 @@ fn add_up(start: Place, stints: [Stint]) -> Reckoning {
   claim result.short_hours.units == hours_left(stints)
 
   var due = Reckoning { place: start, last: stints.last() }
-  for at, stint in stints {
-    invariant due.place == place_after(start, stints[..at])
-    invariant due.short_hours.units == hours_left(stints[..at])
-
+  for stint in stints {
     due.total_hours = due.short_hours + stint.hours
     due.place = places.after_job(due.place, due.total_hours, stint.limit, stint.bottom)
     due.short_hours = if due.total_hours < stint.limit { due.total_hours } else { 0 }

@@ -9,7 +9,7 @@ import ./history { Settled }
 import ./job_routes
 import ./penalties
 import ./places { Place }
-import ./reckoning { due_place, Reckoning }
+import ./reckoning { due_place }
 import ./state { Call, database, Ending, Job, Member, State }
 import ./terms { Description }
 
@@ -41,7 +41,7 @@ fn end(
   })
 }
 
-pub spec fn place_of(state: State, member: Str) -> Place? {
+spec fn place_of(state: State, member: Str) -> Place? {
   if state.members.row(member)?.status is some(:waiting(place)) { place } else { none }
 }
 
@@ -60,7 +60,8 @@ fn end_job(edit state: State, edit tx: Tx, id: Str, job: Job, grounds: Descripti
   ended = Job { ..job, stage: :ended(Ending { at: tx.now, bottom, grounds }) }
   state.jobs.put(id, ended)
 
-  (place, settled) = settle(state, job.member, job.held) else panic("this job counts")
+  (place, settled) =
+    settle(state, job.member, job.held) else panic("a job that has just ended counts")
   member = Member { ..state.member(job.member), status: :waiting(place) }
   state.record(edit tx, job.member, member, :job_ended(settled))
   ended
