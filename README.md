@@ -119,11 +119,11 @@ The proofs cover the calls that return, and take the store's library on trust.
   far as it has room. That the counts match its jobs is checked.
 - **Short jobs** (src/reckoning.stet, src/returns.stet, src/timesheets.stet). After a job is ended
   or refused, or hours are reported while they wait, a member has the place that their stored jobs
-  give them, added up as NOTES.md says. Under one limit, that's their original place just when the
-  jobs total less than it. None of the three moves anyone else. That's proved of the functions that
-  those routes call, and checked of every change. The proof finds a member's start by following their
-  jobs back, and that it's where they last signed or went down for refusals is only tested. The count
-  of refusals at a place that they move to is checked.
+  give them, added up as NOTES.md says. Under one limit that's above 0, that's their original place
+  just when the jobs total less than it. None of the three moves anyone else. That's proved of the
+  functions that those routes call, and checked of every change. The proof finds a member's start by
+  following their jobs back, and that it's where they last signed or went down for refusals is only
+  tested. The count of refusals at a place that they move to is checked.
 - **Refusals** (src/places.stet). Given a member's count, a refusal only costs a place once it's over
   the number allowed.
 - **Coverage** (src/coverage.stet, src/timesheets.stet). A report is stored as that day's hours on
@@ -180,4 +180,5 @@ rests on the lookups above and on tests.
 - src/privacy.tests plays scenes with and without a member's hours, suspension or bar, and compares
   every byte that the others are sent.
 - A full list's refusal is tested in the gate on 10,000 rows. slow/longest_list.sh does that over
-  HTTP, and fills the largest call from a full list, which takes under a second.
+  HTTP, and fills the largest call from a full list, which takes under a second. Its members have no
+  past jobs, which take time to add up for each one who is charged a missed bid.
