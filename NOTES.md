@@ -1,18 +1,14 @@
 # Notes
 
 ## Open questions about the spec
-- **Should a token figure excuse a contractor from giving grounds?** Here it does. They can report 0.01
-  hours and end the job with none, and even correct it to 0 afterwards. The job's reports show that.
-- **Should a dispatcher be kept from working through another account?** Here they aren't. One who is
-  a member can appoint a second account of their own, or reset their contractor's password and sign
-  in as them. A report then names that account, and a contractor has no history to show the reset.
+None.
 
 ## Rules that must always hold
 1. Nobody is passed over without a recorded reason from the hall's rules, and the reason is true.
 2. A member whose short jobs total less than the hour limit returns to their original place.
 3. Requests by name never exceed a contractor's allowed share of hires.
-4. I'm only sent to a job that I asked for and can do, and to one at a time. A call never gets more
-   people than it asked for.
+4. I'm only sent to a job that I asked for, by hand or by my card, and can do, and to one at a time.
+   A call never gets more people than it asked for.
 5. I'm only sent to the bottom of the list for reaching the hour limit or for too many refusals, and
    every change to my place is in my history.
 6. My hours toward health coverage are exactly those reported for my jobs.
@@ -21,6 +17,10 @@
 8. My place is the one that my hours give me, however late they were reported or corrected.
 9. Nobody uses a dispatcher's powers on their own record.
 10. Every change to my hours is on record, with who made it.
+11. My card only sends me to work that it covers, and never to a call that I've turned down.
+12. Not bidding never costs me a refusal if my card had already ruled the call out on a term that the
+    hall excuses.
+13. Only I and the dispatchers can see my card.
 
 ## Other rules
 The list
@@ -46,24 +46,46 @@ Calls
   reaches them. Nobody can close one early.
 - A member is judged as they are when the call is filled, and needs every skill that it lists.
 - If several reasons apply, the one recorded is the first of: suspended, excused, barred, lacks a
-  skill, didn't bid.
+  skill, didn't bid. That last is `outside_card` if they have a card that doesn't cover the call,
+  even if they also turned it down or their account is disabled, and otherwise `no_bid`.
 - A member who is asked for by name still has to be on the list, qualify and bid. Requests are
   granted in the list's order, and count even if that member's turn had come anyway. One that isn't
   granted leaves its opening to the list, and the member their ordinary turn.
 - A call that too few bid on closes short, and the contractor posts another.
 - A refusal reopens a closed call for a full period of bidding. A job that ends doesn't reopen it,
   even with no hours.
-- Being sent uses up a bid. If the call reopens, those who were sent may bid again, and the other
-  bids still stand.
+- Being sent uses up a bid. If the call reopens, those who were sent may bid again by hand, and the
+  other bids still stand.
 - A job whose hours total 0 only ends with grounds, whoever ends it. Its member can read them, and
   they never change. They aren't asked for if its hours are corrected to 0 after it has ended.
 - Canceling a call doesn't end the jobs of those already sent.
+- A call gives all three of its terms or none, and has to give them while the hall has areas. A null
+  isn't given. A hall with no areas refuses any call with terms, and any card.
+- An area that isn't the hall's gets `no_such_area` however it's spelled, but `terms_needed` comes
+  first. Changing the hall's areas alters no call or card, so those in a dropped area still match.
+
+Cards
+- A card covers a call that's in one of its areas and meets both minimums. It plays no part in a call
+  without terms. It lasts through jobs and leaving the list.
+- The card that a member has when a call is filled is their bid if it covers the call, even for a
+  request by name. It isn't if they've withdrawn from that call or been sent to it before, or while
+  their account is disabled. A bid by hand counts whatever the card says.
+- Withdrawing is a `DELETE` of the bid while bidding is open, even with no bid or card. It's for good,
+  so after that only a bid by hand counts. One that gets `bidding_closed` changes nothing.
+- On an open call, `has_bid` is for either kind, even if the member couldn't be sent. On any other,
+  it's only for a bid by hand that wasn't used.
+- A pass's `unmet` is from the card that they had when the call was filled. Dispatchers see it too.
+- Every accepted card is in its member's history, even one that repeats the last. Removing a card
+  that isn't there gets 204, and adds nothing.
 
 Refusals
 - A refusal is turning down a job that you were sent to. Unless the hall turns that off, it's also not
-  bidding on a call that you could have had.
-- Not bidding only counts if someone behind the member was sent in turn, and nothing was added to
-  the member's history after the call was posted. So calls that are open together cost one at most.
+  bidding on a call that you could have had, whether the pass says `no_bid` or `outside_card`.
+- Not bidding only counts if someone behind the member was sent in turn, and nothing but changes of
+  card was added to the member's history after the call was posted. So calls that are open together
+  cost one at most.
+- It doesn't count if the card that they had when the call was posted fails it on a term that's in
+  `card_excuses` when it's filled. For a call that has reopened, that's when it was first posted.
 - Nor does it count while the member's account is disabled. An outage doesn't excuse it, and nor does
   a rule that changed while the call was open.
 - Members who go to the bottom in the same dispatch keep their order.
@@ -97,8 +119,8 @@ Hours
 
 Accounts
 - An account is a member or a contractor, and never both. Neither is ever deleted.
-- A disabled account's calls and bids stand. Its calls are filled, and cost missed bids, and its member
-  is sent on a bid.
+- A disabled account's calls and bids by hand stand. Its calls are filled, and cost missed bids, and
+  its member is sent on such a bid.
 - Nothing limits how much one account adds to history or to the reports of hours.
 - A dispatcher can appoint another, but only the first account can dismiss one or reset their
   password.

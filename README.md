@@ -5,8 +5,7 @@ A union hall's dispatch service, as a JSON API that stores its data.
 Members sign the out-of-work list. A contractor posts a call, members bid on it, and when bidding
 closes the service fills it from the top of the list. Everyone who was skipped can see why, and who
 was sent from behind them. The contractor reports hours, which count toward health coverage, and a
-member whose jobs were short gets their place back. NOTES.md has the finer rules, and the open
-questions.
+member whose jobs were short gets their place back. NOTES.md has the finer rules.
 
 ## Running it
 
@@ -98,6 +97,13 @@ next page's `from`. An error is `{"error": code, "message": text}`. A write may 
 
 Work that was done before a refusal can't be reported, so it counts toward neither the hour limit nor
 health coverage.
+
+Two safeguards have limits, which the hall accepts:
+- Any hours at all excuse a contractor from giving grounds. They can report 0.01 hours, end the job
+  with no grounds, and even correct it to 0 afterwards. The job's reports show that.
+- A dispatcher is only kept from their own record through their own account. One who is a member can
+  appoint a second account of their own, or reset their contractor's password and sign in as them. A
+  report then names that account, and a contractor has no history to show the reset.
 
 The list holds 10,000 members, counting those on jobs. A call is for up to 500, and a contractor may
 post one while it has fewer than 200 open. It may post 500 in any 24 hours, counting canceled ones.
