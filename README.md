@@ -74,7 +74,7 @@ next page's `from`. An error is `{"error": code, "message": text}`. A write may 
 | `PATCH /contractors/:id` | dispatcher | `name`, `name_share_percent` |
 | `GET /contractors/:id`, `/calls`, `/jobs`, `/bars` | that contractor | Its share and counts of hires, and its own records |
 | `PUT`, `DELETE /contractors/:id/bars/:member` | dispatcher | Files a not-for-rehire letter with its `grounds`, or lifts it |
-| `POST /calls` | contractor | `description`, `headcount`, `skills`, `by_name` (member ids) |
+| `POST /calls` | contractor | `description`, `headcount`, `skills`, `by_name` (member ids), and the terms: `area`, `pay` (hourly, 0.01 to 1,000) and `days` (1 to 1,000). The call and its jobs show those, or nulls |
 | `GET /calls/:id` | member, its contractor | |
 | `POST /calls/:id/cancel` | its contractor | |
 | `PUT`, `DELETE /calls/:id/bid` | member, in person | "I would take this", or not |
@@ -94,6 +94,7 @@ next page's `from`. An error is `{"error": code, "message": text}`. A write may 
 | `bidding_seconds` | 86400 | How long a call is open |
 | `refusal_seconds` | 86400 | How long after being sent a member may refuse. A dispatcher can still do it for them |
 | `coverage_hours`, `coverage_months` | 360, 3 | The hours that coverage takes, in that many calendar months |
+| `areas` | none | Up to 50 names, formed like skills. While there are any, a call has to give its terms |
 
 Work that was done before a refusal can't be reported, so it counts toward neither the hour limit nor
 health coverage.

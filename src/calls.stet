@@ -4,9 +4,11 @@ import json { Json }
 import server/http { Created, Reply, Request, Response, SignedIn }
 import server/verbs { Verbs }
 import ./access
+import ./hall_rules
 import ./paging { Page, Wanted }
+import ./policy { Policy }
 import ./state { Call, database, max_daily_calls, State }
-import ./terms { Description, Headcount, Skills }
+import ./terms { CallTerms, Days, Description, Headcount, Pay, Skills }
 
 pub fn add_routes(edit router: http.Router<Text>) {
   router.write("POST /calls", post)
@@ -21,6 +23,7 @@ pub fn add_routes(edit router: http.Router<Text>) {
 const max_open_calls = 200  // for each contractor
 
 // Only a member is sent `has_bid`, and only the contractor and dispatchers are sent `by_name`.
+// The terms are always sent, as nulls if there are none.
 pub data CallView is Json {
   id: Text,
   contractor: Text,
@@ -28,6 +31,9 @@ pub data CallView is Json {
   description: Text,
   skills: Skills,
   headcount: Int,
+  area: Text??,
+  pay: Pay??,
+  days: Days??,
   hired: Int,
   posted_at: Moment,
   status: Text,
@@ -44,6 +50,9 @@ fn view(state: State, caller: SignedIn<Text>, id: Str, call: Call) -> CallView {
     description: call.description,
     skills: call.skills,
     headcount: call.headcount,
+    area: some(call.terms?.area),
+    pay: some(call.terms?.pay),
+    days: some(call.terms?.days),
     hired: state.hired(id),
     posted_at: call.posted_at,
     status: match call.stage {
@@ -62,12 +71,26 @@ data NewCall is Json {
   skills: Skills = [],
   headcount: Headcount,
   by_name: List<Text> = [],
+  area: Text?,
+  pay: Pay?,
+  days: Days?,
+}
+
+fn NewCall.terms(self, policy: Policy) -> CallTerms? {
+  match (@area, @pay, @days) {
+    (some(area), some(pay), some(days)) => {
+      hall_rules.check_area(policy, area)
+      CallTerms { area, pay, days }
+    }
+    (none, none, none) if policy.areas.is_empty() => none
+    else => fail error.new(422, "give the call's area, pay and days", code: "terms_needed")
+  }
 }
 
 fn post(caller: SignedIn<Text>, request: Request, new: NewCall) -> Response {
   database.write(request, caller, (state, tx) => {
     access.permit_contractor(state, caller)
-    NewCall { description, skills, headcount, by_name } = new
+    NewCall { description, skills, headcount, by_name, .. } = new
     if by_name.size > headcount or Set.of(by_name).size != by_name.size {
       fail error.bad_request(
         "name each member once, and no more than the headcount",
@@ -79,6 +102,7 @@ fn post(caller: SignedIn<Text>, request: Request, new: NewCall) -> Response {
       fail error.new(422, "one of those ids isn't a member's", code: "no_such_member")
     }
 
+    terms = new.terms(state.policy())
     if state.calls.count_by(it => it.open_by_contractor, caller.id) >= max_open_calls {
       fail error.conflict("you have too many open calls", code: "too_many_calls")
     }
@@ -96,6 +120,7 @@ fn post(caller: SignedIn<Text>, request: Request, new: NewCall) -> Response {
       by_name,
       posted_at: tx.now,
       stage,
+      terms,
     }
 
     id = tx.new_id()

@@ -1,6 +1,7 @@
 import server/scenarios { move_clock }
 import ./scenes {
-  bid, column, is_refused, log_in, new_contractor, new_member, post_call, with_server,
+  bid, close_bidding, column, is_refused, job_of, listed, log_in, new_contractor, new_member,
+  north_and_south, post_call, with_server,
 }
 
 with scenarios
@@ -101,5 +102,55 @@ test "a contractor posts at most 500 calls in 24 hours, even if they cancel them
     move_clock(90m)
     expect acme.client.post("/calls", body).status() == 201
     expect is_refused(acme.client.post("/calls", body), 409, "too_many_calls")
+  })
+}
+
+test "a call and its jobs show its terms, or nulls, whatever becomes of the hall's areas" {
+  with_server(() => {
+    hall = log_in("hall")
+    (ann, acme) = (listed(hall, "ann"), new_contractor(hall, "acme"))
+    has_terms = each(true, false)
+    if has_terms { _ = hall.patch("/rules", north_and_south) }
+    call = post_call(acme, 1, terms: if has_terms { "north/40/5" } else { "" })
+    bid(call, [ann])
+    expect hall.patch("/rules", `{"areas":["east"]}`).status() == 200
+    close_bidding()
+
+    for reply in [acme.client.get("/calls/{call}"), ann.client.get("/jobs/{job_of(ann)}")] {
+      shown = ["area", "pay", "days"].map(term => reply.json_at(term)).join(" ")
+      expect shown == if has_terms { `"north" 40.00 5` } else { "null null null" }
+    }
+  })
+}
+
+test "a call gives all three terms or none, and has to while the hall has areas" {
+  with_server(() => {
+    hall = log_in("hall")
+    acme = new_contractor(hall, "acme").client
+    cases: List<(Text, Text, Text)> = [
+      // The terms, and the answers of a hall without areas and of one with them.
+      ("", "201", "terms_needed"),
+      (`,"area":null,"pay":null,"days":null`, "201", "terms_needed"),
+      (`,"area":"north","pay":40`, "terms_needed", "terms_needed"),
+      (`,"area":"east","days":5`, "terms_needed", "terms_needed"),
+      (`,"pay":40,"days":5`, "terms_needed", "terms_needed"),
+      (`,"area":"east","pay":40,"days":5`, "no_such_area", "no_such_area"),
+      (`,"area":"North","pay":40,"days":5`, "no_such_area", "no_such_area"),
+      (`,"area":"north","pay":0.01,"days":1`, "no_such_area", "201"),
+      (`,"area":"south","pay":1000,"days":1000`, "no_such_area", "201"),
+      (`,"area":"north","pay":0,"days":5`, "400", "400"),
+      (`,"area":"north","pay":1000.01,"days":5`, "400", "400"),
+      (`,"area":"north","pay":40.001,"days":5`, "400", "400"),
+      (`,"area":"north","pay":40,"days":0`, "400", "400"),
+      (`,"area":"north","pay":40,"days":1001`, "400", "400"),
+    ]
+
+    has_areas = each(false, true)
+    if has_areas { _ = hall.patch("/rules", north_and_south) }
+    for (terms, without_areas, with_areas) in cases {
+      reply = acme.post("/calls", `{"description":"x","headcount":1REST}`.replace("REST", terms))
+      answer: Text = if reply.status() == 422 { reply.text_at("error") } else { "{reply.status()}" }
+      expect answer == if has_areas { with_areas } else { without_areas }
+    }
   })
 }

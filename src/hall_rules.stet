@@ -43,6 +43,13 @@ pub fn version_of(state: State, caller: SignedIn<Text>, version: Int) -> RulesVi
   view(state, version)
 }
 
+// For an area that a request names, which may not even be formed like one.
+pub fn check_area(policy: Policy, area: Str) {
+  if not policy.areas.any(name => name == area) {
+    fail error.new(422, "that isn't one of the hall's areas", code: "no_such_area")
+  }
+}
+
 fn amend(caller: Staff<Text>, request: Request, patch: http.Patch<Policy>) -> Response {
   database.write(request, caller, (state, tx) => {
     adopted = Adopted { policy: patch.applied_to(state.policy()), at: tx.now, by: tx.user_id }

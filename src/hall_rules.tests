@@ -1,3 +1,4 @@
+import json
 import server/scenarios
 import ./scenes { log_in, new_member, with_server }
 
@@ -27,7 +28,20 @@ test "a rule that's out of range or misspelled is refused" {
       `{"refusals":1}`,
       `{"refusal_seconds":0}`,
       `{"refusal_seconds":2592001}`,
+      `{"areas":["north","north"]}`,
+      `{"areas":["North"]}`,
+      `{"areas":[""]}`,
     )
     expect log_in("hall").patch("/rules", body).status() == 400
+  })
+}
+
+test "a hall has no areas until it names some, and at most 50" {
+  with_server(() => {
+    hall = log_in("hall")
+    expect hall.get("/rules").json_at("rules.areas") == "[]"
+    (count, status) = each((50, 200), (51, 400))
+    areas: List<Text> = List.filled_by(count, n => "area-{n}")
+    expect hall.patch("/rules", json.object().put("areas", areas).finish()).status() == status
   })
 }

@@ -6,7 +6,7 @@ import ./access
 import ./paging { Page, Wanted }
 import ./selection { Route }
 import ./state { database, Job, State }
-import ./terms { Description, Hours }
+import ./terms { Days, Description, Hours, Pay }
 
 pub fn add_routes(edit router: http.Router<Text>) {
   router.read("GET /jobs/:id", show)
@@ -22,6 +22,9 @@ pub data JobView {
   contractor_name: Text,
   member: Text,
   member_name: Text,
+  area: Text?,
+  pay: Pay?,
+  days: Days?,
   route: Route,
   sent_at: Moment,
   status: Text,
@@ -33,6 +36,7 @@ pub data JobView {
 pub JobView is Json { writes_null = true }
 
 pub fn view(state: State, id: Str, job: Job) -> JobView {
+  terms = state.call(job.call).terms
   JobView {
     id,
     call: job.call,
@@ -40,6 +44,9 @@ pub fn view(state: State, id: Str, job: Job) -> JobView {
     contractor_name: state.contractor(job.contractor).name,
     member: job.member,
     member_name: state.member(job.member).name,
+    area: terms?.area,
+    pay: terms?.pay,
+    days: terms?.days,
     route: job.route,
     sent_at: job.sent_at,
     status: match job.stage {

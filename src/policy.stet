@@ -1,7 +1,7 @@
 // The hall's locally agreed rules. Every version is kept, so that a decision can cite the one that
 // it was made under.
 import json { Json }
-import ./terms { Hours }
+import ./terms { Areas, Hours }
 
 pub type HourLimit = Hours where 0 <= it <= 100_000
 pub type RefusalLimit = Int where 0 <= it <= 1_000
@@ -18,6 +18,7 @@ pub data Policy is Json {
   refusal_seconds: RefusalSeconds = 86_400,
   coverage_hours: HourLimit = 360,
   coverage_months: CoverageMonths = 3,
+  areas: Areas = [],
 }
 
 pub data Adopted { policy: Policy, at: Moment, by: Text }

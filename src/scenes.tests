@@ -51,19 +51,26 @@ pub fn new_contractor(hall: TestClient, name: Str, share: Int = 25) -> Person {
   Person { id: hall.post("/contractors", body).text_at("id"), client }
 }
 
-// Returns the call's id.
+pub const north_and_south = `{"areas":["north","south"]}`
+
+// Returns the call's id. `terms` is written as area/pay/days.
 pub fn post_call(
   contractor: Person,
   headcount: Int,
   skills: List<Text> = [],
   by_name: List<Person> = [],
+  terms: Str = "",
 ) -> Text {
-  body = json.object()
+  var body = json.object()
     .put("description", "Deck work for {contractor.client.name}")
     .put("headcount", headcount)
     .put("skills", skills)
     .put("by_name", by_name.map(member => copy member.id))
     .finish()
+  if terms.split('/').list() is [area, pay, days] {
+    body.insert(1, "\"area\":\"{area}\",\"pay\":{pay},\"days\":{days},")
+  }
+
   contractor.client.post("/calls", body).text_at("id")
 }
 

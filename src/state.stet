@@ -10,7 +10,9 @@ import ./places { Place }
 import ./policy { Adopted, Policy }
 import ./selection { Reason, Route }
 import ./share { Tally }
-import ./terms { DayHours, Description, Headcount, Hours, Name, Skills, Standing, WorkedHours }
+import ./terms {
+  CallTerms, DayHours, Description, Headcount, Hours, Name, Skills, Standing, WorkedHours,
+}
 
 // The lowest role of an account that works for the hall.
 pub const dispatcher_role = 1
@@ -64,6 +66,7 @@ pub data Call {
   by_name: List<Text>,
   posted_at: Moment,
   stage: Stage,
+  terms: CallTerms? = none,
 }
 
 // Returns none unless it's open.

@@ -153,6 +153,22 @@ test "a contractor posts their own calls, whose terms never change" {
     .contains("never change")
 }
 
+const deck_terms = CallTerms { area: "north", pay: 40, days: 5 }
+
+test "a new call is in one of the hall's areas, if it has any" {
+  var hall = small_hall()
+  has_areas = each(false, true)
+  if has_areas {
+    _ = hall.policies.update(1, it => { it.policy.areas = ["north"] })
+  }
+
+  terms: CallTerms? = each(none, some(deck_terms), some(CallTerms { ..deck_terms, area: "east" }))
+  call = Call { ..one_opening(), terms }
+  broken = broken_rule(hall, "acme", (state, _) => state.calls.put("new", call))
+  is_allowed = if has_areas { terms == deck_terms } else { terms is none }
+  expect if is_allowed { broken == "" } else { broken.contains("hall's areas") }
+}
+
 test "only its contractor or a dispatcher cancels a call" {
   user = each("acme", "hall", "ann", "bo", "rival", "")
   canceled = Call { ..one_opening(), stage: :canceled }

@@ -245,6 +245,20 @@ fn guard_calls(before: State, after: State, edit tx: Tx) {
     tx.keeps_rule("a contractor posts their own calls, whose terms never change", terms_fixed)
   proved require kept_terms_fixed
 
+  states_terms = after.calls.all_changes(before.calls, (_, was, now) => {
+    (call, areas) = (now else return false, before.policy().areas)
+    was is not none
+      or if call.terms is some(terms) {
+        areas.any(area => area == terms.area)
+      } else {
+        areas.is_empty()
+      }
+  })
+
+  kept_states_terms =
+    tx.keeps_rule("a new call is in one of the hall's areas, if it has any", states_terms)
+  proved require kept_states_terms
+
   own_cancel = after.calls.all_changes(before.calls, (_, was, now) => {
     call = now else return false
     call.stage is not :canceled

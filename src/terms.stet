@@ -14,6 +14,19 @@ pub type Skill = Text
 
 pub type Skills = List<Skill> where it.size <= 50
 
+// The hall names its areas as it does skills.
+pub type Areas = List<Skill>
+  where it.size <= 50 and are_distinct(it), "must be up to 50 names, each given once"
+
+pub fn are_distinct<T: Key + Copy + Owned>(items: [T]) -> Bool { Set.of(items).size == items.size }
+
+pub type Dollars = Decimal(2)
+pub type Pay = Dollars where 0.01 <= it <= 1_000  // for an hour
+pub type Days = Int where 1 <= it <= 1_000
+
+// What a call offers. `days` is how long the work is expected to last.
+pub data CallTerms { area: Text, pay: Pay, days: Days }
+
 // A member who is excused, as for illness or jury duty, or suspended, as for unpaid dues, keeps
 // their place but isn't sent to work.
 pub type Standing = good | excused | suspended
