@@ -66,8 +66,10 @@ next page's `from`. An error is `{"error": code, "message": text}`. A write may 
 | `GET /members` | enrolled | Ids, names and skills |
 | `GET /members/:id` | that member | Position, short-job hours, refusals and current job |
 | `POST`, `DELETE /members/:id/place` | that member | Signs the list, or leaves it |
+| `PUT`, `DELETE /members/:id/card` | that member, in person | Replaces their card with `areas`, and optional `min_pay` and `min_days`, or removes it |
+| `GET /members/:id/card` | that member | Their card, or 404 |
 | `GET /members/:id/passes` | that member | Each time they were passed over, why, and who was sent |
-| `GET /members/:id/history`, `/jobs` | that member | Every change to their record and place, and their jobs |
+| `GET /members/:id/history`, `/jobs` | that member | Every change to their record, place and card, and their jobs |
 | `GET /members/:id/coverage` | that member | Hours by month, up to this one or `?through=2027-03` |
 | `GET /list`, `GET /calls` | member, dispatcher | The list, and the open calls in the order they close |
 | `POST /contractors`, `GET /contractors` | dispatcher | `login`, `name`, `name_share_percent` (25) |

@@ -44,6 +44,20 @@ pub fn member_to_move(state: State, tx: Tx, path_id: Str) -> (Text, Member) {
   (id, error.found(state.members.get(id)))
 }
 
+// A card sends its member to work, so not even a dispatcher may change it for them.
+pub fn card_holder(state: State, tx: Tx, path_id: Str) -> Text {
+  claim if succeeds {
+    result == tx.user_id and state.members.row(result) is not none
+  }
+
+  (id, _) = member_to_move(state, tx, path_id)
+  if id != tx.user_id {
+    fail error.forbidden("only its member may change a card", code: "not_allowed")
+  }
+
+  id
+}
+
 // Anyone but that account's owner and the dispatchers gets 404.
 fn permit_owner(tx: Tx, id: Str) {
   if tx.user_id != id and tx.role < dispatcher_role { fail error.not_found() }

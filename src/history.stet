@@ -1,5 +1,6 @@
 // What a member's history records.
 import json { Json }
+import ./cards { Card }
 import ./selection { Route }
 import ./terms { Hours, Skills, Standing }
 
@@ -17,6 +18,7 @@ pub type Event =
   | password_reset
   | account_disabled
   | account_enabled
+  | card_changed(CardChanged)
 
 pub Event is Json { tag = :member("type") }
 
@@ -25,6 +27,10 @@ pub data SignedList { place_number: Int }
 pub data Sent { job: Text, route: Route }
 pub data Barred { contractor: Text, grounds: Text }
 pub data BarLifted { contractor: Text }
+
+// `card` is none if it was removed.
+pub data CardChanged { card: Card? }
+pub CardChanged is Json { writes_null = true }
 
 // `job` is the last that they've ended, and `total_hours` is what it brought their total to.
 // `is_restored` says that they're no lower than the place that they were sent to it from.

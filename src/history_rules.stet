@@ -17,7 +17,14 @@ fn guard_history(before: State, after: State, edit tx: Tx) {
     })
   })
 
-  tx.guard_rule("a member's history tells what really happened", replays and bars_told)
+  cards_told = after.cards.all_changes(before.cards, (member, _, _) => {
+    news.get(member) is some(entries) and entries.any(entry => entry.event is :card_changed(_))
+  })
+
+  tx.guard_rule(
+    "a member's history tells what really happened",
+    replays and bars_told and cards_told,
+  )
 }
 
 // The entries that this change added for each member, oldest first.
@@ -40,7 +47,7 @@ fn replayed(before: State, after: State, tx: Tx, id: Str, entries: [Entry]) -> M
   var member = before.members.get(id) else Member { name, skills: [] }
   for entry in entries {
     if entry.at != tx.now or (entry.by else "") != tx.user_id { return none }
-    member.changed_at = entry.at
+    if entry.event is not :card_changed(_) { member.changed_at = entry.at }
     member.status = try status_after(before, after, tx, id, member.status, entry.event)
     if entry.event is :record_changed(record) {
       member = Member { ..member, name, skills: record.skills, standing: record.standing }
@@ -91,6 +98,7 @@ fn is_true_note(before: State, after: State, tx: Tx, id: Str, event: Event) -> B
       before.bars.has((lifted.contractor, id)) and not after.bars.has((lifted.contractor, id))
     :account_disabled => tx.members.get(id)?.disabled == true
     :account_enabled => tx.members.get(id)?.disabled == false
+    :card_changed(changed) => id == tx.user_id and after.cards.get(id) == changed.card
     :signed_list(_)
       | :left_list
       | :sent(_)

@@ -12,6 +12,7 @@ import server/saved_state_disk
 import ./accounts
 import ./bars
 import ./calls
+import ./card_routes
 import ./contractors
 import ./coverage
 import ./dispatch
@@ -35,6 +36,7 @@ fn add_routes(edit router: http.Router<Text>) {
   hall_rules.add_routes(edit router)
   contractors.add_routes(edit router)
   calls.add_routes(edit router)
+  card_routes.add_routes(edit router)
   dispatch.add_routes(edit router)
   explanations.add_routes(edit router)
   job_routes.add_routes(edit router)

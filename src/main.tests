@@ -5,8 +5,8 @@ import server/access_test { Customer }
 import server/request_search
 import server/scenarios { Reply, TestClient, wait }
 import ./scenes {
-  bid, column, job_of, list_order, listed, log_in, new_contractor, post_call, refuse_job,
-  report_hours, sign_up, today, with_server,
+  bid, column, job_of, list_order, listed, log_in, new_contractor, north_and_south, post_call,
+  put_card, refuse_job, report_hours, sign_up, today, with_server,
 }
 
 with scenarios
@@ -16,10 +16,11 @@ with scenarios
 fn set_up_customer(name: Str) -> Customer {
   hall = log_in("hall")
   _ = hall.patch("/rules", `{"bidding_seconds":2,"short_job_hours":10,"refusals_allowed":1}`)
+  _ = hall.patch("/rules", north_and_south)
   (first, second) = (listed(hall, "{name}-a", ["{name}"]), listed(hall, "{name}-b", ["{name}"]))
   firm = new_contractor(hall, "{name}-firm", share: 50)
   for round in 0..3 {
-    bid(post_call(firm, 1, ["{name}"], by_name: [second]), [second])
+    bid(post_call(firm, 1, ["{name}"], by_name: [second], terms: "north/40/5"), [second])
     wait(5s)
     if round == 0 {
       _ = report_hours(firm, job_of(second), today(), "8")
@@ -31,9 +32,11 @@ fn set_up_customer(name: Str) -> Customer {
 
   _ = hall.put("/contractors/{firm.id}/bars/{first.id}", `{"grounds":"No harness"}`)
   _ = hall.patch("/rules", `{"bidding_seconds":600}`)
-  bid(post_call(firm, 1), [first])
+  bid(post_call(firm, 1, terms: "south/40/5"), [first])
+  put_card(second, `{"areas":["north"],"min_pay":40}`)
   _ = second.client.get("/members/{second.id}/coverage?through=2027-03")
   _ = second.client.get("/members/{second.id}/jobs")
+  _ = second.client.get("/members/{second.id}/card")
   passwords = json.object().put("old_password", "{name}-c password").put("password", "{name} anew")
   _ = sign_up("{name}-c").put("/password", passwords.finish())
   spare = log_in("{name}-a")

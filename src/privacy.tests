@@ -3,18 +3,21 @@
 import server/scenarios { anonymous, Reply, TestClient, wait }
 import server/two_worlds { Worlds }
 import ./scenes {
-  bid, job_of, listed, log_in, new_contractor, Person, post_call, report_hours, today, with_server,
+  bid, job_of, listed, log_in, new_contractor, north_and_south, Person, post_call, put_card,
+  report_hours, today, with_server,
 }
 
 with scenarios
 
 data Hall { dispatcher: TestClient, ann: Person, bo: Person, acme: Person, rival: Person }
 
-// Ann is ahead of Bo on the list.
+// Ann is ahead of Bo on the list. His card asks for more than any call here pays.
 fn open_hall(edit worlds: Worlds) -> Hall {
   dispatcher = log_in("hall")
   _ = dispatcher.patch("/rules", `{"bidding_seconds":2}`)
   (ann, bo) = (listed(dispatcher, "ann", ["welding"]), listed(dispatcher, "bo", ["welding"]))
+  _ = dispatcher.patch("/rules", north_and_south)
+  put_card(bo, `{"areas":["north"],"min_pay":90}`)
   worlds.also_get([
     "/list?limit=1",
     "/members/me/history?limit=1",
@@ -30,7 +33,7 @@ fn open_hall(edit worlds: Worlds) -> Hall {
 }
 
 fn send(contractor: Person, member: Person) -> Text {
-  bid(post_call(contractor, 1, ["welding"]), [member])
+  bid(post_call(contractor, 1, ["welding"], terms: "north/40/5"), [member])
   wait(5s)
   job_of(member)
 }
@@ -83,5 +86,23 @@ test "no other member or contractor can tell what's in my history" {
       () => dispatcher.put("/contractors/{acme.id}/bars/{ann.id}", `{"grounds":"No harness"}`),
     )
     _ = send(acme, bo)
+  })
+}
+
+test "no other member or contractor can tell that I have a card" {
+  set_time_limit(5m)
+  two_worlds.run(with_server, worlds => {
+    Hall { ann, bo, acme, rival, .. } = open_hall(edit worlds)
+    _ = post_call(rival, 1, terms: "north/40/5")
+    _ = worlds.secretly(
+      owner: ann.client,
+      outsiders: [bo.client, acme.client, rival.client, anonymous()],
+      () => ann.client.put("/members/me/card", `{"areas":["south"],"min_pay":45}`),
+    )
+
+    // She's passed over either way, and the last call, which her card covers, is still open.
+    job = send(acme, bo)
+    _ = (report_hours(acme, job, today(), "8"), acme.client.post("/jobs/{job}/end", ""))
+    _ = post_call(acme, 1, terms: "south/50/5")
   })
 }

@@ -80,6 +80,10 @@ pub fn bid(call: Str, members: [Person]) {
   }
 }
 
+pub fn put_card(member: Person, card: Str) {
+  expect member.client.put("/members/me/card", card).status() == 200
+}
+
 // Lets a day pass, so that every open call is filled.
 pub fn close_bidding() {
   move_clock(24h)

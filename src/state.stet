@@ -5,6 +5,7 @@ import json { Json }
 import time
 import server/saved_state { Tx }
 import server/store
+import ./cards { Card }
 import ./history { Entry, Event, Refusal, Settled }
 import ./places { Place }
 import ./policy { Adopted, Policy }
@@ -26,7 +27,7 @@ pub const max_daily_calls = 500
 
 pub type Status = off_list | waiting(Place) | on_job(Text)
 
-// `changed_at` is the time of the latest entry in their history.
+// `changed_at` is the time of the latest entry in their history, leaving out changes of card.
 pub data Member {
   name: Name,
   skills: Skills,
@@ -193,6 +194,7 @@ pub type State {
   pub members: store.Table<Text, Member, store.InMemory, MemberIndexes> = store.Table(),
   // by member, in order
   pub history: store.Table<(Text, Text), Entry, store.OnDisk, HistoryIndexes> = store.Table(),
+  pub cards: store.Table<Text, Card> = store.Table(),  // by member
   pub contractors: store.Table<Text, Contractor> = store.Table(),
   pub bars: store.Table<(Text, Text), Description> = store.Table(),  // by contractor and member
   pub calls: store.Table<Text, Call, store.InMemory, CallIndexes> = store.Table(),
@@ -266,7 +268,8 @@ pub fn State.new_place(edit self, now: Moment) -> Place {
 // Saves a member's row, and adds the cause of the change to their history.
 pub fn State.record(edit self, edit tx: Tx, id: Str, take member: Member, take event: Event) {
   by: Text? = if tx.user_id.is_empty() { none } else { tx.user_id }
-  @members.put(id, Member { ..member, changed_at: tx.now })
+  changed_at = if event is :card_changed(_) { member.changed_at } else { tx.now }
+  @members.put(id, Member { ..member, changed_at })
 
   // Entries are numbered for each member, since a gap in ids that count up would tell others of
   // one. Older entries have such ids, which are in hex and so sort before an "n".

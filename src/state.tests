@@ -1,6 +1,6 @@
 // These break each rule on purpose. The routes never do, so nothing else would notice if a rule
 // were weakened or removed.
-import ./history { Barred, BarLifted, RecordChanged, Sent, SignedList }
+import ./history { Barred, BarLifted, CardChanged, RecordChanged, Sent, SignedList }
 
 // Returns the name of the first rule that this edit breaks, or "" if it breaks none.
 fn broken_rule(before: State, user: Str, make_edit: fn(edit State, edit Tx)) -> Text {
@@ -205,6 +205,21 @@ test "a member makes and withdraws their own bids" {
   expect broken_rule(hall, "ann", (state, _) => state.bids.remove(("call", "ann"))) == ""
   expect broken_rule(hall, "hall", (state, _) => state.bids.remove(("call", "ann")))
     .contains("own bids")
+}
+
+const north = Card { areas: ["north"] }
+
+fn give_card(edit state: State, edit tx: Tx, card: Card = north) {
+  state.cards.put("ann", card)
+  state.record(edit tx, "ann", state.member("ann"), :card_changed(CardChanged { card }))
+}
+
+test "only its member changes a card, and that's recorded" {
+  user = each("ann", "hall", "bo", "acme", "")
+  broken = broken_rule(small_hall(), user, (state, tx) => give_card(edit state, edit tx))
+  expect if user == "ann" { broken == "" } else { broken.contains("changes a card") }
+  expect broken_rule(small_hall(), "ann", (state, _) => state.cards.put("ann", north))
+    .contains("changes a card")
 }
 
 fn hall_with_bids(bidders: [Str]) -> State {
@@ -814,6 +829,35 @@ test "history can't hide how a member was sent, or a bar" {
     barred = Barred { contractor: "acme", grounds: "No harness" }
     state.record(edit tx, "ann", state.member("ann"), :barred(barred))
   })
+}
+
+test "history can't hide a change of card, or give the wrong card" {
+  told = each(none, some(Card { ..north, min_days: 2 }))
+  expect is_caught_telling(
+    small_hall(),
+    "ann",
+    :card_changed(CardChanged { card: told }),
+    (state, tx) => { give_card(edit state, edit tx) },
+  )
+
+  expect broken_rule(small_hall(), "ann", (state, tx) => {
+    state.cards.put("ann", north)
+    set_status(edit state, edit tx, "ann", :off_list)
+  }).contains("really happened")
+}
+
+test "a change of card can't be dated in its member's row, where it would excuse a missed bid" {
+  var hall = small_hall()
+  hall.members.put("ann", Member { ..hall.member("ann"), changed_at: Moment.epoch() - 1h })
+  is_dated = each(false, true)
+  broken = broken_rule(hall, "ann", (state, tx) => {
+    give_card(edit state, edit tx)
+    if is_dated {
+      state.members.put("ann", Member { ..state.member("ann"), changed_at: tx.now })
+    }
+  })
+
+  expect if is_dated { broken.contains("really happened") } else { broken == "" }
 }
 
 test "an entry says who made the change and when, and so does its member's row" {

@@ -11,6 +11,7 @@ pub State is saved_state.Stored {
       policies,
       members: _,
       history: _,
+      cards: _,
       contractors: _,
       bars: _,
       calls: _,
@@ -31,6 +32,7 @@ pub State is saved_state.Stored {
       tx.keeps_rule("a dispatcher amends the rules, and old versions stay", only_amended)
     proved require kept_only_amended
     guard_members(before, after, edit tx)
+    guard_cards(before, after, edit tx)
     guard_contractors(before, after, edit tx)
     guard_calls(before, after, edit tx)
     guard_dispatches(before, after, edit tx)
@@ -207,6 +209,15 @@ fn replay(state: State, member: Str, had: Place) -> Replay {
   refusals = state.history.count_by(it => it.refusals, due.place.number)
   due.place = if due.place.number == had.number { had } else { Place { ..due.place, refusals } }
   due
+}
+
+fn guard_cards(before: State, after: State, edit tx: Tx) {
+  own_card = after.cards.all_changes(before.cards, (member, _, _) => {
+    member == tx.user_id and after.history.count_under(member) > before.history.count_under(member)
+  })
+
+  kept_own_card = tx.keeps_rule("only its member changes a card, and that's recorded", own_card)
+  proved require kept_own_card
 }
 
 fn guard_contractors(before: State, after: State, edit tx: Tx) {

@@ -1,0 +1,55 @@
+// The routes for members' cards.
+import error
+import server/http { Request, Response, SignedIn }
+import server/saved_state { Tx }
+import server/verbs { Verbs }
+import ./access
+import ./cards { Card }
+import ./hall_rules
+import ./history { CardChanged }
+import ./state { database, State }
+
+pub fn add_routes(edit router: http.Router<Text>) {
+  router.read("GET /members/:id/card", show)
+  router.write("PUT /members/:id/card", replace_card)
+  router.write("DELETE /members/:id/card", remove_card)
+}
+
+fn show(caller: SignedIn<Text>, request: Request, id: Str) -> Card {
+  database.read(request, state => card_of(state, caller, id))
+}
+
+pub fn card_of(state: State, caller: SignedIn<Text>, id: Str) -> Card {
+  error.found(state.cards.get(access.member(state, caller, id).0))
+}
+
+// Anyone but its member is refused, whatever they've sent.
+fn replace_card(
+  caller: SignedIn<Text>,
+  request: Request,
+  id: Str,
+  body: http.Later<Card>,
+) -> Response {
+  database.write(request, caller, (state, tx) => {
+    member = access.card_holder(state, tx, id)
+
+    // allow(mass-assignment): a member sets every field of their card
+    (card, policy) = (body.read(), state.policy())
+    for area in card.areas { hall_rules.check_area(policy, area) }
+    save_card(edit state, edit tx, member, card)
+    http.json_of(200, card)
+  })
+}
+
+fn remove_card(caller: SignedIn<Text>, request: Request, id: Str) -> Response {
+  database.write(request, caller, (state, tx) => {
+    member = access.card_holder(state, tx, id)
+    if state.cards.has(member) { save_card(edit state, edit tx, member, none) }
+    http.empty(204)
+  })
+}
+
+fn save_card(edit state: State, edit tx: Tx, member: Str, card: Card?) {
+  if card is some(new) { state.cards.put(member, new) } else { state.cards.remove(member) }
+  state.record(edit tx, member, state.member(member), :card_changed(CardChanged { card }))
+}
