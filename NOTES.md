@@ -38,6 +38,7 @@ The list
 - Members see everyone's name and position on the list. Contractors see neither positions nor bids.
 - So members can see that someone was sent or went to the bottom, and may guess why, though no reply
   says. A call that reopens just as someone returns to the list shows who refused it.
+  In the same way, the calls that someone is and isn't sent to hint at their card.
 - Nobody can undo a place that was given up, or a job that was ended or refused in error.
 
 Calls

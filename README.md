@@ -3,9 +3,10 @@
 A union hall's dispatch service, as a JSON API that stores its data.
 
 Members sign the out-of-work list. A contractor posts a call, members bid on it, and when bidding
-closes the service fills it from the top of the list. Everyone who was skipped can see why, and who
-was sent from behind them. The contractor reports hours, which count toward health coverage, and a
-member whose jobs were short gets their place back. NOTES.md has the finer rules.
+closes the service fills it from the top of the list. A member can also say once, on a card, what work
+they'd take, and it bids for them. Everyone who was skipped can see why, and who was sent from behind
+them. The contractor reports hours, which count toward health coverage, and a member whose jobs were
+short gets their place back. NOTES.md has the finer rules.
 
 ## Running it
 
@@ -42,8 +43,8 @@ api $bo GET /members/me            # He has his old place.
 api $bo GET /members/me/coverage
 ```
 
-Disabling an account doesn't stop its calls or its bids. So when you disable a contractor, cancel
-their open calls, and when you disable a member, set their standing to `excused`.
+Disabling an account stops its card, but not its calls or its bids by hand. So when you disable a
+contractor, cancel their open calls, and when you disable a member, set their standing to `excused`.
 
 ## Routes
 
@@ -77,9 +78,9 @@ next page's `from`. An error is `{"error": code, "message": text}`. A write may 
 | `GET /contractors/:id`, `/calls`, `/jobs`, `/bars` | that contractor | Its share and counts of hires, and its own records |
 | `PUT`, `DELETE /contractors/:id/bars/:member` | dispatcher | Files a not-for-rehire letter with its `grounds`, or lifts it |
 | `POST /calls` | contractor | `description`, `headcount`, `skills`, `by_name` (member ids), and the terms: `area`, `pay` (hourly, 0.01 to 1,000) and `days` (1 to 1,000). The call and its jobs show those, or nulls |
-| `GET /calls/:id` | member, its contractor | |
+| `GET /calls/:id` | member, its contractor | A member is told whether they've bid, by hand or by card, in `has_bid` |
 | `POST /calls/:id/cancel` | its contractor | |
-| `PUT`, `DELETE /calls/:id/bid` | member, in person | "I would take this", or not |
+| `PUT`, `DELETE /calls/:id/bid` | member, in person | "I would take this", or not, whatever their card says |
 | `GET /calls/:id/dispatches`, `GET /dispatches/:id/passes` | dispatcher | Who was sent, and who was passed over |
 | `GET /jobs/:id`, `/hours` | its member or contractor | |
 | `GET /jobs/:id/reports` | its member or contractor | Every report of hours, newest first: `date`, `hours`, `was`, `by` and `at` |

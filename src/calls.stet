@@ -4,6 +4,7 @@ import json { Json }
 import server/http { Created, Reply, Request, Response, SignedIn }
 import server/verbs { Verbs }
 import ./access
+import ./bidding
 import ./hall_rules
 import ./paging { Page, Wanted }
 import ./policy { Policy }
@@ -62,8 +63,14 @@ fn view(state: State, caller: SignedIn<Text>, id: Str, call: Call) -> CallView {
     },
     closes_at: call.closes_at(),
     by_name: if access.acts_for(caller, call.contractor) { call.by_name } else { none },
-    has_bid: if state.members.has(caller.id) { state.bids.has((id, caller.id)) } else { none },
+    has_bid: if state.members.has(caller.id) { has_bid(state, id, call, caller.id) } else { none },
   }
+}
+
+// The member is signed in, so their account isn't disabled.
+fn has_bid(state: State, id: Str, call: Call, member: Str) -> Bool {
+  state.bids.has((id, member))
+    or (call.stage is :open(_) and bidding.has_card_bid(state, id, call, member))
 }
 
 data NewCall is Json {
@@ -174,10 +181,12 @@ fn place_bid(caller: SignedIn<Text>, request: Request, id: Str) -> Response {
   })
 }
 
+// This also stops any card of theirs from bidding on the call, for good.
 fn withdraw_bid(caller: SignedIn<Text>, request: Request, id: Str) -> Response {
   database.write(request, caller, (state, tx) => {
     check_bidding(state, caller, id, tx.now)
     state.bids.remove((id, tx.user_id))
+    state.withdrawals.put((id, tx.user_id), tx.now)
     http.empty(204)
   })
 }

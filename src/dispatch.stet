@@ -2,6 +2,7 @@
 import server/http
 import server/jobs
 import server/saved_state { Tx }
+import ./bidding
 import ./history { Sent }
 import ./penalties
 import ./returns
@@ -39,7 +40,8 @@ fn fill(edit state: State, edit tx: Tx, call_id: Str) {
       standing: member.standing,
       is_barred: state.bars.has((call.contractor, id)),
       has_skills: call.skills.all(skill => member.skills.has(skill)),
-      has_bid: bidders.has(id),
+      has_bid: bidders.has(id)
+        or (bidding.has_card_bid(state, call_id, call, id) and not is_locked_out(tx, id)),
       is_named: named.has(id),
     }
   })
@@ -60,15 +62,18 @@ fn fill(edit state: State, edit tx: Tx, call_id: Str) {
     match outcome {
       :sent(route) => send(edit state, edit tx, turn, route)
       :passed_over(reason) => {
-        is_locked_out = tx.members.get(turn.member) is some(account) and account.disabled
         is_refusal = missed_turns[index]
-          and not is_locked_out
+          and not is_locked_out(tx, turn.member)
           and penalties.is_missed_bid_a_refusal(policy, state.member(turn.member), call)
         pass_over(edit state, edit tx, turn, Pass { position: turn.position, reason, is_refusal })
       }
       :not_reached => {}
     }
   }
+}
+
+fn is_locked_out(tx: Tx, member: Str) -> Bool {
+  tx.members.get(member) is some(account) and account.disabled
 }
 
 // One member's turn in a dispatch.

@@ -3,7 +3,7 @@ import time
 import server/scenarios { checkpoint, move_clock }
 import ./scenes {
   Person, bid, close_bidding, column, hire, is_refused, job_of, list_order, listed, log_in,
-  new_contractor, post_call, refuse_job, report_hours, today, with_server, work_a_day,
+  new_contractor, post_call, refusals, refuse_job, report_hours, today, with_server, work_a_day,
 }
 
 with scenarios
@@ -134,8 +134,6 @@ test "a refusal is judged by the time that the hall allows when it's made" {
     expect refuse_job(ann).status() == status
   })
 }
-
-fn refusals(member: Person) -> Int { member.client.get("/members/me").int_at("place.refusals") }
 
 test "not bidding is one refusal, however many calls were open, and those sent down keep their order" {
   with_server(() => {

@@ -92,7 +92,7 @@ test "no other member or contractor can tell what's in my history" {
 test "no other member or contractor can tell that I have a card" {
   set_time_limit(5m)
   two_worlds.run(with_server, worlds => {
-    Hall { ann, bo, acme, rival, .. } = open_hall(edit worlds)
+    Hall { dispatcher, ann, bo, acme, rival } = open_hall(edit worlds)
     _ = post_call(rival, 1, terms: "north/40/5")
     _ = worlds.secretly(
       owner: ann.client,
@@ -103,6 +103,8 @@ test "no other member or contractor can tell that I have a card" {
     // She's passed over either way, and the last call, which her card covers, is still open.
     job = send(acme, bo)
     _ = (report_hours(acme, job, today(), "8"), acme.client.post("/jobs/{job}/end", ""))
+    _ = bo.client.post("/jobs/{job}/refuse", "")
+    _ = dispatcher.patch("/rules", `{"bidding_seconds":86400}`)
     _ = post_call(acme, 1, terms: "south/50/5")
   })
 }

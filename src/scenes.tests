@@ -121,3 +121,34 @@ pub fn today() -> Text { "{time.date(Moment.from_ms(checkpoint().at))}" }
 pub fn refuse_job(member: Person) -> Reply {
   member.client.post("/jobs/{job_of(member)}/refuse", "")
 }
+
+// Reports 8 hours on a member's job, and ends it.
+pub fn finish_job(contractor: Person, member: Person) {
+  job = job_of(member)
+  expect report_hours(contractor, job, today(), "8").status() == 200
+  expect contractor.client.post("/jobs/{job}/end", "").status() == 200
+}
+
+pub fn refusals(member: Person) -> Int {
+  member.client.get("/members/{member.id}").int_at("place.refusals")
+}
+
+// The reason for a member's latest pass, and whether it was a refusal.
+pub fn last_pass(member: Person) -> Text {
+  passes = member.client.get("/members/{member.id}/passes?limit=1")
+  var told = passes.text_at("items.0.reason")
+  if passes.json_at("items.0.is_refusal") == "true" { told.add(", a refusal") }
+  told
+}
+
+pub data CardHall { hall: TestClient, ann: Person, bob: Person, acme: Person }
+
+// Ann is ahead of Bob. She wants north, 40 an hour and 5 days, and he'll take anything.
+pub fn card_hall(share: Int = 25) -> CardHall {
+  hall = log_in("hall")
+  _ = hall.patch("/rules", north_and_south)
+  (ann, bob) = (listed(hall, "ann"), listed(hall, "bob", ["welding"]))
+  put_card(ann, `{"areas":["north"],"min_pay":40,"min_days":5}`)
+  put_card(bob, north_and_south)
+  CardHall { hall, ann, bob, acme: new_contractor(hall, "acme", share) }
+}

@@ -5,7 +5,7 @@ import json { Json }
 import time
 import server/saved_state { Tx }
 import server/store
-import ./cards { Card }
+import ./cards { Card, Term }
 import ./history { Entry, Event, Refusal, Settled }
 import ./places { Place }
 import ./policy { Adopted, Policy }
@@ -141,6 +141,7 @@ pub data JobIndexes {
   dispatch: store.Index<Text>,
   member: store.Index<Text>,
   contractor: store.Index<Text>,
+  sent: store.Index<(Text, Text)>,  // by call and member
 
   // These leave out the jobs that were refused.
   filling: store.Index<Text>,             // by call
@@ -152,6 +153,7 @@ pub JobIndexes is store.Indexes<Text, Job> {
     @dispatch.add(job.dispatch)
     @member.add(job.member)
     @contractor.add(job.contractor)
+    @sent.add((job.call, job.member))
     if job.stage is :refused { return }
 
     @filling.add(job.call)
@@ -199,6 +201,8 @@ pub type State {
   pub bars: store.Table<(Text, Text), Description> = store.Table(),  // by contractor and member
   pub calls: store.Table<Text, Call, store.InMemory, CallIndexes> = store.Table(),
   pub bids: store.Table<(Text, Text), Moment, store.OnDisk> = store.Table(),  // by call and member
+  // by call and member, of those who have ever withdrawn from it
+  pub withdrawals: store.Table<(Text, Text), Moment, store.OnDisk> = store.Table(),
   pub dispatches: store.Table<Text, Dispatch, store.InMemory, DispatchIndexes> = store.Table(),
   // by member and dispatch
   pub passes: store.Table<(Text, Text), Pass, store.OnDisk, PassIndexes> = store.Table(),
@@ -238,6 +242,11 @@ pub fn State.daily_calls(self, contractor: Str, now: Moment) -> Int {
 
 // How many of a call's openings are filled.
 pub fn State.hired(self, call: Str) -> Int { @jobs.count_by(it => it.filling, call) }
+
+// Whether a member has ever been sent to a call, whatever became of the job.
+pub fn State.was_sent(self, call: Str, member: Str) -> Bool {
+  @jobs.count_by(it => it.sent, (call, member)) > 0
+}
 
 // The hall's rules say how long bidding lasts, so that nobody can close a call early for a friend.
 pub fn State.new_bidding(self, now: Moment) -> Stage {

@@ -207,6 +207,17 @@ test "a member makes and withdraws their own bids" {
     .contains("own bids")
 }
 
+test "only the member withdraws from a call, and that's for good" {
+  var hall = small_hall()
+  user = each("ann", "hall", "bo", "")
+  broken = broken_rule(hall, user, (state, tx) => state.withdrawals.put(("call", "ann"), tx.now))
+  expect if user == "ann" { broken == "" } else { broken.contains("for good") }
+
+  hall.withdrawals.put(("call", "ann"), Moment.epoch())
+  expect broken_rule(hall, user, (state, _) => state.withdrawals.remove(("call", "ann")))
+    .contains("for good")
+}
+
 const north = Card { areas: ["north"] }
 
 fn give_card(edit state: State, edit tx: Tx, card: Card = north) {
@@ -265,6 +276,36 @@ test "a member is only sent to an opening that they can fill and bid on" {
     2 => hall.calls.put("call", Call { ..one_opening(), skills: ["welding"] })
     3 => hall.bars.put(("acme", "ann"), "No harness")
     else => hall.calls.put("call", Call { ..one_opening(), stage: :canceled })
+  }
+
+  expect broken_rule(hall, "", (state, tx) => send(edit state, edit tx, "ann"))
+    .contains("only sent")
+}
+
+// The call has `deck_terms`, Bo has bid on it by hand, and Ann has this card.
+fn hall_with_card(card: Card) -> State {
+  var hall = hall_with_bids(["bo"])
+  hall.calls.put("call", Call { ..one_opening(), terms: deck_terms })
+  hall.cards.put("ann", card)
+  hall
+}
+
+test "a card only sends its member to work that it covers, and that they haven't turned down" {
+  card = Card { ..north, min_pay: 40, min_days: 5 }
+  var hall = hall_with_card(card)
+  expect broken_rule(hall, "", (state, tx) => send(edit state, edit tx, "ann")) == ""
+
+  match each(0..7) {
+    0 => hall.cards.put("ann", Card { ..card, areas: ["south"] })
+    1 => hall.cards.put("ann", Card { ..card, min_pay: 40.01 })
+    2 => hall.cards.put("ann", Card { ..card, min_days: 6 })
+    3 => hall.cards.remove("ann")
+    4 => hall.calls.put("call", one_opening())
+    5 => hall.withdrawals.put(("call", "ann"), Moment.epoch())
+    else => {
+      earlier = busy_hall().jobs.get("ann") else panic("she has a job")
+      hall.jobs.put("earlier", Job { ..earlier, dispatch: "earlier", stage: :refused })
+    }
   }
 
   expect broken_rule(hall, "", (state, tx) => send(edit state, edit tx, "ann"))
@@ -337,6 +378,13 @@ test "nobody is passed over without a true reason" {
   } else {
     broken.contains("true reason")
   }
+}
+
+test "nobody is said to have had no bid when their card bid for them" {
+  expect broken_rule(hall_with_card(north), "", (state, tx) => {
+    send(edit state, edit tx, "bo")
+    pass_over_ann(edit state, edit tx, :no_bid, is_refusal: true, is_moved: true)
+  }).contains("true reason")
 }
 
 test "a pass is only for someone who was passed over, and says where they stood" {

@@ -16,6 +16,7 @@ pub State is saved_state.Stored {
       bars: _,
       calls: _,
       bids: _,
+      withdrawals: _,
       dispatches: _,
       passes: _,
       jobs: _,
@@ -297,6 +298,14 @@ fn guard_calls(before: State, after: State, edit tx: Tx) {
   kept_own_bids =
     tx.keeps_rule("a member makes and withdraws their own bids, until they're sent", own_bids)
   proved require kept_own_bids
+
+  own_withdrawals = after.withdrawals.all_changes(before.withdrawals, ((_, member), _, now) => {
+    member == tx.user_id and now is not none
+  })
+
+  kept_own_withdrawals =
+    tx.keeps_rule("only the member withdraws from a call, and that's for good", own_withdrawals)
+  proved require kept_own_withdrawals
 }
 
 fn guard_dispatches(before: State, after: State, edit tx: Tx) {
@@ -309,7 +318,7 @@ fn guard_dispatches(before: State, after: State, edit tx: Tx) {
   // Every new job has to be part of a new dispatch, so that the next rule sees it.
   properly_sent = after.jobs.all_changes(before.jobs, (id, was, now) => {
     job = now else return false
-    was is not none or is_properly_sent(before, after, id, job)
+    was is not none or is_properly_sent(before, after, tx, id, job)
   })
 
   tx.guard_rule("a member is only sent to an opening that they can fill and bid on", properly_sent)
@@ -329,7 +338,7 @@ fn guard_dispatches(before: State, after: State, edit tx: Tx) {
   })
 
   explained = after.dispatches.all_changes(before.dispatches, (id, _, now) => {
-    now is some(dispatch) and is_explained(before, after, id, dispatch)
+    now is some(dispatch) and is_explained(before, after, tx, id, dispatch)
   })
 
   tx.guard_rule("nobody is passed over without a true reason", in_new_dispatch and explained)
@@ -344,7 +353,7 @@ fn guard_dispatches(before: State, after: State, edit tx: Tx) {
   )
 }
 
-fn is_properly_sent(before: State, after: State, id: Str, job: Job) -> Bool {
+fn is_properly_sent(before: State, after: State, tx: Tx, id: Str, job: Job) -> Bool {
   (member, call) = (before.member(job.member), before.call(job.call))
   not before.dispatches.has(job.dispatch)
     and after.dispatches.get(job.dispatch)?.call == job.call
@@ -352,7 +361,7 @@ fn is_properly_sent(before: State, after: State, id: Str, job: Job) -> Bool {
     and job.position == before.position(job.held)
     and after.member(job.member).status == :on_job(id)
     and qualifies(before, job.member, member, call)
-    and before.bids.has((job.call, job.member))
+    and has_bid(before, tx, job.call, call, job.member)
     and (job.route is :in_turn or call.by_name.has(job.member))
     and call.stage is :open(_)
     and job.contractor == call.contractor
@@ -366,6 +375,25 @@ fn qualifies(state: State, id: Str, member: Member, call: Call) -> Bool {
     and call.skills.all(skill => member.skills.has(skill))
 }
 
+// Whether they've bid by hand, or their card does it for them.
+fn has_bid(state: State, tx: Tx, call_id: Str, call: Call, member: Str) -> Bool {
+  state.bids.has((call_id, member))
+    or (call.terms is some(terms)
+      and state.cards.get(member) is some(card)
+      and Term.all.all(term => meets(terms, card, term))
+      and not state.withdrawals.has((call_id, member))
+      and not state.was_sent(call_id, member)
+      and tx.members.get(member)?.disabled != true)
+}
+
+fn meets(terms: CallTerms, card: Card, term: Term) -> Bool {
+  match term {
+    :area => card.areas.any(area => area == terms.area)
+    :pay => terms.pay >= (card.min_pay else terms.pay)
+    :days => terms.days >= (card.min_days else terms.days)
+  }
+}
+
 // The number of the lowest place that a dispatch sent anyone from in turn, or 0 if there's none.
 fn last_in_turn(state: State, dispatch: Str) -> Int {
   sent = state.jobs.all_with_key(it => it.dispatch, dispatch).values()
@@ -373,7 +401,7 @@ fn last_in_turn(state: State, dispatch: Str) -> Int {
 }
 
 // Whether those who were passed over, and nobody else, have a pass that's true.
-fn is_explained(before: State, after: State, id: Str, dispatch: Dispatch) -> Bool {
+fn is_explained(before: State, after: State, tx: Tx, id: Str, dispatch: Dispatch) -> Bool {
   (call, last_turn) = (before.call(dispatch.call), last_in_turn(after, id))
   sent = after.jobs.all_with_key(it => it.dispatch, id).values()
   last_sent = sent.map(job => job.held.number).max() else 0
@@ -389,11 +417,11 @@ fn is_explained(before: State, after: State, id: Str, dispatch: Dispatch) -> Boo
       :excused => member.standing is :excused
       :barred => before.bars.has((call.contractor, member_id))
       :lacks_skill => call.skills.any(skill => not member.skills.has(skill))
-      :no_bid => not before.bids.has((dispatch.call, member_id))
+      :no_bid => not has_bid(before, tx, dispatch.call, call, member_id)
       :requested_by_name => member.place() is some(place)
         and place.number > last_turn
         and qualifies(before, member_id, member, call)
-        and before.bids.has((dispatch.call, member_id))
+        and has_bid(before, tx, dispatch.call, call, member_id)
     }
 
     if not is_true or pass.position != position { return false }

@@ -1,0 +1,169 @@
+import tasks
+import server/scenarios { kill, start }
+import ./scenes {
+  bid, CardHall, card_hall, close_bidding, finish_job, is_refused, job_of, last_pass, list_order,
+  Person, post_call, put_card, refusals, refuse_job, with_server,
+}
+
+with scenarios
+
+fn has_bid(member: Person, call: Str) -> Bool {
+  member.client.get("/calls/{call}").json_at("has_bid") == "true"
+}
+
+test "a card bids on each call that it covers, through a restart and a job" {
+  with_server(() => {
+    CardHall { hall, ann, acme, .. } = card_hall()
+    call = post_call(acme, 1, terms: "north/40/5")
+    expect has_bid(ann, call)
+    expect ann.client.get("/calls").json_at("items.0.has_bid") == "true"
+    kill()
+    start([])
+    close_bidding()
+    job = ann.client.get("/jobs/{job_of(ann)}")
+    expect ["area", "pay", "days"].map(term => job.json_at(term)).join(" ") == `"north" 40.00 5`
+
+    finish_job(acme, ann)
+    second = post_call(acme, 1, terms: "north/40/5")
+    close_bidding()
+    expect ann.client.get("/jobs/{job_of(ann)}").text_at("call") == second
+    expect list_order(hall) == ["bob"]
+  })
+}
+
+test "the card that bids is the one that a member has when the call is filled" {
+  with_server(() => {
+    CardHall { hall, ann, acme, .. } = card_hall()
+    call = post_call(acme, 1, terms: "south/50/10")
+    expect not has_bid(ann, call)
+    put_card(ann, `{"areas":["north","south"],"min_pay":40,"min_days":5}`)
+    expect has_bid(ann, call)
+
+    // It makes no difference that the hall has since dropped the area.
+    _ = hall.patch("/rules", `{"areas":[]}`)
+    close_bidding()
+    expect list_order(hall) == ["bob"]
+  })
+}
+
+test "a bid by hand counts whatever the card says, and even after withdrawing" {
+  with_server(() => {
+    CardHall { hall, ann, acme, .. } = card_hall()
+    call = post_call(acme, 1, terms: "south/30/1")
+    if each(false, true) { _ = ann.client.delete("/calls/{call}/bid") }
+    bid(call, [ann])
+    expect has_bid(ann, call)
+    close_bidding()
+    expect list_order(hall) == ["bob"]
+  })
+}
+
+test "a card doesn't bid once its member has withdrawn, even if they had none then" {
+  with_server(() => {
+    CardHall { hall, ann, acme, .. } = card_hall()
+    had_card = each(true, false)
+    if not had_card { _ = ann.client.delete("/members/me/card") }
+    call = post_call(acme, 1, terms: "north/50/10")
+    expect ann.client.delete("/calls/{call}/bid").status() == 204
+    if not had_card { put_card(ann, `{"areas":["north"]}`) }
+    expect not has_bid(ann, call)
+    close_bidding()
+    expect list_order(hall) == ["ann"]
+    expect last_pass(ann) == "no_bid, a refusal" and refusals(ann) == 1
+
+    // That was only for the one call.
+    expect has_bid(ann, post_call(acme, 1, terms: "north/50/10"))
+  })
+}
+
+test "a card doesn't bid again on a job that its member refused" {
+  with_server(() => {
+    CardHall { hall, ann, acme, .. } = card_hall()
+    call = post_call(acme, 1, terms: "north/50/10")
+    close_bidding()
+    expect refuse_job(ann).status() == 200
+    expect hall.get("/calls/{call}").text_at("status") == "open" and not has_bid(ann, call)
+    close_bidding()
+    expect list_order(hall) == ["ann"]
+    expect last_pass(ann) == "no_bid" and refusals(ann) == 1
+  })
+}
+
+test "nor does it on a call that they've worked, though they may bid by hand" {
+  with_server(() => {
+    CardHall { hall, ann, bob, acme } = card_hall()
+    call = post_call(acme, 2, terms: "north/50/10")
+    close_bidding()
+    finish_job(acme, ann)
+    expect refuse_job(bob).status() == 200
+    is_by_hand = each(false, true)
+    if is_by_hand { bid(call, [ann]) }
+    close_bidding()
+    expect list_order(hall).has("ann") != is_by_hand and list_order(hall).has("bob")
+  })
+}
+
+test "a disabled account's card doesn't bid, but its bid by hand stands" {
+  with_server(() => {
+    CardHall { hall, ann, acme, .. } = card_hall()
+    call = post_call(acme, 1, terms: "north/50/10")
+    is_by_hand = each(false, true)
+    if is_by_hand { bid(call, [ann]) }
+    _ = hall.put("/accounts/{ann.id}/access", `{"access":"disabled"}`)
+    close_bidding()
+    expect list_order(hall) == [if is_by_hand { "bob" } else { "ann" }]
+    if is_by_hand { return }
+
+    seen_by_hall = Person { id: ann.id, client: hall }
+    expect last_pass(seen_by_hall) == "no_bid" and refusals(seen_by_hall) == 0
+  })
+}
+
+test "a card bids for a member who is asked for by name" {
+  with_server(() => {
+    CardHall { ann, bob, acme, .. } = card_hall(share: 100)
+    _ = post_call(acme, 1, by_name: [bob], terms: "north/50/10")
+    close_bidding()
+    expect bob.client.get("/jobs/{job_of(bob)}").text_at("route") == "by_name"
+    expect last_pass(ann) == "requested_by_name"
+  })
+}
+
+test "a card plays no part in a call without terms, or in one that isn't open" {
+  with_server(() => {
+    CardHall { hall, ann, bob, acme } = card_hall()
+    canceled = post_call(acme, 1, terms: "north/50/10")
+    _ = acme.client.post("/calls/{canceled}/cancel", "")
+    expect not has_bid(ann, canceled)
+
+    _ = hall.patch("/rules", `{"areas":[]}`)
+    call = post_call(acme, 1)
+    expect not has_bid(ann, call)
+    bid(call, [bob])
+    close_bidding()
+    expect last_pass(ann) == "no_bid, a refusal"
+  })
+}
+
+test "a member who withdraws as bidding closes is only sent if they're told it's too late" {
+  with_server(() => {
+    CardHall { hall, ann, bob, acme } = card_hall()
+    _ = hall.patch("/rules", `{"bidding_seconds":1}`)
+    call = post_call(acme, 1, terms: "north/50/10")
+    scenarios.wait(each(990ms, 998ms, 999ms, 1s))
+    (withdrawn, _) = simulate(
+      only: [],
+      () => tasks.all(
+        () => ann.client.delete("/calls/{call}/bid"),
+        () => bob.client.put("/members/me/card", `{"areas":["north"]}`),
+      ),
+    )
+
+    close_bidding()
+    expect if withdrawn.status() == 204 {
+      list_order(hall) == ["ann"]
+    } else {
+      is_refused(withdrawn, 409, "bidding_closed") and list_order(hall) == ["bob"]
+    }
+  })
+}
