@@ -69,7 +69,7 @@ next page's `from`. An error is `{"error": code, "message": text}`. A write may 
 | `POST`, `DELETE /members/:id/place` | that member | Signs the list, or leaves it |
 | `PUT`, `DELETE /members/:id/card` | that member, in person | Replaces their card with `areas`, and optional `min_pay` and `min_days`, or removes it |
 | `GET /members/:id/card` | that member | Their card, or 404 |
-| `GET /members/:id/passes` | that member | Each time they were passed over, why, and who was sent |
+| `GET /members/:id/passes` | that member | Each time they were passed over, why, and who was sent. If the reason is `outside_card`, `unmet` lists the terms that their card failed |
 | `GET /members/:id/history`, `/jobs` | that member | Every change to their record, place and card, and their jobs |
 | `GET /members/:id/coverage` | that member | Hours by month, up to this one or `?through=2027-03` |
 | `GET /list`, `GET /calls` | member, dispatcher | The list, and the open calls in the order they close |

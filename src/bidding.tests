@@ -167,3 +167,46 @@ test "a member who withdraws as bidding closes is only sent if they're told it's
     }
   })
 }
+
+test "a pass says which terms a card failed, and later cards don't alter it" {
+  with_server(() => {
+    CardHall { hall, ann, acme, .. } = card_hall()
+    call = post_call(acme, 1, terms: "north/39.99/4")
+    if each(false, true) { _ = ann.client.delete("/calls/{call}/bid") }
+    close_bidding()
+    expect list_order(hall) == ["ann"] and refusals(ann) == 1
+    put_card(ann, `{"areas":["south"]}`)
+    expect last_pass(ann) == `outside_card ["pay","days"], a refusal`
+
+    dispatch = hall.get("/calls/{call}/dispatches").text_at("items.0.id")
+    expect hall.get("/dispatches/{dispatch}/passes").json_at("items.0.unmet") == `["pay","days"]`
+  })
+}
+
+test "changing or removing a card after a call is posted doesn't excuse a missed bid" {
+  with_server(() => {
+    CardHall { hall, ann, acme, .. } = card_hall()
+    _ = post_call(acme, 1, terms: "north/50/10")
+    scenarios.wait(each(0s, 1m))
+    is_removed = each(false, true)
+    if is_removed {
+      _ = ann.client.delete("/members/me/card")
+    } else {
+      put_card(ann, `{"areas":["south"]}`)
+    }
+
+    close_bidding()
+    expect list_order(hall) == ["ann"] and refusals(ann) == 1
+    expect last_pass(ann)
+      == if is_removed { "no_bid, a refusal" } else { `outside_card ["area"], a refusal` }
+  })
+}
+
+test "a missing skill is the reason, before a card that doesn't cover the call" {
+  with_server(() => {
+    CardHall { ann, acme, .. } = card_hall(share: 100)
+    _ = post_call(acme, 1, ["welding"], terms: "south/50/10")
+    close_bidding()
+    expect last_pass(ann) == "lacks_skill"
+  })
+}

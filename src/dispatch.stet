@@ -42,6 +42,7 @@ fn fill(edit state: State, edit tx: Tx, call_id: Str) {
       has_skills: call.skills.all(skill => member.skills.has(skill)),
       has_bid: bidders.has(id)
         or (bidding.has_card_bid(state, call_id, call, id) and not is_locked_out(tx, id)),
+      is_outside_card: bidding.unmet(state, call, id) is some([_, ..]),
       is_named: named.has(id),
     }
   })
@@ -65,7 +66,9 @@ fn fill(edit state: State, edit tx: Tx, call_id: Str) {
         is_refusal = missed_turns[index]
           and not is_locked_out(tx, turn.member)
           and penalties.is_missed_bid_a_refusal(policy, state.member(turn.member), call)
-        pass_over(edit state, edit tx, turn, Pass { position: turn.position, reason, is_refusal })
+        unmet = if reason is :outside_card { bidding.unmet(state, call, turn.member) } else { none }
+        pass = Pass { position: turn.position, reason, is_refusal, unmet }
+        pass_over(edit state, edit tx, turn, pass)
       }
       :not_reached => {}
     }

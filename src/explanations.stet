@@ -4,6 +4,7 @@ import json { Json }
 import server/http { Request, SignedIn, Staff }
 import server/verbs { Verbs }
 import ./access
+import ./cards { Term }
 import ./paging { Page, Wanted }
 import ./selection { Reason, Route }
 import ./state { database, Pass, State }
@@ -34,6 +35,7 @@ pub data PassView is Json {
   description: Text,
   position: Int,
   reason: Reason,
+  unmet: List<Term>?,
   explanation: Text,
   is_refusal: Bool,
   rules_version: Int,
@@ -51,6 +53,7 @@ fn view(state: State, dispatch_id: Str, pass: Pass) -> PassView {
     description: call.description,
     position: pass.position,
     reason: pass.reason,
+    unmet: pass.unmet,
     explanation: pass.reason.explanation,
     is_refusal: pass.is_refusal,
     rules_version: dispatch.rules_version,
@@ -108,7 +111,13 @@ fn list_dispatches(
   })
 }
 
-data PassLine is Json { position: Int, member: Text, name: Text, reason: Reason }
+data PassLine is Json {
+  position: Int,
+  member: Text,
+  name: Text,
+  reason: Reason,
+  unmet: List<Term>?,
+}
 
 fn list_for_dispatch(_: Staff<Text>, request: Request, id: Str, wanted: Wanted) -> Page<PassLine> {
   database.read(request, state => {
@@ -120,6 +129,7 @@ fn list_for_dispatch(_: Staff<Text>, request: Request, id: Str, wanted: Wanted) 
         member,
         name: state.member(member).name,
         reason: pass.reason,
+        unmet: pass.unmet,
       }
     }))
   })

@@ -133,10 +133,11 @@ pub fn refusals(member: Person) -> Int {
   member.client.get("/members/{member.id}").int_at("place.refusals")
 }
 
-// The reason for a member's latest pass, and whether it was a refusal.
+// The reason for a member's latest pass, any terms that it lists, and whether it was a refusal.
 pub fn last_pass(member: Person) -> Text {
   passes = member.client.get("/members/{member.id}/passes?limit=1")
   var told = passes.text_at("items.0.reason")
+  if passes.contains("unmet") { told.add(" {passes.json_at("items.0.unmet")}") }
   if passes.json_at("items.0.is_refusal") == "true" { told.add(", a refusal") }
   told
 }

@@ -9,6 +9,7 @@ pub data Candidate {
   is_barred: Bool,
   has_skills: Bool,
   has_bid: Bool,
+  is_outside_card: Bool,  // They have a card that doesn't cover the call.
   is_named: Bool,
 }
 
@@ -22,6 +23,7 @@ pub table Reason    | explanation: Str {
   lacks_skill       | "The call needed a skill that the hall didn't have on record for you."
   no_bid            | "You had no bid on this call when it was filled. If you were sent to it before, that used up your bid."
   requested_by_name | "The remaining openings went to members whom the contractor asked for by name, within its share."
+  outside_card      | "You had no bid on this call when it was filled, and your card didn't cover it."
 }
 
 pub Reason is Json
@@ -35,7 +37,10 @@ fn Candidate.obstacle(self) -> Reason? {
   if @standing is :excused { return :excused }
   if @is_barred { return :barred }
   if not @has_skills { return :lacks_skill }
-  if not @has_bid { return :no_bid }
+  if not @has_bid {
+    return if @is_outside_card { :outside_card } else { :no_bid }
+  }
+
   none
 }
 
@@ -44,13 +49,18 @@ spec fn can_go(member: Candidate) -> Bool {
   member.standing is :good and not member.is_barred and member.has_skills and member.has_bid
 }
 
+spec fn lacks_only_a_bid(member: Candidate) -> Bool {
+  not member.has_bid and can_go(Candidate { ..member, has_bid: true })
+}
+
 spec fn is_true_of(member: Candidate, reason: Reason) -> Bool {
   match reason {
     :suspended => member.standing is :suspended
     :excused => member.standing is :excused
     :barred => member.is_barred
     :lacks_skill => not member.has_skills
-    :no_bid => not member.has_bid and can_go(Candidate { ..member, has_bid: true })
+    :no_bid => lacks_only_a_bid(member) and not member.is_outside_card
+    :outside_card => lacks_only_a_bid(member) and member.is_outside_card
     :requested_by_name => can_go(member)
   }
 }
@@ -182,12 +192,15 @@ pub fn missed_turns(outcomes: [Outcome]) -> List<Bool> {
   claim result.size == outcomes.size
   claim every i in 0..outcomes.size {
     result[i]
-      == (outcomes[i] is :passed_over(:no_bid)
+      == (outcomes[i] is :passed_over(:no_bid | :outside_card)
         and any j in i + 1..outcomes.size { outcomes[j] is :sent(:in_turn) })
   }
 
   last_in_turn = outcomes.find_last_where(outcome => outcome is :sent(:in_turn)) else 0
-  List.filled_by(outcomes.size, i => i < last_in_turn and outcomes[i] is :passed_over(:no_bid))
+  List.filled_by(
+    outcomes.size,
+    i => i < last_in_turn and outcomes[i] is :passed_over(:no_bid | :outside_card),
+  )
 }
 
 // Whoever is said to have missed their turn would really have been sent, had they bid and nothing

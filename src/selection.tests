@@ -3,6 +3,7 @@ const willing = Candidate {
   is_barred: false,
   has_skills: true,
   has_bid: true,
+  is_outside_card: false,
   is_named: false,
 }
 
@@ -56,4 +57,16 @@ test "a turn is only missed by someone who could have gone, ahead of someone who
   list = [idle, Candidate { ..idle, has_skills: false }, willing, idle, named, idle]
   expect missed_turns(outcomes(list, 2, requests_earned: 1))
     == [true, false, false, false, false, false]
+}
+
+test "a card that doesn't cover the call is only the reason for someone who lacks nothing but a bid" {
+  outside = Candidate { ..willing, has_bid: false, is_outside_card: true }
+  list = [
+    Candidate { ..outside, has_skills: false },
+    outside,
+    Candidate { ..outside, has_bid: true },
+  ]
+  expect outcomes(list, 1)
+    == [:passed_over(:lacks_skill), :passed_over(:outside_card), :sent(:in_turn)]
+  expect missed_turns(outcomes(list, 1)) == [false, true, false]
 }

@@ -104,8 +104,9 @@ pub DispatchIndexes is store.Indexes<Text, Dispatch> {
   fn add_keys(edit self, _id: Text, dispatch: Dispatch) { @call.add(dispatch.call) }
 }
 
-// Why a member wasn't sent in a dispatch that sent someone behind them.
-pub data Pass { position: Int, reason: Reason, is_refusal: Bool = false }
+// Why a member wasn't sent in a dispatch that sent someone behind them. `unmet` is the terms that
+// their card failed, if that's the reason.
+pub data Pass { position: Int, reason: Reason, is_refusal: Bool = false, unmet: List<Term>? = none }
 
 pub data PassIndexes { dispatch: store.Index<(Text, Int)> }
 

@@ -387,6 +387,24 @@ test "nobody is said to have had no bid when their card bid for them" {
   }).contains("true reason")
 }
 
+test "a pass is outside_card just when the card fails the call, and lists the terms that it fails" {
+  hall = hall_with_card(Card { ..north, min_pay: 41, min_days: 6 })
+  reason = each(Reason.outside_card, Reason.no_bid)
+  lists: List<List<Term>?> = [some([:pay, :days]), none, some([:pay]), some([:days, :pay])]
+  choice = each(0..lists.size)
+  broken = broken_rule(hall, "", (state, tx) => {
+    send(edit state, edit tx, "bo")
+    pass_over_ann(edit state, edit tx, reason, is_refusal: true, is_moved: true)
+    _ = state.passes.update(("ann", "run"), pass => { pass.unmet = lists[choice] })
+  })
+
+  expect if reason is :outside_card and choice == 0 {
+    broken == ""
+  } else {
+    broken.contains("true reason")
+  }
+}
+
 test "a pass is only for someone who was passed over, and says where they stood" {
   hall = hall_with_bids(["ann"])
   expect broken_rule(hall, "", (state, tx) => {

@@ -149,7 +149,7 @@ fn missed_call(before: State, after: State, member: Str) -> Text? {
   is_charged = before.policy().missed_bid_is_refusal
     and not before.dispatches.has(id)
     and after.passes.get((member, id)) is some(pass)
-    and pass.reason is :no_bid
+    and pass.reason is :no_bid | :outside_card
     and pass.is_refusal
   if is_charged { dispatch.call } else { none }
 }
@@ -386,6 +386,11 @@ fn has_bid(state: State, tx: Tx, call_id: Str, call: Call, member: Str) -> Bool 
       and tx.members.get(member)?.disabled != true)
 }
 
+fn failed_terms(call: Call, card: Card?) -> List<Term> {
+  (some(terms), some(wanted)) = (call.terms, card) else return []
+  Term.all.filter(term => not meets(terms, wanted, term))
+}
+
 fn meets(terms: CallTerms, card: Card, term: Term) -> Bool {
   match term {
     :area => card.areas.any(area => area == terms.area)
@@ -412,12 +417,14 @@ fn is_explained(before: State, after: State, tx: Tx, id: Str, dispatch: Dispatch
     position += 1
     if hired.has(member_id) { continue }
     pass = after.passes.get((member_id, id)) else return false
+    unmet = failed_terms(call, before.cards.get(member_id))
     is_true = match pass.reason {
       :suspended => member.standing is :suspended
       :excused => member.standing is :excused
       :barred => before.bars.has((call.contractor, member_id))
       :lacks_skill => call.skills.any(skill => not member.skills.has(skill))
-      :no_bid => not has_bid(before, tx, dispatch.call, call, member_id)
+      :no_bid => not has_bid(before, tx, dispatch.call, call, member_id) and unmet.is_empty()
+      :outside_card => not before.bids.has((dispatch.call, member_id)) and not unmet.is_empty()
       :requested_by_name => member.place() is some(place)
         and place.number > last_turn
         and qualifies(before, member_id, member, call)
@@ -425,6 +432,10 @@ fn is_explained(before: State, after: State, tx: Tx, id: Str, dispatch: Dispatch
     }
 
     if not is_true or pass.position != position { return false }
+    if pass.unmet != (if pass.reason is :outside_card { some(unmet) } else { none }) {
+      return false
+    }
+
     passed += 1
   }
 
