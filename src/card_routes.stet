@@ -7,7 +7,7 @@ import ./access
 import ./cards { Card }
 import ./hall_rules
 import ./history { CardChanged }
-import ./state { database, State }
+import ./state { database, PastCard, State }
 
 pub fn add_routes(edit router: http.Router<Text>) {
   router.read("GET /members/:id/card", show)
@@ -50,6 +50,10 @@ fn remove_card(caller: SignedIn<Text>, request: Request, id: Str) -> Response {
 }
 
 fn save_card(edit state: State, edit tx: Tx, member: Str, card: Card?) {
+  if state.latest_call() is some(call) and not state.past_cards.has((member, call)) {
+    state.past_cards.insert((member, call), PastCard { card: state.cards.get(member) })
+  }
+
   if card is some(new) { state.cards.put(member, new) } else { state.cards.remove(member) }
   state.record(edit tx, member, state.member(member), :card_changed(CardChanged { card }))
 }

@@ -66,6 +66,7 @@ fn fill(edit state: State, edit tx: Tx, call_id: Str) {
         is_refusal = missed_turns[index]
           and not is_locked_out(tx, turn.member)
           and penalties.is_missed_bid_a_refusal(policy, state.member(turn.member), call)
+          and not penalties.is_excused_by_card(state, turn.member, call_id)
         unmet = if reason is :outside_card { bidding.unmet(state, call, turn.member) } else { none }
         pass = Pass { position: turn.position, reason, is_refusal, unmet }
         pass_over(edit state, edit tx, turn, pass)

@@ -16,6 +16,7 @@ test "an amendment keeps the rest of the rules, and the old version can still be
     expect ann.get("/rules").int_at("rules.refusals_allowed") == 0
     expect ann.get("/rules/1").int_at("rules.refusals_allowed") == 2
     expect ann.get("/rules/0").json_at("rules.short_job_hours") == "80.00"
+    expect ann.get("/rules/0").json_at("rules.card_excuses") == `["area"]`
     expect ann.get("/rules/3").status() == 404
   })
 }
@@ -31,6 +32,8 @@ test "a rule that's out of range or misspelled is refused" {
       `{"areas":["north","north"]}`,
       `{"areas":["North"]}`,
       `{"areas":[""]}`,
+      `{"card_excuses":["pay","pay"]}`,
+      `{"card_excuses":["skills"]}`,
     )
     expect log_in("hall").patch("/rules", body).status() == 400
   })

@@ -5,10 +5,20 @@ import ./policy { Policy }
 import ./state { Call, Member, State }
 
 // Whether it's a refusal that a member didn't bid on a call which a bid would have won. It isn't if
-// anything happened to them after the call was posted, as they may not have been free to bid all
-// that time. That includes another refusal, so calls that are open together cost one at most.
+// anything but a change of card happened to them after the call was posted, as they may not have
+// been free to bid all that time. That includes another refusal, so calls that are open together
+// cost one at most.
 pub fn is_missed_bid_a_refusal(policy: Policy, member: Member, call: Call) -> Bool {
   policy.missed_bid_is_refusal and member.changed_at <= call.posted_at
+}
+
+// Whether the card that a member had when a call was posted fails it on a term that the hall
+// excuses. A later card doesn't count, or they could wait to see each call and then rule it out.
+pub fn is_excused_by_card(state: State, member: Str, call_id: Str) -> Bool {
+  terms = state.call(call_id).terms else return false
+  card = state.card_when_posted(member, call_id) else return false
+  excuses = state.policy().card_excuses
+  card.unmet(terms).any(term => excuses.has(term))
 }
 
 // Returns the place that a member has after refusing a call, and how it was worked out.

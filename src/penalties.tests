@@ -2,8 +2,9 @@ import tasks
 import time
 import server/scenarios { checkpoint, move_clock }
 import ./scenes {
-  Person, bid, close_bidding, column, hire, is_refused, job_of, list_order, listed, log_in,
-  new_contractor, post_call, refusals, refuse_job, report_hours, today, with_server, work_a_day,
+  CardHall, card_hall, finish_job, last_pass, put_card, Person, bid, close_bidding, column, hire,
+  is_refused, job_of, list_order, listed, log_in, new_contractor, post_call, refusals, refuse_job,
+  report_hours, today, with_server, work_a_day,
 }
 
 with scenarios
@@ -181,5 +182,92 @@ test "not bidding is no refusal if a bid couldn't have won, or the hall doesn't 
     close_bidding()
     expect hall.get("/members/{ann.id}").int_at("place.refusals") == 0
     expect list_order(hall).has("bo") == (excuse is :went_unfilled)
+  })
+}
+
+test "calls outside a member's areas cost them nothing, however many there are" {
+  with_server(() => {
+    CardHall { hall, ann, bob, acme } = card_hall()
+    for _ in 0..3 {
+      _ = post_call(acme, 1, terms: "south/50/10")
+      close_bidding()
+      finish_job(acme, bob)
+      expect last_pass(ann) == `outside_card ["area"]`
+    }
+
+    expect ann.client.get("/members/me/passes").int_at("items.size") == 3
+    expect list_order(hall) == ["ann", "bob"] and refusals(ann) == 0
+  })
+}
+
+test "a card excuses the terms that the hall's rules list when the call is filled" {
+  with_server(() => {
+    CardHall { hall, ann, acme, .. } = card_hall()
+    (terms, unmet, excuses, count) = each(
+      ("north/39.99/4", `["pay","days"]`, `["pay"]`, 0),
+      ("north/39.99/4", `["pay","days"]`, `["days","area"]`, 0),
+      ("north/40/4", `["days"]`, `["area","pay"]`, 1),
+      ("south/50/10", `["area"]`, `[]`, 1),
+    )
+
+    _ = post_call(acme, 1, terms: terms)
+    expect hall.patch("/rules", "\{\"card_excuses\":{excuses}}").status() == 200
+    close_bidding()
+    expect last_pass(ann) == "outside_card {unmet}{", a refusal".repeat(count)}"
+    expect refusals(ann) == count
+  })
+}
+
+test "a card that had ruled a call out still excuses it, whatever its member does next" {
+  with_server(() => {
+    CardHall { ann, acme, .. } = card_hall()
+    call = post_call(acme, 1, terms: "south/50/10")
+    _ = ann.client.delete("/members/me/card")
+    if each(false, true) { _ = post_call(acme, 1, terms: "south/1/1") }
+    if each(false, true) {
+      put_card(ann, `{"areas":["south"],"min_pay":2}`)
+      _ = ann.client.delete("/calls/{call}/bid")
+    }
+
+    close_bidding()
+    expect last_pass(ann) == "no_bid" and refusals(ann) == 0
+  })
+}
+
+test "each call is judged by the card at its own posting, even if the clock goes back" {
+  with_server(() => {
+    CardHall { ann, acme, .. } = card_hall()
+    move_clock(2h)
+    _ = post_call(acme, 1, ["rigging"], terms: "north/50/10")
+    is_card_first = each(true, false)
+    if is_card_first { put_card(ann, `{"areas":["south"]}`) }
+    move_clock(-1h)
+    _ = post_call(acme, 1, terms: "north/50/10")
+    move_clock(-30m)
+    put_card(ann, `{"areas":["south"],"min_days":2}`)
+    move_clock(2h)
+    close_bidding()
+    expect refusals(ann) == if is_card_first { 0 } else { 1 }
+  })
+}
+
+test "a card that's changed as a call is posted counts if it was saved first" {
+  with_server(() => {
+    CardHall { ann, bob, acme, .. } = card_hall()
+    _ = simulate(
+      only: [],
+      () => tasks.all(
+        () => ann.client.put("/members/me/card", `{"areas":["south"]}`),
+        () => post_call(acme, 1, terms: "north/50/10"),
+      ),
+    )
+
+    changed_at = ann.client.get("/members/me/history").text_at("items.0.at")
+    posted_at = bob.client.get("/calls").text_at("items.0.posted_at")
+    close_bidding()
+    expect last_pass(ann).starts_with("outside_card")
+    (some(changed), some(posted)) =
+      (time.parse(changed_at), time.parse(posted_at)) else panic("they're times")
+    expect changed == posted or refusals(ann) == if changed < posted { 0 } else { 1 }
   })
 }

@@ -103,7 +103,7 @@ test "no other member or contractor can tell that I have a card" {
     // She's passed over either way, and the last call, which her card covers, is still open.
     job = send(acme, bo)
     _ = (report_hours(acme, job, today(), "8"), acme.client.post("/jobs/{job}/end", ""))
-    _ = bo.client.post("/jobs/{job}/refuse", "")
+    _ = bo.client.post("/jobs/{send(acme, bo)}/refuse", "")
     _ = dispatcher.patch("/rules", `{"bidding_seconds":86400}`)
     _ = post_call(acme, 1, terms: "south/50/5")
   })

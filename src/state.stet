@@ -51,6 +51,10 @@ pub MemberIndexes is store.Indexes<Text, Member> {
   }
 }
 
+// The card that a member had when a call was posted, which they've changed since. It's kept under
+// the latest call at the time of the change, and not under a time, since those can tie or go back.
+pub data PastCard { card: Card? }
+
 pub data Contractor { name: Name, tally: Tally }
 
 // `wakes_at` is when the dispatch job next looks at the call, which starts as `closes_at`.
@@ -198,6 +202,8 @@ pub type State {
   // by member, in order
   pub history: store.Table<(Text, Text), Entry, store.OnDisk, HistoryIndexes> = store.Table(),
   pub cards: store.Table<Text, Card> = store.Table(),  // by member
+  // by member and call
+  pub past_cards: store.Table<(Text, Text), PastCard, store.OnDisk> = store.Table(),
   pub contractors: store.Table<Text, Contractor> = store.Table(),
   pub bars: store.Table<(Text, Text), Description> = store.Table(),  // by contractor and member
   pub calls: store.Table<Text, Call, store.InMemory, CallIndexes> = store.Table(),
@@ -235,6 +241,15 @@ pub fn State.contractor(self, id: Str) -> Contractor {
 }
 
 pub fn State.call(self, id: Str) -> Call { @calls.get(id) else panic("calls are never removed") }
+
+// The id of the call that was posted last, since later calls have later ids.
+pub fn State.latest_call(self) -> Text? { @calls.all().reversed().limit(1).keys().first() }
+
+// That's the first card that they've replaced since, or else the one that they still have.
+pub fn State.card_when_posted(self, member: Str, call: Str) -> Card? {
+  replaced = @past_cards.all().under(member).from((member, call)).limit(1).values()
+  if replaced.first() is some(past) { past.card } else { @cards.get(member) }
+}
 
 // How many calls a contractor has posted in the last 24 hours, whatever became of them.
 pub fn State.daily_calls(self, contractor: Str, now: Moment) -> Int {

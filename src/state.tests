@@ -221,6 +221,7 @@ test "only the member withdraws from a call, and that's for good" {
 const north = Card { areas: ["north"] }
 
 fn give_card(edit state: State, edit tx: Tx, card: Card = north) {
+  state.past_cards.put(("ann", "call"), PastCard { card: state.cards.get("ann") })
   state.cards.put("ann", card)
   state.record(edit tx, "ann", state.member("ann"), :card_changed(CardChanged { card }))
 }
@@ -231,6 +232,25 @@ test "only its member changes a card, and that's recorded" {
   expect if user == "ann" { broken == "" } else { broken.contains("changes a card") }
   expect broken_rule(small_hall(), "ann", (state, _) => state.cards.put("ann", north))
     .contains("changes a card")
+}
+
+test "the card that a member had when a call was posted is kept" {
+  var hall = small_hall()
+  slip = each(0..5)
+  if slip == 4 {
+    hall.past_cards.put(("ann", "call"), PastCard { card: north })
+  }
+
+  expect broken_rule(hall, "ann", (state, tx) => {
+    give_card(edit state, edit tx)
+    match slip {
+      0 => state.past_cards.remove(("ann", "call"))
+      1 => state.past_cards.put(("ann", "call"), PastCard { card: north })
+      2 => state.past_cards.put(("ann", "an earlier call"), PastCard { card: none })
+      3 => state.past_cards.put(("bo", "call"), PastCard { card: none })
+      else => {}  // It has overwritten the one that was kept.
+    }
+  }).contains("is kept")
 }
 
 fn hall_with_bids(bidders: [Str]) -> State {
@@ -724,6 +744,26 @@ test "a missed bid isn't charged to someone who has an excuse, whatever its pass
   expect if is_charged { broken.contains(rule) } else { broken == "" }
 }
 
+test "a missed bid is excused just when the card at posting fails a term that the hall excuses" {
+  var hall = hall_with_card(north)
+  hall.withdrawals.put(("call", "ann"), Moment.epoch())
+  (term, excuse, is_charged) = (each(Term.all), each(Term.all), each(false, true))
+  card = match term {
+    :area => Card { areas: ["south"] }
+    :pay => Card { ..north, min_pay: 40.01 }
+    :days => Card { ..north, min_days: 6 }
+  }
+
+  hall.past_cards.put(("ann", "call"), PastCard { card })
+  _ = hall.policies.update(1, it => { it.policy.card_excuses = [excuse] })
+  broken = broken_rule(hall, "", (state, tx) => {
+    send(edit state, edit tx, "bo")
+    pass_over_ann(edit state, edit tx, :no_bid, is_refusal: is_charged, is_moved: is_charged)
+  })
+
+  expect if is_charged == (term != excuse) { broken == "" } else { broken.contains("a missed bid") }
+}
+
 test "only a dispatcher bars a member, who is told" {
   (user, is_told) = (each("hall", "acme"), each(false, true))
   broken = broken_rule(small_hall(), user, (state, tx) => {
@@ -907,6 +947,7 @@ test "history can't hide a change of card, or give the wrong card" {
   )
 
   expect broken_rule(small_hall(), "ann", (state, tx) => {
+    state.past_cards.put(("ann", "call"), PastCard { card: none })
     state.cards.put("ann", north)
     set_status(edit state, edit tx, "ann", :off_list)
   }).contains("really happened")

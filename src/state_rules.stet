@@ -12,6 +12,7 @@ pub State is saved_state.Stored {
       members: _,
       history: _,
       cards: _,
+      past_cards: _,
       contractors: _,
       bars: _,
       calls: _,
@@ -219,6 +220,23 @@ fn guard_cards(before: State, after: State, edit tx: Tx) {
 
   kept_own_card = tx.keeps_rule("only its member changes a card, and that's recorded", own_card)
   proved require kept_own_card
+
+  is_kept = after.cards.all_changes(before.cards, (member, _, _) => {
+    call = before.latest_call() else return true
+    after.past_cards.has((member, call))
+  })
+
+  are_true = after.past_cards.all_changes(before.past_cards, ((member, call), was, now) => {
+    was is none
+      and member == tx.user_id
+      and before.latest_call() == call
+      and now is some(past)
+      and past.card == before.cards.get(member)
+  })
+
+  kept_past_cards =
+    tx.keeps_rule("the card that a member had when a call was posted is kept", is_kept and are_true)
+  proved require kept_past_cards
 }
 
 fn guard_contractors(before: State, after: State, edit tx: Tx) {
@@ -344,11 +362,11 @@ fn guard_dispatches(before: State, after: State, edit tx: Tx) {
   tx.guard_rule("nobody is passed over without a true reason", in_new_dispatch and explained)
 
   fairly_charged = after.dispatches.all_changes(before.dispatches, (id, _, now) => {
-    now is some(dispatch) and is_fairly_charged(before, after, tx, id, before.call(dispatch.call))
+    now is some(dispatch) and is_fairly_charged(before, after, tx, id, dispatch.call)
   })
 
   tx.guard_rule(
-    "a missed bid counts exactly when its member was free to bid and would have won",
+    "a missed bid counts exactly when its member was free to bid, had no excuse and would have won",
     fairly_charged,
   )
 }
@@ -443,7 +461,8 @@ fn is_explained(before: State, after: State, tx: Tx, id: Str, dispatch: Dispatch
 }
 
 // Whether each pass says it's a refusal, and its member was moved for it, just when they should be.
-fn is_fairly_charged(before: State, after: State, tx: Tx, id: Str, call: Call) -> Bool {
+fn is_fairly_charged(before: State, after: State, tx: Tx, id: Str, call_id: Str) -> Bool {
+  (call, excuses) = (before.call(call_id), before.policy().card_excuses)
   (counts, last_turn) = (before.policy().missed_bid_is_refusal, last_in_turn(after, id))
   for row in after.passes.all_by(it => it.dispatch).under(id) {
     (member_id, pass) = (row.key().0, row.value())
@@ -453,7 +472,10 @@ fn is_fairly_charged(before: State, after: State, tx: Tx, id: Str, call: Call) -
     // Someone who qualified, and was ahead of a member who went in turn, has no other true reason.
     would_have_won = place.number < last_turn and qualifies(before, member_id, member, call)
     was_free = member.changed_at <= call.posted_at and tx.members.get(member_id)?.disabled != true
-    is_due = counts and would_have_won and was_free
+    was_ruled_out = call.terms is some(terms)
+      and before.card_when_posted(member_id, call_id) is some(card)
+      and excuses.any(term => not meets(terms, card, term))
+    is_due = counts and would_have_won and was_free and not was_ruled_out
     is_moved = after.member(member_id).status != member.status
     if pass.is_refusal != is_due or is_moved != is_due { return false }
   }
