@@ -5,8 +5,8 @@ import server/access_test { Customer }
 import server/request_search
 import server/scenarios { Reply, TestClient, wait }
 import ./scenes {
-  bid, column, job_of, list_order, listed, log_in, new_contractor, north_and_south, post_call,
-  put_card, refuse_job, report_hours, sign_up, today, with_server,
+  bid, column, job_of, list_order, listed, log_in, new_contractor, post_call, put_card, refuse_job,
+  report_hours, sign_up, today, with_server,
 }
 
 with scenarios
@@ -16,7 +16,7 @@ with scenarios
 fn set_up_customer(name: Str) -> Customer {
   hall = log_in("hall")
   _ = hall.patch("/rules", `{"bidding_seconds":2,"short_job_hours":10,"refusals_allowed":1}`)
-  _ = hall.patch("/rules", north_and_south)
+  _ = hall.patch("/rules", `{"areas":["north","south"],"card_excuses":["area","days"]}`)
   (first, second) = (listed(hall, "{name}-a", ["{name}"]), listed(hall, "{name}-b", ["{name}"]))
   firm = new_contractor(hall, "{name}-firm", share: 50)
   for round in 0..3 {

@@ -5,14 +5,33 @@ import json
 import random
 import server/scenarios { kill, move_clock, start, TestClient, wait }
 import ./scenes {
-  column, job_of, list_order, listed, log_in, new_contractor, Person, post_call, refuse_job,
-  report_hours, today, with_server,
+  column, job_of, list_order, listed, log_in, new_contractor, Person, north_and_south, post_call,
+  put_card, refuse_job, report_hours, today, with_server,
 }
 
 const hour_limit = 20
 const refusals_allowed = 1
 const share = 40
 const names: List<Text> = ["ann", "bo", "cy", "di", "ed", "flo"]
+
+const areas: List<Text> = ["north", "south"]
+const term_names: List<Text> = ["area", "pay", "days"]
+
+data Offer { area: Text, pay: Int, days: Int }
+
+// A minimum of 0 stands for none.
+data Wish { areas: List<Text>, pay: Int, days: Int }
+
+fn shortfall(card: Wish?, offer: Offer?) -> List<Text> {
+  (some(wish), some(terms)) = (card, offer) else return []
+  is_short = [not wish.areas.has(terms.area), terms.pay < wish.pay, terms.days < wish.days]
+  var failed = List<Text>()
+  for at, name in term_names {
+    if is_short[at] { failed.push(name) }
+  }
+
+  failed
+}
 
 data Work { call: Size, is_by_name: Bool, hours: Int = 0 }
 
@@ -28,6 +47,7 @@ data Worker {
   start: Size,
   mark: Size,
   is_excused: Bool = false,
+  card: Wish? = none,
   work: Work? = none,
   past_jobs: List<PastJob> = [],
   short_hours: Int = 0,
@@ -36,7 +56,16 @@ data Worker {
   knows_from_call: Size = 0,  // Missing an earlier call than this isn't held against them.
 }
 
-data Opening { needs_welder: Bool, places: Int, bidders: List<Size>, named: List<Size> }
+// `cards` is everyone's card when it was posted. Those who are `done` have withdrawn or been sent.
+data Opening {
+  needs_welder: Bool,
+  places: Int,
+  bidders: List<Size>,
+  named: List<Size>,
+  offer: Offer?,
+  cards: List<Wish?>,
+  done: List<Size>,
+}
 
 data Model {
   workers: List<Worker>,
@@ -46,6 +75,10 @@ data Model {
   by_name: Int = 0,
   from_list: Int = 0,
   corrections: Int = 0,
+  has_areas: Bool = false,
+  excuses: List<Text> = ["area"],
+  sent_by_card: Int = 0,
+  excused_by_card: Int = 0,
 }
 
 fn Model.waiting(self) -> List<Size> {
@@ -90,7 +123,10 @@ fn Model.refuse(edit self, who: Size) {
 fn Model.excuse_for(self, who: Size, call: Opening) -> Text {
   if @workers[who].is_excused { return "excused" }
   if call.needs_welder and not @workers[who].is_welder { return "lacks_skill" }
-  if call.bidders.has(who) { "requested_by_name" } else { "no_bid" }
+  (card, failed) = (@workers[who].card, shortfall(@workers[who].card, call.offer))
+  is_covered = card is not none and call.offer is not none and failed.is_empty()
+  if call.bidders.has(who) or (is_covered and not call.done.has(who)) { return "requested_by_name" }
+  if failed.is_empty() { "no_bid" } else { "outside_card {json.encode(failed)}" }
 }
 
 fn Model.fill(edit self, number: Size) {
@@ -113,11 +149,19 @@ fn Model.fill(edit self, number: Size) {
       @workers[who].work = Work { call: number, is_by_name: named.has(who) }
       @calls[number].places -= 1
       @calls[number].bidders.retain(other => other != who)
+      @calls[number].done.push(who)
+      if not call.bidders.has(who) { @sent_by_card += 1 }
     } else if behind.any(other => named.has(other) or in_turn.has(other)) {
       reason = @excuse_for(who, call)
       @workers[who].reasons.insert(0, copy reason)
-      could_have_had_it = reason == "no_bid" and behind.any(other => in_turn.has(other))
-      if could_have_had_it and number >= @workers[who].knows_from_call { @refuse(who) }
+      had_no_bid = reason == "no_bid" or reason.starts_with("outside_card")
+      could_have_had_it = had_no_bid and behind.any(other => in_turn.has(other))
+      if not could_have_had_it or number < @workers[who].knows_from_call { continue }
+      if shortfall(call.cards[who], call.offer).any(term => @excuses.has(term)) {
+        @excused_by_card += 1
+      } else {
+        @refuse(who)
+      }
     }
   }
 }
@@ -135,17 +179,70 @@ fn some_of(edit rng: random.Rng, in_ten: Int) -> List<Size> {
 
 fn post_and_bid(hall: Hall, edit model: Model, edit rng: random.Rng) {
   (places, needs_welder) = (1 + rng.below(3), rng.below(4) == 0)
-  (bidders, wanted) = (some_of(edit rng, 7), some_of(edit rng, 4))
+  var bidders = some_of(edit rng, 7)
+  wanted = some_of(edit rng, 4)
 
   // Those who are lowest on the list are asked for, since they're the likeliest to pass someone.
   lowest_last = model.waiting().filter(who => wanted.has(who))
   away = wanted.filter(who => not lowest_last.has(who))
   named = copy (away + lowest_last).last_items(places)
   skills: List<Text> = if needs_welder { ["welding"] } else { [] }
-  call = post_call(hall.firm, places, skills, named.map(who => copy hall.members[who]))
+  var offer: Offer? = none, terms = "", done = List<Size>()
+  if model.has_areas {
+    (area, pay, days) = (areas[rng.below(2)], 40 + rng.below(3), 1 + rng.below(3))
+    offer = Offer { area, pay, days }
+    terms = "{area}/{pay}/{days}"
+    bidders.retain(_ => rng.below(3) == 0)
+    done = some_of(edit rng, 1)
+  }
+
+  call = post_call(hall.firm, places, skills, named.map(who => copy hall.members[who]), terms)
+  for who in done {
+    expect hall.members[who].client.delete("/calls/{call}/bid").status() == 204
+  }
+
   scenes.bid(call, bidders.map(who => copy hall.members[who]))
   model.open.push(model.calls.size)
-  model.calls.push(Opening { needs_welder, places, bidders, named })
+  cards = model.workers.map(worker => copy worker.card)
+  model.calls.push(Opening { needs_welder, places, bidders, named, offer, cards, done })
+}
+
+// Changes a member's card, or sometimes the hall's rules about cards. Neither is a `touch`.
+fn change_cards(hall: Hall, edit model: Model, edit rng: random.Rng) {
+  (who, roll) = (rng.below(names.size), rng.below(10))
+  if roll == 0 {
+    model.has_areas = rng.below(6) > 0
+    model.excuses = term_names.filter(_ => rng.below(3) > 0)
+    named: List<Text> = if model.has_areas { areas } else { [] }
+    rules = json.object().put("areas", named).put("card_excuses", model.excuses).finish()
+    expect hall.dispatcher.patch("/rules", rules).status() == 200
+  } else if roll == 1 {
+    expect hall.members[who].client.delete("/members/me/card").status() == 204
+    model.workers[who].card = none
+  } else if model.has_areas {
+    wish = Wish {
+      areas: if rng.below(2) == 0 { areas } else { [areas[rng.below(2)]] },
+      pay: [0, 0, 41, 42][rng.below(4)],
+      days: [0, 0, 2, 3][rng.below(4)],
+    }
+
+    var body = json.object().put("areas", wish.areas)
+    if wish.pay > 0 { body = body.put("min_pay", wish.pay) }
+    if wish.days > 0 { body = body.put("min_days", wish.days) }
+    put_card(hall.members[who], body.finish())
+    model.workers[who].card = wish
+  }
+}
+
+// Each pass's reason, newest first, with any terms that it lists.
+fn reasons_of(member: TestClient) -> List<Text> {
+  passes = member.get("/members/me/passes?limit=200")
+  var reasons = column(passes, "reason")
+  for at in 0..reasons.size {
+    if reasons[at] == "outside_card" { reasons[at].add(" {passes.json_at("items.{at}.unmet")}") }
+  }
+
+  reasons
 }
 
 // Someone who is on a job either turns it down or works a day, after which it may end.
@@ -221,7 +318,8 @@ fn take_step(hall: Hall, edit model: Model, edit rng: random.Rng) {
 
 test "the server agrees with a plain queue" with scenarios {
   set_time_limit(5m)
-  var rng = random.new(each(1, 2, 3, 4))
+  (seed, has_cards) = (each(1, 2, 3, 4), each(false, true))
+  var rng = random.new(seed)
   with_server(() => {
     dispatcher = log_in("hall")
     _ = dispatcher.patch(
@@ -240,11 +338,14 @@ test "the server agrees with a plain queue" with scenarios {
         mark: who,
       }),
       queue: List.filled_by(names.size, who => Mark { who }),
+      has_areas: has_cards,
     }
 
+    if has_cards { _ = dispatcher.patch("/rules", north_and_south) }
     for _ in 0..300 {
       wait(10ms)  // so that no two steps have the same time
       take_step(hall, edit model, edit rng)
+      if has_cards and rng.below(2) == 0 { change_cards(hall, edit model, edit rng) }
       if rng.below(3) == 0 {
         wait(10ms)
         correct_past_job(hall, edit model, edit rng, rng.below(names.size))
@@ -264,12 +365,13 @@ test "the server agrees with a plain queue" with scenarios {
 
     for who, worker in model.workers {
       client = members[who].client
-      expect column(client.get("/members/me/passes?limit=200"), "reason") == worker.reasons
+      expect reasons_of(client) == worker.reasons
       expect client.get("/members/me/coverage").json_at("hours") == "{worker.all_hours}.00"
     }
 
     expect model.by_name > 0
       and model.corrections > 0
       and model.workers.any(worker => worker.reasons.has("requested_by_name"))
+    if has_cards { expect model.sent_by_card > 0 and model.excused_by_card > 0 }
   })
 }
