@@ -2,8 +2,8 @@
 """Fills the largest call from a long list, on the built server, and says how long that took.
 
 Only the last 500 members bid, so all the others are passed over and sent to the bottom, which is the
-most that one dispatch can write. The argument is the number of members, and slow/longest_list.sh
-passes the most that the list holds.
+most that one dispatch can write. That's done with bids by hand, and then with the largest cards. The
+argument is the number of members, and slow/longest_list.sh passes the most that the list holds.
 """
 import datetime
 import http.client
@@ -19,6 +19,7 @@ MAX_LIST = 10_000
 MEMBERS = int(sys.argv[1]) if len(sys.argv) > 1 else 700
 HEADCOUNT = 500
 SKILLS = [f"{n:040}" for n in range(50)]
+AREAS = SKILLS
 PASSWORD = "a long password"
 local = threading.local()
 
@@ -53,6 +54,41 @@ def timed(what, path, token):
     return reply
 
 
+def wait_until_filled(how, call, firm):
+    closes_at = datetime.datetime.fromisoformat(call["closes_at"].replace("Z", "+00:00")).timestamp()
+    while send("GET", f"/calls/{call['id']}", firm)["status"] == "open":
+        assert time.time() < closes_at + 60, "the call wasn't filled"
+        time.sleep(0.05)
+    print(f"dispatch {how} among {MEMBERS} members: {time.time() - closes_at:.2f} s")
+
+
+def fill_from_cards(pool, hall, firm, order):
+    """Every card is replaced after the call is posted, so the dispatch has to read two for each."""
+    def put_cards(days):
+        def put(at):
+            pay = 40 if at >= MEMBERS - HEADCOUNT else 41
+            send("PUT", "/members/me/card", order[at]["token"], {"areas": AREAS, "min_pay": pay, "min_days": days})
+        list(pool.map(put, range(MEMBERS)))
+
+    send("PATCH", "/rules", hall, {"areas": AREAS, "bidding_seconds": 5 + MEMBERS // 300})
+    put_cards(1)
+    terms = {"area": AREAS[-1], "pay": 40, "days": 5}
+    call = send("POST", "/calls", firm, {"description": "x" * 2000, "skills": SKILLS, "headcount": HEADCOUNT, **terms})
+    put_cards(2)
+    wait_until_filled("by card", call, firm)
+
+    dispatch = send("GET", f"/calls/{call['id']}/dispatches", hall)["items"][0]
+    assert [hire["member"] for hire in dispatch["sent"]] == [member["id"] for member in order[-HEADCOUNT:]]
+    passed = send("GET", "/members/me/passes", order[0]["token"])["items"][0]
+    assert passed["unmet"] == ["pay"] and passed["is_refusal"]
+    assert timed("card", "/members/me/card", order[0]["token"])["areas"] == AREAS
+
+    send("PATCH", "/rules", hall, {"bidding_seconds": 600})
+    for _ in range(200):
+        send("POST", "/calls", firm, {"description": "x" * 2000, "headcount": 1, **terms})
+    assert all(call["has_bid"] for call in timed("calls", "/calls?limit=200", order[-1]["token"])["items"])
+
+
 def run(pool):
     hall = send("POST", "/login", body={"name": "hall", "password": PASSWORD})["token"]
     firm = join("acme")["token"]
@@ -70,12 +106,7 @@ def run(pool):
     call = send("POST", "/calls", firm, terms)
     list(pool.map(lambda member: send("PUT", f"/calls/{call['id']}/bid", member["token"]), bidders))
 
-    closes_at = datetime.datetime.fromisoformat(call["closes_at"].replace("Z", "+00:00")).timestamp()
-    while send("GET", f"/calls/{call['id']}", firm)["status"] == "open":
-        assert time.time() < closes_at + 60, "the call wasn't filled"
-        time.sleep(0.05)
-    print(f"dispatch among {MEMBERS} members: {time.time() - closes_at:.2f} s")
-
+    wait_until_filled("by hand", call, firm)
     dispatch = timed("dispatches", f"/calls/{call['id']}/dispatches", hall)["items"][0]
     assert [hire["member"] for hire in dispatch["sent"]] == [member["id"] for member in bidders]
     passed = timed("passes", "/members/me/passes", members[0]["token"])["items"][0]
@@ -98,6 +129,15 @@ def run(pool):
     assert timed("reports", f"/jobs/{job['id']}/reports?limit=200", firm)["items"][0]["hours"] == 7.5
     send("PATCH", "/rules", hall, {"coverage_months": 24})
     assert timed("coverage", f"/members/{job['member']}/coverage", hall)["hours"] == 7.5
+
+    # Those who were sent return to the top, so that the list is full again.
+    def end_job(member):
+        job = send("GET", "/members/me", member["token"])["job"]
+        if job:
+            send("POST", f"/jobs/{job}/end", firm, {"grounds": "Rain"})
+
+    list(pool.map(end_job, bidders))
+    fill_from_cards(pool, hall, firm, bidders + members[:-HEADCOUNT])
 
 
 settings = dict(os.environ, ADMIN_NAME="hall", ADMIN_PASSWORD=PASSWORD, STET_BEHIND_PROXY="http")
