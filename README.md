@@ -134,7 +134,8 @@ The proofs cover the calls that return, and take the store's library on trust.
   just when the jobs total less than it. None of the three moves anyone else. That's proved of the
   functions that those routes call, and checked of every change. The proof finds a member's start by
   following their jobs back, and that it's where they last signed or went down for refusals is only
-  tested. The count of refusals at a place that they move to is checked.
+  tested. A member who gets a new place at the bottom when a job ends has no refusals there. The
+  count of refusals at any other place that they move to is checked.
 - **Refusals** (src/places.stet). Given a member's count, a refusal only costs a place once it's over
   the number allowed.
 - **Coverage** (src/coverage.stet, src/timesheets.stet). A report is stored as that day's hours on

@@ -52,16 +52,25 @@ fn end_job(edit state: State, edit tx: Tx, id: Str, job: Job, grounds: Descripti
   claim state.jobs.row(id)?.stage is some(:ended(ending))
     and ending.bottom.number > old state.last_place_number
 
+  // A new place at the bottom has no refusals.
+  claim place_of(state, job.member) is some(place)
+    and if place.number != job.held.number and place.number > old state.last_place_number {
+      place.refusals == 0
+    }
+
   // Nobody else moves, and no job's hours change.
   claim state.members.differs_only_at(old state.members, job.member)
   claim state.jobs.differs_only_at(old state.jobs, id) and state.jobs.row(id)?.hours == job.hours
 
-  bottom = state.new_place(tx.now)
+  bottom = state.next_place(tx.now)
   ended = Job { ..job, stage: :ended(Ending { at: tx.now, bottom, grounds }) }
   state.jobs.put(id, ended)
 
   (place, settled) =
     settle(state, job.member, job.held) else panic("a job that has just ended counts")
+
+  // The number is used up even if they don't get it, since a correction may give it to them.
+  _ = state.new_place(tx.now)
   member = Member { ..state.member(job.member), status: :waiting(place) }
   state.record(edit tx, job.member, member, :job_ended(settled))
   ended
@@ -175,7 +184,7 @@ fn settle(state: State, member: Str, had: Place) -> (Place, Settled)? {
   place = if due.place.number == had.number {
     had
   } else {
-    Place { ..due.place, refusals: state.history.count_by(it => it.refusals, due.place.number) }
+    Place { ..due.place, refusals: refusals_from(state, due.place) }
   }
 
   settled = Settled {
@@ -187,4 +196,11 @@ fn settle(state: State, member: Str, had: Place) -> (Place, Settled)? {
   }
 
   (place, settled)
+}
+
+// None can have been made from a place that has yet to be given out. A proof couldn't tell that
+// from the index, which is on disk.
+fn refusals_from(state: State, place: Place) -> Size {
+  if place.number > state.last_place_number { return 0 }
+  state.history.count_by(it => it.refusals, place.number)
 }
