@@ -1,5 +1,5 @@
 // When a member's card counts as their bid.
-import ./cards { Term }
+import ./cards { covers, Term }
 import ./state { Call, State }
 
 // The terms on which a member's card fails a call. Returns none if they have no card, or the call
@@ -10,7 +10,20 @@ pub fn unmet(state: State, call: Call, member: Str) -> List<Term>? {
 
 // Whether their card bids on an open call, provided that their account isn't disabled.
 pub fn has_card_bid(state: State, call_id: Str, call: Call, member: Str) -> Bool {
+  claim result == card_may_send(state, call_id, call, member)
+
   unmet(state, call, member) is some([])
     and not state.withdrawals.has((call_id, member))
     and not state.was_sent(call_id, member)
+}
+
+// Whether a member's card covers a call that they've never withdrawn from or been sent to.
+pub spec fn card_may_send(state: State, call_id: Text, call: Call, member: Text) -> Bool {
+  state.cards.row(member) is some(card)
+    and call.terms is some(terms)
+    and covers(card, terms)
+    and state.withdrawals.row((call_id, member)) is none
+    and every id: Text {
+      if state.jobs.row(id) is some(job) { job.call != call_id or job.member != member }
+    }
 }

@@ -50,8 +50,24 @@ fn remove_card(caller: SignedIn<Text>, request: Request, id: Str) -> Response {
 }
 
 fn save_card(edit state: State, edit tx: Tx, member: Str, card: Card?) {
-  if state.latest_call() is some(call) and not state.past_cards.has((member, call)) {
-    state.past_cards.insert((member, call), PastCard { card: state.cards.get(member) })
+  claim state.cards.row(member) == card and state.cards.differs_only_at(old state.cards, member)
+
+  // That doesn't alter which card they had when any call was posted. The stored rules only let a
+  // past card be kept under a call.
+  spec are_under_calls = every id: Text {
+    (old state).past_cards.row((member, id)) is none or (old state).calls.row(id) is not none
+  }
+
+  claim every call: Text, had: Card? {
+    if are_under_calls
+        and state.calls.row(call) is not none
+        and (old state).had_card(member, call, had) {
+      state.had_card(member, call, had)
+    }
+  }
+
+  if state.latest_call() is some(latest) and not state.past_cards.has((member, latest)) {
+    state.past_cards.insert((member, latest), PastCard { card: state.cards.get(member) })
   }
 
   if card is some(new) { state.cards.put(member, new) } else { state.cards.remove(member) }

@@ -39,6 +39,7 @@ fn set_up_customer(name: Str) -> Customer {
   _ = second.client.get("/members/{second.id}/card")
   passwords = json.object().put("old_password", "{name}-c password").put("password", "{name} anew")
   _ = sign_up("{name}-c").put("/password", passwords.finish())
+  _ = (first.client.delete("/members/me/place"), first.client.post("/members/me/place", ""))
   spare = log_in("{name}-a")
   Customer {
     people: [firm.client, second.client, first.client],

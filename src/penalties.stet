@@ -1,4 +1,5 @@
 // What counts as a refusal, and what one costs.
+import ./cards { Card, falls_short }
 import ./history { Refusal }
 import ./places { Place }
 import ./policy { Policy }
@@ -15,10 +16,19 @@ pub fn is_missed_bid_a_refusal(policy: Policy, member: Member, call: Call) -> Bo
 // Whether the card that a member had when a call was posted fails it on a term that the hall
 // excuses. A later card doesn't count, or they could wait to see each call and then rule it out.
 pub fn is_excused_by_card(state: State, member: Str, call_id: Str) -> Bool {
+  claim result == was_ruled_out(state, member, call_id)
+
   terms = state.call(call_id).terms else return false
   card = state.card_when_posted(member, call_id) else return false
   excuses = state.policy().card_excuses
   card.unmet(terms).any(term => excuses.has(term))
+}
+
+pub spec fn was_ruled_out(state: State, member: Text, call: Text) -> Bool {
+  state.calls.row(call)?.terms is some(terms) and any card: Card {
+    state.had_card(member, call, card)
+      and any term in state.policy().card_excuses { falls_short(terms, card, term) }
+  }
 }
 
 // Returns the place that a member has after refusing a call, and how it was worked out.

@@ -243,12 +243,37 @@ pub fn State.contractor(self, id: Str) -> Contractor {
 pub fn State.call(self, id: Str) -> Call { @calls.get(id) else panic("calls are never removed") }
 
 // The id of the call that was posted last, since later calls have later ids.
-pub fn State.latest_call(self) -> Text? { @calls.all().reversed().limit(1).keys().first() }
+pub fn State.latest_call(self) -> Text? {
+  claim every id: Text {
+    if @calls.row(id) is not none { result is some(last) and id <= last }
+  }
 
-// That's the first card that they've replaced since, or else the one that they still have.
+  @calls.all().reversed().limit(1).keys().first()
+}
+
+// Whether a member had this card when a call was posted. It's the first that they've replaced
+// since, or else the one that they still have.
+pub spec fn State.had_card(self, member: Text, call: Text, card: Card?) -> Bool {
+  is_unchanged = every id: Text { id < call or @past_cards.row((member, id)) is none }
+  (is_unchanged and card == @cards.row(member)) or any first: Text {
+    @is_first_replaced(member, call, first) and @past_cards.row((member, first))?.card == card
+  }
+}
+
+pub spec fn State.is_first_replaced(self, member: Text, call: Text, first: Text) -> Bool {
+  first >= call and @past_cards.row((member, first)) is not none and every id: Text {
+    id < call or id >= first or @past_cards.row((member, id)) is none
+  }
+}
+
 pub fn State.card_when_posted(self, member: Str, call: Str) -> Card? {
-  replaced = @past_cards.all().under(member).from((member, call)).limit(1).values()
-  if replaced.first() is some(past) { past.card } else { @cards.get(member) }
+  claim @had_card(member, call, result)
+
+  replaced = @past_cards.all().under(member).from((member, call)).limit(1).to_list()
+  (key, past) = replaced.first() else return @cards.get(member)
+  prove key.0 == member and key.1 >= call and @past_cards.row(key) == past
+  prove @is_first_replaced(member, call, key.1)
+  past.card
 }
 
 // How many calls a contractor has posted in the last 24 hours, whatever became of them.
