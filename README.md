@@ -118,13 +118,20 @@ post one while it has fewer than 200 open. It may post 500 in any 24 hours, coun
 The proofs cover the calls that return, and take the store's library on trust.
 
 **Proved,** for every input:
-- **Who is sent** (src/selection.stet). Given each listed member's standing, bar, skills and bid,
-  everyone ahead of someone who is sent is sent too or gets a reason that's true. Those who go are
+- **Who is sent** (src/selection.stet). Given each listed member's standing, bar, skills, bid and
+  card, everyone ahead of someone who is sent is sent too or gets a reason that's true. Those who go are
   exactly the first who were asked for by name, as far as the share has room, and then the first of
   the rest who can. A member who is said to have missed their turn would have been sent had they bid.
   The proof stops at those inputs. The checks below catch a false reason, or someone being sent who
   couldn't go. They don't catch an opening that's left empty, or a request by name that's ignored,
   so those are only tested.
+- **Cards** (src/cards.stet, src/bidding.stet, src/dispatch.stet). A dispatch only sends someone who
+  bid by hand, or whose card covers the call and who has never withdrawn from it or been sent to it.
+  It never marks a pass as a refusal if the card that the member had when the call was posted fails it
+  on a term that the hall excuses, and changing a card doesn't alter which one that was. That later
+  calls have later ids is taken on trust. That a card does bid when it should, that a disabled
+  account's doesn't, and that only a pass which is marked costs a refusal, are checked. That a
+  `DELETE` of a bid is stored as a withdrawal is only tested, as is `has_bid`.
 - **Requests by name** (src/share.stet). A contractor's count of hires by name never exceeds its
   share of its counted hires. Every hire by name is added to that count, and requests are granted as
   far as it has room. That the counts match its jobs is checked.
@@ -143,11 +150,11 @@ The proofs cover the calls that return, and take the store's library on trust.
   with exactly the member's stored hours for it, and its total and verdict follow from those. Every
   period that ends in the year 2 or later gets an answer.
 - **Privacy** (src/privacy.stet, src/access.stet). For anyone but a dispatcher, no GET's reply or
-  refusal depends on the stored history, passes, daily hours or reports, unless it asks for the
-  caller's own. Those lists, and lists of jobs, are paged from the caller's own rows. A job's daily
-  hours and reports are that job's alone, and only its member and its contractor get them. The
-  lookups of a member, a contractor, a job or a contractor's own call only succeed for someone it
-  belongs to, or a dispatcher.
+  refusal depends on the stored history, passes, daily hours or reports, or on anyone else's card,
+  unless it asks for the caller's own rows of those four. Those lists, and lists of jobs, are paged
+  from the caller's own rows. A job's daily hours and reports are that job's alone, and only its
+  member and its contractor get them. The lookups of a member, a contractor, a job or a contractor's
+  own call only succeed for someone it belongs to, or a dispatcher.
   The proof leaves out the two lists of calls, replies to writes, what's added to the caller's own
   rows to show them, and what other tables hold, such as a job's total hours or a member's standing.
   Those are only tested, as is that each route passes the real caller. Timing isn't covered at all.
@@ -159,6 +166,9 @@ lines in src/state_rules.stet):
 - A job with no hours only ends with grounds.
 - A job's hours change by just as much as its days' hours do. Every change to a day's hours adds a
   report, with the true figure, earlier figure, author and time, and no report is ever rewritten.
+- A new call has terms in one of the hall's areas, or none if the hall has no areas.
+- Only its member changes a card, which adds to their history, and the card that they had when the
+  latest call was posted is kept. Only the member withdraws from a call, and that's never undone.
 - Every change to a member adds to their history. History, dispatches, passes, a call's terms and old
   versions of the rules are never rewritten, and no member or contractor is removed.
 - Only a dispatcher amends the rules. Only one who isn't a party to it changes a name, skills,
@@ -171,15 +181,17 @@ lines in src/state_rules.stet):
 **Checked at run time,** on every change, by separate code that reads the stored rows, so that a
 change which fails isn't saved (the `guard_rule` lines in src/state_rules.stet and
 src/history_rules.stet). These aren't proved, and don't look at rows that a change leaves alone:
-- Each member who is passed over has a stored, true reason and position, and nobody else has one.
-- A member is only sent from the list, to a call that they bid on and qualify for, and that has room.
+- Each member who is passed over has a stored, true reason and position, with the terms that their
+  card failed if that's the reason, and nobody else has one.
+- A member is only sent from the list, to a call that they bid on by hand or by card and qualify for,
+  and that has room.
 - A missed bid is charged exactly when the hall counts them, the member qualified and was free to
-  bid, and someone behind them went in turn.
+  bid, their card didn't excuse them, and someone behind them went in turn.
 - A place only moves as the rules say. Whenever a member's job or place changes, their jobs are
   added up again, and they have to be moved if that's due.
 - Playing back a change's history entries gives the member's new row, and each entry's numbers,
-  author and time are true. For a password reset, only that another dispatcher made the entry is checked,
-  and for a lockout's start or end, only that the account is now as the entry says.
+  author and time are true. For a password reset, only that another dispatcher made the entry is
+  checked, and for a lockout's start or end, only that the account is now as the entry says.
 - A job's terms and grounds are fixed. A contractor's counts match its jobs. Nobody joins a list
   that's full, or posts more than a day's calls.
 
@@ -189,8 +201,9 @@ surviving crashes and a failing disk. No stored rule says who may sign a member 
 rests on the lookups above and on tests.
 - src/state.tests breaks each stored rule on purpose, and src/model.tests runs the server beside a
   plain model of the hall.
-- src/privacy.tests plays scenes with and without a member's hours, suspension or bar, and compares
-  every byte that the others are sent.
+- src/privacy.tests plays scenes with and without a member's hours, suspension, bar or card, and
+  compares every byte that the others are sent.
 - A full list's refusal is tested in the gate on 10,000 rows. slow/longest_list.sh does that over
-  HTTP, and fills the largest call from a full list, which takes under a second. Its members have no
-  past jobs, which take time to add up for each one who is charged a missed bid.
+  HTTP, and fills the largest call from a full list, by hand and then from the largest cards. Each
+  takes about a second. Few of its members have past jobs, which take time to add up for each one who
+  is charged a missed bid.

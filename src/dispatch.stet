@@ -29,23 +29,13 @@ fn fill_next(edit state: State, edit tx: Tx, woken: Str) {
 }
 
 fn fill(edit state: State, edit tx: Tx, call_id: Str) {
+  claim if succeeds { sends_only_the_willing(old state, state, call_id) }
+  claim if succeeds { charges_nobody_excused(old state, state, call_id) }
+
   call = state.call(call_id)
   openings = call.headcount - state.hired(call_id)
   list = state.members.all_by(it => it.list).keys()
-  bidders = Set.of(state.bids.all().under(call_id).keys().map(((_, member)) => copy member))
-  named = Set.of(call.by_name)
-  candidates = list.map(id => {
-    member = state.member(id)
-    Candidate {
-      standing: member.standing,
-      is_barred: state.bars.has((call.contractor, id)),
-      has_skills: call.skills.all(skill => member.skills.has(skill)),
-      has_bid: bidders.has(id)
-        or (bidding.has_card_bid(state, call_id, call, id) and not is_locked_out(tx, id)),
-      is_outside_card: bidding.unmet(state, call, id) is some([_, ..]),
-      is_named: named.has(id),
-    }
-  })
+  candidates = size_up(state, tx, call_id, list)
 
   var contractor = state.contractor(call.contractor)
   outcomes = selection.choose(candidates, openings, edit contractor.tally)
@@ -55,9 +45,16 @@ fn fill(edit state: State, edit tx: Tx, call_id: Str) {
   dispatch = tx.new_id()
   (policy, rules_version) = (state.policy(), state.policy_version())
   state.dispatches.insert(dispatch, Dispatch { call: call_id, at: tx.now, openings, rules_version })
+  prove every i in 0..list.size {
+    if outcomes[i] is :sent(_) { is_willing(old state, call_id, list[i]) }
+  }
+
   missed_turns = selection.missed_turns(outcomes)
   for index, outcome in outcomes {
     invariant is_in_history(old state, state)
+    invariant sends_only_the_willing(old state, state, call_id)
+    invariant charges_nobody_excused(old state, state, call_id)
+    invariant has_same_cards(old state, state) and state.calls.row(call_id)?.terms == call.terms
 
     turn = Turn { call: call_id, dispatch, member: list[index], position: index + 1 }
     match outcome {
@@ -67,6 +64,7 @@ fn fill(edit state: State, edit tx: Tx, call_id: Str) {
           and not is_locked_out(tx, turn.member)
           and penalties.is_missed_bid_a_refusal(policy, state.member(turn.member), call)
           and not penalties.is_excused_by_card(state, turn.member, call_id)
+        prove if is_refusal { not penalties.was_ruled_out(old state, turn.member, call_id) }
         unmet = if reason is :outside_card { bidding.unmet(state, call, turn.member) } else { none }
         pass = Pass { position: turn.position, reason, is_refusal, unmet }
         pass_over(edit state, edit tx, turn, pass)
@@ -74,6 +72,71 @@ fn fill(edit state: State, edit tx: Tx, call_id: Str) {
       :not_reached => {}
     }
   }
+}
+
+// What matters about each of these members, for this call.
+fn size_up(state: State, tx: Tx, call_id: Str, list: [Text]) -> List<Candidate> {
+  claim result.size == list.size
+  claim every i in 0..list.size {
+    if result[i].has_bid { is_willing(state, call_id, list[i]) }
+  }
+
+  call = state.call(call_id)
+  bidders = Set.of(state.bids.all().under(call_id).keys().map(((_, member)) => copy member))
+  named = Set.of(call.by_name)
+  var candidates = List<Candidate>()
+  for at, id in list {
+    invariant candidates.size == at
+    invariant every i in 0..at {
+      if candidates[i].has_bid { is_willing(state, call_id, list[i]) }
+    }
+
+    member = state.member(id)
+    has_bid = bidders.has(id)
+      or (bidding.has_card_bid(state, call_id, call, id) and not is_locked_out(tx, id))
+    prove if has_bid { is_willing(state, call_id, id) }
+    candidates.push(Candidate {
+      standing: member.standing,
+      is_barred: state.bars.has((call.contractor, id)),
+      has_skills: call.skills.all(skill => member.skills.has(skill)),
+      has_bid,
+      is_outside_card: bidding.unmet(state, call, id) is some([_, ..]),
+      is_named: named.has(id),
+    })
+  }
+
+  candidates
+}
+
+// Whether each new job is on this call, for someone who bid by hand or whose card may send them.
+spec fn sends_only_the_willing(before: State, after: State, call_id: Text) -> Bool {
+  every id: Text {
+    if before.jobs.row(id) is none and after.jobs.row(id) is some(job) {
+      job.call == call_id and is_willing(before, call_id, job.member)
+    }
+  }
+}
+
+spec fn is_willing(state: State, call_id: Text, member: Text) -> Bool {
+  opaque
+  state.bids.row((call_id, member)) is not none
+    or (state.calls.row(call_id) is some(call)
+      and bidding.card_may_send(state, call_id, call, member))
+}
+
+// Whether no new pass is a refusal for someone whose card had ruled the call out.
+spec fn charges_nobody_excused(before: State, after: State, call_id: Text) -> Bool {
+  every key: (Text, Text) {
+    if before.passes.row(key) is none and after.passes.row(key)?.is_refusal == true {
+      not penalties.was_ruled_out(before, key.0, call_id)
+    }
+  }
+}
+
+spec fn has_same_cards(before: State, after: State) -> Bool {
+  identical(after.cards, before.cards)
+    and identical(after.past_cards, before.past_cards)
+    and identical(after.policies, before.policies)
 }
 
 fn is_locked_out(tx: Tx, member: Str) -> Bool {
@@ -93,6 +156,11 @@ spec fn is_in_history(before: State, after: State) -> Bool {
 
 fn send(edit state: State, edit tx: Tx, turn: Turn, route: Route) {
   claim if succeeds { is_in_history(old state, state) }
+  claim has_same_cards(old state, state) and identical(state.passes, old state.passes)
+  claim every id: Text {
+    state.jobs.row(id) == (old state).jobs.row(id)
+      or (state.jobs.row(id) is some(job) and job.call == turn.call and job.member == turn.member)
+  }
 
   member = state.member(turn.member)
   contractor = state.call(turn.call).contractor
@@ -120,6 +188,9 @@ fn send(edit state: State, edit tx: Tx, turn: Turn, route: Route) {
 
 fn pass_over(edit state: State, edit tx: Tx, turn: Turn, pass: Pass) {
   claim if succeeds { is_in_history(old state, state) }
+  claim has_same_cards(old state, state) and identical(state.jobs, old state.jobs)
+  claim state.passes.differs_only_at(old state.passes, (turn.member, turn.dispatch))
+  claim state.passes.row((turn.member, turn.dispatch)) == pass
 
   state.passes.insert((turn.member, turn.dispatch), pass)
   if not pass.is_refusal { return }

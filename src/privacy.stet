@@ -1,10 +1,12 @@
 // Proves that no GET tells a member or a contractor anything from the tables of history, passes,
-// shifts and reports, apart from the five that show their own rows. Nothing calls this code.
+// shifts and reports, apart from the five that show their own rows, or anything of another's card.
+// Nothing calls this code.
 import error
 import time { YearMonth }
 import server/http { SignedIn }
 import ./bars
 import ./calls
+import ./card_routes
 import ./contractors
 import ./coverage
 import ./explanations
@@ -24,6 +26,7 @@ pub type Get =
   | rules_version(Int)
   | directory
   | member
+  | card
   | history
   | passes
   | member_jobs
@@ -37,9 +40,9 @@ pub type Get =
   | job_hours
   | job_reports
 
-// Replacing those four tables with any others changes no reply and no refusal. `id` and `wanted`
-// are the path's id and the query's page. This doesn't call access.stet, or a mistake there would
-// change the rule along with the code.
+// Replacing those four tables, the past cards and everyone else's card with any others changes no
+// reply and no refusal. `id` and `wanted` are the path's id and the query's page. This doesn't call
+// access.stet, or a mistake there would change the rule along with the code.
 pub fn secrets_change_no_reply(
   edit state: State,
   other: State,
@@ -58,11 +61,13 @@ pub fn secrets_change_no_reply(
   }
 
   if is_own or caller.role >= dispatcher_role { return proof_only(true) }
+  if other.cards.get(caller.id) != state.cards.get(caller.id) { return proof_only(true) }
   match get {
     :rules => ignores(edit state, other, it => hall_rules.current(it, caller))
     :rules_version(n) => ignores(edit state, other, it => hall_rules.version_of(it, caller, n))
     :directory => ignores(edit state, other, it => roster.directory_page(it, caller, wanted))
     :member => ignores(edit state, other, it => roster.record_of(it, caller, id))
+    :card => ignores(edit state, other, it => card_routes.card_of(it, caller, id))
     :history => ignores(edit state, other, it => roster.history_page(it, caller, id, wanted))
     :passes => ignores(edit state, other, it => explanations.passes_page(it, caller, id, wanted))
     :member_jobs => ignores(edit state, other, it => job_routes.member_page(it, caller, id, wanted))
@@ -96,6 +101,8 @@ fn ignores<T: Owned>(
   state.passes = copy other.passes
   state.shifts = copy other.shifts
   state.reports = copy other.reports
+  state.cards = copy other.cards
+  state.past_cards = copy other.past_cards
   after = outcome(state, reply)
   proof_only(identical(before, after))
 }
