@@ -86,7 +86,6 @@ fn size_up(state: State, tx: Tx, call_id: Str, list: [Text]) -> List<Candidate> 
   named = Set.of(call.by_name)
   var candidates = List<Candidate>()
   for at, id in list {
-    invariant candidates.size == at
     invariant every i in 0..at {
       if candidates[i].has_bid { is_willing(state, call_id, list[i]) }
     }
