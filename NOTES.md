@@ -1,7 +1,13 @@
 # Notes
 
 ## Open questions about the spec
-None.
+The ticket that lets a contractor change a call's pay doesn't say what a cut does to those who had bid.
+- Should a bid by hand survive a cut? For now it doesn't count below the pay that it was made at.
+  Otherwise someone who bid at 45 could be sent at 5, against rule 4, and be charged for refusing.
+- Should a bid that a cut took away count as a missed bid? For now it doesn't, whatever `card_excuses`
+  says. Otherwise a cut in the last second could send members to the bottom.
+- Should a bid name the pay that its member saw? For now it's made at the pay that the call has when
+  it arrives, even if that was cut a moment before.
 
 ## Rules that must always hold
 1. Nobody is passed over without a recorded reason from the hall's rules, and the reason is true.
@@ -21,6 +27,8 @@ None.
 12. Not bidding never costs me a refusal if my card had already ruled the call out on a term that the
     hall excuses.
 13. Only I and the dispatchers can see my card.
+14. Only the contractor who posted a call changes its pay.
+15. Changing a call's pay never changes when it closes, or the order in which calls are filled.
 
 ## Other rules
 The list
@@ -65,6 +73,15 @@ Calls
 - An area that isn't the hall's gets `no_such_area` however it's spelled, but `terms_needed` comes
   first. Changing the hall's areas alters no call or card, so those in a dropped area still match.
 
+Changes of pay
+- A job keeps the pay that its call was filled at, even if the call reopens and its pay changes.
+- A bid by hand only counts while the call pays at least what it did when the member last bid. So it
+  lapses at a cut below that, and counts again if the pay comes back. They may bid again, and their
+  card may still bid for them. If neither does, they're passed over as anyone with no bid is.
+- The caller is checked first, then the body, then `bidding_closed` and then `no_terms`. So even the
+  pay that a call already has gets 409 once bidding is over.
+- A dispatcher who is the call's contractor may change its pay.
+
 Cards
 - A card covers a call that's in one of its areas and meets both minimums. It plays no part in a call
   without terms. It lasts through jobs and leaving the list.
@@ -74,7 +91,7 @@ Cards
 - Withdrawing is a `DELETE` of the bid while bidding is open, even with no bid or card. It's for good,
   so after that only a bid by hand counts. One that gets `bidding_closed` changes nothing.
 - On an open call, `has_bid` is for either kind, even if the member couldn't be sent. On any other,
-  it's only for a bid by hand that wasn't used.
+  it's only for a bid by hand that wasn't used. A bid that has lapsed is neither.
 - A pass's `unmet` is from the card that they had when the call was filled. Dispatchers see it too.
 - Every accepted card is in its member's history, even one that repeats the last. Removing a card
   that isn't there gets 204, and adds nothing.
@@ -87,6 +104,10 @@ Refusals
   cost one at most.
 - It doesn't count if the card that they had when the call was posted fails it on a term that's in
   `card_excuses` when it's filled. For a call that has reopened, that's when it was first posted.
+  If the pay has changed, the card is tried against the lowest that the call has had.
+- Nor does it count if a cut in pay took their bid away. That's so if their bid by hand has lapsed, or
+  if the card that they had at the latest cut covers the call at its highest pay but not at its last.
+  Withdrawing after that keeps the excuse. Withdrawing before it, or a later card, doesn't earn one.
 - Nor does it count while the member's account is disabled. An outage doesn't excuse it, and nor does
   a rule that changed while the call was open.
 - Members who go to the bottom in the same dispatch keep their order.
