@@ -141,6 +141,16 @@ pub fn call_to_cancel(state: State, tx: Tx, id: Str) -> Call {
   call
 }
 
+// The pay is the contractor's offer, so not even a dispatcher may change it for them.
+pub fn call_to_reprice(state: State, tx: Tx, id: Str) -> Call {
+  call = call_to_cancel(state, tx, id)
+  if call.contractor != tx.user_id {
+    fail error.forbidden("only its contractor may change a call's pay", code: "not_allowed")
+  }
+
+  call
+}
+
 // Either side of a job may see it.
 pub fn job(state: State, caller: SignedIn<Text>, id: Str) -> Job {
   claim if succeeds { state.jobs.row(id) == result }

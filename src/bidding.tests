@@ -1,15 +1,11 @@
 import tasks
 import server/scenarios { kill, start }
 import ./scenes {
-  bid, CardHall, card_hall, close_bidding, finish_job, is_refused, job_of, last_pass, list_order,
-  Person, post_call, put_card, refusals, refuse_job, with_server,
+  bid, CardHall, card_hall, close_bidding, finish_job, has_bid, is_refused, job_of, last_pass,
+  list_order, Person, post_call, put_card, refusals, refuse_job, with_server,
 }
 
 with scenarios
-
-fn has_bid(member: Person, call: Str) -> Bool {
-  member.client.get("/calls/{call}").json_at("has_bid") == "true"
-}
 
 test "a card bids on each call that it covers, through a restart and a job" {
   with_server(() => {

@@ -8,7 +8,7 @@ import ./bidding
 import ./hall_rules
 import ./paging { Page, Wanted }
 import ./policy { Policy }
-import ./state { Call, database, max_daily_calls, State }
+import ./state { Call, database, max_daily_calls, PastPay, State }
 import ./terms { CallTerms, Days, Description, Headcount, Pay, Skills }
 
 pub fn add_routes(edit router: http.Router<Text>) {
@@ -16,6 +16,7 @@ pub fn add_routes(edit router: http.Router<Text>) {
   router.read("GET /calls", list_open)
   router.read("GET /contractors/:id/calls", list_own)
   router.read("GET /calls/:id", show)
+  router.write("PATCH /calls/:id", reprice)
   router.write("POST /calls/:id/cancel", cancel)
   router.write("PUT /calls/:id/bid", place_bid)
   router.write("DELETE /calls/:id/bid", withdraw_bid)
@@ -34,6 +35,7 @@ pub data CallView is Json {
   headcount: Int,
   area: Text??,
   pay: Pay??,
+  posted_pay: Pay??,
   days: Days??,
   hired: Int,
   posted_at: Moment,
@@ -53,6 +55,7 @@ fn view(state: State, caller: SignedIn<Text>, id: Str, call: Call) -> CallView {
     headcount: call.headcount,
     area: some(call.terms?.area),
     pay: some(call.terms?.pay),
+    posted_pay: some(call.posted_pay()),
     days: some(call.terms?.days),
     hired: state.hired(id),
     posted_at: call.posted_at,
@@ -163,6 +166,29 @@ pub fn one_call(state: State, caller: SignedIn<Text>, id: Str) -> CallView {
   view(state, caller, id, access.visible_call(state, caller, id))
 }
 
+data NewPay is Json { pay: Pay }
+
+// Anyone but its contractor is refused, whatever they've sent.
+fn reprice(
+  caller: SignedIn<Text>,
+  request: Request,
+  id: Str,
+  body: http.Later<NewPay>,
+) -> Response {
+  database.write(request, caller, (state, tx) => {
+    call = access.call_to_reprice(state, tx, id)
+    pay = body.read().pay
+    check_open(call, tx.now)
+    terms = call.terms else fail error.conflict("that call has no pay to change", code: "no_terms")
+    if pay != terms.pay {
+      past_pay = call.past_pay else PastPay { posted: terms.pay }
+      state.calls.put(id, Call { ..call, terms: CallTerms { ..terms, pay }, past_pay })
+    }
+
+    http.json_of(200, view(state, caller, id, state.call(id)))
+  })
+}
+
 // Nobody else is sent after this. Those who have already been sent keep their jobs.
 fn cancel(caller: SignedIn<Text>, request: Request, id: Str) -> Response {
   database.write(request, caller, (state, tx) => {
@@ -193,7 +219,11 @@ fn withdraw_bid(caller: SignedIn<Text>, request: Request, id: Str) -> Response {
 
 fn check_bidding(state: State, caller: SignedIn<Text>, id: Str, now: Moment) {
   access.permit_member(state, caller)
-  is_open = error.found(state.calls.get(id)).closes_at() is some(closes_at) and now < closes_at
+  check_open(error.found(state.calls.get(id)), now)
+}
+
+fn check_open(call: Call, now: Moment) {
+  is_open = call.closes_at() is some(closes_at) and now < closes_at
   if not is_open {
     fail error.conflict("bidding on that call is over", code: "bidding_closed")
   }

@@ -1,7 +1,7 @@
 import server/scenarios { move_clock }
 import ./scenes {
-  bid, close_bidding, column, is_refused, job_of, listed, log_in, new_contractor, new_member,
-  north_and_south, post_call, with_server,
+  bid, change_pay, close_bidding, column, is_refused, job_of, listed, log_in, new_contractor,
+  new_member, north_and_south, post_call, with_server,
 }
 
 with scenarios
@@ -102,6 +102,19 @@ test "a contractor posts at most 500 calls in 24 hours, even if they cancel them
     move_clock(90m)
     expect acme.client.post("/calls", body).status() == 201
     expect is_refused(acme.client.post("/calls", body), 409, "too_many_calls")
+  })
+}
+
+test "a change of pay isn't a new call, so it's outside both of those limits" {
+  set_time_limit(2m)
+  with_server(() => {
+    hall = log_in("hall")
+    _ = hall.patch("/rules", north_and_south)
+    acme = new_contractor(hall, "acme")
+    call = post_call(acme, 1, terms: "north/40/5")
+    for pay in 1..=500 { expect change_pay(acme, call, "{pay}").status() == 200 }
+    for _ in 1..200 { _ = post_call(acme, 1, terms: "north/40/5") }
+    expect change_pay(acme, call, "40").status() == 200
   })
 }
 

@@ -162,7 +162,7 @@ fn send(edit state: State, edit tx: Tx, turn: Turn, route: Route) {
   }
 
   member = state.member(turn.member)
-  contractor = state.call(turn.call).contractor
+  Call { contractor, terms, .. } = state.call(turn.call)
   job = Job {
     call: turn.call,
     dispatch: turn.dispatch,
@@ -174,6 +174,7 @@ fn send(edit state: State, edit tx: Tx, turn: Turn, route: Route) {
     held: member.place() else panic("only members on the list are sent"),
     sent_at: tx.now,
     hour_limit: state.policy().short_job_hours,
+    pay: terms?.pay,
   }
 
   id = tx.new_id()

@@ -36,7 +36,7 @@ pub data JobView {
 pub JobView is Json { writes_null = true }
 
 pub fn view(state: State, id: Str, job: Job) -> JobView {
-  terms = state.call(job.call).terms
+  call = state.call(job.call)
   JobView {
     id,
     call: job.call,
@@ -44,9 +44,9 @@ pub fn view(state: State, id: Str, job: Job) -> JobView {
     contractor_name: state.contractor(job.contractor).name,
     member: job.member,
     member_name: state.member(job.member).name,
-    area: terms?.area,
-    pay: terms?.pay,
-    days: terms?.days,
+    area: call.terms?.area,
+    pay: job.pay else call.posted_pay(),
+    days: call.terms?.days,
     route: job.route,
     sent_at: job.sent_at,
     status: match job.stage {

@@ -5,8 +5,8 @@ import server/access_test { Customer }
 import server/request_search
 import server/scenarios { Reply, TestClient, wait }
 import ./scenes {
-  bid, column, job_of, list_order, listed, log_in, new_contractor, post_call, put_card, refuse_job,
-  report_hours, sign_up, today, with_server,
+  bid, change_pay, column, job_of, list_order, listed, log_in, new_contractor, post_call, put_card,
+  refuse_job, report_hours, sign_up, today, with_server,
 }
 
 with scenarios
@@ -32,7 +32,9 @@ fn set_up_customer(name: Str) -> Customer {
 
   _ = hall.put("/contractors/{firm.id}/bars/{first.id}", `{"grounds":"No harness"}`)
   _ = hall.patch("/rules", `{"bidding_seconds":600}`)
-  bid(post_call(firm, 1, terms: "south/40/5"), [first])
+  open_call = post_call(firm, 1, terms: "south/40/5")
+  bid(open_call, [first])
+  _ = change_pay(firm, open_call, "42")
   put_card(second, `{"areas":["north"],"min_pay":40}`)
   _ = second.client.get("/members/{second.id}/coverage?through=2027-03")
   _ = second.client.get("/members/{second.id}/jobs")

@@ -3,8 +3,8 @@
 import server/scenarios { anonymous, Reply, TestClient, wait }
 import server/two_worlds { Worlds }
 import ./scenes {
-  bid, job_of, listed, log_in, new_contractor, north_and_south, Person, post_call, put_card,
-  report_hours, today, with_server,
+  bid, change_pay, job_of, listed, log_in, new_contractor, north_and_south, Person, post_call,
+  put_card, report_hours, today, with_server,
 }
 
 with scenarios
@@ -56,6 +56,7 @@ test "nobody else can tell how many hours I worked, not even my other contractor
     // Her own refusal would be answered "job_begun", which tells of the hours.
     for outsider in [bo, rival] { _ = outsider.client.post("/jobs/{job}/refuse", "") }
     _ = acme.client.post("/jobs/{job}/end", scenes.rained_out)
+    _ = change_pay(rival, post_call(rival, 1, terms: "north/40/5"), "41")
   })
 }
 
@@ -106,5 +107,10 @@ test "no other member or contractor can tell that I have a card" {
     _ = bo.client.post("/jobs/{send(acme, bo)}/refuse", "")
     _ = dispatcher.patch("/rules", `{"bidding_seconds":86400}`)
     _ = post_call(acme, 1, terms: "south/50/5")
+
+    // Nor does it show when a change of pay takes a call outside her card.
+    for firm in [acme, rival] {
+      _ = change_pay(firm, post_call(firm, 1, terms: "south/50/5"), "44")
+    }
   })
 }

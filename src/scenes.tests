@@ -74,6 +74,10 @@ pub fn post_call(
   contractor.client.post("/calls", body).text_at("id")
 }
 
+pub fn change_pay(contractor: Person, call: Str, pay: Str) -> Reply {
+  contractor.client.patch("/calls/{call}", "\{\"pay\":{pay}}")
+}
+
 pub fn bid(call: Str, members: [Person]) {
   for member in members {
     expect member.client.put("/calls/{call}/bid", "").status() == 204
@@ -152,4 +156,20 @@ pub fn card_hall(share: Int = 25) -> CardHall {
   put_card(ann, `{"areas":["north"],"min_pay":40,"min_days":5}`)
   put_card(bob, north_and_south)
   CardHall { hall, ann, bob, acme: new_contractor(hall, "acme", share) }
+}
+
+// The same, but both only want north, and she doesn't mind how many days.
+pub fn pay_hall() -> CardHall {
+  people = card_hall()
+  put_card(people.ann, `{"areas":["north"],"min_pay":40}`)
+  put_card(people.bob, `{"areas":["north"]}`)
+  people
+}
+
+pub fn has_bid(member: Person, call: Str) -> Bool {
+  member.client.get("/calls/{call}").json_at("has_bid") == "true"
+}
+
+pub fn job_pay(member: Person) -> Text {
+  member.client.get("/jobs/{job_of(member)}").json_at("pay")
 }

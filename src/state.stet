@@ -12,7 +12,7 @@ import ./policy { Adopted, Policy }
 import ./selection { Reason, Route }
 import ./share { Tally }
 import ./terms {
-  CallTerms, DayHours, Description, Headcount, Hours, Name, Skills, Standing, WorkedHours,
+  CallTerms, DayHours, Description, Headcount, Hours, Name, Pay, Skills, Standing, WorkedHours,
 }
 
 // The lowest role of an account that works for the hall.
@@ -62,7 +62,11 @@ pub data Bidding { closes_at: Moment, wakes_at: Moment }
 
 pub type Stage = open(Bidding) | closed | canceled
 
-// `by_name` is the members that the contractor has asked for.
+// What's kept of the pay that a call has had.
+pub data PastPay { posted: Pay }
+
+// `by_name` is the members that the contractor has asked for. `terms` has the pay as it is now, and
+// `past_pay` is none until that's changed.
 pub data Call {
   contractor: Text,
   description: Description,
@@ -72,7 +76,11 @@ pub data Call {
   posted_at: Moment,
   stage: Stage,
   terms: CallTerms? = none,
+  past_pay: PastPay? = none,
 }
+
+// Returns none if it has no terms.
+pub fn Call.posted_pay(self) -> Pay? { @past_pay?.posted else @terms?.pay }
 
 // Returns none unless it's open.
 pub fn Call.closes_at(self) -> Moment? {
@@ -125,7 +133,8 @@ pub type JobStage = active | ended(Ending) | refused
 
 // `position` and `held` are where the member stood when they were sent. `has_worked` stays true
 // once any hours have been reported, even if they're corrected to 0. `hour_limit` is the hall's
-// limit when they were sent, since that's the one that they took the job under.
+// limit when they were sent, since that's the one that they took the job under. `pay` is the
+// call's at that time. A job that was saved before pay could change has none, and pays as posted.
 pub data Job {
   call: Text,
   dispatch: Text,
@@ -140,6 +149,7 @@ pub data Job {
   stage: JobStage = :active,
   has_worked: Bool = false,
   hours: WorkedHours = 0,
+  pay: Pay? = none,
 }
 
 pub data JobIndexes {

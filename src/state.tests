@@ -274,6 +274,7 @@ fn send(edit state: State, edit tx: Tx, id: Str, route: Route = :in_turn) {
     held,
     sent_at: tx.now,
     hour_limit: 20,
+    pay: state.call("call").terms?.pay,
   })
 
   set_status(edit state, edit tx, id, :on_job(id), :sent(Sent { job: id, route }))
@@ -330,6 +331,69 @@ test "a card only sends its member to work that it covers, and that they haven't
 
   expect broken_rule(hall, "", (state, tx) => send(edit state, edit tx, "ann"))
     .contains("only sent")
+}
+
+// The call has `deck_terms`, and is open for another hour.
+fn hall_with_offer() -> State {
+  var hall = hall_with_bids(["bo"])
+  closes_at = Moment.epoch() + 1h
+  stage = Stage.open(Bidding { closes_at, wakes_at: closes_at })
+  hall.calls.put("call", Call { ..one_opening(), terms: deck_terms, stage })
+  hall
+}
+
+fn raise_pay(edit state: State) {
+  _ = state.calls.update("call", call => {
+    call.terms = CallTerms { ..deck_terms, pay: 45 }
+    call.past_pay = PastPay { posted: 40 }
+  })
+}
+
+test "only its contractor changes a call's pay, while bidding is open" {
+  user = each("acme", "hall", "ann", "rival", "")
+  broken = broken_rule(hall_with_offer(), user, (state, _) => raise_pay(edit state))
+  expect if user == "acme" { broken == "" } else { broken.contains("changes a call's pay") }
+
+  var hall = hall_with_offer()
+  stage = each(Stage.closed, Stage.canceled, one_opening().stage)
+  _ = hall.calls.update("call", call => { call.stage = stage })
+  expect broken_rule(hall, "acme", (state, _) => raise_pay(edit state)).contains("bidding is open")
+}
+
+test "a change of pay alters nothing else about a call, and keeps the pay that it has had" {
+  slip = each(0..8)
+  broken = broken_rule(hall_with_offer(), "acme", (state, tx) => {
+    raise_pay(edit state)
+    _ = state.calls.update("call", call => match slip {
+      0 => call.terms = CallTerms { ..deck_terms, pay: 45, days: 6 }
+      1 => call.terms = CallTerms { ..deck_terms, pay: 45, area: "south" }
+      2 => call.posted_at = tx.now + 1ms
+      3 => call.stage = :open(Bidding { closes_at: tx.now + 2h, wakes_at: tx.now + 1h })
+      4 => call.stage = :closed
+      5 => call.past_pay = none
+      6 => call.past_pay = PastPay { posted: 45 }
+      else => call.terms = deck_terms
+    })
+  })
+
+  expect broken.contains(match slip {
+    0..=2 => "never change"
+    3 | 4 => "a call's closing"
+    else => "has had is kept"
+  })
+}
+
+test "a job keeps the pay that its call was filled at" {
+  pay: Pay? = each(none, some(39.99), some(40))
+  broken = broken_rule(hall_with_card(north), "", (state, tx) => {
+    send(edit state, edit tx, "ann")
+    _ = state.jobs.update("ann", job => { job.pay = pay })
+  })
+
+  expect if pay == deck_terms.pay { broken == "" } else { broken.contains("was filled at") }
+  expect broken_rule(busy_hall(), "acme", (state, _) => {
+    _ = state.jobs.update("ann", job => { job.pay = 45 })
+  }).contains("was filled at")
 }
 
 test "a job starts with no hours, under the hall's limit at that time" {

@@ -37,6 +37,7 @@ pub State is saved_state.Stored {
     guard_cards(before, after, edit tx)
     guard_contractors(before, after, edit tx)
     guard_calls(before, after, edit tx)
+    guard_pay(before, after, edit tx)
     guard_dispatches(before, after, edit tx)
     guard_jobs(before, after, edit tx)
     guard_reports(before, after, edit tx)
@@ -268,11 +269,15 @@ fn guard_calls(before: State, after: State, edit tx: Tx) {
   terms_fixed = after.calls.all_changes(before.calls, (_, was, now) => {
     call = now else return false
     posted = was else return call.contractor == tx.user_id
-    call == Call { ..posted, stage: call.stage }
+    call == Call { ..posted, stage: call.stage, terms: call.terms, past_pay: call.past_pay }
+      and call.terms?.area == posted.terms?.area
+      and call.terms?.days == posted.terms?.days
   })
 
-  kept_terms_fixed =
-    tx.keeps_rule("a contractor posts their own calls, whose terms never change", terms_fixed)
+  kept_terms_fixed = tx.keeps_rule(
+    "a contractor posts their own calls, whose terms never change but for pay",
+    terms_fixed,
+  )
   proved require kept_terms_fixed
 
   states_terms = after.calls.all_changes(before.calls, (_, was, now) => {
@@ -324,6 +329,55 @@ fn guard_calls(before: State, after: State, edit tx: Tx) {
   kept_own_withdrawals =
     tx.keeps_rule("only the member withdraws from a call, and that's for good", own_withdrawals)
   proved require kept_own_withdrawals
+}
+
+fn guard_pay(before: State, after: State, edit tx: Tx) {
+  own_pay = after.calls.all_changes(before.calls, (_, was, now) => {
+    (some(old_call), some(call)) = (was, now) else return true
+    call.terms == old_call.terms
+      or (old_call.contractor == tx.user_id
+        and old_call.closes_at() is some(closes_at)
+        and tx.now < closes_at)
+  })
+
+  kept_own_pay =
+    tx.keeps_rule("only its contractor changes a call's pay, while bidding is open", own_pay)
+  proved require kept_own_pay
+
+  // Calls are filled in the order of their closing times and ids, so this keeps that order too.
+  closes_as_before = after.calls.all_changes(before.calls, (_, was, now) => {
+    (some(old_call), some(call)) = (was, now) else return true
+    call.terms == old_call.terms or call.stage == old_call.stage
+  })
+
+  kept_closes_as_before =
+    tx.keeps_rule("a change of pay doesn't move a call's closing", closes_as_before)
+  proved require kept_closes_as_before
+
+  past_is_true = after.calls.all_changes(before.calls, (_, was, now) => {
+    call = now else return false
+    old_call = was else return call.past_pay is none
+    is_past_pay_true(old_call, call)
+  })
+
+  kept_past_is_true = tx.keeps_rule("the pay that a call has had is kept", past_is_true)
+  proved require kept_past_is_true
+
+  pays_as_filled = after.jobs.all_changes(before.jobs, (_, was, now) => {
+    job = now else return false
+    job.pay
+      == if was is some(old_job) { old_job.pay } else { before.calls.get(job.call)?.terms?.pay }
+  })
+
+  kept_pays_as_filled =
+    tx.keeps_rule("a job keeps the pay that its call was filled at", pays_as_filled)
+  proved require kept_pays_as_filled
+}
+
+fn is_past_pay_true(was: Call, now: Call) -> Bool {
+  if now.terms == was.terms { return now.past_pay == was.past_pay }
+  (some(old_terms), some(past)) = (was.terms, now.past_pay) else return false
+  past.posted == (was.past_pay?.posted else old_terms.pay)
 }
 
 fn guard_dispatches(before: State, after: State, edit tx: Tx) {

@@ -1,0 +1,167 @@
+// A contractor changes the pay on an open call.
+import tasks
+import server/scenarios { anonymous, kill, move_clock, Reply, start, wait }
+import ./scenes {
+  bid, CardHall, change_pay, close_bidding, column, has_bid, is_refused, job_of, job_pay, last_pass,
+  new_contractor, pay_hall, Person, post_call, refuse_job, sign_up, with_server,
+}
+
+with scenarios
+
+// A call's pay and then its posted pay. `item` is the path to it, in a list.
+fn pays(reply: Reply, item: Str = "") -> Text {
+  "{reply.json_at("{item}pay")} {reply.json_at("{item}posted_pay")}"
+}
+
+test "a raise brings a call within a card, through a restart" {
+  with_server(() => {
+    CardHall { ann, acme, .. } = pay_hall()
+    call = post_call(acme, 1, terms: "north/35/10")
+    posted = acme.client.get("/calls/{call}")
+    expect not has_bid(ann, call)
+    move_clock(1h)
+    changed = change_pay(acme, call, "40")
+    expect changed.status() == 200 and pays(changed) == "40.00 35.00"
+    for field in ["id", "posted_at", "closes_at", "area", "days"] {
+      expect changed.json_at(field) == posted.json_at(field)
+    }
+
+    expect has_bid(ann, call)
+    kill()
+    start([])
+    close_bidding()
+    expect job_pay(ann) == "40.00" and pays(ann.client.get("/calls/{call}")) == "40.00 35.00"
+  })
+}
+
+test "a bid by hand stands through a raise" {
+  with_server(() => {
+    CardHall { ann, acme, .. } = pay_hall()
+    call = post_call(acme, 1, terms: "north/35/10")
+    bid(call, [ann])
+    expect change_pay(acme, call, "38").status() == 200
+    close_bidding()
+    expect job_pay(ann) == "38.00"
+  })
+}
+
+test "a cut takes a call outside a card" {
+  with_server(() => {
+    CardHall { hall, ann, bob, acme } = pay_hall()
+    _ = hall.patch("/rules", `{"missed_bid_is_refusal":false}`)
+    call = post_call(acme, 1, terms: "north/399.90/10")
+    expect change_pay(acme, call, "39.99").status() == 200
+    close_bidding()
+    expect job_pay(bob) == "39.99" and last_pass(ann) == `outside_card ["pay"]`
+  })
+}
+
+test "a call keeps its turn, however often its pay changes" {
+  with_server(() => {
+    CardHall { ann, bob, acme, .. } = pay_hall()
+    calls = List.filled_by(2, _ => post_call(acme, 1, terms: "north/35/10"))
+    for pay in ["41", "45", "45"] { expect change_pay(acme, calls[0], pay).status() == 200 }
+    open = ann.client.get("/calls")
+    expect column(open, "id") == calls
+    expect pays(open, "items.0.") == "45.00 35.00" and pays(open, "items.1.") == "35.00 35.00"
+    expect pays(acme.client.get("/contractors/me/calls"), "items.1.") == "45.00 35.00"
+    close_bidding()
+    expect [ann, bob].map(member => member.client.get("/jobs/{job_of(member)}").text_at("call"))
+      == calls
+  })
+}
+
+test "the pay can change again once a refusal reopens the call" {
+  with_server(() => {
+    CardHall { ann, bob, acme, .. } = pay_hall()
+    call = post_call(acme, 1, terms: "north/40/10")
+    close_bidding()
+    expect is_refused(change_pay(acme, call, "45"), 409, "bidding_closed")
+    expect refuse_job(ann).status() == 200
+    expect change_pay(acme, call, "45").status() == 200
+    close_bidding()
+    expect job_pay(bob) == "45.00"
+  })
+}
+
+test "a job keeps the pay that it was filled at, whatever its call pays later" {
+  with_server(() => {
+    CardHall { ann, bob, acme, .. } = pay_hall()
+    call = post_call(acme, 2, terms: "north/35/10")
+    _ = change_pay(acme, call, "42")
+    close_bidding()
+    _ = refuse_job(bob)
+    expect change_pay(acme, call, each("20", "50")).status() == 200
+    expect job_pay(ann) == "42.00"
+    expect bob.client.get("/members/me/jobs").json_at("items.0.pay") == "42.00"
+  })
+}
+
+test "only its contractor changes a call's pay, to a good one, until it's canceled" {
+  with_server(() => {
+    CardHall { hall, ann, acme, .. } = pay_hall()
+    call = post_call(acme, 1, terms: "north/35/10")
+    for pay in ["0", "1000.01", "40.001", "null", `40,"days":5`] {
+      expect change_pay(acme, call, pay).status() == 400
+    }
+
+    expect acme.client.patch("/calls/{call}", "\{}").status() == 400
+    (rival, stranger) = (new_contractor(hall, "rival").client, sign_up("stranger"))
+    for body in [`{"pay":40}`, `{"pay":35}`, `{"pay":0}`] {
+      callers = [ann.client, rival, stranger, hall, anonymous()]
+      expect callers.map(it => it.patch("/calls/{call}", body).status())
+        == [404, 404, 404, 403, 401]
+    }
+
+    expect hall.patch("/calls/none", `{"pay":40}`).status() == 404
+    expect pays(acme.client.get("/calls/{call}")) == "35.00 35.00"
+    _ = acme.client.post("/calls/{call}/cancel", "")
+    for pay in ["40", "35"] {
+      expect is_refused(change_pay(acme, call, pay), 409, "bidding_closed")
+    }
+  })
+}
+
+test "a contractor who is a dispatcher may change their own call's pay" {
+  with_server(() => {
+    CardHall { hall, acme, .. } = pay_hall()
+    expect hall.put("/accounts/{acme.id}/access", `{"access":"dispatcher"}`).status() == 204
+    call = post_call(acme, 1, terms: "north/35/10")
+    expect pays(change_pay(acme, call, "1000")) == "1000.00 35.00"
+  })
+}
+
+test "a call with no terms has no pay to change" {
+  with_server(() => {
+    CardHall { hall, acme, .. } = pay_hall()
+    _ = hall.patch("/rules", `{"areas":[]}`)
+    call = post_call(acme, 1)
+    expect pays(acme.client.get("/calls/{call}")) == "null null"
+    expect is_refused(change_pay(acme, call, "40"), 409, "no_terms")
+    close_bidding()
+    expect is_refused(change_pay(acme, call, "40"), 409, "bidding_closed")
+  })
+}
+
+test "a change that's made as bidding closes is in the job just when it's accepted" {
+  with_server(() => {
+    CardHall { hall, ann, bob, acme } = pay_hall()
+    _ = hall.patch("/rules", `{"bidding_seconds":1}`)
+    call = post_call(acme, 1, terms: "north/35/10")
+    wait(each(990ms, 998ms, 999ms, 1s))
+    (changed, _) = simulate(
+      only: [],
+      () => tasks.all(
+        () => change_pay(acme, call, "45"),
+        () => bob.client.put("/calls/{call}/bid", ""),
+      ),
+    )
+
+    close_bidding()
+    expect if changed.status() == 200 {
+      job_pay(ann) == "45.00"
+    } else {
+      is_refused(changed, 409, "bidding_closed") and job_pay(bob) == "35.00"
+    }
+  })
+}
