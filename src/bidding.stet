@@ -1,6 +1,20 @@
-// When a member's card counts as their bid.
+// When a member's bid by hand stands, and when their card counts as their bid.
 import ./cards { covers, Term }
-import ./state { Call, State }
+import ./state { Bid, Call, State }
+
+// A bid by hand only counts while the call pays at least what it was made at.
+pub fn stands(bid: Bid, call: Call) -> Bool {
+  claim result == pays_what_was_bid(call, bid)
+
+  (some(terms), some(asked)) = (call.terms, bid.pay else call.posted_pay()) else return true
+  terms.pay >= asked
+}
+
+pub spec fn pays_what_was_bid(call: Call, bid: Bid) -> Bool {
+  terms = call.terms else return true
+  asked = bid.pay else call.past_pay?.posted else terms.pay
+  terms.pay.units >= asked.units
+}
 
 // The terms on which a member's card fails a call. Returns none if they have no card, or the call
 // has no terms.

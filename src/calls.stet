@@ -8,7 +8,7 @@ import ./bidding
 import ./hall_rules
 import ./paging { Page, Wanted }
 import ./policy { Policy }
-import ./state { Call, database, max_daily_calls, PastPay, State }
+import ./state { Bid, Call, database, max_daily_calls, PastPay, State }
 import ./terms { CallTerms, Days, Description, Headcount, Pay, Skills }
 
 pub fn add_routes(edit router: http.Router<Text>) {
@@ -72,7 +72,7 @@ fn view(state: State, caller: SignedIn<Text>, id: Str, call: Call) -> CallView {
 
 // The member is signed in, so their account isn't disabled.
 fn has_bid(state: State, id: Str, call: Call, member: Str) -> Bool {
-  state.bids.has((id, member))
+  (state.bids.get((id, member)) is some(bid) and bidding.stands(bid, call))
     or (call.stage is :open(_) and bidding.has_card_bid(state, id, call, member))
 }
 
@@ -202,7 +202,7 @@ fn cancel(caller: SignedIn<Text>, request: Request, id: Str) -> Response {
 fn place_bid(caller: SignedIn<Text>, request: Request, id: Str) -> Response {
   database.write(request, caller, (state, tx) => {
     check_bidding(state, caller, id, tx.now)
-    state.bids.put((id, tx.user_id), tx.now)
+    state.bids.put((id, tx.user_id), Bid { at: tx.now, pay: state.call(id).terms?.pay })
     http.empty(204)
   })
 }

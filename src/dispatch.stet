@@ -82,7 +82,7 @@ fn size_up(state: State, tx: Tx, call_id: Str, list: [Text]) -> List<Candidate> 
   }
 
   call = state.call(call_id)
-  bidders = Set.of(state.bids.all().under(call_id).keys().map(((_, member)) => copy member))
+  bids = state.bids.all().under(call_id).to_map()
   named = Set.of(call.by_name)
   var candidates = List<Candidate>()
   for at, id in list {
@@ -91,7 +91,7 @@ fn size_up(state: State, tx: Tx, call_id: Str, list: [Text]) -> List<Candidate> 
     }
 
     member = state.member(id)
-    has_bid = bidders.has(id)
+    has_bid = (bids.get((call_id, id)) is some(bid) and bidding.stands(bid, call))
       or (bidding.has_card_bid(state, call_id, call, id) and not is_locked_out(tx, id))
     prove if has_bid { is_willing(state, call_id, id) }
     candidates.push(Candidate {
@@ -107,7 +107,8 @@ fn size_up(state: State, tx: Tx, call_id: Str, list: [Text]) -> List<Candidate> 
   candidates
 }
 
-// Whether each new job is on this call, for someone who bid by hand or whose card may send them.
+// Whether each new job is on this call, for someone who bid by hand at no more than it pays, or
+// whose card may send them.
 spec fn sends_only_the_willing(before: State, after: State, call_id: Text) -> Bool {
   every id: Text {
     if before.jobs.row(id) is none and after.jobs.row(id) is some(job) {
@@ -118,9 +119,9 @@ spec fn sends_only_the_willing(before: State, after: State, call_id: Text) -> Bo
 
 spec fn is_willing(state: State, call_id: Text, member: Text) -> Bool {
   opaque
-  state.bids.row((call_id, member)) is not none
-    or (state.calls.row(call_id) is some(call)
-      and bidding.card_may_send(state, call_id, call, member))
+  call = state.calls.row(call_id) else return false
+  (state.bids.row((call_id, member)) is some(bid) and bidding.pays_what_was_bid(call, bid))
+    or bidding.card_may_send(state, call_id, call, member)
 }
 
 // Whether no new pass is a refusal for someone whose card had ruled the call out.

@@ -5,7 +5,7 @@ import ./history { Entry, Refusal }
 import ./places { Place }
 import ./policy { Adopted, Policy }
 import ./share { Tally }
-import ./state { Bidding, Call, Contractor, Ending, Job, JobStage, Member, Shift, State }
+import ./state { Bid, Bidding, Call, Contractor, Ending, Job, JobStage, Member, Shift, State }
 import ./terms { DayHours }
 
 fn place(number: Int, refusals: Size = 0) -> Place {
@@ -49,7 +49,7 @@ pub fn misplaced(is_away: Bool) -> State {
   })
 
   hall.members.put("bo", Member { name: "Bo", skills: [], status: :waiting(place(5)) })
-  hall.bids.put(("call", "bo"), at)
+  hall.bids.put(("call", "bo"), Bid { at, pay: none })
   hall
 }
 

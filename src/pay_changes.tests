@@ -45,6 +45,62 @@ test "a bid by hand stands through a raise" {
   })
 }
 
+test "a bid by hand only counts while the call pays what it did then" {
+  with_server(() => {
+    CardHall { hall, ann, bob, acme } = pay_hall()
+    _ = hall.patch("/rules", `{"missed_bid_is_refusal":false}`)
+    has_card = each(true, false)
+    if not has_card { _ = ann.client.delete("/members/me/card") }
+    call = post_call(acme, 1, terms: "north/30/10")
+    _ = change_pay(acme, call, "35")
+    bid(call, [ann])
+    (first, last, stands) =
+      each(("38", "35.00", true), ("5", "35.00", true), ("38", "34.99", false))
+    for pay in [first, last] { expect change_pay(acme, call, pay).status() == 200 }
+    expect has_bid(ann, call) == stands
+    kill()
+    start([])
+    close_bidding()
+    expect job_pay(if stands { ann } else { bob }) == last
+    if stands { return }
+
+    expect last_pass(ann) == if has_card { `outside_card ["pay"]` } else { "no_bid" }
+    expect not has_bid(ann, call)
+  })
+}
+
+test "a member whose bid has lapsed may bid again, and so may their card" {
+  with_server(() => {
+    CardHall { ann, acme, .. } = pay_hall()
+    call = post_call(acme, 1, terms: "north/45/10")
+    bid(call, [ann])
+    pay = each("40.00", "20.00")
+    _ = change_pay(acme, call, pay)
+    if pay == "20.00" { bid(call, [ann]) }
+    expect has_bid(ann, call)
+    close_bidding()
+    expect job_pay(ann) == pay
+  })
+}
+
+test "a bid that's made as the pay is cut sends its member just when they're told that it stands" {
+  with_server(() => {
+    CardHall { ann, bob, acme, .. } = pay_hall()
+    call = post_call(acme, 1, terms: "north/35/10")
+    _ = simulate(
+      only: [],
+      () => tasks.all(
+        () => ann.client.put("/calls/{call}/bid", ""),
+        () => change_pay(acme, call, "20"),
+      ),
+    )
+
+    sent = if has_bid(ann, call) { ann } else { bob }
+    close_bidding()
+    expect job_pay(sent) == "20.00"
+  })
+}
+
 test "a cut takes a call outside a card" {
   with_server(() => {
     CardHall { hall, ann, bob, acme } = pay_hall()

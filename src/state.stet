@@ -107,6 +107,15 @@ pub CallIndexes is store.Indexes<Text, Call> {
   }
 }
 
+// A bid by hand. `pay` is the call's at that time. A bid that was saved before pay could change has
+// none, and was made at the posted pay.
+pub data Bid { at: Moment, pay: Pay? }
+
+pub Bid is store.Row {
+  version = 2
+  fn upgrade(take at: Moment) -> Bid { Bid { at, pay: none } }
+}
+
 // One run down the list for a call.
 pub data Dispatch { call: Text, at: Moment, openings: Int, rules_version: Int }
 
@@ -217,7 +226,7 @@ pub type State {
   pub contractors: store.Table<Text, Contractor> = store.Table(),
   pub bars: store.Table<(Text, Text), Description> = store.Table(),  // by contractor and member
   pub calls: store.Table<Text, Call, store.InMemory, CallIndexes> = store.Table(),
-  pub bids: store.Table<(Text, Text), Moment, store.OnDisk> = store.Table(),  // by call and member
+  pub bids: store.Table<(Text, Text), Bid, store.OnDisk> = store.Table(),  // by call and member
   // by call and member, of those who have ever withdrawn from it
   pub withdrawals: store.Table<(Text, Text), Moment, store.OnDisk> = store.Table(),
   pub dispatches: store.Table<Text, Dispatch, store.InMemory, DispatchIndexes> = store.Table(),

@@ -199,9 +199,11 @@ test "a call is dated now, and is within its contractor's daily limit" {
     .contains("dated now")
 }
 
+fn bid_at(pay: Pay?) -> Bid { Bid { at: Moment.epoch(), pay } }
+
 test "a member makes and withdraws their own bids" {
   var hall = small_hall()
-  hall.bids.put(("call", "ann"), Moment.epoch())
+  hall.bids.put(("call", "ann"), bid_at(none))
   expect broken_rule(hall, "ann", (state, _) => state.bids.remove(("call", "ann"))) == ""
   expect broken_rule(hall, "hall", (state, _) => state.bids.remove(("call", "ann")))
     .contains("own bids")
@@ -255,7 +257,7 @@ test "the card that a member had when a call was posted is kept" {
 
 fn hall_with_bids(bidders: [Str]) -> State {
   var hall = small_hall()
-  for id in bidders { hall.bids.put(("call", id), Moment.epoch()) }
+  for id in bidders { hall.bids.put(("call", id), bid_at(none)) }
   hall
 }
 
@@ -381,6 +383,32 @@ test "a change of pay alters nothing else about a call, and keeps the pay that i
     3 | 4 => "a call's closing"
     else => "has had is kept"
   })
+}
+
+test "a bid notes the pay that it's made at" {
+  pay: Pay? = each(none, some(39.99), some(40))
+  broken = broken_rule(
+    hall_with_offer(),
+    "ann",
+    (state, _) => state.bids.put(("call", "ann"), bid_at(pay)),
+  )
+  expect if pay == deck_terms.pay { broken == "" } else { broken.contains("a bid notes") }
+}
+
+// The call was posted at 45, and now pays 40. Bo has bid on it since.
+fn hall_after_cut() -> State {
+  var hall = hall_with_offer()
+  _ = hall.calls.update("call", call => { call.past_pay = PastPay { posted: 45 } })
+  hall.bids.put(("call", "bo"), bid_at(40))
+  hall
+}
+
+test "a bid by hand doesn't send its member for less than it was made at" {
+  var hall = hall_after_cut()
+  pay: Pay? = each(none, some(40.01), some(40))
+  hall.bids.put(("call", "ann"), bid_at(pay))
+  broken = broken_rule(hall, "", (state, tx) => send(edit state, edit tx, "ann"))
+  expect if pay == deck_terms.pay { broken == "" } else { broken.contains("only sent") }
 }
 
 test "a job keeps the pay that its call was filled at" {

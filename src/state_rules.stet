@@ -363,6 +363,14 @@ fn guard_pay(before: State, after: State, edit tx: Tx) {
   kept_past_is_true = tx.keeps_rule("the pay that a call has had is kept", past_is_true)
   proved require kept_past_is_true
 
+  bids_note_pay = after.bids.all_changes(before.bids, ((call, _), _, now) => {
+    bid = now else return true
+    bid.pay == before.calls.get(call)?.terms?.pay
+  })
+
+  kept_bids_note_pay = tx.keeps_rule("a bid notes the pay that it's made at", bids_note_pay)
+  proved require kept_bids_note_pay
+
   pays_as_filled = after.jobs.all_changes(before.jobs, (_, was, now) => {
     job = now else return false
     job.pay
@@ -449,13 +457,20 @@ fn qualifies(state: State, id: Str, member: Member, call: Call) -> Bool {
 
 // Whether they've bid by hand, or their card does it for them.
 fn has_bid(state: State, tx: Tx, call_id: Str, call: Call, member: Str) -> Bool {
-  state.bids.has((call_id, member))
+  has_hand_bid(state, call_id, call, member)
     or (call.terms is some(terms)
       and state.cards.get(member) is some(card)
       and Term.all.all(term => meets(terms, card, term))
       and not state.withdrawals.has((call_id, member))
       and not state.was_sent(call_id, member)
       and tx.members.get(member)?.disabled != true)
+}
+
+// Whether they've bid by hand, and the call doesn't pay less than it did then.
+fn has_hand_bid(state: State, call_id: Str, call: Call, member: Str) -> Bool {
+  bid = state.bids.get((call_id, member)) else return false
+  (some(terms), some(past)) = (call.terms, call.past_pay) else return true
+  terms.pay >= (bid.pay else past.posted)
 }
 
 fn failed_terms(call: Call, card: Card?) -> List<Term> {
@@ -496,7 +511,8 @@ fn is_explained(before: State, after: State, tx: Tx, id: Str, dispatch: Dispatch
       :barred => before.bars.has((call.contractor, member_id))
       :lacks_skill => call.skills.any(skill => not member.skills.has(skill))
       :no_bid => not has_bid(before, tx, dispatch.call, call, member_id) and unmet.is_empty()
-      :outside_card => not before.bids.has((dispatch.call, member_id)) and not unmet.is_empty()
+      :outside_card =>
+        not has_hand_bid(before, dispatch.call, call, member_id) and not unmet.is_empty()
       :requested_by_name => member.place() is some(place)
         and place.number > last_turn
         and qualifies(before, member_id, member, call)
