@@ -181,7 +181,8 @@ fn reprice(
     check_open(call, tx.now)
     terms = call.terms else fail error.conflict("that call has no pay to change", code: "no_terms")
     if pay != terms.pay {
-      past_pay = call.past_pay else PastPay { posted: terms.pay }
+      var past_pay = call.past_pay else PastPay { posted: terms.pay, lowest: terms.pay }
+      past_pay.lowest = min(past_pay.lowest, pay)
       state.calls.put(id, Call { ..call, terms: CallTerms { ..terms, pay }, past_pay })
     }
 

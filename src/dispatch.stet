@@ -54,7 +54,8 @@ fn fill(edit state: State, edit tx: Tx, call_id: Str) {
     invariant is_in_history(old state, state)
     invariant sends_only_the_willing(old state, state, call_id)
     invariant charges_nobody_excused(old state, state, call_id)
-    invariant has_same_cards(old state, state) and state.calls.row(call_id)?.terms == call.terms
+    invariant has_same_cards(old state, state)
+      and state.calls.row(call_id) == Call { ..call, stage: :closed }
 
     turn = Turn { call: call_id, dispatch, member: list[index], position: index + 1 }
     match outcome {

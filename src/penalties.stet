@@ -4,6 +4,7 @@ import ./history { Refusal }
 import ./places { Place }
 import ./policy { Policy }
 import ./state { Call, Member, State }
+import ./terms { CallTerms }
 
 // Whether it's a refusal that a member didn't bid on a call which a bid would have won. It isn't if
 // anything but a change of card happened to them after the call was posted, as they may not have
@@ -15,19 +16,30 @@ pub fn is_missed_bid_a_refusal(policy: Policy, member: Member, call: Call) -> Bo
 
 // Whether the card that a member had when a call was posted fails it on a term that the hall
 // excuses. A later card doesn't count, or they could wait to see each call and then rule it out.
+// The card is tried against the lowest pay that the call has had, so that no raise undoes that.
 pub fn is_excused_by_card(state: State, member: Str, call_id: Str) -> Bool {
   claim result == was_ruled_out(state, member, call_id)
 
-  terms = state.call(call_id).terms else return false
+  call = state.call(call_id)
+  terms = call.terms else return false
   card = state.card_when_posted(member, call_id) else return false
   excuses = state.policy().card_excuses
-  card.unmet(terms).any(term => excuses.has(term))
+  card.unmet(CallTerms { ..terms, pay: call.past_pay?.lowest else terms.pay })
+    .any(term => excuses.has(term))
 }
 
-pub spec fn was_ruled_out(state: State, member: Text, call: Text) -> Bool {
-  state.calls.row(call)?.terms is some(terms) and any card: Card {
-    state.had_card(member, call, card)
-      and any term in state.policy().card_excuses { falls_short(terms, card, term) }
+pub spec fn was_ruled_out(state: State, member: Text, call_id: Text) -> Bool {
+  call = state.calls.row(call_id) else return false
+  terms = call.terms else return false
+  at_lowest = if call.past_pay is some(past) {
+    CallTerms { ..terms, pay: past.lowest }
+  } else {
+    terms
+  }
+
+  any card: Card {
+    state.had_card(member, call_id, card)
+      and any term in state.policy().card_excuses { falls_short(at_lowest, card, term) }
   }
 }
 

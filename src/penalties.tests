@@ -2,9 +2,9 @@ import tasks
 import time
 import server/scenarios { checkpoint, move_clock }
 import ./scenes {
-  CardHall, card_hall, finish_job, last_pass, put_card, Person, bid, close_bidding, column, hire,
-  is_refused, job_of, list_order, listed, log_in, new_contractor, post_call, refusals, refuse_job,
-  report_hours, today, with_server, work_a_day,
+  CardHall, card_hall, change_pay, finish_job, last_pass, put_card, Person, bid, close_bidding,
+  column, hire, is_refused, job_of, list_order, listed, log_in, new_contractor, post_call, refusals,
+  refuse_job, report_hours, today, with_server, work_a_day,
 }
 
 with scenarios
@@ -231,6 +231,24 @@ test "a card that had ruled a call out still excuses it, whatever its member doe
 
     close_bidding()
     expect last_pass(ann) == "no_bid" and refusals(ann) == 0
+  })
+}
+
+test "so does one that had ruled it out on pay, whatever its contractor does next" {
+  with_server(() => {
+    CardHall { hall, ann, acme, .. } = card_hall()
+    (posted, changed, excuse, count) = each(
+      ("35", "36", "pay", 0),
+      ("45", "35", "pay", 0),
+      ("45", "40", "pay", 1),
+      ("35", "36", "area", 1),
+    )
+    _ = hall.patch("/rules", "\{\"card_excuses\":[\"{excuse}\"]}")
+    call = post_call(acme, 1, terms: "north/{posted}/10")
+    _ = ann.client.delete("/calls/{call}/bid")
+    for pay in [changed, "50"] { expect change_pay(acme, call, pay).status() == 200 }
+    close_bidding()
+    expect last_pass(ann) == "no_bid{", a refusal".repeat(count)}" and refusals(ann) == count
   })
 }
 

@@ -63,7 +63,7 @@ pub data Bidding { closes_at: Moment, wakes_at: Moment }
 pub type Stage = open(Bidding) | closed | canceled
 
 // What's kept of the pay that a call has had.
-pub data PastPay { posted: Pay }
+pub data PastPay { posted: Pay, lowest: Pay }
 
 // `by_name` is the members that the contractor has asked for. `terms` has the pay as it is now, and
 // `past_pay` is none until that's changed.

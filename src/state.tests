@@ -344,10 +344,12 @@ fn hall_with_offer() -> State {
   hall
 }
 
+const raised_from_40 = PastPay { posted: 40, lowest: 40 }
+
 fn raise_pay(edit state: State) {
   _ = state.calls.update("call", call => {
     call.terms = CallTerms { ..deck_terms, pay: 45 }
-    call.past_pay = PastPay { posted: 40 }
+    call.past_pay = raised_from_40
   })
 }
 
@@ -363,7 +365,7 @@ test "only its contractor changes a call's pay, while bidding is open" {
 }
 
 test "a change of pay alters nothing else about a call, and keeps the pay that it has had" {
-  slip = each(0..8)
+  slip = each(0..9)
   broken = broken_rule(hall_with_offer(), "acme", (state, tx) => {
     raise_pay(edit state)
     _ = state.calls.update("call", call => match slip {
@@ -373,7 +375,8 @@ test "a change of pay alters nothing else about a call, and keeps the pay that i
       3 => call.stage = :open(Bidding { closes_at: tx.now + 2h, wakes_at: tx.now + 1h })
       4 => call.stage = :closed
       5 => call.past_pay = none
-      6 => call.past_pay = PastPay { posted: 45 }
+      6 => call.past_pay = PastPay { ..raised_from_40, posted: 45 }
+      7 => call.past_pay = PastPay { ..raised_from_40, lowest: 45 }
       else => call.terms = deck_terms
     })
   })
@@ -398,7 +401,7 @@ test "a bid notes the pay that it's made at" {
 // The call was posted at 45, and now pays 40. Bo has bid on it since.
 fn hall_after_cut() -> State {
   var hall = hall_with_offer()
-  _ = hall.calls.update("call", call => { call.past_pay = PastPay { posted: 45 } })
+  _ = hall.calls.update("call", call => { call.past_pay = PastPay { posted: 45, lowest: 40 } })
   hall.bids.put(("call", "bo"), bid_at(40))
   hall
 }
@@ -854,6 +857,22 @@ test "a missed bid is excused just when the card at posting fails a term that th
   })
 
   expect if is_charged == (term != excuse) { broken == "" } else { broken.contains("a missed bid") }
+}
+
+test "a raise doesn't undo the excuse of a card that had ruled the call out on pay" {
+  var hall = hall_with_card(Card { ..north, min_pay: 40 })
+  raise_pay(edit hall)
+  hall.withdrawals.put(("call", "ann"), Moment.epoch())
+  lowest: Pay = each(39.99, 40)
+  _ = hall.calls.update("call", call => { call.past_pay = PastPay { ..raised_from_40, lowest } })
+  _ = hall.policies.update(1, it => { it.policy.card_excuses = [:pay] })
+  is_charged = each(false, true)
+  broken = broken_rule(hall, "", (state, tx) => {
+    send(edit state, edit tx, "bo")
+    pass_over_ann(edit state, edit tx, :no_bid, is_refusal: is_charged, is_moved: is_charged)
+  })
+
+  expect if is_charged == (lowest == 40) { broken == "" } else { broken.contains("a missed bid") }
 }
 
 test "only a dispatcher bars a member, who is told" {

@@ -384,8 +384,10 @@ fn guard_pay(before: State, after: State, edit tx: Tx) {
 
 fn is_past_pay_true(was: Call, now: Call) -> Bool {
   if now.terms == was.terms { return now.past_pay == was.past_pay }
-  (some(old_terms), some(past)) = (was.terms, now.past_pay) else return false
+  (some(old_terms), some(terms), some(past)) =
+    (was.terms, now.terms, now.past_pay) else return false
   past.posted == (was.past_pay?.posted else old_terms.pay)
+    and past.lowest == min(was.past_pay?.lowest else old_terms.pay, terms.pay)
 }
 
 fn guard_dispatches(before: State, after: State, edit tx: Tx) {
@@ -486,6 +488,10 @@ fn meets(terms: CallTerms, card: Card, term: Term) -> Bool {
   }
 }
 
+fn at_pay(terms: CallTerms, pay: Pay?) -> CallTerms {
+  CallTerms { ..terms, pay: pay else terms.pay }
+}
+
 // The number of the lowest place that a dispatch sent anyone from in turn, or 0 if there's none.
 fn last_in_turn(state: State, dispatch: Str) -> Int {
   sent = state.jobs.all_with_key(it => it.dispatch, dispatch).values()
@@ -544,7 +550,7 @@ fn is_fairly_charged(before: State, after: State, tx: Tx, id: Str, call_id: Str)
     was_free = member.changed_at <= call.posted_at and tx.members.get(member_id)?.disabled != true
     was_ruled_out = call.terms is some(terms)
       and before.card_when_posted(member_id, call_id) is some(card)
-      and excuses.any(term => not meets(terms, card, term))
+      and excuses.any(term => not meets(at_pay(terms, call.past_pay?.lowest), card, term))
     is_due = counts and would_have_won and was_free and not was_ruled_out
     is_moved = after.member(member_id).status != member.status
     if pass.is_refusal != is_due or is_moved != is_due { return false }
