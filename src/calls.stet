@@ -2,13 +2,15 @@
 import error
 import json { Json }
 import server/http { Created, Reply, Request, Response, SignedIn }
+import server/saved_state { Tx }
 import server/verbs { Verbs }
 import ./access
 import ./bidding
 import ./hall_rules
 import ./paging { Page, Wanted }
+import ./penalties
 import ./policy { Policy }
-import ./state { Bid, Call, database, max_daily_calls, PastPay, State }
+import ./state { Bid, Call, database, max_daily_calls, PastPay, State, Withdrawal }
 import ./terms { CallTerms, Days, Description, Headcount, Pay, Skills }
 
 pub fn add_routes(edit router: http.Router<Text>) {
@@ -179,15 +181,25 @@ fn reprice(
     call = access.call_to_reprice(state, tx, id)
     pay = body.read().pay
     check_open(call, tx.now)
-    terms = call.terms else fail error.conflict("that call has no pay to change", code: "no_terms")
-    if pay != terms.pay {
-      var past_pay = call.past_pay else PastPay { posted: terms.pay, lowest: terms.pay }
-      past_pay.lowest = min(past_pay.lowest, pay)
-      state.calls.put(id, Call { ..call, terms: CallTerms { ..terms, pay }, past_pay })
-    }
-
+    set_pay(edit state, edit tx, id, call, pay)
     http.json_of(200, view(state, caller, id, state.call(id)))
   })
+}
+
+fn set_pay(edit state: State, edit tx: Tx, id: Str, call: Call, pay: Pay) {
+  terms = call.terms else fail error.conflict("that call has no pay to change", code: "no_terms")
+  was = terms.pay
+  if pay == was { return }
+
+  var past_pay = call.past_pay else PastPay { posted: was, lowest: was, highest: was }
+  past_pay.lowest = min(past_pay.lowest, pay)
+  past_pay.highest = max(past_pay.highest, pay)
+  if pay < was {
+    state.last_cut = tx.new_id()
+    past_pay.last_cut = state.last_cut
+  }
+
+  state.calls.put(id, Call { ..call, terms: CallTerms { ..terms, pay }, past_pay })
 }
 
 // Nobody else is sent after this. Those who have already been sent keep their jobs.
@@ -212,8 +224,9 @@ fn place_bid(caller: SignedIn<Text>, request: Request, id: Str) -> Response {
 fn withdraw_bid(caller: SignedIn<Text>, request: Request, id: Str) -> Response {
   database.write(request, caller, (state, tx) => {
     check_bidding(state, caller, id, tx.now)
+    was_undercut = penalties.is_undercut(state, tx.user_id, id, state.call(id))
     state.bids.remove((id, tx.user_id))
-    state.withdrawals.put((id, tx.user_id), tx.now)
+    state.withdrawals.put((id, tx.user_id), Withdrawal { at: tx.now, was_undercut })
     http.empty(204)
   })
 }

@@ -52,24 +52,27 @@ fn remove_card(caller: SignedIn<Text>, request: Request, id: Str) -> Response {
 fn save_card(edit state: State, edit tx: Tx, member: Str, card: Card?) {
   claim state.cards.row(member) == card and state.cards.differs_only_at(old state.cards, member)
 
-  // That doesn't alter which card they had when any call was posted. The stored rules only let a
-  // past card be kept under a call.
-  spec are_under_calls = every id: Text {
-    (old state).past_cards.row((member, id)) is none or (old state).calls.row(id) is not none
+  // That doesn't alter which card they had when any call was posted or cut. The stored rules only
+  // let a past card be kept under an offer that has been made.
+  spec are_under_offers = every id: Text {
+    (old state).past_cards.row((member, id)) is none or is_offered(old state, id)
   }
 
-  claim every call: Text, had: Card? {
-    if are_under_calls
-        and state.calls.row(call) is not none
-        and (old state).had_card(member, call, had) {
-      state.had_card(member, call, had)
+  claim every offer: Text, had: Card? {
+    if are_under_offers and is_offered(state, offer) and (old state).had_card(member, offer, had) {
+      state.had_card(member, offer, had)
     }
   }
 
-  if state.latest_call() is some(latest) and not state.past_cards.has((member, latest)) {
+  if state.latest_offer() is some(latest) and not state.past_cards.has((member, latest)) {
     state.past_cards.insert((member, latest), PastCard { card: state.cards.get(member) })
   }
 
   if card is some(new) { state.cards.put(member, new) } else { state.cards.remove(member) }
   state.record(edit tx, member, state.member(member), :card_changed(CardChanged { card }))
+}
+
+// Whether it's a call's id, or is no later than the latest cut's.
+spec fn is_offered(state: State, id: Text) -> Bool {
+  state.calls.row(id) is not none or (state.last_cut is some(cut) and id <= cut)
 }

@@ -65,6 +65,7 @@ fn fill(edit state: State, edit tx: Tx, call_id: Str) {
           and not is_locked_out(tx, turn.member)
           and penalties.is_missed_bid_a_refusal(policy, state.member(turn.member), call)
           and not penalties.is_excused_by_card(state, turn.member, call_id)
+          and not penalties.is_undercut(state, turn.member, call_id, call)
         prove if is_refusal { not penalties.was_ruled_out(old state, turn.member, call_id) }
         unmet = if reason is :outside_card { bidding.unmet(state, call, turn.member) } else { none }
         pass = Pass { position: turn.position, reason, is_refusal, unmet }

@@ -3,7 +3,7 @@ import tasks
 import server/scenarios { anonymous, kill, move_clock, Reply, start, wait }
 import ./scenes {
   bid, CardHall, change_pay, close_bidding, column, has_bid, is_refused, job_of, job_pay, last_pass,
-  new_contractor, pay_hall, Person, post_call, refuse_job, sign_up, with_server,
+  new_contractor, pay_hall, Person, post_call, put_card, refusals, refuse_job, sign_up, with_server,
 }
 
 with scenarios
@@ -220,4 +220,64 @@ test "a change that's made as bidding closes is in the job just when it's accept
       is_refused(changed, 409, "bidding_closed") and job_pay(bob) == "35.00"
     }
   })
+}
+
+// Plays these steps on a call that's posted at 45, and returns Ann's pass. A number is a new pay,
+// and "min 50" is a new card for her.
+fn pass_after(steps: Str) -> Text {
+  var pass = ""
+  with_server(() => {
+    CardHall { ann, bob, acme, .. } = pay_hall()
+    call = post_call(acme, 1, terms: "north/45/10")
+    for step in steps.split_text(", ") {
+      match step.words().list() {
+        ["bid"] => bid(call, [ann])
+        ["withdraw"] => expect ann.client.delete("/calls/{call}/bid").status() == 204
+        ["no", "card"] => expect ann.client.delete("/members/me/card").status() == 204
+        ["min", pay] => put_card(ann, "\{\"areas\":[\"north\"],\"min_pay\":{pay}}")
+        else => expect change_pay(acme, call, step).status() == 200
+      }
+    }
+
+    close_bidding()
+    pass = last_pass(ann)
+    expect not job_of(bob).is_empty() and refusals(ann) == pass.count("a refusal")
+  })
+
+  pass
+}
+
+test "a bid that a cut took away is no refusal" {
+  (steps, reason) = each(
+    ("39.99", `outside_card ["pay"]`),
+    ("35, 38", `outside_card ["pay"]`),
+    ("42, min 41, 35, 30", `outside_card ["pay"]`),
+    ("min 50, 50, 49", `outside_card ["pay"]`),
+    ("35, min 41", `outside_card ["pay"]`),
+    ("35, no card", "no_bid"),
+    ("35, withdraw, 45, withdraw", "no_bid"),
+    ("no card, bid, 44.99", "no_bid"),
+    ("no card, bid, 44.99, withdraw", "no_bid"),
+    ("withdraw, bid, 44", "no_bid"),
+  )
+
+  expect pass_after(steps) == reason
+}
+
+test "a change of pay doesn't excuse someone who had no bid for it to take" {
+  steps = each(
+    "no card, 35",
+    "no card, 50",
+    "min 45.01, 35",
+    "min 50, 46",
+    "42, min 45",
+    "42, min 45, 43",
+    "42, withdraw",
+    "withdraw, 35, withdraw",
+    "no card, 35, min 40",
+    "no card, 35, bid, withdraw",
+    "no card, bid, withdraw, 35",
+  )
+
+  expect pass_after(steps).ends_with(", a refusal")
 }

@@ -1,5 +1,6 @@
 // What counts as a refusal, and what one costs.
-import ./cards { Card, falls_short }
+import ./bidding
+import ./cards { Card, covers, falls_short }
 import ./history { Refusal }
 import ./places { Place }
 import ./policy { Policy }
@@ -22,7 +23,7 @@ pub fn is_excused_by_card(state: State, member: Str, call_id: Str) -> Bool {
 
   call = state.call(call_id)
   terms = call.terms else return false
-  card = state.card_when_posted(member, call_id) else return false
+  card = state.card_at_offer(member, call_id) else return false
   excuses = state.policy().card_excuses
   card.unmet(CallTerms { ..terms, pay: call.past_pay?.lowest else terms.pay })
     .any(term => excuses.has(term))
@@ -41,6 +42,35 @@ pub spec fn was_ruled_out(state: State, member: Text, call_id: Text) -> Bool {
     state.had_card(member, call_id, card)
       and any term in state.policy().card_excuses { falls_short(at_lowest, card, term) }
   }
+}
+
+// Whether a cut in a call's pay took a member's bid away. That's no refusal of theirs, since it may
+// have come too late for them to bid again. Here too, a card that they got afterward doesn't count.
+pub fn is_undercut(state: State, member: Str, call_id: Str, call: Call) -> Bool {
+  claim result == lost_bid_to_cut(state, member, call_id, call)
+
+  (some(terms), some(past)) = (call.terms, call.past_pay) else return false
+  if state.bids.get((call_id, member)) is some(bid) and not bidding.stands(bid, call) {
+    return true
+  }
+
+  if state.withdrawals.get((call_id, member)) is some(withdrawal) { return withdrawal.was_undercut }
+  cut = past.last_cut else return false
+  card = state.card_at_offer(member, cut) else return false
+  card.unmet(CallTerms { ..terms, pay: past.highest }).is_empty()
+    and not card.unmet(terms).is_empty()
+}
+
+pub spec fn lost_bid_to_cut(state: State, member: Text, call_id: Text, call: Call) -> Bool {
+  (some(terms), some(past)) = (call.terms, call.past_pay) else return false
+  withdrawal = state.withdrawals.row((call_id, member))
+  (state.bids.row((call_id, member)) is some(bid) and not bidding.pays_what_was_bid(call, bid))
+    or withdrawal?.was_undercut == true
+    or (withdrawal is none and past.last_cut is some(cut) and any card: Card {
+      state.had_card(member, cut, card)
+        and covers(card, CallTerms { ..terms, pay: past.highest })
+        and not covers(card, terms)
+    })
 }
 
 // Returns the place that a member has after refusing a call, and how it was worked out.

@@ -51,8 +51,9 @@ pub MemberIndexes is store.Indexes<Text, Member> {
   }
 }
 
-// The card that a member had when a call was posted, which they've changed since. It's kept under
-// the latest call at the time of the change, and not under a time, since those can tie or go back.
+// The card that a member had when a call was posted or its pay was cut, which they've changed
+// since. It's kept under the id of the latest such offer at the time of the change, and not under a
+// time, since those can tie or go back.
 pub data PastCard { card: Card? }
 
 pub data Contractor { name: Name, tally: Tally }
@@ -62,8 +63,8 @@ pub data Bidding { closes_at: Moment, wakes_at: Moment }
 
 pub type Stage = open(Bidding) | closed | canceled
 
-// What's kept of the pay that a call has had.
-pub data PastPay { posted: Pay, lowest: Pay }
+// What's kept of the pay that a call has had. `last_cut` is the id of its latest cut.
+pub data PastPay { posted: Pay, lowest: Pay, highest: Pay, last_cut: Text? = none }
 
 // `by_name` is the members that the contractor has asked for. `terms` has the pay as it is now, and
 // `past_pay` is none until that's changed.
@@ -114,6 +115,14 @@ pub data Bid { at: Moment, pay: Pay? }
 pub Bid is store.Row {
   version = 2
   fn upgrade(take at: Moment) -> Bid { Bid { at, pay: none } }
+}
+
+// `was_undercut` says that a cut in pay had already taken the member's bid away.
+pub data Withdrawal { at: Moment, was_undercut: Bool }
+
+pub Withdrawal is store.Row {
+  version = 2
+  fn upgrade(take at: Moment) -> Withdrawal { Withdrawal { at, was_undercut: false } }
 }
 
 // One run down the list for a call.
@@ -221,14 +230,14 @@ pub type State {
   // by member, in order
   pub history: store.Table<(Text, Text), Entry, store.OnDisk, HistoryIndexes> = store.Table(),
   pub cards: store.Table<Text, Card> = store.Table(),  // by member
-  // by member and call
+  // by member and offer
   pub past_cards: store.Table<(Text, Text), PastCard, store.OnDisk> = store.Table(),
   pub contractors: store.Table<Text, Contractor> = store.Table(),
   pub bars: store.Table<(Text, Text), Description> = store.Table(),  // by contractor and member
   pub calls: store.Table<Text, Call, store.InMemory, CallIndexes> = store.Table(),
   pub bids: store.Table<(Text, Text), Bid, store.OnDisk> = store.Table(),  // by call and member
   // by call and member, of those who have ever withdrawn from it
-  pub withdrawals: store.Table<(Text, Text), Moment, store.OnDisk> = store.Table(),
+  pub withdrawals: store.Table<(Text, Text), Withdrawal, store.OnDisk> = store.Table(),
   pub dispatches: store.Table<Text, Dispatch, store.InMemory, DispatchIndexes> = store.Table(),
   // by member and dispatch
   pub passes: store.Table<(Text, Text), Pass, store.OnDisk, PassIndexes> = store.Table(),
@@ -237,6 +246,7 @@ pub type State {
   // by job, and numbered from 1 for each
   pub reports: store.Table<(Text, Int), Report, store.OnDisk> = store.Table(),
   pub last_place_number: Int = 0,
+  pub last_cut: Text? = none,  // the id of the latest cut in any call's pay
 }
 
 pub State is store.Tables
@@ -261,37 +271,40 @@ pub fn State.contractor(self, id: Str) -> Contractor {
 
 pub fn State.call(self, id: Str) -> Call { @calls.get(id) else panic("calls are never removed") }
 
-// The id of the call that was posted last, since later calls have later ids.
-pub fn State.latest_call(self) -> Text? {
+// The id of the last call to be posted or cut in pay to be made, since later ones have later ids.
+pub fn State.latest_offer(self) -> Text? {
   claim every id: Text {
     if @calls.row(id) is not none { result is some(last) and id <= last }
   }
 
-  @calls.all().reversed().limit(1).keys().first()
+  claim if @last_cut is some(cut) { result is some(last) and cut <= last }
+
+  call = @calls.all().reversed().limit(1).keys().first() else return @last_cut
+  if @last_cut is some(cut) and cut > call { cut } else { call }
 }
 
-// Whether a member had this card when a call was posted. It's the first that they've replaced
-// since, or else the one that they still have.
-pub spec fn State.had_card(self, member: Text, call: Text, card: Card?) -> Bool {
-  is_unchanged = every id: Text { id < call or @past_cards.row((member, id)) is none }
+// Whether a member had this card when an offer was made, which is a call or a cut in its pay. It's
+// the first that they've replaced since, or else the one that they still have.
+pub spec fn State.had_card(self, member: Text, offer: Text, card: Card?) -> Bool {
+  is_unchanged = every id: Text { id < offer or @past_cards.row((member, id)) is none }
   (is_unchanged and card == @cards.row(member)) or any first: Text {
-    @is_first_replaced(member, call, first) and @past_cards.row((member, first))?.card == card
+    @is_first_replaced(member, offer, first) and @past_cards.row((member, first))?.card == card
   }
 }
 
-pub spec fn State.is_first_replaced(self, member: Text, call: Text, first: Text) -> Bool {
-  first >= call and @past_cards.row((member, first)) is not none and every id: Text {
-    id < call or id >= first or @past_cards.row((member, id)) is none
+pub spec fn State.is_first_replaced(self, member: Text, offer: Text, first: Text) -> Bool {
+  first >= offer and @past_cards.row((member, first)) is not none and every id: Text {
+    id < offer or id >= first or @past_cards.row((member, id)) is none
   }
 }
 
-pub fn State.card_when_posted(self, member: Str, call: Str) -> Card? {
-  claim @had_card(member, call, result)
+pub fn State.card_at_offer(self, member: Str, offer: Str) -> Card? {
+  claim @had_card(member, offer, result)
 
-  replaced = @past_cards.all().under(member).from((member, call)).limit(1).to_list()
+  replaced = @past_cards.all().under(member).from((member, offer)).limit(1).to_list()
   (key, past) = replaced.first() else return @cards.get(member)
-  prove key.0 == member and key.1 >= call and @past_cards.row(key) == past
-  prove @is_first_replaced(member, call, key.1)
+  prove key.0 == member and key.1 >= offer and @past_cards.row(key) == past
+  prove @is_first_replaced(member, offer, key.1)
   past.card
 }
 

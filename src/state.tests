@@ -209,13 +209,15 @@ test "a member makes and withdraws their own bids" {
     .contains("own bids")
 }
 
+const withdrawn = Withdrawal { at: Moment.epoch(), was_undercut: false }
+
 test "only the member withdraws from a call, and that's for good" {
   var hall = small_hall()
   user = each("ann", "hall", "bo", "")
-  broken = broken_rule(hall, user, (state, tx) => state.withdrawals.put(("call", "ann"), tx.now))
+  broken = broken_rule(hall, user, (state, _) => state.withdrawals.put(("call", "ann"), withdrawn))
   expect if user == "ann" { broken == "" } else { broken.contains("for good") }
 
-  hall.withdrawals.put(("call", "ann"), Moment.epoch())
+  hall.withdrawals.put(("call", "ann"), withdrawn)
   expect broken_rule(hall, user, (state, _) => state.withdrawals.remove(("call", "ann")))
     .contains("for good")
 }
@@ -324,7 +326,7 @@ test "a card only sends its member to work that it covers, and that they haven't
     2 => hall.cards.put("ann", Card { ..card, min_days: 6 })
     3 => hall.cards.remove("ann")
     4 => hall.calls.put("call", one_opening())
-    5 => hall.withdrawals.put(("call", "ann"), Moment.epoch())
+    5 => hall.withdrawals.put(("call", "ann"), withdrawn)
     else => {
       earlier = busy_hall().jobs.get("ann") else panic("she has a job")
       hall.jobs.put("earlier", Job { ..earlier, dispatch: "earlier", stage: :refused })
@@ -344,7 +346,7 @@ fn hall_with_offer() -> State {
   hall
 }
 
-const raised_from_40 = PastPay { posted: 40, lowest: 40 }
+const raised_from_40 = PastPay { posted: 40, lowest: 40, highest: 45 }
 
 fn raise_pay(edit state: State) {
   _ = state.calls.update("call", call => {
@@ -365,7 +367,7 @@ test "only its contractor changes a call's pay, while bidding is open" {
 }
 
 test "a change of pay alters nothing else about a call, and keeps the pay that it has had" {
-  slip = each(0..9)
+  slip = each(0..11)
   broken = broken_rule(hall_with_offer(), "acme", (state, tx) => {
     raise_pay(edit state)
     _ = state.calls.update("call", call => match slip {
@@ -377,6 +379,8 @@ test "a change of pay alters nothing else about a call, and keeps the pay that i
       5 => call.past_pay = none
       6 => call.past_pay = PastPay { ..raised_from_40, posted: 45 }
       7 => call.past_pay = PastPay { ..raised_from_40, lowest: 45 }
+      8 => call.past_pay = PastPay { ..raised_from_40, highest: 40 }
+      9 => call.past_pay = PastPay { ..raised_from_40, last_cut: "cut" }
       else => call.terms = deck_terms
     })
   })
@@ -398,12 +402,42 @@ test "a bid notes the pay that it's made at" {
   expect if pay == deck_terms.pay { broken == "" } else { broken.contains("a bid notes") }
 }
 
+const cut_from_45 = PastPay { posted: 45, lowest: 40, highest: 45, last_cut: "cut" }
+
 // The call was posted at 45, and now pays 40. Bo has bid on it since.
 fn hall_after_cut() -> State {
   var hall = hall_with_offer()
-  _ = hall.calls.update("call", call => { call.past_pay = PastPay { posted: 45, lowest: 40 } })
+  _ = hall.calls.update("call", call => { call.past_pay = cut_from_45 })
+  hall.last_cut = "cut"
   hall.bids.put(("call", "bo"), bid_at(40))
   hall
+}
+
+test "a cut in pay has an id that's later than every offer before it" {
+  id: Text = each("a cut", "cut", "next cut")
+  broken = broken_rule(hall_after_cut(), "acme", (state, _) => {
+    state.last_cut = id
+    _ = state.calls.update("call", call => {
+      call.terms = CallTerms { ..deck_terms, pay: 39 }
+      call.past_pay = PastPay { ..cut_from_45, lowest: 39, last_cut: id }
+    })
+  })
+
+  expect if id == "next cut" { broken == "" } else { broken.contains("a cut in pay") }
+  expect broken_rule(hall_after_cut(), "acme", (state, _) => state.last_cut = none)
+    .contains("a cut in pay")
+}
+
+test "a withdrawal says whether a cut had taken the bid away" {
+  var hall = hall_after_cut()
+  (has_lapsed, was_undercut) = (each(false, true), each(false, true))
+  hall.bids.put(("call", "ann"), bid_at(if has_lapsed { 45 } else { 40 }))
+  broken = broken_rule(hall, "ann", (state, _) => {
+    state.bids.remove(("call", "ann"))
+    state.withdrawals.put(("call", "ann"), Withdrawal { ..withdrawn, was_undercut })
+  })
+
+  expect if was_undercut == has_lapsed { broken == "" } else { broken.contains("a withdrawal") }
 }
 
 test "a bid by hand doesn't send its member for less than it was made at" {
@@ -841,7 +875,7 @@ test "a missed bid isn't charged to someone who has an excuse, whatever its pass
 
 test "a missed bid is excused just when the card at posting fails a term that the hall excuses" {
   var hall = hall_with_card(north)
-  hall.withdrawals.put(("call", "ann"), Moment.epoch())
+  hall.withdrawals.put(("call", "ann"), withdrawn)
   (term, excuse, is_charged) = (each(Term.all), each(Term.all), each(false, true))
   card = match term {
     :area => Card { areas: ["south"] }
@@ -862,7 +896,7 @@ test "a missed bid is excused just when the card at posting fails a term that th
 test "a raise doesn't undo the excuse of a card that had ruled the call out on pay" {
   var hall = hall_with_card(Card { ..north, min_pay: 40 })
   raise_pay(edit hall)
-  hall.withdrawals.put(("call", "ann"), Moment.epoch())
+  hall.withdrawals.put(("call", "ann"), withdrawn)
   lowest: Pay = each(39.99, 40)
   _ = hall.calls.update("call", call => { call.past_pay = PastPay { ..raised_from_40, lowest } })
   _ = hall.policies.update(1, it => { it.policy.card_excuses = [:pay] })
@@ -873,6 +907,29 @@ test "a raise doesn't undo the excuse of a card that had ruled the call out on p
   })
 
   expect if is_charged == (lowest == 40) { broken == "" } else { broken.contains("a missed bid") }
+}
+
+test "a missed bid is excused just when a cut took it away" {
+  var hall = hall_after_cut()
+  ann: (Text, Text) = ("call", "ann")
+  (scene, is_charged) = (each(0..7), each(false, true))
+  card = Card { ..north, min_pay: 45 }
+  match scene {
+    0 => hall.bids.put(ann, bid_at(45))
+    1 => hall.withdrawals.put(ann, Withdrawal { ..withdrawn, was_undercut: true })
+    2 | 3 => hall.past_cards.put(("ann", "cut"), PastCard { card })
+    4 => hall.past_cards.put(("ann", "call"), PastCard { card })
+    5 => hall.past_cards.put(("ann", "cut"), PastCard { card: Card { ..card, min_pay: 45.01 } })
+    else => {}
+  }
+
+  if scene == 3 { hall.withdrawals.put(ann, withdrawn) }
+  broken = broken_rule(hall, "", (state, tx) => {
+    send(edit state, edit tx, "bo")
+    pass_over_ann(edit state, edit tx, :no_bid, is_refusal: is_charged, is_moved: is_charged)
+  })
+
+  expect if is_charged == (scene >= 3) { broken == "" } else { broken.contains("a missed bid") }
 }
 
 test "only a dispatcher bars a member, who is told" {

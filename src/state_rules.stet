@@ -24,6 +24,7 @@ pub State is saved_state.Stored {
       shifts: _,
       reports: _,
       last_place_number: _,
+      last_cut: _,
     } = after
 
     only_amended = policies.all_changes(before.policies, (version, was, _) => {
@@ -223,20 +224,22 @@ fn guard_cards(before: State, after: State, edit tx: Tx) {
   proved require kept_own_card
 
   is_kept = after.cards.all_changes(before.cards, (member, _, _) => {
-    call = before.latest_call() else return true
-    after.past_cards.has((member, call))
+    offer = before.latest_offer() else return true
+    after.past_cards.has((member, offer))
   })
 
-  are_true = after.past_cards.all_changes(before.past_cards, ((member, call), was, now) => {
+  are_true = after.past_cards.all_changes(before.past_cards, ((member, offer), was, now) => {
     was is none
       and member == tx.user_id
-      and before.latest_call() == call
+      and before.latest_offer() == offer
       and now is some(past)
       and past.card == before.cards.get(member)
   })
 
-  kept_past_cards =
-    tx.keeps_rule("the card that a member had when a call was posted is kept", is_kept and are_true)
+  kept_past_cards = tx.keeps_rule(
+    "the card that a member had when a call was posted or cut is kept",
+    is_kept and are_true,
+  )
   proved require kept_past_cards
 }
 
@@ -357,11 +360,30 @@ fn guard_pay(before: State, after: State, edit tx: Tx) {
   past_is_true = after.calls.all_changes(before.calls, (_, was, now) => {
     call = now else return false
     old_call = was else return call.past_pay is none
-    is_past_pay_true(old_call, call)
+    is_past_pay_true(old_call, call, after.last_cut)
   })
 
   kept_past_is_true = tx.keeps_rule("the pay that a call has had is kept", past_is_true)
   proved require kept_past_is_true
+
+  has_no_cut = after.calls.all_changes(before.calls, (_, was, now) => {
+    (some(old_terms), some(terms)) = (was?.terms, now?.terms) else return true
+    terms.pay >= old_terms.pay
+  })
+
+  is_in_order = if has_no_cut {
+    after.last_cut == before.last_cut
+  } else {
+    after.last_cut is some(cut) and cut > (before.latest_offer() else "")
+  }
+
+  tx.guard_rule("a cut in pay has an id that's later than every offer before it", is_in_order)
+
+  true_withdrawals = after.withdrawals.all_changes(before.withdrawals, ((call, member), _, now) => {
+    now?.was_undercut == was_undercut(before, call, before.call(call), member)
+  })
+
+  tx.guard_rule("a withdrawal says whether a cut had taken the bid away", true_withdrawals)
 
   bids_note_pay = after.bids.all_changes(before.bids, ((call, _), _, now) => {
     bid = now else return true
@@ -382,12 +404,14 @@ fn guard_pay(before: State, after: State, edit tx: Tx) {
   proved require kept_pays_as_filled
 }
 
-fn is_past_pay_true(was: Call, now: Call) -> Bool {
+fn is_past_pay_true(was: Call, now: Call, last_cut: Text?) -> Bool {
   if now.terms == was.terms { return now.past_pay == was.past_pay }
   (some(old_terms), some(terms), some(past)) =
     (was.terms, now.terms, now.past_pay) else return false
   past.posted == (was.past_pay?.posted else old_terms.pay)
     and past.lowest == min(was.past_pay?.lowest else old_terms.pay, terms.pay)
+    and past.highest == max(was.past_pay?.highest else old_terms.pay, terms.pay)
+    and past.last_cut == if terms.pay < old_terms.pay { last_cut } else { was.past_pay?.last_cut }
 }
 
 fn guard_dispatches(before: State, after: State, edit tx: Tx) {
@@ -475,6 +499,19 @@ fn has_hand_bid(state: State, call_id: Str, call: Call, member: Str) -> Bool {
   terms.pay >= (bid.pay else past.posted)
 }
 
+// Whether a cut in pay has taken away a bid of theirs, or had when they withdrew.
+fn was_undercut(state: State, call_id: Str, call: Call, member: Str) -> Bool {
+  (some(terms), some(past)) = (call.terms, call.past_pay) else return false
+  has_lapsed = state.bids.has((call_id, member)) and not has_hand_bid(state, call_id, call, member)
+  has_lapsed or match state.withdrawals.get((call_id, member)) {
+    some(withdrawal) => withdrawal.was_undercut
+    none => past.last_cut is some(cut)
+      and state.card_at_offer(member, cut) is some(card)
+      and Term.all.all(term => meets(at_pay(terms, past.highest), card, term))
+      and not meets(terms, card, :pay)
+  }
+}
+
 fn failed_terms(call: Call, card: Card?) -> List<Term> {
   (some(terms), some(wanted)) = (call.terms, card) else return []
   Term.all.filter(term => not meets(terms, wanted, term))
@@ -549,9 +586,13 @@ fn is_fairly_charged(before: State, after: State, tx: Tx, id: Str, call_id: Str)
     would_have_won = place.number < last_turn and qualifies(before, member_id, member, call)
     was_free = member.changed_at <= call.posted_at and tx.members.get(member_id)?.disabled != true
     was_ruled_out = call.terms is some(terms)
-      and before.card_when_posted(member_id, call_id) is some(card)
+      and before.card_at_offer(member_id, call_id) is some(card)
       and excuses.any(term => not meets(at_pay(terms, call.past_pay?.lowest), card, term))
-    is_due = counts and would_have_won and was_free and not was_ruled_out
+    is_due = counts
+      and would_have_won
+      and was_free
+      and not was_ruled_out
+      and not was_undercut(before, call_id, call, member_id)
     is_moved = after.member(member_id).status != member.status
     if pass.is_refusal != is_due or is_moved != is_due { return false }
   }
