@@ -5,13 +5,17 @@ import json
 import random
 import server/scenarios { kill, move_clock, start, TestClient, wait }
 import ./scenes {
-  column, job_of, list_order, listed, log_in, new_contractor, Person, north_and_south, post_call,
-  put_card, refuse_job, report_hours, today, with_server,
+  change_pay, column, has_bid, job_of, job_pay, list_order, listed, log_in, new_contractor, Person,
+  north_and_south, post_call, put_card, refuse_job, report_hours, with_server,
 }
 
 const hour_limit = 20
 const refusals_allowed = 1
 const share = 40
+
+// Every report is for this date, so that it replaces the last even if a run has passed midnight.
+const work_date = "2027-03-01"
+
 const names: List<Text> = ["ann", "bo", "cy", "di", "ed", "flo"]
 
 const areas: List<Text> = ["north", "south"]
@@ -33,7 +37,7 @@ fn shortfall(card: Wish?, offer: Offer?) -> List<Text> {
   failed
 }
 
-data Work { call: Size, is_by_name: Bool, hours: Int = 0 }
+data Work { call: Size, is_by_name: Bool, pay: Int?, hours: Int = 0 }
 
 data Mark { who: Size, refusals: Int = 0 }
 
@@ -57,7 +61,9 @@ data Worker {
 }
 
 // `cards` is everyone's card when it was posted. Those who are `done` have withdrawn or been sent.
+// `pays` is every pay that it has had, and `asked` is what it paid when each member last bid.
 data Opening {
+  id: Text,
   needs_welder: Bool,
   places: Int,
   bidders: List<Size>,
@@ -65,6 +71,29 @@ data Opening {
   offer: Offer?,
   cards: List<Wish?>,
   done: List<Size>,
+  pays: List<Int>,
+  asked: List<Int?>,
+  cards_at_cut: List<Wish?>? = none,
+  left_after_cut: List<Size> = [],
+}
+
+fn Opening.paying(self, pay: Int?) -> Offer? { Offer { ..(try @offer), pay: try pay } }
+
+fn Opening.has_lapsed(self, who: Size) -> Bool {
+  @bidders.has(who) and @asked[who] is some(pay) and @offer is some(offer) and offer.pay < pay
+}
+
+fn Opening.has_bid(self, who: Size, card: Wish?) -> Bool {
+  is_covered = card is not none and @offer is not none and shortfall(card, @offer).is_empty()
+  (@bidders.has(who) and not @has_lapsed(who)) or (is_covered and not @done.has(who))
+}
+
+fn Opening.is_undercut(self, who: Size) -> Bool {
+  if @has_lapsed(who) or @left_after_cut.has(who) { return true }
+  card = (@cards_at_cut else return false)[who]
+  not @done.has(who)
+    and not shortfall(card, @offer).is_empty()
+    and @pays.any(pay => shortfall(card, @paying(pay)).is_empty())
 }
 
 data Model {
@@ -79,6 +108,7 @@ data Model {
   excuses: List<Text> = ["area"],
   sent_by_card: Int = 0,
   excused_by_card: Int = 0,
+  excused_by_cut: Int = 0,
 }
 
 fn Model.waiting(self) -> List<Size> {
@@ -124,8 +154,7 @@ fn Model.excuse_for(self, who: Size, call: Opening) -> Text {
   if @workers[who].is_excused { return "excused" }
   if call.needs_welder and not @workers[who].is_welder { return "lacks_skill" }
   (card, failed) = (@workers[who].card, shortfall(@workers[who].card, call.offer))
-  is_covered = card is not none and call.offer is not none and failed.is_empty()
-  if call.bidders.has(who) or (is_covered and not call.done.has(who)) { return "requested_by_name" }
+  if call.has_bid(who, card) { return "requested_by_name" }
   if failed.is_empty() { "no_bid" } else { "outside_card {json.encode(failed)}" }
 }
 
@@ -146,7 +175,7 @@ fn Model.fill(edit self, number: Size) {
   for at, who in waiting {
     behind = waiting[at + 1..]
     if named.has(who) or in_turn.has(who) {
-      @workers[who].work = Work { call: number, is_by_name: named.has(who) }
+      @workers[who].work = Work { call: number, is_by_name: named.has(who), pay: call.offer?.pay }
       @calls[number].places -= 1
       @calls[number].bidders.retain(other => other != who)
       @calls[number].done.push(who)
@@ -157,8 +186,11 @@ fn Model.fill(edit self, number: Size) {
       had_no_bid = reason == "no_bid" or reason.starts_with("outside_card")
       could_have_had_it = had_no_bid and behind.any(other => in_turn.has(other))
       if not could_have_had_it or number < @workers[who].knows_from_call { continue }
-      if shortfall(call.cards[who], call.offer).any(term => @excuses.has(term)) {
+      ruled_out = call.pays.flat_map(pay => shortfall(call.cards[who], call.paying(pay)))
+      if ruled_out.any(term => @excuses.has(term)) {
         @excused_by_card += 1
+      } else if call.is_undercut(who) {
+        @excused_by_cut += 1
       } else {
         @refuse(who)
       }
@@ -204,7 +236,55 @@ fn post_and_bid(hall: Hall, edit model: Model, edit rng: random.Rng) {
   scenes.bid(call, bidders.map(who => copy hall.members[who]))
   model.open.push(model.calls.size)
   cards = model.workers.map(worker => copy worker.card)
-  model.calls.push(Opening { needs_welder, places, bidders, named, offer, cards, done })
+  pays: List<Int> = if offer is some(it) { [it.pay] } else { [] }
+  asked = List.filled(names.size, offer?.pay)
+  model.calls.push(Opening {
+    id: call,
+    needs_welder,
+    places,
+    bidders,
+    named,
+    offer,
+    cards,
+    done,
+    pays,
+    asked,
+  })
+}
+
+// Changes an open call's pay, after which someone near the top of the list may bid on it or
+// withdraw. Whoever is last bids again, since a missed bid only counts if someone behind it is
+// sent.
+fn haggle(hall: Hall, edit model: Model, edit rng: random.Rng) {
+  number = rng.choice(model.open) else return
+  waiting = model.waiting()
+  who = rng.choice(waiting.first_items(2)) else return
+  cards = model.workers.map(worker => copy worker.card)
+  edit call = model.calls[number]
+  was = call.offer?.pay else return
+  (pay, roll) = (38 + rng.below(7), rng.below(4))
+  expect change_pay(hall.firm, call.id, "{pay}").json_at("posted_pay") == "{call.pays[0]}.00"
+  call.offer = call.paying(pay)
+  call.pays.push(pay)
+  if pay < was { call.cards_at_cut = cards }
+  var bidders = copy waiting.last_items(1)
+  if roll < 2 { bidders.push(who) }
+  for bidder in bidders {
+    scenes.bid(call.id, [hall.members[bidder]])
+    call.bidders.push_unique(bidder)
+    call.asked[bidder] = pay
+  }
+
+  if roll == 2 {
+    expect hall.members[who].client.delete("/calls/{call.id}/bid").status() == 204
+    if call.is_undercut(who) { call.left_after_cut.push(who) }
+    call.bidders.retain(other => other != who)
+    call.done.push(who)
+  }
+
+  for other, member in hall.members {
+    expect has_bid(member, call.id) == call.has_bid(other, cards[other])
+  }
 }
 
 // Changes a member's card, or sometimes the hall's rules about cards. Neither is a `touch`.
@@ -247,6 +327,7 @@ fn reasons_of(member: TestClient) -> List<Text> {
 
 // Someone who is on a job either turns it down or works a day, after which it may end.
 fn go_on_with_job(hall: Hall, edit model: Model, edit rng: random.Rng, who: Size, work: Work) {
+  expect job_pay(hall.members[who]) == if work.pay is some(pay) { "{pay}.00" } else { "null" }
   if work.hours == 0 and rng.below(4) == 0 {
     expect refuse_job(hall.members[who]).status() == 200
     model.workers[who].work = none
@@ -258,7 +339,7 @@ fn go_on_with_job(hall: Hall, edit model: Model, edit rng: random.Rng, who: Size
   }
 
   (job, hours) = (job_of(hall.members[who]), 5 * (1 + rng.below(3)))
-  expect report_hours(hall.firm, job, today(), "{hours}").status() == 200
+  expect report_hours(hall.firm, job, work_date, "{hours}").status() == 200
   if work.hours == 0 and not work.is_by_name { model.from_list += 1 }
   model.workers[who].all_hours += hours - work.hours
   model.workers[who].work = Work { ..work, hours }
@@ -279,7 +360,7 @@ fn correct_past_job(hall: Hall, edit model: Model, edit rng: random.Rng, who: Si
 
   edit worker = model.workers[who]
   (at, hours) = (count - 1 - rng.below(min(count, 4)), 5 * rng.below(5))
-  expect report_hours(hall.firm, worker.past_jobs[at].id, today(), "{hours}").status() == 200
+  expect report_hours(hall.firm, worker.past_jobs[at].id, work_date, "{hours}").status() == 200
   worker.all_hours += hours - worker.past_jobs[at].hours
   worker.past_jobs[at].hours = hours
   if worker.work is none { model.add_up_hours(who) }
@@ -318,7 +399,8 @@ fn take_step(hall: Hall, edit model: Model, edit rng: random.Rng) {
 
 test "the server agrees with a plain queue" with scenarios {
   set_time_limit(5m)
-  (seed, has_cards) = (each(1, 2, 3, 4), each(false, true))
+  seed = each(1, 2, 3, 4)
+  (has_cards, changes_pay) = each((false, false), (true, false), (true, true))
   var rng = random.new(seed)
   with_server(() => {
     dispatcher = log_in("hall")
@@ -342,9 +424,16 @@ test "the server agrees with a plain queue" with scenarios {
     }
 
     if has_cards { _ = dispatcher.patch("/rules", north_and_south) }
-    for _ in 0..300 {
+
+    // Few missed bids are down to a cut, so it takes more steps to meet some.
+    steps = if changes_pay { 800 } else { 300 }
+    for _ in 0..steps {
       wait(10ms)  // so that no two steps have the same time
       take_step(hall, edit model, edit rng)
+      if changes_pay {
+        for _ in 0..rng.below(4) { haggle(hall, edit model, edit rng) }
+      }
+
       if has_cards and rng.below(2) == 0 { change_cards(hall, edit model, edit rng) }
       if rng.below(3) == 0 {
         wait(10ms)
@@ -373,5 +462,6 @@ test "the server agrees with a plain queue" with scenarios {
       and model.corrections > 0
       and model.workers.any(worker => worker.reasons.has("requested_by_name"))
     if has_cards { expect model.sent_by_card > 0 and model.excused_by_card > 0 }
+    if changes_pay { expect model.excused_by_cut > 0 }
   })
 }
