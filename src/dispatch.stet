@@ -56,6 +56,9 @@ fn fill(edit state: State, edit tx: Tx, call_id: Str) {
     invariant charges_nobody_excused(old state, state, call_id)
     invariant has_same_cards(old state, state)
       and state.calls.row(call_id) == Call { ..call, stage: :closed }
+    invariant every id: Text {
+      is_away(state, id) or state.bids.row((call_id, id)) == (old state).bids.row((call_id, id))
+    }
 
     turn = Turn { call: call_id, dispatch, member: list[index], position: index + 1 }
     match outcome {
@@ -66,7 +69,10 @@ fn fill(edit state: State, edit tx: Tx, call_id: Str) {
           and penalties.is_missed_bid_a_refusal(policy, state.member(turn.member), call)
           and not penalties.is_excused_by_card(state, turn.member, call_id)
           and not penalties.is_undercut(state, turn.member, call_id, call)
-        prove if is_refusal { not penalties.was_ruled_out(old state, turn.member, call_id) }
+        prove if is_refusal and not is_away(state, turn.member) {
+          not is_excused(old state, turn.member, call_id)
+        }
+
         unmet = if reason is :outside_card { bidding.unmet(state, call, turn.member) } else { none }
         pass = Pass { position: turn.position, reason, is_refusal, unmet }
         pass_over(edit state, edit tx, turn, pass)
@@ -126,19 +132,31 @@ spec fn is_willing(state: State, call_id: Text, member: Text) -> Bool {
     or bidding.card_may_send(state, call_id, call, member)
 }
 
-// Whether no new pass is a refusal for someone whose card had ruled the call out.
+// Whether no new pass is a refusal for someone whose card had ruled the call out, or whose bid a
+// cut in pay took away.
 spec fn charges_nobody_excused(before: State, after: State, call_id: Text) -> Bool {
   every key: (Text, Text) {
     if before.passes.row(key) is none and after.passes.row(key)?.is_refusal == true {
-      not penalties.was_ruled_out(before, key.0, call_id)
+      not is_excused(before, key.0, call_id)
     }
   }
+}
+
+spec fn is_excused(state: State, member: Text, call_id: Text) -> Bool {
+  penalties.was_ruled_out(state, member, call_id)
+    or (state.calls.row(call_id) is some(call)
+      and penalties.lost_bid_to_cut(state, member, call_id, call))
+}
+
+spec fn is_away(state: State, member: Text) -> Bool {
+  state.members.row(member)?.status is some(:on_job(_))
 }
 
 spec fn has_same_cards(before: State, after: State) -> Bool {
   identical(after.cards, before.cards)
     and identical(after.past_cards, before.past_cards)
     and identical(after.policies, before.policies)
+    and identical(after.withdrawals, before.withdrawals)
 }
 
 fn is_locked_out(tx: Tx, member: Str) -> Bool {
@@ -159,6 +177,9 @@ spec fn is_in_history(before: State, after: State) -> Bool {
 fn send(edit state: State, edit tx: Tx, turn: Turn, route: Route) {
   claim if succeeds { is_in_history(old state, state) }
   claim has_same_cards(old state, state) and identical(state.passes, old state.passes)
+  claim state.bids.differs_only_at(old state.bids, (turn.call, turn.member))
+  claim state.members.differs_only_at(old state.members, turn.member)
+    and is_away(state, turn.member)
   claim every id: Text {
     state.jobs.row(id) == (old state).jobs.row(id)
       or (state.jobs.row(id) is some(job) and job.call == turn.call and job.member == turn.member)
@@ -192,6 +213,12 @@ fn send(edit state: State, edit tx: Tx, turn: Turn, route: Route) {
 fn pass_over(edit state: State, edit tx: Tx, turn: Turn, pass: Pass) {
   claim if succeeds { is_in_history(old state, state) }
   claim has_same_cards(old state, state) and identical(state.jobs, old state.jobs)
+  claim identical(state.bids, old state.bids)
+  claim every id: Text {
+    if is_away(old state, id) { is_away(state, id) }
+  }
+
+  claim if pass.is_refusal { not is_away(old state, turn.member) }
   claim state.passes.differs_only_at(old state.passes, (turn.member, turn.dispatch))
   claim state.passes.row((turn.member, turn.dispatch)) == pass
 
