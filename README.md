@@ -6,7 +6,8 @@ Members sign the out-of-work list. A contractor posts a call, members bid on it,
 closes the service fills it from the top of the list. A member can also say once, on a card, what work
 they'd take, and it bids for them. Everyone who was skipped can see why, and who was sent from behind
 them. The contractor reports hours, which count toward health coverage, and a member whose jobs were
-short gets their place back. NOTES.md has the finer rules.
+short gets their place back. While bidding is open the contractor may change the pay, but nobody is
+sent for less than they bid at. NOTES.md has the finer rules.
 
 ## Running it
 
@@ -77,8 +78,9 @@ next page's `from`. An error is `{"error": code, "message": text}`. A write may 
 | `PATCH /contractors/:id` | dispatcher | `name`, `name_share_percent` |
 | `GET /contractors/:id`, `/calls`, `/jobs`, `/bars` | that contractor | Its share and counts of hires, and its own records |
 | `PUT`, `DELETE /contractors/:id/bars/:member` | dispatcher | Files a not-for-rehire letter with its `grounds`, or lifts it |
-| `POST /calls` | contractor | `description`, `headcount`, `skills`, `by_name` (member ids), and the terms: `area`, `pay` (hourly, 0.01 to 1,000) and `days` (1 to 1,000). The call and its jobs show those, or nulls |
+| `POST /calls` | contractor | `description`, `headcount`, `skills`, `by_name` (member ids), and the terms: `area`, `pay` (hourly, 0.01 to 1,000) and `days` (1 to 1,000). The call and its jobs show those, or nulls. The call also shows `posted_pay`, and a job keeps the pay that it was filled at |
 | `GET /calls/:id` | member, its contractor | A member is told whether they've bid, by hand or by card, in `has_bid` |
+| `PATCH /calls/:id` | its contractor, in person | Changes its `pay` while bidding is open. A bid by hand doesn't count while the pay is lower than when it was made |
 | `POST /calls/:id/cancel` | its contractor | |
 | `PUT`, `DELETE /calls/:id/bid` | member, in person | "I would take this", or not, whatever their card says |
 | `GET /calls/:id/dispatches`, `GET /dispatches/:id/passes` | dispatcher | Who was sent, and who was passed over |
@@ -98,7 +100,7 @@ next page's `from`. An error is `{"error": code, "message": text}`. A write may 
 | `refusal_seconds` | 86400 | How long after being sent a member may refuse. A dispatcher can still do it for them |
 | `coverage_hours`, `coverage_months` | 360, 3 | The hours that coverage takes, in that many calendar months |
 | `areas` | none | Up to 50 names, formed like skills. While there are any, a call has to give its terms |
-| `card_excuses` | `["area"]` | Which of `area`, `pay` and `days` excuse a missed bid, if the card that the member had when the call was posted fails it on one |
+| `card_excuses` | `["area"]` | Which of `area`, `pay` and `days` excuse a missed bid, if the card that the member had when the call was posted fails it on one, at any pay that it has had |
 
 Work that was done before a refusal can't be reported, so it counts toward neither the hour limit nor
 health coverage.
@@ -128,10 +130,15 @@ The proofs cover the calls that return, and take the store's library on trust.
 - **Cards** (src/cards.stet, src/bidding.stet, src/dispatch.stet). A dispatch only sends someone who
   bid by hand, or whose card covers the call and who has never withdrawn from it or been sent to it.
   It never marks a pass as a refusal if the card that the member had when the call was posted fails it
-  on a term that the hall excuses, and changing a card doesn't alter which one that was. That later
-  calls have later ids is taken on trust. That a card does bid when it should, that a disabled
-  account's doesn't, and that only a pass which is marked costs a refusal, are checked. That a
-  `DELETE` of a bid is stored as a withdrawal is only tested, as is `has_bid`.
+  on a term that the hall excuses, at its lowest pay, and changing a card doesn't alter which one that
+  was. That later calls have later ids is taken on trust. That a card does bid when it should, that a
+  disabled account's doesn't, and that only a pass which is marked costs a refusal, are checked. That
+  a `DELETE` of a bid is stored as a withdrawal is only tested, as is `has_bid`.
+- **Cuts in pay** (src/bidding.stet, src/penalties.stet, src/dispatch.stet). A dispatch never sends
+  someone by a bid that they made at a higher pay. It never marks a pass as a refusal if the member has
+  such a bid. Nor does it if they haven't withdrawn, and their card at the latest cut covers the call
+  at its highest pay but not at its last. That a withdrawal after a cut keeps the excuse, that a cut's
+  id is later than those before it, and that nobody else is excused, are checked.
 - **Requests by name** (src/share.stet). A contractor's count of hires by name never exceeds its
   share of its counted hires. Every hire by name is added to that count, and requests are granted as
   far as it has room. That the counts match its jobs is checked.
@@ -167,10 +174,14 @@ lines in src/state_rules.stet):
 - A job's hours change by just as much as its days' hours do. Every change to a day's hours adds a
   report, with the true figure, earlier figure, author and time, and no report is ever rewritten.
 - A new call has terms in one of the hall's areas, or none if the hall has no areas.
-- Only its member changes a card, which adds to their history, and the card that they had when the
-  latest call was posted is kept. Only the member withdraws from a call, and that's never undone.
-- Every change to a member adds to their history. History, dispatches, passes, a call's terms and old
-  versions of the rules are never rewritten, and no member or contractor is removed.
+- Only its contractor changes a call's pay, and only while bidding is open. That leaves its closing
+  time, which is what orders the calls, and all its other terms as they were. Its posted, lowest and
+  highest pay are kept. A bid notes the pay that it's made at, and a job keeps the pay that its call
+  was filled at.
+- Only its member changes a card, which adds to their history, and the card that they had at the
+  latest call or cut is kept. Only the member withdraws from a call, and that's never undone.
+- Every change to a member adds to their history. History, dispatches, passes, a call's terms other
+  than pay and old versions of the rules are never rewritten, and no member or contractor is removed.
 - Only a dispatcher amends the rules. Only one who isn't a party to it changes a name, skills,
   standing or a share, enrolls someone, or files or lifts a bar.
 - A job is only ended, and its hours reported, by its contractor. It's only refused by its member, in
@@ -186,7 +197,7 @@ src/history_rules.stet). These aren't proved, and don't look at rows that a chan
 - A member is only sent from the list, to a call that they bid on by hand or by card and qualify for,
   and that has room.
 - A missed bid is charged exactly when the hall counts them, the member qualified and was free to
-  bid, their card didn't excuse them, and someone behind them went in turn.
+  bid, neither their card nor a cut in pay excused them, and someone behind them went in turn.
 - A place only moves as the rules say. Whenever a member's job or place changes, their jobs are
   added up again, and they have to be moved if that's due.
 - Playing back a change's history entries gives the member's new row, and each entry's numbers,
@@ -195,15 +206,15 @@ src/history_rules.stet). These aren't proved, and don't look at rows that a chan
 - A job's terms and grounds are fixed. A contractor's counts match its jobs. Nobody joins a list
   that's full, or posts more than a day's calls.
 
-**Only tested:** that valid requests are accepted, that calls are filled in order and not before
-bidding closes, which reason is recorded when several are true, what the other replies say, and
-surviving crashes and a failing disk. No stored rule says who may sign a member onto the list, so that
-rests on the lookups above and on tests.
+**Only tested:** that valid requests are accepted, that a change of pay stores the figure sent, that
+calls are filled in order and not before bidding closes, which reason is recorded when several are
+true, what the other replies say, and surviving crashes and a failing disk. No stored rule says who
+may sign a member onto the list, so that rests on the lookups above and on tests.
 - src/state.tests breaks each stored rule on purpose, and src/model.tests runs the server beside a
   plain model of the hall.
 - src/privacy.tests plays scenes with and without a member's hours, suspension, bar or card, and
   compares every byte that the others are sent.
 - A full list's refusal is tested in the gate on 10,000 rows. slow/longest_list.sh does that over
   HTTP, and fills the largest call from a full list, by hand and then from the largest cards. Each
-  takes about a second. Few of its members have past jobs, which take time to add up for each one who
-  is charged a missed bid.
+  takes about a second, or a second and a half after a cut in pay. Few of its members have past jobs,
+  which take time to add up for each one who is charged a missed bid.

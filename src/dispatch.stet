@@ -56,6 +56,8 @@ fn fill(edit state: State, edit tx: Tx, call_id: Str) {
     invariant charges_nobody_excused(old state, state, call_id)
     invariant has_same_cards(old state, state)
       and state.calls.row(call_id) == Call { ..call, stage: :closed }
+
+    // Being sent uses up a bid, and everyone else's is as it was.
     invariant every id: Text {
       is_away(state, id) or state.bids.row((call_id, id)) == (old state).bids.row((call_id, id))
     }

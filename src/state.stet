@@ -271,7 +271,7 @@ pub fn State.contractor(self, id: Str) -> Contractor {
 
 pub fn State.call(self, id: Str) -> Call { @calls.get(id) else panic("calls are never removed") }
 
-// The id of the last call to be posted or cut in pay to be made, since later ones have later ids.
+// The id of the latest offer, which is a call or a cut in its pay. Later ones have later ids.
 pub fn State.latest_offer(self) -> Text? {
   claim every id: Text {
     if @calls.row(id) is not none { result is some(last) and id <= last }
@@ -283,8 +283,8 @@ pub fn State.latest_offer(self) -> Text? {
   if @last_cut is some(cut) and cut > call { cut } else { call }
 }
 
-// Whether a member had this card when an offer was made, which is a call or a cut in its pay. It's
-// the first that they've replaced since, or else the one that they still have.
+// Whether a member had this card when an offer was made. It's the first that they've replaced
+// since, or else the one that they still have.
 pub spec fn State.had_card(self, member: Text, offer: Text, card: Card?) -> Bool {
   is_unchanged = every id: Text { id < offer or @past_cards.row((member, id)) is none }
   (is_unchanged and card == @cards.row(member)) or any first: Text {
