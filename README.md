@@ -6,8 +6,9 @@ Members sign the out-of-work list. A contractor posts a call, members bid on it,
 closes the service fills it from the top of the list. A member can also say once, on a card, what work
 they'd take, and it bids for them. Everyone who was skipped can see why, and who was sent from behind
 them. The contractor reports hours, which count toward health coverage, and a member whose jobs were
-short gets their place back. While bidding is open the contractor may change the pay, but nobody is
-sent for less than they bid at. NOTES.md has the finer rules.
+short gets their place back. While bidding is open the contractor may change the pay. A bid by hand
+doesn't count below the pay that it was made at, but a card still bids at any pay that it covers.
+NOTES.md has the finer rules.
 
 ## Running it
 
@@ -117,54 +118,63 @@ post one while it has fewer than 200 open. It may post 500 in any 24 hours, coun
 
 ## What's proved, checked and tested
 
-The proofs cover the calls that return, and take the store's library on trust.
+*Proved* means that it holds for every input. *Checked* means that the server tests it at each change,
+and saves nothing if it fails. The proofs don't show that a request succeeds, and they take the store's
+library on trust, including that later ids sort after earlier ones. A rule about who may do something
+is about their account, and a dispatcher who resets a password can sign in to that account.
 
-**Proved,** for every input:
-- **Who is sent** (src/selection.stet). Given each listed member's standing, bar, skills, bid and
-  card, everyone ahead of someone who is sent is sent too or gets a reason that's true. Those who go are
-  exactly the first who were asked for by name, as far as the share has room, and then the first of
-  the rest who can. A member who is said to have missed their turn would have been sent had they bid.
-  The proof stops at those inputs. The checks below catch a false reason, or someone being sent who
-  couldn't go. They don't catch an opening that's left empty, or a request by name that's ignored,
-  so those are only tested.
-- **Cards** (src/cards.stet, src/bidding.stet, src/dispatch.stet). A dispatch only sends someone who
-  bid by hand, or whose card covers the call and who has never withdrawn from it or been sent to it.
-  It never marks a pass as a refusal if the card that the member had when the call was posted fails it
-  on a term that the hall excuses, at its lowest pay, and changing a card doesn't alter which one that
-  was. That later calls have later ids is taken on trust. That a card does bid when it should, that a
-  disabled account's doesn't, and that only a pass which is marked costs a refusal, are checked. That
-  a `DELETE` of a bid is stored as a withdrawal is only tested, as is `has_bid`.
-- **Cuts in pay** (src/bidding.stet, src/penalties.stet, src/dispatch.stet). A dispatch never sends
-  someone by a bid that they made at a higher pay. It never marks a pass as a refusal if the member has
-  such a bid. Nor does it if they haven't withdrawn, and their card at the latest cut covers the call
-  at its highest pay but not at its last. That a withdrawal after a cut keeps the excuse, that a cut's
-  id is later than those before it, and that nobody else is excused, are checked.
+**Proved:**
+- **Who is sent** (src/selection.stet). Everyone ahead of someone who is sent is sent too, or gets a
+  reason that's true. Those who were asked for by name go first, as far as the share has room, and
+  then the first of the rest who can. A member who is said to have missed their turn would have been
+  sent had they bid.
+  The proof starts from each member's standing, bar, skills, bid and card, and leaves out looking
+  those up. If that went wrong, the checks would catch a false reason, or someone being sent who
+  couldn't go. An opening left empty, or an ignored request by name, would only be caught by tests.
+- **Cards** (src/cards.stet, src/bidding.stet, src/dispatch.stet). A card only sends you to a call
+  that it covers, and that you've never withdrawn from or been sent to. A pass is never marked as a
+  refusal if the card that you had when the call was posted rules it out, on a term that the hall
+  excuses and at the call's lowest pay. Changing your card later doesn't alter that.
+  It's checked that you aren't passed over for having no bid when your card should bid, that a
+  disabled account's card doesn't bid, and that only a marked pass costs a refusal. That a `DELETE`
+  of a bid is stored as a withdrawal is only tested, as is `has_bid`.
+- **Cuts in pay** (src/bidding.stet, src/penalties.stet, src/dispatch.stet). A bid by hand never sends
+  you for less than the call paid when your bid arrived. That may be less than you saw, and your card
+  can still send you for less. A pass is never marked as a refusal if your bid by hand was at a higher
+  pay. Nor is it if you haven't withdrawn, and the card that you had at the latest cut covers the call
+  at its highest pay but not at its last.
+  It's checked that withdrawing after a cut keeps the excuse, that cuts are kept in order, and that
+  a cut excuses nobody else.
 - **Requests by name** (src/share.stet). A contractor's count of hires by name never exceeds its
   share of its counted hires. Every hire by name is added to that count, and requests are granted as
   far as it has room. That the counts match its jobs is checked.
-- **Short jobs** (src/reckoning.stet, src/returns.stet, src/timesheets.stet). After a job is ended
-  or refused, or hours are reported while they wait, a member has the place that their stored jobs
-  give them, added up as NOTES.md says. Under one limit that's above 0, that's their original place
-  just when the jobs total less than it. None of the three moves anyone else. That's proved of the
-  functions that those routes call, and checked of every change. The proof finds a member's start by
-  following their jobs back, and that it's where they last signed or went down for refusals is only
-  tested. A member who gets a new place at the bottom when a job ends has no refusals there. The
-  count of refusals at any other place that they move to is checked.
+  This only limits the requests in `by_name`. A contractor can also get the member that it wants by a
+  late cut in pay, which counts as a hire from the list (see REVIEWS.md).
+- **Short jobs** (src/reckoning.stet, src/returns.stet, src/timesheets.stet). When your job is ended
+  or refused, or hours are reported while you wait, you get the place that your jobs give you, added
+  up as NOTES.md says. Nobody else's place changes. If the jobs all had the same limit, and it's above
+  0, you have your original place just when they total less than it. A new place at the bottom, after
+  a job ends, has no refusals.
+  It's checked that the routes do apply this, that each job's hours and limit are read correctly, and
+  that any other place you move to has the right count of refusals. That the adding up starts from
+  when you last signed, or went down for refusals, is only tested.
 - **Refusals** (src/places.stet). Given a member's count, a refusal only costs a place once it's over
   the number allowed.
 - **Coverage** (src/coverage.stet, src/timesheets.stet). A report is stored as that day's hours on
   that job, and changes no other day's. A coverage reply has each month of the hall's period once,
   with exactly the member's stored hours for it, and its total and verdict follow from those. Every
   period that ends in the year 2 or later gets an answer.
-- **Privacy** (src/privacy.stet, src/access.stet). For anyone but a dispatcher, no GET's reply or
-  refusal depends on the stored history, passes, daily hours or reports, or on anyone else's card,
-  unless it asks for the caller's own rows of those four. Those lists, and lists of jobs, are paged
-  from the caller's own rows. A job's daily hours and reports are that job's alone, and only its
-  member and its contractor get them. The lookups of a member, a contractor, a job or a contractor's
-  own call only succeed for someone it belongs to, or a dispatcher.
-  The proof leaves out the two lists of calls, replies to writes, what's added to the caller's own
-  rows to show them, and what other tables hold, such as a job's total hours or a member's standing.
-  Those are only tested, as is that each route passes the real caller. Timing isn't covered at all.
+- **Privacy** (src/privacy.stet, src/access.stet). Unless you're a dispatcher:
+  - You can only look up your own member or contractor record, and your own jobs. A contractor can
+    only look up its own calls.
+  - Your history, passes, coverage and lists of jobs are made from your own rows. A job's daily hours
+    and reports are that job's alone.
+  - Apart from your own history, passes, coverage, daily hours and reports, no GET's reply or error
+    depends on anyone's history, passes, daily hours or reports, or on anyone else's card.
+
+  The proof leaves out the two lists of calls, replies to writes, the details that are shown beside
+  your own rows, and other data, such as bids, a job's total hours or a member's standing. Those are
+  only tested, as is that each route passes the real caller. Timing isn't covered at all.
 
 **Proved of every route and of the dispatch job,** and checked at each change too (the `keeps_rule`
 lines in src/state_rules.stet):
@@ -176,8 +186,8 @@ lines in src/state_rules.stet):
 - A new call has terms in one of the hall's areas, or none if the hall has no areas.
 - Only its contractor changes a call's pay, and only while bidding is open. That leaves its closing
   time, which is what orders the calls, and all its other terms as they were. Its posted, lowest and
-  highest pay are kept. A bid notes the pay that it's made at, and a job keeps the pay that its call
-  was filled at.
+  highest pay are kept. A bid notes the pay that the call has when it arrives, and a job keeps the
+  pay that its call was filled at.
 - Only its member changes a card, which adds to their history, and the card that they had at the
   latest call or cut is kept. Only the member withdraws from a call, and that's never undone.
 - Every change to a member adds to their history. History, dispatches, passes, a call's terms other
@@ -207,9 +217,10 @@ src/history_rules.stet). These aren't proved, and don't look at rows that a chan
   that's full, or posts more than a day's calls.
 
 **Only tested:** that valid requests are accepted, that a change of pay stores the figure sent, that
-calls are filled in order and not before bidding closes, which reason is recorded when several are
-true, what the other replies say, and surviving crashes and a failing disk. No stored rule says who
-may sign a member onto the list, so that rests on the lookups above and on tests.
+calls are filled in order and not before bidding closes, that nobody bids or withdraws after that,
+which reason is recorded when several are true, what the other replies say, and surviving crashes and
+a failing disk. No stored rule says who may sign a member onto the list, so that rests on the lookups
+above and on tests.
 - src/state.tests breaks each stored rule on purpose, and src/model.tests runs the server beside a
   plain model of the hall.
 - src/privacy.tests plays scenes with and without a member's hours, suspension, bar or card, and
