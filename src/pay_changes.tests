@@ -3,7 +3,8 @@ import tasks
 import server/scenarios { anonymous, kill, move_clock, Reply, start, wait }
 import ./scenes {
   bid, CardHall, change_pay, close_bidding, column, has_bid, is_refused, job_of, job_pay, last_pass,
-  new_contractor, pay_hall, Person, post_call, put_card, refusals, refuse_job, sign_up, with_server,
+  move_past_posting, new_contractor, pay_hall, Person, QuickHall, quick_hall, post_call, put_card,
+  refusals, refuse_job, sign_up, with_server,
 }
 
 with scenarios
@@ -42,6 +43,26 @@ test "a bid by hand stands through a raise" {
     expect change_pay(acme, call, "38").status() == 200
     close_bidding()
     expect job_pay(ann) == "38.00"
+  })
+}
+
+test "a cut of one cent can't pick the hire, even on a reopened call" {
+  with_server(() => {
+    QuickHall { hall, ann, bob, cy, acme } = quick_hall()
+    call = post_call(acme, 1, terms: "north/44.99/10")
+    bid(call, [cy])
+    expect change_pay(acme, call, "45").status() == 200
+    bid(call, [ann, bob])
+    expect is_refused(change_pay(acme, call, "44.99"), 409, "pay_cut")
+    move_past_posting(hall, call, 59s)
+    expect is_refused(change_pay(acme, call, "44.99"), 409, "pay_cut")
+    close_bidding()
+    expect job_pay(ann) == "45.00"
+
+    expect refuse_job(ann).status() == 200
+    expect is_refused(change_pay(acme, call, "44.99"), 409, "pay_cut")
+    close_bidding()
+    expect job_pay(bob) == "45.00"
   })
 }
 

@@ -173,3 +173,20 @@ pub fn has_bid(member: Person, call: Str) -> Bool {
 pub fn job_pay(member: Person) -> Text {
   member.client.get("/jobs/{job_of(member)}").json_at("pay")
 }
+
+pub data QuickHall { hall: TestClient, ann: Person, bob: Person, cy: Person, acme: Person }
+
+// Ann, Bob and Cy are listed in that order, with no cards, and Acme may ask for nobody by name.
+// Bidding lasts a minute, and the hour limit is 20.
+pub fn quick_hall() -> QuickHall {
+  hall = log_in("hall")
+  _ = hall.patch("/rules", `{"areas":["north"],"bidding_seconds":60,"short_job_hours":20}`)
+  (ann, bob, cy) = (listed(hall, "ann"), listed(hall, "bob"), listed(hall, "cy"))
+  QuickHall { hall, ann, bob, cy, acme: new_contractor(hall, "acme", share: 0) }
+}
+
+// Sets the clock to that long after a call was posted.
+pub fn move_past_posting(hall: TestClient, call: Str, delay: Duration) {
+  posted_at = time.parse(hall.get("/calls/{call}").text_at("posted_at")) else panic("it's a time")
+  move_clock(posted_at + delay - Moment.from_ms(checkpoint().at))
+}
