@@ -1,5 +1,5 @@
 // When a member's bid by hand stands, and when their card counts as their bid.
-import ./cards { covers, Term }
+import ./cards { Card, covers, Term }
 import ./state { Bid, Call, State }
 
 // A bid by hand only counts while the call pays at least what it was made at.
@@ -14,6 +14,20 @@ pub spec fn pays_what_was_bid(call: Call, bid: Bid) -> Bool {
   terms = call.terms else return true
   asked = bid.pay else call.past_pay?.posted else terms.pay
   terms.pay.units >= asked.units
+}
+
+// Whether every bid by hand that stood before a call changed still does, and every card that
+// covered it.
+pub spec fn keeps_every_bid(before: Call, after: Call) -> Bool {
+  by_hand = every bid: Bid {
+    if pays_what_was_bid(before, bid) { pays_what_was_bid(after, bid) }
+  }
+
+  by_hand and every card: Card {
+    if before.terms is some(was) and covers(card, was) {
+      after.terms is some(now) and covers(card, now)
+    }
+  }
 }
 
 // The terms on which a member's card fails a call. Returns none if they have no card, or the call

@@ -181,12 +181,20 @@ fn reprice(
     call = access.call_to_reprice(state, tx, id)
     pay = body.read().pay
     check_open(call, tx.now)
-    set_pay(edit state, edit tx, id, call, pay)
+    set_pay(edit state, edit tx, id, pay)
     http.json_of(200, view(state, caller, id, state.call(id)))
   })
 }
 
-fn set_pay(edit state: State, edit tx: Tx, id: Str, call: Call, pay: Pay) {
+fn set_pay(edit state: State, edit tx: Tx, id: Str, pay: Pay) {
+  // Nobody loses a bid, whether it's by hand or by card.
+  claim if succeeds {
+    (old state).calls.row(id) is some(before)
+      and state.calls.row(id) is some(after)
+      and bidding.keeps_every_bid(before, after)
+  }
+
+  call = state.call(id)
   terms = call.terms else fail error.conflict("that call has no pay to change", code: "no_terms")
   was = terms.pay
   if pay == was { return }

@@ -366,6 +366,15 @@ test "only its contractor changes a call's pay, while bidding is open" {
   expect broken_rule(hall, "acme", (state, _) => raise_pay(edit state)).contains("bidding is open")
 }
 
+test "a call's pay never falls, whoever changes it" {
+  (user, pay) = (each("acme", "hall", ""), each(Pay(39.99), Pay(0.01)))
+  broken = broken_rule(hall_with_offer(), user, (state, _) => {
+    _ = state.calls.update("call", call => { call.terms = CallTerms { ..deck_terms, pay } })
+  })
+
+  expect broken.contains(if user == "acme" { "never falls" } else { "changes a call's pay" })
+}
+
 test "a change of pay alters nothing else about a call, and keeps the pay that it has had" {
   slip = each(0..11)
   broken = broken_rule(hall_with_offer(), "acme", (state, tx) => {

@@ -347,6 +347,15 @@ fn guard_pay(before: State, after: State, edit tx: Tx) {
     tx.keeps_rule("only its contractor changes a call's pay, while bidding is open", own_pay)
   proved require kept_own_pay
 
+  // Bids and cards set a least pay and no most, so only a fall in pay could take one away.
+  never_falls = after.calls.all_changes(before.calls, (_, was, now) => {
+    (some(old_terms), some(terms)) = (was?.terms, now?.terms) else return true
+    terms.pay >= old_terms.pay
+  })
+
+  kept_never_falls = tx.keeps_rule("a call's pay never falls", never_falls)
+  proved require kept_never_falls
+
   // Calls are filled in the order of their closing times and ids, so this keeps that order too.
   closes_as_before = after.calls.all_changes(before.calls, (_, was, now) => {
     (some(old_call), some(call)) = (was, now) else return true
