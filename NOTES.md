@@ -1,13 +1,7 @@
 # Notes
 
 ## Open questions about the spec
-The ticket that lets a contractor change a call's pay doesn't say what a cut does to those who had bid.
-- Should a bid by hand survive a cut? For now it doesn't count below the pay that it was made at.
-  Otherwise someone who bid at 45 could be sent at 5, against rule 4, and be charged for refusing.
-- Should a bid that a cut took away count as a missed bid? For now it doesn't, whatever `card_excuses`
-  says. Otherwise a cut in the last second could send members to the bottom.
-- Should a bid name the pay that its member saw? For now it's made at the pay that the call has when
-  it arrives, even if that was cut a moment before.
+None.
 
 ## Rules that must always hold
 1. Nobody is passed over without a recorded reason from the hall's rules, and the reason is true.
@@ -29,6 +23,7 @@ The ticket that lets a contractor change a call's pay doesn't say what a cut doe
 13. Only I and the dispatchers can see my card.
 14. Only the contractor who posted a call changes its pay.
 15. Changing a call's pay never changes when it closes, or the order in which calls are filled.
+16. No change of pay ever takes my bid away.
 
 ## Other rules
 The list
@@ -75,11 +70,11 @@ Calls
 
 Changes of pay
 - A job keeps the pay that its call was filled at, even if the call reopens and its pay changes.
-- A bid by hand only counts while the call pays at least what it did when the member last bid. So it
-  lapses at a cut below that, and counts again if the pay comes back. They may bid again, and their
-  card may still bid for them. If neither does, they're passed over as anyone with no bid is.
-- The caller is checked first, then the body, then `bidding_closed` and then `no_terms`. So even the
-  pay that a call already has gets 409 once bidding is over.
+- The caller is checked first, then the body, and then `bidding_closed`, `no_terms` and `pay_cut`. So
+  once bidding is over, even a cut or the pay that a call already has gets `bidding_closed`.
+- An earlier version allowed cuts. On a call that it cut, a bid by hand only counts while the call pays
+  at least what it did when the member last bid, so a raise can bring it back. They may bid again, and
+  their card may still bid for them. If neither does, they're passed over as anyone with no bid is.
 - A dispatcher who is the call's contractor may change its pay.
 
 Cards
@@ -91,7 +86,7 @@ Cards
 - Withdrawing is a `DELETE` of the bid while bidding is open, even with no bid or card. It's for good,
   so after that only a bid by hand counts. One that gets `bidding_closed` changes nothing.
 - On an open call, `has_bid` is for either kind, even if the member couldn't be sent. On any other,
-  it's only for a bid by hand that wasn't used. A bid that has lapsed is neither.
+  it's only for a bid by hand that wasn't used. A bid that doesn't count is neither.
 - A pass's `unmet` is from the card that they had when the call was filled. Dispatchers see it too.
 - Every accepted card is in its member's history, even one that repeats the last. Removing a card
   that isn't there gets 204, and adds nothing.

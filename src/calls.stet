@@ -2,7 +2,6 @@
 import error
 import json { Json }
 import server/http { Created, Reply, Request, Response, SignedIn }
-import server/saved_state { Tx }
 import server/verbs { Verbs }
 import ./access
 import ./bidding
@@ -181,12 +180,12 @@ fn reprice(
     call = access.call_to_reprice(state, tx, id)
     pay = body.read().pay
     check_open(call, tx.now)
-    set_pay(edit state, edit tx, id, pay)
+    set_pay(edit state, id, pay)
     http.json_of(200, view(state, caller, id, state.call(id)))
   })
 }
 
-fn set_pay(edit state: State, edit tx: Tx, id: Str, pay: Pay) {
+fn set_pay(edit state: State, id: Str, pay: Pay) {
   // Nobody loses a bid, whether it's by hand or by card.
   claim if succeeds {
     (old state).calls.row(id) is some(before)
@@ -198,15 +197,12 @@ fn set_pay(edit state: State, edit tx: Tx, id: Str, pay: Pay) {
   terms = call.terms else fail error.conflict("that call has no pay to change", code: "no_terms")
   was = terms.pay
   if pay == was { return }
-
-  var past_pay = call.past_pay else PastPay { posted: was, lowest: was, highest: was }
-  past_pay.lowest = min(past_pay.lowest, pay)
-  past_pay.highest = max(past_pay.highest, pay)
   if pay < was {
-    state.last_cut = tx.new_id()
-    past_pay.last_cut = state.last_cut
+    fail error.conflict("to pay less, cancel the call and post another", code: "pay_cut")
   }
 
+  var past_pay = call.past_pay else PastPay { posted: was, lowest: was, highest: was }
+  past_pay.highest = max(past_pay.highest, pay)
   state.calls.put(id, Call { ..call, terms: CallTerms { ..terms, pay }, past_pay })
 }
 

@@ -111,10 +111,10 @@ test "a change of pay isn't a new call, so it's outside both of those limits" {
     hall = log_in("hall")
     _ = hall.patch("/rules", north_and_south)
     acme = new_contractor(hall, "acme")
-    call = post_call(acme, 1, terms: "north/40/5")
+    call = post_call(acme, 1, terms: "north/0.50/5")
     for pay in 1..=500 { expect change_pay(acme, call, "{pay}").status() == 200 }
     for _ in 1..200 { _ = post_call(acme, 1, terms: "north/40/5") }
-    expect change_pay(acme, call, "40").status() == 200
+    expect change_pay(acme, call, "501").status() == 200
   })
 }
 

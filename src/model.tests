@@ -5,8 +5,9 @@ import json
 import random
 import server/scenarios { kill, move_clock, start, TestClient, wait }
 import ./scenes {
-  change_pay, column, has_bid, job_of, job_pay, list_order, listed, log_in, new_contractor, Person,
-  north_and_south, post_call, put_card, refuse_job, report_hours, with_server,
+  change_pay, column, has_bid, is_refused, job_of, job_pay, list_order, listed, log_in,
+  new_contractor, Person, north_and_south, post_call, put_card, refuse_job, report_hours,
+  with_server,
 }
 
 const hour_limit = 20
@@ -61,7 +62,7 @@ data Worker {
 }
 
 // `cards` is everyone's card when it was posted. Those who are `done` have withdrawn or been sent.
-// `pays` is every pay that it has had, and `asked` is what it paid when each member last bid.
+// `pays` is every pay that it has had.
 data Opening {
   id: Text,
   needs_welder: Bool,
@@ -72,28 +73,13 @@ data Opening {
   cards: List<Wish?>,
   done: List<Size>,
   pays: List<Int>,
-  asked: List<Int?>,
-  cards_at_cut: List<Wish?>? = none,
-  left_after_cut: List<Size> = [],
 }
 
 fn Opening.paying(self, pay: Int?) -> Offer? { Offer { ..(try @offer), pay: try pay } }
 
-fn Opening.has_lapsed(self, who: Size) -> Bool {
-  @bidders.has(who) and @asked[who] is some(pay) and @offer is some(offer) and offer.pay < pay
-}
-
 fn Opening.has_bid(self, who: Size, card: Wish?) -> Bool {
   is_covered = card is not none and @offer is not none and shortfall(card, @offer).is_empty()
-  (@bidders.has(who) and not @has_lapsed(who)) or (is_covered and not @done.has(who))
-}
-
-fn Opening.is_undercut(self, who: Size) -> Bool {
-  if @has_lapsed(who) or @left_after_cut.has(who) { return true }
-  card = (@cards_at_cut else return false)[who]
-  not @done.has(who)
-    and not shortfall(card, @offer).is_empty()
-    and @pays.any(pay => shortfall(card, @paying(pay)).is_empty())
+  @bidders.has(who) or (is_covered and not @done.has(who))
 }
 
 data Model {
@@ -108,7 +94,8 @@ data Model {
   excuses: List<Text> = ["area"],
   sent_by_card: Int = 0,
   excused_by_card: Int = 0,
-  excused_by_cut: Int = 0,
+  raises: Int = 0,
+  cuts_refused: Int = 0,
 }
 
 fn Model.waiting(self) -> List<Size> {
@@ -187,13 +174,7 @@ fn Model.fill(edit self, number: Size) {
       could_have_had_it = had_no_bid and behind.any(other => in_turn.has(other))
       if not could_have_had_it or number < @workers[who].knows_from_call { continue }
       ruled_out = call.pays.flat_map(pay => shortfall(call.cards[who], call.paying(pay)))
-      if ruled_out.any(term => @excuses.has(term)) {
-        @excused_by_card += 1
-      } else if call.is_undercut(who) {
-        @excused_by_cut += 1
-      } else {
-        @refuse(who)
-      }
+      if ruled_out.any(term => @excuses.has(term)) { @excused_by_card += 1 } else { @refuse(who) }
     }
   }
 }
@@ -237,7 +218,6 @@ fn post_and_bid(hall: Hall, edit model: Model, edit rng: random.Rng) {
   model.open.push(model.calls.size)
   cards = model.workers.map(worker => copy worker.card)
   pays: List<Int> = if offer is some(it) { [it.pay] } else { [] }
-  asked = List.filled(names.size, offer?.pay)
   model.calls.push(Opening {
     id: call,
     needs_welder,
@@ -248,42 +228,45 @@ fn post_and_bid(hall: Hall, edit model: Model, edit rng: random.Rng) {
     cards,
     done,
     pays,
-    asked,
   })
 }
 
-// Changes an open call's pay, after which someone near the top of the list may bid on it or
+// Tries to change an open call's pay, after which someone near the top of the list may bid on it or
 // withdraw. Whoever is last bids again, since a missed bid only counts if someone behind it is
 // sent.
 fn haggle(hall: Hall, edit model: Model, edit rng: random.Rng) {
   number = rng.choice(model.open) else return
   waiting = model.waiting()
   who = rng.choice(waiting.first_items(2)) else return
-  cards = model.workers.map(worker => copy worker.card)
   edit call = model.calls[number]
   was = call.offer?.pay else return
   (pay, roll) = (38 + rng.below(7), rng.below(4))
-  expect change_pay(hall.firm, call.id, "{pay}").json_at("posted_pay") == "{call.pays[0]}.00"
-  call.offer = call.paying(pay)
-  call.pays.push(pay)
-  if pay < was { call.cards_at_cut = cards }
+  reply = change_pay(hall.firm, call.id, "{pay}")
+  if pay < was {
+    expect is_refused(reply, 409, "pay_cut")
+    model.cuts_refused += 1
+  } else {
+    expect reply.json_at("posted_pay") == "{call.pays[0]}.00"
+    call.offer = call.paying(pay)
+    call.pays.push(pay)
+    if pay > was { model.raises += 1 }
+  }
+
   var bidders = copy waiting.last_items(1)
   if roll < 2 { bidders.push(who) }
   for bidder in bidders {
     scenes.bid(call.id, [hall.members[bidder]])
     call.bidders.push_unique(bidder)
-    call.asked[bidder] = pay
   }
 
   if roll == 2 {
     expect hall.members[who].client.delete("/calls/{call.id}/bid").status() == 204
-    if call.is_undercut(who) { call.left_after_cut.push(who) }
     call.bidders.retain(other => other != who)
     call.done.push(who)
   }
 
   for other, member in hall.members {
-    expect has_bid(member, call.id) == call.has_bid(other, cards[other])
+    expect has_bid(member, call.id) == call.has_bid(other, model.workers[other].card)
   }
 }
 
@@ -425,7 +408,7 @@ test "the server agrees with a plain queue" with scenarios {
 
     if has_cards { _ = dispatcher.patch("/rules", north_and_south) }
 
-    // Few missed bids are down to a cut, so it takes more steps to meet some.
+    // With haggling more members bid, so it takes more steps to meet each kind of missed bid.
     steps = if changes_pay { 800 } else { 300 }
     for _ in 0..steps {
       wait(10ms)  // so that no two steps have the same time
@@ -462,6 +445,6 @@ test "the server agrees with a plain queue" with scenarios {
       and model.corrections > 0
       and model.workers.any(worker => worker.reasons.has("requested_by_name"))
     if has_cards { expect model.sent_by_card > 0 and model.excused_by_card > 0 }
-    if changes_pay { expect model.excused_by_cut > 0 }
+    if changes_pay { expect model.raises > 0 and model.cuts_refused > 0 }
   })
 }

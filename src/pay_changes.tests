@@ -66,70 +66,32 @@ test "a cut of one cent can't pick the hire, even on a reopened call" {
   })
 }
 
-test "a bid by hand only counts while the call pays what it did then" {
-  with_server(() => {
-    CardHall { hall, ann, bob, acme } = pay_hall()
-    _ = hall.patch("/rules", `{"missed_bid_is_refusal":false}`)
-    has_card = each(true, false)
-    if not has_card { _ = ann.client.delete("/members/me/card") }
-    call = post_call(acme, 1, terms: "north/30/10")
-    _ = change_pay(acme, call, "35")
-    bid(call, [ann])
-    (first, last, stands) =
-      each(("38", "35.00", true), ("5", "35.00", true), ("38", "34.99", false))
-    for pay in [first, last] { expect change_pay(acme, call, pay).status() == 200 }
-    expect has_bid(ann, call) == stands
-    kill()
-    start([])
-    close_bidding()
-    expect job_pay(if stands { ann } else { bob }) == last
-    if stands { return }
-
-    expect last_pass(ann) == if has_card { `outside_card ["pay"]` } else { "no_bid" }
-    expect not has_bid(ann, call)
-  })
-}
-
-test "a member whose bid has lapsed may bid again, and so may their card" {
+test "a bid that's made as the pay changes sends its member, for no less than was posted" {
   with_server(() => {
     CardHall { ann, acme, .. } = pay_hall()
-    call = post_call(acme, 1, terms: "north/45/10")
-    bid(call, [ann])
-    pay = each("40.00", "20.00")
-    _ = change_pay(acme, call, pay)
-    if pay == "20.00" { bid(call, [ann]) }
-    expect has_bid(ann, call)
-    close_bidding()
-    expect job_pay(ann) == pay
-  })
-}
-
-test "a bid that's made as the pay is cut sends its member just when they're told that it stands" {
-  with_server(() => {
-    CardHall { ann, bob, acme, .. } = pay_hall()
     call = post_call(acme, 1, terms: "north/35/10")
     _ = simulate(
       only: [],
       () => tasks.all(
         () => ann.client.put("/calls/{call}/bid", ""),
-        () => change_pay(acme, call, "20"),
+        () => tasks.map(["20", "38", "36"], pay => change_pay(acme, call, pay)),
       ),
     )
 
-    sent = if has_bid(ann, call) { ann } else { bob }
+    expect has_bid(ann, call)
     close_bidding()
-    expect job_pay(sent) == "20.00"
+    expect job_pay(ann) == "38.00"
   })
 }
 
-test "a cut takes a call outside a card" {
+test "a cut can't take a call outside a card, or send its member for less" {
   with_server(() => {
-    CardHall { hall, ann, bob, acme } = pay_hall()
-    _ = hall.patch("/rules", `{"missed_bid_is_refusal":false}`)
+    CardHall { ann, acme, .. } = pay_hall()
     call = post_call(acme, 1, terms: "north/399.90/10")
-    expect change_pay(acme, call, "39.99").status() == 200
+    expect is_refused(change_pay(acme, call, each("39.99", "40")), 409, "pay_cut")
+    expect pays(acme.client.get("/calls/{call}")) == "399.90 399.90"
     close_bidding()
-    expect job_pay(bob) == "39.99" and last_pass(ann) == `outside_card ["pay"]`
+    expect job_pay(ann) == "399.90"
   })
 }
 
@@ -168,7 +130,7 @@ test "a job keeps the pay that it was filled at, whatever its call pays later" {
     _ = change_pay(acme, call, "42")
     close_bidding()
     _ = refuse_job(bob)
-    expect change_pay(acme, call, each("20", "50")).status() == 200
+    expect change_pay(acme, call, "50").status() == 200
     expect job_pay(ann) == "42.00"
     expect bob.client.get("/members/me/jobs").json_at("items.0.pay") == "42.00"
   })
@@ -193,7 +155,7 @@ test "only its contractor changes a call's pay, to a good one, until it's cancel
     expect hall.patch("/calls/none", `{"pay":40}`).status() == 404
     expect pays(acme.client.get("/calls/{call}")) == "35.00 35.00"
     _ = acme.client.post("/calls/{call}/cancel", "")
-    for pay in ["40", "35"] {
+    for pay in ["40", "35", "30"] {
       expect is_refused(change_pay(acme, call, pay), 409, "bidding_closed")
     }
   })
@@ -256,7 +218,10 @@ fn pass_after(steps: Str) -> Text {
         ["withdraw"] => expect ann.client.delete("/calls/{call}/bid").status() == 204
         ["no", "card"] => expect ann.client.delete("/members/me/card").status() == 204
         ["min", pay] => put_card(ann, "\{\"areas\":[\"north\"],\"min_pay\":{pay}}")
-        else => expect change_pay(acme, call, step).status() == 200
+        else => {
+          is_cut = step.to_int() is some(pay) and pay < 45
+          expect change_pay(acme, call, step).status() == if is_cut { 409 } else { 200 }
+        }
       }
     }
 
@@ -268,35 +233,18 @@ fn pass_after(steps: Str) -> Text {
   pass
 }
 
-test "a bid that a cut took away is no refusal" {
-  (steps, reason) = each(
-    ("39.99", `outside_card ["pay"]`),
-    ("35, 38", `outside_card ["pay"]`),
-    ("42, min 41, 35, 30", `outside_card ["pay"]`),
-    ("min 50, 50, 49", `outside_card ["pay"]`),
-    ("35, min 41", `outside_card ["pay"]`),
-    ("35, no card", "no_bid"),
-    ("35, withdraw, 45, withdraw", "no_bid"),
-    ("no card, bid, 44.99", "no_bid"),
-    ("no card, bid, 44.99, withdraw", "no_bid"),
-    ("withdraw, bid, 44", "no_bid"),
-  )
-
-  expect pass_after(steps) == reason
-}
-
-test "a change of pay doesn't excuse someone who had no bid for it to take" {
+test "neither a raise nor a cut that's refused excuses a missed bid" {
   steps = each(
     "no card, 35",
     "no card, 50",
     "min 45.01, 35",
     "min 50, 46",
-    "42, min 45",
-    "42, min 45, 43",
-    "42, withdraw",
-    "withdraw, 35, withdraw",
-    "no card, 35, min 40",
-    "no card, 35, bid, withdraw",
+    "42, min 46",
+    "47, min 50, 48",
+    "47, withdraw",
+    "withdraw, 50, withdraw",
+    "no card, 35, min 50",
+    "no card, 50, bid, withdraw",
     "no card, bid, withdraw, 35",
   )
 

@@ -239,8 +239,8 @@ test "so does one that had ruled it out on pay, whatever its contractor does nex
     CardHall { hall, ann, acme, .. } = card_hall()
     (posted, changed, excuse, count) = each(
       ("35", "36", "pay", 0),
-      ("45", "35", "pay", 0),
-      ("45", "40", "pay", 1),
+      ("39.99", "40", "pay", 0),
+      ("40", "45", "pay", 1),
       ("35", "36", "area", 1),
     )
     _ = hall.patch("/rules", "\{\"card_excuses\":[\"{excuse}\"]}")

@@ -108,9 +108,9 @@ test "no other member or contractor can tell that I have a card" {
     _ = dispatcher.patch("/rules", `{"bidding_seconds":86400}`)
     _ = post_call(acme, 1, terms: "south/50/5")
 
-    // Nor does it show when a change of pay takes a call outside her card.
+    // Nor does it show when a change of pay brings a call within her card.
     for firm in [acme, rival] {
-      _ = change_pay(firm, post_call(firm, 1, terms: "south/50/5"), "44")
+      _ = change_pay(firm, post_call(firm, 1, terms: "south/44/5"), "50")
     }
   })
 }

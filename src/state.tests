@@ -422,19 +422,11 @@ fn hall_after_cut() -> State {
   hall
 }
 
-test "a cut in pay has an id that's later than every offer before it" {
-  id: Text = each("a cut", "cut", "next cut")
-  broken = broken_rule(hall_after_cut(), "acme", (state, _) => {
-    state.last_cut = id
-    _ = state.calls.update("call", call => {
-      call.terms = CallTerms { ..deck_terms, pay: 39 }
-      call.past_pay = PastPay { ..cut_from_45, lowest: 39, last_cut: id }
-    })
-  })
-
-  expect if id == "next cut" { broken == "" } else { broken.contains("a cut in pay") }
+test "a saved cut is never forgotten" {
   expect broken_rule(hall_after_cut(), "acme", (state, _) => state.last_cut = none)
-    .contains("a cut in pay")
+    .contains("has had is kept")
+  expect broken_rule(hall_after_cut(), "acme", (state, _) => raise_pay(edit state))
+    .contains("has had is kept")
 }
 
 test "a withdrawal says whether a cut had taken the bid away" {

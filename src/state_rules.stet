@@ -369,24 +369,14 @@ fn guard_pay(before: State, after: State, edit tx: Tx) {
   past_is_true = after.calls.all_changes(before.calls, (_, was, now) => {
     call = now else return false
     old_call = was else return call.past_pay is none
-    is_past_pay_true(old_call, call, after.last_cut)
+    is_past_pay_true(old_call, call)
   })
 
-  kept_past_is_true = tx.keeps_rule("the pay that a call has had is kept", past_is_true)
+  kept_past_is_true = tx.keeps_rule(
+    "the pay that a call has had is kept",
+    past_is_true and after.last_cut == before.last_cut,
+  )
   proved require kept_past_is_true
-
-  has_no_cut = after.calls.all_changes(before.calls, (_, was, now) => {
-    (some(old_terms), some(terms)) = (was?.terms, now?.terms) else return true
-    terms.pay >= old_terms.pay
-  })
-
-  is_in_order = if has_no_cut {
-    after.last_cut == before.last_cut
-  } else {
-    after.last_cut is some(cut) and cut > (before.latest_offer() else "")
-  }
-
-  tx.guard_rule("a cut in pay has an id that's later than every offer before it", is_in_order)
 
   true_withdrawals = after.withdrawals.all_changes(before.withdrawals, ((call, member), _, now) => {
     now?.was_undercut == was_undercut(before, call, before.call(call), member)
@@ -413,14 +403,14 @@ fn guard_pay(before: State, after: State, edit tx: Tx) {
   proved require kept_pays_as_filled
 }
 
-fn is_past_pay_true(was: Call, now: Call, last_cut: Text?) -> Bool {
+fn is_past_pay_true(was: Call, now: Call) -> Bool {
   if now.terms == was.terms { return now.past_pay == was.past_pay }
   (some(old_terms), some(terms), some(past)) =
     (was.terms, now.terms, now.past_pay) else return false
   past.posted == (was.past_pay?.posted else old_terms.pay)
-    and past.lowest == min(was.past_pay?.lowest else old_terms.pay, terms.pay)
+    and past.lowest == (was.past_pay?.lowest else old_terms.pay)
     and past.highest == max(was.past_pay?.highest else old_terms.pay, terms.pay)
-    and past.last_cut == if terms.pay < old_terms.pay { last_cut } else { was.past_pay?.last_cut }
+    and past.last_cut == was.past_pay?.last_cut
 }
 
 fn guard_dispatches(before: State, after: State, edit tx: Tx) {

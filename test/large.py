@@ -63,8 +63,8 @@ def wait_until_filled(how, call, firm):
 
 
 def fill_from_cards(pool, hall, firm, order):
-    """Every card is replaced after the call is posted and its pay is cut, so the dispatch has to read
-    three for each. The 100 members just ahead of those who are sent lose a bid by hand to the cut."""
+    """Every card is replaced after the call is posted and its pay is raised, so the dispatch has to
+    read two for each."""
     def put_cards(days):
         def put(at):
             pay = 40 if at >= MEMBERS - HEADCOUNT else 41
@@ -75,12 +75,11 @@ def fill_from_cards(pool, hall, firm, order):
     put_cards(1)
     terms = {"area": AREAS[-1], "pay": 40, "days": 5}
     call = send("POST", "/calls", firm, {"description": "x" * 2000, "skills": SKILLS, "headcount": HEADCOUNT, **terms})
-    path, undercut = f"/calls/{call['id']}", order[-HEADCOUNT - 100:-HEADCOUNT]
-    send("PATCH", path, firm, {"pay": 40.5})
-    list(pool.map(lambda member: send("PUT", f"{path}/bid", member["token"]), undercut))
+    path = f"/calls/{call['id']}"
     start = time.monotonic()
-    assert send("PATCH", path, firm, {"pay": 40})["closes_at"] == call["closes_at"]
-    print(f"cut: {time.monotonic() - start:.3f} s")
+    assert send("PATCH", path, firm, {"pay": 40.5})["closes_at"] == call["closes_at"]
+    print(f"raise: {time.monotonic() - start:.3f} s")
+    assert send("PATCH", path, firm, {"pay": 40}, expect=(409,))["error"] == "pay_cut"
     put_cards(2)
     wait_until_filled("by card", call, firm)
 
@@ -88,7 +87,6 @@ def fill_from_cards(pool, hall, firm, order):
     assert [hire["member"] for hire in dispatch["sent"]] == [member["id"] for member in order[-HEADCOUNT:]]
     passed = send("GET", "/members/me/passes", order[0]["token"])["items"][0]
     assert passed["unmet"] == ["pay"] and passed["is_refusal"]
-    assert not send("GET", "/members/me/passes", undercut[0]["token"])["items"][0]["is_refusal"]
     assert timed("card", "/members/me/card", order[0]["token"])["areas"] == AREAS
 
     send("PATCH", "/rules", hall, {"bidding_seconds": 600})
