@@ -99,10 +99,9 @@ Refusals
   cost one at most.
 - It doesn't count if the card that they had when the call was posted fails it on a term that's in
   `card_excuses` when it's filled. For a call that has reopened, that's when it was first posted.
-  If the pay has changed, the card is tried against the lowest that the call has had.
-- Nor does it count if a cut in pay took their bid away. That's so if their bid by hand has lapsed, or
-  if the card that they had at the latest cut covers the call at its highest pay but not at its last.
-  Withdrawing after that keeps the excuse. Withdrawing before it, or a later card, doesn't earn one.
+  If the pay has changed, the card is tried against the pay that the call was posted at.
+- Nor does it count, for anyone, on a call that an earlier version ever cut. Refusals that it had
+  already charged stand.
 - Nor does it count while the member's account is disabled. An outage doesn't excuse it, and nor does
   a rule that changed while the call was open.
 - Members who go to the bottom in the same dispatch keep their order.

@@ -100,7 +100,7 @@ next page's `from`. An error is `{"error": code, "message": text}`. A write may 
 | `refusal_seconds` | 86400 | How long after being sent a member may refuse. A dispatcher can still do it for them |
 | `coverage_hours`, `coverage_months` | 360, 3 | The hours that coverage takes, in that many calendar months |
 | `areas` | none | Up to 50 names, formed like skills. While there are any, a call has to give its terms |
-| `card_excuses` | `["area"]` | Which of `area`, `pay` and `days` excuse a missed bid, if the card that the member had when the call was posted fails it on one, at any pay that it has had |
+| `card_excuses` | `["area"]` | Which of `area`, `pay` and `days` excuse a missed bid, if the card that the member had when the call was posted fails it on one, at its posted pay |
 
 Work that was done before a refusal can't be reported, so it counts toward neither the hour limit nor
 health coverage.

@@ -7,7 +7,6 @@ import ./access
 import ./bidding
 import ./hall_rules
 import ./paging { Page, Wanted }
-import ./penalties
 import ./policy { Policy }
 import ./state { Bid, Call, database, max_daily_calls, PastPay, State, Withdrawal }
 import ./terms { CallTerms, Days, Description, Headcount, Pay, Skills }
@@ -228,9 +227,8 @@ fn place_bid(caller: SignedIn<Text>, request: Request, id: Str) -> Response {
 fn withdraw_bid(caller: SignedIn<Text>, request: Request, id: Str) -> Response {
   database.write(request, caller, (state, tx) => {
     check_bidding(state, caller, id, tx.now)
-    was_undercut = penalties.is_undercut(state, tx.user_id, id, state.call(id))
     state.bids.remove((id, tx.user_id))
-    state.withdrawals.put((id, tx.user_id), Withdrawal { at: tx.now, was_undercut })
+    state.withdrawals.put((id, tx.user_id), Withdrawal { at: tx.now, was_undercut: false })
     http.empty(204)
   })
 }

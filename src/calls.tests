@@ -1,4 +1,5 @@
 import server/scenarios { move_clock }
+import ./old_hall
 import ./scenes {
   bid, change_pay, close_bidding, column, is_refused, job_of, listed, log_in, new_contractor,
   new_member, north_and_south, post_call, with_server,
@@ -166,4 +167,15 @@ test "a call gives all three terms or none, and has to while the hall has areas"
       expect answer == if has_areas { with_areas } else { without_areas }
     }
   })
+}
+
+test "a raise brings back a bid that a saved cut took away, and the call stays one that was cut" {
+  hall = old_hall.after_cut()
+  expect not has_bid(hall, "call", hall.call("call"), "ann")
+
+  pay: Pay = each(44.99, 45)
+  after = old_hall.changed(hall, "acme", (state, _) => set_pay(edit state, "call", pay))
+  call = after.call("call")
+  expect has_bid(after, "call", call, "ann") == (pay == 45) and has_bid(after, "call", call, "cy")
+  expect call.past_pay?.last_cut == "cut"
 }

@@ -1,4 +1,5 @@
 import server/scenarios { anonymous }
+import ./old_hall
 import ./scenes {
   column, is_refused, listed, log_in, new_contractor, north_and_south, put_card, sign_up,
   with_server,
@@ -104,4 +105,13 @@ test "a card lasts through leaving the list, and through a change of areas" {
     expect hall.patch("/rules", `{"areas":[]}`).status() == 200
     expect ann.client.get("/members/me/card").json_at("areas") == `["north"]`
   })
+}
+
+test "a card that was kept under a saved cut is still the one that its member had at the call" {
+  var hall = old_hall.after_cut()
+  south = Card { areas: ["south"] }
+  hall.past_cards.put(("bob", "cut"), PastCard { card: south })
+  hall.cards.put("bob", Card { areas: ["north"] })
+  after = old_hall.changed(hall, "bob", (state, tx) => save_card(edit state, edit tx, "bob", none))
+  expect after.card_at_offer("bob", "call") == south
 }

@@ -70,7 +70,6 @@ fn fill(edit state: State, edit tx: Tx, call_id: Str) {
           and not is_locked_out(tx, turn.member)
           and penalties.is_missed_bid_a_refusal(policy, state.member(turn.member), call)
           and not penalties.is_excused_by_card(state, turn.member, call_id)
-          and not penalties.is_undercut(state, turn.member, call_id, call)
         prove if is_refusal and not is_away(state, turn.member) {
           not is_excused(old state, turn.member, call_id)
         }
@@ -134,8 +133,8 @@ spec fn is_willing(state: State, call_id: Text, member: Text) -> Bool {
     or bidding.card_may_send(state, call_id, call, member)
 }
 
-// Whether no new pass is a refusal for someone whose card had ruled the call out, or whose bid a
-// cut in pay took away.
+// Whether no new pass is a refusal for someone whose card had ruled the call out, or for anyone
+// if its pay was ever cut.
 spec fn charges_nobody_excused(before: State, after: State, call_id: Text) -> Bool {
   every key: (Text, Text) {
     if before.passes.row(key) is none and after.passes.row(key)?.is_refusal == true {
@@ -146,8 +145,7 @@ spec fn charges_nobody_excused(before: State, after: State, call_id: Text) -> Bo
 
 spec fn is_excused(state: State, member: Text, call_id: Text) -> Bool {
   penalties.was_ruled_out(state, member, call_id)
-    or (state.calls.row(call_id) is some(call)
-      and penalties.lost_bid_to_cut(state, member, call_id, call))
+    or state.calls.row(call_id)?.past_pay?.last_cut is not none
 }
 
 spec fn is_away(state: State, member: Text) -> Bool {

@@ -1,12 +1,14 @@
 import server/saved_state
 import server/scenarios { kill, move_clock, start, wait }
+import ./cards { Card }
 import ./old_hall
 import ./scenes {
   bid, close_bidding, column, is_refused, list_order, listed, log_in, new_contractor, post_call,
   with_server,
 }
 import ./share { Tally }
-import ./state { Contractor }
+import ./state { Bid, Contractor }
+import ./terms { Pay }
 
 test "a call is filled from the top when its bidding closes" with scenarios {
   with_server(() => {
@@ -86,4 +88,32 @@ test "the call that closed first is filled first, whichever one wakes" {
 test "someone whom saved data leaves misplaced is put right by a missed bid that's a refusal" {
   hall = old_hall.misplaced(is_away: false)
   expect old_hall.puts_right(hall, "", (state, tx) => fill(edit state, edit tx, "call"))
+}
+
+// Fills the call, and returns the hall and its one job.
+fn fill_saved(hall: State) -> (State, Job) {
+  after = old_hall.changed(hall, "", (state, tx) => fill_next(edit state, edit tx, "call"))
+  [job] = after.jobs.all().values() else panic("one member is sent")
+  (after, job)
+}
+
+test "on a saved call that was cut, a higher bid doesn't count, and nobody is charged" {
+  (after, job) = fill_saved(old_hall.after_cut())
+  expect job.member == "cy" and job.pay == Pay(35)
+  for id in ["ann", "bob"] {
+    expect after.passes.get((id, job.dispatch))
+      is some(Pass { reason: :no_bid, is_refusal: false, .. })
+    expect after.member(id).place()?.refusals == 0
+  }
+}
+
+test "a member whose bid a saved cut took away may bid again, and so may their card" {
+  var hall = old_hall.after_cut()
+  if each(true, false) {
+    hall.bids.put(("call", "ann"), Bid { at: Moment.epoch(), pay: 35 })
+  } else {
+    hall.cards.put("ann", Card { areas: ["north"], min_pay: 35 })
+  }
+
+  expect fill_saved(hall).1.member == "ann"
 }

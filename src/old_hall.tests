@@ -5,8 +5,10 @@ import ./history { Entry, Refusal }
 import ./places { Place }
 import ./policy { Adopted, Policy }
 import ./share { Tally }
-import ./state { Bid, Bidding, Call, Contractor, Ending, Job, JobStage, Member, Shift, State }
-import ./terms { DayHours }
+import ./state {
+  Bid, Bidding, Call, Contractor, Ending, Job, JobStage, Member, PastPay, Shift, State,
+}
+import ./terms { CallTerms, DayHours }
 
 fn place(number: Int, refusals: Size = 0) -> Place {
   Place { number, since: Moment.epoch(), refusals }
@@ -72,10 +74,45 @@ fn add_job(edit hall: State, id: Str, held: Place, hours: DayHours, take stage: 
   })
 }
 
-// Whether a change passes the stored rules, and returns Ann to her first place and her refusal.
-pub fn puts_right(before: State, user: Str, change: fn(edit State, edit Tx)) -> Bool {
+// Ann, Bob and Cy are listed in that order. Acme's call was posted at 45, Ann bid on it, it was cut
+// to 35, and then Cy bid. It's open for another minute.
+pub fn after_cut() -> State {
+  var hall = State { last_place_number: 3, last_cut: "cut" }
+  (at, closes_at) = (Moment.epoch(), Moment.epoch() + 1m)
+  policy = Policy { areas: ["north"], bidding_seconds: 60 }
+  hall.policies.put(1, Adopted { policy, at, by: "hall" })
+  hall.contractors.put("acme", Contractor { name: "Acme", tally: Tally(0) })
+  for index, name in ["ann", "bob", "cy"] {
+    hall.members.put(name, Member { name, skills: [], status: :waiting(place(index + 1)) })
+  }
+
+  hall.calls.put("call", Call {
+    contractor: "acme",
+    description: "Deck",
+    skills: [],
+    headcount: 1,
+    by_name: [],
+    posted_at: at,
+    stage: :open(Bidding { closes_at, wakes_at: closes_at }),
+    terms: CallTerms { area: "north", pay: 35, days: 10 },
+    past_pay: PastPay { posted: 45, lowest: 35, highest: 45, last_cut: "cut" },
+  })
+
+  hall.bids.put(("call", "ann"), Bid { at, pay: 45 })
+  hall.bids.put(("call", "cy"), Bid { at, pay: 35 })
+  hall
+}
+
+// Returns the hall after a change, which has to pass the stored rules.
+pub fn changed(before: State, user: Str, change: fn(edit State, edit Tx)) -> State {
   var after = copy before, tx = saved_state.fake_tx(user, Moment.epoch())
   change(edit after, edit tx)
   saved_state.run_rules(before, after, edit tx)
-  tx.broken_rule is none and after.member("ann").place() == place(1, refusals: 1)
+  expect tx.broken_rule is none
+  after
+}
+
+// Whether a change returns Ann to her first place and her refusal.
+pub fn puts_right(before: State, user: Str, change: fn(edit State, edit Tx)) -> Bool {
+  changed(before, user, change).member("ann").place() == place(1, refusals: 1)
 }

@@ -429,18 +429,6 @@ test "a saved cut is never forgotten" {
     .contains("has had is kept")
 }
 
-test "a withdrawal says whether a cut had taken the bid away" {
-  var hall = hall_after_cut()
-  (has_lapsed, was_undercut) = (each(false, true), each(false, true))
-  hall.bids.put(("call", "ann"), bid_at(if has_lapsed { 45 } else { 40 }))
-  broken = broken_rule(hall, "ann", (state, _) => {
-    state.bids.remove(("call", "ann"))
-    state.withdrawals.put(("call", "ann"), Withdrawal { ..withdrawn, was_undercut })
-  })
-
-  expect if was_undercut == has_lapsed { broken == "" } else { broken.contains("a withdrawal") }
-}
-
 test "a bid by hand doesn't send its member for less than it was made at" {
   var hall = hall_after_cut()
   pay: Pay? = each(none, some(40.01), some(40))
@@ -898,8 +886,8 @@ test "a raise doesn't undo the excuse of a card that had ruled the call out on p
   var hall = hall_with_card(Card { ..north, min_pay: 40 })
   raise_pay(edit hall)
   hall.withdrawals.put(("call", "ann"), withdrawn)
-  lowest: Pay = each(39.99, 40)
-  _ = hall.calls.update("call", call => { call.past_pay = PastPay { ..raised_from_40, lowest } })
+  posted: Pay = each(39.99, 40)
+  _ = hall.calls.update("call", call => { call.past_pay = PastPay { ..raised_from_40, posted } })
   _ = hall.policies.update(1, it => { it.policy.card_excuses = [:pay] })
   is_charged = each(false, true)
   broken = broken_rule(hall, "", (state, tx) => {
@@ -907,30 +895,23 @@ test "a raise doesn't undo the excuse of a card that had ruled the call out on p
     pass_over_ann(edit state, edit tx, :no_bid, is_refusal: is_charged, is_moved: is_charged)
   })
 
-  expect if is_charged == (lowest == 40) { broken == "" } else { broken.contains("a missed bid") }
+  expect if is_charged == (posted == 40) { broken == "" } else { broken.contains("a missed bid") }
 }
 
-test "a missed bid is excused just when a cut took it away" {
+test "no missed bid is charged on a call that was ever cut, even if it has been raised again" {
   var hall = hall_after_cut()
-  ann: (Text, Text) = ("call", "ann")
-  (scene, is_charged) = (each(0..7), each(false, true))
-  card = Card { ..north, min_pay: 45 }
-  match scene {
-    0 => hall.bids.put(ann, bid_at(45))
-    1 => hall.withdrawals.put(ann, Withdrawal { ..withdrawn, was_undercut: true })
-    2 | 3 => hall.past_cards.put(("ann", "cut"), PastCard { card })
-    4 => hall.past_cards.put(("ann", "call"), PastCard { card })
-    5 => hall.past_cards.put(("ann", "cut"), PastCard { card: Card { ..card, min_pay: 45.01 } })
-    else => {}
-  }
+  (was_cut, is_charged) = (each(false, true), each(false, true))
+  _ = hall.calls.update("call", call => {
+    call.terms = CallTerms { ..deck_terms, pay: each(Pay(40), Pay(45)) }
+    if not was_cut { call.past_pay = raised_from_40 }
+  })
 
-  if scene == 3 { hall.withdrawals.put(ann, withdrawn) }
   broken = broken_rule(hall, "", (state, tx) => {
     send(edit state, edit tx, "bo")
     pass_over_ann(edit state, edit tx, :no_bid, is_refusal: is_charged, is_moved: is_charged)
   })
 
-  expect if is_charged == (scene >= 3) { broken == "" } else { broken.contains("a missed bid") }
+  expect if is_charged != was_cut { broken == "" } else { broken.contains("a missed bid") }
 }
 
 test "only a dispatcher bars a member, who is told" {

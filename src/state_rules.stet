@@ -378,12 +378,6 @@ fn guard_pay(before: State, after: State, edit tx: Tx) {
   )
   proved require kept_past_is_true
 
-  true_withdrawals = after.withdrawals.all_changes(before.withdrawals, ((call, member), _, now) => {
-    now?.was_undercut == was_undercut(before, call, before.call(call), member)
-  })
-
-  tx.guard_rule("a withdrawal says whether a cut had taken the bid away", true_withdrawals)
-
   bids_note_pay = after.bids.all_changes(before.bids, ((call, _), _, now) => {
     bid = now else return true
     bid.pay == before.calls.get(call)?.terms?.pay
@@ -498,19 +492,6 @@ fn has_hand_bid(state: State, call_id: Str, call: Call, member: Str) -> Bool {
   terms.pay >= (bid.pay else past.posted)
 }
 
-// Whether a cut in pay has taken away a bid of theirs, or had when they withdrew.
-fn was_undercut(state: State, call_id: Str, call: Call, member: Str) -> Bool {
-  (some(terms), some(past)) = (call.terms, call.past_pay) else return false
-  has_lapsed = state.bids.has((call_id, member)) and not has_hand_bid(state, call_id, call, member)
-  has_lapsed or match state.withdrawals.get((call_id, member)) {
-    some(withdrawal) => withdrawal.was_undercut
-    none => past.last_cut is some(cut)
-      and state.card_at_offer(member, cut) is some(card)
-      and Term.all.all(term => meets(at_pay(terms, past.highest), card, term))
-      and not meets(terms, card, :pay)
-  }
-}
-
 fn failed_terms(call: Call, card: Card?) -> List<Term> {
   (some(terms), some(wanted)) = (call.terms, card) else return []
   Term.all.filter(term => not meets(terms, wanted, term))
@@ -586,12 +567,12 @@ fn is_fairly_charged(before: State, after: State, tx: Tx, id: Str, call_id: Str)
     was_free = member.changed_at <= call.posted_at and tx.members.get(member_id)?.disabled != true
     was_ruled_out = call.terms is some(terms)
       and before.card_at_offer(member_id, call_id) is some(card)
-      and excuses.any(term => not meets(at_pay(terms, call.past_pay?.lowest), card, term))
+      and excuses.any(term => not meets(at_pay(terms, call.past_pay?.posted), card, term))
     is_due = counts
       and would_have_won
       and was_free
       and not was_ruled_out
-      and not was_undercut(before, call_id, call, member_id)
+      and call.past_pay?.last_cut is none
     is_moved = after.member(member_id).status != member.status
     if pass.is_refusal != is_due or is_moved != is_due { return false }
   }
