@@ -200,8 +200,7 @@ fn set_pay(edit state: State, id: Str, pay: Pay) {
     fail error.conflict("to pay less, cancel the call and post another", code: "pay_cut")
   }
 
-  var past_pay = call.past_pay else PastPay { posted: was, lowest: was, highest: was }
-  past_pay.highest = max(past_pay.highest, pay)
+  past_pay = call.past_pay else PastPay { posted: was }
   state.calls.put(id, Call { ..call, terms: CallTerms { ..terms, pay }, past_pay })
 }
 
@@ -228,7 +227,7 @@ fn withdraw_bid(caller: SignedIn<Text>, request: Request, id: Str) -> Response {
   database.write(request, caller, (state, tx) => {
     check_bidding(state, caller, id, tx.now)
     state.bids.remove((id, tx.user_id))
-    state.withdrawals.put((id, tx.user_id), Withdrawal { at: tx.now, was_undercut: false })
+    state.withdrawals.put((id, tx.user_id), Withdrawal { at: tx.now })
     http.empty(204)
   })
 }

@@ -95,7 +95,7 @@ pub fn after_cut() -> State {
     posted_at: at,
     stage: :open(Bidding { closes_at, wakes_at: closes_at }),
     terms: CallTerms { area: "north", pay: 35, days: 10 },
-    past_pay: PastPay { posted: 45, lowest: 35, highest: 45, last_cut: "cut" },
+    past_pay: PastPay { posted: 45, last_cut: "cut" },
   })
 
   hall.bids.put(("call", "ann"), Bid { at, pay: 45 })

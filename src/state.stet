@@ -63,8 +63,10 @@ pub data Bidding { closes_at: Moment, wakes_at: Moment }
 
 pub type Stage = open(Bidding) | closed | canceled
 
-// What's kept of the pay that a call has had. `last_cut` is the id of its latest cut.
-pub data PastPay { posted: Pay, lowest: Pay, highest: Pay, last_cut: Text? = none }
+// What's kept of the pay that a call has had. `last_cut` is the id of its latest cut, which only an
+// earlier version can have made.
+pub data PastPay { posted: Pay, last_cut: Text? = none }
+pub PastPay is store.Row { removed = ["lowest", "highest"] }
 
 // `by_name` is the members that the contractor has asked for. `terms` has the pay as it is now, and
 // `past_pay` is none until that's changed.
@@ -117,12 +119,12 @@ pub Bid is store.Row {
   fn upgrade(take at: Moment) -> Bid { Bid { at, pay: none } }
 }
 
-// `was_undercut` says that a cut in pay had already taken the member's bid away.
-pub data Withdrawal { at: Moment, was_undercut: Bool }
+pub data Withdrawal { at: Moment }
 
 pub Withdrawal is store.Row {
   version = 2
-  fn upgrade(take at: Moment) -> Withdrawal { Withdrawal { at, was_undercut: false } }
+  removed = ["was_undercut"]
+  fn upgrade(take at: Moment) -> Withdrawal { Withdrawal { at } }
 }
 
 // One run down the list for a call.
@@ -246,7 +248,8 @@ pub type State {
   // by job, and numbered from 1 for each
   pub reports: store.Table<(Text, Int), Report, store.OnDisk> = store.Table(),
   pub last_place_number: Int = 0,
-  pub last_cut: Text? = none,  // the id of the latest cut in any call's pay
+  // the id of the last cut that an earlier version made, since past cards may be kept under it
+  pub last_cut: Text? = none,
 }
 
 pub State is store.Tables

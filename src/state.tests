@@ -209,7 +209,7 @@ test "a member makes and withdraws their own bids" {
     .contains("own bids")
 }
 
-const withdrawn = Withdrawal { at: Moment.epoch(), was_undercut: false }
+const withdrawn = Withdrawal { at: Moment.epoch() }
 
 test "only the member withdraws from a call, and that's for good" {
   var hall = small_hall()
@@ -346,7 +346,7 @@ fn hall_with_offer() -> State {
   hall
 }
 
-const raised_from_40 = PastPay { posted: 40, lowest: 40, highest: 45 }
+const raised_from_40 = PastPay { posted: 40 }
 
 fn raise_pay(edit state: State) {
   _ = state.calls.update("call", call => {
@@ -376,7 +376,7 @@ test "a call's pay never falls, whoever changes it" {
 }
 
 test "a change of pay alters nothing else about a call, and keeps the pay that it has had" {
-  slip = each(0..11)
+  slip = each(0..9)
   broken = broken_rule(hall_with_offer(), "acme", (state, tx) => {
     raise_pay(edit state)
     _ = state.calls.update("call", call => match slip {
@@ -386,10 +386,8 @@ test "a change of pay alters nothing else about a call, and keeps the pay that i
       3 => call.stage = :open(Bidding { closes_at: tx.now + 2h, wakes_at: tx.now + 1h })
       4 => call.stage = :closed
       5 => call.past_pay = none
-      6 => call.past_pay = PastPay { ..raised_from_40, posted: 45 }
-      7 => call.past_pay = PastPay { ..raised_from_40, lowest: 45 }
-      8 => call.past_pay = PastPay { ..raised_from_40, highest: 40 }
-      9 => call.past_pay = PastPay { ..raised_from_40, last_cut: "cut" }
+      6 => call.past_pay = PastPay { posted: 45 }
+      7 => call.past_pay = PastPay { ..raised_from_40, last_cut: "cut" }
       else => call.terms = deck_terms
     })
   })
@@ -411,7 +409,7 @@ test "a bid notes the pay that it's made at" {
   expect if pay == deck_terms.pay { broken == "" } else { broken.contains("a bid notes") }
 }
 
-const cut_from_45 = PastPay { posted: 45, lowest: 40, highest: 45, last_cut: "cut" }
+const cut_from_45 = PastPay { posted: 45, last_cut: "cut" }
 
 // The call was posted at 45, and now pays 40. Bo has bid on it since.
 fn hall_after_cut() -> State {
@@ -887,7 +885,7 @@ test "a raise doesn't undo the excuse of a card that had ruled the call out on p
   raise_pay(edit hall)
   hall.withdrawals.put(("call", "ann"), withdrawn)
   posted: Pay = each(39.99, 40)
-  _ = hall.calls.update("call", call => { call.past_pay = PastPay { ..raised_from_40, posted } })
+  _ = hall.calls.update("call", call => { call.past_pay = PastPay { posted } })
   _ = hall.policies.update(1, it => { it.policy.card_excuses = [:pay] })
   is_charged = each(false, true)
   broken = broken_rule(hall, "", (state, tx) => {

@@ -399,11 +399,8 @@ fn guard_pay(before: State, after: State, edit tx: Tx) {
 
 fn is_past_pay_true(was: Call, now: Call) -> Bool {
   if now.terms == was.terms { return now.past_pay == was.past_pay }
-  (some(old_terms), some(terms), some(past)) =
-    (was.terms, now.terms, now.past_pay) else return false
+  (some(old_terms), some(past)) = (was.terms, now.past_pay) else return false
   past.posted == (was.past_pay?.posted else old_terms.pay)
-    and past.lowest == (was.past_pay?.lowest else old_terms.pay)
-    and past.highest == max(was.past_pay?.highest else old_terms.pay, terms.pay)
     and past.last_cut == was.past_pay?.last_cut
 }
 
