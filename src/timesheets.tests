@@ -3,7 +3,7 @@ import server/scenarios { kill, start }
 import ./old_hall
 import ./scenes {
   bid, close_bidding, column, hire, is_refused, job_of, list_order, listed, log_in, new_contractor,
-  post_call, report_hours, sign_up, today, with_server,
+  list_order, post_call, QuickHall, quick_hall, report_hours, sign_up, today, with_server,
 }
 
 with scenarios
@@ -149,6 +149,50 @@ test "reports for one day that arrive together each note the figure that they re
     }
 
     expect reports.json_at("items.2.was") == "null"
+  })
+}
+
+test "a contractor can't pick its hire by lowering the hours of a job that has ended" {
+  with_server(() => {
+    QuickHall { hall, ann, bob, cy, acme } = quick_hall()
+    bid(post_call(acme, 1, terms: "north/45/10"), [ann, bob, cy])
+    close_bidding()
+    (job, date) = (job_of(ann), today())
+    _ = report_hours(acme, job, date, "24")
+    _ = acme.client.post("/jobs/{job}/end", "")
+    expect list_order(hall) == ["bob", "cy", "ann"]
+
+    bid(post_call(acme, 1, terms: "north/45/10"), [ann, bob, cy])
+    for hours in ["0", "23.99"] {
+      expect is_refused(report_hours(acme, job, date, hours), 403, "dispatcher_needed")
+      expect ann.client.get("/jobs/{job}").json_at("hours") == "24.00"
+      expect ann.client.get("/jobs/{job}/reports").int_at("items.size") == 1
+    }
+
+    expect report_hours(acme, job, date, "24").status() == 200
+    close_bidding()
+    expect list_order(hall) == ["cy", "ann"]
+    expect hall.put("/jobs/{job}/hours/{date}", `{"hours":2.4}`).status() == 200
+    expect list_order(hall) == ["ann", "cy"]
+  })
+}
+
+test "a contractor who is a dispatcher can't raise an ended job's hours and lower them again" {
+  with_server(() => {
+    QuickHall { hall, ann, acme, .. } = quick_hall()
+    _ = hall.put("/accounts/{acme.id}/access", `{"access":"dispatcher"}`)
+    bid(post_call(acme, 1, terms: "north/45/10"), [ann])
+    close_bidding()
+    (job, date) = (job_of(ann), today())
+    for hours in ["8", "6"] { expect report_hours(acme, job, date, hours).status() == 200 }
+    expect acme.client.post("/jobs/{job}/end", "").status() == 200
+    expect list_order(hall) == ["ann", "bob", "cy"]
+
+    expect report_hours(acme, job, date, "24").status() == 200
+    expect list_order(hall) == ["bob", "cy", "ann"]
+    expect is_refused(report_hours(acme, job, date, "6"), 403, "dispatcher_needed")
+    expect hall.put("/jobs/{job}/hours/{date}", `{"hours":6}`).status() == 200
+    expect list_order(hall) == ["ann", "bob", "cy"]
   })
 }
 
