@@ -714,6 +714,22 @@ fn hall_after_job(hours: DayHours) -> (State, Place) {
   (hall, bottom)
 }
 
+test "once a job has ended, only a neutral dispatcher takes hours away" {
+  (user, role) = each(("acme", 0), ("acme", dispatcher_role), ("hall", dispatcher_role))
+  (has_ended, hours) =
+    (each(false, true), each(DayHours(0), DayHours(7.99), DayHours(8), DayHours(9)))
+  var hall = hall_after_job(8).0
+  if not has_ended {
+    hall = busy_hall()
+    work(edit hall, "ann", 8, 8)
+  }
+
+  broken =
+    broken_rule_as(hall, user, role, (state, _) => work(edit state, "ann", hours, hours, by: user))
+  is_taken = has_ended and hours < 8 and user == "acme"
+  expect if is_taken { broken.contains("takes hours away") } else { broken == "" }
+}
+
 test "a correction only moves someone whose hours have crossed the limit" {
   (hall, bottom) = hall_after_job(0)
   hours: DayHours = each(19.99, 20)
@@ -735,7 +751,11 @@ test "a correction that crosses the limit, either way, has to move its member" {
   reported: DayHours = each(8, 24)
   corrected: DayHours = each(19.99, 20)
   (hall, _) = hall_after_job(reported)
-  broken = broken_rule(hall, "acme", (state, _) => work(edit state, "ann", corrected, corrected))
+  broken = broken_rule(
+    hall,
+    "hall",
+    (state, _) => work(edit state, "ann", corrected, corrected, by: "hall"),
+  )
   expect if (reported < 20) == (corrected < 20) { broken == "" } else { broken.contains("is left") }
 }
 
@@ -772,8 +792,8 @@ test "a correction reaches past a later job, and returns its member to their ref
   (hall, held, last_bottom) = hall_after_two_jobs()
   due = Place { ..top, refusals: 1 }
   place = each(due, top, held, last_bottom)
-  broken = broken_rule(hall, "acme", (state, tx) => {
-    work(edit state, "ann", 8, 8)
+  broken = broken_rule(hall, "hall", (state, tx) => {
+    work(edit state, "ann", 8, 8, by: "hall")
     settled = Settled { ..settled_at(place, 8), job: "next", is_restored: true }
     set_status(edit state, edit tx, "ann", :waiting(place), :hours_corrected(settled))
   })

@@ -682,6 +682,18 @@ fn guard_jobs(before: State, after: State, edit tx: Tx) {
   kept_by_employer =
     tx.keeps_rule("a job's contractor or a neutral dispatcher reports its hours", by_employer)
   proved require kept_by_employer
+
+  // This goes by the day, so that no figure can be lowered under cover of raising another.
+  hours_stay = after.shifts.all_changes(before.shifts, ((_, _, id), was, now) => {
+    (some(earlier), some(job)) = (was, before.jobs.get(id)) else return true
+    job.stage is not :ended(_)
+      or (now is some(shift) and shift.hours >= earlier.hours)
+      or is_neutral(tx, job)
+  })
+
+  kept_hours_stay =
+    tx.keeps_rule("once a job has ended, only a neutral dispatcher takes hours away", hours_stay)
+  proved require kept_hours_stay
 }
 
 // Whether a dispatcher who is neither side of the job is making the change.
