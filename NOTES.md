@@ -24,6 +24,7 @@ None.
 14. Only the contractor who posted a call changes its pay.
 15. Changing a call's pay never changes when it closes, or the order in which calls are filled.
 16. No change of pay ever takes my bid away.
+17. Once my job has ended, its contractor can't take any of my hours away.
 
 ## Other rules
 The list
@@ -121,6 +122,8 @@ Hours
   day outside the job in UTC, to allow for time zones.
 - Hours can be reported or corrected after a job has ended, with no deadline, and a later report
   replaces that day's. A report that moves nobody adds nothing to their history.
+- A day that has no figure may be added at any, even 0. `dispatcher_needed` comes after every other
+  error, and is also for lowering a figure that a dispatcher had raised.
 - If a report changes their place, a waiting member moves at once, and their history says so. One on
   a job moves when it ends, or just after refusing it. The refusal counts at the place that they
   were sent from, so one too many there still sends them to the bottom. No dispatch is redone.

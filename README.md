@@ -86,7 +86,7 @@ next page's `from`. An error is `{"error": code, "message": text}`. A write may 
 | `GET /calls/:id/dispatches`, `GET /dispatches/:id/passes` | dispatcher | Who was sent, and who was passed over |
 | `GET /jobs/:id`, `/hours` | its member or contractor | |
 | `GET /jobs/:id/reports` | its member or contractor | Every report of hours, newest first: `date`, `hours`, `was`, `by` and `at` |
-| `PUT /jobs/:id/hours/:date` | its contractor | That day's `hours`, such as 7.5 |
+| `PUT /jobs/:id/hours/:date` | its contractor | That day's `hours`, such as 7.5. Once the job has ended, only a dispatcher who isn't a party to it may lower a day's figure, and its contractor gets 403 `dispatcher_needed` |
 | `POST /jobs/:id/end` | its contractor | Puts the member back on the list. Takes `grounds`, which the job then shows, and needs them if its hours total 0 |
 | `POST /jobs/:id/refuse` | its member | Turns it down, within `refusal_seconds` and before any hours are reported |
 | `GET /healthz` | anyone | |
@@ -105,9 +105,11 @@ next page's `from`. An error is `{"error": code, "message": text}`. A write may 
 Work that was done before a refusal can't be reported, so it counts toward neither the hour limit nor
 health coverage.
 
-Two safeguards have limits, which the hall accepts:
-- Any hours at all excuse a contractor from giving grounds. They can report 0.01 hours, end the job
-  with no grounds, and even correct it to 0 afterwards. The job's reports show that.
+Three safeguards have limits, which the hall accepts:
+- Any hours at all excuse a contractor from giving grounds. They can report 0.01 hours, and end the
+  job with no grounds. The job's reports show that.
+- A contractor can't lower the hours of a job that has ended, but can still move a member by
+  overstating hours or holding them back. A dispatcher can correct either.
 - A dispatcher is only kept from their own record through their own account. One who is a member can
   appoint a second account of their own, or reset their contractor's password and sign in as them. A
   report then names that account, and a contractor has no history to show the reset.
@@ -193,7 +195,8 @@ lines in src/state_rules.stet):
 - Only a dispatcher amends the rules. Only one who isn't a party to it changes a name, skills,
   standing or a share, enrolls someone, or files or lifts a bar.
 - A job is only ended, and its hours reported, by its contractor. It's only refused by its member, in
-  time. A dispatcher who is neither of them may do all three.
+  time. A dispatcher who is neither of them may do all three. Once it has ended, only such a
+  dispatcher lowers a day's hours.
 - A contractor posts their own calls, and a member makes their own bids. Only its contractor or a
   dispatcher cancels a call, and only the member or a dispatcher gives up a place.
 

@@ -211,6 +211,17 @@ pub fn permit_refusal(state: State, tx: Tx, refused: Job) {
   }
 }
 
+// Once a job has ended its hours give its member their place, so a contractor who could lower them
+// could choose who is sent next.
+pub fn permit_fewer_hours(tx: Tx, worked: Job) {
+  if worked.stage is :ended(_) and worked.contractor == tx.user_id {
+    fail error.forbidden(
+      "that job has ended, so a dispatcher who isn't a party to it has to lower its hours",
+      code: "dispatcher_needed",
+    )
+  }
+}
+
 // For a change that only dispatchers make, to the record of this account.
 pub fn refuse_own_record(tx: Tx, id: Str) {
   if id == tx.user_id {

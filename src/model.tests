@@ -5,8 +5,8 @@ import json
 import random
 import server/scenarios { kill, move_clock, start, TestClient, wait }
 import ./scenes {
-  change_pay, column, has_bid, is_refused, job_of, job_pay, list_order, listed, log_in,
-  new_contractor, Person, north_and_south, post_call, put_card, refuse_job, report_hours,
+  change_pay, column, correct_hours, has_bid, is_refused, job_of, job_pay, list_order, listed,
+  log_in, new_contractor, Person, north_and_south, post_call, put_card, refuse_job, report_hours,
   with_server,
 }
 
@@ -336,14 +336,21 @@ fn go_on_with_job(hall: Hall, edit model: Model, edit rng: random.Rng, who: Size
   model.touch(who)
 }
 
-// Changes the hours of one of their last few jobs, wherever they are now.
+// Changes the hours of one of their last few jobs, wherever they are now. The contractor tries
+// first, and a dispatcher does it if they're fewer.
 fn correct_past_job(hall: Hall, edit model: Model, edit rng: random.Rng, who: Size) {
   (count, was) = (model.workers[who].past_jobs.size, model.workers[who].mark)
   if count == 0 { return }
 
   edit worker = model.workers[who]
   (at, hours) = (count - 1 - rng.below(min(count, 4)), 5 * rng.below(5))
-  expect report_hours(hall.firm, worker.past_jobs[at].id, work_date, "{hours}").status() == 200
+  var reply = report_hours(hall.firm, worker.past_jobs[at].id, work_date, "{hours}")
+  if hours < worker.past_jobs[at].hours {
+    expect is_refused(reply, 403, "dispatcher_needed")
+    reply = correct_hours(hall.dispatcher, worker.past_jobs[at].id, work_date, "{hours}")
+  }
+
+  expect reply.status() == 200
   worker.all_hours += hours - worker.past_jobs[at].hours
   worker.past_jobs[at].hours = hours
   if worker.work is none { model.add_up_hours(who) }

@@ -2,8 +2,8 @@ import random
 import server/scenarios { kill, start, TestClient, wait }
 import ./old_hall
 import ./scenes {
-  bid, job_of, Person, post_call, column, hire, is_refused, list_order, listed, log_in,
-  new_contractor, rained_out, refuse_job, report_hours, today, with_server, work_a_day,
+  bid, job_of, Person, post_call, column, correct_hours, hire, is_refused, list_order, listed,
+  log_in, new_contractor, rained_out, refuse_job, report_hours, today, with_server, work_a_day,
 }
 
 with scenarios
@@ -74,7 +74,7 @@ test "hours that arrive late, or are corrected, put the member where they should
     // Cy signed after the second job ended, and so stays behind her.
     _ = report_hours(acme, first, "2027-03-02", "18")
     expect list_order(hall) == ["bo", "ann", "cy"]
-    _ = report_hours(acme, first, "2027-03-02", "8")
+    _ = correct_hours(hall, first, "2027-03-02", "8")
     expect list_order(hall) == ["ann", "bo", "cy"]
     expect ann.client.get("/members/me/history").text_at("items.0.event.type") == "hours_corrected"
 
@@ -88,7 +88,7 @@ test "a correction doesn't bring back a place that was given up" {
     (ann, _, acme) = (listed(hall, "ann"), listed(hall, "bo"), new_contractor(hall, "acme"))
     job = work_a_day(acme, ann, "8")
     _ = (ann.client.delete("/members/me/place"), ann.client.post("/members/me/place", ""))
-    expect report_hours(acme, job, today(), "7").status() == 200
+    expect correct_hours(hall, job, today(), "7").status() == 200
     expect list_order(hall) == ["bo", "ann"]
   })
 }
@@ -101,7 +101,7 @@ test "hours that were corrected while the member was away still count if they re
     (ann, _, acme) = (listed(hall, "ann"), listed(hall, "bo"), new_contractor(hall, "acme"))
     first = work_a_day(acme, ann, reported)
     _ = hire(acme, ann)
-    expect report_hours(acme, first, "2027-03-02", corrected).status() == 200
+    expect correct_hours(hall, first, "2027-03-02", corrected).status() == 200
 
     expect refuse_job(ann).status() == 200
     expect list_order(hall).join(" ") == order
@@ -120,7 +120,7 @@ test "a correction gives a place as it was when the job ended, without the refus
     expect refuse_job(ann).status() == 200
     expect ann.client.get("/members/me").int_at("place.refusals") == 1
 
-    expect report_hours(acme, first, "2027-03-02", "8").status() == 200
+    expect correct_hours(hall, first, "2027-03-02", "8").status() == 200
     expect list_order(hall) == ["ann", "bo"]
     expect ann.client.get("/members/me").int_at("place.refusals") == 0
   })
@@ -156,7 +156,7 @@ test "hours that are corrected during the next job count when it ends" {
     first = work_a_day(acme, ann, reported)
     expect list_order(hall).join(" ") != order
     second = hire(acme, ann)
-    expect report_hours(acme, first, first_day, corrected).status() == 200
+    expect correct_hours(hall, first, first_day, corrected).status() == 200
     expect job_of(ann) == second
 
     _ = report_hours(acme, second, today(), "4")
@@ -188,21 +188,21 @@ test "a correction reaches past later jobs, to the bottom as it was when each en
       ("2", "bob cy dee ann", "0.00"),
       ("24", "bob ann cy dee", "18.00"),
     ] {
-      expect report_hours(acme, first, first_day, hours).status() == 200
+      expect correct_hours(hall, first, first_day, hours).status() == 200
       expect list_order(hall).join(" ") == order and standing(ann).1 == left
       told.insert(0, "hours_corrected")
       expect events(ann) == told
     }
 
     // This one moves nobody.
-    expect report_hours(acme, first, first_day, "23").status() == 200
+    expect correct_hours(hall, first, first_day, "23").status() == 200
     expect events(ann) == told
   })
 }
 
 test "refusals are still there when a correction returns a member to their place" {
   with_server(() => {
-    (_, ann, acme) = open_hall()
+    (hall, ann, acme) = open_hall()
     first = work_a_day(acme, ann, "8")
     _ = hire(acme, ann)
     _ = refuse_job(ann)
@@ -213,7 +213,7 @@ test "refusals are still there when a correction returns a member to their place
 
     kill()
     start([])
-    _ = report_hours(acme, first, first_day, "8")
+    _ = correct_hours(hall, first, first_day, "8")
     expect standing(ann) == (1, "8.00", 1)
   })
 }
@@ -230,7 +230,7 @@ test "jobs from before signing again, or from before too many refusals, only cou
       expect refuse_job(ann).status() == 200
     }
 
-    expect report_hours(acme, first, first_day, "2").status() == 200
+    expect correct_hours(hall, first, first_day, "2").status() == 200
     expect list_order(hall) == ["bob", "ann"] and standing(ann) == (2, "0.00", 0)
     expect ann.client.get("/members/me/coverage").json_at("hours") == "2.00"
   })
@@ -309,11 +309,11 @@ test "any mix of jobs, refusals and late hours is accepted, and nobody keeps a u
       if not is_refused_job { jobs.push(job) }
 
       // One report comes while they're away, and another once they're back.
-      report_any_hours(acme, jobs, edit rng)
+      report_any_hours(hall, jobs, edit rng)
       (verb, body) = if is_refused_job { ("refuse", "") } else { ("end", rained_out) }
       expect hall.post("/jobs/{job}/{verb}", body).status() == 200
       expect acme.client.post("/calls/{call}/cancel", "").status() == 200
-      report_any_hours(acme, jobs, edit rng)
+      report_any_hours(hall, jobs, edit rng)
 
       for someone in members {
         hours = someone.client.get("/members/me").json_at("place.short_job_hours").to_float()
@@ -327,7 +327,7 @@ test "any mix of jobs, refusals and late hours is accepted, and nobody keeps a u
   })
 }
 
-fn report_any_hours(contractor: Person, jobs: [Text], edit rng: random.Rng) {
+fn report_any_hours(dispatcher: TestClient, jobs: [Text], edit rng: random.Rng) {
   job = rng.choice(jobs.last_items(3)) else return
-  expect report_hours(contractor, job, today(), "{8 * rng.below(4)}").status() == 200
+  expect correct_hours(dispatcher, job, today(), "{8 * rng.below(4)}").status() == 200
 }

@@ -107,6 +107,11 @@ pub fn report_hours(by: Person, job: Str, date: Str, hours: Str) -> Reply {
   by.client.put("/jobs/{job}/hours/{date}", "\{\"hours\":{hours}}")
 }
 
+// The same by a dispatcher, who may also lower the hours of a job that has ended.
+pub fn correct_hours(dispatcher: TestClient, job: Str, date: Str, hours: Str) -> Reply {
+  dispatcher.put("/jobs/{job}/hours/{date}", "\{\"hours\":{hours}}")
+}
+
 // The body that ends a job with no hours.
 pub const rained_out = `{"grounds":"Rained out"}`
 

@@ -38,6 +38,10 @@ fn report(
       fail error.new(422, "that day is before the job or after it", code: "date_outside_job")
     }
 
+    if state.shifts.get((job.member, date, id)) is some(earlier) and new.hours < earlier.hours {
+      access.permit_fewer_hours(tx, job)
+    }
+
     worked = save_hours(edit state, edit tx, id, job, date, new.hours)
     http.json_of(200, job_routes.view(state, id, worked))
   })

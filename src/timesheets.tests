@@ -3,7 +3,8 @@ import server/scenarios { kill, start }
 import ./old_hall
 import ./scenes {
   bid, close_bidding, column, hire, is_refused, job_of, list_order, listed, log_in, new_contractor,
-  list_order, post_call, QuickHall, quick_hall, report_hours, sign_up, today, with_server,
+  correct_hours, list_order, post_call, QuickHall, quick_hall, report_hours, sign_up, today,
+  with_server, work_a_day,
 }
 
 with scenarios
@@ -172,7 +173,7 @@ test "a contractor can't pick its hire by lowering the hours of a job that has e
     expect report_hours(acme, job, date, "24").status() == 200
     close_bidding()
     expect list_order(hall) == ["cy", "ann"]
-    expect hall.put("/jobs/{job}/hours/{date}", `{"hours":2.4}`).status() == 200
+    expect correct_hours(hall, job, date, "2.4").status() == 200
     expect list_order(hall) == ["ann", "cy"]
   })
 }
@@ -191,8 +192,43 @@ test "a contractor who is a dispatcher can't raise an ended job's hours and lowe
     expect report_hours(acme, job, date, "24").status() == 200
     expect list_order(hall) == ["bob", "cy", "ann"]
     expect is_refused(report_hours(acme, job, date, "6"), 403, "dispatcher_needed")
-    expect hall.put("/jobs/{job}/hours/{date}", `{"hours":6}`).status() == 200
+    expect correct_hours(hall, job, date, "6").status() == 200
     expect list_order(hall) == ["ann", "bob", "cy"]
+  })
+}
+
+test "a contractor may add a day to an ended job, which can't be lowered either" {
+  with_server(() => {
+    hall = log_in("hall")
+    (ann, acme) = (listed(hall, "ann"), new_contractor(hall, "acme"))
+    job = work_a_day(acme, ann, "8")
+    for hours in ["0", "4"] {
+      expect report_hours(acme, job, "2027-03-03", hours).status() == 200
+    }
+
+    expect is_refused(report_hours(acme, job, "2027-03-03", "3"), 403, "dispatcher_needed")
+    expect is_refused(report_hours(acme, job, "2027-03-04", "0"), 422, "date_outside_job")
+    expect is_refused(report_hours(ann, job, "2027-03-03", "3"), 403, "not_allowed")
+    expect ann.client.get("/members/me/coverage").json_at("hours") == "12.00"
+  })
+}
+
+test "hours that are lowered as the job ends only count if they came first" {
+  with_server(() => {
+    hall = log_in("hall")
+    (ann, acme) = (listed(hall, "ann"), new_contractor(hall, "acme"))
+    job = hire(acme, ann)
+    _ = report_hours(acme, job, "2027-03-02", "8")
+    (ended, lowered) = simulate(
+      only: [],
+      () => tasks.all(
+        () => hall.post("/jobs/{job}/end", ""),
+        () => report_hours(acme, job, "2027-03-02", "2"),
+      ),
+    )
+
+    expect hall.get("/jobs/{job}").json_at("hours") == ended.json_at("hours")
+    expect lowered.status() == if ended.json_at("hours") == "2.00" { 200 } else { 403 }
   })
 }
 
