@@ -66,6 +66,27 @@ test "a cut of one cent can't pick the hire, even on a reopened call" {
   })
 }
 
+test "a raise has to leave half of the bidding, so that the others have time to bid" {
+  with_server(() => {
+    QuickHall { hall, ann, acme, .. } = quick_hall()
+    call = post_call(acme, 1, terms: "north/5/10")
+    move_past_posting(hall, call, 30s)
+    expect change_pay(acme, call, "6").status() == 200
+    move_clock(1s)
+    expect is_refused(change_pay(acme, call, "60"), 409, "pay_fixed")
+    expect change_pay(acme, call, "6").status() == 200
+    expect pays(acme.client.get("/calls/{call}")) == "6.00 5.00"
+    bid(call, [ann])
+    close_bidding()
+    expect job_pay(ann) == "6.00"
+    expect is_refused(change_pay(acme, call, "60"), 409, "bidding_closed")
+
+    expect refuse_job(ann).status() == 200
+    move_clock(10s)
+    expect change_pay(acme, call, "60").status() == 200
+  })
+}
+
 test "a bid that's made as the pay changes sends its member, for no less than was posted" {
   with_server(() => {
     CardHall { ann, acme, .. } = pay_hall()
