@@ -337,10 +337,10 @@ test "a card only sends its member to work that it covers, and that they haven't
     .contains("only sent")
 }
 
-// The call has `deck_terms`, and is open for another hour.
+// The call has `deck_terms`, and is open for another day.
 fn hall_with_offer() -> State {
   var hall = hall_with_bids(["bo"])
-  closes_at = Moment.epoch() + 1h
+  closes_at = Moment.epoch() + 24h
   stage = Stage.open(Bidding { closes_at, wakes_at: closes_at })
   hall.calls.put("call", Call { ..one_opening(), terms: deck_terms, stage })
   hall
@@ -373,6 +373,19 @@ test "a call's pay never falls, whoever changes it" {
   })
 
   expect broken.contains(if user == "acme" { "never falls" } else { "changes a call's pay" })
+}
+
+test "members have half a period of bidding to answer a new pay" {
+  var hall = hall_with_offer()
+  left = each(1ms, 30s, 30_499ms, 30_500ms, 61s)
+  closes_at = Moment.epoch() + left
+  _ = hall.policies.update(1, it => { it.policy.bidding_seconds = 61 })
+  _ = hall.calls.update("call", call => {
+    call.stage = :open(Bidding { closes_at, wakes_at: closes_at })
+  })
+
+  broken = broken_rule(hall, "acme", (state, _) => raise_pay(edit state))
+  expect if left >= 30_500ms { broken == "" } else { broken.contains("half a period") }
 }
 
 test "a change of pay alters nothing else about a call, and keeps the pay that it has had" {

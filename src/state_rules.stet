@@ -366,6 +366,17 @@ fn guard_pay(before: State, after: State, edit tx: Tx) {
     tx.keeps_rule("a change of pay doesn't move a call's closing", closes_as_before)
   proved require kept_closes_as_before
 
+  leaves_time = after.calls.all_changes(before.calls, (_, was, now) => {
+    (some(old_call), some(call)) = (was, now) else return true
+    notice = Duration.from_ms(500 * before.policy().bidding_seconds)
+    call.terms == old_call.terms
+      or (call.closes_at() is some(closes_at) and tx.now + notice <= closes_at)
+  })
+
+  kept_leaves_time =
+    tx.keeps_rule("members have half a period of bidding to answer a new pay", leaves_time)
+  proved require kept_leaves_time
+
   past_is_true = after.calls.all_changes(before.calls, (_, was, now) => {
     call = now else return false
     old_call = was else return call.past_pay is none
