@@ -71,8 +71,10 @@ Calls
 
 Changes of pay
 - A job keeps the pay that its call was filled at, even if the call reopens and its pay changes.
-- The caller is checked first, then the body, and then `bidding_closed`, `no_terms` and `pay_cut`. So
-  once bidding is over, even a cut or the pay that a call already has gets `bidding_closed`.
+- The caller is checked first, then the body, and then `bidding_closed`, `no_terms`, `pay_cut` and
+  `pay_fixed`. So once bidding is over, even a cut or the pay that a call has gets `bidding_closed`.
+- A raise is in time with exactly half of `bidding_seconds` left, to the millisecond. That's the rule
+  in force at the raise, so changing it can end or restore the time for raising an open call's pay.
 - An earlier version allowed cuts. On a call that it cut, a bid by hand only counts while the call pays
   at least what it did when the member last bid, so a raise can bring it back. They may bid again, and
   their card may still bid for them. If neither does, they're passed over as anyone with no bid is.

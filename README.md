@@ -6,7 +6,7 @@ Members sign the out-of-work list. A contractor posts a call, members bid on it,
 closes the service fills it from the top of the list. A member can also say once, on a card, what work
 they'd take, and it bids for them. Everyone who was skipped can see why, and who was sent from behind
 them. The contractor reports hours, which count toward health coverage, and a member whose jobs were
-short gets their place back. While bidding is open the contractor may raise the pay, but never cut it.
+short gets their place back. In the first half of bidding the contractor may raise the pay, but never cut it.
 NOTES.md has the finer rules.
 
 ## Running it
@@ -80,7 +80,7 @@ next page's `from`. An error is `{"error": code, "message": text}`. A write may 
 | `PUT`, `DELETE /contractors/:id/bars/:member` | dispatcher | Files a not-for-rehire letter with its `grounds`, or lifts it |
 | `POST /calls` | contractor | `description`, `headcount`, `skills`, `by_name` (member ids), and the terms: `area`, `pay` (hourly, 0.01 to 1,000) and `days` (1 to 1,000). The call and its jobs show those, or nulls. The call also shows `posted_pay`, and a job keeps the pay that it was filled at |
 | `GET /calls/:id` | member, its contractor | A member is told whether they've bid, by hand or by card, in `has_bid` |
-| `PATCH /calls/:id` | its contractor, in person | Raises its `pay` while bidding is open. A lower one gets 409 `pay_cut`, so to pay less, cancel and post again |
+| `PATCH /calls/:id` | its contractor, in person | Raises its `pay`, or gets 409 `pay_fixed` if less than half of `bidding_seconds` is left. A lower one gets 409 `pay_cut`, so to pay less, cancel and post again |
 | `POST /calls/:id/cancel` | its contractor | |
 | `PUT`, `DELETE /calls/:id/bid` | member, in person | "I would take this", or not, whatever their card says |
 | `GET /calls/:id/dispatches`, `GET /dispatches/:id/passes` | dispatcher | Who was sent, and who was passed over |

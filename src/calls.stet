@@ -178,13 +178,13 @@ fn reprice(
   database.write(request, caller, (state, tx) => {
     call = access.call_to_reprice(state, tx, id)
     pay = body.read().pay
-    check_open(call, tx.now)
-    set_pay(edit state, id, pay)
+    time_left = bidding_left(call, tx.now)
+    set_pay(edit state, id, pay, time_left)
     http.json_of(200, view(state, caller, id, state.call(id)))
   })
 }
 
-fn set_pay(edit state: State, id: Str, pay: Pay) {
+fn set_pay(edit state: State, id: Str, pay: Pay, time_left: Duration) {
   // Nobody loses a bid, whether it's by hand or by card.
   claim if succeeds {
     (old state).calls.row(id) is some(before)
@@ -198,6 +198,11 @@ fn set_pay(edit state: State, id: Str, pay: Pay) {
   if pay == was { return }
   if pay < was {
     fail error.conflict("to pay less, cancel the call and post another", code: "pay_cut")
+  }
+
+  // Those who passed the call up at its old pay need time to bid.
+  if time_left * 2 < Duration.from_seconds(state.policy().bidding_seconds) {
+    fail error.conflict("it's too near closing to raise that call's pay", code: "pay_fixed")
   }
 
   past_pay = call.past_pay else PastPay { posted: was }
@@ -234,12 +239,11 @@ fn withdraw_bid(caller: SignedIn<Text>, request: Request, id: Str) -> Response {
 
 fn check_bidding(state: State, caller: SignedIn<Text>, id: Str, now: Moment) {
   access.permit_member(state, caller)
-  check_open(error.found(state.calls.get(id)), now)
+  _ = bidding_left(error.found(state.calls.get(id)), now)
 }
 
-fn check_open(call: Call, now: Moment) {
-  is_open = call.closes_at() is some(closes_at) and now < closes_at
-  if not is_open {
-    fail error.conflict("bidding on that call is over", code: "bidding_closed")
-  }
+// Fails unless bidding on the call is open.
+fn bidding_left(call: Call, now: Moment) -> Duration {
+  if call.closes_at() is some(closes_at) and now < closes_at { return closes_at - now }
+  fail error.conflict("bidding on that call is over", code: "bidding_closed")
 }

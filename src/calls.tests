@@ -174,7 +174,7 @@ test "a raise brings back a bid that a saved cut took away, and the call stays o
   expect not has_bid(hall, "call", hall.call("call"), "ann")
 
   pay: Pay = each(44.99, 45)
-  after = old_hall.changed(hall, "acme", (state, _) => set_pay(edit state, "call", pay))
+  after = old_hall.changed(hall, "acme", (state, _) => set_pay(edit state, "call", pay, 1m))
   call = after.call("call")
   expect has_bid(after, "call", call, "ann") == (pay == 45) and has_bid(after, "call", call, "cy")
   expect call.past_pay?.last_cut == "cut"

@@ -94,7 +94,9 @@ data Model {
   excuses: List<Text> = ["area"],
   sent_by_card: Int = 0,
   excused_by_card: Int = 0,
+  late: List<Size> = [],  // the open calls that are in the second half of their bidding
   raises: Int = 0,
+  raises_refused: Int = 0,
   cuts_refused: Int = 0,
 }
 
@@ -238,6 +240,11 @@ fn haggle(hall: Hall, edit model: Model, edit rng: random.Rng) {
   number = rng.choice(model.open) else return
   waiting = model.waiting()
   who = rng.choice(waiting.first_items(2)) else return
+  if model.late.is_empty() and rng.below(12) == 0 {
+    move_clock(160s)
+    model.late = copy model.open
+  }
+
   edit call = model.calls[number]
   was = call.offer?.pay else return
   (pay, roll) = (38 + rng.below(7), rng.below(4))
@@ -245,6 +252,9 @@ fn haggle(hall: Hall, edit model: Model, edit rng: random.Rng) {
   if pay < was {
     expect is_refused(reply, 409, "pay_cut")
     model.cuts_refused += 1
+  } else if pay > was and model.late.has(number) {
+    expect is_refused(reply, 409, "pay_fixed")
+    model.raises_refused += 1
   } else {
     expect reply.json_at("posted_pay") == "{call.pays[0]}.00"
     call.offer = call.paying(pay)
@@ -371,6 +381,7 @@ fn take_step(hall: Hall, edit model: Model, edit rng: random.Rng) {
     move_clock(5m)
     wait(3s)
     for call in replace(edit model.open, []) { model.fill(call) }
+    model.late.clear()
   } else if roll < 95 {
     is_excused = rng.below(3) == 0
     body = json.object().put("standing", if is_excused { "excused" } else { "good" }).finish()
@@ -452,6 +463,8 @@ test "the server agrees with a plain queue" with scenarios {
       and model.corrections > 0
       and model.workers.any(worker => worker.reasons.has("requested_by_name"))
     if has_cards { expect model.sent_by_card > 0 and model.excused_by_card > 0 }
-    if changes_pay { expect model.raises > 0 and model.cuts_refused > 0 }
+    if changes_pay {
+      expect model.raises > 0 and model.raises_refused > 0 and model.cuts_refused > 0
+    }
   })
 }

@@ -1,4 +1,5 @@
 // A contractor changes the pay on an open call.
+import sim
 import tasks
 import server/scenarios { anonymous, kill, move_clock, Reply, start, wait }
 import ./scenes {
@@ -67,6 +68,7 @@ test "a cut of one cent can't pick the hire, even on a reopened call" {
 }
 
 test "a raise has to leave half of the bidding, so that the others have time to bid" {
+  sim.set_max_delay(0ms)  // so that the first raise arrives at exactly 30 seconds
   with_server(() => {
     QuickHall { hall, ann, acme, .. } = quick_hall()
     call = post_call(acme, 1, terms: "north/5/10")
@@ -84,6 +86,25 @@ test "a raise has to leave half of the bidding, so that the others have time to 
     expect refuse_job(ann).status() == 200
     move_clock(10s)
     expect change_pay(acme, call, "60").status() == 200
+  })
+}
+
+test "the time for a raise goes by the hall's rule as it then stands" {
+  with_server(() => {
+    QuickHall { hall, acme, .. } = quick_hall()
+    call = post_call(acme, 1, terms: "north/5/10")
+    (seconds, delay, is_in_time) = each(
+      (121, 0s, false),
+      (20, 49s, true),
+      (20, 51s, false),
+      (61, 29_400ms, true),
+      (61, 29_600ms, false),
+    )
+    _ = hall.patch("/rules", "\{\"bidding_seconds\":{seconds}}")
+    move_past_posting(hall, call, delay)
+    raised = change_pay(acme, call, "6")
+    expect if is_in_time { raised.status() == 200 } else { is_refused(raised, 409, "pay_fixed") }
+    expect is_refused(change_pay(acme, call, "4"), 409, "pay_cut")
   })
 }
 
@@ -198,17 +219,19 @@ test "a call with no terms has no pay to change" {
     call = post_call(acme, 1)
     expect pays(acme.client.get("/calls/{call}")) == "null null"
     expect is_refused(change_pay(acme, call, "40"), 409, "no_terms")
+    move_clock(23h)
+    expect is_refused(change_pay(acme, call, "40"), 409, "no_terms")
     close_bidding()
     expect is_refused(change_pay(acme, call, "40"), 409, "bidding_closed")
   })
 }
 
-test "a change that's made as bidding closes is in the job just when it's accepted" {
+test "a raise that's made as its time runs out is in the job just when it's accepted" {
   with_server(() => {
     CardHall { hall, ann, bob, acme } = pay_hall()
     _ = hall.patch("/rules", `{"bidding_seconds":1}`)
     call = post_call(acme, 1, terms: "north/35/10")
-    wait(each(990ms, 998ms, 999ms, 1s))
+    wait(each(490ms, 498ms, 499ms, 500ms, 501ms))
     (changed, _) = simulate(
       only: [],
       () => tasks.all(
@@ -221,8 +244,28 @@ test "a change that's made as bidding closes is in the job just when it's accept
     expect if changed.status() == 200 {
       job_pay(ann) == "45.00"
     } else {
-      is_refused(changed, 409, "bidding_closed") and job_pay(bob) == "35.00"
+      is_refused(changed, 409, "pay_fixed") and job_pay(bob) == "35.00"
     }
+  })
+}
+
+test "a raise that's made as bidding closes is never in the job" {
+  with_server(() => {
+    CardHall { hall, bob, acme, .. } = pay_hall()
+    _ = hall.patch("/rules", `{"bidding_seconds":1}`)
+    call = post_call(acme, 1, terms: "north/35/10")
+    wait(each(990ms, 998ms, 999ms, 1s))
+    (changed, _) = simulate(
+      only: [],
+      () => tasks.all(
+        () => change_pay(acme, call, "45"),
+        () => bob.client.put("/calls/{call}/bid", ""),
+      ),
+    )
+
+    close_bidding()
+    expect is_refused(changed, 409, "pay_fixed") or is_refused(changed, 409, "bidding_closed")
+    expect job_pay(bob) == "35.00"
   })
 }
 
