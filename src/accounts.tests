@@ -1,5 +1,5 @@
 import server/scenarios { anonymous, as_user }
-import ./scenes { column, listed, with_server }
+import ./scenes { column, is_refused, listed, new_account, with_server }
 
 with scenarios
 
@@ -17,6 +17,35 @@ test "the admin appoints and dismisses a dispatcher, who can't turn on them" {
 
     expect hall.put(path, `{"access":"ordinary"}`).status() == 204
     expect dee.get("/contractors").status() == 403
+  })
+}
+
+test "a dispatcher can't appoint another, but can disable them and let them back in" {
+  with_server(() => {
+    (hall, dan, eve) = (scenes.log_in("hall"), new_account("dan"), new_account("eve"))
+    expect scenes.set_access(hall, dan, "dispatcher").status() == 204
+    expect is_refused(scenes.set_access(dan.client, eve, "dispatcher"), 403, "not_allowed")
+    expect eve.client.get("/contractors").status() == 403
+
+    expect scenes.set_access(dan.client, eve, "disabled").status() == 204
+    expect eve.client.get("/contractors").status() == 401
+    expect scenes.set_access(dan.client, eve, "ordinary").status() == 204
+    expect scenes.log_in("eve").get("/contractors").status() == 403
+  })
+}
+
+// Eve's account is saved just as it would be if Dan had appointed her, as he once could.
+test "a dismissed dispatcher can't be brought back by another" {
+  with_server(() => {
+    (hall, dan, eve) = (scenes.log_in("hall"), new_account("dan"), new_account("eve"))
+    for person in [dan, eve] { _ = scenes.set_access(hall, person, "dispatcher") }
+    expect scenes.set_access(hall, dan, "disabled").status() == 204
+    expect is_refused(scenes.set_access(eve.client, dan, "dispatcher"), 403, "not_allowed")
+    expect anonymous().post("/login", `{"name":"dan","password":"dan password"}`).status() == 403
+
+    // Letting him back in doesn't give him his powers back.
+    expect scenes.set_access(eve.client, dan, "ordinary").status() == 204
+    expect scenes.log_in("dan").get("/contractors").status() == 403
   })
 }
 

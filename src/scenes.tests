@@ -24,6 +24,16 @@ pub fn is_refused(reply: Reply, status: Int, code: Str) -> Bool {
 
 pub data Person { id: Text, client: TestClient }
 
+// Signs up an account that isn't enrolled.
+pub fn new_account(name: Str) -> Person {
+  joined = anonymous().post("/join", "name={name}&password={name}+password", :form)
+  Person { id: joined.text_at("id"), client: as_user(name).with_login(joined) }
+}
+
+pub fn set_access(by: TestClient, person: Person, access: Str) -> Reply {
+  by.put("/accounts/{person.id}/access", json.object().put("access", access).finish())
+}
+
 pub fn new_member(hall: TestClient, name: Str, skills: List<Text> = []) -> Person {
   client = sign_up(name)
   body = json.object().put("login", name).put("name", name).put("skills", skills).finish()
