@@ -22,12 +22,9 @@ import ./job_routes
 import ./privacy
 import ./returns
 import ./roster
-import ./state { database, dispatcher_role }
+import ./state { admin_role, database, dispatcher_role }
 import ./timesheets
 import ./work_list
-
-// The first account outranks the dispatchers, so that it can dismiss one.
-const admin_role = dispatcher_role + 1
 
 fn add_routes(edit router: http.Router<Text>) {
   accounts.add_routes(edit router)

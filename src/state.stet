@@ -18,6 +18,9 @@ import ./terms {
 // The lowest role of an account that works for the hall.
 pub const dispatcher_role = 1
 
+// The first account outranks the dispatchers, so that it can dismiss one.
+pub const admin_role = dispatcher_role + 1
+
 // A dispatch is one change, which may write to everyone on the list, and a change has a size limit.
 // Those on jobs count too, so that there's always room for them to return.
 pub const max_signed = 10_000

@@ -1,5 +1,6 @@
 // These break each rule on purpose. The routes never do, so nothing else would notice if a rule
 // were weakened or removed.
+import server/members
 import ./history { Barred, BarLifted, CardChanged, RecordChanged, Sent, SignedList }
 
 // Returns the name of the first rule that this edit breaks, or "" if it breaks none.
@@ -63,6 +64,17 @@ test "only a dispatcher keeps the roster, and nobody is removed" {
     .contains("keeps the roster")
   expect broken_rule(hall, "hall", (state, _) => state.members.remove("ann"))
     .contains("nobody is removed")
+}
+
+test "only the first account appoints a dispatcher" {
+  roles = [0, dispatcher_role, admin_role]
+  (role, given) = (each(roles), each(roles))
+  broken = broken_rule_as(small_hall(), "dan", role, (_, tx) => {
+    spare = members.add_account(edit tx, "spare", members.no_password(), database)
+    members.set_role(edit tx, spare.id, given, members.allowed_by_app(), database)
+  })
+
+  expect if given == 0 or role == admin_role { broken == "" } else { broken.contains("appoints") }
 }
 
 test "a new place is at the bottom of the list" {

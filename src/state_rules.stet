@@ -34,6 +34,7 @@ pub State is saved_state.Stored {
     kept_only_amended =
       tx.keeps_rule("a dispatcher amends the rules, and old versions stay", only_amended)
     proved require kept_only_amended
+    guard_roles(edit tx)
     guard_members(before, after, edit tx)
     guard_cards(before, after, edit tx)
     guard_contractors(before, after, edit tx)
@@ -48,6 +49,12 @@ pub State is saved_state.Stored {
 
 // Whether a dispatcher is making the change, and this account isn't their own.
 fn has_power_over(tx: Tx, id: Str) -> Bool { tx.role >= dispatcher_role and tx.user_id != id }
+
+fn guard_roles(edit tx: Tx) {
+  by_first_account =
+    tx.role >= admin_role or tx.members.new_roles().all(given => given.role < dispatcher_role)
+  tx.guard_rule("only the first account appoints a dispatcher", by_first_account)
+}
 
 fn guard_members(before: State, after: State, edit tx: Tx) {
   by_dispatcher = after.members.all_changes(before.members, (id, was, now) => {
