@@ -25,6 +25,7 @@ None.
 15. Changing a call's pay never changes when it closes, or the order in which calls are filled.
 16. No change of pay ever takes my bid away.
 17. Once my job has ended, its contractor can't take any of my hours away.
+18. Only the first account decides who is a dispatcher.
 
 ## Other rules
 The list
@@ -143,8 +144,10 @@ Accounts
 - A disabled account's calls and bids by hand stand. Its calls are filled, and cost missed bids, and
   its member is sent on such a bid.
 - Nothing limits how much one account adds to history or to the reports of hours.
-- A dispatcher can appoint another, but only the first account can dismiss one or reset their
-  password.
+- Only the first account can dismiss a dispatcher, disable one or reset their password. Any other
+  that tries to appoint one gets 403 `not_allowed`, whatever the id.
+- Disabling a dispatcher dismisses them. Any dispatcher may then let them back in, as `ordinary`.
+- Starting the server with a new `ADMIN_NAME` adds another account with the first one's powers.
 - When changing their own member or contractor record, or a job or bar that they're a party to, a
   dispatcher has only an ordinary account's rights. That goes for the first account too, and none can
   enroll themselves. They keep their powers over calls and the hall's rules.

@@ -15,7 +15,7 @@ NOTES.md has the finer rules.
     ADMIN_NAME=hall ADMIN_PASSWORD='a long password' tmp/main
 
 It listens on `HOST` and `PORT` (127.0.0.1:8080) and keeps its data in `DATA` (data/). `ADMIN_NAME`
-is the first dispatcher, who can appoint others. Anyone can sign up, but an account can do nothing
+is the first account, which alone appoints dispatchers. Anyone can sign up, but an account can do nothing
 until a dispatcher enrolls it. Anyone can also choose any login, even someone else's email address,
 so ask the person for theirs. In another shell:
 
@@ -59,7 +59,7 @@ next page's `from`. An error is `{"error": code, "message": text}`. A write may 
 |-|-|-|
 | `POST /join`, `POST /login` | anyone | `name`, `password`. Returns an `id` and a bearer `token` |
 | `POST /logout`, `PUT /password` | signed in | The second takes `old_password`, `password` |
-| `PUT /accounts/:id/access` | dispatcher | `access` is `disabled`, `ordinary` or `dispatcher` |
+| `PUT /accounts/:id/access` | dispatcher | `access` is `disabled`, `ordinary` or `dispatcher`. Only the first account may set the last |
 | `PUT /accounts/:id/password` | dispatcher | Replaces a forgotten `password` |
 | `GET /rules`, `GET /rules/:version` | enrolled | The hall's rules, now or as they were |
 | `PATCH /rules` | dispatcher | Any of the rules below |
@@ -111,8 +111,9 @@ Three safeguards have limits, which the hall accepts:
 - A contractor can't lower the hours of a job that has ended, but can still move a member by
   overstating hours or holding them back. A dispatcher can correct either.
 - A dispatcher is only kept from their own record through their own account. One who is a member can
-  appoint a second account of their own, or reset their contractor's password and sign in as them. A
-  report then names that account, and a contractor has no history to show the reset.
+  reset their contractor's password and sign in as them, and the first account can appoint a second
+  account of its own. A report then names that account, and a contractor has no history to show the
+  reset.
 
 The list holds 10,000 members, counting those on jobs. A call is for up to 500, and a contractor may
 post one while it has fewer than 200 open. It may post 500 in any 24 hours, counting canceled ones.
@@ -216,6 +217,8 @@ src/history_rules.stet). These aren't proved, and don't look at rows that a chan
   checked, and for a lockout's start or end, only that the account is now as the entry says.
 - A job's terms and grounds are fixed. A contractor's counts match its jobs. Nobody joins a list
   that's full, or posts more than a day's calls.
+- Only the first account appoints a dispatcher. That nobody else dismisses one is left to the
+  accounts library, and tested.
 
 **Only tested:** that valid requests are accepted, that a change of pay stores the figure sent, that
 calls are filled in order and not before bidding closes, that nobody bids or withdraws after that,

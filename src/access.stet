@@ -5,7 +5,7 @@ import server/http { SignedIn }
 import server/saved_state { Tx }
 import server/store
 import ./history { Entry }
-import ./state { Call, Contractor, dispatcher_role, Job, Member, Pass, Report, State }
+import ./state { admin_role, Call, Contractor, dispatcher_role, Job, Member, Pass, Report, State }
 
 fn is_dispatcher(caller: SignedIn<Text>) -> Bool { caller.role >= dispatcher_role }
 
@@ -226,6 +226,13 @@ pub fn permit_fewer_hours(tx: Tx, worked: Job) {
 pub fn refuse_own_record(tx: Tx, id: Str) {
   if id == tx.user_id {
     fail error.forbidden("another dispatcher has to do that for you")
+  }
+}
+
+// A dispatcher who could appoint another could be brought back by them, once dismissed.
+pub fn permit_appointing(tx: Tx) {
+  if tx.role < admin_role {
+    fail error.forbidden("only the first account may appoint a dispatcher", code: "not_allowed")
   }
 }
 

@@ -5,6 +5,7 @@ import server/account { Password }
 import server/http { Anyone, NoLimit, Request, Response, SignedIn, Staff }
 import server/members
 import server/verbs { Verbs }
+import ./access
 import ./state { database, dispatcher_role }
 
 pub fn add_routes(edit router: http.Router<Text>) {
@@ -60,6 +61,7 @@ data NewAccess is Json { access: Access }
 // The library only lets a caller do this to someone whose role is lower than their own.
 fn set_access(caller: Staff<Text>, request: Request, id: Str, new: NewAccess) -> Response {
   database.write(request, caller, (state, tx) => {
+    if new.access is :dispatcher { access.permit_appointing(tx) }
     (was_disabled, is_disabled) = (tx.members.get(id)?.disabled == true, new.access is :disabled)
     permission = members.as_staff(caller)
     if is_disabled {

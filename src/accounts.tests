@@ -49,6 +49,20 @@ test "a dismissed dispatcher can't be brought back by another" {
   })
 }
 
+test "a dispatcher can't dismiss another, or take over their account" {
+  with_server(() => {
+    (hall, dan, eve) = (scenes.log_in("hall"), new_account("dan"), new_account("eve"))
+    for person in [dan, eve] { _ = scenes.set_access(hall, person, "dispatcher") }
+    for level in Access.all {
+      expect scenes.set_access(dan.client, eve, level.name).status() == 403
+    }
+
+    expect dan.client.put("/accounts/{eve.id}/password", `{"password":"a long one"}`).status()
+      == 403
+    expect eve.client.get("/contractors").status() == 200
+  })
+}
+
 test "a member who is locked out keeps their place, and sees what was done to their account" {
   with_server(() => {
     hall = scenes.log_in("hall")
