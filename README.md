@@ -60,6 +60,7 @@ next page's `from`. An error is `{"error": code, "message": text}`. A write may 
 | `POST /join`, `POST /login` | anyone | `name`, `password`. Returns an `id` and a bearer `token` |
 | `POST /logout`, `PUT /password` | signed in | The second takes `old_password`, `password` |
 | `PUT /accounts/:id/access` | dispatcher | `access` is `disabled`, `ordinary` or `dispatcher`. Only the first account may set the last |
+| `GET /dispatchers` | dispatcher | The `id` and `login` of every account that has a dispatcher's powers, including the first |
 | `PUT /accounts/:id/password` | dispatcher | Replaces a forgotten `password` |
 | `GET /rules`, `GET /rules/:version` | enrolled | The hall's rules, now or as they were |
 | `PATCH /rules` | dispatcher | Any of the rules below |

@@ -4,13 +4,16 @@ import json { Json }
 import server/account { Password }
 import server/http { Anyone, NoLimit, Request, Response, SignedIn, Staff }
 import server/members
+import server/store
 import server/verbs { Verbs }
 import ./access
+import ./paging { Page, Wanted }
 import ./state { database, dispatcher_role }
 
 pub fn add_routes(edit router: http.Router<Text>) {
   router.write("POST /logout", log_out)
   router.write("PUT /accounts/:id/access", set_access)
+  router.read("GET /dispatchers", list_dispatchers)
 
   // These hash a password, so they get a longer time limit.
   router.with(members.slow, group => {
@@ -84,4 +87,29 @@ fn set_access(caller: Staff<Text>, request: Request, id: Str, new: NewAccess) ->
 
     http.empty(204)
   })
+}
+
+data Dispatcher is Json { id: Text, login: Text }
+
+fn list_dispatchers(_: Staff<Text>, request: Request, wanted: Wanted) -> Page<Dispatcher> {
+  accounts = database.members()
+  request.compute(() => {
+    logins = dispatcher_logins(accounts)
+    paging.reply(logins.all()
+      .page(wanted.from, wanted.limit, (id, login) => Dispatcher { id, login }))
+  })
+}
+
+// The library has no index of roles, so this reads every account, a batch at a time. The result is
+// a table, by id, so that it's paged as the other lists are.
+fn dispatcher_logins(accounts: members.Members) -> store.Table<Text, Text> {
+  var logins: store.Table<Text, Text> = store.Table(), after = ""
+  loop {
+    batch = accounts.list(after, limit: 500)
+    for account in batch.items {
+      if account.role >= dispatcher_role { logins.put(account.id, account.name) }
+    }
+
+    after = batch.next else return logins
+  }
 }

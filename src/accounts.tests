@@ -1,5 +1,5 @@
-import server/scenarios { anonymous, as_user }
-import ./scenes { column, is_refused, listed, new_account, with_server }
+import server/scenarios { anonymous, as_user, kill, start, TestClient }
+import ./scenes { column, is_refused, listed, new_account, QuickHall, quick_hall, with_server }
 
 with scenarios
 
@@ -34,11 +34,55 @@ test "a dispatcher can't appoint another, but can disable them and let them back
   })
 }
 
+// The logins on every page of the list.
+fn dispatchers(reader: TestClient, limit: Int) -> List<Text> {
+  var logins = List<Text>(), from = ""
+  loop {
+    page = reader.get("/dispatchers?limit={limit}&from={from}")
+    expect 1 <= page.int_at("items.size") <= limit
+    logins.append(column(page, "login"))
+    if page.json_at("next") == "null" { return logins }
+    from = page.text_at("next")
+  }
+}
+
+test "the dispatchers, and nobody else, can list the dispatchers" {
+  with_server(() => {
+    QuickHall { hall, ann, acme, .. } = quick_hall()
+    (dan, eve) = (new_account("dan"), new_account("eve"))
+    for _ in 0..2 { _ = scenes.set_access(hall, dan, "dispatcher") }
+    for reader in [hall, dan.client] {
+      for limit in [1, 2, 50] { expect dispatchers(reader, limit) == ["hall", "dan"] }
+    }
+
+    expect hall.get("/dispatchers").json_at("items.1")
+      == json.object().put("id", dan.id).put("login", "dan").finish()
+    for other in [ann, acme, eve] { expect other.client.get("/dispatchers").status() == 403 }
+    expect anonymous().get("/dispatchers").status() == 401
+
+    expect scenes.set_access(hall, dan, each("disabled", "ordinary")).status() == 204
+    expect dispatchers(hall, limit: 1) == ["hall"]
+  })
+}
+
+test "dismissing the last dispatcher on a page doesn't lose the next" {
+  with_server(() => {
+    (hall, dan, eve) = (scenes.log_in("hall"), new_account("dan"), new_account("eve"))
+    for person in [eve, dan] { _ = scenes.set_access(hall, person, "dispatcher") }
+    next = hall.get("/dispatchers?limit=2").text_at("next")
+    _ = scenes.set_access(hall, dan, "disabled")
+    expect column(hall.get("/dispatchers?from={next}"), "login") == ["eve"]
+  })
+}
+
 // Eve's account is saved just as it would be if Dan had appointed her, as he once could.
 test "a dismissed dispatcher can't be brought back by another" {
   with_server(() => {
     (hall, dan, eve) = (scenes.log_in("hall"), new_account("dan"), new_account("eve"))
     for person in [dan, eve] { _ = scenes.set_access(hall, person, "dispatcher") }
+    kill()
+    start([])
+    expect dispatchers(hall, limit: 2) == ["hall", "dan", "eve"]
     expect scenes.set_access(hall, dan, "disabled").status() == 204
     expect is_refused(scenes.set_access(eve.client, dan, "dispatcher"), 403, "not_allowed")
     expect anonymous().post("/login", `{"name":"dan","password":"dan password"}`).status() == 403

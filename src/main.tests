@@ -57,6 +57,7 @@ fn set_up_customer(name: Str) -> Customer {
       "/calls/:id/dispatches",
       "/dispatches/*",
       "/accounts/*",
+      "GET /dispatchers",
     ],
     leavers: [(spare, spare.new_request("POST", "/logout", ""))],
   }

@@ -122,6 +122,10 @@ def run(pool):
     for path in ["/list", "/members", f"/dispatches/{dispatch['id']}/passes"]:
         assert timed(path.split("/")[1], f"{path}?limit=200", hall)["items"]
 
+    # The last account to join is found behind all the others.
+    send("PUT", f"/accounts/{latecomer['id']}/access", hall, {"access": "dispatcher"})
+    assert [it["login"] for it in timed("dispatchers", "/dispatchers", hall)["items"]] == ["hall", "latecomer"]
+
     if MEMBERS == MAX_LIST:
         refused = send("POST", "/members/me/place", latecomer["token"], expect=(409,))
         assert refused["error"] == "list_full"
