@@ -3,8 +3,9 @@ import server/scenarios { kill, move_clock, start, wait }
 import ./cards { Card }
 import ./old_hall
 import ./scenes {
-  bid, close_bidding, column, is_refused, list_order, listed, log_in, new_contractor, post_call,
-  with_server,
+  bid, close_bidding, column, is_refused, list_order, listed, log_in, move_past_posting,
+  new_contractor, post_call, job_of, put_card, QuickHall, quick_hall, refusals, refuse_job,
+  set_access, with_server,
 }
 import ./share { Tally }
 import ./state { Bid, Contractor }
@@ -60,6 +61,48 @@ test "a canceled call sends nobody" with scenarios {
     _ = acme.client.post("/calls/{call}/cancel", "")
     close_bidding()
     expect list_order(hall) == ["ann"]
+  })
+}
+
+test "a call that reopens for a disabled contractor is canceled, and costs nobody" with scenarios {
+  with_server(() => {
+    QuickHall { hall, ann, bob, cy, acme } = quick_hall()
+    put_card(cy, `{"areas":["north"]}`)
+    call = post_call(acme, 1, terms: "north/45/10")
+    bid(call, [ann])
+    close_bidding()
+    expect set_access(hall, acme, "disabled").status() == 204
+    expect refuse_job(ann).status() == 200 and refusals(ann) == 1
+    kill()
+    start([])
+    close_bidding()
+
+    expect hall.get("/calls/{call}").text_at("status") == "canceled"
+    expect hall.get("/calls/{call}/dispatches").int_at("items.size") == 1
+    expect cy.client.get("/members/me/jobs").int_at("items.size") == 0
+    expect bob.client.get("/members/me/passes").int_at("items.size") == 0 and refusals(bob) == 0
+  })
+}
+
+test "a lockout only cancels the calls that fall due during it" with scenarios {
+  with_server(() => {
+    QuickHall { hall, ann, bob, acme, .. } = quick_hall()
+    first = post_call(acme, 1, terms: "north/45/10")
+    bid(first, [ann])
+    wait(20s)
+    second = post_call(acme, 1, terms: "north/45/10")
+    bid(second, [bob])
+    wait(10s)
+    _ = set_access(hall, acme, "disabled")
+
+    // If the clock jumps, Acme is back in before the dispatch job has come to the first call.
+    if each(true, false) { wait(40s) } else { move_past_posting(hall, first, 70s) }
+    _ = set_access(hall, acme, "ordinary")
+    close_bidding()
+
+    expect hall.get("/calls/{first}").text_at("status") == "canceled"
+    expect hall.get("/calls/{first}/dispatches").int_at("items.size") == 0
+    expect hall.get("/jobs/{job_of(bob)}").text_at("call") == second
   })
 }
 
