@@ -11,6 +11,10 @@ fn broken_rule(before: State, user: Str, make_edit: fn(edit State, edit Tx)) -> 
 fn broken_rule_as(before: State, user: Str, role: Int, make_edit: fn(edit State, edit Tx)) -> Text {
   var after = copy before, tx = saved_state.fake_tx(user, Moment.epoch(), role)
   make_edit(edit after, edit tx)
+  first_broken(before, after, edit tx)
+}
+
+fn first_broken(before: State, after: State, edit tx: Tx) -> Text {
   saved_state.run_rules(before, after, edit tx)
   if tx.broken_rule is some(rule) { "{rule.text()}" } else { "" }
 }
@@ -492,6 +496,27 @@ test "a dispatch cites the rules that are in force" {
     send(edit state, edit tx, "ann")
     _ = state.dispatches.update("run", dispatch => { dispatch.rules_version = 0 })
   }).contains("cites")
+}
+
+// Adds an account, and makes it the call's contractor. Returns the change that's under way.
+fn post_by_account(edit hall: State, user: Str, is_disabled: Bool) -> Tx {
+  var tx = saved_state.fake_tx(user, Moment.epoch())
+  id = members.add_account(edit tx, "firm", members.no_password(), database).id
+  if is_disabled {
+    members.disable(edit tx, id, members.allowed_by_app(), database)
+  }
+
+  hall.calls.put("call", Call { ..one_opening(), contractor: id })
+  tx
+}
+
+test "no call is filled for a disabled contractor" {
+  is_disabled = each(false, true)
+  var before = small_hall()
+  var tx = post_by_account(edit before, "", is_disabled), after = copy before
+  after.dispatches.put("run", Dispatch { call: "call", at: tx.now, openings: 1, rules_version: 1 })
+  broken = first_broken(before, after, edit tx)
+  expect if is_disabled { broken.contains("disabled contractor") } else { broken == "" }
 }
 
 const top = Place { number: 1, since: Moment.epoch() }

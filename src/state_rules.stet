@@ -446,6 +446,15 @@ fn guard_dispatches(before: State, after: State, edit tx: Tx) {
   kept_cites_rules = tx.keeps_rule("a dispatch cites the rules that are in force", cites_rules)
   proved require kept_cites_rules
 
+  // Every new job and pass is part of a new dispatch, so this spares members all of those.
+  not_locked_out = after.dispatches.all_changes(before.dispatches, (_, _, now) => {
+    dispatch = now else return false
+    call = before.calls.get(dispatch.call) else return false
+    tx.members.get(call.contractor)?.disabled != true
+  })
+
+  tx.guard_rule("no call is filled for a disabled contractor", not_locked_out)
+
   // Every new pass has to be part of a new dispatch, so that the next two rules see it.
   in_new_dispatch = after.passes.all_changes(before.passes, ((_, dispatch), _, _) => {
     after.dispatches.has(dispatch) and not before.dispatches.has(dispatch)
