@@ -26,6 +26,7 @@ None.
 16. No change of pay ever takes my bid away.
 17. Once my job has ended, its contractor can't take any of my hours away.
 18. Only the first account decides who is a dispatcher.
+19. Nobody is sent to a disabled contractor, or is passed over or charged on its call.
 
 ## Other rules
 The list
@@ -141,8 +142,10 @@ Hours
 
 Accounts
 - An account is a member or a contractor, and never both. Neither is ever deleted.
-- A disabled account's calls and bids by hand stand. Its calls are filled, and cost missed bids, and
-  its member is sent on such a bid.
+- A disabled member's bids by hand stand, and they're sent on such a bid.
+- A disabled contractor's calls stay open, take bids and reopen at a refusal, which costs what it
+  usually does. One is canceled if they're disabled at any time from its closing until it would be
+  filled. So if the server is behind, letting them back in doesn't save a call that has closed.
 - Nothing limits how much one account adds to history or to the reports of hours.
 - Only the first account can dismiss a dispatcher, disable one or reset their password. Any other
   that tries to appoint one gets 403 `not_allowed`, whatever the id.

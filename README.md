@@ -44,8 +44,9 @@ api $bo GET /members/me            # He has his old place.
 api $bo GET /members/me/coverage
 ```
 
-Disabling an account stops its card, but not its calls or its bids by hand. So when you disable a
-contractor, cancel their open calls, and when you disable a member, set their standing to `excused`.
+A call whose contractor is disabled when it's due to be filled is canceled instead, and their jobs
+stand. Disabling a member stops their card, but not their bids by hand, so also set their standing to
+`excused`.
 
 ## Routes
 

@@ -7,6 +7,7 @@ import server/members
 import server/store
 import server/verbs { Verbs }
 import ./access
+import ./dispatch
 import ./paging { Page, Wanted }
 import ./state { database, dispatcher_role }
 
@@ -76,6 +77,7 @@ fn set_access(caller: Staff<Text>, request: Request, id: Str, new: NewAccess) ->
     role = if new.access is :dispatcher { dispatcher_role } else { 0 }
     members.set_role(edit tx, id, role, permission, database)
     tx.withhold_stored_responses(id)
+    if was_disabled and not is_disabled { dispatch.cancel_overdue(edit state, id, tx.now) }
     if is_disabled != was_disabled and state.members.get(id) is some(member) {
       state.record(
         edit tx,

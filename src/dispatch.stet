@@ -1,4 +1,4 @@
-// Fills each call when its bidding closes.
+// Fills each call when its bidding closes, or cancels it if its contractor is disabled.
 import server/http
 import server/jobs
 import server/saved_state { Tx }
@@ -19,13 +19,34 @@ pub fn add_routes(edit router: http.Router<Text>) {
 // fills whichever call closed first, and if that's not the one that woke it, wakes again.
 fn fill_next(edit state: State, edit tx: Tx, woken: Str) {
   [first] = state.calls.all_by(it => it.closes).limit(1).keys() else panic("a call is due")
-  fill(edit state, edit tx, first)
+  if is_locked_out(tx, state.call(first).contractor) {
+    cancel(edit state, first)
+  } else {
+    fill(edit state, edit tx, first)
+  }
+
   if first == woken { return }
 
   call = state.call(woken)
   :open(bidding) = call.stage else panic("only an open call is due")
   stage = Stage.open(Bidding { ..bidding, wakes_at: bidding.wakes_at + 1ms })
   state.calls.put(woken, Call { ..call, stage })
+}
+
+// For a contractor who is being let back in. The job may be behind, as after an outage, and would
+// then fill the calls that fell due while they were disabled.
+pub fn cancel_overdue(edit state: State, contractor: Str, now: Moment) {
+  for id in state.calls.all_with_key(it => it.open_by_contractor, contractor).keys() {
+    invariant every other: Text {
+      if state.calls.row(other) is not none { (old state).calls.row(other) is not none }
+    }
+
+    if state.call(id).closes_at() is some(closes_at) and closes_at <= now { cancel(edit state, id) }
+  }
+}
+
+fn cancel(edit state: State, call_id: Str) {
+  state.calls.put(call_id, Call { ..state.call(call_id), stage: :canceled })
 }
 
 fn fill(edit state: State, edit tx: Tx, call_id: Str) {
@@ -159,8 +180,8 @@ spec fn has_same_cards(before: State, after: State) -> Bool {
     and identical(after.withdrawals, before.withdrawals)
 }
 
-fn is_locked_out(tx: Tx, member: Str) -> Bool {
-  tx.members.get(member) is some(account) and account.disabled
+fn is_locked_out(tx: Tx, id: Str) -> Bool {
+  tx.members.get(id) is some(account) and account.disabled
 }
 
 // One member's turn in a dispatch.

@@ -1,3 +1,4 @@
+import tasks
 import server/saved_state
 import server/scenarios { kill, move_clock, start, wait }
 import ./cards { Card }
@@ -103,6 +104,47 @@ test "a lockout only cancels the calls that fall due during it" with scenarios {
     expect hall.get("/calls/{first}").text_at("status") == "canceled"
     expect hall.get("/calls/{first}/dispatches").int_at("items.size") == 0
     expect hall.get("/jobs/{job_of(bob)}").text_at("call") == second
+  })
+}
+
+test "a lockout cancels no other contractor's call, and ends no job" with scenarios {
+  with_server(() => {
+    QuickHall { hall, ann, bob, acme, .. } = quick_hall()
+    rival = new_contractor(hall, "rival")
+    filled = post_call(acme, 1, terms: "north/45/10")
+    bid(filled, [ann])
+    close_bidding()
+    calls = [acme, rival, acme].map(firm => post_call(firm, 1, terms: "north/45/10"))
+    for call in calls { bid(call, [bob]) }
+    _ = set_access(hall, acme, "disabled")
+    move_clock(61s)
+    if each(true, false) { wait(3s) }
+    for firm in [rival, acme] { expect set_access(hall, firm, "ordinary").status() == 204 }
+    wait(3s)
+
+    expect ([filled] + calls).map(call => hall.get("/calls/{call}").text_at("status"))
+      == ["closed", "canceled", "closed", "canceled"]
+    expect hall.get("/jobs/{job_of(ann)}").text_at("status") == "sent"
+    expect hall.get("/jobs/{job_of(bob)}").text_at("call") == calls[1]
+  })
+}
+
+test "a call whose contractor is disabled as it closes is filled or canceled, never both"
+    with scenarios {
+  with_server(() => {
+    QuickHall { hall, bob, acme, ann, .. } = quick_hall()
+    _ = hall.patch("/rules", `{"bidding_seconds":1}`)
+    call = post_call(acme, 1, terms: "north/45/10")
+    bid(call, [bob])
+    wait(each(950ms, 980ms, 990ms, 1s))
+    _ = simulate(
+      only: [],
+      () => tasks.all(() => set_access(hall, acme, "disabled"), () => wait(3s)),
+    )
+
+    status = hall.get("/calls/{call}").text_at("status")
+    expect (status, list_order(hall).size, refusals(ann))
+      == if status == "closed" { ("closed", 2, 1) } else { ("canceled", 3, 0) }
   })
 }
 

@@ -519,6 +519,15 @@ test "no call is filled for a disabled contractor" {
   expect if is_disabled { broken.contains("disabled contractor") } else { broken == "" }
 }
 
+test "the dispatch job may cancel a disabled contractor's call, but a member may not" {
+  (user, is_disabled) = (each("", "ann"), each(false, true))
+  var before = small_hall()
+  var tx = post_by_account(edit before, user, is_disabled), after = copy before
+  _ = after.calls.update("call", call => { call.stage = :canceled })
+  broken = first_broken(before, after, edit tx)
+  expect if is_disabled and user == "" { broken == "" } else { broken.contains("cancels") }
+}
+
 const top = Place { number: 1, since: Moment.epoch() }
 
 const first_refusal = Refusal {

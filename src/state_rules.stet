@@ -310,9 +310,11 @@ fn guard_calls(before: State, after: State, edit tx: Tx) {
       or was?.stage == call.stage
       or call.contractor == tx.user_id
       or tx.role >= dispatcher_role
+      or (tx.user_id.is_empty() and tx.members.get(call.contractor)?.disabled == true)
   })
 
-  kept_own_cancel = tx.keeps_rule("only its contractor or a dispatcher cancels a call", own_cancel)
+  kept_own_cancel =
+    tx.keeps_rule("only its contractor, a dispatcher or a lockout cancels a call", own_cancel)
   proved require kept_own_cancel
 
   within_quota = after.calls.all_changes(before.calls, (_, was, now) => {
@@ -453,7 +455,8 @@ fn guard_dispatches(before: State, after: State, edit tx: Tx) {
     tx.members.get(call.contractor)?.disabled != true
   })
 
-  tx.guard_rule("no call is filled for a disabled contractor", not_locked_out)
+  kept_not_locked_out = tx.keeps_rule("no call is filled for a disabled contractor", not_locked_out)
+  proved require kept_not_locked_out
 
   // Every new pass has to be part of a new dispatch, so that the next two rules see it.
   in_new_dispatch = after.passes.all_changes(before.passes, ((_, dispatch), _, _) => {
