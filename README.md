@@ -6,8 +6,8 @@ Members sign the out-of-work list. A contractor posts a call, members bid on it,
 closes the service fills it from the top of the list. A member can also say once, on a card, what work
 they'd take, and it bids for them. Everyone who was skipped can see why, and who was sent from behind
 them. The contractor reports hours, which count toward health coverage, and a member whose jobs were
-short gets their place back. In the first half of bidding the contractor may raise the pay, but never cut it.
-NOTES.md has the finer rules.
+short gets their place back. In the first half of bidding the contractor may raise the pay, but never
+cut it. NOTES.md has the finer rules.
 
 ## Running it
 
@@ -15,9 +15,9 @@ NOTES.md has the finer rules.
     ADMIN_NAME=hall ADMIN_PASSWORD='a long password' tmp/main
 
 It listens on `HOST` and `PORT` (127.0.0.1:8080) and keeps its data in `DATA` (data/). `ADMIN_NAME`
-is the first account, which alone appoints dispatchers. Anyone can sign up, but an account can do nothing
-until a dispatcher enrolls it. Anyone can also choose any login, even someone else's email address,
-so ask the person for theirs. In another shell:
+is the first account, which alone appoints dispatchers. Anyone can sign up, but an account can do
+nothing until a dispatcher enrolls it. Anyone can also choose any login, even someone else's email
+address, so ask the person for theirs. In another shell:
 
 ```sh
 api() { curl -s -X "$2" "127.0.0.1:8080$3" ${1:+-H "Authorization: Bearer $1"} ${4:+--json "$4"}; echo; }
@@ -138,17 +138,14 @@ is about their account, and a dispatcher who resets a password can sign in to th
 - **Cards** (src/cards.stet, src/bidding.stet, src/dispatch.stet). A card only sends you to a call
   that it covers, and that you've never withdrawn from or been sent to. A pass is never marked as a
   refusal if the card that you had when the call was posted rules it out, on a term that the hall
-  excuses and at the call's lowest pay. Changing your card later doesn't alter that.
+  excuses and at the call's posted pay. Changing your card later doesn't alter that.
   It's checked that you aren't passed over for having no bid when your card should bid, that a
   disabled account's card doesn't bid, and that only a marked pass costs a refusal. That a `DELETE`
   of a bid is stored as a withdrawal is only tested, as is `has_bid`.
-- **Cuts in pay** (src/bidding.stet, src/penalties.stet, src/dispatch.stet). A bid by hand never sends
-  you for less than the call paid when your bid arrived. That may be less than you saw, and your card
-  can still send you for less. A pass is never marked as a refusal if your bid by hand was at a higher
-  pay. Nor is it if you haven't withdrawn, and the card that you had at the latest cut covers the call
-  at its highest pay but not at its last.
-  It's checked that withdrawing after a cut keeps the excuse, that cuts are kept in order, and that
-  a cut excuses nobody else.
+- **Changes of pay** (src/calls.stet, src/bidding.stet, src/dispatch.stet). Every bid by hand that
+  counted before a change of pay still does, and every card that covered the call still covers it. A
+  bid by hand never sends you for less than the call paid when your bid arrived. On a call that an
+  earlier version cut, your card still can, and no new pass is marked as a refusal.
 - **Requests by name** (src/share.stet). A contractor's count of hires by name never exceeds its
   share of its counted hires. Every hire by name is added to that count, and requests are granted as
   far as it has room. That the counts match its jobs is checked.
@@ -187,12 +184,13 @@ lines in src/state_rules.stet):
 - A job's hours change by just as much as its days' hours do. Every change to a day's hours adds a
   report, with the true figure, earlier figure, author and time, and no report is ever rewritten.
 - A new call has terms in one of the hall's areas, or none if the hall has no areas.
-- Only its contractor changes a call's pay, and only while bidding is open. That leaves its closing
-  time, which is what orders the calls, and all its other terms as they were. Its posted, lowest and
-  highest pay are kept. A bid notes the pay that the call has when it arrives, and a job keeps the
-  pay that its call was filled at.
+- Only its contractor changes a call's pay, only upward, and only with at least half of
+  `bidding_seconds` left. That leaves its closing time, which is what orders the calls, and all its
+  other terms as they were. Its posted pay is kept, and so is whether it was ever cut. A bid notes the
+  pay that the call has when it arrives, and a job keeps the pay that its call was filled at.
+- No dispatch is made for a call whose contractor is disabled at that moment.
 - Only its member changes a card, which adds to their history, and the card that they had at the
-  latest call or cut is kept. Only the member withdraws from a call, and that's never undone.
+  latest call is kept. Only the member withdraws from a call, and that's never undone.
 - Every change to a member adds to their history. History, dispatches, passes, a call's terms other
   than pay and old versions of the rules are never rewritten, and no member or contractor is removed.
 - Only a dispatcher amends the rules. Only one who isn't a party to it changes a name, skills,
@@ -201,7 +199,8 @@ lines in src/state_rules.stet):
   time. A dispatcher who is neither of them may do all three. Once it has ended, only such a
   dispatcher lowers a day's hours.
 - A contractor posts their own calls, and a member makes their own bids. Only its contractor or a
-  dispatcher cancels a call, and only the member or a dispatcher gives up a place.
+  dispatcher cancels a call, or the server itself if that contractor is disabled. Only the member or
+  a dispatcher gives up a place.
 
 **Checked at run time,** on every change, by separate code that reads the stored rows, so that a
 change which fails isn't saved (the `guard_rule` lines in src/state_rules.stet and
@@ -211,7 +210,7 @@ src/history_rules.stet). These aren't proved, and don't look at rows that a chan
 - A member is only sent from the list, to a call that they bid on by hand or by card and qualify for,
   and that has room.
 - A missed bid is charged exactly when the hall counts them, the member qualified and was free to
-  bid, neither their card nor a cut in pay excused them, and someone behind them went in turn.
+  bid, their card didn't excuse them, the call was never cut, and someone behind them went in turn.
 - A place only moves as the rules say. Whenever a member's job or place changes, their jobs are
   added up again, and they have to be moved if that's due.
 - Playing back a change's history entries gives the member's new row, and each entry's numbers,
@@ -224,14 +223,14 @@ src/history_rules.stet). These aren't proved, and don't look at rows that a chan
 
 **Only tested:** that valid requests are accepted, that a change of pay stores the figure sent, that
 calls are filled in order and not before bidding closes, that nobody bids or withdraws after that,
-which reason is recorded when several are true, what the other replies say, and surviving crashes and
-a failing disk. No stored rule says who may sign a member onto the list, so that rests on the lookups
-above and on tests.
+that a lockout cancels just the calls that fall due during it, which reason is recorded when several
+are true, what the other replies say, and surviving crashes and a failing disk. No stored rule says
+who may sign a member onto the list, so that rests on the lookups above and on tests.
 - src/state.tests breaks each stored rule on purpose, and src/model.tests runs the server beside a
   plain model of the hall.
 - src/privacy.tests plays scenes with and without a member's hours, suspension, bar or card, and
   compares every byte that the others are sent.
 - A full list's refusal is tested in the gate on 10,000 rows. slow/longest_list.sh does that over
   HTTP, and fills the largest call from a full list, by hand and then from the largest cards. Each
-  takes about a second, or a second and a half after a cut in pay. Few of its members have past jobs,
-  which take time to add up for each one who is charged a missed bid.
+  takes about a second. Few of its members have past jobs, which take time to add up for each one who
+  is charged a missed bid.

@@ -1,4 +1,6 @@
 # Reviews
+The bug in the two reviews of 2027-01-09 has been fixed, and the owner has settled their questions.
+README.md and NOTES.md say what holds now.
 
 ## 2027-01-09, at 29d4ce3
 

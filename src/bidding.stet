@@ -2,8 +2,8 @@
 import ./cards { Card, covers, Term }
 import ./state { Bid, Call, State }
 
-// A bid by hand only counts while the call pays at least what it was made at. It always does,
-// unless an earlier version cut its pay.
+// A bid by hand only counts while the call pays at least what it was made at. It can only pay
+// less if an earlier version cut it.
 pub fn stands(bid: Bid, call: Call) -> Bool {
   claim result == pays_what_was_bid(call, bid)
 

@@ -80,8 +80,8 @@ test "each route keeps people's records apart" {
     :shared("POST /calls"),
     :shared_reply("GET /members/:id/passes"),
 
-    // A member's old card is keyed by the hall's latest call or cut, so it looks like a row of
-    // whoever made that. A stored rule says that only the member adds one.
+    // A member's old card is keyed by the hall's latest call, so it looks like a row of
+    // whoever posted that. A stored rule says that only the member adds one.
     :shared_table("past_cards"),
   ])
 }

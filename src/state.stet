@@ -277,7 +277,7 @@ pub fn State.contractor(self, id: Str) -> Contractor {
 
 pub fn State.call(self, id: Str) -> Call { @calls.get(id) else panic("calls are never removed") }
 
-// The id of the latest offer, which is a call or a cut in its pay. Later ones have later ids.
+// The id of the latest offer, which is a call or a saved cut in its pay. Later ones have later ids.
 pub fn State.latest_offer(self) -> Text? {
   claim every id: Text {
     if @calls.row(id) is not none { result is some(last) and id <= last }
