@@ -123,7 +123,6 @@ fn size_up(state: State, tx: Tx, call_id: Str, list: [Text]) -> List<Candidate> 
     member = state.member(id)
     has_bid = (bids.get((call_id, id)) is some(bid) and bidding.stands(bid, call))
       or (bidding.has_card_bid(state, call_id, call, id) and not is_locked_out(tx, id))
-    prove if has_bid { is_willing(state, call_id, id) }
     candidates.push(Candidate {
       standing: member.standing,
       is_barred: state.bars.has((call.contractor, id)),

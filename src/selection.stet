@@ -219,10 +219,13 @@ pub fn a_bid_would_have_won(list: [Candidate], openings: Size, tally: Tally, at:
   // There was a turn left when the list reached them, and their bid changes nothing ahead of them.
   spec granted = real_tally.by_name - tally.by_name
   prove every j in at..list.size { in_line(list[..at], granted) <= in_line(list[..j], granted) }
+
+  // So those in line ahead of them didn't use up the turns.
   prove in_line(list[..at], granted) < min(openings, able(list)) - granted
 
-  // If it wins the contractor another request, then all of them are granted, including theirs.
   spec other_granted = other_tally.by_name - tally.by_name
+
+  // If it wins the contractor another request, then all of them are granted, including theirs.
   prove other_granted == granted or (list[at].is_named and other_granted > requested(list))
   other_outcomes[at] is :sent(_)
 }
