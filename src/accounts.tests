@@ -1,5 +1,8 @@
 import server/scenarios { anonymous, as_user, kill, start, TestClient }
-import ./scenes { column, is_refused, listed, new_account, QuickHall, quick_hall, with_server }
+import ./scenes {
+  bid, close_bidding, column, is_refused, job_of, listed, new_account, new_member, Person,
+  post_call, QuickHall, quick_hall, with_server,
+}
 
 with scenarios
 
@@ -140,5 +143,45 @@ test "history tells of a lockout's start and end, and of no other change of acce
       if was is :disabled and now is not :disabled { told.insert(0, "account_enabled") }
       expect column(hall.get("/members/{ann.id}/history"), "event.type") == told
     }
+  })
+}
+
+test "who may appoint is checked before the account is looked up" {
+  with_server(() => {
+    (hall, dan) = (scenes.log_in("hall"), new_account("dan"))
+    _ = scenes.set_access(hall, dan, "dispatcher")
+    nobody = Person { id: "nobody", client: anonymous() }
+    expect is_refused(scenes.set_access(dan.client, nobody, "dispatcher"), 403, "not_allowed")
+    expect scenes.set_access(dan.client, nobody, "disabled").status() == 404
+    expect scenes.set_access(hall, nobody, "dispatcher").status() == 404
+  })
+}
+
+test "a disabled contractor who is appointed before their call closes has it filled" {
+  with_server(() => {
+    QuickHall { hall, ann, acme, .. } = quick_hall()
+    _ = scenes.set_access(hall, new_account("dan"), "dispatcher")
+    call = post_call(acme, 1, terms: "north/45/10")
+    expect scenes.set_access(hall, acme, "disabled").status() == 204
+    bid(call, [ann])
+    expect scenes.set_access(hall, acme, "dispatcher").status() == 204
+    close_bidding()
+
+    expect hall.get("/jobs/{job_of(ann)}").text_at("call") == call
+    expect dispatchers(hall, limit: 50) == ["hall", "acme", "dan"]
+  })
+}
+
+test "once an account's access is set, a repeat of its earlier write isn't sent the stored reply" {
+  with_server(() => {
+    hall = scenes.log_in("hall")
+    ann = new_member(hall, "ann")
+    repeater = ann.client.with_header("idempotency-key", "sign")
+    for _ in 0..2 {
+      expect repeater.post("/members/me/place", "").status() == 201
+    }
+
+    expect scenes.set_access(hall, ann, "ordinary").status() == 204
+    expect is_refused(repeater.post("/members/me/place", ""), 409, "already_done")
   })
 }

@@ -2,7 +2,7 @@ import tasks
 import server/scenarios { kill, start }
 import ./scenes {
   bid, CardHall, card_hall, close_bidding, finish_job, has_bid, is_refused, job_of, last_pass,
-  list_order, Person, post_call, put_card, refusals, refuse_job, with_server,
+  list_order, Person, post_call, put_card, QuickHall, quick_hall, refusals, refuse_job, with_server,
 }
 
 with scenarios
@@ -205,4 +205,30 @@ test "a missing skill is the reason, before a card that doesn't cover the call" 
     close_bidding()
     expect last_pass(ann) == "lacks_skill"
   })
+}
+
+test "has_bid follows each bid as a call is filled, reopened and canceled" {
+  with_server(() => {
+    QuickHall { ann, bob, cy, acme, .. } = quick_hall()
+    put_card(cy, `{"areas":["north"]}`)
+    call = post_call(acme, 1, terms: "north/45/10")
+    bid(call, [ann, bob])
+    expect bidders(call, [ann, bob, cy]) == ["ann", "bob", "cy"]
+    close_bidding()
+    expect bidders(call, [ann, bob, cy]) == ["bob"]
+    expect refuse_job(ann).status() == 200
+    expect bidders(call, [ann, bob, cy]) == ["bob", "cy"]
+
+    for _ in 0..2 {
+      canceled = acme.client.post("/calls/{call}/cancel", "")
+      expect canceled.status() == 200 and canceled.text_at("status") == "canceled"
+    }
+
+    expect bidders(call, [ann, bob, cy]) == ["bob"]
+  })
+}
+
+// The names of those who are told that they've bid.
+fn bidders(call: Str, members: [Person]) -> List<Text> {
+  members.filter(member => has_bid(member, call)).map(member => copy member.client.name)
 }

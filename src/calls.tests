@@ -1,8 +1,11 @@
 import server/scenarios { move_clock }
+import ./dispatch
+import ./job_routes
 import ./old_hall
+import ./returns
 import ./scenes {
   bid, change_pay, close_bidding, column, is_refused, job_of, listed, log_in, new_contractor,
-  new_member, north_and_south, post_call, with_server,
+  new_member, north_and_south, post_call, quick_hall, with_server,
 }
 
 with scenarios
@@ -69,6 +72,21 @@ test "a call names real members, once each, and no more than its headcount" {
 
     body = `{"description":"x","headcount":REST}`.replace("REST", rest).replace("ANN", ann.id)
     expect acme.client.post("/calls", body).status() == status
+  })
+}
+
+test "a call's names are checked first, then that it has terms, and then its area" {
+  with_server(() => {
+    acme = quick_hall().acme.client
+    for (rest, status, code) in [
+      (`"by_name":["x","y"]`, 400, "bad_names"),
+      (`"by_name":["x"]`, 422, "no_such_member"),
+      (`"by_name":[]`, 422, "terms_needed"),
+      (`"pay":45,"days":10`, 422, "no_such_area"),
+    ] {
+      body = `{"description":"x","headcount":1,"area":"east",REST}`.replace("REST", rest)
+      expect is_refused(acme.post("/calls", body), status, code)
+    }
   })
 }
 
@@ -178,4 +196,14 @@ test "a raise brings back a bid that a saved cut took away, and the call stays o
   call = after.call("call")
   expect has_bid(after, "call", call, "ann") == (pay == 45) and has_bid(after, "call", call, "cy")
   expect call.past_pay?.last_cut == "cut"
+}
+
+test "bids and jobs that were saved with no pay are at the posted pay, through a raise" {
+  reopened = returns.refuse_saved(old_hall.before_pay_could_change(), "bob")
+  raised = old_hall.changed(reopened, "acme", (state, _) => set_pay(edit state, "call", 50, 1m))
+  (hall, _) = dispatch.fill_saved(raised)
+  jobs = hall.jobs.all().to_list().map(((id, job)) => job_routes.view(hall, id, job))
+  expect jobs.map(job => "{job.member} {job.pay else panic("the call has terms")}").sorted()
+    == ["ann 45.00", "bob 45.00", "cy 50.00"]
+  expect hall.call("call").terms?.pay == Pay(50) and hall.call("call").posted_pay() == Pay(45)
 }

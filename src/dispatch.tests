@@ -175,10 +175,11 @@ test "someone whom saved data leaves misplaced is put right by a missed bid that
   expect old_hall.puts_right(hall, "", (state, tx) => fill(edit state, edit tx, "call"))
 }
 
-// Fills the call, and returns the hall and its one job.
-fn fill_saved(hall: State) -> (State, Job) {
+// Fills the call, and returns the hall and its one new job.
+pub fn fill_saved(hall: State) -> (State, Job) {
   after = old_hall.changed(hall, "", (state, tx) => fill_next(edit state, edit tx, "call"))
-  [job] = after.jobs.all().values() else panic("one member is sent")
+  [(_, job)] = after.jobs.all().to_list().filter(((id, _)) => not hall.jobs.has(id))
+    else panic("one member is sent")
   (after, job)
 }
 

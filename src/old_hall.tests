@@ -57,35 +57,44 @@ pub fn misplaced(is_away: Bool) -> State {
 
 fn add_job(edit hall: State, id: Str, held: Place, hours: DayHours, take stage: JobStage) {
   hall.shifts.put(("ann", time.date(Moment.epoch()), id), Shift { job: id, hours })
-  hall.jobs.put(id, Job {
+  job = sent_job("ann", held)
+  hall.jobs.put(id, Job { ..job, dispatch: "run {id}", stage, has_worked: hours > 0, hours })
+}
+
+fn sent_job(member: Str, held: Place) -> Job {
+  Job {
     call: "call",
-    dispatch: "run {id}",
+    dispatch: "run",
     contractor: "acme",
-    member: "ann",
+    member,
     route: :in_turn,
     share_period: 0,
     position: 1,
     held,
     sent_at: Moment.epoch(),
     hour_limit: 20,
-    stage,
-    has_worked: hours > 0,
-    hours,
-  })
+  }
 }
 
-// Ann, Bob and Cy are listed in that order. Acme's call was posted at 45, Ann bid on it, it was cut
-// to 35, and then Cy bid. It's open for another minute.
-pub fn after_cut() -> State {
-  var hall = State { last_place_number: 3, last_cut: "cut" }
-  (at, closes_at) = (Moment.epoch(), Moment.epoch() + 1m)
-  policy = Policy { areas: ["north"], bidding_seconds: 60 }
-  hall.policies.put(1, Adopted { policy, at, by: "hall" })
+// Ann, Bob and Cy are listed in that order, and bidding lasts a minute.
+fn three_listed() -> State {
+  var hall = State { last_place_number: 3 }
+  policy = Policy { areas: ["north"], bidding_seconds: 60, short_job_hours: 20 }
+  hall.policies.put(1, Adopted { policy, at: Moment.epoch(), by: "hall" })
   hall.contractors.put("acme", Contractor { name: "Acme", tally: Tally(0) })
   for index, name in ["ann", "bob", "cy"] {
     hall.members.put(name, Member { name, skills: [], status: :waiting(place(index + 1)) })
   }
 
+  hall
+}
+
+// Acme's call was posted at 45, Ann bid on it, it was cut to 35, and then Cy bid. It's open for
+// another minute.
+pub fn after_cut() -> State {
+  var hall = three_listed()
+  (at, closes_at) = (Moment.epoch(), Moment.epoch() + 1m)
+  hall.last_cut = "cut"
   hall.calls.put("call", Call {
     contractor: "acme",
     description: "Deck",
@@ -100,6 +109,31 @@ pub fn after_cut() -> State {
 
   hall.bids.put(("call", "ann"), Bid { at, pay: 45 })
   hall.bids.put(("call", "cy"), Bid { at, pay: 35 })
+  hall
+}
+
+// No bid or job has a pay. All three bid on Acme's call for two at 45, and Ann and Bob were sent,
+// to jobs that have their ids.
+pub fn before_pay_could_change() -> State {
+  var hall = three_listed()
+  at = Moment.epoch()
+  hall.calls.put("call", Call {
+    contractor: "acme",
+    description: "Deck",
+    skills: [],
+    headcount: 2,
+    by_name: [],
+    posted_at: at,
+    stage: :closed,
+    terms: CallTerms { area: "north", pay: 45, days: 10 },
+  })
+
+  for index, id in ["ann", "bob"] {
+    hall.jobs.put(id, sent_job(id, place(index + 1)))
+    hall.members.put(id, Member { ..hall.member(id), status: :on_job(id) })
+  }
+
+  hall.bids.put(("call", "cy"), Bid { at, pay: none })
   hall
 }
 

@@ -4,7 +4,8 @@ import server/scenarios { checkpoint, move_clock }
 import ./scenes {
   CardHall, card_hall, change_pay, finish_job, last_pass, put_card, Person, bid, close_bidding,
   column, hire, is_refused, job_of, list_order, listed, log_in, new_contractor, post_call, refusals,
-  refuse_job, report_hours, today, with_server, work_a_day,
+  refuse_job, report_hours, today, with_server, work_a_day, job_pay, QuickHall, quick_hall,
+  set_access,
 }
 
 with scenarios
@@ -287,5 +288,44 @@ test "a card that's changed as a call is posted counts if it was saved first" {
     (some(changed), some(posted)) =
       (time.parse(changed_at), time.parse(posted_at)) else panic("they're times")
     expect changed == posted or refusals(ann) == if changed < posted { 0 } else { 1 }
+  })
+}
+
+test "a disabled member's pass lists the terms that their card failed, but isn't a refusal" {
+  with_server(() => {
+    QuickHall { hall, ann, bob, cy, acme } = quick_hall()
+    _ = hall.patch("/rules", `{"card_excuses":[]}`)
+    for member in [ann, bob] { put_card(member, `{"areas":["north"],"min_pay":50}`) }
+    expect set_access(hall, ann, "disabled").status() == 204
+    bid(post_call(acme, 1, terms: "north/45/10"), [cy])
+    close_bidding()
+
+    expect list_order(hall) == ["ann", "bob"]
+    expect last_pass(Person { id: ann.id, client: hall }) == `outside_card ["pay"]`
+    expect last_pass(bob) == `outside_card ["pay"], a refusal`
+  })
+}
+
+test "a second refusal doesn't restart a reopened call's bidding, and each costs only one" {
+  with_server(() => {
+    QuickHall { hall, ann, bob, cy, acme } = quick_hall()
+    call = post_call(acme, 2, terms: "north/45/10")
+    bid(call, [ann, bob, cy])
+    close_bidding()
+    expect refuse_job(ann).status() == 200
+    closes_at = hall.get("/calls/{call}").text_at("closes_at")
+    move_clock(40s)
+    expect refuse_job(bob).status() == 200
+    expect hall.get("/calls/{call}").text_at("closes_at") == closes_at
+    expect is_refused(change_pay(acme, call, "50"), 409, "pay_fixed")
+    close_bidding()
+
+    filled = hall.get("/calls/{call}")
+    expect job_pay(cy) == "45.00"
+    expect filled.text_at("status") == "closed" and filled.int_at("hired") == 1
+    for member in [ann, bob] {
+      expect member.client.get("/members/me/passes").int_at("items.size") == 1
+      expect last_pass(member) == "no_bid" and refusals(member) == 1
+    }
   })
 }

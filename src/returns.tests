@@ -277,6 +277,12 @@ test "a job with hours may end with grounds or without" {
   })
 }
 
+// Returns the hall after a member refuses the job that has their id.
+pub fn refuse_saved(hall: State, member: Str) -> State {
+  job = hall.jobs.get(member) else panic("they're on it")
+  old_hall.changed(hall, member, (state, tx) => { _ = turn_down(edit state, edit tx, member, job) })
+}
+
 test "someone whom saved data leaves misplaced is put right at their next ending or refusal" {
   hall = old_hall.misplaced(is_away: true)
   job = hall.jobs.get("c") else panic("she's on it")

@@ -4,7 +4,7 @@ import ./old_hall
 import ./scenes {
   bid, close_bidding, column, hire, is_refused, job_of, list_order, listed, log_in, new_contractor,
   correct_hours, list_order, post_call, QuickHall, quick_hall, report_hours, sign_up, today,
-  with_server, work_a_day,
+  with_server, work_a_day, finish_job,
 }
 
 with scenarios
@@ -237,5 +237,41 @@ test "someone whom saved data leaves misplaced is put right by a report, even of
   job = hall.jobs.get("b") else panic("she has had it")
   expect old_hall.puts_right(hall, "acme", (state, tx) => {
     _ = save_hours(edit state, edit tx, "b", job, time.date(tx.now), 4)
+  })
+}
+
+test "hours that are corrected to 0 still count as work begun" {
+  with_server(() => {
+    QuickHall { hall, ann, acme, .. } = quick_hall()
+    bid(post_call(acme, 1, terms: "north/45/10"), [ann])
+    close_bidding()
+    job = job_of(ann)
+    for hours in ["0.01", "0"] {
+      expect report_hours(acme, job, today(), hours).status() == 200
+    }
+
+    shown = ann.client.get("/jobs/{job}")
+    expect shown.text_at("status") == "working" and shown.json_at("hours") == "0.00"
+    expect acme.client.get("/contractors/me").int_at("hires_from_list") == 1
+    for by in [ann.client, hall] {
+      expect is_refused(by.post("/jobs/{job}/refuse", ""), 409, "job_begun")
+    }
+  })
+}
+
+test "a contractor can't undo a dispatcher's correction, and one to 0 hours needs no grounds" {
+  with_server(() => {
+    QuickHall { hall, ann, acme, .. } = quick_hall()
+    bid(post_call(acme, 1, terms: "north/45/10"), [ann])
+    close_bidding()
+    job = job_of(ann)
+    finish_job(acme, ann)
+
+    expect correct_hours(hall, job, today(), "20").status() == 200
+    expect list_order(hall) == ["bob", "cy", "ann"]
+    expect is_refused(report_hours(acme, job, today(), "8"), 403, "dispatcher_needed")
+    expect correct_hours(hall, job, today(), "0").status() == 200
+    expect list_order(hall) == ["ann", "bob", "cy"]
+    expect hall.get("/jobs/{job}").json_at("grounds") == "null"
   })
 }
