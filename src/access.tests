@@ -1,32 +1,28 @@
 import server/scenarios { move_clock, TestClient }
 import ./scenes {
-  bid, close_bidding, column, hire, is_refused, job_of, listed, log_in, new_contractor, Person,
-  post_call, rained_out, refuse_job, report_hours, sign_up, today, with_server, work_a_day,
+  bid, close_bidding, hire, listed, log_in, new_contractor, post_call, rained_out, refuse_job,
+  report_hours, set_access, today, with_server, work_a_day,
 }
 
 with scenarios
-
-fn appoint(hall: TestClient, person: Person) {
-  expect hall.put("/accounts/{person.id}/access", `{"access":"dispatcher"}`).status() == 204
-}
 
 test "a dispatcher who is a member can't cut their own hours, but can look after others" {
   with_server(() => {
     hall = log_in("hall")
     (ann, bob, acme) = (listed(hall, "ann"), listed(hall, "bob"), new_contractor(hall, "acme"))
-    appoint(hall, ann)
+    expect set_access(hall, ann, "dispatcher").status() == 204
     job = hire(acme, ann)
-    _ = report_hours(acme, job, today(), "24")
+    _ = report_hours(acme.client, job, today(), "24")
     bar: Text = "/contractors/{acme.id}/bars/{ann.id}"
     _ = hall.put(bar, `{"grounds":"No harness"}`)
 
-    expect report_hours(ann, job, today(), "2").status() == 403
+    expect report_hours(ann.client, job, today(), "2").status() == 403
     expect ann.client.post("/jobs/{job}/end", "").status() == 403
     expect ann.client.patch("/members/{ann.id}", `{"skills":["welding"]}`).status() == 403
     expect ann.client.delete(bar).status() == 403
 
     expect ann.client.patch("/members/{bob.id}", `{"skills":["welding"]}`).status() == 200
-    expect report_hours(ann, hire(acme, bob), today(), "2").status() == 200
+    expect report_hours(ann.client, hire(acme, bob), today(), "2").status() == 200
   })
 }
 
@@ -38,7 +34,10 @@ fn try_changes(is_member: Bool, is_dispatcher: Bool) -> List<Text> {
     hall = log_in("hall")
     (ann, acme) = (listed(hall, "ann"), new_contractor(hall, "acme"))
     caller = if is_member { ann } else { acme }
-    if is_dispatcher { appoint(hall, caller) }
+    if is_dispatcher {
+      expect set_access(hall, caller, "dispatcher").status() == 204
+    }
+
     job = hire(acme, ann)
     move_clock(25h)
     own: Text = if is_member { "/members" } else { "/contractors" }
@@ -51,7 +50,7 @@ fn try_changes(is_member: Bool, is_dispatcher: Bool) -> List<Text> {
       client.delete(bar),
       client.patch("{own}/{caller.id}", `{"name":"Another"}`),
       client.post("/jobs/{job}/refuse", ""),
-      report_hours(caller, job, today(), "8"),
+      report_hours(caller.client, job, today(), "8"),
       client.post("/jobs/{job}/end", rained_out),
     ])
 
@@ -73,7 +72,7 @@ test "a dispatcher keeps an ordinary member's rights" {
   with_server(() => {
     hall = log_in("hall")
     (ann, acme) = (listed(hall, "ann"), new_contractor(hall, "acme"))
-    appoint(hall, ann)
+    expect set_access(hall, ann, "dispatcher").status() == 204
     _ = hire(acme, ann)
     expect refuse_job(ann).status() == 200
     expect ann.client.delete("/members/me/place").status() == 204
@@ -85,7 +84,7 @@ test "a dispatcher can't enroll themselves, or reset their own password or acces
   with_server(() => {
     hall = log_in("hall")
     ann = listed(hall, "ann")
-    appoint(hall, ann)
+    expect set_access(hall, ann, "dispatcher").status() == 204
     path: Text = each("/members", "/contractors")
     expect hall.post(path, `{"login":"hall","name":"Me"}`).status() == 403
     expect ann.client.post(path, `{"login":"ann","name":"Me"}`).status() == 403
@@ -93,7 +92,7 @@ test "a dispatcher can't enroll themselves, or reset their own password or acces
 
     expect ann.client.put("/accounts/{ann.id}/password", `{"password":"a long one"}`).status()
       == 403
-    expect ann.client.put("/accounts/{ann.id}/access", `{"access":"disabled"}`).status() == 403
+    expect set_access(ann.client, ann, "disabled").status() == 403
   })
 }
 

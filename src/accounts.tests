@@ -1,7 +1,7 @@
 import server/scenarios { anonymous, as_user, kill, start, TestClient }
 import ./scenes {
-  bid, close_bidding, column, is_refused, job_of, listed, new_account, new_member, Person,
-  post_call, QuickHall, quick_hall, with_server,
+  bid, close_bidding, column, is_refused, job_of, listed, sign_up, new_member, Person, post_call,
+  QuickHall, quick_hall, with_server,
 }
 
 with scenarios
@@ -10,22 +10,21 @@ test "the admin appoints and dismisses a dispatcher, who can't turn on them" {
   with_server(() => {
     joined = anonymous().post("/join", `{"name":"dee","password":"dee password"}`)
     admin = anonymous().post("/login", `{"name":"hall","password":"hall password"}`)
-    (dee, hall) = (as_user("dee").with_login(joined), as_user("hall").with_login(admin))
-    path: Text = "/accounts/{joined.text_at("id")}/access"
-    expect dee.put(path, `{"access":"dispatcher"}`).status() == 403
-    expect hall.put(path, `{"access":"dispatcher"}`).status() == 204
-    expect dee.get("/contractors").status() == 200
-    expect dee.put("/accounts/{admin.text_at("id")}/access", `{"access":"disabled"}`).status()
-      == 403
+    dee = Person { id: joined.text_at("id"), client: as_user("dee").with_login(joined) }
+    hall = Person { id: admin.text_at("id"), client: as_user("hall").with_login(admin) }
+    expect scenes.set_access(dee.client, dee, "dispatcher").status() == 403
+    expect scenes.set_access(hall.client, dee, "dispatcher").status() == 204
+    expect dee.client.get("/contractors").status() == 200
+    expect scenes.set_access(dee.client, hall, "disabled").status() == 403
 
-    expect hall.put(path, `{"access":"ordinary"}`).status() == 204
-    expect dee.get("/contractors").status() == 403
+    expect scenes.set_access(hall.client, dee, "ordinary").status() == 204
+    expect dee.client.get("/contractors").status() == 403
   })
 }
 
 test "a dispatcher can't appoint another, but can disable them and let them back in" {
   with_server(() => {
-    (hall, dan, eve) = (scenes.log_in("hall"), new_account("dan"), new_account("eve"))
+    (hall, dan, eve) = (scenes.log_in("hall"), sign_up("dan"), sign_up("eve"))
     expect scenes.set_access(hall, dan, "dispatcher").status() == 204
     expect is_refused(scenes.set_access(dan.client, eve, "dispatcher"), 403, "not_allowed")
     expect eve.client.get("/contractors").status() == 403
@@ -52,7 +51,7 @@ fn dispatchers(reader: TestClient, limit: Int) -> List<Text> {
 test "the dispatchers, and nobody else, can list the dispatchers" {
   with_server(() => {
     QuickHall { hall, ann, acme, .. } = quick_hall()
-    (dan, eve) = (new_account("dan"), new_account("eve"))
+    (dan, eve) = (sign_up("dan"), sign_up("eve"))
     for _ in 0..2 { _ = scenes.set_access(hall, dan, "dispatcher") }
     for reader in [hall, dan.client] {
       for limit in [1, 2, 50] { expect dispatchers(reader, limit) == ["hall", "dan"] }
@@ -70,7 +69,7 @@ test "the dispatchers, and nobody else, can list the dispatchers" {
 
 test "dismissing the last dispatcher on a page doesn't lose the next" {
   with_server(() => {
-    (hall, dan, eve) = (scenes.log_in("hall"), new_account("dan"), new_account("eve"))
+    (hall, dan, eve) = (scenes.log_in("hall"), sign_up("dan"), sign_up("eve"))
     for person in [eve, dan] { _ = scenes.set_access(hall, person, "dispatcher") }
     next = hall.get("/dispatchers?limit=2").text_at("next")
     _ = scenes.set_access(hall, dan, "disabled")
@@ -81,7 +80,7 @@ test "dismissing the last dispatcher on a page doesn't lose the next" {
 // Eve's account is saved just as it would be if Dan had appointed her, as he once could.
 test "a dismissed dispatcher can't be brought back by another" {
   with_server(() => {
-    (hall, dan, eve) = (scenes.log_in("hall"), new_account("dan"), new_account("eve"))
+    (hall, dan, eve) = (scenes.log_in("hall"), sign_up("dan"), sign_up("eve"))
     for person in [dan, eve] { _ = scenes.set_access(hall, person, "dispatcher") }
     kill()
     start([])
@@ -98,7 +97,7 @@ test "a dismissed dispatcher can't be brought back by another" {
 
 test "a dispatcher can't dismiss another, or take over their account" {
   with_server(() => {
-    (hall, dan, eve) = (scenes.log_in("hall"), new_account("dan"), new_account("eve"))
+    (hall, dan, eve) = (scenes.log_in("hall"), sign_up("dan"), sign_up("eve"))
     for person in [dan, eve] { _ = scenes.set_access(hall, person, "dispatcher") }
     for level in Access.all {
       expect scenes.set_access(dan.client, eve, level.name).status() == 403
@@ -114,9 +113,9 @@ test "a member who is locked out keeps their place, and sees what was done to th
   with_server(() => {
     hall = scenes.log_in("hall")
     ann = listed(hall, "ann")
-    expect hall.put("/accounts/{ann.id}/access", `{"access":"disabled"}`).status() == 204
+    expect scenes.set_access(hall, ann, "disabled").status() == 204
     expect ann.client.get("/members/me").status() == 401
-    expect hall.put("/accounts/{ann.id}/access", `{"access":"ordinary"}`).status() == 204
+    expect scenes.set_access(hall, ann, "ordinary").status() == 204
     expect hall.put("/accounts/{ann.id}/password", `{"password":"only for today"}`).status() == 204
 
     back = as_user("ann")
@@ -137,8 +136,7 @@ test "history tells of a lockout's start and end, and of no other change of acce
     ann = listed(hall, "ann")
     var told: List<Text> = ["signed_list", "record_changed"]
     for (was, now) in [(Access.ordinary, first), (first, second)] {
-      body = json.object().put("access", now.name).finish()
-      expect hall.put("/accounts/{ann.id}/access", body).status() == 204
+      expect scenes.set_access(hall, ann, now.name).status() == 204
       if was is not :disabled and now is :disabled { told.insert(0, "account_disabled") }
       if was is :disabled and now is not :disabled { told.insert(0, "account_enabled") }
       expect column(hall.get("/members/{ann.id}/history"), "event.type") == told
@@ -148,7 +146,7 @@ test "history tells of a lockout's start and end, and of no other change of acce
 
 test "who may appoint is checked before the account is looked up" {
   with_server(() => {
-    (hall, dan) = (scenes.log_in("hall"), new_account("dan"))
+    (hall, dan) = (scenes.log_in("hall"), sign_up("dan"))
     _ = scenes.set_access(hall, dan, "dispatcher")
     nobody = Person { id: "nobody", client: anonymous() }
     expect is_refused(scenes.set_access(dan.client, nobody, "dispatcher"), 403, "not_allowed")
@@ -160,7 +158,7 @@ test "who may appoint is checked before the account is looked up" {
 test "a disabled contractor who is appointed before their call closes has it filled" {
   with_server(() => {
     QuickHall { hall, ann, acme, .. } = quick_hall()
-    _ = scenes.set_access(hall, new_account("dan"), "dispatcher")
+    _ = scenes.set_access(hall, sign_up("dan"), "dispatcher")
     call = post_call(acme, 1, terms: "north/45/10")
     expect scenes.set_access(hall, acme, "disabled").status() == 204
     bid(call, [ann])

@@ -2,7 +2,8 @@ import tasks
 import server/scenarios { kill, start }
 import ./scenes {
   bid, CardHall, card_hall, close_bidding, finish_job, has_bid, is_refused, job_of, last_pass,
-  list_order, Person, post_call, put_card, QuickHall, quick_hall, refusals, refuse_job, with_server,
+  list_order, Person, post_call, put_card, QuickHall, quick_hall, refusals, refuse_job, set_access,
+  with_server,
 }
 
 with scenarios
@@ -105,7 +106,7 @@ test "a disabled account's card doesn't bid, but its bid by hand stands" {
     call = post_call(acme, 1, terms: "north/50/10")
     is_by_hand = each(false, true)
     if is_by_hand { bid(call, [ann]) }
-    _ = hall.put("/accounts/{ann.id}/access", `{"access":"disabled"}`)
+    _ = set_access(hall, ann, "disabled")
     close_bidding()
     expect list_order(hall) == [if is_by_hand { "bob" } else { "ann" }]
     if is_by_hand { return }

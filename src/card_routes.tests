@@ -1,8 +1,8 @@
 import server/scenarios { anonymous }
 import ./old_hall
 import ./scenes {
-  column, is_refused, listed, log_in, new_contractor, north_and_south, put_card, sign_up,
-  with_server,
+  column, is_refused, listed, log_in, new_contractor, north_and_south, put_card, set_access,
+  sign_up, with_server,
 }
 
 with scenarios
@@ -74,7 +74,7 @@ test "only its member changes a card, and only they and the dispatchers read it"
       (hall, 200, 403),
       (bob.client, 404, 404),
       (acme.client, 404, 404),
-      (sign_up("stranger"), 404, 404),
+      (sign_up("stranger").client, 404, 404),
       (anonymous(), 401, 401),
     ] {
       expect other.get(path).status() == reading
@@ -90,7 +90,7 @@ test "only its member changes a card, and only they and the dispatchers read it"
     }
 
     // Being a dispatcher doesn't take that right away.
-    _ = hall.put("/accounts/{ann.id}/access", `{"access":"dispatcher"}`)
+    _ = set_access(hall, ann, "dispatcher")
     expect ann.client.put(path, `{"areas":["south"]}`).status() == 200
   })
 }

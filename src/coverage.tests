@@ -17,14 +17,14 @@ test "coverage counts every job's hours by the month worked, until that month dr
 
     move_clock(day * 28)
     (acme_again, ann_again) = (Person { ..acme, client: log_in("acme") }, log_in("ann"))
-    _ = report_hours(acme_again, job, "2027-03-31", "10")
-    _ = report_hours(acme_again, job, "2027-04-01", "11.5")
+    _ = report_hours(acme_again.client, job, "2027-03-31", "10")
+    _ = report_hours(acme_again.client, job, "2027-04-01", "11.5")
     short = ann_again.get("/members/me/coverage")
     expect column(short, "month", list: "months") == ["2027-03", "2027-04"]
     expect short.json_at("months.0.hours") == "18.00" and short.json_at("months.1.hours") == "11.50"
     expect short.json_at("hours_to_go") == "0.50" and short.json_at("is_met") == "false"
 
-    _ = report_hours(acme_again, job, "2027-04-01", "12")
+    _ = report_hours(acme_again.client, job, "2027-04-01", "12")
     expect ann_again.get("/members/me/coverage").json_at("is_met") == "true"
     expect ann_again.get("/members/me/coverage?through=2027-05").json_at("hours") == "12.00"
     expect acme_again.client.get("/members/{ann.id}/coverage").status() == 404

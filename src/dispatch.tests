@@ -4,8 +4,8 @@ import server/scenarios { kill, move_clock, start, wait }
 import ./cards { Card }
 import ./old_hall
 import ./scenes {
-  bid, close_bidding, column, is_refused, list_order, listed, log_in, move_past_posting,
-  new_contractor, post_call, job_of, put_card, QuickHall, quick_hall, refusals, refuse_job,
+  bid, close_bidding, column, is_refused, job_of, listed, list_order, log_in, move_clock_to,
+  new_contractor, post_call, posted_at, put_card, QuickHall, quick_hall, refusals, refuse_job,
   set_access, with_server,
 }
 import ./share { Tally }
@@ -97,7 +97,7 @@ test "a lockout only cancels the calls that fall due during it" with scenarios {
     _ = set_access(hall, acme, "disabled")
 
     // If the clock jumps, Acme is back in before the dispatch job has come to the first call.
-    if each(true, false) { wait(40s) } else { move_past_posting(hall, first, 70s) }
+    if each(true, false) { wait(40s) } else { move_clock_to(posted_at(hall, first) + 70s) }
     _ = set_access(hall, acme, "ordinary")
     close_bidding()
 

@@ -23,7 +23,7 @@ fn set_up_customer(name: Str) -> Customer {
     bid(post_call(firm, 1, ["{name}"], by_name: [second], terms: "north/40/5"), [second])
     wait(5s)
     if round == 0 {
-      _ = report_hours(firm, job_of(second), today(), "8")
+      _ = report_hours(firm.client, job_of(second), today(), "8")
       _ = firm.client.post("/jobs/{job_of(second)}/end", "")
     } else if round == 1 {
       _ = refuse_job(second)
@@ -40,7 +40,7 @@ fn set_up_customer(name: Str) -> Customer {
   _ = second.client.get("/members/{second.id}/jobs")
   _ = second.client.get("/members/{second.id}/card")
   passwords = json.object().put("old_password", "{name}-c password").put("password", "{name} anew")
-  _ = sign_up("{name}-c").put("/password", passwords.finish())
+  _ = sign_up("{name}-c").client.put("/password", passwords.finish())
   _ = (first.client.delete("/members/me/place"), first.client.post("/members/me/place", ""))
   spare = log_in("{name}-a")
   Customer {

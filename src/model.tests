@@ -5,8 +5,8 @@ import json
 import random
 import server/scenarios { kill, move_clock, start, TestClient, wait }
 import ./scenes {
-  change_pay, column, correct_hours, has_bid, is_refused, job_of, job_pay, list_order, listed,
-  log_in, new_contractor, Person, north_and_south, post_call, put_card, refuse_job, report_hours,
+  change_pay, column, has_bid, is_refused, job_of, job_pay, listed, list_order, log_in,
+  new_contractor, north_and_south, Person, post_call, put_card, refuse_job, report_hours,
   with_server,
 }
 
@@ -332,7 +332,7 @@ fn go_on_with_job(hall: Hall, edit model: Model, edit rng: random.Rng, who: Size
   }
 
   (job, hours) = (job_of(hall.members[who]), 5 * (1 + rng.below(3)))
-  expect report_hours(hall.firm, job, work_date, "{hours}").status() == 200
+  expect report_hours(hall.firm.client, job, work_date, "{hours}").status() == 200
   if work.hours == 0 and not work.is_by_name { model.from_list += 1 }
   model.workers[who].all_hours += hours - work.hours
   model.workers[who].work = Work { ..work, hours }
@@ -354,10 +354,10 @@ fn correct_past_job(hall: Hall, edit model: Model, edit rng: random.Rng, who: Si
 
   edit worker = model.workers[who]
   (at, hours) = (count - 1 - rng.below(min(count, 4)), 5 * rng.below(5))
-  var reply = report_hours(hall.firm, worker.past_jobs[at].id, work_date, "{hours}")
+  var reply = report_hours(hall.firm.client, worker.past_jobs[at].id, work_date, "{hours}")
   if hours < worker.past_jobs[at].hours {
     expect is_refused(reply, 403, "dispatcher_needed")
-    reply = correct_hours(hall.dispatcher, worker.past_jobs[at].id, work_date, "{hours}")
+    reply = report_hours(hall.dispatcher, worker.past_jobs[at].id, work_date, "{hours}")
   }
 
   expect reply.status() == 200

@@ -4,8 +4,8 @@ import tasks
 import server/scenarios { anonymous, kill, move_clock, Reply, start, wait }
 import ./scenes {
   bid, CardHall, change_pay, close_bidding, column, has_bid, is_refused, job_of, job_pay, last_pass,
-  move_past_posting, new_contractor, pay_hall, Person, QuickHall, quick_hall, post_call, put_card,
-  refusals, refuse_job, sign_up, with_server,
+  move_clock_to, new_contractor, pay_hall, post_call, posted_at, put_card, QuickHall, quick_hall,
+  refusals, refuse_job, set_access, sign_up, with_server,
 }
 
 with scenarios
@@ -55,7 +55,7 @@ test "a cut of one cent can't pick the hire, even on a reopened call" {
     expect change_pay(acme, call, "45").status() == 200
     bid(call, [ann, bob])
     expect is_refused(change_pay(acme, call, "44.99"), 409, "pay_cut")
-    move_past_posting(hall, call, 59s)
+    move_clock_to(posted_at(hall, call) + 59s)
     expect is_refused(change_pay(acme, call, "44.99"), 409, "pay_cut")
     close_bidding()
     expect job_pay(ann) == "45.00"
@@ -72,7 +72,7 @@ test "a raise has to leave half of the bidding, so that the others have time to 
   with_server(() => {
     QuickHall { hall, ann, acme, .. } = quick_hall()
     call = post_call(acme, 1, terms: "north/5/10")
-    move_past_posting(hall, call, 30s)
+    move_clock_to(posted_at(hall, call) + 30s)
     expect change_pay(acme, call, "6").status() == 200
     move_clock(1s)
     expect is_refused(change_pay(acme, call, "60"), 409, "pay_fixed")
@@ -101,7 +101,7 @@ test "the time for a raise goes by the hall's rule as it then stands" {
       (61, 29_600ms, false),
     )
     _ = hall.patch("/rules", "\{\"bidding_seconds\":{seconds}}")
-    move_past_posting(hall, call, delay)
+    move_clock_to(posted_at(hall, call) + delay)
     raised = change_pay(acme, call, "6")
     expect if is_in_time { raised.status() == 200 } else { is_refused(raised, 409, "pay_fixed") }
     expect is_refused(change_pay(acme, call, "4"), 409, "pay_cut")
@@ -187,7 +187,7 @@ test "only its contractor changes a call's pay, to a good one, until it's cancel
     }
 
     expect acme.client.patch("/calls/{call}", "\{}").status() == 400
-    (rival, stranger) = (new_contractor(hall, "rival").client, sign_up("stranger"))
+    (rival, stranger) = (new_contractor(hall, "rival").client, sign_up("stranger").client)
     for body in [`{"pay":40}`, `{"pay":35}`, `{"pay":0}`] {
       callers = [ann.client, rival, stranger, hall, anonymous()]
       expect callers.map(it => it.patch("/calls/{call}", body).status())
@@ -206,7 +206,7 @@ test "only its contractor changes a call's pay, to a good one, until it's cancel
 test "a contractor who is a dispatcher may change their own call's pay" {
   with_server(() => {
     CardHall { hall, acme, .. } = pay_hall()
-    expect hall.put("/accounts/{acme.id}/access", `{"access":"dispatcher"}`).status() == 204
+    expect set_access(hall, acme, "dispatcher").status() == 204
     call = post_call(acme, 1, terms: "north/35/10")
     expect pays(change_pay(acme, call, "1000")) == "1000.00 35.00"
   })

@@ -1,11 +1,10 @@
 import tasks
-import time
 import server/scenarios { checkpoint, move_clock }
 import ./scenes {
-  CardHall, card_hall, change_pay, finish_job, last_pass, put_card, Person, bid, close_bidding,
-  column, hire, is_refused, job_of, list_order, listed, log_in, new_contractor, post_call, refusals,
-  refuse_job, report_hours, today, with_server, work_a_day, job_pay, QuickHall, quick_hall,
-  set_access,
+  bid, CardHall, card_hall, change_pay, close_bidding, column, finish_job, hire, is_refused, job_of,
+  job_pay, last_pass, listed, list_order, log_in, move_clock_to, new_contractor, Person, post_call,
+  put_card, QuickHall, quick_hall, refusals, refuse_job, report_hours, set_access, time_at,
+  with_server, work_a_day,
 }
 
 with scenarios
@@ -73,7 +72,7 @@ test "a job is either refused or worked, when both are tried at once" {
       only: [],
       () => tasks.all(
         () => ann.client.post("/jobs/{job}/refuse", ""),
-        () => report_hours(acme, job, "2027-03-02", "8"),
+        () => report_hours(acme.client, job, "2027-03-02", "8"),
       ),
     )
 
@@ -85,20 +84,17 @@ test "a job is either refused or worked, when both are tried at once" {
   })
 }
 
-// Sets the clock to that long after a member was sent to their job.
-fn wait_since_sent(member: Person, delay: Duration) {
-  sent_at = member.client.get("/jobs/{job_of(member)}").text_at("sent_at")
-  then = time.parse(sent_at) else panic("it's a time")
-  move_clock(then + delay - Moment.from_ms(checkpoint().at))
+fn sent_at(member: Person) -> Moment {
+  time_at(member.client.get("/jobs/{job_of(member)}"), "sent_at")
 }
 
 test "a member can't refuse a job after a day, so its hours still count" {
   with_server(() => {
     (ann, acme) = (listed(log_in("hall"), "ann"), new_contractor(log_in("hall"), "acme"))
     job = hire(acme, ann)
-    wait_since_sent(ann, 24h)
+    move_clock_to(sent_at(ann) + 24h)
     expect is_refused(refuse_job(ann), 409, "too_late")
-    expect report_hours(acme, job, "2027-03-02", "8").status() == 200
+    expect report_hours(acme.client, job, "2027-03-02", "8").status() == 200
 
     expect is_refused(refuse_job(ann), 409, "job_begun")
     _ = acme.client.post("/jobs/{job}/end", "")
@@ -112,11 +108,11 @@ test "once the hall's time for refusing is up, only a dispatcher can refuse" {
     (ann, acme) = (listed(hall, "ann"), new_contractor(hall, "acme"))
     expect hall.patch("/rules", `{"refusal_seconds":60}`).status() == 200
     _ = hire(acme, ann)
-    wait_since_sent(ann, 59s)
+    move_clock_to(sent_at(ann) + 59s)
     expect refuse_job(ann).status() == 200
 
     job = hire(acme, ann)
-    wait_since_sent(ann, 60s)
+    move_clock_to(sent_at(ann) + 60s)
     expect is_refused(refuse_job(ann), 409, "too_late")
     expect job_of(ann) == job
     expect hall.post("/jobs/{job}/refuse", "").status() == 200
@@ -131,7 +127,7 @@ test "a refusal is judged by the time that the hall allows when it's made" {
     (ann, acme) = (listed(hall, "ann"), new_contractor(hall, "acme"))
     _ = hall.patch("/rules", "\{\"refusal_seconds\":{when_sent}}")
     _ = hire(acme, ann)
-    wait_since_sent(ann, 2m)
+    move_clock_to(sent_at(ann) + 2m)
     expect hall.patch("/rules", "\{\"refusal_seconds\":{later}}").status() == 200
     expect refuse_job(ann).status() == status
   })
@@ -166,9 +162,7 @@ test "not bidding is no refusal if a bid couldn't have won, or the hall doesn't 
       _ = hall.patch("/members/{ann.id}", `{"standing":"excused"}`)
     }
 
-    if excuse is :locked_out {
-      _ = hall.put("/accounts/{ann.id}/access", `{"access":"disabled"}`)
-    }
+    if excuse is :locked_out { _ = set_access(hall, ann, "disabled") }
 
     call = post_call(
       new_contractor(hall, "acme", share: 100),
@@ -281,12 +275,10 @@ test "a card that's changed as a call is posted counts if it was saved first" {
       ),
     )
 
-    changed_at = ann.client.get("/members/me/history").text_at("items.0.at")
-    posted_at = bob.client.get("/calls").text_at("items.0.posted_at")
+    changed = time_at(ann.client.get("/members/me/history"), "items.0.at")
+    posted = time_at(bob.client.get("/calls"), "items.0.posted_at")
     close_bidding()
     expect last_pass(ann).starts_with("outside_card")
-    (some(changed), some(posted)) =
-      (time.parse(changed_at), time.parse(posted_at)) else panic("they're times")
     expect changed == posted or refusals(ann) == if changed < posted { 0 } else { 1 }
   })
 }

@@ -43,14 +43,14 @@ test "nobody else can tell how many hours I worked, not even my other contractor
   two_worlds.run(with_server, worlds => {
     Hall { ann, bo, acme, rival, .. } = open_hall(edit worlds)
     earlier = send(rival, ann)
-    _ = report_hours(rival, earlier, today(), "3")
+    _ = report_hours(rival.client, earlier, today(), "3")
     _ = rival.client.post("/jobs/{earlier}/end", "")
 
     job = send(acme, ann)
     _ = worlds.secretly(
       owner: ann.client,
       outsiders: [bo.client, rival.client, anonymous()],
-      () => report_hours(acme, job, today(), "8"),
+      () => report_hours(acme.client, job, today(), "8"),
     )
 
     // Her own refusal would be answered "job_begun", which tells of the hours.
@@ -103,7 +103,7 @@ test "no other member or contractor can tell that I have a card" {
 
     // She's passed over either way, and the last call, which her card covers, is still open.
     job = send(acme, bo)
-    _ = (report_hours(acme, job, today(), "8"), acme.client.post("/jobs/{job}/end", ""))
+    _ = (report_hours(acme.client, job, today(), "8"), acme.client.post("/jobs/{job}/end", ""))
     _ = bo.client.post("/jobs/{send(acme, bo)}/refuse", "")
     _ = dispatcher.patch("/rules", `{"bidding_seconds":86400}`)
     _ = post_call(acme, 1, terms: "south/50/5")

@@ -2,8 +2,8 @@ import random
 import server/scenarios { kill, start, TestClient, wait }
 import ./old_hall
 import ./scenes {
-  bid, job_of, Person, post_call, column, correct_hours, hire, is_refused, list_order, listed,
-  log_in, new_contractor, rained_out, refuse_job, report_hours, today, with_server, work_a_day,
+  bid, column, hire, is_refused, job_of, listed, list_order, log_in, new_contractor, Person,
+  post_call, rained_out, refuse_job, report_hours, today, with_server, work_a_day,
 }
 
 with scenarios
@@ -54,7 +54,7 @@ test "a job is judged by the limit that it was taken under, and ends once" {
     (ann, _, acme) = (listed(hall, "ann"), listed(hall, "bo"), new_contractor(hall, "acme"))
     job = hire(acme, ann)
     _ = hall.patch("/rules", `{"short_job_hours":5}`)
-    _ = report_hours(acme, job, today(), "8")
+    _ = report_hours(acme.client, job, today(), "8")
     expect ann.client.post("/jobs/{job}/end", "").status() == 403
     expect hall.post("/jobs/{job}/end", "").text_at("status") == "ended"
     expect list_order(hall) == ["ann", "bo"]
@@ -72,13 +72,13 @@ test "hours that arrive late, or are corrected, put the member where they should
     _ = listed(hall, "cy")
 
     // Cy signed after the second job ended, and so stays behind her.
-    _ = report_hours(acme, first, "2027-03-02", "18")
+    _ = report_hours(acme.client, first, "2027-03-02", "18")
     expect list_order(hall) == ["bo", "ann", "cy"]
-    _ = correct_hours(hall, first, "2027-03-02", "8")
+    _ = report_hours(hall, first, "2027-03-02", "8")
     expect list_order(hall) == ["ann", "bo", "cy"]
     expect ann.client.get("/members/me/history").text_at("items.0.event.type") == "hours_corrected"
 
-    expect is_refused(report_hours(acme, first, "2027-03-04", "8"), 422, "date_outside_job")
+    expect is_refused(report_hours(acme.client, first, "2027-03-04", "8"), 422, "date_outside_job")
   })
 }
 
@@ -88,7 +88,7 @@ test "a correction doesn't bring back a place that was given up" {
     (ann, _, acme) = (listed(hall, "ann"), listed(hall, "bo"), new_contractor(hall, "acme"))
     job = work_a_day(acme, ann, "8")
     _ = (ann.client.delete("/members/me/place"), ann.client.post("/members/me/place", ""))
-    expect correct_hours(hall, job, today(), "7").status() == 200
+    expect report_hours(hall, job, today(), "7").status() == 200
     expect list_order(hall) == ["bo", "ann"]
   })
 }
@@ -101,7 +101,7 @@ test "hours that were corrected while the member was away still count if they re
     (ann, _, acme) = (listed(hall, "ann"), listed(hall, "bo"), new_contractor(hall, "acme"))
     first = work_a_day(acme, ann, reported)
     _ = hire(acme, ann)
-    expect correct_hours(hall, first, "2027-03-02", corrected).status() == 200
+    expect report_hours(hall, first, "2027-03-02", corrected).status() == 200
 
     expect refuse_job(ann).status() == 200
     expect list_order(hall).join(" ") == order
@@ -120,7 +120,7 @@ test "a correction gives a place as it was when the job ended, without the refus
     expect refuse_job(ann).status() == 200
     expect ann.client.get("/members/me").int_at("place.refusals") == 1
 
-    expect correct_hours(hall, first, "2027-03-02", "8").status() == 200
+    expect report_hours(hall, first, "2027-03-02", "8").status() == 200
     expect list_order(hall) == ["ann", "bo"]
     expect ann.client.get("/members/me").int_at("place.refusals") == 0
   })
@@ -156,10 +156,10 @@ test "hours that are corrected during the next job count when it ends" {
     first = work_a_day(acme, ann, reported)
     expect list_order(hall).join(" ") != order
     second = hire(acme, ann)
-    expect correct_hours(hall, first, first_day, corrected).status() == 200
+    expect report_hours(hall, first, first_day, corrected).status() == 200
     expect job_of(ann) == second
 
-    _ = report_hours(acme, second, today(), "4")
+    _ = report_hours(acme.client, second, today(), "4")
     expect acme.client.post("/jobs/{second}/end", "").status() == 200
     expect list_order(hall).join(" ") == order
     expect standing(ann).1 == total
@@ -188,14 +188,14 @@ test "a correction reaches past later jobs, to the bottom as it was when each en
       ("2", "bob cy dee ann", "0.00"),
       ("24", "bob ann cy dee", "18.00"),
     ] {
-      expect correct_hours(hall, first, first_day, hours).status() == 200
+      expect report_hours(hall, first, first_day, hours).status() == 200
       expect list_order(hall).join(" ") == order and standing(ann).1 == left
       told.insert(0, "hours_corrected")
       expect events(ann) == told
     }
 
     // This one moves nobody.
-    expect correct_hours(hall, first, first_day, "23").status() == 200
+    expect report_hours(hall, first, first_day, "23").status() == 200
     expect events(ann) == told
   })
 }
@@ -208,12 +208,12 @@ test "refusals are still there when a correction returns a member to their place
     _ = refuse_job(ann)
     expect standing(ann) == (1, "8.00", 1)
 
-    _ = report_hours(acme, first, first_day, "24")
+    _ = report_hours(acme.client, first, first_day, "24")
     expect standing(ann) == (2, "0.00", 0)
 
     kill()
     start([])
-    _ = correct_hours(hall, first, first_day, "8")
+    _ = report_hours(hall, first, first_day, "8")
     expect standing(ann) == (1, "8.00", 1)
   })
 }
@@ -230,7 +230,7 @@ test "jobs from before signing again, or from before too many refusals, only cou
       expect refuse_job(ann).status() == 200
     }
 
-    expect correct_hours(hall, first, first_day, "2").status() == 200
+    expect report_hours(hall, first, first_day, "2").status() == 200
     expect list_order(hall) == ["bob", "ann"] and standing(ann) == (2, "0.00", 0)
     expect ann.client.get("/members/me/coverage").json_at("hours") == "2.00"
   })
@@ -245,7 +245,7 @@ test "a job with no hours only ends on grounds, which its member can read" {
       expect is_refused(by.post(path, body), 422, "grounds_needed")
     }
 
-    for hours in ["8", "0"] { _ = report_hours(acme, job, today(), hours) }
+    for hours in ["8", "0"] { _ = report_hours(acme.client, job, today(), hours) }
     expect is_refused(by.post(path, ""), 422, "grounds_needed")
     for grounds in ["", " ", "x".repeat(2_001)] {
       expect by.post(path, "\{\"grounds\":\"{grounds}\"}").status() == 400
@@ -258,7 +258,7 @@ test "a job with no hours only ends on grounds, which its member can read" {
     // Neither a second ending nor later hours change them.
     expect is_refused(by.post(path, `{"grounds":"Late"}`), 409, "job_over")
     expect is_refused(by.post(path, ""), 409, "job_over")
-    _ = report_hours(acme, job, today(), "1")
+    _ = report_hours(acme.client, job, today(), "1")
     for reader in [ann.client, acme.client, hall] {
       expect reader.get("/jobs/{job}").text_at("grounds") == "No harness"
     }
@@ -272,7 +272,7 @@ test "a job with hours may end with grounds or without" {
     (body, shown) = each(("", "null"), (`{"grounds":"Rain"}`, `"Rain"`))
     (_, ann, acme) = open_hall()
     job = hire(acme, ann)
-    expect report_hours(acme, job, today(), "4").json_at("grounds") == "null"
+    expect report_hours(acme.client, job, today(), "4").json_at("grounds") == "null"
     expect acme.client.post("/jobs/{job}/end", body).json_at("grounds") == shown
   })
 }
@@ -335,5 +335,5 @@ test "any mix of jobs, refusals and late hours is accepted, and nobody keeps a u
 
 fn report_any_hours(dispatcher: TestClient, jobs: [Text], edit rng: random.Rng) {
   job = rng.choice(jobs.last_items(3)) else return
-  expect correct_hours(dispatcher, job, today(), "{8 * rng.below(4)}").status() == 200
+  expect report_hours(dispatcher, job, today(), "{8 * rng.below(4)}").status() == 200
 }

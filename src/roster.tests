@@ -1,12 +1,12 @@
 import json
 import server/scenarios
-import ./scenes { is_refused, log_in, new_contractor, new_member, sign_up, with_server }
+import ./scenes { is_refused, log_in, new_contractor, new_member, set_access, sign_up, with_server }
 
 with scenarios
 
 test "a dispatcher enrolls an account, once" {
   with_server(() => {
-    (hall, ann) = (log_in("hall"), sign_up("ann"))
+    (hall, ann) = (log_in("hall"), sign_up("ann").client)
     body = `{"login":"ann","name":"Ann Ruiz","skills":["welding"]}`
     expect ann.post("/members", body).status() == 403
     expect hall.post("/members", body).text_at("name") == "Ann Ruiz"
@@ -19,7 +19,7 @@ test "an account is enrolled by the login that it signed up with, even an email 
   with_server(() => {
     (login, kind) =
       (each("ann@example.com", "ann@hall", "Ann Ruiz"), each("members", "contractors"))
-    account = sign_up(login)
+    account = sign_up(login).client
     body = json.object().put("login", login).put("name", "Ann").finish()
     expect log_in("hall").post("/{kind}", body).status() == 201
     expect account.get("/{kind}/me").text_at("name") == "Ann"
@@ -28,7 +28,7 @@ test "an account is enrolled by the login that it signed up with, even an email 
 
 test "a skill has one spelling" {
   with_server(() => {
-    (hall, _) = (log_in("hall"), sign_up("ann"))
+    (hall, _) = (log_in("hall"), sign_up("ann").client)
     skill = each("Welding", "welding ", "")
     body = `{"login":"ann","name":"Ann","skills":["SKILL"]}`.replace("SKILL", skill)
     expect hall.post("/members", body).status() == 400
@@ -39,9 +39,7 @@ test "`me` in the dispatchers' routes is their own record, which they can't chan
   with_server(() => {
     hall = log_in("hall")
     (ann, acme) = (new_member(hall, "ann"), new_contractor(hall, "acme"))
-    for person in [ann, acme] {
-      _ = hall.put("/accounts/{person.id}/access", `{"access":"dispatcher"}`)
-    }
+    for person in [ann, acme] { _ = set_access(hall, person, "dispatcher") }
 
     expect ann.client.patch("/members/me", `{"name":"Ann Ruiz"}`).status() == 403
     expect acme.client.patch("/contractors/me", `{"name":"Acme Steel"}`).status() == 403

@@ -9,10 +9,6 @@ pub fn with_server(scene: fn()) {
   scenarios.run(main.main, settings: ["ADMIN_NAME=hall", "ADMIN_PASSWORD=hall password"], scene)
 }
 
-pub fn sign_up(name: Str) -> TestClient {
-  as_user(name).with_login(anonymous().post("/join", "name={name}&password={name}+password", :form))
-}
-
 pub fn log_in(name: Str) -> TestClient {
   as_user(name)
     .with_login(anonymous().post("/login", "name={name}&password={name}+password", :form))
@@ -25,7 +21,7 @@ pub fn is_refused(reply: Reply, status: Int, code: Str) -> Bool {
 pub data Person { id: Text, client: TestClient }
 
 // Signs up an account that isn't enrolled.
-pub fn new_account(name: Str) -> Person {
+pub fn sign_up(name: Str) -> Person {
   joined = anonymous().post("/join", "name={name}&password={name}+password", :form)
   Person { id: joined.text_at("id"), client: as_user(name).with_login(joined) }
 }
@@ -35,9 +31,10 @@ pub fn set_access(by: TestClient, person: Person, access: Str) -> Reply {
 }
 
 pub fn new_member(hall: TestClient, name: Str, skills: List<Text> = []) -> Person {
-  client = sign_up(name)
+  account = sign_up(name)
   body = json.object().put("login", name).put("name", name).put("skills", skills).finish()
-  Person { id: hall.post("/members", body).text_at("id"), client }
+  expect hall.post("/members", body).text_at("id") == account.id
+  account
 }
 
 // Enrolls a member, who then signs the list.
@@ -55,10 +52,11 @@ pub fn column(reply: Reply, field: Str, list: Str = "items") -> List<Text> {
 pub fn list_order(hall: TestClient) -> List<Text> { column(hall.get("/list"), "name") }
 
 pub fn new_contractor(hall: TestClient, name: Str, share: Int = 25) -> Person {
-  client = sign_up(name)
+  account = sign_up(name)
   body =
     json.object().put("login", name).put("name", name).put("name_share_percent", share).finish()
-  Person { id: hall.post("/contractors", body).text_at("id"), client }
+  expect hall.post("/contractors", body).text_at("id") == account.id
+  account
 }
 
 pub const north_and_south = `{"areas":["north","south"]}`
@@ -113,13 +111,8 @@ pub fn hire(contractor: Person, member: Person) -> Text {
   job_of(member)
 }
 
-pub fn report_hours(by: Person, job: Str, date: Str, hours: Str) -> Reply {
-  by.client.put("/jobs/{job}/hours/{date}", "\{\"hours\":{hours}}")
-}
-
-// The same by a dispatcher, who may also lower the hours of a job that has ended.
-pub fn correct_hours(dispatcher: TestClient, job: Str, date: Str, hours: Str) -> Reply {
-  dispatcher.put("/jobs/{job}/hours/{date}", "\{\"hours\":{hours}}")
+pub fn report_hours(by: TestClient, job: Str, date: Str, hours: Str) -> Reply {
+  by.put("/jobs/{job}/hours/{date}", "\{\"hours\":{hours}}")
 }
 
 // The body that ends a job with no hours.
@@ -128,7 +121,7 @@ pub const rained_out = `{"grounds":"Rained out"}`
 // Hires a member, reports one day's hours and ends the job, which it returns.
 pub fn work_a_day(contractor: Person, member: Person, hours: Str) -> Text {
   job = hire(contractor, member)
-  expect report_hours(contractor, job, today(), hours).status() == 200
+  expect report_hours(contractor.client, job, today(), hours).status() == 200
   expect contractor.client.post("/jobs/{job}/end", if hours == "0" { rained_out } else { "" })
       .status()
     == 200
@@ -144,7 +137,7 @@ pub fn refuse_job(member: Person) -> Reply {
 // Reports 8 hours on a member's job, and ends it.
 pub fn finish_job(contractor: Person, member: Person) {
   job = job_of(member)
-  expect report_hours(contractor, job, today(), "8").status() == 200
+  expect report_hours(contractor.client, job, today(), "8").status() == 200
   expect contractor.client.post("/jobs/{job}/end", "").status() == 200
 }
 
@@ -200,8 +193,12 @@ pub fn quick_hall() -> QuickHall {
   QuickHall { hall, ann, bob, cy, acme: new_contractor(hall, "acme", share: 0) }
 }
 
-// Sets the clock to that long after a call was posted.
-pub fn move_past_posting(hall: TestClient, call: Str, delay: Duration) {
-  posted_at = time.parse(hall.get("/calls/{call}").text_at("posted_at")) else panic("it's a time")
-  move_clock(posted_at + delay - Moment.from_ms(checkpoint().at))
+pub fn time_at(reply: Reply, field: Str) -> Moment {
+  time.parse(reply.text_at(field)) else panic("it's a time")
 }
+
+pub fn posted_at(hall: TestClient, call: Str) -> Moment {
+  time_at(hall.get("/calls/{call}"), "posted_at")
+}
+
+pub fn move_clock_to(then: Moment) { move_clock(then - Moment.from_ms(checkpoint().at)) }

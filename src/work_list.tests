@@ -52,7 +52,7 @@ test "nobody else can see a member's record or take them off the list" {
     }
 
     expect bo.client.delete("/members/{ann.id}/place").status() == 404
-    expect sign_up("stranger").get("/list").status() == 403
+    expect sign_up("stranger").client.get("/list").status() == 403
   })
 }
 
