@@ -1,7 +1,7 @@
 import server/scenarios { anonymous, as_user, kill, start, TestClient }
 import ./scenes {
   bid, close_bidding, column, is_refused, job_of, listed, sign_up, new_member, Person, post_call,
-  QuickHall, quick_hall, with_server,
+  HallOfThree, hall_with_minute_bidding, with_server,
 }
 
 with scenarios
@@ -50,7 +50,7 @@ fn dispatchers(reader: TestClient, limit: Int) -> List<Text> {
 
 test "the dispatchers, and nobody else, can list the dispatchers" {
   with_server(() => {
-    QuickHall { hall, ann, acme, .. } = quick_hall()
+    HallOfThree { hall, ann, acme, .. } = hall_with_minute_bidding()
     (dan, eve) = (sign_up("dan"), sign_up("eve"))
     for _ in 0..2 { _ = scenes.set_access(hall, dan, "dispatcher") }
     for reader in [hall, dan.client] {
@@ -157,7 +157,7 @@ test "who may appoint is checked before the account is looked up" {
 
 test "a disabled contractor who is appointed before their call closes has it filled" {
   with_server(() => {
-    QuickHall { hall, ann, acme, .. } = quick_hall()
+    HallOfThree { hall, ann, acme, .. } = hall_with_minute_bidding()
     _ = scenes.set_access(hall, sign_up("dan"), "dispatcher")
     call = post_call(acme, 1, terms: "north/45/10")
     expect scenes.set_access(hall, acme, "disabled").status() == 204

@@ -1,16 +1,16 @@
 import tasks
 import server/scenarios { kill, start }
 import ./scenes {
-  bid, CardHall, card_hall, close_bidding, finish_job, has_bid, is_refused, job_of, last_pass,
-  list_order, Person, post_call, put_card, QuickHall, quick_hall, refusals, refuse_job, set_access,
-  with_server,
+  bid, HallOfTwo, hall_with_three_term_card, close_bidding, finish_job, has_bid, is_refused, job_of,
+  last_pass, list_order, Person, post_call, put_card, HallOfThree, hall_with_minute_bidding,
+  refusals, refuse_job, set_access, with_server,
 }
 
 with scenarios
 
 test "a card bids on each call that it covers, through a restart and a job" {
   with_server(() => {
-    CardHall { hall, ann, acme, .. } = card_hall()
+    HallOfTwo { hall, ann, acme, .. } = hall_with_three_term_card()
     call = post_call(acme, 1, terms: "north/40/5")
     expect has_bid(ann, call)
     expect ann.client.get("/calls").json_at("items.0.has_bid") == "true"
@@ -30,7 +30,7 @@ test "a card bids on each call that it covers, through a restart and a job" {
 
 test "the card that bids is the one that a member has when the call is filled" {
   with_server(() => {
-    CardHall { hall, ann, acme, .. } = card_hall()
+    HallOfTwo { hall, ann, acme, .. } = hall_with_three_term_card()
     call = post_call(acme, 1, terms: "south/50/10")
     expect not has_bid(ann, call)
     put_card(ann, `{"areas":["north","south"],"min_pay":40,"min_days":5}`)
@@ -45,7 +45,7 @@ test "the card that bids is the one that a member has when the call is filled" {
 
 test "a bid by hand counts whatever the card says, and even after withdrawing" {
   with_server(() => {
-    CardHall { hall, ann, acme, .. } = card_hall()
+    HallOfTwo { hall, ann, acme, .. } = hall_with_three_term_card()
     call = post_call(acme, 1, terms: "south/30/1")
     if each(false, true) { _ = ann.client.delete("/calls/{call}/bid") }
     bid(call, [ann])
@@ -57,7 +57,7 @@ test "a bid by hand counts whatever the card says, and even after withdrawing" {
 
 test "a card doesn't bid once its member has withdrawn, even if they had none then" {
   with_server(() => {
-    CardHall { hall, ann, acme, .. } = card_hall()
+    HallOfTwo { hall, ann, acme, .. } = hall_with_three_term_card()
     had_card = each(true, false)
     if not had_card { _ = ann.client.delete("/members/me/card") }
     call = post_call(acme, 1, terms: "north/50/10")
@@ -75,7 +75,7 @@ test "a card doesn't bid once its member has withdrawn, even if they had none th
 
 test "a card doesn't bid again on a job that its member refused" {
   with_server(() => {
-    CardHall { hall, ann, acme, .. } = card_hall()
+    HallOfTwo { hall, ann, acme, .. } = hall_with_three_term_card()
     call = post_call(acme, 1, terms: "north/50/10")
     close_bidding()
     expect refuse_job(ann).status() == 200
@@ -86,9 +86,9 @@ test "a card doesn't bid again on a job that its member refused" {
   })
 }
 
-test "nor does it on a call that they've worked, though they may bid by hand" {
+test "a card doesn't bid on a call that its member has worked, though they may bid by hand" {
   with_server(() => {
-    CardHall { hall, ann, bob, acme } = card_hall()
+    HallOfTwo { hall, ann, bob, acme } = hall_with_three_term_card()
     call = post_call(acme, 2, terms: "north/50/10")
     close_bidding()
     finish_job(acme, ann)
@@ -102,7 +102,7 @@ test "nor does it on a call that they've worked, though they may bid by hand" {
 
 test "a disabled account's card doesn't bid, but its bid by hand stands" {
   with_server(() => {
-    CardHall { hall, ann, acme, .. } = card_hall()
+    HallOfTwo { hall, ann, acme, .. } = hall_with_three_term_card()
     call = post_call(acme, 1, terms: "north/50/10")
     is_by_hand = each(false, true)
     if is_by_hand { bid(call, [ann]) }
@@ -118,7 +118,7 @@ test "a disabled account's card doesn't bid, but its bid by hand stands" {
 
 test "a card bids for a member who is asked for by name" {
   with_server(() => {
-    CardHall { ann, bob, acme, .. } = card_hall(share: 100)
+    HallOfTwo { ann, bob, acme, .. } = hall_with_three_term_card(share: 100)
     _ = post_call(acme, 1, by_name: [bob], terms: "north/50/10")
     close_bidding()
     expect bob.client.get("/jobs/{job_of(bob)}").text_at("route") == "by_name"
@@ -128,7 +128,7 @@ test "a card bids for a member who is asked for by name" {
 
 test "a card plays no part in a call without terms, or in one that isn't open" {
   with_server(() => {
-    CardHall { hall, ann, bob, acme } = card_hall()
+    HallOfTwo { hall, ann, bob, acme } = hall_with_three_term_card()
     canceled = post_call(acme, 1, terms: "north/50/10")
     _ = acme.client.post("/calls/{canceled}/cancel", "")
     expect not has_bid(ann, canceled)
@@ -144,7 +144,7 @@ test "a card plays no part in a call without terms, or in one that isn't open" {
 
 test "a member who withdraws as bidding closes is only sent if they're told it's too late" {
   with_server(() => {
-    CardHall { hall, ann, bob, acme } = card_hall()
+    HallOfTwo { hall, ann, bob, acme } = hall_with_three_term_card()
     _ = hall.patch("/rules", `{"bidding_seconds":1}`)
     call = post_call(acme, 1, terms: "north/50/10")
     scenarios.wait(each(990ms, 998ms, 999ms, 1s))
@@ -167,7 +167,7 @@ test "a member who withdraws as bidding closes is only sent if they're told it's
 
 test "a pass says which terms a card failed, and later cards don't alter it" {
   with_server(() => {
-    CardHall { hall, ann, acme, .. } = card_hall()
+    HallOfTwo { hall, ann, acme, .. } = hall_with_three_term_card()
     call = post_call(acme, 1, terms: "north/39.99/4")
     if each(false, true) { _ = ann.client.delete("/calls/{call}/bid") }
     close_bidding()
@@ -182,7 +182,7 @@ test "a pass says which terms a card failed, and later cards don't alter it" {
 
 test "changing or removing a card after a call is posted doesn't excuse a missed bid" {
   with_server(() => {
-    CardHall { hall, ann, acme, .. } = card_hall()
+    HallOfTwo { hall, ann, acme, .. } = hall_with_three_term_card()
     _ = post_call(acme, 1, terms: "north/50/10")
     scenarios.wait(each(0s, 1m))
     is_removed = each(false, true)
@@ -201,7 +201,7 @@ test "changing or removing a card after a call is posted doesn't excuse a missed
 
 test "a missing skill is the reason, before a card that doesn't cover the call" {
   with_server(() => {
-    CardHall { ann, acme, .. } = card_hall(share: 100)
+    HallOfTwo { ann, acme, .. } = hall_with_three_term_card(share: 100)
     _ = post_call(acme, 1, ["welding"], terms: "south/50/10")
     close_bidding()
     expect last_pass(ann) == "lacks_skill"
@@ -210,7 +210,7 @@ test "a missing skill is the reason, before a card that doesn't cover the call" 
 
 test "has_bid follows each bid as a call is filled, reopened and canceled" {
   with_server(() => {
-    QuickHall { ann, bob, cy, acme, .. } = quick_hall()
+    HallOfThree { ann, bob, cy, acme, .. } = hall_with_minute_bidding()
     put_card(cy, `{"areas":["north"]}`)
     call = post_call(acme, 1, terms: "north/45/10")
     bid(call, [ann, bob])

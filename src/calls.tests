@@ -5,7 +5,7 @@ import ./old_hall
 import ./returns
 import ./scenes {
   bid, change_pay, close_bidding, column, is_refused, job_of, listed, log_in, new_contractor,
-  new_member, north_and_south, post_call, quick_hall, with_server,
+  new_member, north_and_south, post_call, hall_with_minute_bidding, with_server,
 }
 
 with scenarios
@@ -77,7 +77,7 @@ test "a call names real members, once each, and no more than its headcount" {
 
 test "a call's names are checked first, then that it has terms, and then its area" {
   with_server(() => {
-    acme = quick_hall().acme.client
+    acme = hall_with_minute_bidding().acme.client
     for (rest, status, code) in [
       (`"by_name":["x","y"]`, 400, "bad_names"),
       (`"by_name":["x"]`, 422, "no_such_member"),
@@ -124,7 +124,7 @@ test "a contractor posts at most 500 calls in 24 hours, even if they cancel them
   })
 }
 
-test "a change of pay isn't a new call, so it's outside both of those limits" {
+test "a change of pay isn't a new call, so it's outside the limits on open and daily calls" {
   set_time_limit(2m)
   with_server(() => {
     hall = log_in("hall")

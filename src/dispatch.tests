@@ -5,11 +5,11 @@ import ./cards { Card }
 import ./old_hall
 import ./scenes {
   bid, close_bidding, column, is_refused, job_of, listed, list_order, log_in, move_clock_to,
-  new_contractor, post_call, posted_at, put_card, QuickHall, quick_hall, refusals, refuse_job,
-  set_access, with_server,
+  new_contractor, post_call, posted_at, put_card, HallOfThree, hall_with_minute_bidding, refusals,
+  refuse_job, set_access, with_server,
 }
 import ./share { Tally }
-import ./state { Bid, Contractor }
+import ./state { acme_call, Bid, Contractor }
 import ./terms { Pay }
 
 test "a call is filled from the top when its bidding closes" with scenarios {
@@ -67,7 +67,7 @@ test "a canceled call sends nobody" with scenarios {
 
 test "a call that reopens for a disabled contractor is canceled, and costs nobody" with scenarios {
   with_server(() => {
-    QuickHall { hall, ann, bob, cy, acme } = quick_hall()
+    HallOfThree { hall, ann, bob, cy, acme } = hall_with_minute_bidding()
     put_card(cy, `{"areas":["north"]}`)
     call = post_call(acme, 1, terms: "north/45/10")
     bid(call, [ann])
@@ -87,7 +87,7 @@ test "a call that reopens for a disabled contractor is canceled, and costs nobod
 
 test "a lockout only cancels the calls that fall due during it" with scenarios {
   with_server(() => {
-    QuickHall { hall, ann, bob, acme, .. } = quick_hall()
+    HallOfThree { hall, ann, bob, acme, .. } = hall_with_minute_bidding()
     first = post_call(acme, 1, terms: "north/45/10")
     bid(first, [ann])
     wait(20s)
@@ -109,7 +109,7 @@ test "a lockout only cancels the calls that fall due during it" with scenarios {
 
 test "a lockout cancels no other contractor's call, and ends no job" with scenarios {
   with_server(() => {
-    QuickHall { hall, ann, bob, acme, .. } = quick_hall()
+    HallOfThree { hall, ann, bob, acme, .. } = hall_with_minute_bidding()
     rival = new_contractor(hall, "rival")
     filled = post_call(acme, 1, terms: "north/45/10")
     bid(filled, [ann])
@@ -132,7 +132,7 @@ test "a lockout cancels no other contractor's call, and ends no job" with scenar
 test "a call whose contractor is disabled as it closes is filled or canceled, never both"
     with scenarios {
   with_server(() => {
-    QuickHall { hall, bob, acme, ann, .. } = quick_hall()
+    HallOfThree { hall, bob, acme, ann, .. } = hall_with_minute_bidding()
     _ = hall.patch("/rules", `{"bidding_seconds":1}`)
     call = post_call(acme, 1, terms: "north/45/10")
     bid(call, [bob])
@@ -154,15 +154,7 @@ test "the call that closed first is filled first, whichever one wakes" {
   state.contractors.put("acme", Contractor { name: "Acme", tally: Tally(0) })
   for (id, posted_at) in [("late", now + 1h), ("early", now)] {
     stage = state.new_bidding(posted_at)
-    state.calls.put(id, Call {
-      contractor: "acme",
-      description: "Deck",
-      skills: [],
-      headcount: 1,
-      by_name: [],
-      posted_at,
-      stage,
-    })
+    state.calls.put(id, Call { ..acme_call(), posted_at, stage })
   }
 
   fill_next(edit state, edit tx, "late")

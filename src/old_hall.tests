@@ -6,7 +6,7 @@ import ./places { Place }
 import ./policy { Adopted, Policy }
 import ./share { Tally }
 import ./state {
-  Bid, Bidding, Call, Contractor, Ending, Job, JobStage, Member, PastPay, Shift, State,
+  acme_call, Bid, Bidding, Call, Contractor, Ending, Job, JobStage, Member, PastPay, Shift, State,
 }
 import ./terms { CallTerms, DayHours }
 
@@ -22,15 +22,7 @@ pub fn misplaced(is_away: Bool) -> State {
   at = Moment.epoch()
   hall.policies.put(1, Adopted { policy: Policy { short_job_hours: 20 }, at, by: "hall" })
   hall.contractors.put("acme", Contractor { name: "Acme", tally: Tally(0) })
-  hall.calls.put("call", Call {
-    contractor: "acme",
-    description: "Deck",
-    skills: [],
-    headcount: 4,
-    by_name: [],
-    posted_at: at,
-    stage: :open(Bidding { closes_at: at, wakes_at: at }),
-  })
+  hall.calls.put("call", Call { ..acme_call(), headcount: 4 })
 
   refusal = Refusal {
     call: "call",
@@ -96,12 +88,7 @@ pub fn after_cut() -> State {
   (at, closes_at) = (Moment.epoch(), Moment.epoch() + 1m)
   hall.last_cut = "cut"
   hall.calls.put("call", Call {
-    contractor: "acme",
-    description: "Deck",
-    skills: [],
-    headcount: 1,
-    by_name: [],
-    posted_at: at,
+    ..acme_call(),
     stage: :open(Bidding { closes_at, wakes_at: closes_at }),
     terms: CallTerms { area: "north", pay: 35, days: 10 },
     past_pay: PastPay { posted: 45, last_cut: "cut" },
@@ -116,14 +103,9 @@ pub fn after_cut() -> State {
 // to jobs that have their ids.
 pub fn before_pay_could_change() -> State {
   var hall = three_listed()
-  at = Moment.epoch()
   hall.calls.put("call", Call {
-    contractor: "acme",
-    description: "Deck",
-    skills: [],
+    ..acme_call(),
     headcount: 2,
-    by_name: [],
-    posted_at: at,
     stage: :closed,
     terms: CallTerms { area: "north", pay: 45, days: 10 },
   })
@@ -133,7 +115,7 @@ pub fn before_pay_could_change() -> State {
     hall.members.put(id, Member { ..hall.member(id), status: :on_job(id) })
   }
 
-  hall.bids.put(("call", "cy"), Bid { at, pay: none })
+  hall.bids.put(("call", "cy"), Bid { at: Moment.epoch(), pay: none })
   hall
 }
 

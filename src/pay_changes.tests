@@ -3,9 +3,9 @@ import sim
 import tasks
 import server/scenarios { anonymous, kill, move_clock, Reply, start, wait }
 import ./scenes {
-  bid, CardHall, change_pay, close_bidding, column, has_bid, is_refused, job_of, job_pay, last_pass,
-  move_clock_to, new_contractor, pay_hall, post_call, posted_at, put_card, QuickHall, quick_hall,
-  refusals, refuse_job, set_access, sign_up, with_server,
+  bid, HallOfTwo, change_pay, close_bidding, column, has_bid, is_refused, job_of, job_pay,
+  last_pass, move_clock_to, new_contractor, hall_with_min_pay_card, post_call, posted_at, put_card,
+  HallOfThree, hall_with_minute_bidding, refusals, refuse_job, set_access, sign_up, with_server,
 }
 
 with scenarios
@@ -17,7 +17,7 @@ fn pays(reply: Reply, item: Str = "") -> Text {
 
 test "a raise brings a call within a card, through a restart" {
   with_server(() => {
-    CardHall { ann, acme, .. } = pay_hall()
+    HallOfTwo { ann, acme, .. } = hall_with_min_pay_card()
     call = post_call(acme, 1, terms: "north/35/10")
     posted = acme.client.get("/calls/{call}")
     expect not has_bid(ann, call)
@@ -38,7 +38,7 @@ test "a raise brings a call within a card, through a restart" {
 
 test "a bid by hand stands through a raise" {
   with_server(() => {
-    CardHall { ann, acme, .. } = pay_hall()
+    HallOfTwo { ann, acme, .. } = hall_with_min_pay_card()
     call = post_call(acme, 1, terms: "north/35/10")
     bid(call, [ann])
     expect change_pay(acme, call, "38").status() == 200
@@ -49,7 +49,7 @@ test "a bid by hand stands through a raise" {
 
 test "a cut of one cent can't pick the hire, even on a reopened call" {
   with_server(() => {
-    QuickHall { hall, ann, bob, cy, acme } = quick_hall()
+    HallOfThree { hall, ann, bob, cy, acme } = hall_with_minute_bidding()
     call = post_call(acme, 1, terms: "north/44.99/10")
     bid(call, [cy])
     expect change_pay(acme, call, "45").status() == 200
@@ -70,7 +70,7 @@ test "a cut of one cent can't pick the hire, even on a reopened call" {
 test "a raise has to leave half of the bidding, so that the others have time to bid" {
   sim.set_max_delay(0ms)  // so that the first raise arrives at exactly 30 seconds
   with_server(() => {
-    QuickHall { hall, ann, acme, .. } = quick_hall()
+    HallOfThree { hall, ann, acme, .. } = hall_with_minute_bidding()
     call = post_call(acme, 1, terms: "north/5/10")
     move_clock_to(posted_at(hall, call) + 30s)
     expect change_pay(acme, call, "6").status() == 200
@@ -91,7 +91,7 @@ test "a raise has to leave half of the bidding, so that the others have time to 
 
 test "the time for a raise goes by the hall's rule as it then stands" {
   with_server(() => {
-    QuickHall { hall, acme, .. } = quick_hall()
+    HallOfThree { hall, acme, .. } = hall_with_minute_bidding()
     call = post_call(acme, 1, terms: "north/5/10")
     (seconds, delay, is_in_time) = each(
       (121, 0s, false),
@@ -110,7 +110,7 @@ test "the time for a raise goes by the hall's rule as it then stands" {
 
 test "a bid that's made as the pay changes sends its member, for no less than was posted" {
   with_server(() => {
-    CardHall { ann, acme, .. } = pay_hall()
+    HallOfTwo { ann, acme, .. } = hall_with_min_pay_card()
     call = post_call(acme, 1, terms: "north/35/10")
     _ = simulate(
       only: [],
@@ -128,7 +128,7 @@ test "a bid that's made as the pay changes sends its member, for no less than wa
 
 test "a cut can't take a call outside a card, or send its member for less" {
   with_server(() => {
-    CardHall { ann, acme, .. } = pay_hall()
+    HallOfTwo { ann, acme, .. } = hall_with_min_pay_card()
     call = post_call(acme, 1, terms: "north/399.90/10")
     expect is_refused(change_pay(acme, call, each("39.99", "40")), 409, "pay_cut")
     expect pays(acme.client.get("/calls/{call}")) == "399.90 399.90"
@@ -139,7 +139,7 @@ test "a cut can't take a call outside a card, or send its member for less" {
 
 test "a call keeps its turn, however often its pay changes" {
   with_server(() => {
-    CardHall { ann, bob, acme, .. } = pay_hall()
+    HallOfTwo { ann, bob, acme, .. } = hall_with_min_pay_card()
     calls = List.filled_by(2, _ => post_call(acme, 1, terms: "north/35/10"))
     for pay in ["41", "45", "45"] { expect change_pay(acme, calls[0], pay).status() == 200 }
     open = ann.client.get("/calls")
@@ -154,7 +154,7 @@ test "a call keeps its turn, however often its pay changes" {
 
 test "the pay can change again once a refusal reopens the call" {
   with_server(() => {
-    CardHall { ann, bob, acme, .. } = pay_hall()
+    HallOfTwo { ann, bob, acme, .. } = hall_with_min_pay_card()
     call = post_call(acme, 1, terms: "north/40/10")
     close_bidding()
     expect is_refused(change_pay(acme, call, "45"), 409, "bidding_closed")
@@ -167,7 +167,7 @@ test "the pay can change again once a refusal reopens the call" {
 
 test "a job keeps the pay that it was filled at, whatever its call pays later" {
   with_server(() => {
-    CardHall { ann, bob, acme, .. } = pay_hall()
+    HallOfTwo { ann, bob, acme, .. } = hall_with_min_pay_card()
     call = post_call(acme, 2, terms: "north/35/10")
     _ = change_pay(acme, call, "42")
     close_bidding()
@@ -180,7 +180,7 @@ test "a job keeps the pay that it was filled at, whatever its call pays later" {
 
 test "only its contractor changes a call's pay, to a good one, until it's canceled" {
   with_server(() => {
-    CardHall { hall, ann, acme, .. } = pay_hall()
+    HallOfTwo { hall, ann, acme, .. } = hall_with_min_pay_card()
     call = post_call(acme, 1, terms: "north/35/10")
     for pay in ["0", "1000.01", "40.001", "null", `40,"days":5`] {
       expect change_pay(acme, call, pay).status() == 400
@@ -205,7 +205,7 @@ test "only its contractor changes a call's pay, to a good one, until it's cancel
 
 test "a contractor who is a dispatcher may change their own call's pay" {
   with_server(() => {
-    CardHall { hall, acme, .. } = pay_hall()
+    HallOfTwo { hall, acme, .. } = hall_with_min_pay_card()
     expect set_access(hall, acme, "dispatcher").status() == 204
     call = post_call(acme, 1, terms: "north/35/10")
     expect pays(change_pay(acme, call, "1000")) == "1000.00 35.00"
@@ -214,7 +214,7 @@ test "a contractor who is a dispatcher may change their own call's pay" {
 
 test "a call with no terms has no pay to change" {
   with_server(() => {
-    CardHall { hall, acme, .. } = pay_hall()
+    HallOfTwo { hall, acme, .. } = hall_with_min_pay_card()
     _ = hall.patch("/rules", `{"areas":[]}`)
     call = post_call(acme, 1)
     expect pays(acme.client.get("/calls/{call}")) == "null null"
@@ -228,7 +228,7 @@ test "a call with no terms has no pay to change" {
 
 test "a raise that's made as its time runs out is in the job just when it's accepted" {
   with_server(() => {
-    CardHall { hall, ann, bob, acme } = pay_hall()
+    HallOfTwo { hall, ann, bob, acme } = hall_with_min_pay_card()
     _ = hall.patch("/rules", `{"bidding_seconds":1}`)
     call = post_call(acme, 1, terms: "north/35/10")
     wait(each(490ms, 498ms, 499ms, 500ms, 501ms))
@@ -251,7 +251,7 @@ test "a raise that's made as its time runs out is in the job just when it's acce
 
 test "a raise that's made as bidding closes is never in the job" {
   with_server(() => {
-    CardHall { hall, bob, acme, .. } = pay_hall()
+    HallOfTwo { hall, bob, acme, .. } = hall_with_min_pay_card()
     _ = hall.patch("/rules", `{"bidding_seconds":1}`)
     call = post_call(acme, 1, terms: "north/35/10")
     wait(each(990ms, 998ms, 999ms, 1s))
@@ -274,7 +274,7 @@ test "a raise that's made as bidding closes is never in the job" {
 fn pass_after(steps: Str) -> Text {
   var pass = ""
   with_server(() => {
-    CardHall { ann, bob, acme, .. } = pay_hall()
+    HallOfTwo { ann, bob, acme, .. } = hall_with_min_pay_card()
     call = post_call(acme, 1, terms: "north/45/10")
     for step in steps.split_text(", ") {
       match step.words().list() {

@@ -1,10 +1,10 @@
 import tasks
 import server/scenarios { checkpoint, move_clock }
 import ./scenes {
-  bid, CardHall, card_hall, change_pay, close_bidding, column, finish_job, hire, is_refused, job_of,
-  job_pay, last_pass, listed, list_order, log_in, move_clock_to, new_contractor, Person, post_call,
-  put_card, QuickHall, quick_hall, refusals, refuse_job, report_hours, set_access, time_at,
-  with_server, work_a_day,
+  bid, HallOfTwo, hall_with_three_term_card, change_pay, close_bidding, column, finish_job, hire,
+  is_refused, job_of, job_pay, last_pass, listed, list_order, log_in, move_clock_to, new_contractor,
+  Person, post_call, put_card, HallOfThree, hall_with_minute_bidding, refusals, refuse_job,
+  report_hours, set_access, time_at, with_server, work_a_day,
 }
 
 with scenarios
@@ -182,7 +182,7 @@ test "not bidding is no refusal if a bid couldn't have won, or the hall doesn't 
 
 test "calls outside a member's areas cost them nothing, however many there are" {
   with_server(() => {
-    CardHall { hall, ann, bob, acme } = card_hall()
+    HallOfTwo { hall, ann, bob, acme } = hall_with_three_term_card()
     for _ in 0..3 {
       _ = post_call(acme, 1, terms: "south/50/10")
       close_bidding()
@@ -197,7 +197,7 @@ test "calls outside a member's areas cost them nothing, however many there are" 
 
 test "a card excuses the terms that the hall's rules list when the call is filled" {
   with_server(() => {
-    CardHall { hall, ann, acme, .. } = card_hall()
+    HallOfTwo { hall, ann, acme, .. } = hall_with_three_term_card()
     (terms, unmet, excuses, count) = each(
       ("north/39.99/4", `["pay","days"]`, `["pay"]`, 0),
       ("north/39.99/4", `["pay","days"]`, `["days","area"]`, 0),
@@ -215,7 +215,7 @@ test "a card excuses the terms that the hall's rules list when the call is fille
 
 test "a card that had ruled a call out still excuses it, whatever its member does next" {
   with_server(() => {
-    CardHall { ann, acme, .. } = card_hall()
+    HallOfTwo { ann, acme, .. } = hall_with_three_term_card()
     call = post_call(acme, 1, terms: "south/50/10")
     _ = ann.client.delete("/members/me/card")
     if each(false, true) { _ = post_call(acme, 1, terms: "south/1/1") }
@@ -229,9 +229,9 @@ test "a card that had ruled a call out still excuses it, whatever its member doe
   })
 }
 
-test "so does one that had ruled it out on pay, whatever its contractor does next" {
+test "a card that had ruled a call out on pay still excuses it, however the pay is raised" {
   with_server(() => {
-    CardHall { hall, ann, acme, .. } = card_hall()
+    HallOfTwo { hall, ann, acme, .. } = hall_with_three_term_card()
     (posted, changed, excuse, count) = each(
       ("35", "36", "pay", 0),
       ("39.99", "40", "pay", 0),
@@ -249,7 +249,7 @@ test "so does one that had ruled it out on pay, whatever its contractor does nex
 
 test "each call is judged by the card at its own posting, even if the clock goes back" {
   with_server(() => {
-    CardHall { ann, acme, .. } = card_hall()
+    HallOfTwo { ann, acme, .. } = hall_with_three_term_card()
     move_clock(2h)
     _ = post_call(acme, 1, ["rigging"], terms: "north/50/10")
     is_card_first = each(true, false)
@@ -266,7 +266,7 @@ test "each call is judged by the card at its own posting, even if the clock goes
 
 test "a card that's changed as a call is posted counts if it was saved first" {
   with_server(() => {
-    CardHall { ann, bob, acme, .. } = card_hall()
+    HallOfTwo { ann, bob, acme, .. } = hall_with_three_term_card()
     _ = simulate(
       only: [],
       () => tasks.all(
@@ -285,7 +285,7 @@ test "a card that's changed as a call is posted counts if it was saved first" {
 
 test "a disabled member's pass lists the terms that their card failed, but isn't a refusal" {
   with_server(() => {
-    QuickHall { hall, ann, bob, cy, acme } = quick_hall()
+    HallOfThree { hall, ann, bob, cy, acme } = hall_with_minute_bidding()
     _ = hall.patch("/rules", `{"card_excuses":[]}`)
     for member in [ann, bob] { put_card(member, `{"areas":["north"],"min_pay":50}`) }
     expect set_access(hall, ann, "disabled").status() == 204
@@ -300,7 +300,7 @@ test "a disabled member's pass lists the terms that their card failed, but isn't
 
 test "a second refusal doesn't restart a reopened call's bidding, and each costs only one" {
   with_server(() => {
-    QuickHall { hall, ann, bob, cy, acme } = quick_hall()
+    HallOfThree { hall, ann, bob, cy, acme } = hall_with_minute_bidding()
     call = post_call(acme, 2, terms: "north/45/10")
     bid(call, [ann, bob, cy])
     close_bidding()

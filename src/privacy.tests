@@ -12,7 +12,7 @@ with scenarios
 data Hall { dispatcher: TestClient, ann: Person, bo: Person, acme: Person, rival: Person }
 
 // Ann is ahead of Bo on the list. His card asks for more than any call here pays.
-fn open_hall(edit worlds: Worlds) -> Hall {
+fn hall_with_rival_contractors(edit worlds: Worlds) -> Hall {
   dispatcher = log_in("hall")
   _ = dispatcher.patch("/rules", `{"bidding_seconds":2}`)
   (ann, bo) = (listed(dispatcher, "ann", ["welding"]), listed(dispatcher, "bo", ["welding"]))
@@ -41,7 +41,7 @@ fn send(contractor: Person, member: Person) -> Text {
 test "nobody else can tell how many hours I worked, not even my other contractors" {
   set_time_limit(5m)
   two_worlds.run(with_server, worlds => {
-    Hall { ann, bo, acme, rival, .. } = open_hall(edit worlds)
+    Hall { ann, bo, acme, rival, .. } = hall_with_rival_contractors(edit worlds)
     earlier = send(rival, ann)
     _ = report_hours(rival.client, earlier, today(), "3")
     _ = rival.client.post("/jobs/{earlier}/end", "")
@@ -63,7 +63,7 @@ test "nobody else can tell how many hours I worked, not even my other contractor
 test "nobody else can tell why I was passed over, or that it was a refusal" {
   set_time_limit(5m)
   two_worlds.run(with_server, worlds => {
-    Hall { dispatcher, ann, bo, acme, .. } = open_hall(edit worlds)
+    Hall { dispatcher, ann, bo, acme, .. } = hall_with_rival_contractors(edit worlds)
     cy = listed(dispatcher, "cy", ["welding"])
     _ = worlds.secretly(
       owner: ann.client,
@@ -80,7 +80,7 @@ test "nobody else can tell why I was passed over, or that it was a refusal" {
 test "no other member or contractor can tell what's in my history" {
   set_time_limit(5m)
   two_worlds.run(with_server, worlds => {
-    Hall { dispatcher, ann, bo, acme, rival } = open_hall(edit worlds)
+    Hall { dispatcher, ann, bo, acme, rival } = hall_with_rival_contractors(edit worlds)
     _ = worlds.secretly(
       owner: ann.client,
       outsiders: [bo.client, rival.client],
@@ -93,7 +93,7 @@ test "no other member or contractor can tell what's in my history" {
 test "no other member or contractor can tell that I have a card" {
   set_time_limit(5m)
   two_worlds.run(with_server, worlds => {
-    Hall { dispatcher, ann, bo, acme, rival } = open_hall(edit worlds)
+    Hall { dispatcher, ann, bo, acme, rival } = hall_with_rival_contractors(edit worlds)
     _ = post_call(rival, 1, terms: "north/40/5")
     _ = worlds.secretly(
       owner: ann.client,

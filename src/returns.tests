@@ -128,7 +128,7 @@ test "a correction gives a place as it was when the job ended, without the refus
 
 // Ann is ahead of Bob, the hour limit is 20, and not bidding costs nothing. Returns the dispatcher,
 // Ann and her contractor.
-fn open_hall() -> (TestClient, Person, Person) {
+fn hall_with_free_missed_bids() -> (TestClient, Person, Person) {
   hall = log_in("hall")
   _ = hall.patch("/rules", `{"short_job_hours":20,"missed_bid_is_refusal":false}`)
   (ann, _) = (listed(hall, "ann"), listed(hall, "bob"))
@@ -152,7 +152,7 @@ test "hours that are corrected during the next job count when it ends" {
   with_server(() => {
     (reported, corrected, order, total) =
       each(("24", "2.4", "ann bob", "6.40"), ("2.4", "24", "bob ann", "4.00"))
-    (hall, ann, acme) = open_hall()
+    (hall, ann, acme) = hall_with_free_missed_bids()
     first = work_a_day(acme, ann, reported)
     expect list_order(hall).join(" ") != order
     second = hire(acme, ann)
@@ -173,7 +173,7 @@ test "hours that are corrected during the next job count when it ends" {
 
 test "a correction reaches past later jobs, to the bottom as it was when each ended" {
   with_server(() => {
-    (hall, ann, acme) = open_hall()
+    (hall, ann, acme) = hall_with_free_missed_bids()
     first = work_a_day(acme, ann, "24")
     _ = listed(hall, "cy")
     _ = work_a_day(acme, ann, "15")
@@ -202,7 +202,7 @@ test "a correction reaches past later jobs, to the bottom as it was when each en
 
 test "refusals are still there when a correction returns a member to their place" {
   with_server(() => {
-    (hall, ann, acme) = open_hall()
+    (hall, ann, acme) = hall_with_free_missed_bids()
     first = work_a_day(acme, ann, "8")
     _ = hire(acme, ann)
     _ = refuse_job(ann)
@@ -220,7 +220,7 @@ test "refusals are still there when a correction returns a member to their place
 
 test "jobs from before signing again, or from before too many refusals, only count toward coverage" {
   with_server(() => {
-    (hall, ann, acme) = open_hall()
+    (hall, ann, acme) = hall_with_free_missed_bids()
     first = work_a_day(acme, ann, "24")
     if each(true, false) {
       _ = (ann.client.delete("/members/me/place"), ann.client.post("/members/me/place", ""))
@@ -238,7 +238,7 @@ test "jobs from before signing again, or from before too many refusals, only cou
 
 test "a job with no hours only ends on grounds, which its member can read" {
   with_server(() => {
-    (hall, ann, acme) = open_hall()
+    (hall, ann, acme) = hall_with_free_missed_bids()
     (job, by) = (hire(acme, ann), if each(true, false) { acme.client } else { hall })
     path: Text = "/jobs/{job}/end"
     for body in ["", `{}`, `{"grounds":null}`] {
@@ -270,7 +270,7 @@ test "a job with no hours only ends on grounds, which its member can read" {
 test "a job with hours may end with grounds or without" {
   with_server(() => {
     (body, shown) = each(("", "null"), (`{"grounds":"Rain"}`, `"Rain"`))
-    (_, ann, acme) = open_hall()
+    (_, ann, acme) = hall_with_free_missed_bids()
     job = hire(acme, ann)
     expect report_hours(acme.client, job, today(), "4").json_at("grounds") == "null"
     expect acme.client.post("/jobs/{job}/end", body).json_at("grounds") == shown

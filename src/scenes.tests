@@ -154,21 +154,21 @@ pub fn last_pass(member: Person) -> Text {
   told
 }
 
-pub data CardHall { hall: TestClient, ann: Person, bob: Person, acme: Person }
+pub data HallOfTwo { hall: TestClient, ann: Person, bob: Person, acme: Person }
 
 // Ann is ahead of Bob. She wants north, 40 an hour and 5 days, and he'll take anything.
-pub fn card_hall(share: Int = 25) -> CardHall {
+pub fn hall_with_three_term_card(share: Int = 25) -> HallOfTwo {
   hall = log_in("hall")
   _ = hall.patch("/rules", north_and_south)
   (ann, bob) = (listed(hall, "ann"), listed(hall, "bob", ["welding"]))
   put_card(ann, `{"areas":["north"],"min_pay":40,"min_days":5}`)
   put_card(bob, north_and_south)
-  CardHall { hall, ann, bob, acme: new_contractor(hall, "acme", share) }
+  HallOfTwo { hall, ann, bob, acme: new_contractor(hall, "acme", share) }
 }
 
-// The same, but both only want north, and she doesn't mind how many days.
-pub fn pay_hall() -> CardHall {
-  people = card_hall()
+// Ann is ahead of Bob. Both want north, and she also wants 40 an hour.
+pub fn hall_with_min_pay_card() -> HallOfTwo {
+  people = hall_with_three_term_card()
   put_card(people.ann, `{"areas":["north"],"min_pay":40}`)
   put_card(people.bob, `{"areas":["north"]}`)
   people
@@ -182,15 +182,15 @@ pub fn job_pay(member: Person) -> Text {
   member.client.get("/jobs/{job_of(member)}").json_at("pay")
 }
 
-pub data QuickHall { hall: TestClient, ann: Person, bob: Person, cy: Person, acme: Person }
+pub data HallOfThree { hall: TestClient, ann: Person, bob: Person, cy: Person, acme: Person }
 
 // Ann, Bob and Cy are listed in that order, with no cards, and Acme may ask for nobody by name.
 // Bidding lasts a minute, and the hour limit is 20.
-pub fn quick_hall() -> QuickHall {
+pub fn hall_with_minute_bidding() -> HallOfThree {
   hall = log_in("hall")
   _ = hall.patch("/rules", `{"areas":["north"],"bidding_seconds":60,"short_job_hours":20}`)
   (ann, bob, cy) = (listed(hall, "ann"), listed(hall, "bob"), listed(hall, "cy"))
-  QuickHall { hall, ann, bob, cy, acme: new_contractor(hall, "acme", share: 0) }
+  HallOfThree { hall, ann, bob, cy, acme: new_contractor(hall, "acme", share: 0) }
 }
 
 pub fn time_at(reply: Reply, field: Str) -> Moment {

@@ -19,7 +19,8 @@ fn first_broken(before: State, after: State, edit tx: Tx) -> Text {
   if tx.broken_rule is some(rule) { "{rule.text()}" } else { "" }
 }
 
-fn one_opening() -> Call {
+// A call for one person, with no terms, whose bidding is just closing.
+pub fn acme_call() -> Call {
   Call {
     contractor: "acme",
     description: "Deck",
@@ -43,7 +44,7 @@ fn small_hall() -> State {
   }
 
   state.contractors.put("acme", Contractor { name: "Acme", tally: Tally(50) })
-  state.calls.put("call", one_opening())
+  state.calls.put("call", acme_call())
   state
 }
 
@@ -161,7 +162,7 @@ test "only a dispatcher sets a share" {
 }
 
 test "a contractor posts their own calls, whose terms never change" {
-  (hall, call) = (small_hall(), one_opening())
+  (hall, call) = (small_hall(), acme_call())
   expect broken_rule(hall, "acme", (state, _) => state.calls.put("new", call)) == ""
   expect broken_rule(hall, "ann", (state, _) => state.calls.put("new", call)).contains("own calls")
   larger = Call { ..call, headcount: 2 }
@@ -179,7 +180,7 @@ test "a new call is in one of the hall's areas, if it has any" {
   }
 
   terms: CallTerms? = each(none, some(deck_terms), some(CallTerms { ..deck_terms, area: "east" }))
-  call = Call { ..one_opening(), terms }
+  call = Call { ..acme_call(), terms }
   broken = broken_rule(hall, "acme", (state, _) => state.calls.put("new", call))
   is_allowed = if has_areas { terms == deck_terms } else { terms is none }
   expect if is_allowed { broken == "" } else { broken.contains("hall's areas") }
@@ -187,7 +188,7 @@ test "a new call is in one of the hall's areas, if it has any" {
 
 test "only its contractor or a dispatcher cancels a call" {
   user = each("acme", "hall", "ann", "bo", "rival", "")
-  canceled = Call { ..one_opening(), stage: :canceled }
+  canceled = Call { ..acme_call(), stage: :canceled }
   broken =
     broken_rule(hall_with_bids(["ann"]), user, (state, _) => state.calls.put("call", canceled))
   expect if user == "acme" or user == "hall" { broken == "" } else { broken.contains("cancels") }
@@ -198,7 +199,7 @@ test "a call is dated now, and is within its contractor's daily limit" {
   (earlier, age, owner) = (each(498, 499), each(24h - 1ms, 24h), each("acme", "ace", "acme 2"))
   for n in 0..earlier {
     hall.calls.put("call {n}", Call {
-      ..one_opening(),
+      ..acme_call(),
       contractor: owner,
       posted_at: Moment.epoch() - age,
       stage: if n % 2 == 0 { :canceled } else { :closed },
@@ -207,10 +208,10 @@ test "a call is dated now, and is within its contractor's daily limit" {
 
   // Acme has already posted one today.
   is_over = earlier == 499 and age < 24h and owner == "acme"
-  broken = broken_rule(hall, "acme", (state, _) => state.calls.put("new", one_opening()))
+  broken = broken_rule(hall, "acme", (state, _) => state.calls.put("new", acme_call()))
   expect if is_over { broken.contains("daily limit") } else { broken == "" }
 
-  backdated = Call { ..one_opening(), posted_at: Moment.epoch() - 24h }
+  backdated = Call { ..acme_call(), posted_at: Moment.epoch() - 24h }
   expect broken_rule(hall, "acme", (state, _) => state.calls.put("new", backdated))
     .contains("dated now")
 }
@@ -314,9 +315,9 @@ test "a member is only sent to an opening that they can fill and bid on" {
   match each(0..5) {
     0 => hall.bids.remove(("call", "ann"))
     1 => hall.members.put("ann", Member { ..hall.member("ann"), standing: :excused })
-    2 => hall.calls.put("call", Call { ..one_opening(), skills: ["welding"] })
+    2 => hall.calls.put("call", Call { ..acme_call(), skills: ["welding"] })
     3 => hall.bars.put(("acme", "ann"), "No harness")
-    else => hall.calls.put("call", Call { ..one_opening(), stage: :canceled })
+    else => hall.calls.put("call", Call { ..acme_call(), stage: :canceled })
   }
 
   expect broken_rule(hall, "", (state, tx) => send(edit state, edit tx, "ann"))
@@ -326,7 +327,7 @@ test "a member is only sent to an opening that they can fill and bid on" {
 // The call has `deck_terms`, Bo has bid on it by hand, and Ann has this card.
 fn hall_with_card(card: Card) -> State {
   var hall = hall_with_bids(["bo"])
-  hall.calls.put("call", Call { ..one_opening(), terms: deck_terms })
+  hall.calls.put("call", Call { ..acme_call(), terms: deck_terms })
   hall.cards.put("ann", card)
   hall
 }
@@ -341,7 +342,7 @@ test "a card only sends its member to work that it covers, and that they haven't
     1 => hall.cards.put("ann", Card { ..card, min_pay: 40.01 })
     2 => hall.cards.put("ann", Card { ..card, min_days: 6 })
     3 => hall.cards.remove("ann")
-    4 => hall.calls.put("call", one_opening())
+    4 => hall.calls.put("call", acme_call())
     5 => hall.withdrawals.put(("call", "ann"), withdrawn)
     else => {
       earlier = busy_hall().jobs.get("ann") else panic("she has a job")
@@ -358,7 +359,7 @@ fn hall_with_offer() -> State {
   var hall = hall_with_bids(["bo"])
   closes_at = Moment.epoch() + 24h
   stage = Stage.open(Bidding { closes_at, wakes_at: closes_at })
-  hall.calls.put("call", Call { ..one_opening(), terms: deck_terms, stage })
+  hall.calls.put("call", Call { ..acme_call(), terms: deck_terms, stage })
   hall
 }
 
@@ -377,7 +378,7 @@ test "only its contractor changes a call's pay, while bidding is open" {
   expect if user == "acme" { broken == "" } else { broken.contains("changes a call's pay") }
 
   var hall = hall_with_offer()
-  stage = each(Stage.closed, Stage.canceled, one_opening().stage)
+  stage = each(Stage.closed, Stage.canceled, acme_call().stage)
   _ = hall.calls.update("call", call => { call.stage = stage })
   expect broken_rule(hall, "acme", (state, _) => raise_pay(edit state)).contains("bidding is open")
 }
@@ -506,7 +507,7 @@ fn post_by_account(edit hall: State, user: Str, is_disabled: Bool) -> Tx {
     members.disable(edit tx, id, members.allowed_by_app(), database)
   }
 
-  hall.calls.put("call", Call { ..one_opening(), contractor: id })
+  hall.calls.put("call", Call { ..acme_call(), contractor: id })
   tx
 }
 
@@ -623,7 +624,7 @@ test "a reason is never rewritten" {
 
 test "a contractor's tally counts their hires" {
   var hall = hall_with_bids(["ann"])
-  hall.calls.put("call", Call { ..one_opening(), by_name: ["ann"] })
+  hall.calls.put("call", Call { ..acme_call(), by_name: ["ann"] })
   expect broken_rule(hall, "", (state, tx) => send(edit state, edit tx, "ann", :by_name))
     .contains("tally")
   expect broken_rule(hall, "acme", (state, _) => {
@@ -916,11 +917,11 @@ test "a missed bid isn't charged to someone who has an excuse, whatever its pass
     :barred => hall.bars.put(("acme", "ann"), "No harness")
     :lacks_skill => {
       hall.members.put("bo", Member { ..hall.member("bo"), skills: ["welding"] })
-      hall.calls.put("call", Call { ..one_opening(), skills: ["welding"] })
+      hall.calls.put("call", Call { ..acme_call(), skills: ["welding"] })
     }
     :changed_since => hall.members.put("ann", Member { ..ann, changed_at: Moment.epoch() + 1ms })
     :went_by_name => {
-      hall.calls.put("call", Call { ..one_opening(), by_name: ["bo"] })
+      hall.calls.put("call", Call { ..acme_call(), by_name: ["bo"] })
       hall.contractors.put("acme", Contractor { name: "Acme", tally: Tally(100) })
     }
   }

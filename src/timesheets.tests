@@ -3,8 +3,8 @@ import server/scenarios { kill, start }
 import ./old_hall
 import ./scenes {
   bid, close_bidding, column, finish_job, hire, is_refused, job_of, listed, list_order, log_in,
-  new_contractor, post_call, QuickHall, quick_hall, report_hours, set_access, sign_up, today,
-  with_server, work_a_day,
+  new_contractor, post_call, HallOfThree, hall_with_minute_bidding, report_hours, set_access,
+  sign_up, today, with_server, work_a_day,
 }
 
 with scenarios
@@ -153,7 +153,7 @@ test "reports for one day that arrive together each note the figure that they re
 
 test "a contractor can't pick its hire by lowering the hours of a job that has ended" {
   with_server(() => {
-    QuickHall { hall, ann, bob, cy, acme } = quick_hall()
+    HallOfThree { hall, ann, bob, cy, acme } = hall_with_minute_bidding()
     bid(post_call(acme, 1, terms: "north/45/10"), [ann, bob, cy])
     close_bidding()
     (job, date) = (job_of(ann), today())
@@ -178,7 +178,7 @@ test "a contractor can't pick its hire by lowering the hours of a job that has e
 
 test "a contractor who is a dispatcher can't raise an ended job's hours and lower them again" {
   with_server(() => {
-    QuickHall { hall, ann, acme, .. } = quick_hall()
+    HallOfThree { hall, ann, acme, .. } = hall_with_minute_bidding()
     _ = set_access(hall, acme, "dispatcher")
     bid(post_call(acme, 1, terms: "north/45/10"), [ann])
     close_bidding()
@@ -243,7 +243,7 @@ test "someone whom saved data leaves misplaced is put right by a report, even of
 
 test "hours that are corrected to 0 still count as work begun" {
   with_server(() => {
-    QuickHall { hall, ann, acme, .. } = quick_hall()
+    HallOfThree { hall, ann, acme, .. } = hall_with_minute_bidding()
     bid(post_call(acme, 1, terms: "north/45/10"), [ann])
     close_bidding()
     job = job_of(ann)
@@ -262,7 +262,7 @@ test "hours that are corrected to 0 still count as work begun" {
 
 test "a contractor can't undo a dispatcher's correction, and one to 0 hours needs no grounds" {
   with_server(() => {
-    QuickHall { hall, ann, acme, .. } = quick_hall()
+    HallOfThree { hall, ann, acme, .. } = hall_with_minute_bidding()
     bid(post_call(acme, 1, terms: "north/45/10"), [ann])
     close_bidding()
     job = job_of(ann)
