@@ -19,6 +19,30 @@ fn first_broken(before: State, after: State, edit tx: Tx) -> Text {
   if tx.broken_rule is some(rule) { "{rule.text()}" } else { "" }
 }
 
+// Rows.
+
+const adopted = Adopted { policy: Policy { short_job_hours: 20 }, at: Moment.epoch(), by: "hall" }
+
+const top = Place { number: 1, since: Moment.epoch() }
+
+const first_refusal = Refusal {
+  call: "call",
+  count: 1,
+  allowed: 2,
+  is_sent_to_bottom: false,
+  place_number: 1,
+}
+
+const deck_terms = CallTerms { area: "north", pay: 40, days: 5 }
+
+const raised_from_40 = PastPay { posted: 40 }
+
+const cut_from_45 = PastPay { posted: 45, last_cut: "cut" }
+
+const north = Card { areas: ["north"] }
+
+const withdrawn = Withdrawal { at: Moment.epoch() }
+
 // A call for one person, with no terms, whose bidding is just closing.
 pub fn acme_call() -> Call {
   Call {
@@ -32,7 +56,19 @@ pub fn acme_call() -> Call {
   }
 }
 
-const adopted = Adopted { policy: Policy { short_job_hours: 20 }, at: Moment.epoch(), by: "hall" }
+fn bid_at(pay: Pay?) -> Bid { Bid { at: Moment.epoch(), pay } }
+
+fn settled_at(place: Place, total_hours: Hours) -> Settled {
+  Settled {
+    job: "ann",
+    total_hours,
+    hour_limit: 20,
+    is_restored: place == top,
+    place_number: place.number,
+  }
+}
+
+// Halls.
 
 // Ann has the first place on the list, and Bo has the second.
 fn small_hall() -> State {
@@ -48,6 +84,75 @@ fn small_hall() -> State {
   state
 }
 
+fn hall_with_bids(bidders: [Str]) -> State {
+  var hall = small_hall()
+  for id in bidders { hall.bids.put(("call", id), bid_at(none)) }
+  hall
+}
+
+// The call has `deck_terms`, Bo has bid on it by hand, and Ann has this card.
+fn hall_with_card(card: Card) -> State {
+  var hall = hall_with_bids(["bo"])
+  hall.calls.put("call", Call { ..acme_call(), terms: deck_terms })
+  hall.cards.put("ann", card)
+  hall
+}
+
+// The call has `deck_terms`, and is open for another day.
+fn hall_with_offer() -> State {
+  var hall = hall_with_bids(["bo"])
+  closes_at = Moment.epoch() + 24h
+  stage = Stage.open(Bidding { closes_at, wakes_at: closes_at })
+  hall.calls.put("call", Call { ..acme_call(), terms: deck_terms, stage })
+  hall
+}
+
+// The call was posted at 45, and now pays 40. Bo has bid on it since.
+fn hall_after_cut() -> State {
+  var hall = hall_with_offer()
+  _ = hall.calls.update("call", call => { call.past_pay = cut_from_45 })
+  hall.last_cut = "cut"
+  hall.bids.put(("call", "bo"), bid_at(40))
+  hall
+}
+
+// Ann is on a job, which has her id.
+fn busy_hall() -> State {
+  var hall = small_hall(), tx = saved_state.fake_tx("", Moment.epoch())
+  send(edit hall, edit tx, "ann")
+  hall.history = store.Table()  // so that it only has what a test adds
+  hall
+}
+
+// Ann's job has ended, and she has the place that those hours gave her. Returns the bottom one too.
+fn hall_after_job(hours: DayHours) -> (State, Place) {
+  var hall = busy_hall()
+  work(edit hall, "ann", hours, hours)
+  bottom = end_job(edit hall, Moment.epoch())
+  place = if hours < 20 { top } else { bottom }
+  hall.members.put("ann", Member { name: "ann", skills: [], status: :waiting(place) })
+  (hall, bottom)
+}
+
+// Ann's first job had 24 hours and her next had none. She's at the bottom as it was after the
+// first, and had made one refusal from the top. Returns that bottom and the next job's.
+fn hall_after_two_jobs() -> (State, Place, Place) {
+  (after_first, held) = hall_after_job(24)
+  var hall = copy after_first
+  first = hall.jobs.get("ann") else panic("she has had a job")
+  ending = Ending { at: Moment.epoch(), bottom: hall.new_place(Moment.epoch()) }
+  hall.jobs.put("next", Job { ..first, held, stage: :ended(ending), hours: 0 })
+  hall.history.put(("ann", "1"), Entry {
+    at: ending.at,
+    by: none,
+    event: :missed_bid(first_refusal),
+  })
+
+  (hall, held, ending.bottom)
+}
+
+// Edits, none of which asks whether it's allowed.
+
 // The rule about true history comes last, so a test of any other that breaks needs no true event.
 fn set_status(
   edit state: State,
@@ -57,6 +162,85 @@ fn set_status(
   take event: Event = :left_list,
 ) {
   state.record(edit tx, id, Member { ..state.member(id), status }, event)
+}
+
+fn give_card(edit state: State, edit tx: Tx, card: Card = north) {
+  state.past_cards.put(("ann", "call"), PastCard { card: state.cards.get("ann") })
+  state.cards.put("ann", card)
+  state.record(edit tx, "ann", state.member("ann"), :card_changed(CardChanged { card }))
+}
+
+// Adds an account, and makes it the call's contractor. Returns the change that's under way.
+fn post_by_account(edit hall: State, user: Str, is_disabled: Bool) -> Tx {
+  var tx = saved_state.fake_tx(user, Moment.epoch())
+  id = members.add_account(edit tx, "firm", members.no_password(), database).id
+  if is_disabled {
+    members.disable(edit tx, id, members.allowed_by_app(), database)
+  }
+
+  hall.calls.put("call", Call { ..acme_call(), contractor: id })
+  tx
+}
+
+fn raise_pay(edit state: State) {
+  _ = state.calls.update("call", call => {
+    call.terms = CallTerms { ..deck_terms, pay: 45 }
+    call.past_pay = raised_from_40
+  })
+}
+
+// Sends a member to the call, and asks no questions. The job has the member's id.
+fn send(edit state: State, edit tx: Tx, id: Str, route: Route = :in_turn) {
+  held = state.member(id).place() else panic("they're on the list")
+  state.dispatches.put("run", Dispatch { call: "call", at: tx.now, openings: 1, rules_version: 1 })
+  state.jobs.put(id, Job {
+    call: "call",
+    dispatch: "run",
+    contractor: "acme",
+    member: id,
+    route,
+    share_period: 1,
+    position: held.number,
+    held,
+    sent_at: tx.now,
+    hour_limit: 20,
+    pay: state.call("call").terms?.pay,
+  })
+
+  set_status(edit state, edit tx, id, :on_job(id), :sent(Sent { job: id, route }))
+}
+
+fn pass_over_ann(edit state: State, edit tx: Tx, reason: Reason, is_refusal: Bool, is_moved: Bool) {
+  state.passes.put(("ann", "run"), Pass { position: 1, reason, is_refusal })
+  if is_moved {
+    set_status(
+      edit state,
+      edit tx,
+      "ann",
+      :waiting(Place { ..top, refusals: 1 }),
+      :missed_bid(first_refusal),
+    )
+  }
+}
+
+fn work(edit state: State, member: Str, hours: DayHours, job_hours: WorkedHours, by: Str = "acme") {
+  (date, number) = (time.date(Moment.epoch()), state.reports.size() + 1)
+  was = state.shifts.get((member, date, "ann"))?.hours
+  state.reports.put(("ann", number), Report { date, hours, was, by, at: Moment.epoch() })
+  state.shifts.put((member, date, "ann"), Shift { job: "ann", hours })
+  _ = state.jobs.update("ann", job => { job.hours = job_hours })
+}
+
+fn end_job(edit state: State, now: Moment, grounds: Description? = "Rain") -> Place {
+  bottom = state.new_place(now)
+  _ = state.jobs.update("ann", job => { job.stage = :ended(Ending { at: now, bottom, grounds }) })
+  bottom
+}
+
+fn refuse_job(edit state: State, edit tx: Tx) {
+  _ = state.jobs.update("ann", job => { job.stage = :refused })
+  place = Place { ..top, refusals: 1 }
+  set_status(edit state, edit tx, "ann", :waiting(place), :refused_job(first_refusal))
 }
 
 test "only a dispatcher keeps the roster, and nobody is removed" {
@@ -170,8 +354,6 @@ test "a contractor posts their own calls, whose terms never change" {
     .contains("never change")
 }
 
-const deck_terms = CallTerms { area: "north", pay: 40, days: 5 }
-
 test "a new call is in one of the hall's areas, if it has any" {
   var hall = small_hall()
   has_areas = each(false, true)
@@ -216,8 +398,6 @@ test "a call is dated now, and is within its contractor's daily limit" {
     .contains("dated now")
 }
 
-fn bid_at(pay: Pay?) -> Bid { Bid { at: Moment.epoch(), pay } }
-
 test "a member makes and withdraws their own bids" {
   var hall = small_hall()
   hall.bids.put(("call", "ann"), bid_at(none))
@@ -225,8 +405,6 @@ test "a member makes and withdraws their own bids" {
   expect broken_rule(hall, "hall", (state, _) => state.bids.remove(("call", "ann")))
     .contains("own bids")
 }
-
-const withdrawn = Withdrawal { at: Moment.epoch() }
 
 test "only the member withdraws from a call, and that's for good" {
   var hall = small_hall()
@@ -237,14 +415,6 @@ test "only the member withdraws from a call, and that's for good" {
   hall.withdrawals.put(("call", "ann"), withdrawn)
   expect broken_rule(hall, user, (state, _) => state.withdrawals.remove(("call", "ann")))
     .contains("for good")
-}
-
-const north = Card { areas: ["north"] }
-
-fn give_card(edit state: State, edit tx: Tx, card: Card = north) {
-  state.past_cards.put(("ann", "call"), PastCard { card: state.cards.get("ann") })
-  state.cards.put("ann", card)
-  state.record(edit tx, "ann", state.member("ann"), :card_changed(CardChanged { card }))
 }
 
 test "only its member changes a card, and that's recorded" {
@@ -274,33 +444,6 @@ test "the card that a member had when a call was posted is kept" {
   }).contains("is kept")
 }
 
-fn hall_with_bids(bidders: [Str]) -> State {
-  var hall = small_hall()
-  for id in bidders { hall.bids.put(("call", id), bid_at(none)) }
-  hall
-}
-
-// Sends a member to the call, and asks no questions. The job has the member's id.
-fn send(edit state: State, edit tx: Tx, id: Str, route: Route = :in_turn) {
-  held = state.member(id).place() else panic("they're on the list")
-  state.dispatches.put("run", Dispatch { call: "call", at: tx.now, openings: 1, rules_version: 1 })
-  state.jobs.put(id, Job {
-    call: "call",
-    dispatch: "run",
-    contractor: "acme",
-    member: id,
-    route,
-    share_period: 1,
-    position: held.number,
-    held,
-    sent_at: tx.now,
-    hour_limit: 20,
-    pay: state.call("call").terms?.pay,
-  })
-
-  set_status(edit state, edit tx, id, :on_job(id), :sent(Sent { job: id, route }))
-}
-
 test "a member is only sent to an opening that they can fill and bid on" {
   var hall = hall_with_bids(["ann", "bo"])
   expect broken_rule(hall, "", (state, tx) => send(edit state, edit tx, "ann")) == ""
@@ -324,14 +467,6 @@ test "a member is only sent to an opening that they can fill and bid on" {
     .contains("only sent")
 }
 
-// The call has `deck_terms`, Bo has bid on it by hand, and Ann has this card.
-fn hall_with_card(card: Card) -> State {
-  var hall = hall_with_bids(["bo"])
-  hall.calls.put("call", Call { ..acme_call(), terms: deck_terms })
-  hall.cards.put("ann", card)
-  hall
-}
-
 test "a card only sends its member to work that it covers, and that they haven't turned down" {
   card = Card { ..north, min_pay: 40, min_days: 5 }
   var hall = hall_with_card(card)
@@ -352,24 +487,6 @@ test "a card only sends its member to work that it covers, and that they haven't
 
   expect broken_rule(hall, "", (state, tx) => send(edit state, edit tx, "ann"))
     .contains("only sent")
-}
-
-// The call has `deck_terms`, and is open for another day.
-fn hall_with_offer() -> State {
-  var hall = hall_with_bids(["bo"])
-  closes_at = Moment.epoch() + 24h
-  stage = Stage.open(Bidding { closes_at, wakes_at: closes_at })
-  hall.calls.put("call", Call { ..acme_call(), terms: deck_terms, stage })
-  hall
-}
-
-const raised_from_40 = PastPay { posted: 40 }
-
-fn raise_pay(edit state: State) {
-  _ = state.calls.update("call", call => {
-    call.terms = CallTerms { ..deck_terms, pay: 45 }
-    call.past_pay = raised_from_40
-  })
 }
 
 test "only its contractor changes a call's pay, while bidding is open" {
@@ -439,17 +556,6 @@ test "a bid notes the pay that it's made at" {
   expect if pay == deck_terms.pay { broken == "" } else { broken.contains("a bid notes") }
 }
 
-const cut_from_45 = PastPay { posted: 45, last_cut: "cut" }
-
-// The call was posted at 45, and now pays 40. Bo has bid on it since.
-fn hall_after_cut() -> State {
-  var hall = hall_with_offer()
-  _ = hall.calls.update("call", call => { call.past_pay = cut_from_45 })
-  hall.last_cut = "cut"
-  hall.bids.put(("call", "bo"), bid_at(40))
-  hall
-}
-
 test "a saved cut is never forgotten" {
   expect broken_rule(hall_after_cut(), "acme", (state, _) => state.last_cut = none)
     .contains("has had is kept")
@@ -499,18 +605,6 @@ test "a dispatch cites the rules that are in force" {
   }).contains("cites")
 }
 
-// Adds an account, and makes it the call's contractor. Returns the change that's under way.
-fn post_by_account(edit hall: State, user: Str, is_disabled: Bool) -> Tx {
-  var tx = saved_state.fake_tx(user, Moment.epoch())
-  id = members.add_account(edit tx, "firm", members.no_password(), database).id
-  if is_disabled {
-    members.disable(edit tx, id, members.allowed_by_app(), database)
-  }
-
-  hall.calls.put("call", Call { ..acme_call(), contractor: id })
-  tx
-}
-
 test "no call is filled for a disabled contractor" {
   is_disabled = each(false, true)
   var before = small_hall()
@@ -527,29 +621,6 @@ test "the dispatch job may cancel a disabled contractor's call, but a member may
   _ = after.calls.update("call", call => { call.stage = :canceled })
   broken = first_broken(before, after, edit tx)
   expect if is_disabled and user == "" { broken == "" } else { broken.contains("cancels") }
-}
-
-const top = Place { number: 1, since: Moment.epoch() }
-
-const first_refusal = Refusal {
-  call: "call",
-  count: 1,
-  allowed: 2,
-  is_sent_to_bottom: false,
-  place_number: 1,
-}
-
-fn pass_over_ann(edit state: State, edit tx: Tx, reason: Reason, is_refusal: Bool, is_moved: Bool) {
-  state.passes.put(("ann", "run"), Pass { position: 1, reason, is_refusal })
-  if is_moved {
-    set_status(
-      edit state,
-      edit tx,
-      "ann",
-      :waiting(Place { ..top, refusals: 1 }),
-      :missed_bid(first_refusal),
-    )
-  }
 }
 
 test "nobody is passed over without a true reason" {
@@ -632,22 +703,6 @@ test "a contractor's tally counts their hires" {
   }).contains("tally")
 }
 
-// Ann is on a job, which has her id.
-fn busy_hall() -> State {
-  var hall = small_hall(), tx = saved_state.fake_tx("", Moment.epoch())
-  send(edit hall, edit tx, "ann")
-  hall.history = store.Table()  // so that it only has what a test adds
-  hall
-}
-
-fn work(edit state: State, member: Str, hours: DayHours, job_hours: WorkedHours, by: Str = "acme") {
-  (date, number) = (time.date(Moment.epoch()), state.reports.size() + 1)
-  was = state.shifts.get((member, date, "ann"))?.hours
-  state.reports.put(("ann", number), Report { date, hours, was, by, at: Moment.epoch() })
-  state.shifts.put((member, date, "ann"), Shift { job: "ann", hours })
-  _ = state.jobs.update("ann", job => { job.hours = job_hours })
-}
-
 test "hours add up, and are reported for the job's member by its contractor" {
   hall = busy_hall()
   expect broken_rule(hall, "acme", (state, _) => work(edit state, "ann", 8, 8)) == ""
@@ -684,22 +739,6 @@ test "every change to a day's hours has a true report, which is never rewritten"
   // Even one that changes nothing has to come from someone who may report.
   expect broken_rule(hall, "ann", (state, _) => work(edit state, "ann", 8, 8, by: "ann"))
     .contains("report is true")
-}
-
-fn end_job(edit state: State, now: Moment, grounds: Description? = "Rain") -> Place {
-  bottom = state.new_place(now)
-  _ = state.jobs.update("ann", job => { job.stage = :ended(Ending { at: now, bottom, grounds }) })
-  bottom
-}
-
-fn settled_at(place: Place, total_hours: Hours) -> Settled {
-  Settled {
-    job: "ann",
-    total_hours,
-    hour_limit: 20,
-    is_restored: place == top,
-    place_number: place.number,
-  }
 }
 
 test "a member gets their place back exactly when their jobs were short" {
@@ -764,16 +803,6 @@ test "nobody is sent to the bottom for no reason" {
   }).contains("only moves")
 }
 
-// Ann's job has ended, and she has the place that those hours gave her. Returns the bottom one too.
-fn hall_after_job(hours: DayHours) -> (State, Place) {
-  var hall = busy_hall()
-  work(edit hall, "ann", hours, hours)
-  bottom = end_job(edit hall, Moment.epoch())
-  place = if hours < 20 { top } else { bottom }
-  hall.members.put("ann", Member { name: "ann", skills: [], status: :waiting(place) })
-  (hall, bottom)
-}
-
 test "once a job has ended, only a neutral dispatcher takes hours away" {
   (user, role) = each(("acme", 0), ("acme", dispatcher_role), ("hall", dispatcher_role))
   (has_ended, hours) =
@@ -831,23 +860,6 @@ test "a refusal can't put someone back at a place that they've used up" {
   }).contains("is left")
 }
 
-// Ann's first job had 24 hours and her next had none. She's at the bottom as it was after the
-// first, and had made one refusal from the top. Returns that bottom and the next job's.
-fn hall_after_two_jobs() -> (State, Place, Place) {
-  (after_first, held) = hall_after_job(24)
-  var hall = copy after_first
-  first = hall.jobs.get("ann") else panic("she has had a job")
-  ending = Ending { at: Moment.epoch(), bottom: hall.new_place(Moment.epoch()) }
-  hall.jobs.put("next", Job { ..first, held, stage: :ended(ending), hours: 0 })
-  hall.history.put(("ann", "1"), Entry {
-    at: ending.at,
-    by: none,
-    event: :missed_bid(first_refusal),
-  })
-
-  (hall, held, ending.bottom)
-}
-
 test "a correction reaches past a later job, and returns its member to their refusals" {
   (hall, held, last_bottom) = hall_after_two_jobs()
   due = Place { ..top, refusals: 1 }
@@ -872,12 +884,6 @@ test "a first refusal doesn't cost a place" {
   })
 
   expect if is_sent_to_bottom { broken.contains("only moves") } else { broken == "" }
-}
-
-fn refuse_job(edit state: State, edit tx: Tx) {
-  _ = state.jobs.update("ann", job => { job.stage = :refused })
-  place = Place { ..top, refusals: 1 }
-  set_status(edit state, edit tx, "ann", :waiting(place), :refused_job(first_refusal))
 }
 
 test "a job is refused by its member in time, or by a dispatcher" {
