@@ -1,5 +1,6 @@
-// The stored data. Its two parts have the rules that every change to it has to pass.
-part state_rules, history_rules
+// The stored data. Its parts have the rules that every change to it has to pass.
+part state_rules
+part stored_rules/dispatchers, stored_rules/history, stored_rules/places
 
 import json { Json }
 import time

@@ -243,101 +243,6 @@ fn refuse_job(edit state: State, edit tx: Tx) {
   set_status(edit state, edit tx, "ann", :waiting(place), :refused_job(first_refusal))
 }
 
-test "only a dispatcher keeps the roster, and nobody is removed" {
-  hall = small_hall()
-  skilled = Member { ..hall.member("ann"), skills: ["welding"] }
-  event = Event.record_changed(RecordChanged { skills: ["welding"], standing: :good })
-  expect broken_rule(hall, "hall", (state, tx) => state.record(edit tx, "ann", skilled, event))
-    == ""
-  expect broken_rule(hall, "ann", (state, tx) => state.record(edit tx, "ann", skilled, event))
-    .contains("keeps the roster")
-  expect broken_rule(hall, "hall", (state, _) => state.members.remove("ann"))
-    .contains("nobody is removed")
-}
-
-test "only the first account appoints a dispatcher" {
-  roles = [0, dispatcher_role, admin_role]
-  (role, given) = (each(roles), each(roles))
-  broken = broken_rule_as(small_hall(), "dan", role, (_, tx) => {
-    spare = members.add_account(edit tx, "spare", members.no_password(), database)
-    members.set_role(edit tx, spare.id, given, members.allowed_by_app(), database)
-  })
-
-  expect if given == 0 or role == admin_role { broken == "" } else { broken.contains("appoints") }
-}
-
-test "a new place is at the bottom of the list" {
-  var hall = small_hall()
-  hall.members.put("bo", Member { name: "bo", skills: [] })
-  expect broken_rule(hall, "bo", (state, tx) => {
-    place = state.new_place(tx.now)
-    signed = SignedList { place_number: place.number }
-    set_status(edit state, edit tx, "bo", :waiting(place), :signed_list(signed))
-  }) == ""
-
-  expect broken_rule(hall, "hall", (state, tx) => {
-    set_status(edit state, edit tx, "bo", :waiting(Place { number: 0, since: tx.now }))
-  }).contains("only moves")
-
-  expect broken_rule(hall, "bo", (state, tx) => {
-    place = state.new_place(tx.now)
-    set_status(
-      edit state,
-      edit tx,
-      "bo",
-      :waiting(each(Place { ..place, refusals: 1 }, Place { ..place, since: tx.now - 1h })),
-    )
-  }).contains("only moves")
-
-  expect broken_rule(small_hall(), "hall", (state, _) => state.last_place_number = 0)
-    .contains("only moves")
-}
-
-test "only the member or a dispatcher gives up a place" {
-  user = each("ann", "hall", "acme", "bo", "")
-  broken = broken_rule(hall_after_job(8).0, user, (state, tx) => {
-    set_status(edit state, edit tx, "ann", :off_list)
-  })
-
-  expect if user == "ann" or user == "hall" { broken == "" } else { broken.contains("gives up") }
-}
-
-test "nobody joins a list that's full" {
-  var hall = small_hall()
-  away = each(9_998, 9_999)
-  for n in 0..away {
-    hall.members.put("member {n}", Member { name: "away", skills: [], status: :on_job("job {n}") })
-  }
-
-  hall.members.put("bo", Member { name: "bo", skills: [] })
-  broken = broken_rule(hall, "bo", (state, tx) => {
-    place = state.new_place(tx.now)
-    signed = SignedList { place_number: place.number }
-    set_status(edit state, edit tx, "bo", :waiting(place), :signed_list(signed))
-  })
-
-  // Ann is on the list too.
-  expect if away == 9_998 { broken == "" } else { broken.contains("that's full") }
-}
-
-test "every change to a member is in their history, which is never rewritten" {
-  var hall = small_hall()
-  gone = Member { ..hall.member("ann"), status: :off_list }
-  expect broken_rule(hall, "ann", (state, _) => state.members.put("ann", gone))
-    .contains("in their history")
-
-  hall.history.put(("ann", "1"), Entry { at: Moment.epoch(), by: none, event: :left_list })
-  expect broken_rule(hall, "hall", (state, _) => state.history.remove(("ann", "1")))
-    .contains("never rewritten")
-}
-
-test "a dispatcher amends the rules, and old versions stay" {
-  hall = small_hall()
-  expect broken_rule(hall, "hall", (state, _) => state.policies.put(2, adopted)) == ""
-  expect broken_rule(hall, "ann", (state, _) => state.policies.put(2, adopted)).contains("amends")
-  expect broken_rule(hall, "hall", (state, _) => state.policies.remove(1)).contains("amends")
-}
-
 test "only a dispatcher sets a share" {
   acme = Contractor { name: "Acme", tally: Tally(100) }
   expect broken_rule(small_hall(), "hall", (state, _) => state.contractors.put("acme", acme)) == ""
@@ -741,20 +646,6 @@ test "every change to a day's hours has a true report, which is never rewritten"
     .contains("report is true")
 }
 
-test "a member gets their place back exactly when their jobs were short" {
-  var hall = busy_hall()
-  hours: DayHours = each(19.99, 20)
-  work(edit hall, "ann", hours, hours)
-  is_restored = each(false, true)
-  broken = broken_rule(hall, "acme", (state, tx) => {
-    bottom = end_job(edit state, tx.now)
-    place = if is_restored { top } else { bottom }
-    set_status(edit state, edit tx, "ann", :waiting(place), :job_ended(settled_at(place, hours)))
-  })
-
-  expect if is_restored == (hours < 20) { broken == "" } else { broken.contains("only moves") }
-}
-
 test "a job's ending notes the bottom of the list at that time" {
   expect broken_rule(busy_hall(), "acme", (state, tx) => {
     bottom = state.new_place(tx.now)
@@ -796,13 +687,6 @@ test "a job's terms are fixed, and its member is back once it's over" {
   }).contains("terms are fixed")
 }
 
-test "nobody is sent to the bottom for no reason" {
-  expect broken_rule(small_hall(), "hall", (state, tx) => {
-    place = state.new_place(tx.now)
-    set_status(edit state, edit tx, "ann", :waiting(place))
-  }).contains("only moves")
-}
-
 test "once a job has ended, only a neutral dispatcher takes hours away" {
   (user, role) = each(("acme", 0), ("acme", dispatcher_role), ("hall", dispatcher_role))
   (has_ended, hours) =
@@ -817,73 +701,6 @@ test "once a job has ended, only a neutral dispatcher takes hours away" {
     broken_rule_as(hall, user, role, (state, _) => work(edit state, "ann", hours, hours, by: user))
   is_taken = has_ended and hours < 8 and user == "acme"
   expect if is_taken { broken.contains("takes hours away") } else { broken == "" }
-}
-
-test "a correction only moves someone whose hours have crossed the limit" {
-  (hall, bottom) = hall_after_job(0)
-  hours: DayHours = each(19.99, 20)
-  broken = broken_rule(hall, "acme", (state, tx) => {
-    work(edit state, "ann", hours, hours)
-    set_status(
-      edit state,
-      edit tx,
-      "ann",
-      :waiting(bottom),
-      :hours_corrected(settled_at(bottom, hours)),
-    )
-  })
-
-  expect if hours == 20 { broken == "" } else { broken.contains("only moves") }
-}
-
-test "a correction that crosses the limit, either way, has to move its member" {
-  reported: DayHours = each(8, 24)
-  corrected: DayHours = each(19.99, 20)
-  (hall, _) = hall_after_job(reported)
-  broken = broken_rule(
-    hall,
-    "hall",
-    (state, _) => work(edit state, "ann", corrected, corrected, by: "hall"),
-  )
-  expect if (reported < 20) == (corrected < 20) { broken == "" } else { broken.contains("is left") }
-}
-
-test "a refusal can't put someone back at a place that they've used up" {
-  var hall = hall_after_job(8).0
-  first = hall.jobs.get("ann") else panic("she has had a job")
-  hall.jobs.put("next", Job { ..first, stage: :active, hours: 0 })
-  hall.members.put("ann", Member { ..hall.member("ann"), status: :on_job("next") })
-  work(edit hall, "ann", 20, 20)
-  expect broken_rule(hall, "ann", (state, tx) => {
-    _ = state.jobs.update("next", job => { job.stage = :refused })
-    set_status(edit state, edit tx, "ann", :waiting(Place { ..first.held, refusals: 1 }))
-  }).contains("is left")
-}
-
-test "a correction reaches past a later job, and returns its member to their refusals" {
-  (hall, held, last_bottom) = hall_after_two_jobs()
-  due = Place { ..top, refusals: 1 }
-  place = each(due, top, held, last_bottom)
-  broken = broken_rule(hall, "hall", (state, tx) => {
-    work(edit state, "ann", 8, 8, by: "hall")
-    settled = Settled { ..settled_at(place, 8), job: "next", is_restored: true }
-    set_status(edit state, edit tx, "ann", :waiting(place), :hours_corrected(settled))
-  })
-
-  rule: Str = if place == held { "is left" } else { "only moves" }
-  expect if place == due { broken == "" } else { broken.contains(rule) }
-}
-
-test "a first refusal doesn't cost a place" {
-  is_sent_to_bottom = each(false, true)
-  broken = broken_rule(busy_hall(), "ann", (state, tx) => {
-    _ = state.jobs.update("ann", job => { job.stage = :refused })
-    place = if is_sent_to_bottom { state.new_place(tx.now) } else { Place { ..top, refusals: 1 } }
-
-    set_status(edit state, edit tx, "ann", :waiting(place), :refused_job(first_refusal))
-  })
-
-  expect if is_sent_to_bottom { broken.contains("only moves") } else { broken == "" }
 }
 
 test "a job is refused by its member in time, or by a dispatcher" {
@@ -996,217 +813,6 @@ test "no missed bid is charged on a call that was ever cut, even if it has been 
   })
 
   expect if is_charged != was_cut { broken == "" } else { broken.contains("a missed bid") }
-}
-
-test "only a dispatcher bars a member, who is told" {
-  (user, is_told) = (each("hall", "acme"), each(false, true))
-  broken = broken_rule(small_hall(), user, (state, tx) => {
-    state.bars.put(("acme", "ann"), "No harness")
-    if is_told {
-      state.record(
-        edit tx,
-        "ann",
-        state.member("ann"),
-        :barred(Barred { contractor: "acme", grounds: "No harness" }),
-      )
-    }
-  })
-
-  expect if user == "hall" and is_told { broken == "" } else { broken.contains("bars a member") }
-}
-
-type Power =
-  | enroll
-  | rename_member
-  | excuse
-  | reset
-  | rename_firm
-  | set_share
-  | bar
-  | end
-  | refuse
-  | report
-
-// Uses a dispatcher's power on Ann or Acme, and returns those who mustn't be the dispatcher.
-fn use_power(edit state: State, edit tx: Tx, power: Power) -> List<Text> {
-  (ann, acme) = (state.member("ann"), state.contractor("acme"))
-  changed = RecordChanged { skills: [], standing: :good }
-  match power {
-    :enroll => {
-      state.record(edit tx, "cy", Member { name: "Cy", skills: [] }, :record_changed(changed))
-      return ["cy"]
-    }
-    :rename_member =>
-      state.record(edit tx, "ann", Member { ..ann, name: "Anne" }, :record_changed(changed))
-    :excuse => {
-      event = Event.record_changed(RecordChanged { ..changed, standing: :excused })
-      state.record(edit tx, "ann", Member { ..ann, standing: :excused }, event)
-    }
-    :reset => state.record(edit tx, "ann", ann, :password_reset)
-    :rename_firm => state.contractors.put("acme", Contractor { ..acme, name: "Apex" })
-    :set_share => state.contractors.put("acme", Contractor { ..acme, tally: Tally(100) })
-    :bar => {
-      state.bars.put(("acme", "ann"), "No harness")
-      state.record(edit tx, "ann", ann, :barred(Barred {
-        contractor: "acme",
-        grounds: "No harness",
-      }))
-    }
-    :end => {
-      _ = end_job(edit state, tx.now)
-      set_status(edit state, edit tx, "ann", :waiting(top), :job_ended(settled_at(top, 0)))
-    }
-    :refuse => refuse_job(edit state, edit tx)
-    :report => work(edit state, "ann", 8, 8, by: tx.user_id)
-  }
-
-  match power {
-    :rename_firm | :set_share => ["acme"]
-    :bar | :refuse => ["ann", "acme"]
-    else => ["ann"]
-  }
-}
-
-test "nobody uses a dispatcher's powers on their own record" {
-  var hall = busy_hall(), parties = List<Text>()
-  _ = hall.jobs.update("ann", job => { job.sent_at = Moment.epoch() - 24h })
-  (power, user) = (each(Power.all), each("ann", "acme", "bo", "cy"))
-  broken = broken_rule_as(hall, user, dispatcher_role, (state, tx) => {
-    parties = use_power(edit state, edit tx, power)
-  })
-
-  expect (broken != "") == parties.has(user)
-}
-
-// Makes a fair change, but with this event in the entry that it adds to Ann's history.
-fn is_caught_telling(
-  before: State,
-  user: Str,
-  event: Event,
-  make_edit: fn(edit State, edit Tx),
-) -> Bool {
-  expect broken_rule(before, user, make_edit) == ""
-  broken_rule(before, user, (state, tx) => {
-    make_edit(edit state, edit tx)
-    for key in state.history.all().under("ann").keys() {
-      _ = state.history.update(key, entry => { entry.event = event })
-    }
-  }).contains("really happened")
-}
-
-test "history can't tell of the wrong kind of change" {
-  event = each(
-    Event.password_reset,
-    Event.signed_list(SignedList { place_number: 1 }),
-    Event.record_changed(RecordChanged { skills: [], standing: :good }),
-    Event.missed_bid(first_refusal),
-  )
-
-  expect is_caught_telling(small_hall(), "hall", event, (state, tx) => {
-    set_status(edit state, edit tx, "ann", :off_list, :left_list)
-  })
-}
-
-test "history can't tell of a change that didn't happen" {
-  event = each(
-    Event.left_list,
-    Event.account_disabled,
-    Event.record_changed(RecordChanged { skills: [], standing: :suspended }),
-    Event.barred(Barred { contractor: "acme", grounds: "No harness" }),
-    Event.bar_lifted(BarLifted { contractor: "acme" }),
-  )
-
-  expect is_caught_telling(small_hall(), "hall", event, (state, tx) => {
-    state.record(edit tx, "ann", state.member("ann"), :password_reset)
-  })
-}
-
-test "history can't give the wrong numbers for a job that ended" {
-  var hall = busy_hall()
-  work(edit hall, "ann", 8, 8)
-  truth = settled_at(top, 8)
-  told = each(
-    Settled { ..truth, total_hours: 7 },
-    Settled { ..truth, hour_limit: 80 },
-    Settled { ..truth, place_number: 2 },
-    Settled { ..truth, is_restored: false, place_number: 3 },
-    Settled { ..truth, job: "another" },
-  )
-
-  expect is_caught_telling(hall, "acme", :job_ended(told), (state, tx) => {
-    _ = end_job(edit state, tx.now)
-    set_status(edit state, edit tx, "ann", :waiting(top), :job_ended(truth))
-  })
-}
-
-test "history can't give the wrong numbers for a refusal" {
-  told = each(
-    Refusal { ..first_refusal, count: 2 },
-    Refusal { ..first_refusal, allowed: 3 },
-    Refusal { ..first_refusal, is_sent_to_bottom: true },
-    Refusal { ..first_refusal, place_number: 2 },
-    Refusal { ..first_refusal, call: "another" },
-  )
-
-  expect is_caught_telling(busy_hall(), "ann", :refused_job(told), refuse_job)
-  expect is_caught_telling(hall_with_bids(["bo"]), "", :missed_bid(told), (state, tx) => {
-    send(edit state, edit tx, "bo")
-    pass_over_ann(edit state, edit tx, :no_bid, is_refusal: true, is_moved: true)
-  })
-}
-
-test "history can't hide how a member was sent, or a bar" {
-  by_name = Event.sent(Sent { job: "ann", route: :by_name })
-  expect is_caught_telling(
-    hall_with_bids(["ann"]),
-    "",
-    by_name,
-    (state, tx) => send(edit state, edit tx, "ann"),
-  )
-
-  expect is_caught_telling(small_hall(), "hall", :password_reset, (state, tx) => {
-    state.bars.put(("acme", "ann"), "No harness")
-    barred = Barred { contractor: "acme", grounds: "No harness" }
-    state.record(edit tx, "ann", state.member("ann"), :barred(barred))
-  })
-}
-
-test "history can't hide a change of card, or give the wrong card" {
-  told = each(none, some(Card { ..north, min_days: 2 }))
-  expect is_caught_telling(
-    small_hall(),
-    "ann",
-    :card_changed(CardChanged { card: told }),
-    (state, tx) => { give_card(edit state, edit tx) },
-  )
-
-  expect broken_rule(small_hall(), "ann", (state, tx) => {
-    state.past_cards.put(("ann", "call"), PastCard { card: none })
-    state.cards.put("ann", north)
-    set_status(edit state, edit tx, "ann", :off_list)
-  }).contains("really happened")
-}
-
-test "a change of card can't be dated in its member's row, where it would excuse a missed bid" {
-  var hall = small_hall()
-  hall.members.put("ann", Member { ..hall.member("ann"), changed_at: Moment.epoch() - 1h })
-  is_dated = each(false, true)
-  broken = broken_rule(hall, "ann", (state, tx) => {
-    give_card(edit state, edit tx)
-    if is_dated {
-      state.members.put("ann", Member { ..state.member("ann"), changed_at: tx.now })
-    }
-  })
-
-  expect if is_dated { broken.contains("really happened") } else { broken == "" }
-}
-
-test "an entry says who made the change and when, and so does its member's row" {
-  (by, entry_delay, row_delay) = each(("bo", 0s, 0s), ("ann", 1h, 1h), ("ann", 0s, 1h))
-  expect broken_rule(small_hall(), "ann", (state, tx) => {
-    state.members.put("ann", Member { name: "ann", skills: [], changed_at: tx.now + row_delay })
-    state.history.put(("ann", "1"), Entry { at: tx.now + entry_delay, by, event: :left_list })
-  }).contains("really happened")
 }
 
 test "a new entry comes after those that were saved with ids" {

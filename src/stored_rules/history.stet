@@ -1,8 +1,24 @@
-// The rules that keep each member's history true. The entries that a change adds are played back
-// over the member's old row, and have to arrive at the new one.
+// The rules that keep each member's history whole and true.
 part of state
 
-fn guard_history(before: State, after: State, edit tx: Tx) {
+fn guard_changes_recorded(before: State, after: State, edit tx: Tx) {
+  is_recorded = after.members.all_changes(before.members, (id, _, _) => {
+    after.history.count_under(id) > before.history.count_under(id)
+  })
+
+  kept = tx.keeps_rule("every change to a member is in their history", is_recorded)
+  proved require kept
+}
+
+fn guard_history_fixed(before: State, after: State, edit tx: Tx) {
+  history_fixed = after.history.all_old_rows(before.history, _ => false)
+  kept = tx.keeps_rule("history is never rewritten", history_fixed)
+  proved require kept
+}
+
+// The entries that a change adds are played back over the member's old row, and have to arrive at
+// the new one.
+fn guard_history_true(before: State, after: State, edit tx: Tx) {
   news = new_entries(before, after)
   replays = news.all((id, entries) => {
     replayed(before, after, tx, id, entries) is some(member) and after.members.get(id) == member
