@@ -1,6 +1,7 @@
 // The stored data. Its parts have the rules that every change to it has to pass.
 part state_rules
-part stored_rules/dispatchers, stored_rules/history, stored_rules/places
+part stored_rules/bids, stored_rules/calls, stored_rules/cards, stored_rules/dispatchers
+part stored_rules/history, stored_rules/pay, stored_rules/places
 
 import json { Json }
 import time

@@ -250,105 +250,6 @@ test "only a dispatcher sets a share" {
     .contains("sets a share")
 }
 
-test "a contractor posts their own calls, whose terms never change" {
-  (hall, call) = (small_hall(), acme_call())
-  expect broken_rule(hall, "acme", (state, _) => state.calls.put("new", call)) == ""
-  expect broken_rule(hall, "ann", (state, _) => state.calls.put("new", call)).contains("own calls")
-  larger = Call { ..call, headcount: 2 }
-  expect broken_rule(hall, "acme", (state, _) => state.calls.put("call", larger))
-    .contains("never change")
-}
-
-test "a new call is in one of the hall's areas, if it has any" {
-  var hall = small_hall()
-  has_areas = each(false, true)
-  if has_areas {
-    _ = hall.policies.update(1, it => { it.policy.areas = ["north"] })
-  }
-
-  terms: CallTerms? = each(none, some(deck_terms), some(CallTerms { ..deck_terms, area: "east" }))
-  call = Call { ..acme_call(), terms }
-  broken = broken_rule(hall, "acme", (state, _) => state.calls.put("new", call))
-  is_allowed = if has_areas { terms == deck_terms } else { terms is none }
-  expect if is_allowed { broken == "" } else { broken.contains("hall's areas") }
-}
-
-test "only its contractor or a dispatcher cancels a call" {
-  user = each("acme", "hall", "ann", "bo", "rival", "")
-  canceled = Call { ..acme_call(), stage: :canceled }
-  broken =
-    broken_rule(hall_with_bids(["ann"]), user, (state, _) => state.calls.put("call", canceled))
-  expect if user == "acme" or user == "hall" { broken == "" } else { broken.contains("cancels") }
-}
-
-test "a call is dated now, and is within its contractor's daily limit" {
-  var hall = small_hall()
-  (earlier, age, owner) = (each(498, 499), each(24h - 1ms, 24h), each("acme", "ace", "acme 2"))
-  for n in 0..earlier {
-    hall.calls.put("call {n}", Call {
-      ..acme_call(),
-      contractor: owner,
-      posted_at: Moment.epoch() - age,
-      stage: if n % 2 == 0 { :canceled } else { :closed },
-    })
-  }
-
-  // Acme has already posted one today.
-  is_over = earlier == 499 and age < 24h and owner == "acme"
-  broken = broken_rule(hall, "acme", (state, _) => state.calls.put("new", acme_call()))
-  expect if is_over { broken.contains("daily limit") } else { broken == "" }
-
-  backdated = Call { ..acme_call(), posted_at: Moment.epoch() - 24h }
-  expect broken_rule(hall, "acme", (state, _) => state.calls.put("new", backdated))
-    .contains("dated now")
-}
-
-test "a member makes and withdraws their own bids" {
-  var hall = small_hall()
-  hall.bids.put(("call", "ann"), bid_at(none))
-  expect broken_rule(hall, "ann", (state, _) => state.bids.remove(("call", "ann"))) == ""
-  expect broken_rule(hall, "hall", (state, _) => state.bids.remove(("call", "ann")))
-    .contains("own bids")
-}
-
-test "only the member withdraws from a call, and that's for good" {
-  var hall = small_hall()
-  user = each("ann", "hall", "bo", "")
-  broken = broken_rule(hall, user, (state, _) => state.withdrawals.put(("call", "ann"), withdrawn))
-  expect if user == "ann" { broken == "" } else { broken.contains("for good") }
-
-  hall.withdrawals.put(("call", "ann"), withdrawn)
-  expect broken_rule(hall, user, (state, _) => state.withdrawals.remove(("call", "ann")))
-    .contains("for good")
-}
-
-test "only its member changes a card, and that's recorded" {
-  user = each("ann", "hall", "bo", "acme", "")
-  broken = broken_rule(small_hall(), user, (state, tx) => give_card(edit state, edit tx))
-  expect if user == "ann" { broken == "" } else { broken.contains("changes a card") }
-  expect broken_rule(small_hall(), "ann", (state, _) => state.cards.put("ann", north))
-    .contains("changes a card")
-}
-
-test "the card that a member had when a call was posted is kept" {
-  var hall = small_hall()
-  slip = each(0..5)
-  if slip == 4 {
-    hall.past_cards.put(("ann", "call"), PastCard { card: north })
-  }
-
-  expect broken_rule(hall, "ann", (state, tx) => {
-    give_card(edit state, edit tx)
-    match slip {
-      0 => state.past_cards.remove(("ann", "call"))
-      1 => state.past_cards.put(("ann", "call"), PastCard { card: north })
-      2 => state.past_cards.put(("ann", "an earlier call"), PastCard { card: none })
-      3 => state.past_cards.put(("bo", "call"), PastCard { card: none })
-      else => {}  // It has overwritten the one that was kept.
-    }
-  }).contains("is kept")
-}
-
 test "a member is only sent to an opening that they can fill and bid on" {
   var hall = hall_with_bids(["ann", "bo"])
   expect broken_rule(hall, "", (state, tx) => send(edit state, edit tx, "ann")) == ""
@@ -392,80 +293,6 @@ test "a card only sends its member to work that it covers, and that they haven't
 
   expect broken_rule(hall, "", (state, tx) => send(edit state, edit tx, "ann"))
     .contains("only sent")
-}
-
-test "only its contractor changes a call's pay, while bidding is open" {
-  user = each("acme", "hall", "ann", "rival", "")
-  broken = broken_rule(hall_with_offer(), user, (state, _) => raise_pay(edit state))
-  expect if user == "acme" { broken == "" } else { broken.contains("changes a call's pay") }
-
-  var hall = hall_with_offer()
-  stage = each(Stage.closed, Stage.canceled, acme_call().stage)
-  _ = hall.calls.update("call", call => { call.stage = stage })
-  expect broken_rule(hall, "acme", (state, _) => raise_pay(edit state)).contains("bidding is open")
-}
-
-test "a call's pay never falls, whoever changes it" {
-  (user, pay) = (each("acme", "hall", ""), each(Pay(39.99), Pay(0.01)))
-  broken = broken_rule(hall_with_offer(), user, (state, _) => {
-    _ = state.calls.update("call", call => { call.terms = CallTerms { ..deck_terms, pay } })
-  })
-
-  expect broken.contains(if user == "acme" { "never falls" } else { "changes a call's pay" })
-}
-
-test "members have half a period of bidding to answer a new pay" {
-  var hall = hall_with_offer()
-  left = each(1ms, 30s, 30_499ms, 30_500ms, 61s)
-  closes_at = Moment.epoch() + left
-  _ = hall.policies.update(1, it => { it.policy.bidding_seconds = 61 })
-  _ = hall.calls.update("call", call => {
-    call.stage = :open(Bidding { closes_at, wakes_at: closes_at })
-  })
-
-  broken = broken_rule(hall, "acme", (state, _) => raise_pay(edit state))
-  expect if left >= 30_500ms { broken == "" } else { broken.contains("half a period") }
-}
-
-test "a change of pay alters nothing else about a call, and keeps the pay that it has had" {
-  slip = each(0..9)
-  broken = broken_rule(hall_with_offer(), "acme", (state, tx) => {
-    raise_pay(edit state)
-    _ = state.calls.update("call", call => match slip {
-      0 => call.terms = CallTerms { ..deck_terms, pay: 45, days: 6 }
-      1 => call.terms = CallTerms { ..deck_terms, pay: 45, area: "south" }
-      2 => call.posted_at = tx.now + 1ms
-      3 => call.stage = :open(Bidding { closes_at: tx.now + 2h, wakes_at: tx.now + 1h })
-      4 => call.stage = :closed
-      5 => call.past_pay = none
-      6 => call.past_pay = PastPay { posted: 45 }
-      7 => call.past_pay = PastPay { ..raised_from_40, last_cut: "cut" }
-      else => call.terms = deck_terms
-    })
-  })
-
-  expect broken.contains(match slip {
-    0..=2 => "never change"
-    3 | 4 => "a call's closing"
-    else => "has had is kept"
-  })
-}
-
-test "a bid notes the pay that it's made at" {
-  pay: Pay? = each(none, some(39.99), some(40))
-  broken = broken_rule(
-    hall_with_offer(),
-    "ann",
-    (state, _) => state.bids.put(("call", "ann"), bid_at(pay)),
-  )
-  expect if pay == deck_terms.pay { broken == "" } else { broken.contains("a bid notes") }
-}
-
-test "a saved cut is never forgotten" {
-  expect broken_rule(hall_after_cut(), "acme", (state, _) => state.last_cut = none)
-    .contains("has had is kept")
-  expect broken_rule(hall_after_cut(), "acme", (state, _) => raise_pay(edit state))
-    .contains("has had is kept")
 }
 
 test "a bid by hand doesn't send its member for less than it was made at" {
@@ -517,15 +344,6 @@ test "no call is filled for a disabled contractor" {
   after.dispatches.put("run", Dispatch { call: "call", at: tx.now, openings: 1, rules_version: 1 })
   broken = first_broken(before, after, edit tx)
   expect if is_disabled { broken.contains("disabled contractor") } else { broken == "" }
-}
-
-test "the dispatch job may cancel a disabled contractor's call, but a member may not" {
-  (user, is_disabled) = (each("", "ann"), each(false, true))
-  var before = small_hall()
-  var tx = post_by_account(edit before, user, is_disabled), after = copy before
-  _ = after.calls.update("call", call => { call.stage = :canceled })
-  broken = first_broken(before, after, edit tx)
-  expect if is_disabled and user == "" { broken == "" } else { broken.contains("cancels") }
 }
 
 test "nobody is passed over without a true reason" {

@@ -39,10 +39,30 @@ pub State is saved_state.Stored {
     guard_due_moves(before, after, edit tx)
     guard_list_size(before, after, edit tx)
 
-    guard_cards(before, after, edit tx)
+    // stored_rules/cards.stet
+    guard_own_card(before, after, edit tx)
+    guard_past_cards(before, after, edit tx)
+
+    // stored_rules/calls.stet
+    guard_call_terms(before, after, edit tx)
+    guard_call_area(before, after, edit tx)
+    guard_canceling(before, after, edit tx)
+    guard_daily_calls(before, after, edit tx)
+
+    // stored_rules/pay.stet
+    guard_own_pay(before, after, edit tx)
+    guard_pay_never_falls(before, after, edit tx)
+    guard_closing_time(before, after, edit tx)
+    guard_time_to_answer(before, after, edit tx)
+    guard_past_pay(before, after, edit tx)
+
+    // stored_rules/bids.stet
+    guard_own_bids(before, after, edit tx)
+    guard_withdrawals(before, after, edit tx)
+    guard_bid_pay(before, after, edit tx)
+
     guard_setting_a_share(before, after, edit tx)
-    guard_calls(before, after, edit tx)
-    guard_pay(before, after, edit tx)
+    guard_job_pay(before, after, edit tx)
     guard_dispatches(before, after, edit tx)
     guard_jobs(before, after, edit tx)
     guard_reports(before, after, edit tx)
@@ -52,183 +72,6 @@ pub State is saved_state.Stored {
     guard_history_fixed(before, after, edit tx)
     guard_history_true(before, after, edit tx)
   }
-}
-
-fn guard_cards(before: State, after: State, edit tx: Tx) {
-  own_card = after.cards.all_changes(before.cards, (member, _, _) => {
-    member == tx.user_id and after.history.count_under(member) > before.history.count_under(member)
-  })
-
-  kept_own_card = tx.keeps_rule("only its member changes a card, and that's recorded", own_card)
-  proved require kept_own_card
-
-  is_kept = after.cards.all_changes(before.cards, (member, _, _) => {
-    offer = before.latest_offer() else return true
-    after.past_cards.has((member, offer))
-  })
-
-  are_true = after.past_cards.all_changes(before.past_cards, ((member, offer), was, now) => {
-    was is none
-      and member == tx.user_id
-      and before.latest_offer() == offer
-      and now is some(past)
-      and past.card == before.cards.get(member)
-  })
-
-  kept_past_cards = tx.keeps_rule(
-    "the card that a member had when a call was posted or cut is kept",
-    is_kept and are_true,
-  )
-  proved require kept_past_cards
-}
-
-fn guard_calls(before: State, after: State, edit tx: Tx) {
-  terms_fixed = after.calls.all_changes(before.calls, (_, was, now) => {
-    call = now else return false
-    posted = was else return call.contractor == tx.user_id
-    call == Call { ..posted, stage: call.stage, terms: call.terms, past_pay: call.past_pay }
-      and call.terms?.area == posted.terms?.area
-      and call.terms?.days == posted.terms?.days
-  })
-
-  kept_terms_fixed = tx.keeps_rule(
-    "a contractor posts their own calls, whose terms never change but for pay",
-    terms_fixed,
-  )
-  proved require kept_terms_fixed
-
-  states_terms = after.calls.all_changes(before.calls, (_, was, now) => {
-    (call, areas) = (now else return false, before.policy().areas)
-    was is not none
-      or if call.terms is some(terms) {
-        areas.any(area => area == terms.area)
-      } else {
-        areas.is_empty()
-      }
-  })
-
-  kept_states_terms =
-    tx.keeps_rule("a new call is in one of the hall's areas, if it has any", states_terms)
-  proved require kept_states_terms
-
-  own_cancel = after.calls.all_changes(before.calls, (_, was, now) => {
-    call = now else return false
-    call.stage is not :canceled
-      or was?.stage == call.stage
-      or call.contractor == tx.user_id
-      or tx.role >= dispatcher_role
-      or (tx.user_id.is_empty() and tx.members.get(call.contractor)?.disabled == true)
-  })
-
-  kept_own_cancel =
-    tx.keeps_rule("only its contractor, a dispatcher or a lockout cancels a call", own_cancel)
-  proved require kept_own_cancel
-
-  within_quota = after.calls.all_changes(before.calls, (_, was, now) => {
-    call = now else return false
-    was is not none
-      or (call.posted_at == tx.now
-        and after.daily_calls(call.contractor, tx.now) <= max_daily_calls)
-  })
-
-  tx.guard_rule("a call is dated now, and is within its contractor's daily limit", within_quota)
-
-  own_bids = after.bids.all_changes(before.bids, ((_, member), _, now) => {
-    member == tx.user_id or (now is none and after.members.get(member)?.status is some(:on_job(_)))
-  })
-
-  kept_own_bids =
-    tx.keeps_rule("a member makes and withdraws their own bids, until they're sent", own_bids)
-  proved require kept_own_bids
-
-  own_withdrawals = after.withdrawals.all_changes(before.withdrawals, ((_, member), _, now) => {
-    member == tx.user_id and now is not none
-  })
-
-  kept_own_withdrawals =
-    tx.keeps_rule("only the member withdraws from a call, and that's for good", own_withdrawals)
-  proved require kept_own_withdrawals
-}
-
-fn guard_pay(before: State, after: State, edit tx: Tx) {
-  own_pay = after.calls.all_changes(before.calls, (_, was, now) => {
-    (some(old_call), some(call)) = (was, now) else return true
-    call.terms == old_call.terms
-      or (old_call.contractor == tx.user_id
-        and old_call.closes_at() is some(closes_at)
-        and tx.now < closes_at)
-  })
-
-  kept_own_pay =
-    tx.keeps_rule("only its contractor changes a call's pay, while bidding is open", own_pay)
-  proved require kept_own_pay
-
-  // Bids and cards set a least pay and no most, so only a fall in pay could take one away.
-  never_falls = after.calls.all_changes(before.calls, (_, was, now) => {
-    (some(old_terms), some(terms)) = (was?.terms, now?.terms) else return true
-    terms.pay >= old_terms.pay
-  })
-
-  kept_never_falls = tx.keeps_rule("a call's pay never falls", never_falls)
-  proved require kept_never_falls
-
-  // Calls are filled in the order of their closing times and ids, so this keeps that order too.
-  closes_as_before = after.calls.all_changes(before.calls, (_, was, now) => {
-    (some(old_call), some(call)) = (was, now) else return true
-    call.terms == old_call.terms or call.stage == old_call.stage
-  })
-
-  kept_closes_as_before =
-    tx.keeps_rule("a change of pay doesn't move a call's closing", closes_as_before)
-  proved require kept_closes_as_before
-
-  leaves_time = after.calls.all_changes(before.calls, (_, was, now) => {
-    (some(old_call), some(call)) = (was, now) else return true
-    notice = Duration.from_ms(500 * before.policy().bidding_seconds)
-    call.terms == old_call.terms
-      or (call.closes_at() is some(closes_at) and tx.now + notice <= closes_at)
-  })
-
-  kept_leaves_time =
-    tx.keeps_rule("members have half a period of bidding to answer a new pay", leaves_time)
-  proved require kept_leaves_time
-
-  past_is_true = after.calls.all_changes(before.calls, (_, was, now) => {
-    call = now else return false
-    old_call = was else return call.past_pay is none
-    is_past_pay_true(old_call, call)
-  })
-
-  kept_past_is_true = tx.keeps_rule(
-    "the pay that a call has had is kept",
-    past_is_true and after.last_cut == before.last_cut,
-  )
-  proved require kept_past_is_true
-
-  bids_note_pay = after.bids.all_changes(before.bids, ((call, _), _, now) => {
-    bid = now else return true
-    bid.pay == before.calls.get(call)?.terms?.pay
-  })
-
-  kept_bids_note_pay = tx.keeps_rule("a bid notes the pay that it's made at", bids_note_pay)
-  proved require kept_bids_note_pay
-
-  pays_as_filled = after.jobs.all_changes(before.jobs, (_, was, now) => {
-    job = now else return false
-    job.pay
-      == if was is some(old_job) { old_job.pay } else { before.calls.get(job.call)?.terms?.pay }
-  })
-
-  kept_pays_as_filled =
-    tx.keeps_rule("a job keeps the pay that its call was filled at", pays_as_filled)
-  proved require kept_pays_as_filled
-}
-
-fn is_past_pay_true(was: Call, now: Call) -> Bool {
-  if now.terms == was.terms { return now.past_pay == was.past_pay }
-  (some(old_terms), some(past)) = (was.terms, now.past_pay) else return false
-  past.posted == (was.past_pay?.posted else old_terms.pay)
-    and past.last_cut == was.past_pay?.last_cut
 }
 
 fn guard_dispatches(before: State, after: State, edit tx: Tx) {
@@ -577,5 +420,16 @@ fn guard_setting_a_share(before: State, after: State, edit tx: Tx) {
     "a dispatcher sets a share for others, and no contractor is removed",
     by_dispatcher,
   )
+  proved require kept
+}
+
+fn guard_job_pay(before: State, after: State, edit tx: Tx) {
+  pays_as_filled = after.jobs.all_changes(before.jobs, (_, was, now) => {
+    job = now else return false
+    job.pay
+      == if was is some(old_job) { old_job.pay } else { before.calls.get(job.call)?.terms?.pay }
+  })
+
+  kept = tx.keeps_rule("a job keeps the pay that its call was filled at", pays_as_filled)
   proved require kept
 }
