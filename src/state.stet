@@ -1,7 +1,8 @@
 // The stored data. Its parts have the rules that every change to it has to pass.
 part state_rules
 part stored_rules/bids, stored_rules/calls, stored_rules/cards, stored_rules/dispatchers
-part stored_rules/history, stored_rules/pay, stored_rules/places
+part stored_rules/dispatches, stored_rules/history, stored_rules/hours, stored_rules/jobs
+part stored_rules/pay, stored_rules/places, stored_rules/shares
 
 import json { Json }
 import time
