@@ -141,8 +141,8 @@ pub fn call_to_cancel(state: State, tx: Tx, id: Str) -> Call {
   call
 }
 
-// The pay is the contractor's offer, so not even a dispatcher may change it for them.
-pub fn call_to_reprice(state: State, tx: Tx, id: Str) -> Call {
+// The contractor is the one who pays, so not even a dispatcher may raise a call's pay for them.
+pub fn call_to_raise(state: State, tx: Tx, id: Str) -> Call {
   call = call_to_cancel(state, tx, id)
   if call.contractor != tx.user_id {
     fail error.forbidden("only its contractor may change a call's pay", code: "not_allowed")

@@ -2,15 +2,7 @@
 import ./cards { Card, covers, Term }
 import ./state { Bid, Call, State }
 
-// A bid by hand only counts while the call pays at least what it was made at. It can only pay
-// less if an earlier version cut it.
-pub fn stands(bid: Bid, call: Call) -> Bool {
-  claim result == pays_what_was_bid(call, bid)
-
-  (some(terms), some(asked)) = (call.terms, bid.pay else call.posted_pay()) else return true
-  terms.pay >= asked
-}
-
+// Whether the call pays at least what it did when this bid by hand was made.
 pub spec fn pays_what_was_bid(call: Call, bid: Bid) -> Bool {
   terms = call.terms else return true
   asked = bid.pay else call.past_pay?.posted else terms.pay

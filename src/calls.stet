@@ -6,6 +6,7 @@ import server/verbs { Verbs }
 import ./access
 import ./bidding
 import ./hall_rules
+import ./old_cuts
 import ./paging { Page, Wanted }
 import ./policy { Policy }
 import ./state { Bid, Call, database, max_daily_calls, PastPay, State, Withdrawal }
@@ -16,7 +17,7 @@ pub fn add_routes(edit router: http.Router<Text>) {
   router.read("GET /calls", list_open)
   router.read("GET /contractors/:id/calls", list_own)
   router.read("GET /calls/:id", show)
-  router.write("PATCH /calls/:id", reprice)
+  router.write("PATCH /calls/:id", raise_pay)
   router.write("POST /calls/:id/cancel", cancel)
   router.write("PUT /calls/:id/bid", place_bid)
   router.write("DELETE /calls/:id/bid", withdraw_bid)
@@ -72,7 +73,7 @@ fn view(state: State, caller: SignedIn<Text>, id: Str, call: Call) -> CallView {
 
 // The member is signed in, so their account isn't disabled.
 fn has_bid(state: State, id: Str, call: Call, member: Str) -> Bool {
-  (state.bids.get((id, member)) is some(bid) and bidding.stands(bid, call))
+  (state.bids.get((id, member)) is some(bid) and not old_cuts.took_away(bid, call))
     or (call.stage is :open(_) and bidding.has_card_bid(state, id, call, member))
 }
 
@@ -169,22 +170,23 @@ pub fn one_call(state: State, caller: SignedIn<Text>, id: Str) -> CallView {
 data NewPay is Json { pay: Pay }
 
 // Anyone but its contractor is refused, whatever they've sent.
-fn reprice(
+fn raise_pay(
   caller: SignedIn<Text>,
   request: Request,
   id: Str,
   body: http.Later<NewPay>,
 ) -> Response {
   database.write(request, caller, (state, tx) => {
-    call = access.call_to_reprice(state, tx, id)
+    call = access.call_to_raise(state, tx, id)
     pay = body.read().pay
     time_left = bidding_left(call, tx.now)
-    set_pay(edit state, id, pay, time_left)
+    save_raise(edit state, id, pay, time_left)
     http.json_of(200, view(state, caller, id, state.call(id)))
   })
 }
 
-fn set_pay(edit state: State, id: Str, pay: Pay, time_left: Duration) {
+// The pay that the call already has is accepted, and changes nothing.
+fn save_raise(edit state: State, id: Str, pay: Pay, time_left: Duration) {
   // Nobody loses a bid, whether it's by hand or by card.
   claim if succeeds {
     (old state).calls.row(id) is some(before)

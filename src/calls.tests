@@ -192,7 +192,7 @@ test "a raise brings back a bid that a saved cut took away, and the call stays o
   expect not has_bid(hall, "call", hall.call("call"), "ann")
 
   pay: Pay = each(44.99, 45)
-  after = old_hall.changed(hall, "acme", (state, _) => set_pay(edit state, "call", pay, 1m))
+  after = old_hall.changed(hall, "acme", (state, _) => save_raise(edit state, "call", pay, 1m))
   call = after.call("call")
   expect has_bid(after, "call", call, "ann") == (pay == 45) and has_bid(after, "call", call, "cy")
   expect call.past_pay?.last_cut == "cut"
@@ -200,7 +200,7 @@ test "a raise brings back a bid that a saved cut took away, and the call stays o
 
 test "bids and jobs that were saved with no pay are at the posted pay, through a raise" {
   reopened = returns.refuse_saved(old_hall.before_pay_could_change(), "bob")
-  raised = old_hall.changed(reopened, "acme", (state, _) => set_pay(edit state, "call", 50, 1m))
+  raised = old_hall.changed(reopened, "acme", (state, _) => save_raise(edit state, "call", 50, 1m))
   (hall, _) = dispatch.fill_saved(raised)
   jobs = hall.jobs.all().to_list().map(((id, job)) => job_routes.view(hall, id, job))
   expect jobs.map(job => "{job.member} {job.pay else panic("the call has terms")}").sorted()

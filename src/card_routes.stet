@@ -7,6 +7,7 @@ import ./access
 import ./cards { Card }
 import ./hall_rules
 import ./history { CardChanged }
+import ./old_cuts
 import ./state { database, PastCard, State }
 
 pub fn add_routes(edit router: http.Router<Text>) {
@@ -52,27 +53,27 @@ fn remove_card(caller: SignedIn<Text>, request: Request, id: Str) -> Response {
 fn save_card(edit state: State, edit tx: Tx, member: Str, card: Card?) {
   claim state.cards.row(member) == card and state.cards.differs_only_at(old state.cards, member)
 
-  // That doesn't alter which card they had when any call was posted or cut. The stored rules only
-  // let a past card be kept under an offer that has been made.
-  spec are_under_offers = every id: Text {
-    (old state).past_cards.row((member, id)) is none or is_offered(old state, id)
+  // That doesn't alter which card they had when any call was posted. `guard_past_cards` only lets a
+  // past card be kept under an id that has been given out.
+  spec are_under_keys = every id: Text {
+    (old state).past_cards.row((member, id)) is none or is_card_key(old state, id)
   }
 
-  claim every offer: Text, had: Card? {
-    if are_under_offers and is_offered(state, offer) and (old state).had_card(member, offer, had) {
-      state.had_card(member, offer, had)
+  claim every call: Text, had: Card? {
+    if are_under_keys and is_card_key(state, call) and (old state).had_card(member, call, had) {
+      state.had_card(member, call, had)
     }
   }
 
-  if state.latest_offer() is some(latest) and not state.past_cards.has((member, latest)) {
-    state.past_cards.insert((member, latest), PastCard { card: state.cards.get(member) })
+  if state.past_card_key() is some(key) and not state.past_cards.has((member, key)) {
+    state.past_cards.insert((member, key), PastCard { card: state.cards.get(member) })
   }
 
   if card is some(new) { state.cards.put(member, new) } else { state.cards.remove(member) }
   state.record(edit tx, member, state.member(member), :card_changed(CardChanged { card }))
 }
 
-// Whether it's a call's id, or is no later than the latest cut's.
-spec fn is_offered(state: State, id: Text) -> Bool {
-  state.calls.row(id) is not none or (state.last_cut is some(cut) and id <= cut)
+// Whether `past_card_key` could have returned this id by now.
+spec fn is_card_key(state: State, id: Text) -> Bool {
+  state.calls.row(id) is not none or old_cuts.may_be_a_cut(state, id)
 }

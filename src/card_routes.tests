@@ -113,5 +113,5 @@ test "a card that was kept under a saved cut is still the one that its member ha
   hall.past_cards.put(("bob", "cut"), PastCard { card: south })
   hall.cards.put("bob", Card { areas: ["north"] })
   after = old_hall.changed(hall, "bob", (state, tx) => save_card(edit state, edit tx, "bob", none))
-  expect after.card_at_offer("bob", "call") == south
+  expect after.card_at_posting("bob", "call") == south
 }

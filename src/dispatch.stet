@@ -4,6 +4,7 @@ import server/jobs
 import server/saved_state { Tx }
 import ./bidding
 import ./history { Sent }
+import ./old_cuts
 import ./penalties
 import ./returns
 import ./selection { Candidate, Route }
@@ -121,7 +122,7 @@ fn size_up(state: State, tx: Tx, call_id: Str, list: [Text]) -> List<Candidate> 
     }
 
     member = state.member(id)
-    has_bid = (bids.get((call_id, id)) is some(bid) and bidding.stands(bid, call))
+    has_bid = (bids.get((call_id, id)) is some(bid) and not old_cuts.took_away(bid, call))
       or (bidding.has_card_bid(state, call_id, call, id) and not is_locked_out(tx, id))
     candidates.push(Candidate {
       standing: member.standing,
@@ -154,7 +155,7 @@ spec fn is_willing(state: State, call_id: Text, member: Text) -> Bool {
 }
 
 // Whether no new pass is a refusal for someone whose card had ruled the call out, or for anyone
-// if its pay was ever cut.
+// on a call with a saved cut.
 spec fn charges_nobody_excused(before: State, after: State, call_id: Text) -> Bool {
   every key: (Text, Text) {
     if before.passes.row(key) is none and after.passes.row(key)?.is_refusal == true {

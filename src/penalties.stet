@@ -1,6 +1,7 @@
 // What counts as a refusal, and what one costs.
 import ./cards { Card, falls_short }
 import ./history { Refusal }
+import ./old_cuts
 import ./places { Place }
 import ./policy { Policy }
 import ./state { Call, Member, State }
@@ -9,11 +10,11 @@ import ./terms { CallTerms }
 // Whether it's a refusal that a member didn't bid on a call which a bid would have won. It isn't if
 // anything but a change of card happened to them after the call was posted, as they may not have
 // been free to bid all that time. That includes another refusal, so calls that are open together
-// cost one at most. Nor is it on a call that was ever cut, which may have taken their bid away.
+// cost one at most.
 pub fn is_missed_bid_a_refusal(policy: Policy, member: Member, call: Call) -> Bool {
   policy.missed_bid_is_refusal
     and member.changed_at <= call.posted_at
-    and call.past_pay?.last_cut is none
+    and not old_cuts.was_cut(call)
 }
 
 // Whether the card that a member had when a call was posted fails it on a term that the hall
@@ -24,7 +25,7 @@ pub fn is_excused_by_card(state: State, member: Str, call_id: Str) -> Bool {
 
   call = state.call(call_id)
   terms = call.terms else return false
-  card = state.card_at_offer(member, call_id) else return false
+  card = state.card_at_posting(member, call_id) else return false
   excuses = state.policy().card_excuses
   card.unmet(CallTerms { ..terms, pay: call.past_pay?.posted else terms.pay })
     .any(term => excuses.has(term))

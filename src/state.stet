@@ -10,6 +10,7 @@ import server/saved_state { Tx }
 import server/store
 import ./cards { Card, Term }
 import ./history { Entry, Event, Refusal, Settled }
+import ./old_cuts
 import ./places { Place }
 import ./policy { Adopted, Policy }
 import ./selection { Reason, Route }
@@ -57,9 +58,7 @@ pub MemberIndexes is store.Indexes<Text, Member> {
   }
 }
 
-// The card that a member had when a call was posted or its pay was cut, which they've changed
-// since. It's kept under the id of the latest such offer at the time of the change, and not under a
-// time, since those can tie or go back.
+// The card that a member had when a call was posted, which they've changed since.
 pub data PastCard { card: Card? }
 
 pub data Contractor { name: Name, tally: Tally }
@@ -69,13 +68,16 @@ pub data Bidding { closes_at: Moment, wakes_at: Moment }
 
 pub type Stage = open(Bidding) | closed | canceled
 
-// What's kept of the pay that a call has had. `last_cut` is the id of its latest cut, which only an
-// earlier version can have made.
-pub data PastPay { posted: Pay, last_cut: Text? = none }
+// The pay that a call was posted at.
+pub data PastPay {
+  posted: Pay,
+  last_cut: Text? = none,  // only in saved data (old_cuts.stet)
+}
+
 pub PastPay is store.Row { removed = ["lowest", "highest"] }
 
 // `by_name` is the members that the contractor has asked for. `terms` has the pay as it is now, and
-// `past_pay` is none until that's changed.
+// `past_pay` is none until that first changes.
 pub data Call {
   contractor: Text,
   description: Description,
@@ -238,7 +240,7 @@ pub type State {
   // by member, in order
   pub history: store.Table<(Text, Text), Entry, store.OnDisk, HistoryIndexes> = store.Table(),
   pub cards: store.Table<Text, Card> = store.Table(),  // by member
-  // by member and offer
+  // by member and `past_card_key`
   pub past_cards: store.Table<(Text, Text), PastCard, store.OnDisk> = store.Table(),
   pub contractors: store.Table<Text, Contractor> = store.Table(),
   pub bars: store.Table<(Text, Text), Description> = store.Table(),  // by contractor and member
@@ -254,8 +256,7 @@ pub type State {
   // by job, and numbered from 1 for each
   pub reports: store.Table<(Text, Int), Report, store.OnDisk> = store.Table(),
   pub last_place_number: Int = 0,
-  // the id of the last cut that an earlier version made, since past cards may be kept under it
-  pub last_cut: Text? = none,
+  pub last_cut: Text? = none,  // only in saved data (old_cuts.stet)
 }
 
 pub State is store.Tables
@@ -280,40 +281,40 @@ pub fn State.contractor(self, id: Str) -> Contractor {
 
 pub fn State.call(self, id: Str) -> Call { @calls.get(id) else panic("calls are never removed") }
 
-// The id of the latest offer, which is a call or a saved cut in its pay. Later ones have later ids.
-pub fn State.latest_offer(self) -> Text? {
+// The id to keep a card under if it's replaced now, which is the latest call's. Later calls have
+// later ids, whereas times can tie or go back.
+pub fn State.past_card_key(self) -> Text? {
   claim every id: Text {
     if @calls.row(id) is not none { result is some(last) and id <= last }
   }
 
   claim if @last_cut is some(cut) { result is some(last) and cut <= last }
 
-  call = @calls.all().reversed().limit(1).keys().first() else return @last_cut
-  if @last_cut is some(cut) and cut > call { cut } else { call }
+  old_cuts.later_of_call_and_cut(self, @calls.all().reversed().limit(1).keys().first())
 }
 
-// Whether a member had this card when an offer was made. It's the first that they've replaced
+// Whether a member had this card when a call was posted. It's the first that they've replaced
 // since, or else the one that they still have.
-pub spec fn State.had_card(self, member: Text, offer: Text, card: Card?) -> Bool {
-  is_unchanged = every id: Text { id < offer or @past_cards.row((member, id)) is none }
+pub spec fn State.had_card(self, member: Text, call: Text, card: Card?) -> Bool {
+  is_unchanged = every id: Text { id < call or @past_cards.row((member, id)) is none }
   (is_unchanged and card == @cards.row(member)) or any first: Text {
-    @is_first_replaced(member, offer, first) and @past_cards.row((member, first))?.card == card
+    @is_first_replaced(member, call, first) and @past_cards.row((member, first))?.card == card
   }
 }
 
-pub spec fn State.is_first_replaced(self, member: Text, offer: Text, first: Text) -> Bool {
-  first >= offer and @past_cards.row((member, first)) is not none and every id: Text {
-    id < offer or id >= first or @past_cards.row((member, id)) is none
+pub spec fn State.is_first_replaced(self, member: Text, call: Text, first: Text) -> Bool {
+  first >= call and @past_cards.row((member, first)) is not none and every id: Text {
+    id < call or id >= first or @past_cards.row((member, id)) is none
   }
 }
 
-pub fn State.card_at_offer(self, member: Str, offer: Str) -> Card? {
-  claim @had_card(member, offer, result)
+pub fn State.card_at_posting(self, member: Str, call: Str) -> Card? {
+  claim @had_card(member, call, result)
 
-  replaced = @past_cards.all().under(member).from((member, offer)).limit(1).to_list()
+  replaced = @past_cards.all().under(member).from((member, call)).limit(1).to_list()
   (key, past) = replaced.first() else return @cards.get(member)
-  prove key.0 == member and key.1 >= offer and @past_cards.row(key) == past
-  prove @is_first_replaced(member, offer, key.1)
+  prove key.0 == member and key.1 >= call and @past_cards.row(key) == past
+  prove @is_first_replaced(member, call, key.1)
   past.card
 }
 

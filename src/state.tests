@@ -99,7 +99,7 @@ fn hall_with_card(card: Card) -> State {
 }
 
 // The call has `deck_terms`, and is open for another day.
-fn hall_with_offer() -> State {
+fn hall_with_open_call() -> State {
   var hall = hall_with_bids(["bo"])
   closes_at = Moment.epoch() + 24h
   stage = Stage.open(Bidding { closes_at, wakes_at: closes_at })
@@ -107,9 +107,9 @@ fn hall_with_offer() -> State {
   hall
 }
 
-// The call was posted at 45, and now pays 40. Bo has bid on it since.
-fn hall_after_cut() -> State {
-  var hall = hall_with_offer()
+// The call was posted at 45, and an earlier version cut it to 40. Bo has bid on it since.
+fn hall_with_saved_cut() -> State {
+  var hall = hall_with_open_call()
   _ = hall.calls.update("call", call => { call.past_pay = cut_from_45 })
   hall.last_cut = "cut"
   hall.bids.put(("call", "bo"), bid_at(40))

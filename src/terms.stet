@@ -24,7 +24,7 @@ pub type Dollars = Decimal(2)
 pub type Pay = Dollars where 0.01 <= it <= 1_000  // for an hour
 pub type Days = Int where 1 <= it <= 1_000
 
-// What a call offers. `days` is how long the work is expected to last.
+// A call's terms. `days` is how long the work is expected to last.
 pub data CallTerms { area: Text, pay: Pay, days: Days }
 
 // A member who is excused, as for illness or jury duty, or suspended, as for unpaid dues, keeps

@@ -20,7 +20,7 @@ test "only the member withdraws from a call, and that's for good" {
 test "a bid notes the pay that it's made at" {
   pay: Pay? = each(none, some(39.99), some(40))
   broken = broken_rule(
-    hall_with_offer(),
+    hall_with_open_call(),
     "ann",
     (state, _) => state.bids.put(("call", "ann"), bid_at(pay)),
   )

@@ -12,21 +12,19 @@ fn guard_own_card(before: State, after: State, edit tx: Tx) {
 
 fn guard_past_cards(before: State, after: State, edit tx: Tx) {
   is_kept = after.cards.all_changes(before.cards, (member, _, _) => {
-    offer = before.latest_offer() else return true
-    after.past_cards.has((member, offer))
+    key = before.past_card_key() else return true
+    after.past_cards.has((member, key))
   })
 
-  are_true = after.past_cards.all_changes(before.past_cards, ((member, offer), was, now) => {
+  are_true = after.past_cards.all_changes(before.past_cards, ((member, key), was, now) => {
     was is none
       and member == tx.user_id
-      and before.latest_offer() == offer
+      and before.past_card_key() == key
       and now is some(past)
       and past.card == before.cards.get(member)
   })
 
-  kept = tx.keeps_rule(
-    "the card that a member had when a call was posted or cut is kept",
-    is_kept and are_true,
-  )
+  kept =
+    tx.keeps_rule("the card that a member had when a call was posted is kept", is_kept and are_true)
   proved require kept
 }

@@ -100,7 +100,7 @@ fn has_bid(state: State, tx: Tx, call_id: Str, call: Call, member: Str) -> Bool 
       and tx.members.get(member)?.disabled != true)
 }
 
-// Whether they've bid by hand, and the call doesn't pay less than it did then.
+// Whether they've bid by hand, and no saved cut has taken that away (old_cuts.stet).
 fn has_hand_bid(state: State, call_id: Str, call: Call, member: Str) -> Bool {
   bid = state.bids.get((call_id, member)) else return false
   (some(terms), some(past)) = (call.terms, call.past_pay) else return true
@@ -181,13 +181,13 @@ fn is_fairly_charged(before: State, after: State, tx: Tx, id: Str, call_id: Str)
     would_have_won = place.number < last_turn and qualifies(before, member_id, member, call)
     was_free = member.changed_at <= call.posted_at and tx.members.get(member_id)?.disabled != true
     was_ruled_out = call.terms is some(terms)
-      and before.card_at_offer(member_id, call_id) is some(card)
+      and before.card_at_posting(member_id, call_id) is some(card)
       and excuses.any(term => not meets(at_pay(terms, call.past_pay?.posted), card, term))
     is_due = counts
       and would_have_won
       and was_free
       and not was_ruled_out
-      and call.past_pay?.last_cut is none
+      and call.past_pay?.last_cut is none  // old_cuts.stet
     is_moved = after.member(member_id).status != member.status
     if pass.is_refusal != is_due or is_moved != is_due { return false }
   }

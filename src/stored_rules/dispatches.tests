@@ -50,8 +50,8 @@ test "a card only sends its member to work that it covers, and that they haven't
     .contains("only sent")
 }
 
-test "a bid by hand doesn't send its member for less than it was made at" {
-  var hall = hall_after_cut()
+test "after a saved cut, a bid by hand doesn't send its member for less than it was made at" {
+  var hall = hall_with_saved_cut()
   pay: Pay? = each(none, some(40.01), some(40))
   hall.bids.put(("call", "ann"), bid_at(pay))
   broken = broken_rule(hall, "", (state, tx) => send(edit state, edit tx, "ann"))
@@ -223,8 +223,8 @@ test "a raise doesn't undo the excuse of a card that had ruled the call out on p
   expect if is_charged == (posted == 40) { broken == "" } else { broken.contains("a missed bid") }
 }
 
-test "no missed bid is charged on a call that was ever cut, even if it has been raised again" {
-  var hall = hall_after_cut()
+test "no missed bid is charged on a call with a saved cut, even if it has been raised again" {
+  var hall = hall_with_saved_cut()
   (was_cut, is_charged) = (each(false, true), each(false, true))
   _ = hall.calls.update("call", call => {
     call.terms = CallTerms { ..deck_terms, pay: each(Pay(40), Pay(45)) }

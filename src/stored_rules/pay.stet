@@ -1,4 +1,4 @@
-// The rules about changing a call's pay.
+// The rules about raising a call's pay.
 part of state
 
 fn guard_own_pay(before: State, after: State, edit tx: Tx) {
@@ -48,6 +48,7 @@ fn guard_time_to_answer(before: State, after: State, edit tx: Tx) {
   proved require kept
 }
 
+// That's its posted pay, and the marks of any saved cut (old_cuts.stet).
 fn guard_past_pay(before: State, after: State, edit tx: Tx) {
   past_is_true = after.calls.all_changes(before.calls, (_, was, now) => {
     call = now else return false

@@ -1,9 +1,9 @@
 test "only its contractor changes a call's pay, while bidding is open" {
   user = each("acme", "hall", "ann", "rival", "")
-  broken = broken_rule(hall_with_offer(), user, (state, _) => raise_pay(edit state))
+  broken = broken_rule(hall_with_open_call(), user, (state, _) => raise_pay(edit state))
   expect if user == "acme" { broken == "" } else { broken.contains("changes a call's pay") }
 
-  var hall = hall_with_offer()
+  var hall = hall_with_open_call()
   stage = each(Stage.closed, Stage.canceled, acme_call().stage)
   _ = hall.calls.update("call", call => { call.stage = stage })
   expect broken_rule(hall, "acme", (state, _) => raise_pay(edit state)).contains("bidding is open")
@@ -11,7 +11,7 @@ test "only its contractor changes a call's pay, while bidding is open" {
 
 test "a call's pay never falls, whoever changes it" {
   (user, pay) = (each("acme", "hall", ""), each(Pay(39.99), Pay(0.01)))
-  broken = broken_rule(hall_with_offer(), user, (state, _) => {
+  broken = broken_rule(hall_with_open_call(), user, (state, _) => {
     _ = state.calls.update("call", call => { call.terms = CallTerms { ..deck_terms, pay } })
   })
 
@@ -19,7 +19,7 @@ test "a call's pay never falls, whoever changes it" {
 }
 
 test "members have half a period of bidding to answer a new pay" {
-  var hall = hall_with_offer()
+  var hall = hall_with_open_call()
   left = each(1ms, 30s, 30_499ms, 30_500ms, 61s)
   closes_at = Moment.epoch() + left
   _ = hall.policies.update(1, it => { it.policy.bidding_seconds = 61 })
@@ -33,7 +33,7 @@ test "members have half a period of bidding to answer a new pay" {
 
 test "a change of pay alters nothing else about a call, and keeps the pay that it has had" {
   slip = each(0..9)
-  broken = broken_rule(hall_with_offer(), "acme", (state, tx) => {
+  broken = broken_rule(hall_with_open_call(), "acme", (state, tx) => {
     raise_pay(edit state)
     _ = state.calls.update("call", call => match slip {
       0 => call.terms = CallTerms { ..deck_terms, pay: 45, days: 6 }
@@ -56,8 +56,8 @@ test "a change of pay alters nothing else about a call, and keeps the pay that i
 }
 
 test "a saved cut is never forgotten" {
-  expect broken_rule(hall_after_cut(), "acme", (state, _) => state.last_cut = none)
+  expect broken_rule(hall_with_saved_cut(), "acme", (state, _) => state.last_cut = none)
     .contains("has had is kept")
-  expect broken_rule(hall_after_cut(), "acme", (state, _) => raise_pay(edit state))
+  expect broken_rule(hall_with_saved_cut(), "acme", (state, _) => raise_pay(edit state))
     .contains("has had is kept")
 }
