@@ -1,9 +1,9 @@
 import tasks
 import server/scenarios { kill, start }
 import ./scenes {
-  bid, HallOfTwo, hall_with_three_term_card, close_bidding, finish_job, has_bid, is_refused, job_of,
-  last_pass, list_order, Person, post_call, put_card, HallOfThree, hall_with_minute_bidding,
-  refusals, refuse_job, set_access, with_server,
+  bid, close_bidding, finish_job, HallOfThree, HallOfTwo, hall_with_minute_bidding,
+  hall_with_three_term_card, has_bid, is_refused, job_of, last_pass, list_order, Person, post_call,
+  put_card, refusals, refuse_job, remove_card, set_access, withdraw, with_server,
 }
 
 with scenarios
@@ -47,7 +47,7 @@ test "a bid by hand counts whatever the card says, and even after withdrawing" {
   with_server(() => {
     HallOfTwo { hall, ann, acme, .. } = hall_with_three_term_card()
     call = post_call(acme, 1, terms: "south/30/1")
-    if each(false, true) { _ = ann.client.delete("/calls/{call}/bid") }
+    if each(false, true) { withdraw(call, ann) }
     bid(call, [ann])
     expect has_bid(ann, call)
     close_bidding()
@@ -59,9 +59,9 @@ test "a card doesn't bid once its member has withdrawn, even if they had none th
   with_server(() => {
     HallOfTwo { hall, ann, acme, .. } = hall_with_three_term_card()
     had_card = each(true, false)
-    if not had_card { _ = ann.client.delete("/members/me/card") }
+    if not had_card { remove_card(ann) }
     call = post_call(acme, 1, terms: "north/50/10")
-    expect ann.client.delete("/calls/{call}/bid").status() == 204
+    withdraw(call, ann)
     if not had_card { put_card(ann, `{"areas":["north"]}`) }
     expect not has_bid(ann, call)
     close_bidding()
@@ -169,7 +169,7 @@ test "a pass says which terms a card failed, and later cards don't alter it" {
   with_server(() => {
     HallOfTwo { hall, ann, acme, .. } = hall_with_three_term_card()
     call = post_call(acme, 1, terms: "north/39.99/4")
-    if each(false, true) { _ = ann.client.delete("/calls/{call}/bid") }
+    if each(false, true) { withdraw(call, ann) }
     close_bidding()
     expect list_order(hall) == ["ann"] and refusals(ann) == 1
     put_card(ann, `{"areas":["south"]}`)
@@ -186,11 +186,7 @@ test "changing or removing a card after a call is posted doesn't excuse a missed
     _ = post_call(acme, 1, terms: "north/50/10")
     scenarios.wait(each(0s, 1m))
     is_removed = each(false, true)
-    if is_removed {
-      _ = ann.client.delete("/members/me/card")
-    } else {
-      put_card(ann, `{"areas":["south"]}`)
-    }
+    if is_removed { remove_card(ann) } else { put_card(ann, `{"areas":["south"]}`) }
 
     close_bidding()
     expect list_order(hall) == ["ann"] and refusals(ann) == 1

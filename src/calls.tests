@@ -4,8 +4,8 @@ import ./job_routes
 import ./old_hall
 import ./returns
 import ./scenes {
-  bid, change_pay, close_bidding, column, is_refused, job_of, listed, log_in, new_contractor,
-  new_member, north_and_south, post_call, hall_with_minute_bidding, with_server,
+  bid, change_pay, close_bidding, column, hall_with_minute_bidding, is_refused, job_of, listed,
+  log_in, new_contractor, new_member, north_and_south, post_call, withdraw, with_server,
 }
 
 with scenarios
@@ -20,7 +20,7 @@ test "members see an open call and bid on it until it closes" {
 
     bid(call, [ann])
     expect ann.client.get("/calls/{call}").json_at("has_bid") == "true"
-    expect ann.client.delete("/calls/{call}/bid").status() == 204
+    withdraw(call, ann)
     expect ann.client.get("/calls/{call}").json_at("has_bid") == "false"
 
     move_clock(24h)

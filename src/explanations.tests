@@ -1,7 +1,7 @@
 import server/scenarios
 import ./scenes {
-  bid, close_bidding, column, list_order, listed, log_in, new_contractor, post_call, with_server,
-  job_of, refuse_job,
+  bid, close_bidding, column, job_of, listed, list_order, log_in, new_contractor, post_call,
+  refuse_job, withdraw, with_server,
 }
 
 with scenarios
@@ -71,7 +71,7 @@ test "however a member came to have no bid, they're told just that, and can bid 
     call = post_call(acme, 2)
     bid(call, [bo, cy, di])
     if way is not :never_made { bid(call, [ann]) }
-    if way is :withdrawn { _ = ann.client.delete("/calls/{call}/bid") }
+    if way is :withdrawn { withdraw(call, ann) }
     close_bidding()
     if way is :job_ended {
       _ = acme.client.post("/jobs/{job_of(ann)}/end", scenes.rained_out)

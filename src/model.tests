@@ -6,8 +6,8 @@ import random
 import server/scenarios { kill, move_clock, start, TestClient, wait }
 import ./scenes {
   change_pay, column, has_bid, is_refused, job_of, job_pay, listed, list_order, log_in,
-  new_contractor, north_and_south, Person, post_call, put_card, refuse_job, report_hours,
-  with_server,
+  new_contractor, north_and_south, Person, post_call, put_card, refuse_job, remove_card,
+  report_hours, withdraw, with_server,
 }
 
 const hour_limit = 20
@@ -22,13 +22,13 @@ const names: List<Text> = ["ann", "bo", "cy", "di", "ed", "flo"]
 const areas: List<Text> = ["north", "south"]
 const term_names: List<Text> = ["area", "pay", "days"]
 
-data Offer { area: Text, pay: Int, days: Int }
+data Terms { area: Text, pay: Int, days: Int }
 
 // A minimum of 0 stands for none.
 data Wish { areas: List<Text>, pay: Int, days: Int }
 
-fn shortfall(card: Wish?, offer: Offer?) -> List<Text> {
-  (some(wish), some(terms)) = (card, offer) else return []
+fn shortfall(card: Wish?, given: Terms?) -> List<Text> {
+  (some(wish), some(terms)) = (card, given) else return []
   is_short = [not wish.areas.has(terms.area), terms.pay < wish.pay, terms.days < wish.days]
   var failed = List<Text>()
   for at, name in term_names {
@@ -61,24 +61,22 @@ data Worker {
   knows_from_call: Size = 0,  // Missing an earlier call than this isn't held against them.
 }
 
-// `cards` is everyone's card when it was posted. Those who are `done` have withdrawn or been sent.
-// `pays` is every pay that it has had.
+// `posted` is its terms when it was posted, and `cards` is everyone's card at that time. Those who
+// are `done` have withdrawn or been sent.
 data Opening {
   id: Text,
   needs_welder: Bool,
   places: Int,
   bidders: List<Size>,
   named: List<Size>,
-  offer: Offer?,
+  terms: Terms?,
+  posted: Terms?,
   cards: List<Wish?>,
   done: List<Size>,
-  pays: List<Int>,
 }
 
-fn Opening.paying(self, pay: Int?) -> Offer? { Offer { ..(try @offer), pay: try pay } }
-
 fn Opening.has_bid(self, who: Size, card: Wish?) -> Bool {
-  is_covered = card is not none and @offer is not none and shortfall(card, @offer).is_empty()
+  is_covered = card is not none and @terms is not none and shortfall(card, @terms).is_empty()
   @bidders.has(who) or (is_covered and not @done.has(who))
 }
 
@@ -142,7 +140,7 @@ fn Model.refuse(edit self, who: Size) {
 fn Model.excuse_for(self, who: Size, call: Opening) -> Text {
   if @workers[who].is_excused { return "excused" }
   if call.needs_welder and not @workers[who].is_welder { return "lacks_skill" }
-  (card, failed) = (@workers[who].card, shortfall(@workers[who].card, call.offer))
+  (card, failed) = (@workers[who].card, shortfall(@workers[who].card, call.terms))
   if call.has_bid(who, card) { return "requested_by_name" }
   if failed.is_empty() { "no_bid" } else { "outside_card {json.encode(failed)}" }
 }
@@ -164,7 +162,7 @@ fn Model.fill(edit self, number: Size) {
   for at, who in waiting {
     behind = waiting[at + 1..]
     if named.has(who) or in_turn.has(who) {
-      @workers[who].work = Work { call: number, is_by_name: named.has(who), pay: call.offer?.pay }
+      @workers[who].work = Work { call: number, is_by_name: named.has(who), pay: call.terms?.pay }
       @calls[number].places -= 1
       @calls[number].bidders.retain(other => other != who)
       @calls[number].done.push(who)
@@ -175,7 +173,7 @@ fn Model.fill(edit self, number: Size) {
       had_no_bid = reason == "no_bid" or reason.starts_with("outside_card")
       could_have_had_it = had_no_bid and behind.any(other => in_turn.has(other))
       if not could_have_had_it or number < @workers[who].knows_from_call { continue }
-      ruled_out = call.pays.flat_map(pay => shortfall(call.cards[who], call.paying(pay)))
+      ruled_out = shortfall(call.cards[who], call.posted)
       if ruled_out.any(term => @excuses.has(term)) { @excused_by_card += 1 } else { @refuse(who) }
     }
   }
@@ -202,34 +200,31 @@ fn post_and_bid(hall: Hall, edit model: Model, edit rng: random.Rng) {
   away = wanted.filter(who => not lowest_last.has(who))
   named = copy (away + lowest_last).last_items(places)
   skills: List<Text> = if needs_welder { ["welding"] } else { [] }
-  var offer: Offer? = none, terms = "", done = List<Size>()
+  var terms: Terms? = none, written = "", done = List<Size>()
   if model.has_areas {
     (area, pay, days) = (areas[rng.below(2)], 40 + rng.below(3), 1 + rng.below(3))
-    offer = Offer { area, pay, days }
-    terms = "{area}/{pay}/{days}"
+    terms = Terms { area, pay, days }
+    written = "{area}/{pay}/{days}"
     bidders.retain(_ => rng.below(3) == 0)
     done = some_of(edit rng, 1)
   }
 
-  call = post_call(hall.firm, places, skills, named.map(who => copy hall.members[who]), terms)
-  for who in done {
-    expect hall.members[who].client.delete("/calls/{call}/bid").status() == 204
-  }
+  call = post_call(hall.firm, places, skills, named.map(who => copy hall.members[who]), written)
+  for who in done { withdraw(call, hall.members[who]) }
 
   scenes.bid(call, bidders.map(who => copy hall.members[who]))
   model.open.push(model.calls.size)
   cards = model.workers.map(worker => copy worker.card)
-  pays: List<Int> = if offer is some(it) { [it.pay] } else { [] }
   model.calls.push(Opening {
     id: call,
     needs_welder,
     places,
     bidders,
     named,
-    offer,
+    terms,
+    posted: terms,
     cards,
     done,
-    pays,
   })
 }
 
@@ -246,7 +241,8 @@ fn haggle(hall: Hall, edit model: Model, edit rng: random.Rng) {
   }
 
   edit call = model.calls[number]
-  was = call.offer?.pay else return
+  (some(terms), some(posted)) = (call.terms, call.posted) else return
+  was = terms.pay
   (pay, roll) = (38 + rng.below(7), rng.below(4))
   reply = change_pay(hall.firm, call.id, "{pay}")
   if pay < was {
@@ -256,9 +252,8 @@ fn haggle(hall: Hall, edit model: Model, edit rng: random.Rng) {
     expect is_refused(reply, 409, "pay_fixed")
     model.raises_refused += 1
   } else {
-    expect reply.json_at("posted_pay") == "{call.pays[0]}.00"
-    call.offer = call.paying(pay)
-    call.pays.push(pay)
+    expect reply.json_at("posted_pay") == "{posted.pay}.00"
+    call.terms = Terms { ..terms, pay }
     if pay > was { model.raises += 1 }
   }
 
@@ -270,7 +265,7 @@ fn haggle(hall: Hall, edit model: Model, edit rng: random.Rng) {
   }
 
   if roll == 2 {
-    expect hall.members[who].client.delete("/calls/{call.id}/bid").status() == 204
+    withdraw(call.id, hall.members[who])
     call.bidders.retain(other => other != who)
     call.done.push(who)
   }
@@ -290,7 +285,7 @@ fn change_cards(hall: Hall, edit model: Model, edit rng: random.Rng) {
     rules = json.object().put("areas", named).put("card_excuses", model.excuses).finish()
     expect hall.dispatcher.patch("/rules", rules).status() == 200
   } else if roll == 1 {
-    expect hall.members[who].client.delete("/members/me/card").status() == 204
+    remove_card(hall.members[who])
     model.workers[who].card = none
   } else if model.has_areas {
     wish = Wish {

@@ -1,11 +1,12 @@
-// A contractor changes the pay on an open call.
+// A contractor raises the pay on an open call, and can't cut it.
 import sim
 import tasks
 import server/scenarios { anonymous, kill, move_clock, Reply, start, wait }
 import ./scenes {
-  bid, HallOfTwo, change_pay, close_bidding, column, has_bid, is_refused, job_of, job_pay,
-  last_pass, move_clock_to, new_contractor, hall_with_min_pay_card, post_call, posted_at, put_card,
-  HallOfThree, hall_with_minute_bidding, refusals, refuse_job, set_access, sign_up, with_server,
+  bid, change_pay, close_bidding, column, HallOfThree, HallOfTwo, hall_with_min_pay_card,
+  hall_with_minute_bidding, has_bid, is_refused, job_of, job_pay, last_pass, move_clock_to,
+  new_contractor, Person, post_call, posted_at, put_card, refusals, refuse_job, remove_card,
+  set_access, sign_up, withdraw, with_server,
 }
 
 with scenarios
@@ -269,48 +270,94 @@ test "a raise that's made as bidding closes is never in the job" {
   })
 }
 
-// Plays these steps on a call that's posted at 45, and returns Ann's pass. A number is a new pay,
-// and "min 50" is a new card for her.
-fn pass_after(steps: Str) -> Text {
-  var pass = ""
+// Posts a call at 45 and takes these steps. Bob's card then wins it, and this returns whether Ann,
+// who is ahead of him, was charged a refusal.
+fn is_charged_after(steps: fn(Person, Person, Str)) -> Bool {
+  var is_charged = false
   with_server(() => {
     HallOfTwo { ann, bob, acme, .. } = hall_with_min_pay_card()
-    call = post_call(acme, 1, terms: "north/45/10")
-    for step in steps.split_text(", ") {
-      match step.words().list() {
-        ["bid"] => bid(call, [ann])
-        ["withdraw"] => expect ann.client.delete("/calls/{call}/bid").status() == 204
-        ["no", "card"] => expect ann.client.delete("/members/me/card").status() == 204
-        ["min", pay] => put_card(ann, "\{\"areas\":[\"north\"],\"min_pay\":{pay}}")
-        else => {
-          is_cut = step.to_int() is some(pay) and pay < 45
-          expect change_pay(acme, call, step).status() == if is_cut { 409 } else { 200 }
-        }
-      }
-    }
-
+    steps(ann, acme, post_call(acme, 1, terms: "north/45/10"))
     close_bidding()
-    pass = last_pass(ann)
-    expect not job_of(bob).is_empty() and refusals(ann) == pass.count("a refusal")
+    is_charged = last_pass(ann).ends_with(", a refusal")
+    expect not job_of(bob).is_empty() and refusals(ann) == if is_charged { 1 } else { 0 }
   })
 
-  pass
+  is_charged
 }
 
-test "neither a raise nor a cut that's refused excuses a missed bid" {
-  steps = each(
-    "no card, 35",
-    "no card, 50",
-    "min 45.01, 35",
-    "min 50, 46",
-    "42, min 46",
-    "47, min 50, 48",
-    "47, withdraw",
-    "withdraw, 50, withdraw",
-    "no card, 35, min 50",
-    "no card, 50, bid, withdraw",
-    "no card, bid, withdraw, 35",
-  )
+fn want_at_least(member: Person, pay: Str) {
+  put_card(member, "\{\"areas\":[\"north\"],\"min_pay\":{pay}}")
+}
 
-  expect pass_after(steps).ends_with(", a refusal")
+fn raise(contractor: Person, call: Str, pay: Str) {
+  expect change_pay(contractor, call, pay).status() == 200
+}
+
+fn try_to_cut(contractor: Person, call: Str, pay: Str) {
+  expect is_refused(change_pay(contractor, call, pay), 409, "pay_cut")
+}
+
+test "a raise doesn't excuse a member whose card no longer bids" {
+  expect is_charged_after((ann, acme, call) => {
+    remove_card(ann)
+    raise(acme, call, "50")
+  })
+
+  expect is_charged_after((ann, acme, call) => {
+    want_at_least(ann, "50")
+    raise(acme, call, "46")
+  })
+
+  expect is_charged_after((ann, acme, call) => {
+    raise(acme, call, "47")
+    want_at_least(ann, "50")
+    raise(acme, call, "48")
+  })
+}
+
+test "a raise doesn't excuse a member who withdraws" {
+  expect is_charged_after((ann, acme, call) => {
+    raise(acme, call, "47")
+    withdraw(call, ann)
+  })
+
+  expect is_charged_after((ann, acme, call) => {
+    withdraw(call, ann)
+    raise(acme, call, "50")
+    withdraw(call, ann)
+  })
+
+  expect is_charged_after((ann, acme, call) => {
+    remove_card(ann)
+    raise(acme, call, "50")
+    bid(call, [ann])
+    withdraw(call, ann)
+  })
+}
+
+test "an attempt to cut the pay doesn't excuse a member whose card no longer bids" {
+  expect is_charged_after((ann, acme, call) => {
+    remove_card(ann)
+    try_to_cut(acme, call, "35")
+    if each(false, true) { want_at_least(ann, "50") }
+  })
+
+  expect is_charged_after((ann, acme, call) => {
+    want_at_least(ann, "45.01")
+    try_to_cut(acme, call, "35")
+  })
+
+  expect is_charged_after((ann, acme, call) => {
+    try_to_cut(acme, call, "42")
+    want_at_least(ann, "46")
+  })
+}
+
+test "an attempt to cut the pay doesn't excuse a member who has withdrawn" {
+  expect is_charged_after((ann, acme, call) => {
+    remove_card(ann)
+    bid(call, [ann])
+    withdraw(call, ann)
+    try_to_cut(acme, call, "35")
+  })
 }

@@ -1,10 +1,10 @@
 import tasks
 import server/scenarios { checkpoint, move_clock }
 import ./scenes {
-  bid, HallOfTwo, hall_with_three_term_card, change_pay, close_bidding, column, finish_job, hire,
-  is_refused, job_of, job_pay, last_pass, listed, list_order, log_in, move_clock_to, new_contractor,
-  Person, post_call, put_card, HallOfThree, hall_with_minute_bidding, refusals, refuse_job,
-  report_hours, set_access, time_at, with_server, work_a_day,
+  bid, change_pay, close_bidding, column, finish_job, HallOfThree, HallOfTwo,
+  hall_with_minute_bidding, hall_with_three_term_card, hire, is_refused, job_of, job_pay, last_pass,
+  listed, list_order, log_in, move_clock_to, new_contractor, Person, post_call, put_card, refusals,
+  refuse_job, remove_card, report_hours, set_access, time_at, withdraw, with_server, work_a_day,
 }
 
 with scenarios
@@ -217,11 +217,11 @@ test "a card that had ruled a call out still excuses it, whatever its member doe
   with_server(() => {
     HallOfTwo { ann, acme, .. } = hall_with_three_term_card()
     call = post_call(acme, 1, terms: "south/50/10")
-    _ = ann.client.delete("/members/me/card")
+    remove_card(ann)
     if each(false, true) { _ = post_call(acme, 1, terms: "south/1/1") }
     if each(false, true) {
       put_card(ann, `{"areas":["south"],"min_pay":2}`)
-      _ = ann.client.delete("/calls/{call}/bid")
+      withdraw(call, ann)
     }
 
     close_bidding()
@@ -240,7 +240,7 @@ test "a card that had ruled a call out on pay still excuses it, however the pay 
     )
     _ = hall.patch("/rules", "\{\"card_excuses\":[\"{excuse}\"]}")
     call = post_call(acme, 1, terms: "north/{posted}/10")
-    _ = ann.client.delete("/calls/{call}/bid")
+    withdraw(call, ann)
     for pay in [changed, "50"] { expect change_pay(acme, call, pay).status() == 200 }
     close_bidding()
     expect last_pass(ann) == "no_bid{", a refusal".repeat(count)}" and refusals(ann) == count

@@ -92,8 +92,16 @@ pub fn bid(call: Str, members: [Person]) {
   }
 }
 
+pub fn withdraw(call: Str, member: Person) {
+  expect member.client.delete("/calls/{call}/bid").status() == 204
+}
+
 pub fn put_card(member: Person, card: Str) {
   expect member.client.put("/members/me/card", card).status() == 200
+}
+
+pub fn remove_card(member: Person) {
+  expect member.client.delete("/members/me/card").status() == 204
 }
 
 // Lets a day pass, so that every open call is filled.
