@@ -135,15 +135,14 @@ fn own_call(state: State, caller: SignedIn<Text>, id: Str) -> Call {
   call
 }
 
-pub fn call_to_cancel(state: State, tx: Tx, id: Str) -> Call {
-  call = error.found(state.calls.get(id))
-  permit_owner(tx, call.contractor)
-  call
+pub fn permit_canceling(state: State, tx: Tx, id: Str) {
+  permit_owner(tx, error.found(state.calls.get(id)).contractor)
 }
 
 // The contractor is the one who pays, so not even a dispatcher may raise a call's pay for them.
 pub fn call_to_raise(state: State, tx: Tx, id: Str) -> Call {
-  call = call_to_cancel(state, tx, id)
+  call = error.found(state.calls.get(id))
+  permit_owner(tx, call.contractor)
   if call.contractor != tx.user_id {
     fail error.forbidden("only its contractor may change a call's pay", code: "not_allowed")
   }
@@ -223,7 +222,7 @@ pub fn permit_fewer_hours(tx: Tx, worked: Job) {
 }
 
 // For a change that only dispatchers make, to the record of this account.
-pub fn refuse_own_record(tx: Tx, id: Str) {
+pub fn forbid_own_record(tx: Tx, id: Str) {
   if id == tx.user_id {
     fail error.forbidden("another dispatcher has to do that for you")
   }

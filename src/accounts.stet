@@ -4,10 +4,11 @@ import json { Json }
 import server/account { Password }
 import server/http { Anyone, NoLimit, Request, Response, SignedIn, Staff }
 import server/members
+import server/saved_state { Tx }
 import server/store
 import server/verbs { Verbs }
 import ./access
-import ./dispatch
+import ./disabling
 import ./paging { Page, Wanted }
 import ./state { database, dispatcher_role }
 
@@ -62,33 +63,35 @@ fn reset_password(caller: Staff<Text>, request: Request, id: Str, reset: Reset) 
 type Access = disabled | ordinary | dispatcher
 data NewAccess is Json { access: Access }
 
-// The library only lets a caller do this to someone whose role is lower than their own.
 fn set_access(caller: Staff<Text>, request: Request, id: Str, new: NewAccess) -> Response {
   database.write(request, caller, (state, tx) => {
     if new.access is :dispatcher { access.permit_appointing(tx) }
-    (was_disabled, is_disabled) = (tx.members.get(id)?.disabled == true, new.access is :disabled)
-    permission = members.as_staff(caller)
-    if is_disabled {
-      members.disable(edit tx, id, permission, database)
-    } else {
-      members.enable(edit tx, id, permission, database)
-    }
-
-    role = if new.access is :dispatcher { dispatcher_role } else { 0 }
-    members.set_role(edit tx, id, role, permission, database)
-    tx.withhold_stored_responses(id)
-    if was_disabled and not is_disabled { dispatch.cancel_overdue(edit state, id, tx.now) }
-    if is_disabled != was_disabled and state.members.get(id) is some(member) {
-      state.record(
-        edit tx,
-        id,
-        member,
-        if is_disabled { :account_disabled } else { :account_enabled },
-      )
+    was_disabled = disabling.is_disabled(tx, id)
+    change_account(edit tx, id, new.access, members.as_staff(caller))
+    match (was_disabled, new.access is :disabled) {
+      (false, true) => disabling.after_disabling(edit state, edit tx, id)
+      (true, false) => disabling.after_enabling(edit state, edit tx, id)
+      else => {}
     }
 
     http.empty(204)
   })
+}
+
+// The library only lets a caller do this to someone whose role is lower than their own.
+fn change_account(edit tx: Tx, id: Str, level: Access, permission: members.Permission) {
+  if level is :disabled {
+    members.disable(edit tx, id, permission, database)
+  } else {
+    members.enable(edit tx, id, permission, database)
+  }
+
+  role = if level is :dispatcher { dispatcher_role } else { 0 }
+  members.set_role(edit tx, id, role, permission, database)
+
+  // A write that's repeated with its `idempotency-key` is sent its first reply, without asking
+  // again who may see that. So those from before a change of access are withheld.
+  tx.withhold_stored_responses(id)
 }
 
 data Dispatcher is Json { id: Text, login: Text }

@@ -109,7 +109,7 @@ test "a dispatcher can't dismiss another, or take over their account" {
   })
 }
 
-test "a member who is locked out keeps their place, and sees what was done to their account" {
+test "a member who is disabled keeps their place, and sees what was done to their account" {
   with_server(() => {
     hall = scenes.log_in("hall")
     ann = listed(hall, "ann")
@@ -129,7 +129,7 @@ test "a member who is locked out keeps their place, and sees what was done to th
   })
 }
 
-test "history tells of a lockout's start and end, and of no other change of access" {
+test "history tells of being disabled and let back in, and of no other change of access" {
   with_server(() => {
     (first, second) = (each(Access.all), each(Access.all))
     hall = scenes.log_in("hall")

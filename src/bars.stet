@@ -39,8 +39,8 @@ fn parties(state: State, tx: Tx, id: Str, member: Str) -> (Text, Text) {
     fail error.not_found()
   }
 
-  access.refuse_own_record(tx, contractor)
-  access.refuse_own_record(tx, member_id)
+  access.forbid_own_record(tx, contractor)
+  access.forbid_own_record(tx, member_id)
   (contractor, member_id)
 }
 

@@ -211,12 +211,11 @@ fn save_raise(edit state: State, id: Str, pay: Pay, time_left: Duration) {
   state.calls.put(id, Call { ..call, terms: CallTerms { ..terms, pay }, past_pay })
 }
 
-// Nobody else is sent after this. Those who have already been sent keep their jobs.
 fn cancel(caller: SignedIn<Text>, request: Request, id: Str) -> Response {
   database.write(request, caller, (state, tx) => {
-    call = Call { ..access.call_to_cancel(state, tx, id), stage: :canceled }
-    state.calls.put(id, call)
-    http.json_of(200, view(state, caller, id, call))
+    access.permit_canceling(state, tx, id)
+    state.cancel_call(id)
+    http.json_of(200, view(state, caller, id, state.call(id)))
   })
 }
 

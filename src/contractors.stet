@@ -74,7 +74,7 @@ fn change(
   database.write(request, caller, (state, tx) => {
     contractor_id = access.id_in_path(caller.id, id)
     var contractor = error.found(state.contractors.get(contractor_id))
-    access.refuse_own_record(tx, contractor_id)
+    access.forbid_own_record(tx, contractor_id)
     current = Agreement { name: contractor.name, name_share_percent: contractor.tally.percent }
     agreed = patch.applied_to(current)
     contractor.name = agreed.name

@@ -3,6 +3,7 @@ import server/http
 import server/jobs
 import server/saved_state { Tx }
 import ./bidding
+import ./disabling
 import ./history { Sent }
 import ./old_cuts
 import ./penalties
@@ -20,8 +21,8 @@ pub fn add_routes(edit router: http.Router<Text>) {
 // fills whichever call closed first, and if that's not the one that woke it, wakes again.
 fn fill_next(edit state: State, edit tx: Tx, woken: Str) {
   [first] = state.calls.all_by(it => it.closes).limit(1).keys() else panic("a call is due")
-  if is_locked_out(tx, state.call(first).contractor) {
-    cancel(edit state, first)
+  if disabling.is_disabled(tx, state.call(first).contractor) {
+    state.cancel_call(first)
   } else {
     fill(edit state, edit tx, first)
   }
@@ -32,22 +33,6 @@ fn fill_next(edit state: State, edit tx: Tx, woken: Str) {
   :open(bidding) = call.stage else panic("only an open call is due")
   stage = Stage.open(Bidding { ..bidding, wakes_at: bidding.wakes_at + 1ms })
   state.calls.put(woken, Call { ..call, stage })
-}
-
-// For a contractor who is being let back in. The job may be behind, as after an outage, and would
-// then fill the calls that fell due while they were disabled.
-pub fn cancel_overdue(edit state: State, contractor: Str, now: Moment) {
-  for id in state.calls.all_with_key(it => it.open_by_contractor, contractor).keys() {
-    invariant every other: Text {
-      if state.calls.row(other) is not none { (old state).calls.row(other) is not none }
-    }
-
-    if state.call(id).closes_at() is some(closes_at) and closes_at <= now { cancel(edit state, id) }
-  }
-}
-
-fn cancel(edit state: State, call_id: Str) {
-  state.calls.put(call_id, Call { ..state.call(call_id), stage: :canceled })
 }
 
 fn fill(edit state: State, edit tx: Tx, call_id: Str) {
@@ -89,7 +74,7 @@ fn fill(edit state: State, edit tx: Tx, call_id: Str) {
       :sent(route) => send(edit state, edit tx, turn, route)
       :passed_over(reason) => {
         is_refusal = missed_turns[index]
-          and not is_locked_out(tx, turn.member)
+          and not disabling.is_disabled(tx, turn.member)
           and penalties.is_missed_bid_a_refusal(policy, state.member(turn.member), call)
           and not penalties.is_excused_by_card(state, turn.member, call_id)
         prove if is_refusal and not is_away(state, turn.member) {
@@ -123,7 +108,7 @@ fn size_up(state: State, tx: Tx, call_id: Str, list: [Text]) -> List<Candidate> 
 
     member = state.member(id)
     has_bid = (bids.get((call_id, id)) is some(bid) and not old_cuts.took_away(bid, call))
-      or (bidding.has_card_bid(state, call_id, call, id) and not is_locked_out(tx, id))
+      or (bidding.has_card_bid(state, call_id, call, id) and not disabling.is_disabled(tx, id))
     candidates.push(Candidate {
       standing: member.standing,
       is_barred: state.bars.has((call.contractor, id)),
@@ -178,10 +163,6 @@ spec fn has_same_cards(before: State, after: State) -> Bool {
     and identical(after.past_cards, before.past_cards)
     and identical(after.policies, before.policies)
     and identical(after.withdrawals, before.withdrawals)
-}
-
-fn is_locked_out(tx: Tx, id: Str) -> Bool {
-  tx.members.get(id) is some(account) and account.disabled
 }
 
 // One member's turn in a dispatch.

@@ -85,7 +85,7 @@ test "a call that reopens for a disabled contractor is canceled, and costs nobod
   })
 }
 
-test "a lockout only cancels the calls that fall due during it" with scenarios {
+test "only the calls that fall due while their contractor is disabled are canceled" with scenarios {
   with_server(() => {
     HallOfThree { hall, ann, bob, acme, .. } = hall_with_minute_bidding()
     first = post_call(acme, 1, terms: "north/45/10")
@@ -107,7 +107,7 @@ test "a lockout only cancels the calls that fall due during it" with scenarios {
   })
 }
 
-test "a lockout cancels no other contractor's call, and ends no job" with scenarios {
+test "disabling a contractor cancels no other contractor's call, and ends no job" with scenarios {
   with_server(() => {
     HallOfThree { hall, ann, bob, acme, .. } = hall_with_minute_bidding()
     rival = new_contractor(hall, "rival")

@@ -150,7 +150,7 @@ test "not bidding is one refusal, however many calls were open, and those sent d
   })
 }
 
-type Excuse = rule_is_off | was_excused | locked_out | lacks_skill | went_by_name | went_unfilled
+type Excuse = rule_is_off | was_excused | disabled | lacks_skill | went_by_name | went_unfilled
 
 test "not bidding is no refusal if a bid couldn't have won, or the hall doesn't count it" {
   with_server(() => {
@@ -162,7 +162,7 @@ test "not bidding is no refusal if a bid couldn't have won, or the hall doesn't 
       _ = hall.patch("/members/{ann.id}", `{"standing":"excused"}`)
     }
 
-    if excuse is :locked_out { _ = set_access(hall, ann, "disabled") }
+    if excuse is :disabled { _ = set_access(hall, ann, "disabled") }
 
     call = post_call(
       new_contractor(hall, "acme", share: 100),

@@ -51,7 +51,7 @@ pub fn view(state: State, id: Str) -> MemberView {
 pub fn account_to_enroll(state: State, tx: Tx, login: Str) -> Text {
   account = tx.members.any_by_name(login)
     else fail error.new(422, "nobody has signed up with that login", code: "no_such_account")
-  access.refuse_own_record(tx, account.id)
+  access.forbid_own_record(tx, account.id)
   if state.is_enrolled(account.id) {
     fail error.conflict("that account is already enrolled", code: "already_enrolled")
   }
@@ -103,7 +103,7 @@ fn change(caller: Staff<Text>, request: Request, id: Str, patch: http.Patch<Reco
   database.write(request, caller, (state, tx) => {
     member_id = access.id_in_path(caller.id, id)
     member = error.found(state.members.get(member_id))
-    access.refuse_own_record(tx, member_id)
+    access.forbid_own_record(tx, member_id)
     current = Record { name: member.name, skills: member.skills, standing: member.standing }
     Record { name, skills, standing } = patch.applied_to(current)
     save_record(edit state, edit tx, member_id, Member { ..member, name, skills, standing })

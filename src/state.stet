@@ -337,6 +337,11 @@ pub fn State.new_bidding(self, now: Moment) -> Stage {
   :open(Bidding { closes_at, wakes_at: closes_at })
 }
 
+// Nobody else is sent after this. Those who have already been sent keep their jobs.
+pub fn State.cancel_call(edit self, id: Str) {
+  @calls.put(id, Call { ..@call(id), stage: :canceled })
+}
+
 // How many members are on the list, or will return to it.
 pub fn State.signed_count(self) -> Int { @members.all_by(it => it.signed).count() }
 

@@ -42,7 +42,10 @@ fn guard_canceling(before: State, after: State, edit tx: Tx) {
       or (tx.user_id.is_empty() and tx.members.get(call.contractor)?.disabled == true)
   })
 
-  kept = tx.keeps_rule("only its contractor, a dispatcher or a lockout cancels a call", own_cancel)
+  kept = tx.keeps_rule(
+    "only its contractor or a dispatcher cancels a call, unless the contractor is disabled",
+    own_cancel,
+  )
   proved require kept
 }
 

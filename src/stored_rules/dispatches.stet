@@ -32,13 +32,13 @@ fn guard_rules_cited(before: State, after: State, edit tx: Tx) {
 // `guard_properly_sent` and `guard_true_reasons` allow no job or pass without a new dispatch, so
 // this spares members all of those.
 fn guard_contractor_enabled(before: State, after: State, edit tx: Tx) {
-  not_locked_out = after.dispatches.all_changes(before.dispatches, (_, _, now) => {
+  is_enabled = after.dispatches.all_changes(before.dispatches, (_, _, now) => {
     dispatch = now else return false
     call = before.calls.get(dispatch.call) else return false
     tx.members.get(call.contractor)?.disabled != true
   })
 
-  kept = tx.keeps_rule("no call is filled for a disabled contractor", not_locked_out)
+  kept = tx.keeps_rule("no call is filled for a disabled contractor", is_enabled)
   proved require kept
 }
 
