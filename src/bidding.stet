@@ -1,6 +1,21 @@
-// When a member's bid by hand stands, and when their card counts as their bid.
+// Whether a member has a bid on a call, by hand or by their card.
 import ./cards { Card, covers, Term }
+import ./old_cuts
 import ./state { Bid, Call, State }
+
+// `by_hand` is their stored bid, which a dispatch reads for the whole list at once. `is_disabled`
+// tells of their account, and is only asked if it matters.
+pub inline fn has_bid(
+  state: State,
+  call_id: Str,
+  call: Call,
+  member: Str,
+  by_hand: Bid?,
+  is_disabled: fn() -> Bool,
+) -> Bool {
+  (by_hand is some(bid) and not old_cuts.took_away(bid, call))
+    or (call.stage is :open(_) and has_card_bid(state, call_id, call, member) and not is_disabled())
+}
 
 // Whether the call pays at least what it did when this bid by hand was made.
 pub spec fn pays_what_was_bid(call: Call, bid: Bid) -> Bool {
@@ -30,7 +45,7 @@ pub fn unmet(state: State, call: Call, member: Str) -> List<Term>? {
 }
 
 // Whether their card bids on an open call, provided that their account isn't disabled.
-pub fn has_card_bid(state: State, call_id: Str, call: Call, member: Str) -> Bool {
+fn has_card_bid(state: State, call_id: Str, call: Call, member: Str) -> Bool {
   claim result == card_may_send(state, call_id, call, member)
 
   unmet(state, call, member) is some([])

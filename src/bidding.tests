@@ -2,8 +2,8 @@ import tasks
 import server/scenarios { kill, start }
 import ./scenes {
   bid, close_bidding, finish_job, HallOfThree, HallOfTwo, hall_with_minute_bidding,
-  hall_with_three_term_card, has_bid, is_refused, job_of, last_pass, list_order, Person, post_call,
-  put_card, refusals, refuse_job, remove_card, set_access, withdraw, with_server,
+  hall_with_three_term_card, is_refused, job_of, last_pass, list_order, Person, post_call, put_card,
+  refusals, refuse_job, remove_card, set_access, shows_bid, withdraw, with_server,
 }
 
 with scenarios
@@ -12,7 +12,7 @@ test "a card bids on each call that it covers, through a restart and a job" {
   with_server(() => {
     HallOfTwo { hall, ann, acme, .. } = hall_with_three_term_card()
     call = post_call(acme, 1, terms: "north/40/5")
-    expect has_bid(ann, call)
+    expect shows_bid(ann, call)
     expect ann.client.get("/calls").json_at("items.0.has_bid") == "true"
     kill()
     start([])
@@ -32,9 +32,9 @@ test "the card that bids is the one that a member has when the call is filled" {
   with_server(() => {
     HallOfTwo { hall, ann, acme, .. } = hall_with_three_term_card()
     call = post_call(acme, 1, terms: "south/50/10")
-    expect not has_bid(ann, call)
+    expect not shows_bid(ann, call)
     put_card(ann, `{"areas":["north","south"],"min_pay":40,"min_days":5}`)
-    expect has_bid(ann, call)
+    expect shows_bid(ann, call)
 
     // It makes no difference that the hall has since dropped the area.
     _ = hall.patch("/rules", `{"areas":[]}`)
@@ -49,7 +49,7 @@ test "a bid by hand counts whatever the card says, and even after withdrawing" {
     call = post_call(acme, 1, terms: "south/30/1")
     if each(false, true) { withdraw(call, ann) }
     bid(call, [ann])
-    expect has_bid(ann, call)
+    expect shows_bid(ann, call)
     close_bidding()
     expect list_order(hall) == ["bob"]
   })
@@ -63,13 +63,13 @@ test "a card doesn't bid once its member has withdrawn, even if they had none th
     call = post_call(acme, 1, terms: "north/50/10")
     withdraw(call, ann)
     if not had_card { put_card(ann, `{"areas":["north"]}`) }
-    expect not has_bid(ann, call)
+    expect not shows_bid(ann, call)
     close_bidding()
     expect list_order(hall) == ["ann"]
     expect last_pass(ann) == "no_bid, a refusal" and refusals(ann) == 1
 
     // That was only for the one call.
-    expect has_bid(ann, post_call(acme, 1, terms: "north/50/10"))
+    expect shows_bid(ann, post_call(acme, 1, terms: "north/50/10"))
   })
 }
 
@@ -79,7 +79,7 @@ test "a card doesn't bid again on a job that its member refused" {
     call = post_call(acme, 1, terms: "north/50/10")
     close_bidding()
     expect refuse_job(ann).status() == 200
-    expect hall.get("/calls/{call}").text_at("status") == "open" and not has_bid(ann, call)
+    expect hall.get("/calls/{call}").text_at("status") == "open" and not shows_bid(ann, call)
     close_bidding()
     expect list_order(hall) == ["ann"]
     expect last_pass(ann) == "no_bid" and refusals(ann) == 1
@@ -131,11 +131,11 @@ test "a card plays no part in a call without terms, or in one that isn't open" {
     HallOfTwo { hall, ann, bob, acme } = hall_with_three_term_card()
     canceled = post_call(acme, 1, terms: "north/50/10")
     _ = acme.client.post("/calls/{canceled}/cancel", "")
-    expect not has_bid(ann, canceled)
+    expect not shows_bid(ann, canceled)
 
     _ = hall.patch("/rules", `{"areas":[]}`)
     call = post_call(acme, 1)
-    expect not has_bid(ann, call)
+    expect not shows_bid(ann, call)
     bid(call, [bob])
     close_bidding()
     expect last_pass(ann) == "no_bid, a refusal"
@@ -227,5 +227,5 @@ test "has_bid follows each bid as a call is filled, reopened and canceled" {
 
 // The names of those who are told that they've bid.
 fn bidders(call: Str, members: [Person]) -> List<Text> {
-  members.filter(member => has_bid(member, call)).map(member => copy member.client.name)
+  members.filter(member => shows_bid(member, call)).map(member => copy member.client.name)
 }

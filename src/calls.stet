@@ -6,7 +6,6 @@ import server/verbs { Verbs }
 import ./access
 import ./bidding
 import ./hall_rules
-import ./old_cuts
 import ./paging { Page, Wanted }
 import ./policy { Policy }
 import ./state { Bid, Call, database, max_daily_calls, PastPay, State, Withdrawal }
@@ -67,14 +66,17 @@ fn view(state: State, caller: SignedIn<Text>, id: Str, call: Call) -> CallView {
     },
     closes_at: call.closes_at(),
     by_name: if access.acts_for(caller, call.contractor) { call.by_name } else { none },
-    has_bid: if state.members.has(caller.id) { has_bid(state, id, call, caller.id) } else { none },
+    has_bid: if state.members.has(caller.id) {
+      has_own_bid(state, id, call, caller.id)
+    } else {
+      none
+    },
   }
 }
 
 // The member is signed in, so their account isn't disabled.
-fn has_bid(state: State, id: Str, call: Call, member: Str) -> Bool {
-  (state.bids.get((id, member)) is some(bid) and not old_cuts.took_away(bid, call))
-    or (call.stage is :open(_) and bidding.has_card_bid(state, id, call, member))
+fn has_own_bid(state: State, id: Str, call: Call, member: Str) -> Bool {
+  bidding.has_bid(state, id, call, member, state.bids.get((id, member)), is_disabled: () => false)
 }
 
 data NewCall is Json {

@@ -189,12 +189,13 @@ test "a call gives all three terms or none, and has to while the hall has areas"
 
 test "a raise brings back a bid that a saved cut took away, and the call stays one that was cut" {
   hall = old_hall.after_cut()
-  expect not has_bid(hall, "call", hall.call("call"), "ann")
+  expect not has_own_bid(hall, "call", hall.call("call"), "ann")
 
   pay: Pay = each(44.99, 45)
   after = old_hall.changed(hall, "acme", (state, _) => save_raise(edit state, "call", pay, 1m))
   call = after.call("call")
-  expect has_bid(after, "call", call, "ann") == (pay == 45) and has_bid(after, "call", call, "cy")
+  expect has_own_bid(after, "call", call, "ann") == (pay == 45)
+    and has_own_bid(after, "call", call, "cy")
   expect call.past_pay?.last_cut == "cut"
 }
 

@@ -5,7 +5,6 @@ import server/saved_state { Tx }
 import ./bidding
 import ./disabling
 import ./history { Sent }
-import ./old_cuts
 import ./penalties
 import ./returns
 import ./selection { Candidate, Route }
@@ -37,7 +36,7 @@ fn fill_next(edit state: State, edit tx: Tx, woken: Str) {
 
 fn fill(edit state: State, edit tx: Tx, call_id: Str) {
   claim if succeeds { sends_only_the_willing(old state, state, call_id) }
-  claim if succeeds { charges_nobody_excused(old state, state, call_id) }
+  claim if succeeds { charges_nobody_exempt(old state, state, call_id) }
 
   call = state.call(call_id)
   openings = call.headcount - state.hired(call_id)
@@ -60,7 +59,7 @@ fn fill(edit state: State, edit tx: Tx, call_id: Str) {
   for index, outcome in outcomes {
     invariant is_in_history(old state, state)
     invariant sends_only_the_willing(old state, state, call_id)
-    invariant charges_nobody_excused(old state, state, call_id)
+    invariant charges_nobody_exempt(old state, state, call_id)
     invariant has_same_cards(old state, state)
       and state.calls.row(call_id) == Call { ..call, stage: :closed }
 
@@ -73,12 +72,17 @@ fn fill(edit state: State, edit tx: Tx, call_id: Str) {
     match outcome {
       :sent(route) => send(edit state, edit tx, turn, route)
       :passed_over(reason) => {
-        is_refusal = missed_turns[index]
-          and not disabling.is_disabled(tx, turn.member)
-          and penalties.is_missed_bid_a_refusal(policy, state.member(turn.member), call)
-          and not penalties.is_excused_by_card(state, turn.member, call_id)
+        is_refusal = penalties.is_missed_bid_a_refusal(
+          state,
+          tx,
+          policy,
+          call_id,
+          call,
+          turn.member,
+          would_have_won: missed_turns[index],
+        )
         prove if is_refusal and not is_away(state, turn.member) {
-          not is_excused(old state, turn.member, call_id)
+          not penalties.is_exempt(old state, turn.member, call_id)
         }
 
         unmet = if reason is :outside_card { bidding.unmet(state, call, turn.member) } else { none }
@@ -107,8 +111,9 @@ fn size_up(state: State, tx: Tx, call_id: Str, list: [Text]) -> List<Candidate> 
     }
 
     member = state.member(id)
-    has_bid = (bids.get((call_id, id)) is some(bid) and not old_cuts.took_away(bid, call))
-      or (bidding.has_card_bid(state, call_id, call, id) and not disabling.is_disabled(tx, id))
+    by_hand = bids.get((call_id, id))
+    has_bid =
+      bidding.has_bid(state, call_id, call, id, by_hand, () => disabling.is_disabled(tx, id))
     candidates.push(Candidate {
       standing: member.standing,
       is_barred: state.bars.has((call.contractor, id)),
@@ -139,19 +144,13 @@ spec fn is_willing(state: State, call_id: Text, member: Text) -> Bool {
     or bidding.card_may_send(state, call_id, call, member)
 }
 
-// Whether no new pass is a refusal for someone whose card had ruled the call out, or for anyone
-// on a call with a saved cut.
-spec fn charges_nobody_excused(before: State, after: State, call_id: Text) -> Bool {
+// Whether no new pass is a refusal for someone who is exempt.
+spec fn charges_nobody_exempt(before: State, after: State, call_id: Text) -> Bool {
   every key: (Text, Text) {
     if before.passes.row(key) is none and after.passes.row(key)?.is_refusal == true {
-      not is_excused(before, key.0, call_id)
+      not penalties.is_exempt(before, key.0, call_id)
     }
   }
-}
-
-spec fn is_excused(state: State, member: Text, call_id: Text) -> Bool {
-  penalties.was_ruled_out(state, member, call_id)
-    or state.calls.row(call_id)?.past_pay?.last_cut is not none
 }
 
 spec fn is_away(state: State, member: Text) -> Bool {

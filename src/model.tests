@@ -5,9 +5,9 @@ import json
 import random
 import server/scenarios { kill, move_clock, start, TestClient, wait }
 import ./scenes {
-  change_pay, column, has_bid, is_refused, job_of, job_pay, listed, list_order, log_in,
-  new_contractor, north_and_south, Person, post_call, put_card, refuse_job, remove_card,
-  report_hours, withdraw, with_server,
+  change_pay, column, is_refused, job_of, job_pay, listed, list_order, log_in, new_contractor,
+  north_and_south, Person, post_call, put_card, refuse_job, remove_card, report_hours, shows_bid,
+  withdraw, with_server,
 }
 
 const hour_limit = 20
@@ -271,7 +271,7 @@ fn haggle(hall: Hall, edit model: Model, edit rng: random.Rng) {
   }
 
   for other, member in hall.members {
-    expect has_bid(member, call.id) == call.has_bid(other, model.workers[other].card)
+    expect shows_bid(member, call.id) == call.has_bid(other, model.workers[other].card)
   }
 }
 

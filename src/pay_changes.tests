@@ -4,9 +4,9 @@ import tasks
 import server/scenarios { anonymous, kill, move_clock, Reply, start, wait }
 import ./scenes {
   bid, change_pay, close_bidding, column, HallOfThree, HallOfTwo, hall_with_min_pay_card,
-  hall_with_minute_bidding, has_bid, is_refused, job_of, job_pay, last_pass, move_clock_to,
-  new_contractor, Person, post_call, posted_at, put_card, refusals, refuse_job, remove_card,
-  set_access, sign_up, withdraw, with_server,
+  hall_with_minute_bidding, is_refused, job_of, job_pay, last_pass, move_clock_to, new_contractor,
+  Person, post_call, posted_at, put_card, refusals, refuse_job, remove_card, set_access, shows_bid,
+  sign_up, withdraw, with_server,
 }
 
 with scenarios
@@ -21,7 +21,7 @@ test "a raise brings a call within a card, through a restart" {
     HallOfTwo { ann, acme, .. } = hall_with_min_pay_card()
     call = post_call(acme, 1, terms: "north/35/10")
     posted = acme.client.get("/calls/{call}")
-    expect not has_bid(ann, call)
+    expect not shows_bid(ann, call)
     move_clock(1h)
     changed = change_pay(acme, call, "40")
     expect changed.status() == 200 and pays(changed) == "40.00 35.00"
@@ -29,7 +29,7 @@ test "a raise brings a call within a card, through a restart" {
       expect changed.json_at(field) == posted.json_at(field)
     }
 
-    expect has_bid(ann, call)
+    expect shows_bid(ann, call)
     kill()
     start([])
     close_bidding()
@@ -121,7 +121,7 @@ test "a bid that's made as the pay changes sends its member, for no less than wa
       ),
     )
 
-    expect has_bid(ann, call)
+    expect shows_bid(ann, call)
     close_bidding()
     expect job_pay(ann) == "38.00"
   })

@@ -182,7 +182,8 @@ pub fn hall_with_min_pay_card() -> HallOfTwo {
   people
 }
 
-pub fn has_bid(member: Person, call: Str) -> Bool {
+// Whether the member is told that they've bid on the call.
+pub fn shows_bid(member: Person, call: Str) -> Bool {
   member.client.get("/calls/{call}").json_at("has_bid") == "true"
 }
 
