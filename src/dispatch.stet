@@ -6,7 +6,7 @@ import ./bidding
 import ./disabling
 import ./history { Sent }
 import ./penalties
-import ./returns
+import ./reckoning
 import ./selection { Candidate, Route }
 import ./state { Bidding, Call, database, Dispatch, Job, Member, Pass, Stage, State }
 
@@ -237,5 +237,5 @@ fn pass_over(edit state: State, edit tx: Tx, turn: Turn, pass: Pass) {
   )
 
   // Saved data may have left them at a place that their hours don't give them.
-  returns.settle_again(edit state, edit tx, turn.member)
+  reckoning.move_to_due_place(edit state, edit tx, turn.member)
 }

@@ -1,6 +1,9 @@
-// Works out a member's place from their hours as they now stand.
+// Works out the place that a member's hours give them, and puts them there. Only
+// `move_to_due_place` changes anything.
+import server/saved_state { Tx }
+import ./history { Settled }
 import ./places { Place }
-import ./state { Job, State }
+import ./state { Job, Member, State }
 import ./terms { Hours }
 
 // A job that has ended. `held` is the place that it was taken from, and `bottom` is the bottom of
@@ -16,9 +19,85 @@ pub data Reckoning {
   short_hours: Hours = 0,
 }
 
+// Payroll often comes after a layoff, or after the next job has begun. So this moves a member who
+// is waiting to the place that their hours now give them.
+pub fn move_to_due_place(edit state: State, edit tx: Tx, member_id: Str) {
+  claim has_moved_as_due(old state, state, member_id)
+
+  // That's the only move that it makes.
+  claim state.members.differs_only_at(old state.members, member_id)
+  claim identical(state.jobs, old state.jobs) and identical(state.shifts, old state.shifts)
+  claim identical(state.reports, old state.reports)
+
+  member = state.member(member_id)
+  current = member.place() else return
+  (place, settled) = find_due_place(state, member_id, current) else return
+  if place.number == current.number { return }
+  state.record(
+    edit tx,
+    member_id,
+    Member { ..member, status: :waiting(place) },
+    :hours_corrected(settled),
+  )
+}
+
+// Whether a member who had the place `had` now has the one that their hours give them. If that's
+// the same one, it's just as it was.
+pub spec fn is_at_due_place(state: State, member: Str, had: Place) -> Bool {
+  due = due_place(state, member, had)
+  place_of(state, member) is some(place)
+    and if due.number == had.number {
+      place == had
+    } else {
+      place.number == due.number and place.since == due.since
+    }
+}
+
+// The same for a member who was waiting, and whether any other is still as they were.
+pub spec fn has_moved_as_due(before: State, after: State, member: Str) -> Bool {
+  if place_of(before, member) is some(had) {
+    is_at_due_place(after, member, had)
+  } else {
+    after.members.row(member) == before.members.row(member)
+  }
+}
+
+pub spec fn place_of(state: State, member: Str) -> Place? {
+  if state.members.row(member)?.status is some(:waiting(place)) { place } else { none }
+}
+
+// Returns the place that's due to a member whose last was `had`, and how it was worked out. Returns
+// none if they have no jobs that count.
+pub fn find_due_place(state: State, member: Str, had: Place) -> (Place, Settled)? {
+  due = add_up_hours(state, member, had)
+  last = try due.last
+  place = if due.place.number == had.number {
+    had
+  } else {
+    Place { ..due.place, refusals: refusals_from(state, due.place) }
+  }
+
+  settled = Settled {
+    job: last.job,
+    total_hours: due.total_hours,
+    hour_limit: last.limit,
+    is_restored: place.number <= last.held.number,
+    place_number: place.number,
+  }
+
+  (place, settled)
+}
+
+// None can have been made from a place that has yet to be given out. A proof couldn't tell that
+// from the index, which is on disk.
+fn refusals_from(state: State, place: Place) -> Size {
+  if place.number > state.last_place_number { return 0 }
+  state.history.count_by(it => it.refusals, place.number)
+}
+
 // `had` is the place that they have, or that they were last sent from. This doesn't count the
 // refusals at any other.
-pub fn reckon(state: State, member: Str, had: Place) -> Reckoning {
+pub fn add_up_hours(state: State, member: Str, had: Place) -> Reckoning {
   claim result.place == due_place(state, member, had)
   claim result.short_hours.units == hours_left(counted(state, member, had))
   claim result.last == counted(state, member, had).last()
@@ -26,11 +105,11 @@ pub fn reckon(state: State, member: Str, had: Place) -> Reckoning {
 
   stints = stints_of(state, member)
   start = find_start(stints, had)
-  add_up(start, stints.filter(stint => stint.held.number >= start.number))
+  add_up_stints(start, stints.filter(stint => stint.held.number >= start.number))
 }
 
 // The place that a member's stored jobs give them.
-pub spec fn due_place(state: State, member: Str, had: Place) -> Place {
+spec fn due_place(state: State, member: Str, had: Place) -> Place {
   place_after(start_of(stored_stints(state, member), had), counted(state, member, had))
 }
 
@@ -86,7 +165,7 @@ spec fn start_of(stints: [Stint], place: Place) -> Place {
   start_of(earlier, if last.bottom.number == place.number { last.held } else { place })
 }
 
-fn add_up(start: Place, stints: [Stint]) -> Reckoning {
+fn add_up_stints(start: Place, stints: [Stint]) -> Reckoning {
   claim result.place == place_after(start, stints) and result.last == stints.last()
   claim result.short_hours.units == hours_left(stints)
 

@@ -1,15 +1,14 @@
-// How a member gets back on the list after a job.
+// The routes that end a job and refuse one, each of which returns its member to the list.
 import error
 import json { Json }
 import server/http { Request, Response, SignedIn }
 import server/saved_state { Tx }
 import server/verbs { Verbs }
 import ./access
-import ./history { Settled }
 import ./job_routes
 import ./penalties
-import ./places { Place }
-import ./reckoning { due_place }
+import ./places
+import ./reckoning { is_at_due_place, place_of }
 import ./state { Call, database, Ending, Job, Member, State }
 import ./terms { Description }
 
@@ -41,14 +40,10 @@ fn end(
   })
 }
 
-spec fn place_of(state: State, member: Str) -> Place? {
-  if state.members.row(member)?.status is some(:waiting(place)) { place } else { none }
-}
-
 // Returns the job as it now is.
 fn end_job(edit state: State, edit tx: Tx, id: Str, job: Job, grounds: Description?) -> Job {
   // They get the place that their hours give them, counting this job's.
-  claim is_settled(state, job.member, job.held)
+  claim is_at_due_place(state, job.member, job.held)
   claim state.jobs.row(id)?.stage is some(:ended(ending))
     and ending.bottom.number > old state.last_place_number
 
@@ -66,8 +61,8 @@ fn end_job(edit state: State, edit tx: Tx, id: Str, job: Job, grounds: Descripti
   ended = Job { ..job, stage: :ended(Ending { at: tx.now, bottom, grounds }) }
   state.jobs.put(id, ended)
 
-  (place, settled) =
-    settle(state, job.member, job.held) else panic("a job that has just ended counts")
+  (place, settled) = reckoning.find_due_place(state, job.member, job.held)
+    else panic("a job that has just ended counts")
 
   // The number is used up even if they don't get it, since a correction may give it to them.
   _ = state.new_place(tx.now)
@@ -94,7 +89,7 @@ fn refuse(caller: SignedIn<Text>, request: Request, id: Str) -> Response {
 // Returns the job as it now is.
 fn turn_down(edit state: State, edit tx: Tx, id: Str, job: Job) -> Job {
   // The refusal is made from the place that they were sent from, and then their hours apply.
-  claim is_settled(
+  claim is_at_due_place(
     state,
     job.member,
     places.after_refusal(
@@ -115,7 +110,7 @@ fn turn_down(edit state: State, edit tx: Tx, id: Str, job: Job) -> Job {
   state.record(edit tx, job.member, member, :refused_job(refusal))
 
   // An earlier job's hours may have changed while they were off the list for this one.
-  settle_again(edit state, edit tx, job.member)
+  reckoning.move_to_due_place(edit state, edit tx, job.member)
   refused
 }
 
@@ -131,76 +126,4 @@ fn give_back_opening(edit state: State, job: Job, now: Moment) {
   if call.stage is :closed {
     state.calls.put(job.call, Call { ..call, stage: state.new_bidding(now) })
   }
-}
-
-// Payroll often comes after a layoff, or after the next job has begun. So this moves a member who
-// is waiting to the place that their hours now give them.
-pub fn settle_again(edit state: State, edit tx: Tx, member_id: Str) {
-  claim is_settled_since(old state, state, member_id)
-
-  // That's the only move that it makes.
-  claim state.members.differs_only_at(old state.members, member_id)
-  claim identical(state.jobs, old state.jobs) and identical(state.shifts, old state.shifts)
-  claim identical(state.reports, old state.reports)
-
-  member = state.member(member_id)
-  current = member.place() else return
-  (place, settled) = settle(state, member_id, current) else return
-  if place.number == current.number { return }
-  state.record(
-    edit tx,
-    member_id,
-    Member { ..member, status: :waiting(place) },
-    :hours_corrected(settled),
-  )
-}
-
-// Whether a member who had the place `had` now has the one that their hours give them. If that's
-// the same one, it's just as it was.
-spec fn is_settled(state: State, member: Str, had: Place) -> Bool {
-  due = due_place(state, member, had)
-  place_of(state, member) is some(place)
-    and if due.number == had.number {
-      place == had
-    } else {
-      place.number == due.number and place.since == due.since
-    }
-}
-
-// The same for a member who was waiting, and whether any other is still as they were.
-pub spec fn is_settled_since(before: State, after: State, member: Str) -> Bool {
-  if place_of(before, member) is some(had) {
-    is_settled(after, member, had)
-  } else {
-    after.members.row(member) == before.members.row(member)
-  }
-}
-
-// Returns the place that's due to a member whose last was `had`, and how it was worked out. Returns
-// none if they have no jobs that count.
-fn settle(state: State, member: Str, had: Place) -> (Place, Settled)? {
-  due = reckoning.reckon(state, member, had)
-  last = try due.last
-  place = if due.place.number == had.number {
-    had
-  } else {
-    Place { ..due.place, refusals: refusals_from(state, due.place) }
-  }
-
-  settled = Settled {
-    job: last.job,
-    total_hours: due.total_hours,
-    hour_limit: last.limit,
-    is_restored: place.number <= last.held.number,
-    place_number: place.number,
-  }
-
-  (place, settled)
-}
-
-// None can have been made from a place that has yet to be given out. A proof couldn't tell that
-// from the index, which is on disk.
-fn refusals_from(state: State, place: Place) -> Size {
-  if place.number > state.last_place_number { return 0 }
-  state.history.count_by(it => it.refusals, place.number)
 }

@@ -38,7 +38,7 @@ pub fn view(state: State, id: Str) -> MemberView {
     position: state.position(place),
     number: place.number,
     since: place.since,
-    short_job_hours: reckoning.reckon(state, id, place).short_hours,
+    short_job_hours: reckoning.add_up_hours(state, id, place).short_hours,
     refusals: place.refusals,
   })
 

@@ -8,7 +8,7 @@ import server/verbs { Verbs }
 import ./access
 import ./job_routes
 import ./paging { Page, Wanted }
-import ./returns
+import ./reckoning
 import ./state { database, Job, Report, Shift, State }
 import ./terms { DayHours }
 
@@ -64,7 +64,7 @@ fn save_hours(
   claim state.reports.count_in(:under(id)) == (old state).reports.count_in(:under(id)) + 1
 
   // However late it comes, its member ends up where their hours put them, and nobody else moves.
-  claim returns.is_settled_since(old state, state, job.member)
+  claim reckoning.has_moved_as_due(old state, state, job.member)
   claim state.members.differs_only_at(old state.members, job.member)
 
   key = (job.member, date, id)
@@ -83,7 +83,7 @@ fn save_hours(
   state.reports.insert((id, state.reports.count_under(id) + 1), entry)
   state.shifts.put(key, Shift { job: id, hours })
   state.jobs.put(id, worked)
-  returns.settle_again(edit state, edit tx, job.member)
+  reckoning.move_to_due_place(edit state, edit tx, job.member)
   worked
 }
 
