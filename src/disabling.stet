@@ -26,7 +26,7 @@ fn add_to_history(edit state: State, edit tx: Tx, id: Str, take event: Event) {
 // while their contractor was disabled.
 fn cancel_overdue(edit state: State, contractor: Str, now: Moment) {
   for id in state.calls.all_with_key(it => it.open_by_contractor, contractor).keys() {
-    // No call is added, so the stored rules about new calls are proved to hold.
+    // No call is added. The proof of `guard_call_area`, which is about new calls, needs this.
     invariant every other: Text {
       if state.calls.row(other) is not none { (old state).calls.row(other) is not none }
     }

@@ -30,9 +30,15 @@ pub State is saved_state.Stored {
       last_cut: _,
     } = after
 
+    // One rule has to be kept here. Without a `proved require` of its own, this function wouldn't
+    // pass the others' on to the routes and jobs. Its condition is in
+    // stored_rules/dispatchers.stet.
+    only_amended = is_fair_amendment(before, after, tx)
+    kept = tx.keeps_rule("a dispatcher amends the rules, and old versions stay", only_amended)
+    proved require kept
+
     // stored_rules/dispatchers.stet
     guard_appointments(edit tx)
-    guard_amendments(before, after, edit tx)
     guard_roster(before, after, edit tx)
     guard_bars(before, after, edit tx)
 

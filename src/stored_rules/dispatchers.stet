@@ -1,19 +1,16 @@
 // The rules about a dispatcher's powers, and who has them.
 part of state
 
+fn is_fair_amendment(before: State, after: State, tx: Tx) -> Bool {
+  after.policies.all_changes(before.policies, (version, was, _) => {
+    was is none and version == before.policies.size() + 1 and tx.role >= dispatcher_role
+  })
+}
+
 fn guard_appointments(edit tx: Tx) {
   by_first_account =
     tx.role >= admin_role or tx.members.new_roles().all(given => given.role < dispatcher_role)
   tx.guard_rule("only the first account appoints a dispatcher", by_first_account)
-}
-
-fn guard_amendments(before: State, after: State, edit tx: Tx) {
-  only_amended = after.policies.all_changes(before.policies, (version, was, _) => {
-    was is none and version == before.policies.size() + 1 and tx.role >= dispatcher_role
-  })
-
-  kept = tx.keeps_rule("a dispatcher amends the rules, and old versions stay", only_amended)
-  proved require kept
 }
 
 fn guard_roster(before: State, after: State, edit tx: Tx) {

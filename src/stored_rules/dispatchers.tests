@@ -1,6 +1,13 @@
 import server/members
 import ../history { Barred, RecordChanged }
 
+test "a dispatcher amends the rules, and old versions stay" {
+  hall = small_hall()
+  expect broken_rule(hall, "hall", (state, _) => state.policies.put(2, adopted)) == ""
+  expect broken_rule(hall, "ann", (state, _) => state.policies.put(2, adopted)).contains("amends")
+  expect broken_rule(hall, "hall", (state, _) => state.policies.remove(1)).contains("amends")
+}
+
 test "only the first account appoints a dispatcher" {
   roles = [0, dispatcher_role, admin_role]
   (role, given) = (each(roles), each(roles))
@@ -10,13 +17,6 @@ test "only the first account appoints a dispatcher" {
   })
 
   expect if given == 0 or role == admin_role { broken == "" } else { broken.contains("appoints") }
-}
-
-test "a dispatcher amends the rules, and old versions stay" {
-  hall = small_hall()
-  expect broken_rule(hall, "hall", (state, _) => state.policies.put(2, adopted)) == ""
-  expect broken_rule(hall, "ann", (state, _) => state.policies.put(2, adopted)).contains("amends")
-  expect broken_rule(hall, "hall", (state, _) => state.policies.remove(1)).contains("amends")
 }
 
 test "only a dispatcher keeps the roster, and nobody is removed" {
