@@ -1,6 +1,8 @@
 # Notes
 
 ## Rules that must always hold
+README.md says what makes sure of each, under the same number.
+
 1. Nobody is passed over without a recorded reason from the hall's rules, and the reason is true.
 2. My place is the one that my hours give me, however late they were reported or corrected. So while
    my short jobs total less than the hour limit, I return to my original place. I'm only sent to the

@@ -1,23 +1,32 @@
 # The Hiring Hall List
 
-A union hall's dispatch service, as a JSON API that stores its data.
+This is a dispatch service for a union hiring hall. It sends construction workers to jobs in the order
+that they became unemployed, and tells everyone who was passed over why. It's a JSON API that stores
+its own data, and it's written in Stet.
 
-Members sign the out-of-work list. A contractor posts a call, members bid on it, and when bidding
-closes the service fills it from the top of the list. A member can also say once, on a card, what work
-they'd take, and it bids for them. Everyone who was skipped can see why, and who was sent from behind
-them. The contractor reports hours, which count toward health coverage, and a member whose jobs were
-short gets their place back. In the first half of bidding the contractor may raise the pay, but never
-cut it. NOTES.md has the finer rules.
+Members sign the out-of-work list. A contractor posts a *call* for workers, members *bid* on it, and
+when bidding closes the service fills it from the top of the list. A member can also say once, on a
+*card*, what work they'd take, and the card then bids for them. In the first half of bidding the
+contractor may raise the pay, but it can never cut it. It may also ask for some members by name.
+
+The contractor reports each job's hours, which count toward health coverage. A member whose jobs were
+short gets their place back. Turning a job down is a *refusal*, as is not bidding on one that they'd
+have won, and too many refusals send a member to the bottom. The hall's staff are *dispatchers*, who
+enroll people and set the hall's rules. NOTES.md has the finer points.
 
 ## Running it
+
+Build the server, which takes a few minutes the first time, and start it:
 
     stet build
     ADMIN_NAME=hall ADMIN_PASSWORD='a long password' tmp/main
 
-It listens on `HOST` and `PORT` (127.0.0.1:8080) and keeps its data in `DATA` (data/). `ADMIN_NAME`
-is the first account, which alone appoints dispatchers. Anyone can sign up, but an account can do
-nothing until a dispatcher enrolls it. Anyone can also choose any login, even someone else's email
-address, so ask the person for theirs. In another shell:
+It listens on `HOST` and `PORT`, which default to 127.0.0.1 and 8080, and keeps its data in the folder
+`DATA`, which defaults to data/. `ADMIN_NAME` is the first account, which alone appoints dispatchers.
+
+With the server running on a new data folder, paste this into another shell. It enrolls two members
+and a contractor, fills a call for a welder, and ends that job after one day. It needs curl 7.82 or
+later.
 
 ```sh
 api() { curl -s -X "$2" "127.0.0.1:8080$3" ${1:+-H "Authorization: Bearer $1"} ${4:+--json "$4"}; echo; }
@@ -44,9 +53,15 @@ api $bo GET /members/me            # He has his old place.
 api $bo GET /members/me/coverage
 ```
 
-A call whose contractor is disabled when it's due to be filled is canceled instead, and their jobs
-stand. Disabling a member stops their card, but not their bids by hand, so also set their standing to
-`excused`.
+Ann's pass has the reason `lacks_skill`, and names Bo as the one who was sent from behind her. Bo is
+back at position 2, with 7.50 hours toward both the hour limit and his coverage.
+
+Anyone can sign up, but an account can do nothing until a dispatcher enrolls it. Anyone can also choose
+any login, even someone else's email address, so ask the person for theirs.
+
+Disabling a member's account stops their card, but not their bids by hand, so also set their standing
+to `excused`. If a contractor is disabled when one of its calls is due to be filled, the call is
+canceled instead. Its jobs go on.
 
 ## Routes
 
@@ -64,7 +79,7 @@ next page's `from`. An error is `{"error": code, "message": text}`. A write may 
 | `GET /dispatchers` | dispatcher | The `id` and `login` of every account that has a dispatcher's powers, including the first |
 | `PUT /accounts/:id/password` | dispatcher | Replaces a forgotten `password` |
 | `GET /rules`, `GET /rules/:version` | enrolled | The hall's rules, now or as they were |
-| `PATCH /rules` | dispatcher | Any of the rules below |
+| `PATCH /rules` | dispatcher | Any of the hall's rules, below |
 | `POST /members` | dispatcher | `login`, `name`, `skills` |
 | `PATCH /members/:id` | dispatcher | `name`, `skills`, `standing` (`good`, `excused` or `suspended`) |
 | `GET /members` | enrolled | Ids, names and skills |
@@ -93,7 +108,11 @@ next page's `from`. An error is `{"error": code, "message": text}`. A write may 
 | `POST /jobs/:id/refuse` | its member | Turns it down, within `refusal_seconds` and before any hours are reported |
 | `GET /healthz` | anyone | |
 
-| The hall's rule | Default | Meaning |
+## The hall's rules
+
+A dispatcher changes these with `PATCH /rules`, and every version is kept.
+
+| Rule | Default | Meaning |
 |-|-|-|
 | `short_job_hours` | 80 | A member keeps their place while their jobs from it total less than this |
 | `refusals_allowed` | 2 | One more than this sends a member to the bottom |
@@ -104,6 +123,11 @@ next page's `from`. An error is `{"error": code, "message": text}`. A write may 
 | `areas` | none | Up to 50 names, formed like skills. While there are any, a call has to give its terms |
 | `card_excuses` | `["area"]` | Which of `area`, `pay` and `days` excuse a missed bid, if the card that the member had when the call was posted fails it on one, at its posted pay |
 
+## Limits
+
+The list holds 10,000 members, counting those on jobs. A call is for up to 500, and a contractor may
+post one while it has fewer than 200 open. It may post 500 in any 24 hours, counting canceled ones.
+
 Work that was done before a refusal can't be reported, so it counts toward neither the hour limit nor
 health coverage.
 
@@ -113,124 +137,137 @@ Three safeguards have limits, which the hall accepts:
 - A contractor can't lower the hours of a job that has ended, but can still move a member by
   overstating hours or holding them back. A dispatcher can correct either.
 - A dispatcher is only kept from their own record through their own account. One who is a member can
-  reset their contractor's password and sign in as them, and the first account can appoint a second
-  account of its own. A report then names that account, and a contractor has no history to show the
-  reset.
+  reset their contractor's password and sign in as them, to report hours or raise a call's pay, and
+  the first account can appoint a second account of its own. A report then names that account, and a
+  contractor has no history to show the reset.
 
-The list holds 10,000 members, counting those on jobs. A call is for up to 500, and a contractor may
-post one while it has fewer than 200 open. It may post 500 in any 24 hours, counting canceled ones.
+## What's proved, and what's only tested
 
-## What's proved, checked and tested
+There is a section below for each rule that must always hold, numbered as in NOTES.md. They use three
+words:
+- **Proved** means that it holds for every input. `stet prove --thorough` shows that.
+- **Checked** means that a *stored rule* tests it at each change, and nothing is saved if it fails.
+  Those are listed in src/state_rules.stet. They don't look at rows that a change leaves alone.
+- **Only tested** means that it has been tried on examples, by `stet test --thorough --scripts`.
 
-*Proved* means that it holds for every input. *Checked* means that the server tests it at each change,
-and saves nothing if it fails. The proofs don't show that a request succeeds, and they take the store's
-library on trust, including that later ids sort after earlier ones. A rule about who may do something
-is about their account, and a dispatcher who resets a password can sign in to that account.
+The proofs don't show that a request succeeds, and they take the store's library on trust, including
+that later ids sort after earlier ones. A rule about who may do something is about their account, and
+a dispatcher who resets a password can sign in to that account.
 
-**Proved:**
-- **Who is sent** (src/selection.stet). Everyone ahead of someone who is sent is sent too, or gets a
-  reason that's true. Those who were asked for by name go first, as far as the share has room, and
-  then the first of the rest who can. A member who is said to have missed their turn would have been
-  sent had they bid.
-  The proof starts from each member's standing, bar, skills, bid and card, and leaves out looking
-  those up. If that went wrong, the checks would catch a false reason, or someone being sent who
-  couldn't go. An opening left empty, or an ignored request by name, would only be caught by tests.
-- **Cards** (src/cards.stet, src/bidding.stet, src/dispatch.stet). A card only sends you to a call
-  that it covers, and that you've never withdrawn from or been sent to. A pass is never marked as a
-  refusal if the card that you had when the call was posted rules it out, on a term that the hall
-  excuses and at the call's posted pay. Changing your card later doesn't alter that.
-  It's checked that you aren't passed over for having no bid when your card should bid, that a
-  disabled account's card doesn't bid, and that only a marked pass costs a refusal. That a `DELETE`
-  of a bid is stored as a withdrawal is only tested, as is `has_bid`.
-- **Changes of pay** (src/calls.stet, src/bidding.stet, src/dispatch.stet). Every bid by hand that
-  counted before a change of pay still does, and every card that covered the call still covers it. A
-  bid by hand never sends you for less than the call paid when your bid arrived. On a call that an
-  earlier version cut, your card still can, and no new pass is marked as a refusal.
-- **Requests by name** (src/share.stet). A contractor's count of hires by name never exceeds its
-  share of its counted hires. Every hire by name is added to that count, and requests are granted as
-  far as it has room. That the counts match its jobs is checked.
-  This only limits the requests in `by_name`.
-- **Short jobs** (src/reckoning.stet, src/returns.stet, src/timesheets.stet). When your job is ended
-  or refused, or hours are reported while you wait, you get the place that your jobs give you, added
-  up as NOTES.md says. Nobody else's place changes. If the jobs all had the same limit, and it's above
-  0, you have your original place just when they total less than it. A new place at the bottom, after
-  a job ends, has no refusals.
-  It's checked that the routes do apply this, that each job's hours and limit are read correctly, and
-  that any other place you move to has the right count of refusals. That the adding up starts from
-  when you last signed, or went down for refusals, is only tested.
-- **Refusals** (src/places.stet). Given a member's count, a refusal only costs a place once it's over
-  the number allowed.
-- **Coverage** (src/coverage.stet, src/timesheets.stet). A report is stored as that day's hours on
-  that job, and changes no other day's. A coverage reply has each month of the hall's period once,
-  with exactly the member's stored hours for it, and its total and verdict follow from those. Every
-  period that ends in the year 2 or later gets an answer.
-- **Privacy** (src/privacy.stet, src/access.stet). Unless you're a dispatcher:
-  - You can only look up your own member or contractor record, and your own jobs. A contractor can
-    only look up its own calls.
-  - Your history, passes, coverage and lists of jobs are made from your own rows. A job's daily hours
-    and reports are that job's alone.
-  - Apart from your own history, passes, coverage, daily hours and reports, no GET's reply or error
-    depends on anyone's history, passes, daily hours or reports, or on anyone else's card.
+### 1. Nobody is passed over without a true, recorded reason
+- **Proved:** Everyone ahead of someone who is sent is sent too, or gets a reason that's true. Those
+  who were asked for by name go first, as far as the share has room, and then the first of the rest
+  who can. A dispatch cites the hall's rules that are in force, and neither it, its passes nor those
+  rules are ever rewritten.
+- **Checked:** The proof starts from each member's standing, bar, skills, bid and card, and leaves out
+  looking those up. So it's checked that each member who is passed over has a stored pass with a true
+  reason, position and list of unmet terms, and that nobody else has one.
+- **Only tested:** Tests show which reason is recorded when several are true, and that a slip in those
+  lookups hasn't left an opening empty or a request by name ignored.
 
-  The proof leaves out the two lists of calls, replies to writes, the details that are shown beside
-  your own rows, and other data, such as bids, a job's total hours or a member's standing. Those are
-  only tested, as is that each route passes the real caller. Timing isn't covered at all.
+### 2. My place is the one that my hours give me
+- **Proved:** When my job is ended or refused, or hours are reported while I wait, I get the place
+  that my jobs give me, added up as NOTES.md says, and nobody else moves. If the jobs all had the same
+  limit, and it's above 0, I have my original place just when they total less than it. A job starts
+  with no hours, under the hall's limit at that time, and its ending notes the bottom of the list at
+  that time. A new place at the bottom after a job has no refusals, and given my count, a refusal only
+  costs my place once I'm over the number allowed. Only I or a dispatcher can give my place up. Every
+  change to my record adds to my history, which is never rewritten.
+- **Checked:** A place only moves as the rules say, and has the right count of refusals. Whenever my
+  job or place changes, separate code adds up my stored jobs again, and I have to be moved if that's
+  due. Playing back a change's history entries gives my new record, and each entry's numbers, author
+  and time are true. For a password reset, it's only checked that another dispatcher made the entry,
+  and for being disabled or let back in, only that the account is now as the entry says.
+- **Only tested:** The adding up starts from when I last signed the list, or went down for refusals.
+  Nobody but me or a dispatcher can sign me onto the list, which no stored rule says.
 
-**Proved of every route and of the dispatch job,** and checked at each change too (the `keeps_rule`
-lines in src/state_rules.stet):
-- A job starts with no hours, under the hall's hour limit at that time, and its ending notes the
-  bottom of the list at that time. A dispatch cites the rules that are in force.
-- A job with no hours only ends with grounds.
-- A job's hours change by just as much as its days' hours do. Every change to a day's hours adds a
-  report, with the true figure, earlier figure, author and time, and no report is ever rewritten.
-- A new call has terms in one of the hall's areas, or none if the hall has no areas.
-- Only its contractor changes a call's pay, only upward, and only with at least half of
+### 3. Requests by name never exceed a contractor's share
+- **Proved:** A contractor's count of hires by name never exceeds its share of its counted hires.
+  Every hire by name is added to that count, and requests are granted as far as it has room.
+- **Checked:** Those counts match the contractor's jobs.
+- **Left out:** This only limits the requests in `by_name`, and not other ways of favoring someone,
+  such as those under Limits.
+
+### 4. I'm only sent to a job that I asked for and can do
+- **Proved:** A dispatch only sends me on my bid by hand or on my card. A bid by hand never sends me
+  for less than the call paid when the bid arrived. My card only sends me to a call that it covers,
+  and that I've never withdrawn from or been sent to. Only I make my bids, change my card or withdraw
+  from a call. A change of card adds to my history, and a withdrawal is never undone.
+- **Checked:** I'm only sent from the list, to a call that I qualify for and that has room. My card
+  doesn't bid while my account is disabled, and I'm not passed over for having no bid when it should.
+- **Only tested:** A `DELETE` of my bid is stored as a withdrawal, nobody bids or withdraws once
+  bidding has closed, and `has_bid` tells me the truth.
+- **Left out:** On a call that an earlier version cut, my card can send me for less than I bid by hand.
+
+### 5. A call that my card had ruled out never costs me a refusal
+- **Proved:** My pass is never marked as a refusal if the card that I had when the call was posted
+  rules it out, on a term that the hall excuses and at the posted pay. That card is kept, so changing
+  it later doesn't alter this. Nor is any new pass marked on a call that an earlier version cut. From
+  the same facts as in rule 1, anyone who is said to have missed their turn would have been sent had
+  they bid.
+- **Checked:** Only a marked pass costs a refusal. A pass is marked and charged exactly when the hall
+  counts missed bids, I qualified and was free to bid, my card didn't excuse me, the call was never
+  cut, and someone behind me went in turn.
+
+### 6. Only its contractor changes a call's pay, and that costs nobody a bid
+- **Proved:** Only its contractor changes a call's pay, only upward, and only with at least half of
   `bidding_seconds` left. That leaves its closing time, which is what orders the calls, and all its
-  other terms as they were. Its posted pay is kept, and so is whether it was ever cut. A bid notes the
-  pay that the call has when it arrives, and a job keeps the pay that its call was filled at.
-- No dispatch is made for a call whose contractor is disabled at that moment.
-- Only its member changes a card, which adds to their history, and the card that they had at the
-  latest call is kept. Only the member withdraws from a call, and that's never undone.
-- Every change to a member adds to their history. History, dispatches, passes, a call's terms other
-  than pay and old versions of the rules are never rewritten, and no member or contractor is removed.
-- Only a dispatcher amends the rules. Only one who isn't a party to it changes a name, skills,
-  standing or a share, enrolls someone, or files or lifts a bar.
-- A job is only ended, and its hours reported, by its contractor. It's only refused by its member, in
-  time. A dispatcher who is neither of them may do all three. Once it has ended, only such a
-  dispatcher lowers a day's hours.
-- A contractor posts their own calls, and a member makes their own bids. Only its contractor or a
-  dispatcher cancels a call, or the server itself if that contractor is disabled. Only the member or
-  a dispatcher gives up a place.
+  other terms as they were. Every bid by hand that counted still does, and every card that covered the
+  call still covers it. The call keeps its posted pay and any mark of an old cut, a bid notes the pay
+  that it was made at, and a job keeps the pay that its call was filled at.
+- **Only tested:** A raise stores the figure that was sent. Calls are filled in the order that they
+  close, and not before.
 
-**Checked at run time,** on every change, by separate code that reads the stored rows, so that a
-change which fails isn't saved (the `guard_rule` lines in src/state_rules.stet and
-src/history_rules.stet). These aren't proved, and don't look at rows that a change leaves alone:
-- Each member who is passed over has a stored, true reason and position, with the terms that their
-  card failed if that's the reason, and nobody else has one.
-- A member is only sent from the list, to a call that they bid on by hand or by card and qualify for,
-  and that has room.
-- A missed bid is charged exactly when the hall counts them, the member qualified and was free to
-  bid, their card didn't excuse them, the call was never cut, and someone behind them went in turn.
-- A place only moves as the rules say. Whenever a member's job or place changes, their jobs are
-  added up again, and they have to be moved if that's due.
-- Playing back a change's history entries gives the member's new row, and each entry's numbers,
-  author and time are true. For a password reset, only that another dispatcher made the entry is
-  checked, and for a lockout's start or end, only that the account is now as the entry says.
-- A job's terms and grounds are fixed. A contractor's counts match its jobs. Nobody joins a list
-  that's full, or posts more than a day's calls.
-- Only the first account appoints a dispatcher. That nobody else dismisses one is left to the
-  accounts library, and tested.
+### 7. My hours are exactly those reported, and every change is on record
+- **Proved:** A report is stored as that day's hours on that job, and changes no other day's. A job's
+  hours change by just as much as its days' hours do. Every change to a day's hours adds a report with
+  the true figure, earlier figure, author and time, and no report is ever rewritten. Only the job's
+  contractor or a dispatcher who isn't a party to it reports hours, and once it has ended only such a
+  dispatcher lowers a day's. A coverage reply has each month of the hall's period once, with exactly
+  my stored hours for it, and its total and verdict follow from those. Every period that ends in the
+  year 2 or later gets an answer.
+- **Left out:** Nothing can tell whether the reported hours are the ones that I worked.
 
-**Only tested:** that valid requests are accepted, that a change of pay stores the figure sent, that
-calls are filled in order and not before bidding closes, that nobody bids or withdraws after that,
-that a lockout cancels just the calls that fall due during it, which reason is recorded when several
-are true, what the other replies say, and surviving crashes and a failing disk. No stored rule says
-who may sign a member onto the list, so that rests on the lookups above and on tests.
-- src/state.tests breaks each stored rule on purpose, and src/model.tests runs the server beside a
-  plain model of the hall.
-- src/privacy.tests plays scenes with and without a member's hours, suspension, bar or card, and
-  compares every byte that the others are sent.
-- A full list's refusal is tested in the gate on 10,000 rows. slow/longest_list.sh does that over
-  HTTP, and fills the largest call from a full list, by hand and then from the largest cards. Each
-  takes about a second. Few of its members have past jobs, which take time to add up for each one who
-  is charged a missed bid.
+### 8. Only I and the dispatchers see my history, coverage, card and passes
+- **Proved:** Anyone who isn't a dispatcher can only look up their own member or contractor record
+  and their own jobs, and a contractor only its own calls. Their history, passes, coverage and lists
+  of jobs are made from their own rows, and a job's daily hours and reports are that job's alone.
+  Apart from their own history, passes, coverage, daily hours and reports, no GET's reply or error
+  depends on anyone's history, passes, daily hours or reports, or on anyone else's card.
+- **Only tested:** The proof leaves out the two lists of calls, replies to writes, the details that
+  are shown beside my own rows, that each route passes the real caller, and other data, such as bids,
+  a job's total hours or a member's standing. src/privacy.tests plays scenes with and without a
+  member's hours, suspension, bar or card, and compares every byte that the others are sent.
+- **Left out:** Timing isn't covered at all, and NOTES.md says what members can guess from the list.
+
+### 9. Nobody uses a dispatcher's powers on their own record
+- **Proved:** Only a dispatcher who isn't a party to it enrolls someone, changes a name, skills,
+  standing or a share, or files or lifts a bar. A job is only ended by its contractor, and only
+  refused by its member, in time, unless a dispatcher who is neither of them does it. Rule 7 says the
+  same of hours.
+- **Left out:** A dispatcher can work through another account, as Limits says.
+
+### 10. Only the first account decides who is a dispatcher
+- **Checked:** Only the first account appoints a dispatcher.
+- **Only tested:** Nobody else dismisses one, which is left to the accounts library.
+
+### 11. No call is filled for a disabled contractor
+- **Proved:** No dispatch is made for a call whose contractor is disabled at that moment.
+- **Checked:** Nobody is sent, passed over or charged for a missed bid except in a dispatch.
+- **Only tested:** The calls that are canceled are just those that fall due while it's disabled.
+
+### Everything else
+- **Proved:** Only a dispatcher amends the hall's rules, and no member or contractor is removed. A
+  contractor posts its own calls, which have terms in one of the hall's areas, or none if it has no
+  areas. Only its contractor or a dispatcher cancels a call, or the server if that contractor is
+  disabled. A job with no hours only ends with grounds.
+- **Checked:** A job's terms and grounds are fixed. Nobody joins a list that's full, or posts more
+  than a day's calls.
+- **Only tested:** Valid requests are accepted, the other replies are right, and the server survives
+  crashes and a failing disk. Backups haven't been tried.
+
+The tests in src/stored_rules/ break each stored rule on purpose, and src/model.tests runs the server
+beside a plain model of the hall. A full list's refusal is tested on 10,000 rows.
+`slow/longest_list.sh tmp/main` does that over HTTP, and fills the largest call from a full list, by
+hand and then from the largest cards. Each takes about a second. Few of its members have past jobs,
+which make a dispatch slower, as NOTES.md says.
