@@ -269,5 +269,5 @@ a dispatcher who resets a password can sign in to that account.
 The tests in src/stored_rules/ break each stored rule on purpose, and src/model.tests runs the server
 beside a plain model of the hall. A full list's refusal is tested on 10,000 rows.
 `slow/longest_list.sh tmp/main` does that over HTTP, and fills the largest call from a full list, by
-hand and then from the largest cards. Each takes about a second. Few of its members have past jobs,
+hand and then from the largest cards. Each takes under two seconds. Few of its members have past jobs,
 which make a dispatch slower, as NOTES.md says.
